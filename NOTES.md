@@ -1,0 +1,36 @@
+# Notes
+
+## Open questions
+- **May the manager remove a replacement that only their own runs depend on?** The brief protects "another person's run". So they may, and those runs are canceled in the same step, after they've been shown which. The other reading would leave a run in the book that is known to be spoiled.
+- **Does "someone's later reservation" include your own?** We take it that it does. Nobody can spoil their own later run either.
+- **Was a planned replacement really done?** The book takes it as done once its time has come, and nobody confirms it. If it was skipped, someone has to report what the old tube still holds.
+- **What if a tube holds more than its runs declared?** The brief doesn't say. Anyone can report contamination. A report is never refused for the runs that it would spoil, since it's a fact. Those runs stay booked, and are marked "at risk" until they're moved or the tube is replaced first.
+
+## Rules that must always hold
+
+### Residue
+- A tube holds every element that a run has left in it, or that was reported in it, since it was last replaced. Planned runs and replacements count just as past ones do.
+- Nobody gets a reservation in a tube that will by then hold something that their sample can't tolerate.
+- Nobody gets a reservation whose residue would spoil a later one.
+- A planned replacement can't be removed while another person's run depends on it. A run depends on a replacement if, without it, some residue that the run can't tolerate would reach it.
+- No run in the book is ever spoiled by another run in the book.
+
+### Time
+- A tube does one thing at a time. Runs and replacements never overlap, though one may start just as another ends.
+- The past isn't rewritten. Nothing is booked for a time that has passed, and a run or a replacement that has begun can't be changed or removed. A run that's under way can be ended early, and its residue still counts.
+- No run is planned in a retired tube, or hotter than its tube can stand.
+
+### Who may see and do what
+- A visitor sees nothing. People join by invitation.
+- A **researcher** sees every tube, run, replacement and report, and who made each. They reserve in their own name, and only they can change their run or end it early. They can report contamination, and withdraw their own report.
+- A run's private notes are read and written by its owner alone. Not even a manager sees them.
+- A **manager** can also add, edit and retire tubes, schedule and remove replacements, withdraw any report, invite researchers and disable them. Only managers see email addresses.
+- A manager can cancel someone else's planned run, as when its owner has left, but has to give a reason, which the owner is shown.
+- An **admin** is a manager who also gives out roles.
+
+## Other rules
+- A run leaves its residue from the moment that it starts, whether or not anyone turned up.
+- A run may leave an element that it can't tolerate, as a doping study does. It doesn't spoil itself.
+- A run's time includes heating and cooling, and is 1 to 336 whole hours. A replacement takes 1 to 72. Either has to start within 366 days.
+- The elements are those of the first six periods, from hydrogen to radon.
+- Times are shown and typed in the time zone of the person's device.

@@ -1,0 +1,39 @@
+import test_tabs { css }
+import server/scenarios { TestClient, anonymous, kill, start }
+import ./account { joined, signed_in }
+import ./main { play }
+import ./state { Celsius, TubeName }
+
+pub fn add_tube(manager: TestClient, name: TubeName, max_temperature: Celsius = 1_200) -> Text {
+  manager.send(Server.tubes.add(TubeDetails { name, description: "", max_temperature }))
+}
+
+test "only a manager adds a tube, and only the lab's people see it" with scenarios {
+  play(() => {
+    ann = joined("ann")
+    expect add_tube(ann, "Ann's own") fails e and e.kind is :forbidden
+    _ = add_tube(signed_in("admin"), "Alumina 1")
+    kill()
+    start([])
+    expect ann.send(Server.tubes.list()).map(tube => Text(tube.details.name)) == ["Alumina 1"]
+    expect anonymous().send(Server.tubes.list()) fails e and e.kind is :signed_out
+  })
+}
+
+test "a manager adds a tube on the page, but not two with one name" with scenarios, test_tabs {
+  play(() => {
+    tab = signed_in("admin").open_tab("/tubes")
+    expect tab.is_visible("No tubes yet")
+    for name in ["Quartz 1", " quartz 1"] {
+      tab.click("Add a tube")
+      tab.type("Name", name)
+      tab.type("Hottest it can stand, in °C", "1100")
+      tab.click("Add")
+    }
+
+    expect tab.is_visible("Another tube already has that name.")
+    tab.click("Cancel")
+    expect tab.texts(css(".tube-card h2")) == ["Quartz 1"]
+    expect not joined("ann").open_tab("/tubes").is_visible("Add a tube")
+  })
+}

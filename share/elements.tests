@@ -1,0 +1,18 @@
+test "the table is in order of atomic number, and no two elements share a place or a symbol" {
+  expect Element.all.size == 86
+  expect Int(Element.lithium) + 1 == 3 and Int(Element.cobalt) + 1 == 27
+  expect (Element.iron.row, Element.iron.column) == (4, 8)
+  expect Set.of(Element.all.map(it => (it.row, it.column))).size == 86
+  expect Element.all.all(it => with_symbol(it.symbol) == it)
+}
+
+expect shared([:nickel, :lithium, :nickel, :iron], [:lithium, :nickel]) == [:lithium, :nickel]
+expect without([:nickel, :lithium, :iron], [:lithium]) == [:iron, :nickel]
+
+expect in_words([]) == "nothing"
+expect in_words([:sodium]) == "Na"
+expect in_words([:nickel, :cobalt, :lithium]) == "Li, Co and Ni"
+
+expect matching("s")[0] == :sulfur
+expect matching(" Co") == [:cobalt, :copper]
+expect matching("xyz").is_empty()

@@ -6,6 +6,7 @@ import server/members
 import server/saved_state
 import server/store
 import ./roles { Role }
+import ./timeline { Celsius, Remark }
 
 // A form shows the message that follows each `where`.
 pub type UserName = Text
@@ -13,9 +14,6 @@ pub type UserName = Text
 
 pub type TubeName = Text
   where not it.is_blank() and it.char_count() <= 40, "Enter a name of up to 40 characters."
-
-pub type Remark = Text where it.char_count() <= 200, "Keep this to 200 characters."
-pub type Celsius = Int where 20 <= it <= 3_000, "Enter a temperature from 20 to 3,000 °C."
 
 pub data TubeDetails { name: TubeName, description: Remark, max_temperature: Celsius }
 

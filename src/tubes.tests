@@ -2,7 +2,8 @@ import test_tabs { css }
 import server/scenarios { TestClient, anonymous, kill, start }
 import ./account { joined, signed_in }
 import ./main { play }
-import ./state { Celsius, TubeName }
+import ./state { TubeName }
+import ./timeline { Celsius }
 
 pub fn add_tube(manager: TestClient, name: TubeName, max_temperature: Celsius = 1_200) -> Text {
   manager.send(Server.tubes.add(TubeDetails { name, description: "", max_temperature }))

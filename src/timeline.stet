@@ -1,0 +1,113 @@
+// Everything that has happened to one tube or is planned for it, and what follows from that: what
+// the tube holds at any moment, which runs fit, and which runs depend on a replacement.
+part timeline_meaning
+
+import ../share/elements { Element }
+
+// A form shows the message that follows each `where`.
+pub type SampleName = Text
+  where not it.is_blank() and it.char_count() <= 80, "Name the sample, in up to 80 characters."
+
+pub type Remark = Text where it.char_count() <= 200, "Keep this to 200 characters."
+pub type Celsius = Int where 20 <= it <= 3_000, "Enter a temperature from 20 to 3,000 °C."
+pub type Elements = List<Element> where it.size <= Element.all.size, "List each element once."
+
+// A span includes its start and not its end, so one may start just as another ends.
+pub data Span { start: Moment, end: Moment } where start < end
+
+pub fn Span.overlaps(self, other: Span) -> Bool { @start < other.end and other.start < @end }
+pub fn Span.has_begun(self, now: Moment) -> Bool { @start < now }
+
+pub data Sample { name: SampleName, temperature: Celsius, leaves: Elements, avoids: Elements }
+
+pub fn Sample.is_harmed_by(self, residue: [Element]) -> Bool {
+  residue.any(element => @avoids.has(element))
+}
+
+pub data Run { tube_id: Text, owner_id: Text, span: Span, sample: Sample }
+pub data Replacement { tube_id: Text, manager_id: Text, span: Span, remark: Remark }
+
+// Contamination that no run declared, as from a cracked crucible.
+pub data Report { tube_id: Text, reporter_id: Text, at: Moment, found: Elements, remark: Remark }
+
+// Each of these is by id.
+pub data Timeline {
+  runs: Map<Text, Run> = Map(),
+  replacements: Map<Text, Replacement> = Map(),
+  reports: Map<Text, Report> = Map(),
+}
+
+// ## Residue
+
+// Whether residue that got into the tube at `since` is still there at `at`.
+pub fn Timeline.lingers(self, since: Moment, at: Moment) -> Bool {
+  since < at and not @replacements.any((_, it) => since < it.span.start and it.span.start < at)
+}
+
+pub fn Timeline.contents(self, at: Moment) -> List<Element> {
+  claim every element in Element.all { result.has(element) == @holds(element, at) }
+
+  Element.all.filter(element => @has_trace_of(element, at))
+}
+
+fn Timeline.has_trace_of(self, element: Element, at: Moment) -> Bool {
+  claim result == @holds(element, at)
+
+  @runs.any((_, run) => run.sample.leaves.has(element) and @lingers(run.span.start, at))
+    or @reports.any((_, report) => report.found.has(element) and @lingers(report.at, at))
+}
+
+pub fn Timeline.spoils(self, earlier: Run, later: Run) -> Bool {
+  @lingers(earlier.span.start, later.span.start)
+    and later.sample.is_harmed_by(earlier.sample.leaves)
+}
+
+// A report counts against a run that's already under way, since nobody knows when the
+// contamination really got in.
+pub fn Timeline.endangers(self, report: Report, run: Run) -> Bool {
+  @lingers(report.at, run.span.end) and run.sample.is_harmed_by(report.found)
+}
+
+// ## Adding a run
+
+// What stands in a new run's way. Each case has the id of the run, replacement or report.
+pub type Conflict =
+  | overlaps_run(Text)
+  | overlaps_replacement(Text)
+  | spoiled_by_run(Text)
+  | spoiled_by_report(Text)
+  | spoils_run(Text)
+
+pub fn Timeline.overlap(self, span: Span) -> Conflict? {
+  claim (result is none) == @is_free(span)
+
+  for id, run in @runs {
+    if run.span.overlaps(span) { return Conflict.overlaps_run(id) }
+  }
+
+  for id, replacement in @replacements {
+    if replacement.span.overlaps(span) { return Conflict.overlaps_replacement(id) }
+  }
+
+  none
+}
+
+// Returns why `run` can't be added, or none if it can.
+pub fn Timeline.conflict(self, run: Run) -> Conflict? {
+  claim (result is none) == (@is_free(run.span) and @is_clean_for(run) and @is_harmless(run))
+
+  if @overlap(run.span) is some(overlap) { return overlap }
+  for id, earlier in @runs {
+    if @spoils(earlier, run) { return Conflict.spoiled_by_run(id) }
+  }
+
+  for id, report in @reports {
+    if @endangers(report, run) { return Conflict.spoiled_by_report(id) }
+  }
+
+  for id, later in @runs {
+    if @spoils(run, later) { return Conflict.spoils_run(id) }
+  }
+
+  none
+}

@@ -1,0 +1,65 @@
+// Times here are whole hours, counted from the epoch.
+pub fn hour(number: Int) -> Moment { Moment.from_seconds(number * 3_600) }
+
+pub fn hours(start: Int, end: Int) -> Span { Span { start: hour(start), end: hour(end) } }
+
+pub fn run_at(start: Int, end: Int, leaves: Elements = [], avoids: Elements = []) -> Run {
+  sample = Sample { name: "Powder", temperature: 800, leaves, avoids }
+  Run { tube_id: "tube", owner_id: "ann", span: hours(start, end), sample }
+}
+
+pub fn replacement_at(start: Int, end: Int) -> Replacement {
+  Replacement { tube_id: "tube", manager_id: "mia", span: hours(start, end), remark: "" }
+}
+
+pub fn report_at(at: Int, found: Elements) -> Report {
+  Report { tube_id: "tube", reporter_id: "bo", at: hour(at), found, remark: "" }
+}
+
+// Sodium goes in at 10 and sulfur at 25. The tube is replaced at 30, and from 50 it has a sample
+// that can't tolerate sodium.
+fn sample_timeline() -> Timeline {
+  var tube = Timeline {}
+  tube.runs["salt"] = run_at(10, 20, leaves: [:sodium])
+  tube.reports["smell"] = report_at(25, [:sulfur])
+  tube.replacements["new"] = replacement_at(30, 32)
+  tube.runs["pure"] = run_at(50, 60, leaves: [:lithium], avoids: [:sodium])
+  tube
+}
+
+test "a tube holds what has gone into it since it was last replaced" {
+  tube = sample_timeline()
+  expect tube.contents(hour(10)) == []
+  expect tube.contents(hour(11)) == [:sodium]
+  expect tube.contents(hour(30)) == [:sodium, :sulfur]
+  expect tube.contents(hour(31)) == []
+  expect tube.contents(hour(1_000_000)) == [:lithium]
+  expect Timeline {}.contents(hour(5)) == []
+}
+
+test "a run may touch its neighbors, but not overlap them" {
+  tube = sample_timeline()
+  expect tube.conflict(run_at(20, 30)) is none
+  expect tube.conflict(run_at(19, 21)) == Conflict.overlaps_run("salt")
+  expect tube.conflict(run_at(0, 29)) == Conflict.overlaps_run("salt")
+  expect tube.conflict(run_at(31, 40)) == Conflict.overlaps_replacement("new")
+}
+
+test "a run is refused after residue that it can't tolerate, until the tube is replaced" {
+  tube = sample_timeline()
+  expect tube.conflict(run_at(0, 10, avoids: [:sodium, :sulfur])) is none
+  expect tube.conflict(run_at(20, 22, avoids: [:sodium])) == Conflict.spoiled_by_run("salt")
+  expect tube.conflict(run_at(26, 28, avoids: [:sulfur])) == Conflict.spoiled_by_report("smell")
+  expect tube.conflict(run_at(32, 40, avoids: [:sodium, :sulfur])) is none
+}
+
+test "a run is refused if it would spoil a later one in the same tube" {
+  tube = sample_timeline()
+  expect tube.conflict(run_at(32, 34, leaves: [:sodium])) == Conflict.spoils_run("pure")
+  expect tube.conflict(run_at(28, 30, leaves: [:sodium])) is none
+  expect tube.conflict(run_at(60, 62, leaves: [:sodium])) is none
+}
+
+test "a run doesn't spoil itself" {
+  expect sample_timeline().conflict(run_at(40, 42, leaves: [:iron], avoids: [:iron])) is none
+}

@@ -2,7 +2,10 @@ import server/access_test { Customer }
 import server/scenarios { anonymous }
 import server/two_worlds
 import ./account { joined, signed_in }
+import ./lab { march, plan, reserve }
 import ./main { play }
+import ./state { TubeName }
+import ./tubes { add_tube }
 import ./people { invited }
 
 // This fails if a user can see or change what's another's, or use what's only for managers. It
@@ -13,6 +16,7 @@ test "each route keeps users apart" with scenarios {
     :shared("/_calls/account/join"),
     :shared("/_calls/reset/*"),
     :shared("/_calls/tubes/list"),
+    :shared("/_calls/booking/reserve"),
   ])
 }
 
@@ -44,6 +48,9 @@ fn set_up_users(name: Str) -> Customer {
   expect signed_out.post("/_calls/sign_out", "").status() == 204
   ((clerk, _), (leaver, leaver_id)) =
     (invited("clerk-{name}", :manager), invited("left-{name}", :manager))
+  tube = add_tube(clerk, TubeName.of("Tube {name}") else panic("that's short enough"))
+  _ = reserve(user, plan(tube, march(2, 9)))
+  _ = reserve(leaver, plan(tube, march(3, 9)))
   Customer {
     people: [user],
     staff: [copy admin, copy clerk],  // They may see every user's data.

@@ -1,12 +1,13 @@
 // What the server saves. Rows are held in memory, and each change is synced to a log on disk before
 // the reply is sent. rules.stet has the rules that every change must follow.
 part rules
+part soundness
 
 import server/members
 import server/saved_state
 import server/store
 import ./roles { Role }
-import ./timeline { Celsius, Remark }
+import ./timeline { Celsius, Remark, Replacement, Report, Run, Span, Timeline }
 
 // A form shows the message that follows each `where`.
 pub type UserName = Text
@@ -20,13 +21,65 @@ pub data TubeDetails { name: TubeName, description: Remark, max_temperature: Cel
 // A furnace's tube. It keeps its name and its id when it's replaced.
 pub data Tube { details: TubeDetails, is_retired: Bool = false }
 
+pub fn Tube.can_run_at(self, temperature: Int) -> Bool {
+  not @is_retired and temperature <= @details.max_temperature
+}
+
+pub data RunIndexes { tube: store.Index<Text>, owner: store.Index<Text> }
+
+pub RunIndexes is store.Indexes<Text, Run> {
+  fn add_keys(edit self, _id: Text, run: Run) {
+    @tube.add(run.tube_id)
+    @owner.add(run.owner_id)
+  }
+}
+
+pub data ReplacementIndexes { tube: store.Index<Text> }
+
+pub ReplacementIndexes is store.Indexes<Text, Replacement> {
+  fn add_keys(edit self, _id: Text, replacement: Replacement) { @tube.add(replacement.tube_id) }
+}
+
+pub data ReportIndexes { tube: store.Index<Text> }
+
+pub ReportIndexes is store.Indexes<Text, Report> {
+  fn add_keys(edit self, _id: Text, report: Report) { @tube.add(report.tube_id) }
+}
+
 pub type State {
   // By user id. Show these to others, and not email addresses.
   pub names: store.Table<Text, UserName> = store.Table(),
   pub tubes: store.Table<Text, Tube> = store.Table(),
+  pub runs: store.Table<Text, Run, store.InMemory, RunIndexes> = store.Table(),
+  pub replacements: store.Table<Text, Replacement, store.InMemory, ReplacementIndexes> =
+    store.Table(),
+  pub reports: store.Table<Text, Report, store.InMemory, ReportIndexes> = store.Table(),
 }
 
 pub State is store.Tables
+
+pub fn State.timeline(self, tube_id: Str) -> Timeline {
+  // A tube's timeline has all of that tube's rows, and no others.
+  claim every id: Text {
+    result.runs.get(id) == if @runs.row(id)?.tube_id == tube_id { @runs.row(id) } else { none }
+  }
+
+  claim every id: Text {
+    result.replacements.get(id)
+      == if @replacements.row(id)?.tube_id == tube_id { @replacements.row(id) } else { none }
+  }
+
+  claim every id: Text {
+    result.reports.get(id)
+      == if @reports.row(id)?.tube_id == tube_id { @reports.row(id) } else { none }
+  }
+
+  Timeline {
+    runs: @runs.all_with_key(it => it.tube, tube_id).to_map(),
+    replacements: @replacements.all_with_key(it => it.tube, tube_id).to_map(),
+    reports: @reports.all_with_key(it => it.tube, tube_id).to_map(),
+  }
+}
 
 pub const database = saved_state.Database<State>.new()
 

@@ -1,13 +1,19 @@
 // These tests break each rule in rules.stet on purpose. The mutations never do, so nothing else
 // would notice if a rule were weakened or removed.
+import ./timeline { hour, replacement_at, run_at }
 
 const quartz = Tube {
   details: TubeDetails { name: "Quartz", description: "", max_temperature: 1_100 },
 }
 
+// It's hour 15. Ann's run is leaving sodium, and after a replacement, Bo's can't tolerate it.
 fn sample_state() -> State {
   var sample = State {}
-  sample.tubes.insert("quartz", quartz)
+  sample.tubes.insert("tube", quartz)
+  sample.tubes.insert("retired", Tube { ..quartz, is_retired: true })
+  sample.runs.insert("salt", run_at(10, 20, leaves: [:sodium]))
+  sample.replacements.insert("new", replacement_at(30, 32))
+  sample.runs.insert("pure", Run { ..run_at(50, 60, avoids: [:sodium]), owner_id: "bo" })
   sample
 }
 
@@ -15,7 +21,7 @@ fn sample_state() -> State {
 fn broken_rule(user_id: Str, make_edit: fn(edit State)) -> Text? {
   before = sample_state()
   role = if user_id == "mia" { Role.manager } else { Role.researcher }
-  var after = copy before, tx = saved_state.fake_tx(user_id, Moment.epoch(), role.rank())
+  var after = copy before, tx = saved_state.fake_tx(user_id, hour(15), role.rank())
   make_edit(edit after)
   saved_state.run_rules(before, after, edit tx)
   tx.broken_rule.map(rule => "{rule.text()}")
@@ -31,5 +37,37 @@ test "only a manager changes a tube, and none is deleted" {
   rule = "only a manager changes a tube, and none is deleted"
   expect broken_rule("mia", db => db.tubes.put("another", quartz)) is none
   expect broken_rule("ann", db => db.tubes.put("another", quartz)) == rule
-  expect broken_rule("mia", db => db.tubes.remove("quartz")) == rule
+  expect broken_rule("mia", db => db.tubes.remove("tube")) == rule
+}
+
+test "nobody reserves in someone else's name" {
+  rule = "nobody reserves in someone else's name"
+  expect broken_rule("ann", db => db.runs.put("next", run_at(20, 22))) is none
+  expect broken_rule(each("bo", "mia"), db => db.runs.put("next", run_at(20, 22))) == rule
+}
+
+test "no run is booked in the past" {
+  expect broken_rule("ann", db => db.runs.put("next", run_at(1, 2)))
+    == "no run is booked in the past"
+}
+
+test "a run's tube is in service, and can take the heat" {
+  rule = "a run's tube is in service, and can take the heat"
+  misplaced = Run { ..run_at(20, 22), tube_id: each("retired", "unknown") }
+  expect broken_rule("ann", db => db.runs.put("next", misplaced)) == rule
+
+  var too_hot = run_at(20, 22)
+  too_hot.sample.temperature = 1_101
+  expect broken_rule("ann", db => db.runs.put("next", too_hot)) == rule
+}
+
+test "a run doesn't overlap, isn't spoiled and spoils no other" {
+  misfit = each(
+    run_at(19, 21),
+    run_at(29, 31),
+    run_at(20, 22, avoids: [:sodium]),
+    run_at(40, 42, leaves: [:sodium]),
+  )
+  expect broken_rule("ann", db => db.runs.put("next", misfit))
+    == "a run doesn't overlap, isn't spoiled and spoils no other"
 }

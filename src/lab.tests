@@ -1,0 +1,44 @@
+// What the scenes share. Each begins on Monday, March 1, 2027, just after 09:00 UTC.
+import calls { CallError }
+import time
+import server/scenarios { TestClient }
+import ./account { joined }
+import ./booking { Hours, Plan }
+import ./people { invited }
+import ./timeline { Celsius, Elements, Sample, SampleName }
+import ./tubes { add_tube }
+
+// Two researchers, their manager, and the id of their one tube.
+pub data Lab { ann: TestClient, bo: TestClient, mia: TestClient, tube: Text }
+
+pub fn open_lab() -> Lab {
+  (mia, _) = invited("Mia", :manager)
+  tube = add_tube(mia, "Alumina 1")
+  Lab { ann: joined("Ann"), bo: joined("Bo"), mia, tube }
+}
+
+// That hour of that day of March, in UTC.
+pub fn march(day: Int, hour: Int) -> Moment {
+  first = time.Date.of(2027, 3, 1) else panic("that's a date")
+  first.start_of_day() + 24h * (day - 1) + 1h * hour
+}
+
+pub fn plan(
+  tube_id: Str,
+  start: Moment,
+  name: SampleName = "Powder",
+  leaves: Elements = [],
+  avoids: Elements = [],
+  hours: Hours = 4,
+  temperature: Celsius = 800,
+) -> Plan {
+  Plan { tube_id, start, hours, sample: Sample { name, temperature, leaves, avoids } }
+}
+
+pub fn reserve(who: TestClient, wanted: Plan) -> Text { who.send(Server.booking.reserve(wanted)) }
+
+// Returns what the server says as it refuses a call.
+pub fn refusal<T>(call: fn() -> T fails CallError) -> Text {
+  _ = call() catch error { return copy error.message }
+  "It wasn't refused."
+}

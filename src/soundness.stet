@@ -1,0 +1,57 @@
+// The harm that the book exists to prevent, said of the saved rows and without any of the code that
+// prevents it. An empty book is sound, and rules.stet has every mutation prove that it stays so.
+part of state
+
+pub spec fn State.is_sound(self) -> Bool {
+  every id: Text {
+    if @runs.row(id) is some(run) { @has_own_time(id, run) and @is_unspoiled(id, run) }
+  }
+}
+
+pub proof fn an_empty_book_is_sound() { claim State {}.is_sound() }
+
+// No other run, and no replacement, takes any of this run's time in its tube.
+pub spec fn State.has_own_time(self, id: Str, run: Run) -> Bool {
+  (every other_id: Text {
+    if other_id != id and @runs.row(other_id) is some(other) and other.tube_id == run.tube_id {
+      are_apart(run.span, other.span)
+    }
+  })
+    and (every other_id: Text {
+      if @replacements.row(other_id) is some(other) and other.tube_id == run.tube_id {
+        are_apart(run.span, other.span)
+      }
+    })
+}
+
+pub spec fn State.is_unspoiled(self, id: Str, run: Run) -> Bool {
+  every other_id: Text {
+    if other_id != id and @runs.row(other_id) is some(other) { @is_safe_pair(other, run) }
+  }
+}
+
+pub spec fn State.spoils_nothing(self, id: Str, run: Run) -> Bool {
+  every other_id: Text {
+    if other_id != id and @runs.row(other_id) is some(other) { @is_safe_pair(run, other) }
+  }
+}
+
+// If a run leaves an element that a later run in the same tube can't tolerate, the tube is replaced
+// between the two.
+spec fn State.is_safe_pair(self, first: Run, second: Run) -> Bool {
+  if first.tube_id == second.tube_id
+      and first.span.start < second.span.start
+      and (any element in first.sample.leaves { second.sample.avoids.has(element) }) {
+    @is_replaced(first.tube_id, first.span.start, second.span.start)
+  }
+}
+
+spec fn State.is_replaced(self, tube_id: Str, from: Moment, to: Moment) -> Bool {
+  any id: Text {
+    @replacements.row(id) is some(it) and it.tube_id == tube_id and from < it.span.start < to
+  }
+}
+
+spec fn are_apart(first: Span, second: Span) -> Bool {
+  first.end <= second.start or second.end <= first.start
+}

@@ -4,6 +4,7 @@ import server/two_worlds
 import ./account { joined, signed_in }
 import ./lab { march, plan, reserve }
 import ./main { play }
+import ./replacements
 import ./state { TubeName }
 import ./tubes { add_tube }
 import ./people { invited }
@@ -51,10 +52,11 @@ fn set_up_users(name: Str) -> Customer {
   tube = add_tube(clerk, TubeName.of("Tube {name}") else panic("that's short enough"))
   _ = reserve(user, plan(tube, march(2, 9)))
   _ = reserve(leaver, plan(tube, march(3, 9)))
+  _ = clerk.send(Server.replacements.schedule(tube, march(4, 9), 2, ""))
   Customer {
     people: [user],
     staff: [copy admin, copy clerk],  // They may see every user's data.
-    staff_only: ["/_calls/people/*", "/_calls/tubes/add"],
+    staff_only: ["/_calls/people/*", "/_calls/replacements/*", "/_calls/tubes/add"],
     refused: [(signed_out, "/_calls/account/my_name"), (clerk, only_for_admins)],
     leavers: [(leaver, admin.new_call(Server.people.set_disabled(leaver_id, true)))],
   }

@@ -19,9 +19,8 @@ export mutation reserve(_user: User, edit db: State, edit tx: Tx, plan: Plan) ->
 
 // Fails unless the plan's time is still to come, and its tube can take the heat.
 fn planned_run(db: State, owner_id: Str, now: Moment, plan: Plan) -> Run {
-  tube = access.tube(db, plan.tube_id)
+  tube = access.tube_in_service(db, plan.tube_id)
   limit = tube.details.max_temperature
-  if tube.is_retired { fail calls.invalid("{tube.details.name} has been retired.") }
   if plan.sample.temperature > limit {
     fail calls.invalid("{tube.details.name} can't go above {limit} °C.")
   }

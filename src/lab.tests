@@ -5,6 +5,7 @@ import server/scenarios { TestClient }
 import ./account { joined }
 import ./booking { Hours, Plan }
 import ./people { invited }
+import ./replacements
 import ./timeline { Celsius, Elements, Sample, SampleName }
 import ./tubes { add_tube }
 
@@ -41,4 +42,9 @@ pub fn reserve(who: TestClient, wanted: Plan) -> Text { who.send(Server.booking.
 pub fn refusal<T>(call: fn() -> T fails CallError) -> Text {
   _ = call() catch error { return copy error.message }
   "It wasn't refused."
+}
+
+// Has the manager schedule a replacement, which takes two hours.
+pub fn Lab.replace_tube(self, start: Moment) -> Text {
+  @mia.send(Server.replacements.schedule(@tube, start, 2, ""))
 }

@@ -2,7 +2,7 @@
 import ../share/elements
 import ./account { name_of }
 import ./state { State }
-import ./timeline { Conflict, Run, Sample, Timeline }
+import ./timeline { Conflict, Overlap, Run, Sample, Timeline }
 
 const days_ahead = 366
 
@@ -12,11 +12,17 @@ pub fn for_start(start: Moment, now: Moment) -> Text? {
   none
 }
 
+pub fn for_overlap(db: State, tube: Timeline, overlap: Overlap) -> Text {
+  match overlap {
+    :run(id) => "The tube is taken then, by {run_name(db, tube.runs[id])}."
+    :replacement(_) => "The tube is being replaced then."
+  }
+}
+
 // Explains a conflict that `tube` has found for `sample`.
 pub fn for_conflict(db: State, tube: Timeline, conflict: Conflict, sample: Sample) -> Text {
   match conflict {
-    :overlaps_run(id) => "The tube is taken then, by {run_name(db, tube.runs[id])}."
-    :overlaps_replacement(_) => "The tube is being replaced then."
+    :overlaps(overlap) => for_overlap(db, tube, overlap)
     :spoiled_by_run(id) => {
       earlier = tube.runs[id]
       harmful = elements.in_words(elements.shared(earlier.sample.leaves, sample.avoids))
@@ -33,6 +39,11 @@ pub fn for_conflict(db: State, tube: Timeline, conflict: Conflict, sample: Sampl
       "Your {harmful} would spoil {run_name(db, later)}, which comes later in this tube."
     }
   }
+}
+
+pub fn for_dependents(db: State, runs: [Run]) -> Text {
+  names = runs.map(run => run_name(db, run)).join(", ")
+  "This replacement has to stay. Without it, residue would spoil {names}."
 }
 
 pub fn run_name(db: State, run: Run) -> Text { "{name_of(db, run.owner_id)}'s “{run.sample.name}”" }

@@ -5,6 +5,7 @@ import ./account
 import ./account_mail
 import ./booking
 import ./people
+import ./replacements
 import ./reset
 import ./state { database }
 import ./tubes
@@ -21,6 +22,7 @@ pub fn add(edit router: backend.Router) {
   account.add_routes(edit router)
   booking.add_routes(edit router)
   people.add_routes(edit router)
+  replacements.add_routes(edit router)
   reset.add_routes(edit router)
   tubes.add_routes(edit router)
   backend.add_sign_out(edit router, database)

@@ -16,6 +16,7 @@ pub State is saved_state.Stored {
 
     tube_rules(before, after, edit tx)
     run_rules(before, after, edit tx)
+    replacement_rules(before, after, edit tx)
 
     // No mutation can make two runs overlap, or let one spoil another.
     if not tx.skips_proof {
@@ -57,6 +58,37 @@ fn run_rules(before: State, after: State, edit tx: saved_state.Tx) {
     (id, _, run) => run is not some(new) or after.has_room_for(id, new),
   )
   tx.guard_rule("a run doesn't overlap, isn't spoiled and spoils no other", all_fit)
+}
+
+fn replacement_rules(before: State, after: State, edit tx: saved_state.Tx) {
+  are_managed = after.replacements.all_changes(before.replacements, (_, _, _) => is_manager(tx))
+  kept_managed = tx.keeps_rule("only a manager schedules or removes a replacement", are_managed)
+  proved require kept_managed
+
+  are_ahead = after.replacements.all_changes(before.replacements, (_, old_one, new_one) => {
+    (old_one?.span.start else tx.now) >= tx.now and (new_one?.span.start else tx.now) >= tx.now
+  })
+
+  kept_ahead = tx.keeps_rule("only a replacement that's still to come can change", are_ahead)
+  proved require kept_ahead
+
+  all_fit = after.replacements.all_changes(before.replacements, (id, _, new_one) => {
+    replacement = new_one else return true
+    var others = after.timeline(replacement.tube_id)
+    others.replacements.swap_remove(id)
+    others.overlap(replacement.span) is none
+  })
+
+  tx.guard_rule("a replacement overlaps nothing", all_fit)
+
+  // The manager's own runs may go with it.
+  none_needed = after.replacements.all_changes(before.replacements, (id, old_one, _) => {
+    removed = old_one else return true
+    dependents = before.timeline(removed.tube_id).dependents(id)
+    dependents.all((run_id, run) => run.owner_id == tx.user_id and not after.runs.has(run_id))
+  })
+
+  tx.guard_rule("a replacement stays while a run depends on it", none_needed)
 }
 
 fn State.has_room_for(self, id: Str, run: Run) -> Bool {

@@ -39,17 +39,35 @@ pub spec fn State.spoils_nothing(self, id: Str, run: Run) -> Bool {
 // If a run leaves an element that a later run in the same tube can't tolerate, the tube is replaced
 // between the two.
 spec fn State.is_safe_pair(self, first: Run, second: Run) -> Bool {
-  if first.tube_id == second.tube_id
-      and first.span.start < second.span.start
-      and (any element in first.sample.leaves { second.sample.avoids.has(element) }) {
-    @is_replaced(first.tube_id, first.span.start, second.span.start)
+  if would_spoil(first, second) {
+    any id: Text { @comes_between(id, first, second) }
   }
 }
 
-spec fn State.is_replaced(self, tube_id: Str, from: Moment, to: Moment) -> Bool {
-  any id: Text {
-    @replacements.row(id) is some(it) and it.tube_id == tube_id and from < it.span.start < to
+// Wherever this replacement keeps one run from spoiling another, a second replacement does too.
+pub spec fn State.can_spare(self, id: Str) -> Bool {
+  every first_id: Text {
+    every second_id: Text {
+      if @runs.row(first_id) is some(first)
+          and @runs.row(second_id) is some(second)
+          and would_spoil(first, second)
+          and @comes_between(id, first, second) {
+        any other_id: Text { other_id != id and @comes_between(other_id, first, second) }
+      }
+    }
   }
+}
+
+spec fn would_spoil(first: Run, second: Run) -> Bool {
+  first.tube_id == second.tube_id
+    and first.span.start < second.span.start
+    and (any element in first.sample.leaves { second.sample.avoids.has(element) })
+}
+
+spec fn State.comes_between(self, replacement_id: Str, first: Run, second: Run) -> Bool {
+  @replacements.row(replacement_id) is some(it)
+    and it.tube_id == first.tube_id
+    and first.span.start < it.span.start < second.span.start
 }
 
 spec fn are_apart(first: Span, second: Span) -> Bool {

@@ -12,6 +12,8 @@ fn sample_state() -> State {
   sample.tubes.insert("tube", quartz)
   sample.tubes.insert("retired", Tube { ..quartz, is_retired: true })
   sample.runs.insert("salt", run_at(10, 20, leaves: [:sodium]))
+  sample.replacements.insert("done", replacement_at(6, 8))
+  sample.replacements.insert("spare", replacement_at(80, 82))
   sample.replacements.insert("new", replacement_at(30, 32))
   sample.runs.insert("pure", Run { ..run_at(50, 60, avoids: [:sodium]), owner_id: "bo" })
   sample
@@ -70,4 +72,30 @@ test "a run doesn't overlap, isn't spoiled and spoils no other" {
   )
   expect broken_rule("ann", db => db.runs.put("next", misfit))
     == "a run doesn't overlap, isn't spoiled and spoils no other"
+}
+
+test "only a manager schedules or removes a replacement" {
+  rule = "only a manager schedules or removes a replacement"
+  expect broken_rule("mia", db => db.replacements.put("next", replacement_at(70, 72))) is none
+  expect broken_rule("ann", db => db.replacements.put("next", replacement_at(70, 72))) == rule
+  expect broken_rule("ann", db => db.replacements.remove("spare")) == rule
+}
+
+test "only a replacement that's still to come can change" {
+  rule = "only a replacement that's still to come can change"
+  expect broken_rule("mia", db => db.replacements.put("next", replacement_at(4, 5))) == rule
+  expect broken_rule("mia", db => db.replacements.remove("done")) == rule
+}
+
+test "a replacement overlaps nothing" {
+  clashing = each(replacement_at(19, 21), replacement_at(31, 33))
+  expect broken_rule("mia", db => db.replacements.put("next", clashing))
+    == "a replacement overlaps nothing"
+}
+
+test "a replacement stays while a run depends on it" {
+  rule = "a replacement stays while a run depends on it"
+  expect broken_rule("mia", db => db.replacements.remove("spare")) is none
+  expect broken_rule("mia", db => db.replacements.remove("new")) == rule
+  expect broken_rule("mia", db => db.replacements.put("new", replacement_at(64, 66))) == rule
 }

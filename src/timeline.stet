@@ -70,23 +70,24 @@ pub fn Timeline.endangers(self, report: Report, run: Run) -> Bool {
 
 // ## Adding a run
 
-// What stands in a new run's way. Each case has the id of the run, replacement or report.
+// What stands in a new run's way. Each Text is the id of a run, a replacement or a report.
+pub type Overlap = run(Text) | replacement(Text)
+
 pub type Conflict =
-  | overlaps_run(Text)
-  | overlaps_replacement(Text)
+  | overlaps(Overlap)
   | spoiled_by_run(Text)
   | spoiled_by_report(Text)
   | spoils_run(Text)
 
-pub fn Timeline.overlap(self, span: Span) -> Conflict? {
+pub fn Timeline.overlap(self, span: Span) -> Overlap? {
   claim (result is none) == @is_free(span)
 
   for id, run in @runs {
-    if run.span.overlaps(span) { return Conflict.overlaps_run(id) }
+    if run.span.overlaps(span) { return Overlap.run(id) }
   }
 
   for id, replacement in @replacements {
-    if replacement.span.overlaps(span) { return Conflict.overlaps_replacement(id) }
+    if replacement.span.overlaps(span) { return Overlap.replacement(id) }
   }
 
   none
@@ -96,7 +97,7 @@ pub fn Timeline.overlap(self, span: Span) -> Conflict? {
 pub fn Timeline.conflict(self, run: Run) -> Conflict? {
   claim (result is none) == (@is_free(run.span) and @is_clean_for(run) and @is_harmless(run))
 
-  if @overlap(run.span) is some(overlap) { return overlap }
+  if @overlap(run.span) is some(overlap) { return Conflict.overlaps(overlap) }
   for id, earlier in @runs {
     if @spoils(earlier, run) { return Conflict.spoiled_by_run(id) }
   }
@@ -110,4 +111,37 @@ pub fn Timeline.conflict(self, run: Run) -> Conflict? {
   }
 
   none
+}
+
+// ## Removing a replacement
+
+// The runs that some residue would spoil if this replacement weren't made, by id.
+pub fn Timeline.dependents(self, replacement_id: Str) -> Map<Text, Run> {
+  claim every id, run in @runs { result.has(id) == @needs(run, replacement_id) }
+  claim every id, run in result { @runs.get(id) == run }
+
+  @runs.filter((_, run) => @depends_on(run, replacement_id))
+}
+
+fn Timeline.depends_on(self, run: Run, replacement_id: Str) -> Bool {
+  claim result == @needs(run, replacement_id)
+
+  replacement = @replacements.get(replacement_id) else return false
+  if run.span.start <= replacement.span.start { return false }
+
+  @runs.any((_, earlier) => {
+    run.sample.is_harmed_by(earlier.sample.leaves)
+      and @is_only_one(replacement_id, earlier.span.start, run.span.start)
+  })
+    or @reports.any((_, report) => {
+      run.sample.is_harmed_by(report.found)
+        and @is_only_one(replacement_id, report.at, run.span.end)
+    })
+}
+
+// Whether this replacement, and no other, comes between the two moments.
+fn Timeline.is_only_one(self, replacement_id: Str, from: Moment, to: Moment) -> Bool {
+  @replacements.all(
+    (id, it) => (id == replacement_id) == (from < it.span.start and it.span.start < to)
+  )
 }

@@ -40,9 +40,9 @@ test "a tube holds what has gone into it since it was last replaced" {
 test "a run may touch its neighbors, but not overlap them" {
   tube = sample_timeline()
   expect tube.conflict(run_at(20, 30)) is none
-  expect tube.conflict(run_at(19, 21)) == Conflict.overlaps_run("salt")
-  expect tube.conflict(run_at(0, 29)) == Conflict.overlaps_run("salt")
-  expect tube.conflict(run_at(31, 40)) == Conflict.overlaps_replacement("new")
+  expect tube.conflict(run_at(19, 21)) == Conflict.overlaps(:run("salt"))
+  expect tube.conflict(run_at(0, 29)) == Conflict.overlaps(:run("salt"))
+  expect tube.conflict(run_at(31, 40)) == Conflict.overlaps(:replacement("new"))
 }
 
 test "a run is refused after residue that it can't tolerate, until the tube is replaced" {
@@ -62,4 +62,17 @@ test "a run is refused if it would spoil a later one in the same tube" {
 
 test "a run doesn't spoil itself" {
   expect sample_timeline().conflict(run_at(40, 42, leaves: [:iron], avoids: [:iron])) is none
+}
+
+test "a run depends on the one replacement that stands between it and harm" {
+  var tube = sample_timeline()
+  tube.runs["hardy"] = run_at(40, 42, avoids: [:iron])
+  tube.runs["fussy"] = run_at(44, 46, avoids: [:sulfur])
+  expect tube.dependents("new").keys() == ["pure", "fussy"]
+  expect tube.dependents("unknown").is_empty()
+
+  // With a second one in the way too, the run needs neither in particular.
+  tube.replacements["newer"] = replacement_at(48, 50)
+  expect tube.dependents("new").keys() == ["fussy"]
+  expect tube.dependents("newer").is_empty()
 }

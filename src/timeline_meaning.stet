@@ -40,3 +40,24 @@ spec fn Timeline.is_harmless(self, run: Run) -> Bool {
     }
   }
 }
+
+spec fn Timeline.needs(self, run: Run, replacement_id: Str) -> Bool {
+  @replacements.get(replacement_id) is some(replacement)
+    and replacement.span.start < run.span.start
+    and (any element in run.sample.avoids {
+      (any _, earlier in @runs {
+        earlier.sample.leaves.has(element)
+          and @alone_clears(replacement_id, earlier.span.start, run.span.start)
+      })
+        or (any _, report in @reports {
+          report.found.has(element) and @alone_clears(replacement_id, report.at, run.span.end)
+        })
+    })
+}
+
+spec fn Timeline.alone_clears(self, replacement_id: Str, from: Moment, to: Moment) -> Bool {
+  not @is_same_tube(from, to)
+    and (every id, other in @replacements {
+      id == replacement_id or not (from < other.span.start < to)
+    })
+}

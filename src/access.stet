@@ -3,7 +3,8 @@
 import calls
 import server/backend { User }
 import ./roles { Role }
-import ./state { State, Tube }
+import ./state { Cancellation, State, Tube }
+import ./timeline { Run, Span }
 
 pub fn is_manager(user: User) -> Bool { user.role >= Role.manager.rank() }
 
@@ -15,4 +16,52 @@ pub fn tube_in_service(db: State, id: Str) -> Tube {
 
 pub fn tube(db: State, id: Str) -> Tube {
   db.tubes.get(id) else fail calls.not_found("There's no such tube.")
+}
+
+// ## Runs
+
+pub type RunAction = change | cancel | end_early
+pub type Stage = planned | under_way | finished
+
+pub fn stage(span: Span, now: Moment) -> Stage {
+  if not span.has_begun(now) { :planned } else if now < span.end { :under_way } else { :finished }
+}
+
+// Returns why `user` may not do `action` to this run, or none if they may. The page is told the
+// answers too, so it offers only what the server would allow.
+pub fn run_refusal(user: User, now: Moment, run: Run, action: RunAction) -> Str? {
+  run_rules(
+    action,
+    stage(run.span, now),
+    is_owner: run.owner_id == user.id,
+    is_manager: is_manager(user),
+  )
+}
+
+// The first row that matches wins.
+table run_rules(action: RunAction, stage: Stage, is_owner: Bool, is_manager: Bool) -> Str? {
+  :cancel            | :planned   | _     | true => none
+  _                  | _          | false | _    => "That isn't your run."
+  _                  | :finished  | true  | _    => "That run is over, so it stays in the book."
+  :change or :cancel | :planned   | true  | _    => none
+  :change or :cancel | :under_way | true  | _    => "That run has begun, so it can only be ended early."
+  :end_early         | :planned   | true  | _    => "That run hasn't begun, so cancel it instead."
+  :end_early         | :under_way | true  | _    => none
+}
+
+pub fn run(db: State, id: Str) -> Run {
+  db.runs.get(id)
+    else fail calls.not_found("That run isn't in the book. It may have been canceled.")
+}
+
+// Returns the run if `user` may do `action` to it.
+pub fn run_for(db: State, user: User, now: Moment, id: Str, action: RunAction) -> Run {
+  saved = run(db, id)
+  if run_refusal(user, now, saved, action) is some(reason) { fail calls.forbidden(reason) }
+  saved
+}
+
+// The user's runs that a manager has canceled, by run id.
+pub fn own_cancellations(db: State, user: User) -> Map<Text, Cancellation> {
+  db.cancellations.all().to_map().filter((_, it) => it.run.owner_id == user.id)
 }

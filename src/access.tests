@@ -1,8 +1,10 @@
+import calls { Edit }
 import server/access_test { Customer }
-import server/scenarios { anonymous }
+import server/scenarios { anonymous, wait }
 import server/two_worlds
 import ./account { joined, signed_in }
-import ./lab { march, plan, reserve }
+import ./booking
+import ./lab { booked, march, plan, reserve }
 import ./main { play }
 import ./replacements
 import ./state { TubeName }
@@ -18,6 +20,9 @@ test "each route keeps users apart" with scenarios {
     :shared("/_calls/reset/*"),
     :shared("/_calls/tubes/list"),
     :shared("/_calls/booking/reserve"),
+    // A refusal names the run that is in the way, and any tube may be asked for.
+    :shared_reply("/_calls/booking/change"),
+    :shared_input("/_calls/booking/change", "tube_id"),
   ])
 }
 
@@ -49,8 +54,13 @@ fn set_up_users(name: Str) -> Customer {
   expect signed_out.post("/_calls/sign_out", "").status() == 204
   ((clerk, _), (leaver, leaver_id)) =
     (invited("clerk-{name}", :manager), invited("left-{name}", :manager))
-  tube = add_tube(clerk, TubeName.of("Tube {name}") else panic("that's short enough"))
-  _ = reserve(user, plan(tube, march(2, 9)))
+  tube = add_tube(clerk, tube_name("Tube {name}"))
+  wanted = plan(tube, march(2, 9))
+  _ = user.send(Server.booking.change(reserve(user, wanted), Edit.of(wanted, wanted)))
+  clerk.send(Server.booking.cancel(booked(user, plan(tube, march(5, 9))), "Repairs"))
+  under_way = plan(add_tube(clerk, tube_name("Busy {name}")), Clock.now() + 5s)
+  _ = reserve(user, under_way)
+  wait(6s)
   _ = reserve(leaver, plan(tube, march(3, 9)))
   _ = clerk.send(Server.replacements.schedule(tube, march(4, 9), 2, ""))
   Customer {
@@ -61,3 +71,5 @@ fn set_up_users(name: Str) -> Customer {
     leavers: [(leaver, admin.new_call(Server.people.set_disabled(leaver_id, true)))],
   }
 }
+
+fn tube_name(text: Text) -> TubeName { TubeName.of(text) else panic("that's short enough") }

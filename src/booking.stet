@@ -1,20 +1,82 @@
-// Reserving a tube.
-import calls
+// Reserving a tube, and changing, canceling or ending a reservation.
+import calls { Edit, Seen }
 import server/backend { Tx, User }
 import ./access
 import ./refusals
-import ./state { State }
-import ./timeline { Run, Sample, Span }
+import ./state { Cancellation, State }
+import ./timeline { Remark, Run, Sample, Span }
 
 pub type Hours = Int where 1 <= it <= 336, "Enter a whole number of hours, from 1 to 336."
 
 // A run as someone asks for it.
 pub data Plan { tube_id: Text, start: Moment, hours: Hours, sample: Sample }
 
+// Only a run that has been ended early takes part of an hour, and that can no longer be changed.
+pub fn as_plan(run: Run) -> Plan {
+  length = run.span.end - run.span.start
+  hours = Hours.of(length.ms().ceil_div(3_600_000)) else panic("every run was booked from a Plan")
+  Plan { tube_id: run.tube_id, start: run.span.start, hours, sample: run.sample }
+}
+
+// A run as someone saw it when they decided to cancel it. Their screen may be out of date, so the
+// page passes this back in place of an id.
+pub data Booking { key id: Text, tube_id: Text, span: Span, sample: Sample }
+
+pub fn as_booking(id: Str, run: Run) -> Booking {
+  Booking { id, tube_id: run.tube_id, span: run.span, sample: run.sample }
+}
+
 export mutation reserve(_user: User, edit db: State, edit tx: Tx, plan: Plan) -> Text {
   id = tx.new_id()
-  save(edit db, id, planned_run(db, tx.user_id, tx.now, plan))
+  run = planned_run(db, tx.user_id, tx.now, plan)
+  check_fits(db, id, run)
+  db.runs.insert(id, run)
   id
+}
+
+// The run keeps its old place if the new one is refused.
+export mutation change(
+  user: User,
+  edit db: State,
+  edit tx: Tx,
+  id: Text,
+  plan: Edit<Plan>,
+) -> Plan {
+  wanted = plan.over(as_plan(access.run_for(db, user, tx.now, id, :change)))
+  run = planned_run(db, tx.user_id, tx.now, wanted)
+  check_fits(db, id, run)
+  db.runs.put(id, run)
+  wanted
+}
+
+// Only a manager who is canceling someone else's run needs a reason.
+export mutation cancel(
+  user: User,
+  edit db: State,
+  edit tx: Tx,
+  seen: Seen<Booking>,
+  reason: Remark = "",
+) {
+  id = seen.value.id
+  if not db.runs.has(id) { return }
+  run = access.run_for(db, user, tx.now, id, :cancel)
+  seen.check_unchanged(as_booking(id, run))
+  if run.owner_id != tx.user_id {
+    if reason.is_blank() { fail calls.invalid("Tell its owner why.", field: "reason") }
+    db.cancellations.put(id, Cancellation { run, manager_id: tx.user_id, reason })
+  }
+
+  db.runs.remove(id)
+}
+
+export mutation dismiss_cancellation(user: User, edit db: State, id: Text) {
+  if access.own_cancellations(db, user).has(id) { db.cancellations.remove(id) }
+}
+
+// Frees the tube for others. What the run has left in it stays.
+export mutation end_early(user: User, edit db: State, edit tx: Tx, id: Text) {
+  run = access.run_for(db, user, tx.now, id, :end_early)
+  db.runs.put(id, Run { ..run, span: Span { start: run.span.start, end: tx.now } })
 }
 
 // Fails unless the plan's time is still to come, and its tube can take the heat.
@@ -41,11 +103,4 @@ fn check_fits(db: State, id: Str, run: Run) {
   if others.conflict(run) is some(conflict) {
     fail calls.invalid(refusals.for_conflict(db, others, conflict, run.sample))
   }
-}
-
-fn save(edit db: State, id: Str, run: Run) {
-  claim if (old db).is_sound() { db.is_sound() }
-
-  check_fits(db, id, run)
-  db.runs.put(id, run)
 }

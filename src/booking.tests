@@ -1,6 +1,6 @@
 import tasks
-import server/scenarios { anonymous, kill, start, stored_rows }
-import ./lab { march, open_lab, plan, refusal, reserve }
+import server/scenarios { TestClient, anonymous, kill, start, stored_rows, wait }
+import ./lab { booked, march, open_lab, plan, refusal, reserve }
 import ./main { play }
 import ./tubes { add_tube }
 
@@ -75,5 +75,68 @@ test "a run is booked once, even if it's sent again after the server is killed" 
     start([])
     expect reserve(same_call, plan(lab.tube, march(2, 9))) == id
     expect stored_rows("runs").size == 1
+  })
+}
+
+fn try_changing(who: TestClient, seen: Seen<Booking>, change: Edit<Plan>) -> Text {
+  refusal(() => who.send(Server.booking.change(seen.value.id, change)))
+}
+
+test "a changed run has to fit too, but isn't in its own way" {
+  play(() => {
+    lab = open_lab()
+    first = plan(lab.tube, march(2, 9), leaves: [:sodium], avoids: [:sodium])
+    seen = booked(lab.ann, first)
+    _ = reserve(lab.bo, plan(lab.tube, march(5, 9), avoids: [:iron]))
+    rusty = Edit.of(first, plan(lab.tube, march(2, 9), leaves: [:iron]))
+    expect try_changing(lab.ann, seen, rusty).starts_with("Your Fe would spoil")
+
+    later = Edit.of(first, Plan { ..first, start: march(2, 11) })
+    expect try_changing(lab.ann, seen, later) == "It wasn't refused."
+    expect try_changing(lab.ann, seen, Edit.of(first, Plan { ..first, hours: 5 }))
+      .contains("changed")
+    expect refusal(() => lab.ann.send(Server.booking.cancel(seen, "")))
+      .contains("changed since you saw it")
+    _ = reserve(lab.bo, plan(lab.tube, march(2, 7), avoids: [:sodium]))
+  })
+}
+
+test "a canceled run leaves nothing, and only its owner or a manager with a reason cancels it" {
+  play(() => {
+    lab = open_lab()
+    salty = plan(lab.tube, march(2, 9), leaves: [:sodium])
+    seen = booked(lab.ann, salty)
+    expect refusal(() => lab.bo.send(Server.booking.cancel(seen, "Mine"))) == "That isn't your run."
+    expect refusal(() => lab.mia.send(Server.booking.cancel(seen, " "))) == "Tell its owner why."
+    expect try_changing(lab.mia, seen, Edit.of(salty, Plan { ..salty, hours: 5 }))
+      == "That isn't your run."
+
+    lab.mia.send(Server.booking.cancel(seen, "Repairs"))
+    _ = reserve(lab.bo, plan(lab.tube, march(3, 9), avoids: [:sodium]))
+    lab.bo.send(Server.booking.dismiss_cancellation(seen.value.id))
+    expect stored_rows("cancellations").size == 1
+    lab.ann.send(Server.booking.dismiss_cancellation(seen.value.id))
+    expect stored_rows("cancellations").is_empty()
+  })
+}
+
+test "a run that has begun can only be ended, which frees the tube and keeps the residue" {
+  play(() => {
+    lab = open_lab()
+    seen = booked(lab.ann, plan(lab.tube, march(1, 10), leaves: [:sodium], hours: 48))
+    ending = Server.booking.end_early(seen.value.id)
+    expect refusal(() => lab.ann.send(ending)) == "That run hasn't begun, so cancel it instead."
+
+    wait(90m)
+    expect refusal(() => lab.ann.send(Server.booking.cancel(seen, "")))
+      == "That run has begun, so it can only be ended early."
+    expect refusal(() => lab.mia.send(Server.booking.cancel(seen, "No"))) == "That isn't your run."
+    expect refusal(() => lab.mia.send(ending)) == "That isn't your run."
+    lab.ann.send(ending)
+    expect refusal(() => lab.ann.send(ending)) == "That run is over, so it stays in the book."
+
+    expect refusal(() => reserve(lab.bo, plan(lab.tube, march(1, 11), avoids: [:sodium])))
+      .contains("holds Na")
+    _ = reserve(lab.bo, plan(lab.tube, march(1, 11)))
   })
 }

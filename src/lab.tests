@@ -1,12 +1,12 @@
 // What the scenes share. Each begins on Monday, March 1, 2027, just after 09:00 UTC.
-import calls { CallError }
+import calls { CallError, Seen }
 import time
 import server/scenarios { TestClient }
 import ./account { joined }
-import ./booking { Hours, Plan }
+import ./booking { Booking, Hours, Plan }
 import ./people { invited }
 import ./replacements
-import ./timeline { Celsius, Elements, Sample, SampleName }
+import ./timeline { Celsius, Elements, Sample, SampleName, Span }
 import ./tubes { add_tube }
 
 // Two researchers, their manager, and the id of their one tube.
@@ -37,6 +37,17 @@ pub fn plan(
 }
 
 pub fn reserve(who: TestClient, wanted: Plan) -> Text { who.send(Server.booking.reserve(wanted)) }
+
+// Reserves, and returns the run as its owner's screen would then have it.
+pub fn booked(who: TestClient, wanted: Plan) -> Seen<Booking> {
+  span = Span { start: wanted.start, end: wanted.start + 1h * wanted.hours }
+  Seen.of(Booking {
+    id: reserve(who, wanted),
+    tube_id: wanted.tube_id,
+    span,
+    sample: wanted.sample,
+  })
+}
 
 // Returns what the server says as it refuses a call.
 pub fn refusal<T>(call: fn() -> T fails CallError) -> Text {

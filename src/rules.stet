@@ -9,13 +9,14 @@ pub State is saved_state.Stored {
 
   fn rules(before: State, after: State, edit tx: saved_state.Tx) {
     // A new table won't compile until it's listed here.
-    State { names, tubes: _, runs: _, replacements: _, reports: _ } = after
+    State { names, tubes: _, runs: _, replacements: _, reports: _, cancellations: _ } = after
 
     only_own_name = names.all_changes(before.names, (member_id, _, _) => member_id == tx.user_id)
     tx.guard_rule("only a manager can set someone else's name", only_own_name or is_manager(tx))
 
     tube_rules(before, after, edit tx)
-    run_rules(before, after, edit tx)
+    booking_rules(before, after, edit tx)
+    saved_run_rules(before, after, edit tx)
     replacement_rules(before, after, edit tx)
 
     // No mutation can make two runs overlap, or let one spoil another.
@@ -34,7 +35,7 @@ fn tube_rules(before: State, after: State, edit tx: saved_state.Tx) {
   proved require kept_managed
 }
 
-fn run_rules(before: State, after: State, edit tx: saved_state.Tx) {
+fn booking_rules(before: State, after: State, edit tx: saved_state.Tx) {
   are_own = after.runs.all_new_values(before.runs, run => run.owner_id, id => id == tx.user_id)
   kept_owners = tx.keeps_rule("nobody reserves in someone else's name", are_own)
   proved require kept_owners
@@ -53,11 +54,47 @@ fn run_rules(before: State, after: State, edit tx: saved_state.Tx) {
   kept_suited = tx.keeps_rule("a run's tube is in service, and can take the heat", suit_tubes)
   proved require kept_suited
 
-  all_fit = after.runs.all_changes(
-    before.runs,
-    (id, _, run) => run is not some(new) or after.has_room_for(id, new),
-  )
+  // A run that has begun may be at risk from a report, which mustn't stop it from being ended.
+  all_fit = after.runs.all_changes(before.runs, (id, _, new_run) => {
+    run = new_run else return true
+    run.span.has_begun(tx.now) or after.has_room_for(id, run)
+  })
+
   tx.guard_rule("a run doesn't overlap, isn't spoiled and spoils no other", all_fit)
+}
+
+fn saved_run_rules(before: State, after: State, edit tx: saved_state.Tx) {
+  are_own = after.runs.all_changes(before.runs, (id, old_run, new_run) => {
+    previous = old_run else return true
+    previous.owner_id == tx.user_id
+      or (new_run is none and is_manager(tx) and after.cancellations.has(id))
+  })
+
+  kept_own = tx.keeps_rule(
+    "only its owner changes a run, unless a manager cancels it and tells them",
+    are_own,
+  )
+  proved require kept_own
+
+  past_is_kept = after.runs.all_changes(before.runs, (_, old_run, new_run) => {
+    previous = old_run else return true
+    previous.span.start >= tx.now
+      or (new_run is some(run) and is_ended_early(previous, run, tx.now))
+  })
+
+  kept_past = tx.keeps_rule("a run that has begun can only be ended early", past_is_kept)
+  proved require kept_past
+
+  are_seen =
+    after.cancellations.all_old_rows(before.cancellations, it => it.run.owner_id == tx.user_id)
+  tx.guard_rule("only a run's owner dismisses its cancellation", are_seen)
+}
+
+fn is_ended_early(previous: Run, run: Run, now: Moment) -> Bool {
+  run.span.start == previous.span.start
+    and run.span.end == now
+    and now < previous.span.end
+    and run == Run { ..previous, span: run.span }
 }
 
 fn replacement_rules(before: State, after: State, edit tx: saved_state.Tx) {

@@ -46,6 +46,9 @@ pub ReportIndexes is store.Indexes<Text, Report> {
   fn add_keys(edit self, _id: Text, report: Report) { @tube.add(report.tube_id) }
 }
 
+// Tells a run's owner that a manager has canceled it. It's kept until they dismiss it.
+pub data Cancellation { run: Run, manager_id: Text, reason: Remark }
+
 pub type State {
   // By user id. Show these to others, and not email addresses.
   pub names: store.Table<Text, UserName> = store.Table(),
@@ -54,6 +57,7 @@ pub type State {
   pub replacements: store.Table<Text, Replacement, store.InMemory, ReplacementIndexes> =
     store.Table(),
   pub reports: store.Table<Text, Report, store.InMemory, ReportIndexes> = store.Table(),
+  pub cancellations: store.Table<Text, Cancellation> = store.Table(),  // by run id
 }
 
 pub State is store.Tables

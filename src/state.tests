@@ -16,6 +16,12 @@ fn sample_state() -> State {
   sample.replacements.insert("spare", replacement_at(80, 82))
   sample.replacements.insert("new", replacement_at(30, 32))
   sample.runs.insert("pure", Run { ..run_at(50, 60, avoids: [:sodium]), owner_id: "bo" })
+  sample.cancellations.insert("gone", Cancellation {
+    run: run_at(90, 92),
+    manager_id: "mia",
+    reason: "Repairs",
+  })
+
   sample
 }
 
@@ -98,4 +104,34 @@ test "a replacement stays while a run depends on it" {
   expect broken_rule("mia", db => db.replacements.remove("spare")) is none
   expect broken_rule("mia", db => db.replacements.remove("new")) == rule
   expect broken_rule("mia", db => db.replacements.put("new", replacement_at(64, 66))) == rule
+}
+
+test "only its owner changes a run, unless a manager cancels it and tells them" {
+  rule = "only its owner changes a run, unless a manager cancels it and tells them"
+  expect broken_rule("bo", db => db.runs.remove("pure")) is none
+  expect broken_rule(each("ann", "mia"), db => db.runs.remove("pure")) == rule
+  expect broken_rule("ann", db => db.runs.put("pure", run_at(50, 60))) == rule
+  expect broken_rule("ann", db => cancel_with_notice(edit db)) == rule
+  expect broken_rule("mia", db => cancel_with_notice(edit db)) is none
+}
+
+fn cancel_with_notice(edit db: State) {
+  run = db.runs.get("pure") else panic("the sample has it")
+  db.cancellations.put("pure", Cancellation { run, manager_id: "mia", reason: "Repairs" })
+  db.runs.remove("pure")
+}
+
+test "a run that has begun can only be ended early" {
+  rule = "a run that has begun can only be ended early"
+  expect broken_rule("ann", db => db.runs.put("salt", run_at(10, 15, leaves: [:sodium]))) is none
+  expect broken_rule("ann", db => db.runs.remove("salt")) == rule
+
+  rewritten = each(run_at(10, 15), run_at(10, 12, leaves: [:sodium]), run_at(21, 22))
+  expect broken_rule("ann", db => db.runs.put("salt", rewritten)) == rule
+}
+
+test "only a run's owner dismisses its cancellation" {
+  expect broken_rule("ann", db => db.cancellations.remove("gone")) is none
+  expect broken_rule("mia", db => db.cancellations.remove("gone"))
+    == "only a run's owner dismisses its cancellation"
 }

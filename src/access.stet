@@ -4,7 +4,7 @@ import calls
 import server/backend { User }
 import ./roles { Role }
 import ./state { Cancellation, State, Tube }
-import ./timeline { Run, Span }
+import ./timeline { Report, Run, Span }
 
 pub fn is_manager(user: User) -> Bool { user.role >= Role.manager.rank() }
 
@@ -64,4 +64,10 @@ pub fn run_for(db: State, user: User, now: Moment, id: Str, action: RunAction) -
 // The user's runs that a manager has canceled, by run id.
 pub fn own_cancellations(db: State, user: User) -> Map<Text, Cancellation> {
   db.cancellations.all().to_map().filter((_, it) => it.run.owner_id == user.id)
+}
+
+// ## Reports
+
+pub fn may_withdraw(user: User, report: Report) -> Bool {
+  report.reporter_id == user.id or is_manager(user)
 }

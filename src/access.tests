@@ -20,6 +20,7 @@ test "each route keeps users apart" with scenarios {
     :shared("/_calls/reset/*"),
     :shared("/_calls/tubes/list"),
     :shared("/_calls/booking/reserve"),
+    :shared_input("/_calls/reports/add", "tube_id"),
     // A refusal names the run that is in the way, and any tube may be asked for.
     :shared_reply("/_calls/booking/change"),
     :shared_input("/_calls/booking/change", "tube_id"),
@@ -66,7 +67,10 @@ fn set_up_users(name: Str) -> Customer {
   Customer {
     people: [user],
     staff: [copy admin, copy clerk],  // They may see every user's data.
-    staff_only: ["/_calls/people/*", "/_calls/replacements/*", "/_calls/tubes/add"],
+    staff_only: [
+      "/_calls/people/*", "/_calls/replacements/*", "/_calls/tubes/add", "/_calls/tubes/update",
+      "/_calls/tubes/set_retired",
+    ],
     refused: [(signed_out, "/_calls/account/my_name"), (clerk, only_for_admins)],
     leavers: [(leaver, admin.new_call(Server.people.set_disabled(leaver_id, true)))],
   }

@@ -6,6 +6,7 @@ import ./account_mail
 import ./booking
 import ./people
 import ./replacements
+import ./reports
 import ./reset
 import ./state { database }
 import ./tubes
@@ -23,6 +24,7 @@ pub fn add(edit router: backend.Router) {
   booking.add_routes(edit router)
   people.add_routes(edit router)
   replacements.add_routes(edit router)
+  reports.add_routes(edit router)
   reset.add_routes(edit router)
   tubes.add_routes(edit router)
   backend.add_sign_out(edit router, database)

@@ -18,6 +18,7 @@ pub State is saved_state.Stored {
     booking_rules(before, after, edit tx)
     saved_run_rules(before, after, edit tx)
     replacement_rules(before, after, edit tx)
+    report_rules(before, after, edit tx)
 
     // No mutation can make two runs overlap, or let one spoil another.
     if not tx.skips_proof {
@@ -33,6 +34,13 @@ fn tube_rules(before: State, after: State, edit tx: saved_state.Tx) {
     after.tubes.all_changes(before.tubes, (_, _, tube) => is_manager(tx) and tube is not none)
   kept_managed = tx.keeps_rule("only a manager changes a tube, and none is deleted", are_managed)
   proved require kept_managed
+
+  suit_runs = after.tubes.all_changes(before.tubes, (id, _, tube) => {
+    after.unfinished_runs(id, tx.now)
+      .all(run => tube is some(it) and it.can_run_at(run.sample.temperature))
+  })
+
+  tx.guard_rule("a tube stays fit for the runs that are booked in it", suit_runs)
 }
 
 fn booking_rules(before: State, after: State, edit tx: saved_state.Tx) {
@@ -126,6 +134,21 @@ fn replacement_rules(before: State, after: State, edit tx: saved_state.Tx) {
   })
 
   tx.guard_rule("a replacement stays while a run depends on it", none_needed)
+}
+
+fn report_rules(before: State, after: State, edit tx: saved_state.Tx) {
+  are_honest = after.reports.all_changes(before.reports, (_, old_report, new_report) => {
+    report = new_report else return true
+    old_report is none and report.reporter_id == tx.user_id and report.at == tx.now
+  })
+
+  kept_honest = tx.keeps_rule("a report has its true author and time, and isn't edited", are_honest)
+  proved require kept_honest
+
+  are_own =
+    after.reports.all_old_rows(before.reports, it => it.reporter_id == tx.user_id or is_manager(tx))
+  kept_own = tx.keeps_rule("only its author or a manager withdraws a report", are_own)
+  proved require kept_own
 }
 
 fn State.has_room_for(self, id: Str, run: Run) -> Bool {

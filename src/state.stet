@@ -85,6 +85,10 @@ pub fn State.timeline(self, tube_id: Str) -> Timeline {
   }
 }
 
+pub fn State.unfinished_runs(self, tube_id: Str, now: Moment) -> List<Run> {
+  @runs.all_with_key(it => it.tube, tube_id).values().filter(run => now < run.span.end)
+}
+
 pub const database = saved_state.Database<State>.new()
 
 // Users sign in with an email address that they've shown is theirs. Their session is in a cookie.

@@ -1,6 +1,6 @@
 // These tests break each rule in rules.stet on purpose. The mutations never do, so nothing else
 // would notice if a rule were weakened or removed.
-import ./timeline { hour, replacement_at, run_at }
+import ./timeline { hour, replacement_at, report_at, run_at }
 
 const quartz = Tube {
   details: TubeDetails { name: "Quartz", description: "", max_temperature: 1_100 },
@@ -12,6 +12,7 @@ fn sample_state() -> State {
   sample.tubes.insert("tube", quartz)
   sample.tubes.insert("retired", Tube { ..quartz, is_retired: true })
   sample.runs.insert("salt", run_at(10, 20, leaves: [:sodium]))
+  sample.reports.insert("smell", report_at(9, [:sulfur]))
   sample.replacements.insert("done", replacement_at(6, 8))
   sample.replacements.insert("spare", replacement_at(80, 82))
   sample.replacements.insert("new", replacement_at(30, 32))
@@ -134,4 +135,26 @@ test "only a run's owner dismisses its cancellation" {
   expect broken_rule("ann", db => db.cancellations.remove("gone")) is none
   expect broken_rule("mia", db => db.cancellations.remove("gone"))
     == "only a run's owner dismisses its cancellation"
+}
+
+test "a tube stays fit for the runs that are booked in it" {
+  var cooler = copy quartz
+  cooler.details.max_temperature = 799
+  unfit = each(cooler, Tube { ..quartz, is_retired: true })
+  expect broken_rule("mia", db => db.tubes.put("tube", unfit))
+    == "a tube stays fit for the runs that are booked in it"
+}
+
+test "a report has its true author and time, and isn't edited" {
+  rule = "a report has its true author and time, and isn't edited"
+  expect broken_rule("bo", db => db.reports.put("next", report_at(15, [:sodium]))) is none
+  expect broken_rule("ann", db => db.reports.put("next", report_at(15, [:iron]))) == rule
+  expect broken_rule("bo", db => db.reports.put("next", report_at(14, [:iron]))) == rule
+  expect broken_rule("bo", db => db.reports.put("smell", report_at(15, [:iron]))) == rule
+}
+
+test "only its author or a manager withdraws a report" {
+  expect broken_rule(each("bo", "mia"), db => db.reports.remove("smell")) is none
+  expect broken_rule("ann", db => db.reports.remove("smell"))
+    == "only its author or a manager withdraws a report"
 }

@@ -1,7 +1,9 @@
 // The lab's tubes, which a manager adds and looks after.
-import calls
+import calls { Edit }
 import unicode
 import server/backend { Staff, Tx, User }
+import ./access
+import ./refusals
 import ./state { State, Tube }
 
 pub type TubeDetails = state.TubeDetails
@@ -26,6 +28,45 @@ export mutation add(_manager: Staff, edit db: State, edit tx: Tx, details: TubeD
   check_name_is_free(db, id, details.name)
   db.tubes.insert(id, Tube { details })
   id
+}
+
+export mutation update(
+  _manager: Staff,
+  edit db: State,
+  edit tx: Tx,
+  id: Text,
+  change: Edit<TubeDetails>,
+) -> TubeDetails {
+  var tube = access.tube(db, id)
+  tube.details = change.over(tube.details)
+  check_name_is_free(db, id, tube.details.name)
+
+  runs = db.unfinished_runs(id, tx.now)
+  if runs.first_where(it => it.sample.temperature > tube.details.max_temperature) is some(run) {
+    reason = "{refusals.run_name(db, run)} is booked at {run.sample.temperature} °C."
+    fail calls.invalid(reason, field: "max_temperature")
+  }
+
+  db.tubes.put(id, tube)
+  tube.details
+}
+
+// A retired tube keeps its history, and takes no reservations until it's brought back.
+export mutation set_retired(
+  _manager: Staff,
+  edit db: State,
+  edit tx: Tx,
+  id: Text,
+  is_retired: Bool,
+) {
+  tube = access.tube(db, id)
+  if is_retired and db.unfinished_runs(id, tx.now).first() is some(run) {
+    fail calls.invalid(
+      "This tube can't be retired while {refusals.run_name(db, run)} is booked in it."
+    )
+  }
+
+  db.tubes.put(id, Tube { ..tube, is_retired })
 }
 
 fn check_name_is_free(db: State, id: Str, name: Str) {

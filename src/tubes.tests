@@ -1,9 +1,12 @@
+import calls { Edit }
 import test_tabs { css }
 import server/scenarios { TestClient, anonymous, kill, start }
 import ./account { joined, signed_in }
+import ./lab { booked, march, open_lab, plan, refusal, reserve }
 import ./main { play }
 import ./state { TubeName }
 import ./timeline { Celsius }
+import ./booking
 
 pub fn add_tube(manager: TestClient, name: TubeName, max_temperature: Celsius = 1_200) -> Text {
   manager.send(Server.tubes.add(TubeDetails { name, description: "", max_temperature }))
@@ -18,6 +21,33 @@ test "only a manager adds a tube, and only the lab's people see it" with scenari
     start([])
     expect ann.send(Server.tubes.list()).map(tube => Text(tube.details.name)) == ["Alumina 1"]
     expect anonymous().send(Server.tubes.list()) fails e and e.kind is :signed_out
+  })
+}
+
+test "a tube isn't derated or retired under a run that's booked in it" with scenarios {
+  play(() => {
+    lab = open_lab()
+    seen = booked(lab.ann, plan(lab.tube, march(2, 9), temperature: 900))
+    details = copy lab.mia.send(Server.tubes.list())[0].details
+    derating = Server.tubes.update(lab.tube, Edit.of(details, TubeDetails {
+      ..details,
+      max_temperature: 899,
+    }))
+
+    retiring = Server.tubes.set_retired(lab.tube, true)
+    expect refusal(() => lab.mia.send(derating)) == "Ann's “Powder” is booked at 900 °C."
+    expect refusal(() => lab.mia.send(retiring))
+      == "This tube can't be retired while Ann's “Powder” is booked in it."
+
+    lab.ann.send(Server.booking.cancel(seen, ""))
+    expect lab.mia.send(derating).max_temperature == 899
+    lab.mia.send(retiring)
+    expect refusal(() => reserve(lab.ann, plan(lab.tube, march(2, 9))))
+      == "Alumina 1 has been retired."
+    expect refusal(() => lab.replace_tube(march(2, 9))) == "Alumina 1 has been retired."
+
+    lab.mia.send(Server.tubes.set_retired(lab.tube, false))
+    _ = reserve(lab.ann, plan(lab.tube, march(2, 9)))
   })
 }
 

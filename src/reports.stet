@@ -1,0 +1,32 @@
+// Reports of contamination that no run declared. A report is a fact, so it's accepted even if it
+// puts someone's run at risk.
+import calls
+import server/backend { Tx, User }
+import ./access
+import ./state { State }
+import ./timeline { Elements, Remark, Report }
+
+export mutation add(
+  _user: User,
+  edit db: State,
+  edit tx: Tx,
+  tube_id: Text,
+  found: Elements,
+  remark: Remark,
+) -> Text {
+  _ = access.tube(db, tube_id)
+  if found.is_empty() {
+    fail calls.invalid("Choose the elements that were found.", field: "found")
+  }
+
+  id = tx.new_id()
+  db.reports.insert(id, Report { tube_id, reporter_id: tx.user_id, at: tx.now, found, remark })
+  id
+}
+
+// For a report that was a mistake. Reports are never edited, so its id says which one was seen.
+export mutation withdraw(user: User, edit db: State, id: Text) {
+  report = db.reports.get(id) else return
+  if not access.may_withdraw(user, report) { fail calls.forbidden("That isn't your report.") }
+  db.reports.remove(id)
+}

@@ -80,7 +80,7 @@ export mutation end_early(user: User, edit db: State, edit tx: Tx, id: Text) {
 }
 
 // Fails unless the plan's time is still to come, and its tube can take the heat.
-fn planned_run(db: State, owner_id: Str, now: Moment, plan: Plan) -> Run {
+pub fn planned_run(db: State, owner_id: Str, now: Moment, plan: Plan) -> Run {
   tube = access.tube_in_service(db, plan.tube_id)
   limit = tube.details.max_temperature
   if plan.sample.temperature > limit {
@@ -94,7 +94,7 @@ fn planned_run(db: State, owner_id: Str, now: Moment, plan: Plan) -> Run {
 
 // Fails unless the run fits among its tube's others. The run that's saved as `id` is left out of
 // those, since this one takes its place.
-fn check_fits(db: State, id: Str, run: Run) {
+pub fn check_fits(db: State, id: Str, run: Run) {
   claim if succeeds { db.has_own_time(id, run) and db.is_unspoiled(id, run) }
   claim if succeeds { db.spoils_nothing(id, run) }
 

@@ -37,6 +37,21 @@ pub data Timeline {
   reports: Map<Text, Report> = Map(),
 }
 
+// The latest replacement to have begun by `at`.
+pub fn Timeline.last_replaced(self, at: Moment) -> Moment? {
+  @replacements.map((_, it) => it.span.start).filter(start => start < at).max()
+}
+
+// Leaves out the tubes that had been thrown away by `at`, so that a screen's work doesn't grow with
+// the years. Nothing from then on depends on them.
+pub fn Timeline.since(take self, at: Moment) -> Timeline {
+  replaced = @last_replaced(at) else return self
+  @runs.retain((_, run) => run.span.start >= replaced)
+  @replacements.retain((_, replacement) => replacement.span.start >= replaced)
+  @reports.retain((_, report) => report.at >= replaced)
+  self
+}
+
 // ## Residue
 
 // Whether residue that got into the tube at `since` is still there at `at`.

@@ -76,3 +76,90 @@ test "a run depends on the one replacement that stands between it and harm" {
   expect tube.dependents("new").keys() == ["fussy"]
   expect tube.dependents("newer").is_empty()
 }
+
+// ## Generated books
+
+// So few elements and hours that runs often meet.
+const few: [Element; 3] = [:lithium, :sodium, :iron]
+
+pub type StepKind = run | replacement | report
+pub type Start = Int where 0 <= it <= 40
+pub type Length = Int where 1 <= it <= 4
+pub data Step { kind: StepKind, start: Start, length: Length, leaves: [Bool; 3], avoids: [Bool; 3] }
+
+fn chosen(flags: [Bool; 3]) -> Elements {
+  var list = List<Element>()
+  for i, is_chosen in flags {
+    if is_chosen { list.push(few[i]) }
+  }
+
+  list
+}
+
+pub fn Step.run(self) -> Run {
+  run_at(@start, @start + @length, chosen(@leaves), chosen(@avoids))
+}
+
+// Takes each step that the book would accept.
+pub fn built_from(steps: [Step]) -> Timeline {
+  var tube = Timeline {}
+  for i, step in steps {
+    run = step.run()
+    match step.kind {
+      :run => if tube.conflict(run) is none { tube.runs["{i}"] = run }
+      :replacement => if tube.overlap(run.span) is none {
+        tube.replacements["{i}"] = replacement_at(step.start, step.start + step.length)
+      }
+      :report => tube.reports["{i}"] = report_at(step.start, chosen(step.leaves))
+    }
+  }
+
+  tube
+}
+
+// A plain model: goes through the hours in order, as the tube itself would.
+fn replayed(tube: Timeline, until: Int) -> List<Element> {
+  var held = List<Element>()
+  for number in 0..until {
+    if tube.replacements.any((_, it) => it.span.start == hour(number)) { held.clear() }
+    for _, run in tube.runs {
+      if run.span.start == hour(number) { held.extend(run.sample.leaves) }
+    }
+
+    for _, report in tube.reports {
+      if report.at == hour(number) { held.extend(report.found) }
+    }
+  }
+
+  elements.tidy(held)
+}
+
+test "a tube's contents are what replaying its hours gives" (steps: List<Step>, at: Start) {
+  tube = built_from(steps)
+  expect tube.contents(hour(at)) == replayed(tube, at)
+}
+
+test "leaving out earlier tubes changes nothing from then on" (
+  steps: List<Step>,
+  at: Start,
+  next: Step,
+) {
+  tube = built_from(steps)
+  recent = tube.since(hour(min(at, next.start)))
+  expect recent.contents(hour(next.start)) == tube.contents(hour(next.start))
+  expect recent.conflict(next.run()) == tube.conflict(next.run())
+}
+
+test "a run depends on a replacement just if removing it would spoil the run" (steps: List<Step>) {
+  var tube = built_from(steps)
+  tube.reports.clear()
+  for id, _ in tube.replacements {
+    var without = copy tube
+    without.replacements.swap_remove(id)
+    spoiled = without.runs.filter((_, run) => {
+      run.sample.is_harmed_by(replayed(without, run.span.start.seconds() / 3_600))
+    })
+
+    expect tube.dependents(id) == spoiled
+  }
+}

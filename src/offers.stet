@@ -1,0 +1,145 @@
+// Offers suitable times for a sample, favoring tubes that already carry its elements.
+import time
+import tzdata
+import zone { Zone }
+import server/backend { Now, User }
+import ../share/elements { Element }
+import ./booking { Hours, Plan }
+import ./openings { Window }
+import ./refusals
+import ./state { State }
+import ./timeline { Run, Sample, Timeline }
+import ./tubes { ListedTube }
+
+const days_searched = 28
+const starts_offered = 4
+
+// `zone` is the name of the searcher's time zone. `moving` is the id of a run that they're
+// changing, which mustn't stand in its own way.
+pub data Search {
+  sample: Sample,
+  hours: Hours,
+  first_day: time.Date,
+  with_weekends: Bool,
+  zone: Text,
+  moving: Text?,
+}
+
+// Of the elements that a sample leaves, those that the tube will hold anyway, and those it won't.
+pub data Match { carried: List<Element>, added: List<Element> }
+
+pub data Offer { tube: ListedTube, fit: Match, starts: List<Moment> }
+pub data RuledOut { tube: ListedTube, reason: Text }
+
+// The best offer is first.
+pub data Results { offers: List<Offer> = [], ruled_out: List<RuledOut> = [] }
+
+export query find(_user: User, db: State, now: Now, search: Search) -> Results {
+  windows = windows_for(search, now)
+  var results = Results {}
+  for tube in tubes.in_order(db) {
+    if not tube.is_retired { results.search_tube(db, tube, now, search, windows) }
+  }
+
+  results.offers.sort_by(offer => rank(offer))
+  results
+}
+
+// The fewer elements a run adds to a tube, the more samples that tube stays fit for.
+fn rank(offer: Offer) -> (Int, Moment) { (offer.fit.added.size, offer.starts[0]) }
+
+fn windows_for(search: Search, now: Moment) -> List<Window> {
+  local = tzdata.load(search.zone) else Zone.new_utc()
+  first = max(search.first_day, local.to_local(now).date)
+  last = first.plus_days(days_searched - 1) else return []
+  days = first.through(last).filter(day => search.with_weekends or day.weekday() <= 5)
+  openings.working_hours(days, local, now).filter(it => refusals.for_start(it.latest, now) is none)
+}
+
+fn Results.search_tube(
+  edit self,
+  db: State,
+  tube: ListedTube,
+  now: Moment,
+  search: Search,
+  windows: [Window],
+) {
+  limit = tube.details.max_temperature
+  if search.sample.temperature > limit {
+    return @ruled_out.push(RuledOut { tube, reason: "It can't go above {limit} °C." })
+  }
+
+  others = others_in(db, tube.id, now, search.moving)
+  tries_by_day =
+    windows.map(it => openings.candidates(others, it, search.sample, 1h * search.hours))
+  offers = offers_in(tube, others, tries_by_day)
+  if offers.is_empty() {
+    @ruled_out.push(RuledOut { tube, reason: why_none_fit(db, others, tries_by_day) })
+  }
+
+  @offers.append(offers)
+}
+
+fn others_in(db: State, tube_id: Str, now: Moment, moving: Text?) -> Timeline {
+  var others = db.timeline(tube_id).since(now)
+  if moving is some(id) { others.runs.swap_remove(id) }
+  others
+}
+
+// What a tube carries changes with time, so it may have two offers: its soonest, and a later one
+// that's a better match. Each has at most one start a day.
+fn offers_in(tube: ListedTube, others: Timeline, tries_by_day: [List<Run>]) -> List<Offer> {
+  var starts = Map<Match, List<Moment>>()
+  for tries in tries_by_day {
+    var seen_today = Set<Match>()
+    for run in openings.that_fit(others, tries) {
+      fit = match_with(others, run.span.start, run.sample)
+      if seen_today.add(fit) { starts.get_or_insert(fit, []).push(run.span.start) }
+    }
+  }
+
+  all = starts.map((fit, times) => Offer {
+    tube,
+    fit,
+    starts: times[..min(times.size, starts_offered)],
+  })
+
+  soonest = all.first() else return []
+  best = all.min_by(offer => rank(offer)) else soonest
+  if best == soonest { [copy soonest] } else { [copy best, copy soonest] }
+}
+
+fn match_with(others: Timeline, start: Moment, sample: Sample) -> Match {
+  held = others.contents(start)
+  Match {
+    carried: elements.shared(sample.leaves, held),
+    added: elements.without(sample.leaves, held),
+  }
+}
+
+// Residue says more than a clash of times does, so that's the reason if there's any.
+fn why_none_fit(db: State, others: Timeline, tries_by_day: [List<Run>]) -> Text {
+  for tries in tries_by_day {
+    for run in tries {
+      if others.conflict(run) is some(conflict) and conflict is not :overlaps(_) {
+        return refusals.for_conflict(db, others, conflict, run.sample)
+      }
+    }
+  }
+
+  "It has no gap that's long enough on those days."
+}
+
+pub type Verdict = fits(Match) | refused(Text)
+
+// Says what would happen if this were reserved now.
+export query check(user: User, db: State, now: Now, plan: Plan, moving: Text?) -> Verdict {
+  {
+    run = booking.planned_run(db, user.id, now, plan)
+    booking.check_fits(db, moving else "", run)
+  } catch refusal {
+    return :refused(copy refusal.message)
+  }
+
+  :fits(match_with(others_in(db, plan.tube_id, now, moving), plan.start, plan.sample))
+}

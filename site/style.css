@@ -3,10 +3,8 @@
 /* The orange of a hot furnace. The build works out the page's other colors from it. */
 @palette { color: #c2410c; gray: warm }
 
-.brand svg { color: var(--primary-text) }
 .account-link { color: inherit; text-decoration: none; --gap: 0.5rem }
 .short-form { max-width: 28rem }
-.tube-cards { display: grid; gap: 1rem; grid-template-columns: repeat(auto-fill, minmax(min(19rem, 100%), 1fr)) }
 
 .welcome {
   display: grid;
@@ -30,3 +28,62 @@
 .sign-in-again > .row { order: -1 }
 .sign-in-again::backdrop { background: var(--background) }
 fieldset[name=code] { display: contents }
+
+/* Elements. Each family has a hue, which its symbols and its cells share. */
+.alkali { --hue: 25 }
+.alkaline_earth { --hue: 65 }
+.transition { --hue: 250 }
+.lanthanide { --hue: 335 }
+.metal { --hue: 205 }
+.metalloid { --hue: 165 }
+.nonmetal { --hue: 110 }
+.halogen { --hue: 300 }
+.noble_gas { --hue: 275 }
+
+.symbol, .cell {
+  --fill: light-dark(oklch(0.9 0.075 var(--hue)), oklch(0.4 0.08 var(--hue)));
+  --ink: light-dark(oklch(0.32 0.09 var(--hue)), oklch(0.95 0.04 var(--hue)));
+  --strong: light-dark(oklch(0.66 0.15 var(--hue)), oklch(0.72 0.14 var(--hue)));
+}
+
+.symbols { display: inline-flex; flex-wrap: wrap; align-items: center; gap: 3px; vertical-align: middle }
+.symbol {
+  min-width: 1.6rem;
+  padding-inline: 0.25rem;
+  border-radius: 4px;
+  background: var(--fill);
+  color: var(--ink);
+  font-size: 0.8rem;
+  font-weight: 600;
+  line-height: 1.5rem;
+  text-align: center;
+}
+
+.periodic { container-type: inline-size; display: grid; grid-template-columns: repeat(18, minmax(0, 1fr)); gap: 2px }
+.cell {
+  display: grid;
+  place-items: center;
+  aspect-ratio: 1;
+  border-radius: 15%;
+  background: var(--muted);
+  color: var(--muted-foreground);
+  font-size: 2.3cqw;
+  line-height: 1;
+  transition: background-color 0.2s;
+}
+.cell.set-apart { margin-top: 0.3rem }
+.cell.lit { background: var(--fill); color: var(--ink); font-weight: 700; box-shadow: inset 0 0 0 1.5px var(--strong) }
+
+@container (width < 28rem) {
+  .cell { font-size: 0 }
+  .cell.lit { background: var(--strong) }
+}
+
+/* Tubes */
+.tube-cards { display: grid; gap: 1rem; grid-template-columns: repeat(auto-fill, minmax(min(19rem, 100%), 1fr)) }
+.tube-card { position: relative; --gap: 0.75rem; display: flex; flex-direction: column }
+.tube-card h2 { font-size: 1.1rem }
+.tube-card.retired { opacity: 0.65 }
+.tube-age { display: grid; margin-top: auto; font-size: 0.85rem }
+.day-picker [type=date] { width: auto }
+.day-picker [type=range] { flex: 1 1 12rem; max-width: 32rem }

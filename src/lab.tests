@@ -1,8 +1,9 @@
 // What the scenes share. Each begins on Monday, March 1, 2027, just after 09:00 UTC.
 import calls { CallError, Seen }
+import test_tabs { BrowserTab, open_blank_tab }
 import time
 import server/scenarios { TestClient }
-import ./account { joined }
+import ./account { joined, sign_in_by_form }
 import ./booking { Booking, Hours, Plan }
 import ./people { invited }
 import ./replacements
@@ -47,6 +48,15 @@ pub fn booked(who: TestClient, wanted: Plan) -> Seen<Booking> {
     span,
     sample: wanted.sample,
   })
+}
+
+// Signs someone in on a device that's set to this time zone.
+pub fn tab_in_zone(name: Str, zone: Str, address: Str) -> BrowserTab {
+  tab = open_blank_tab()
+  tab.set_time_zone(zone)
+  tab.visit(address)
+  sign_in_by_form(tab, name, "a-password")
+  tab
 }
 
 // Returns what the server says as it refuses a call.

@@ -4,6 +4,7 @@ import server/http
 import ./account
 import ./account_mail
 import ./booking
+import ./contents
 import ./offers
 import ./people
 import ./replacements
@@ -23,6 +24,7 @@ pub fn config() -> http.Config {
 pub fn add(edit router: backend.Router) {
   account.add_routes(edit router)
   booking.add_routes(edit router)
+  contents.add_routes(edit router)
   offers.add_routes(edit router)
   people.add_routes(edit router)
   replacements.add_routes(edit router)

@@ -1,27 +1,34 @@
-// All of the lab's tubes.
+// What each of the lab's tubes holds, now or on any date.
 import icons { Icon }
+import time
 import ../../src/account
-import ../../src/tubes { ListedTube }
+import ../../src/contents { Contents }
+import ./day_picker { DayPicker }
+import ./element_views { PeriodicTable, Symbols }
 import ./layout { Shell }
 import ./tube_forms { NewTubeDialog }
+import ./when
 
 view Home() at "/" in Shell { <a href="/tubes">"See the tubes"</a> }
 
-view TubesScreen() at "/tubes" in Shell {
-  live all_tubes = await Server.tubes.list()
+view TubesScreen(edit day: time.Date? = none) at "/tubes" in Shell {
+  live all_tubes = await Server.contents.of_all(day_picker.moment_for(@day))
   live is_manager = await Server.account.is_manager()
   var is_adding = false
 
   <title>"Tubes"</title>
   <header>
-    <h1>"Tubes"</h1>
+    <hgroup>
+      <h1>"Tubes"</h1>
+      <p>"What each one holds {day_picker.describe(@day)}"</p>
+    </hgroup>
     if @is_manager {
       <button on.click={@is_adding = true}><Icon name={icons.plus}/>"Add a tube"</button>
     }
   </header>
-  if @all_tubes.is_empty() { <NoTubes/> }
+  if @all_tubes.is_empty() { <NoTubes/> } else { <DayPicker day={edit @day}/> }
   <div class="tube-cards">
-    for tube in @all_tubes { <TubeCard tube={tube}/> }
+    for shown in @all_tubes key shown.tube.id { <TubeCard shown={shown}/> }
   </div>
   if @is_adding { <NewTubeDialog on.close={@is_adding = false}/> }
 }
@@ -34,9 +41,41 @@ pub view NoTubes() {
   </div>
 }
 
-view TubeCard(tube: ListedTube) {
-  <article class="card stack tube-card">
-    <h2>{tube.details.name}</h2>
-    <p class="muted">"Up to {tube.details.max_temperature} °C"</p>
+view TubeCard(shown: Contents) {
+  live details = shown.tube.details
+
+  <article class="card stack tube-card" class.retired={shown.tube.is_retired}>
+    <div>
+      <div class="row">
+        <h2>{@details.name}</h2>
+        <span class="badge end">
+          if shown.tube.is_retired { "Retired" } else { "{@details.max_temperature} °C" }
+        </span>
+      </div>
+      <small class="muted">{@details.description}</small>
+    </div>
+    <PeriodicTable lit={shown.held}/>
+    <Symbols list={shown.held} if_none="Clean"/>
+    <TubeAge shown={shown}/>
   </article>
+}
+
+pub view TubeAge(shown: Contents) {
+  <p class="muted tube-age">
+    <span>
+      {shown.run_count.with_noun("run", "runs")}
+      if shown.replaced is some(at) {
+        " since it was replaced on {when.day_of(at)}"
+      } else {
+        " so far"
+      }
+    </span>
+    <span>
+      if shown.next_replacement is some(at) {
+        "Next replacement: {when.day_of(at)}"
+      } else {
+        "No replacement planned"
+      }
+    </span>
+  </p>
 }

@@ -59,6 +59,9 @@ fieldset[name=code] { display: contents }
   text-align: center;
 }
 
+/* An element that a sample can't tolerate is an outline, so that it's never taken for residue. */
+.avoided .symbol { background: none; color: var(--destructive); box-shadow: inset 0 0 0 1px currentColor }
+
 .periodic { container-type: inline-size; display: grid; grid-template-columns: repeat(18, minmax(0, 1fr)); gap: 2px }
 .cell {
   display: grid;
@@ -87,3 +90,18 @@ fieldset[name=code] { display: contents }
 .tube-age { display: grid; margin-top: auto; font-size: 0.85rem }
 .day-picker [type=date] { width: auto }
 .day-picker [type=range] { flex: 1 1 12rem; max-width: 32rem }
+
+/* Runs */
+.entry { flex-wrap: wrap }
+.entry > div { flex: 1 1 16rem }
+.entry-title { color: inherit; font-weight: 600; text-decoration: none; overflow-wrap: anywhere }
+a.entry-title:hover { text-decoration: underline }
+.entry-elements { display: flex; flex-wrap: wrap; align-items: center; gap: 0.25rem 0.5rem; font-size: 0.85rem }
+
+.facts { display: grid; grid-template-columns: auto 1fr; align-items: center; align-content: start; gap: 1rem 2rem }
+.facts dt { color: var(--muted-foreground) }
+.facts dd { margin: 0 }
+@media (width < 36rem) {
+  .facts { grid-template-columns: 1fr; gap: 0.25rem }
+  .facts dd:not(:last-child) { margin-bottom: 0.75rem }
+}

@@ -21,6 +21,7 @@ test "each route keeps users apart" with scenarios {
     :shared("/_calls/tubes/list"),
     :shared("/_calls/contents/*"),
     :shared("/_calls/offers/*"),
+    :shared("/_calls/runs/details"),
     :shared("/_calls/booking/reserve"),
     :shared_input("/_calls/reports/add", "tube_id"),
     // A refusal names the run that is in the way, and any tube may be asked for.

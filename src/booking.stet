@@ -8,6 +8,8 @@ import ./timeline { Remark, Run, Sample, Span }
 
 pub type Hours = Int where 1 <= it <= 336, "Enter a whole number of hours, from 1 to 336."
 
+pub type Reason = Remark
+
 // A run as someone asks for it.
 pub data Plan { tube_id: Text, start: Moment, hours: Hours, sample: Sample }
 
@@ -55,7 +57,7 @@ export mutation cancel(
   edit db: State,
   edit tx: Tx,
   seen: Seen<Booking>,
-  reason: Remark = "",
+  reason: Reason = "",
 ) {
   id = seen.value.id
   if not db.runs.has(id) { return }

@@ -10,6 +10,7 @@ import ./people
 import ./replacements
 import ./reports
 import ./reset
+import ./runs
 import ./state { database }
 import ./tubes
 
@@ -30,6 +31,7 @@ pub fn add(edit router: backend.Router) {
   replacements.add_routes(edit router)
   reports.add_routes(edit router)
   reset.add_routes(edit router)
+  runs.add_routes(edit router)
   tubes.add_routes(edit router)
   backend.add_sign_out(edit router, database)
   router.background(() => account_mail.send_codes(database))

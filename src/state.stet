@@ -85,6 +85,14 @@ pub fn State.timeline(self, tube_id: Str) -> Timeline {
   }
 }
 
+// A tube's replacements and reports, which are few, without its runs.
+pub fn State.upkeep(self, tube_id: Str) -> Timeline {
+  Timeline {
+    replacements: @replacements.all_with_key(it => it.tube, tube_id).to_map(),
+    reports: @reports.all_with_key(it => it.tube, tube_id).to_map(),
+  }
+}
+
 pub fn State.unfinished_runs(self, tube_id: Str, now: Moment) -> List<Run> {
   @runs.all_with_key(it => it.tube, tube_id).values().filter(run => now < run.span.end)
 }

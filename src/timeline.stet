@@ -83,6 +83,12 @@ pub fn Timeline.endangers(self, report: Report, run: Run) -> Bool {
   @lingers(report.at, run.span.end) and run.sample.is_harmed_by(report.found)
 }
 
+// The reported elements that would spoil this run.
+pub fn Timeline.risks_to(self, run: Run) -> List<Element> {
+  found = @reports.values().filter(report => @endangers(report, run)).flat_map(it => copy it.found)
+  elements.shared(found, run.sample.avoids)
+}
+
 // ## Adding a run
 
 // What stands in a new run's way. Each Text is the id of a run, a replacement or a report.
@@ -138,7 +144,7 @@ pub fn Timeline.dependents(self, replacement_id: Str) -> Map<Text, Run> {
   @runs.filter((_, run) => @depends_on(run, replacement_id))
 }
 
-fn Timeline.depends_on(self, run: Run, replacement_id: Str) -> Bool {
+pub fn Timeline.depends_on(self, run: Run, replacement_id: Str) -> Bool {
   claim result == @needs(run, replacement_id)
 
   replacement = @replacements.get(replacement_id) else return false

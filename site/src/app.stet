@@ -4,8 +4,10 @@ import icons { Icon }
 import site
 import ./layout { Layout }
 import ./account_screen
+import ./my_runs_screen
 import ./people_screen
 import ./reset_screens
+import ./run_screen
 import ./sign_in { SignInForm }
 import ./tubes_screen
 

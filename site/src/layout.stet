@@ -37,6 +37,9 @@ pub view Shell(children: view()) in Layout {
     <header>
       <a class="brand" href="/"><Icon name={icons.flame}/>"What the Furnace Held"</a>
       <nav>
+        <a href="/runs" aria-current={current("runs")}>
+          <Icon name={icons.flask_conical}/>"My runs"
+        </a>
         <a href="/tubes" aria-current={current("tubes")}><Icon name={icons.cylinder}/>"Tubes"</a>
         if @is_manager {
           <a href="/people" aria-current={current("people")}><Icon name={icons.users}/>"People"</a>

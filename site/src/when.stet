@@ -31,3 +31,11 @@ pub fn day_label(day: time.Date) -> Text {
 }
 
 pub fn day_of(at: Moment) -> Text { day_label(date_of(at)) }
+
+pub fn day_and_time(at: Moment) -> Text { "{day_of(at)}, {locale.moment_time(at)}" }
+
+// The end's day is only given if it isn't the start's.
+pub fn between(start: Moment, end: Moment) -> Text {
+  until = if date_of(start) == date_of(end) { locale.moment_time(end) } else { day_and_time(end) }
+  "{day_and_time(start)} – {until}"
+}

@@ -1,0 +1,116 @@
+// One run, with what its owner or a manager can do to it.
+import calls
+import icons { Icon }
+import locale
+import router
+import widgets/dialog
+import widgets/toasts
+import ../../share/elements
+import ../../src/booking
+import ../../src/runs { RunDetails, ShownRun }
+import ./element_views { Symbols }
+import ./layout { Field, Shell }
+import ./run_views { StageBadge }
+import ./when
+
+view RunScreen(id: Text) at "/runs/{id}" in Shell {
+  live details = await Server.runs.details(id)
+  live run = @details.run
+
+  <title>{@run.booking.sample.name}</title>
+  <header>
+    <hgroup>
+      <h1 class="row">{@run.booking.sample.name}<StageBadge run={@run}/></h1>
+      <p>
+        "{@run.owner}'s run in "
+        <a href="/tubes/{@run.booking.tube_id}">{@run.tube_name}</a>
+      </p>
+    </hgroup>
+    if @details.allowed.has(:cancel) { <CancelButton run={@run}/> }
+    if @details.allowed.has(:end_early) { <EndButton id={id}/> }
+  </header>
+  if not @run.at_risk_from.is_empty() { <RiskAlert run={@run}/> }
+  <div class="columns">
+    <RunFacts details={@details}/>
+  </div>
+}
+
+view RiskAlert(run: ShownRun) {
+  <p class="alert danger">
+    <Icon name={icons.triangle_alert}/>
+    <span>
+      "This sample can't tolerate {elements.in_words(run.at_risk_from)}, which someone reported in the tube after it was reserved. "
+      if run.stage is :planned {
+        "It needs another tube, or this one replaced before it starts."
+      } else {
+        "It may have been spoiled."
+      }
+    </span>
+  </p>
+}
+
+view RunFacts(details: RunDetails) {
+  live span = details.run.booking.span
+  live sample = details.run.booking.sample
+
+  <dl class="card facts wide">
+    <dt>"When"</dt>
+    <dd>
+      {when.between(@span.start, @span.end)}
+      <span class="muted">" ({locale.duration(@span.end - @span.start)})"</span>
+    </dd>
+    <dt>"Peak temperature"</dt>
+    <dd>"{@sample.temperature} °C"</dd>
+    <dt>"Leaves behind"</dt>
+    <dd><Symbols list={@sample.leaves} if_none="Nothing"/></dd>
+    <dt>"Can't tolerate"</dt>
+    <dd><Symbols list={@sample.avoids} if_none="Nothing listed" class="avoided"/></dd>
+    <dt>"In the tube before it"</dt>
+    <dd><Symbols list={details.held_before} if_none="Nothing: the tube is clean"/></dd>
+    if details.relies_on is some(at) {
+      <dt>"Depends on"</dt>
+      <dd>"The replacement on {when.day_of(at)}"</dd>
+    }
+  </dl>
+}
+
+view EndButton(id: Text) {
+  <button
+    on.click={
+      detail = "The tube is free for others from now on. What the run leaves behind still counts."
+      if await dialog.confirm("End this run now?", detail: detail, accept: "End it") {
+        await Server.booking.end_early(id)
+      }
+    }
+  >
+    "End early"
+  </button>
+}
+
+fn cancel(seen: calls.Seen<booking.Booking>, next: Href, reason: booking.Reason = "") {
+  await Server.booking.cancel(seen, reason)
+  toasts.show("The run has been canceled.")
+  router.replace(next)
+}
+
+view CancelButton(run: ShownRun) {
+  live decision = calls.deciding_on(run.booking)
+  var is_asking = false
+
+  <button on.click={@is_asking = true}>"Cancel run"</button>
+  if @is_asking {
+    <dialog.Dialog aria-label="Cancel this run?" on.close={@is_asking = false}>
+      <form on.submit={await cancel(@decision.seen, if run.is_mine { "/runs" } else { "/" }, form)}>
+        <h2>"Cancel this run?"</h2>
+        <p>"“{run.booking.sample.name}” gives up its time in {run.tube_name}."</p>
+        if not run.is_mine {
+          <Field label="Tell {run.owner} why" name="reason" required autofocus/>
+        }
+        <footer>
+          <button type="button" on.click={@is_asking = false}>"Keep it"</button>
+          <button class="danger">"Cancel it"</button>
+        </footer>
+      </form>
+    </dialog.Dialog>
+  }
+}

@@ -1,0 +1,60 @@
+// Runs as the screens show them.
+import server/backend { Now, User }
+import ../share/elements { Element }
+import ./access { RunAction, Stage }
+import ./account { name_of }
+import ./booking { Booking, Plan }
+import ./state { State }
+import ./timeline { Run }
+
+// `at_risk_from` is the reported elements that the sample can't tolerate.
+pub data ShownRun {
+  booking: Booking,
+  tube_name: Text,
+  owner: Text,
+  is_mine: Bool,
+  stage: Stage,
+  at_risk_from: List<Element>,
+}
+
+pub fn shown(db: State, user: User, now: Moment, id: Str, run: Run) -> ShownRun {
+  ShownRun {
+    booking: booking.as_booking(id, run),
+    tube_name: access.tube(db, run.tube_id).details.name,
+    owner: name_of(db, run.owner_id),
+    is_mine: run.owner_id == user.id,
+    stage: access.stage(run.span, now),
+    at_risk_from: db.upkeep(run.tube_id).risks_to(run),
+  }
+}
+
+// `held_before` is what the tube holds as the run starts, and `relies_on` is the start of the
+// replacement that keeps it safe, if it needs one.
+pub data RunDetails {
+  run: ShownRun,
+  plan: Plan,
+  held_before: List<Element>,
+  relies_on: Moment?,
+  allowed: List<RunAction>,
+}
+
+export query details(user: User, db: State, now: Now, id: Text) -> RunDetails {
+  run = access.run(db, id)
+  tube = db.timeline(run.tube_id)
+  RunDetails {
+    run: shown(db, user, now, id, run),
+    plan: booking.as_plan(run),
+    held_before: tube.since(run.span.start).contents(run.span.start),
+    relies_on: tube.replacements
+      .filter((it, _) => tube.depends_on(run, it))
+      .values()
+      .first()?.span.start,
+    allowed: RunAction.all.filter(action => access.run_refusal(user, now, run, action) is none),
+  }
+}
+
+// The earliest is first.
+export query mine(user: User, db: State, now: Now) -> List<ShownRun> {
+  own = db.runs.all_with_key(it => it.owner, user.id).to_list()
+  own.map(((id, run)) => shown(db, user, now, id, run)).sorted_by(it => it.booking.span.start)
+}

@@ -16,3 +16,8 @@ expect in_words([:nickel, :cobalt, :lithium]) == "Li, Co and Ni"
 expect matching("s")[0] == :sulfur
 expect matching(" Co") == [:cobalt, :copper]
 expect matching("xyz").is_empty()
+
+test "an element's own name and symbol find it first" {
+  element = each(Element.all)
+  expect matching(element.name)[0] == element and matching(element.symbol)[0] == element
+}

@@ -92,6 +92,8 @@ fieldset[name=code] { display: contents }
 .day-picker [type=range] { flex: 1 1 12rem; max-width: 32rem }
 
 /* Runs */
+main > .alert { max-width: none }
+.badge { letter-spacing: normal }
 .entry { flex-wrap: wrap }
 .entry > div { flex: 1 1 16rem }
 .entry-title { color: inherit; font-weight: 600; text-decoration: none; overflow-wrap: anywhere }
@@ -104,4 +106,45 @@ a.entry-title:hover { text-decoration: underline }
 @media (width < 36rem) {
   .facts { grid-template-columns: 1fr; gap: 0.25rem }
   .facts dd:not(:last-child) { margin-bottom: 0.75rem }
+}
+
+/* Reserving */
+.planner { display: grid; grid-template-columns: minmax(0, 23rem) minmax(0, 1fr); align-items: start; gap: 2rem 3.5rem }
+.pair { display: grid; grid-template-columns: 1fr 1fr; gap: 1rem }
+.element-field { display: grid; gap: 0.25rem }
+.option-symbol { display: inline-block; width: 1.75rem }
+.picker { --popover-width: min(38rem, 96vw); overflow-x: auto }
+.picker .periodic { min-width: 32rem }
+.picker .cell:hover { background: var(--fill); color: var(--ink) }
+.suggestion { justify-content: space-between }
+.finder { --gap: 1.5rem; align-items: center }
+.finder label { display: flex; align-items: center; align-self: center; gap: 0.5rem; min-height: 0; margin: 0; padding: 0 }
+.offers, .offer { --gap: 0.75rem }
+.offer > *, .tube-card > * { margin-block: 0 }
+.offers > h3 { margin-top: 1rem }
+.offers[aria-busy=true] { opacity: 0.6 }
+.starts { display: grid; grid-template-columns: repeat(auto-fill, minmax(7.5rem, 1fr)); gap: 0.5rem }
+.starts button { display: grid; gap: 0; height: auto; padding-block: 0.4rem }
+.starts [aria-pressed=true] { background: var(--primary); color: var(--primary-foreground) }
+.starts small { color: inherit; font-weight: 400 }
+
+.decision {
+  position: sticky;
+  bottom: 1rem;
+  display: grid;
+  grid-template-columns: 11rem auto 1fr auto;
+  align-items: end;
+  gap: 1rem;
+  max-width: none;
+  padding: 1rem;
+  box-shadow: 0 4px 24px rgb(0 0 0 / 0.12);
+}
+.decision [role=status] { display: grid; align-self: center; gap: 0.25rem }
+.decision > button { align-self: end }
+.decision p { margin: 0 }
+.decision .form-error { grid-column: 1 / -1 }
+
+@media (width < 56rem) {
+  .planner, .decision { grid-template-columns: minmax(0, 1fr) }
+  .decision { position: static; box-shadow: none }
 }

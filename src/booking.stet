@@ -44,7 +44,8 @@ export mutation change(
   id: Text,
   plan: Edit<Plan>,
 ) -> Plan {
-  wanted = plan.over(as_plan(access.run_for(db, user, tx.now, id, :change)))
+  saved = as_plan(access.run_for(db, user, tx.now, id, :change))
+  wanted = plan.over(saved, message: "This run has been changed elsewhere. Reload to see how.")
   run = planned_run(db, tx.user_id, tx.now, wanted)
   check_fits(db, id, run)
   db.runs.put(id, run)

@@ -77,10 +77,10 @@ test "an owner cancels a planned run, and ends one that's under way" {
 
     move_clock(90m)
     tab.visit("/runs/{soon}")
-    expect buttons(tab) == ["End early"]
+    expect buttons(tab) == ["Run again", "End early"]
     tab.click("End early")
     tab.click("End it")
-    expect buttons(tab).is_empty()
+    expect buttons(tab) == ["Run again"]
     expect tab.texts(css(".facts dd"))[0].starts_with("Mon, Mar 1, 10:00 AM – 10:30 AM")
   })
 }

@@ -6,6 +6,7 @@ import ./layout { Layout }
 import ./account_screen
 import ./my_runs_screen
 import ./people_screen
+import ./reserve_screens
 import ./reset_screens
 import ./run_screen
 import ./sign_in { SignInForm }

@@ -37,6 +37,9 @@ pub view Shell(children: view()) in Layout {
     <header>
       <a class="brand" href="/"><Icon name={icons.flame}/>"What the Furnace Held"</a>
       <nav>
+        <a href="/reserve" aria-current={current("reserve")}>
+          <Icon name={icons.circle_plus}/>"Reserve"
+        </a>
         <a href="/runs" aria-current={current("runs")}>
           <Icon name={icons.flask_conical}/>"My runs"
         </a>

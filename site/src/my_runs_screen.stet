@@ -19,6 +19,7 @@ view MyRunsScreen() at "/runs" in Shell {
     <div class="empty">
       <Icon name={icons.flask_conical}/>
       <p>"You have nothing reserved."</p>
+      <a class="button primary" href="/reserve">"Reserve a furnace"</a>
     </div>
   } else {
     <ul class="list">

@@ -26,6 +26,8 @@ view RunScreen(id: Text) at "/runs/{id}" in Shell {
         <a href="/tubes/{@run.booking.tube_id}">{@run.tube_name}</a>
       </p>
     </hgroup>
+    if @details.allowed.has(:change) { <a class="button" href="/runs/{id}/change">"Change"</a> }
+    if @run.is_mine { <a class="button" href="/runs/{id}/repeat">"Run again"</a> }
     if @details.allowed.has(:cancel) { <CancelButton run={@run}/> }
     if @details.allowed.has(:end_early) { <EndButton id={id}/> }
   </header>

@@ -25,7 +25,9 @@ const amounts = ascii_set("0123456789.()[]")
 // The elements in each word of `name` that reads as a formula, less those that leave as a gas.
 pub fn likely_residue(name: Str) -> List<Element> {
   var found = List<Element>()
-  for word in words(name) {
+  all_words = words(name)
+  for i, word in all_words {
+    if all_words.get(i + 1) is some("free") { continue }  // "Co-free" names what isn't there.
     spelled_out = shorthand(letters(word))
     found.append(parse(if spelled_out.is_empty() { word[..] } else { spelled_out }) else [])
   }

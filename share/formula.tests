@@ -11,6 +11,7 @@ test "a formula gives its elements, less the gases" {
 test "a lab's shorthand is spelled out" {
   expect residue("NMC811") == "Li, Mn, Co and Ni"
   expect residue("Ta-doped LLZO, batch 3") == "Li, Zr, La and Ta"
+  expect residue("Co-free LiNiO2") == "Li and Ni"
   expect residue("LFP/C") == "Li, C, P and Fe"
 }
 

@@ -41,12 +41,10 @@ export query find(_user: User, db: State, now: Now, search: Search) -> Results {
     if not tube.is_retired { results.search_tube(db, tube, now, search, windows) }
   }
 
-  results.offers.sort_by(offer => rank(offer))
+  // The fewer elements a run adds to a tube, the more samples that tube stays fit for.
+  results.offers.sort_by(offer => (offer.fit.added.size, offer.starts[0]))
   results
 }
-
-// The fewer elements a run adds to a tube, the more samples that tube stays fit for.
-fn rank(offer: Offer) -> (Int, Moment) { (offer.fit.added.size, offer.starts[0]) }
 
 fn windows_for(search: Search, now: Moment) -> List<Window> {
   local = tzdata.load(search.zone) else Zone.new_utc()
@@ -86,8 +84,8 @@ fn others_in(db: State, tube_id: Str, now: Moment, moving: Text?) -> Timeline {
   others
 }
 
-// What a tube carries changes with time, so it may have two offers: its soonest, and a later one
-// that's a better match. Each has at most one start a day.
+// What a tube carries changes with time, so it has an offer for each way that it matches the
+// sample. An offer has at most one start a day.
 fn offers_in(tube: ListedTube, others: Timeline, tries_by_day: [List<Run>]) -> List<Offer> {
   var starts = Map<Match, List<Moment>>()
   for tries in tries_by_day {
@@ -98,15 +96,7 @@ fn offers_in(tube: ListedTube, others: Timeline, tries_by_day: [List<Run>]) -> L
     }
   }
 
-  all = starts.map((fit, times) => Offer {
-    tube,
-    fit,
-    starts: times[..min(times.size, starts_offered)],
-  })
-
-  soonest = all.first() else return []
-  best = all.min_by(offer => rank(offer)) else soonest
-  if best == soonest { [copy soonest] } else { [copy best, copy soonest] }
+  starts.map((fit, times) => Offer { tube, fit, starts: times[..min(times.size, starts_offered)] })
 }
 
 fn match_with(others: Timeline, start: Moment, sample: Sample) -> Match {

@@ -43,6 +43,16 @@ test "a tube is offered at its soonest, and again once it's a better match" {
   })
 }
 
+test "a tube that only matches until it's replaced is still offered afterward" {
+  play(() => {
+    lab = open_lab()
+    _ = reserve(lab.ann, plan(lab.tube, march(1, 10), leaves: [:cobalt]))
+    _ = lab.replace_tube(march(2, 14))
+    expect summary(lab.bo, search_for(plan("", march(2, 0), leaves: [:cobalt])))
+      == ["Alumina 1 +nothing Mar 02 08:00", "Alumina 1 +Co Mar 02 16:00"]
+  })
+}
+
 test "a sensitive sample is offered the times after a replacement, and each can be reserved" {
   play(() => {
     lab = open_lab()

@@ -27,7 +27,7 @@
 .sign-in-again[open] { display: grid; gap: 1rem }
 .sign-in-again > .row { order: -1 }
 .sign-in-again::backdrop { background: var(--background) }
-fieldset[name=code] { display: contents }
+fieldset[name=code], fieldset[name=found] { display: contents }
 
 /* Elements. Each family has a hue, which its symbols and its cells share. */
 .alkali { --hue: 25 }
@@ -86,6 +86,11 @@ fieldset[name=code] { display: contents }
 .tube-cards { display: grid; gap: 1rem; grid-template-columns: repeat(auto-fill, minmax(min(19rem, 100%), 1fr)) }
 .tube-card { position: relative; --gap: 0.75rem; display: flex; flex-direction: column }
 .tube-card h2 { font-size: 1.1rem }
+.tube-card h2 a { color: inherit; text-decoration: none }
+.tube-card h2 a::after { content: ""; position: absolute; inset: 0; z-index: 1 }
+.tube-card:hover { border-color: var(--primary) }
+.tube-contents { display: grid; grid-template-columns: minmax(0, 3fr) minmax(0, 2fr); align-items: start; gap: 2rem 3.5rem }
+.sources .entry > div { flex-basis: 10rem }
 .tube-card.retired { opacity: 0.65 }
 .tube-age { display: grid; margin-top: auto; font-size: 0.85rem }
 .day-picker [type=date] { width: auto }
@@ -96,7 +101,8 @@ main > .alert { max-width: none }
 .badge { letter-spacing: normal }
 .entry { flex-wrap: wrap }
 .entry > div { flex: 1 1 16rem }
-.entry-title { color: inherit; font-weight: 600; text-decoration: none; overflow-wrap: anywhere }
+a.entry-title { color: inherit }
+.entry-title { font-weight: 600; text-decoration: none; overflow-wrap: anywhere }
 a.entry-title:hover { text-decoration: underline }
 .entry-elements { display: flex; flex-wrap: wrap; align-items: center; gap: 0.25rem 0.5rem; font-size: 0.85rem }
 
@@ -145,6 +151,6 @@ a.entry-title:hover { text-decoration: underline }
 .decision .form-error { grid-column: 1 / -1 }
 
 @media (width < 56rem) {
-  .planner, .decision { grid-template-columns: minmax(0, 1fr) }
+  .planner, .decision, .tube-contents { grid-template-columns: minmax(0, 1fr) }
   .decision { position: static; box-shadow: none }
 }

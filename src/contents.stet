@@ -1,6 +1,8 @@
 // What each tube holds, now or at any other moment, and where that came from.
 import server/backend { Now, User }
 import ../share/elements { Element }
+import ./access
+import ./account { name_of }
 import ./state { State }
 import ./tubes { ListedTube }
 
@@ -18,7 +20,7 @@ export query of_all(_user: User, db: State, now: Now, at: Moment?) -> List<Conte
   tubes.in_order(db).map(tube => contents_at(db, tube, at else now))
 }
 
-pub fn contents_at(db: State, tube: ListedTube, at: Moment) -> Contents {
+fn contents_at(db: State, tube: ListedTube, at: Moment) -> Contents {
   timeline = db.timeline(tube.id).since(at)
   starts = timeline.replacements.map((_, it) => it.span.start)
   Contents {
@@ -28,4 +30,57 @@ pub fn contents_at(db: State, tube: ListedTube, at: Moment) -> Contents {
     replaced: timeline.last_replaced(at),
     next_replacement: starts.filter(start => start >= at).min(),
   }
+}
+
+pub type Origin = run(id: Text) | report(id: Text, may_withdraw: Bool)
+
+// A run that was the first to bring some elements into the tube, or a report.
+pub data Source { origin: Origin, at: Moment, title: Text, person: Text, brought: List<Element> }
+
+// The earliest source is first.
+pub data TracedContents { contents: Contents, sources: List<Source> }
+
+export query of_tube(user: User, db: State, now: Now, id: Text, at: Moment?) -> TracedContents {
+  tube = tubes.listed(id, access.tube(db, id))
+  TracedContents {
+    contents: contents_at(db, tube, at else now),
+    sources: first_to_bring(sources_at(db, user, id, at else now)),
+  }
+}
+
+fn sources_at(db: State, user: User, tube_id: Str, at: Moment) -> List<Source> {
+  timeline = db.timeline(tube_id).since(at)
+  runs = timeline.runs.map((id, run) => Source {
+    origin: :run(id),
+    at: run.span.start,
+    title: run.sample.name,
+    person: name_of(db, run.owner_id),
+    brought: run.sample.leaves,
+  })
+
+  reports = timeline.reports.map((id, report) => Source {
+    origin: :report(id, access.may_withdraw(user, report)),
+    at: report.at,
+    title: report.remark,
+    person: name_of(db, report.reporter_id),
+    brought: report.found,
+  })
+
+  (runs + reports).filter(source => source.at < at).sorted_by(source => source.at)
+}
+
+// A report is kept whole even if it has nothing new, since someone may want to withdraw it.
+fn first_to_bring(sources: [Source]) -> List<Source> {
+  var held = List<Element>(), firsts = List<Source>()
+  for source in sources {
+    new = elements.without(source.brought, held)
+    held.extend(new)
+    if source.origin is :report(_, _) {
+      firsts.push(source)
+    } else if not new.is_empty() {
+      firsts.push(Source { ..source, brought: new })
+    }
+  }
+
+  firsts
 }

@@ -10,6 +10,7 @@ import ./reserve_screens
 import ./reset_screens
 import ./run_screen
 import ./sign_in { SignInForm }
+import ./tube_screen
 import ./tubes_screen
 
 const config = site.Config {}

@@ -1,7 +1,9 @@
 // The manager's forms for a tube's name and limits.
 import editing { Draft }
+import icons { Icon }
 import widgets/dialog
-import ../../src/tubes { TubeDetails }
+import widgets/menus
+import ../../src/tubes { ListedTube, TubeDetails }
 import ./layout { Field }
 
 pub view NewTubeDialog(on.close) {
@@ -22,6 +24,41 @@ pub view NewTubeDialog(on.close) {
       <footer>
         <button type="button" on.click={on.close()}>"Cancel"</button>
         <button class="primary">"Add"</button>
+      </footer>
+    </form>
+  </dialog.Dialog>
+}
+
+pub view TubeMenu(tube: ListedTube) {
+  var is_editing = false
+
+  <menus.Menu>
+    view label() { "Manage" <Icon name={icons.chevron_down}/> }
+    <menus.MenuItem on.click={@is_editing = true}>"Edit"</menus.MenuItem>
+    <menus.MenuItem on.click={await Server.tubes.set_retired(tube.id, not tube.is_retired)}>
+      if tube.is_retired { "Bring back into service" } else { "Retire" }
+    </menus.MenuItem>
+  </menus.Menu>
+  if @is_editing { <EditTubeDialog tube={tube} on.close={@is_editing = false}/> }
+}
+
+view EditTubeDialog(tube: ListedTube, on.close) {
+  var draft = Draft.of(tube.details)
+
+  <dialog.Dialog aria-label="Edit this tube" on.close={on.close()}>
+    <form
+      edits={edit @draft}
+      key={tube.id}
+      on.submit={
+        await Server.tubes.update(tube.id, form)
+        on.close()
+      }
+    >
+      <h2>"Edit this tube"</h2>
+      <TubeFields details={edit @draft}/>
+      <footer>
+        <button type="button" on.click={on.close()}>"Cancel"</button>
+        <button class="primary">"Save"</button>
       </footer>
     </form>
   </dialog.Dialog>

@@ -28,7 +28,7 @@ view TubesScreen(edit day: time.Date? = none) at "/tubes" in Shell {
   </header>
   if @all_tubes.is_empty() { <NoTubes/> } else { <DayPicker day={edit @day}/> }
   <div class="tube-cards">
-    for shown in @all_tubes key shown.tube.id { <TubeCard shown={shown}/> }
+    for shown in @all_tubes key shown.tube.id { <TubeCard shown={shown} day={@day}/> }
   </div>
   if @is_adding { <NewTubeDialog on.close={@is_adding = false}/> }
 }
@@ -41,13 +41,14 @@ pub view NoTubes() {
   </div>
 }
 
-view TubeCard(shown: Contents) {
+view TubeCard(shown: Contents, day: time.Date?) {
   live details = shown.tube.details
+  live address: Href = if day is some(chosen) { "/tubes/{shown.tube.id}?day={chosen}" } else { "/tubes/{shown.tube.id}" }
 
   <article class="card stack tube-card" class.retired={shown.tube.is_retired}>
     <div>
       <div class="row">
-        <h2>{@details.name}</h2>
+        <h2><a href={@address}>{@details.name}</a></h2>
         <span class="badge end">
           if shown.tube.is_retired { "Retired" } else { "{@details.max_temperature} °C" }
         </span>

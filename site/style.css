@@ -105,6 +105,8 @@ a.entry-title { color: inherit }
 .entry-title { font-weight: 600; text-decoration: none; overflow-wrap: anywhere }
 a.entry-title:hover { text-decoration: underline }
 .entry-elements { display: flex; flex-wrap: wrap; align-items: center; gap: 0.25rem 0.5rem; font-size: 0.85rem }
+.entry.replacement .entry-title { color: var(--success) }
+.needed-by { flex-wrap: nowrap; color: var(--muted-foreground); font-size: 0.85rem }
 
 .facts { display: grid; grid-template-columns: auto 1fr; align-items: center; align-content: start; gap: 1rem 2rem }
 .facts dt { color: var(--muted-foreground) }

@@ -4,7 +4,7 @@ import calls
 import server/backend { User }
 import ./roles { Role }
 import ./state { Cancellation, State, Tube }
-import ./timeline { Report, Run, Span }
+import ./timeline { Replacement, Report, Run, Span }
 
 pub fn is_manager(user: User) -> Bool { user.role >= Role.manager.rank() }
 
@@ -64,6 +64,13 @@ pub fn run_for(db: State, user: User, now: Moment, id: Str, action: RunAction) -
 // The user's runs that a manager has canceled, by run id.
 pub fn own_cancellations(db: State, user: User) -> Map<Text, Cancellation> {
   db.cancellations.all().to_map().filter((_, it) => it.run.owner_id == user.id)
+}
+
+// ## Replacements
+
+// Whether to offer a removal. The mutation finds out for itself, so that it can say what's wrong.
+pub fn may_remove(user: User, now: Moment, replacement: Replacement, dependents: [Run]) -> Bool {
+  is_manager(user) and not replacement.span.has_begun(now) and dependents.all(run => run.owner_id == user.id)
 }
 
 // ## Reports

@@ -19,6 +19,7 @@ test "each route keeps users apart" with scenarios {
     :shared("/_calls/account/join"),
     :shared("/_calls/reset/*"),
     :shared("/_calls/tubes/list"),
+    :shared("/_calls/agenda/*"),
     :shared("/_calls/contents/*"),
     :shared("/_calls/offers/*"),
     :shared("/_calls/runs/details"),

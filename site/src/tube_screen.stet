@@ -3,6 +3,7 @@ import icons { Icon }
 import time
 import widgets/dialog
 import ../../src/account
+import ../../src/agenda
 import ../../src/contents { Source }
 import ../../src/reports
 import ../../src/tubes { ListedTube }
@@ -10,12 +11,14 @@ import ./day_picker { DayPicker }
 import ./element_views { PeriodicTable, Symbols }
 import ./layout { Shell }
 import ./report_form { ReportDialog }
+import ./tube_agenda { Agenda }
 import ./tube_forms { TubeMenu }
 import ./tubes_screen { TubeAge }
 import ./when
 
 view TubeScreen(id: Text, edit day: time.Date? = none) at "/tubes/{id}" in Shell {
   live traced = await Server.contents.of_tube(id, day_picker.moment_for(@day))
+  live items = await Server.agenda.of_tube(id)
   live is_manager = await Server.account.is_manager()
   live tube = @traced.contents.tube
 
@@ -38,6 +41,7 @@ view TubeScreen(id: Text, edit day: time.Date? = none) at "/tubes/{id}" in Shell
       </ul>
     </div>
   </div>
+  <Agenda tube_id={id} items={@items} may_schedule={@is_manager and not @tube.is_retired}/>
 }
 
 view TubeHeader(tube: ListedTube, is_manager: Bool) {

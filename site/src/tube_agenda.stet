@@ -1,0 +1,97 @@
+// A tube's runs and replacements to come, where a manager schedules and removes replacements.
+import calls
+import icons { Icon }
+import locale
+import widgets/dialog
+import ../../src/agenda { Item, PlannedReplacement }
+import ../../src/replacements { Removal }
+import ./layout { Field }
+import ./run_views { RunItem }
+import ./when
+
+pub view Agenda(tube_id: Text, items: [Item], may_schedule: Bool) {
+  var is_scheduling = false
+
+  <section class="agenda">
+    <header>
+      <h2>"Coming up"</h2>
+      if may_schedule {
+        <button on.click={@is_scheduling = true}><Icon name={icons.refresh_cw}/>"Schedule a replacement"</button>
+      }
+    </header>
+    if items.is_empty() { <p class="muted">"Nothing is planned."</p> }
+    <ul class="list">
+      for item in items key id_of(item) {
+        match item {
+          :run(run) => <RunItem run={run} detail={run.owner}/>
+          :replacement(replacement) => <ReplacementItem replacement={replacement}/>
+        }
+      }
+    </ul>
+    if @is_scheduling { <ScheduleDialog tube_id={tube_id} on.close={@is_scheduling = false}/> }
+  </section>
+}
+
+fn id_of(item: Item) -> Text {
+  match item {
+    :run(run) => run.booking.id
+    :replacement(replacement) => replacement.id
+  }
+}
+
+view ReplacementItem(replacement: PlannedReplacement) {
+  <li class="entry replacement">
+    <div>
+      <span class="row entry-title"><Icon name={icons.refresh_cw}/>"New tube"</span>
+      <small>
+        "{when.between(replacement.span.start, replacement.span.end)} · {replacement.manager}"
+        if not replacement.remark.is_blank() { " · {replacement.remark}" }
+      </small>
+    </div>
+    if not replacement.needed_by.is_empty() {
+      <span class="row needed-by"><Icon name={icons.lock}/>"Needed by {locale.list(replacement.needed_by)}"</span>
+    }
+    if replacement.removal is some(removal) { <RemoveButton replacement={replacement} removal={removal}/> }
+  </li>
+}
+
+view RemoveButton(replacement: PlannedReplacement, removal: Removal) {
+  live decision = calls.deciding_on(removal)
+  live consequence = if replacement.needed_by.is_empty() {
+    "No run depends on it. The tube will keep its residue."
+  } else {
+    "This also cancels {locale.list(replacement.needed_by)}, which the residue would spoil."
+  }
+
+  <button
+    aria-label="Remove the replacement on {when.day_and_time(replacement.span.start)}"
+    on.click={
+      if await dialog.confirm("Remove this replacement?", detail: @consequence, accept: "Remove it", is_destructive: true) {
+        await Server.replacements.remove(@decision.seen)
+      }
+    }
+  >
+    "Remove"
+  </button>
+}
+
+view ScheduleDialog(tube_id: Text, on.close) {
+  <dialog.Dialog aria-label="Schedule a replacement" on.close={on.close()}>
+    <form
+      on.submit={
+        _ = await Server.replacements.schedule(tube_id, form)
+        on.close()
+      }
+    >
+      <h2>"Schedule a replacement"</h2>
+      <p class="muted">"From then on the tube counts as clean, and people can reserve runs that depend on that."</p>
+      <Field label="Start" name="start" type="datetime-local" value="{when.days_after(when.today, 1)}T09:00" required/>
+      <Field label="Hours out of use" name="hours" inputmode="numeric" value="2" required/>
+      <Field label="Note" name="remark" maxlength="200"/>
+      <footer>
+        <button type="button" on.click={on.close()}>"Cancel"</button>
+        <button class="primary">"Schedule"</button>
+      </footer>
+    </form>
+  </dialog.Dialog>
+}

@@ -1,0 +1,66 @@
+// What's under way or still to come in one tube.
+import server/backend { Now, User }
+import ./access
+import ./account { name_of }
+import ./refusals
+import ./replacements { Removal }
+import ./runs { ShownRun }
+import ./state { State }
+import ./timeline { Replacement, Span, Timeline }
+
+// `needed_by` names the runs that depend on it. `removal` is none if the user can't remove it.
+pub data PlannedReplacement {
+  id: Text,
+  span: Span,
+  manager: Text,
+  remark: Text,
+  needed_by: List<Text>,
+  removal: Removal?,
+}
+
+pub type Item = run(ShownRun) | replacement(PlannedReplacement)
+
+// The soonest is first.
+export query of_tube(user: User, db: State, now: Now, id: Text) -> List<Item> {
+  tube = db.timeline(id).since(now)
+  var items = List<(Moment, Item)>()
+  for run_id, run in tube.runs {
+    if now < run.span.end {
+      items.push((run.span.start, :run(runs.shown(db, user, now, run_id, run))))
+    }
+  }
+
+  for replacement_id, it in tube.replacements {
+    if now < it.span.end {
+      items.push((it.span.start, :replacement(planned(db, user, now, tube, replacement_id, it))))
+    }
+  }
+
+  items.sorted_by(item => item.0).map(item => copy item.1)
+}
+
+fn planned(
+  db: State,
+  user: User,
+  now: Moment,
+  tube: Timeline,
+  id: Str,
+  replacement: Replacement,
+) -> PlannedReplacement {
+  dependents = tube.dependents(id)
+  may_remove = access.may_remove(user, now, replacement, dependents.values())
+  PlannedReplacement {
+    id,
+    span: replacement.span,
+    manager: name_of(db, replacement.manager_id),
+    remark: replacement.remark,
+    needed_by: dependents.values()
+      .sorted_by(run => run.span.start)
+      .map(run => refusals.run_name(db, run)),
+    removal: if may_remove {
+      Removal { replacement_id: id, own_run_ids: dependents.keys() }
+    } else {
+      none
+    },
+  }
+}

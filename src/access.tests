@@ -21,6 +21,7 @@ test "each route keeps users apart" with scenarios {
     :shared("/_calls/tubes/list"),
     :shared("/_calls/agenda/*"),
     :shared("/_calls/contents/*"),
+    :shared("/_calls/history/*"),
     :shared("/_calls/offers/*"),
     :shared("/_calls/runs/details"),
     :shared("/_calls/booking/reserve"),

@@ -6,6 +6,7 @@ import ./account_mail
 import ./agenda
 import ./booking
 import ./contents
+import ./history
 import ./offers
 import ./people
 import ./replacements
@@ -28,6 +29,7 @@ pub fn add(edit router: backend.Router) {
   agenda.add_routes(edit router)
   booking.add_routes(edit router)
   contents.add_routes(edit router)
+  history.add_routes(edit router)
   offers.add_routes(edit router)
   people.add_routes(edit router)
   replacements.add_routes(edit router)

@@ -13,6 +13,7 @@ import ./layout { Shell }
 import ./report_form { ReportDialog }
 import ./tube_agenda { Agenda }
 import ./tube_forms { TubeMenu }
+import ./tube_history { History }
 import ./tubes_screen { TubeAge }
 import ./when
 
@@ -42,6 +43,7 @@ view TubeScreen(id: Text, edit day: time.Date? = none) at "/tubes/{id}" in Shell
     </div>
   </div>
   <Agenda tube_id={id} items={@items} may_schedule={@is_manager and not @tube.is_retired}/>
+  <History tube_id={id}/>
 }
 
 view TubeHeader(tube: ListedTube, is_manager: Bool) {

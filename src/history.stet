@@ -1,0 +1,70 @@
+// Everything that a tube has been through, a page at a time.
+import fields
+import text_search
+import extra/data_table { Query, ServerPage }
+import server/backend { Now, User }
+import ../share/elements { Element }
+import ./account { name_of }
+import ./state { State }
+
+pub type Kind = run | replacement | report
+
+// `text` is a run's sample, or else the remark. `left` is what went into the tube.
+pub data Event { id: Text, kind: Kind, at: Moment, text: Text, person: Text, left: List<Element> }
+pub Event is fields.Fields
+
+export query of_tube(
+  _user: User,
+  db: State,
+  now: Now,
+  id: Text,
+  query: Query,
+) -> ServerPage<Event> {
+  words = query.search_words()
+  var found = events(db, id, now).filter(event => words.all(word => event.mentions(word)))
+  found.sort_by(event => event.at)
+  if query.order("-at").is_descending { found.reverse() }
+  query.page_of(found)
+}
+
+// A symbol means just that element, or a search for "S" would find nearly every row.
+fn Event.mentions(self, word: Str) -> Bool {
+  if Element.all.first_where(it => it.symbol.lower_ascii() == word or it.name == word)
+      is some(element) {
+    return @left.has(element) or text_search.fold(@person).words().list().has(word)
+  }
+
+  text_search.contains("{@kind.name} {@text} {@person}", word)
+}
+
+fn events(db: State, tube_id: Str, now: Moment) -> List<Event> {
+  tube = db.timeline(tube_id)
+  runs = tube.runs.filter((_, run) => run.span.end <= now).map((id, run) => Event {
+    id,
+    kind: :run,
+    at: run.span.start,
+    text: run.sample.name,
+    person: name_of(db, run.owner_id),
+    left: run.sample.leaves,
+  })
+
+  replacements = tube.replacements.filter((_, it) => it.span.end <= now).map((id, it) => Event {
+    id,
+    kind: :replacement,
+    at: it.span.start,
+    text: it.remark,
+    person: name_of(db, it.manager_id),
+    left: [],
+  })
+
+  reports = tube.reports.map((id, report) => Event {
+    id,
+    kind: :report,
+    at: report.at,
+    text: report.remark,
+    person: name_of(db, report.reporter_id),
+    left: report.found,
+  })
+
+  runs + replacements + reports
+}

@@ -1,0 +1,48 @@
+import test_tabs { css, role }
+import server/scenarios { move_clock, wait }
+import ./lab { march, open_lab, plan, reserve }
+import ./main { play }
+import ./reports
+
+with scenarios, test_tabs
+
+test "the history has what's over, newest first, and can be searched by element or by word" {
+  play(() => {
+    lab = open_lab()
+    _ = reserve(lab.bo, plan(lab.tube, march(3, 9), "Sulfide", leaves: [:sulfur]))
+    _ = reserve(lab.ann, plan(lab.tube, march(1, 10), "Salts", leaves: [:sodium, :lithium]))
+    _ = reserve(lab.ann, plan(lab.tube, march(9, 9), "Planned"))
+    _ = (lab.replace_tube(march(2, 9)), lab.replace_tube(march(10, 9)))
+    tab = lab.ann.open_tab("/tubes/{lab.tube}")
+    expect tab.is_visible("Nothing has happened in this tube yet.")
+
+    move_clock(72h)
+    _ = lab.bo.send(Server.reports.add(lab.tube, [:lead], "A spill"))
+    wait(3s)
+    expect tab.texts(css("tbody tr")) == [
+      "Mar 4, 2027, 9:00 AM Contamination A spill Bo Pb",
+      "Mar 3, 2027, 9:00 AM Sulfide Bo S",
+      "Mar 2, 2027, 9:00 AM New tube Mia",
+      "Mar 1, 2027, 10:00 AM Salts Ann Li Na",
+    ]
+
+    for (search, found) in [("s", "Sulfide"), ("ann salt", "Salts")] {
+      tab.type(css("[type=search]"), search)
+      wait(1s)
+      expect tab.texts(css("tbody a")) == [found] and tab.count(css("tbody tr")) == 1
+    }
+  })
+}
+
+test "the second page starts where the first one ends" {
+  play(() => {
+    lab = open_lab()
+    for slot in 2..=13 {
+      _ = reserve(lab.ann, plan(lab.tube, march(2, 0) + 4h * slot))
+    }
+
+    move_clock(24h * 5)
+    page = lab.ann.send(Server.history.of_tube(lab.tube, Query { page: 2, page_size: 10 }))
+    expect page.total == 12 and page.rows.map(it => it.at) == [march(2, 12), march(2, 8)]
+  })
+}

@@ -156,3 +156,72 @@ a.entry-title:hover { text-decoration: underline }
   .planner, .decision, .tube-contents { grid-template-columns: minmax(0, 1fr) }
   .decision { position: static; box-shadow: none }
 }
+
+/* The week's chart */
+.chart { display: block; padding: 0; overflow-x: auto }
+.lane { display: grid; grid-template-columns: 11rem 1fr; min-width: 62rem }
+.lane + .lane { border-top: 1px solid var(--border) }
+.lane-name {
+  position: sticky;
+  left: 0;
+  z-index: 3;
+  display: grid;
+  align-content: center;
+  padding: 0.5rem 1rem;
+  border-right: 1px solid var(--border);
+  background: var(--card);
+}
+.lane-name small { display: -webkit-box; overflow: hidden; -webkit-box-orient: vertical; -webkit-line-clamp: 2 }
+.track { position: relative; min-height: 5.25rem; overflow: hidden }
+.track > * { position: absolute }
+.heading .track { min-height: 2.5rem }
+
+.day { inset-block: 0 }
+.day + .day { border-left: 1px solid var(--border) }
+.day.weekend { background: color-mix(in oklab, var(--muted) 55%, transparent) }
+.heading .day { display: flex; align-items: center; justify-content: center; gap: 0.35rem; color: var(--muted-foreground) }
+.heading .day b { color: var(--foreground) }
+.heading .today, .heading .today b { color: var(--primary-text) }
+.now { inset-block: 0; border-left: 2px solid var(--primary); opacity: 0.6; pointer-events: none }
+
+.bar { top: 0.6rem; height: 2.65rem; min-width: 0.4rem; border-radius: 5px; background: var(--accent); box-shadow: 0 0 0 1px var(--card) }
+.bar a { display: grid; align-content: center; height: 100%; color: inherit; font-size: 0.8rem; line-height: 1.25; text-decoration: none }
+.bar a > * { overflow: hidden; padding-left: min(0.4rem, 15%); color: inherit; font-size: inherit; text-overflow: ellipsis; white-space: nowrap }
+.bar.run:hover { filter: brightness(0.94) }
+.bar.mine { background: var(--primary); color: var(--primary-foreground) }
+.bar.finished { opacity: 0.7 }
+.bar.at-risk {
+  background: repeating-linear-gradient(135deg, var(--destructive-soft) 0 6px, var(--card) 6px 10px);
+  color: var(--destructive);
+  box-shadow: inset 0 0 0 1.5px var(--destructive);
+}
+.bar.new-tube { display: grid; place-content: center; overflow: hidden; background: var(--success); color: var(--card) }
+.new-tube svg { width: 0.75rem; height: 0.75rem }
+
+.phase {
+  bottom: 0.5rem;
+  height: 1.15rem;
+  overflow: hidden;
+  border-left: 1px solid var(--card);
+  background: color-mix(in oklab, #d99a2b calc(14% + var(--count, 4) * 5%), var(--card));
+  font-size: 0.72rem;
+  font-weight: 600;
+  line-height: 1.15rem;
+  container-type: inline-size;
+}
+
+/* A list that doesn't fit is cut between symbols, since "Co" cut short would read as carbon. */
+.phase > span { display: -webkit-box; padding-left: 0.4rem; overflow: hidden; -webkit-box-orient: vertical; -webkit-line-clamp: 1 }
+@container (width < 2.5rem) { .phase > span { opacity: 0 } }
+
+.phase.clean { background: var(--success-soft); color: var(--success); font-weight: 400 }
+
+.legend { --gap: 0.5rem 1.5rem; padding: 0; color: var(--muted-foreground); font-size: 0.85rem; list-style: none }
+.legend li { display: flex; align-items: center; gap: 0.4rem; margin: 0 }
+.legend span { width: 1.25rem; height: 0.8rem; border-radius: 3px }
+.centered { max-width: none; text-align: center }
+
+@media (width < 40rem) {
+  .lane { grid-template-columns: 6.5rem 1fr; min-width: 54rem }
+  .lane-name { padding-inline: 0.6rem }
+}

@@ -70,7 +70,9 @@ pub fn own_cancellations(db: State, user: User) -> Map<Text, Cancellation> {
 
 // Whether to offer a removal. The mutation finds out for itself, so that it can say what's wrong.
 pub fn may_remove(user: User, now: Moment, replacement: Replacement, dependents: [Run]) -> Bool {
-  is_manager(user) and not replacement.span.has_begun(now) and dependents.all(run => run.owner_id == user.id)
+  is_manager(user)
+    and not replacement.span.has_begun(now)
+    and dependents.all(run => run.owner_id == user.id)
 }
 
 // ## Reports

@@ -23,6 +23,7 @@ test "each route keeps users apart" with scenarios {
     :shared("/_calls/contents/*"),
     :shared("/_calls/history/*"),
     :shared("/_calls/offers/*"),
+    :shared("/_calls/schedule/*"),
     :shared("/_calls/runs/details"),
     :shared("/_calls/booking/reserve"),
     :shared_input("/_calls/reports/add", "tube_id"),

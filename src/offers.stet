@@ -1,7 +1,5 @@
 // Offers suitable times for a sample, favoring tubes that already carry its elements.
 import time
-import tzdata
-import zone { Zone }
 import server/backend { Now, User }
 import ../share/elements { Element }
 import ./booking { Hours, Plan }
@@ -10,6 +8,7 @@ import ./refusals
 import ./state { State }
 import ./timeline { Run, Sample, Timeline }
 import ./tubes { ListedTube }
+import ./zones
 
 const days_searched = 28
 const starts_offered = 4
@@ -47,7 +46,7 @@ export query find(_user: User, db: State, now: Now, search: Search) -> Results {
 }
 
 fn windows_for(search: Search, now: Moment) -> List<Window> {
-  local = tzdata.load(search.zone) else Zone.new_utc()
+  local = zones.named(search.zone)
   first = max(search.first_day, local.to_local(now).date)
   last = first.plus_days(days_searched - 1) else return []
   days = first.through(last).filter(day => search.with_weekends or day.weekday() <= 5)

@@ -1,3 +1,4 @@
+import zone { Zone }
 import server/scenarios { TestClient }
 import ./lab { march, open_lab, plan, refusal, reserve }
 import ./main { play }

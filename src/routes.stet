@@ -13,6 +13,7 @@ import ./replacements
 import ./reports
 import ./reset
 import ./runs
+import ./schedule
 import ./state { database }
 import ./tubes
 
@@ -36,6 +37,7 @@ pub fn add(edit router: backend.Router) {
   reports.add_routes(edit router)
   reset.add_routes(edit router)
   runs.add_routes(edit router)
+  schedule.add_routes(edit router)
   tubes.add_routes(edit router)
   backend.add_sign_out(edit router, database)
   router.background(() => account_mail.send_codes(database))

@@ -9,6 +9,7 @@ import ./people_screen
 import ./reserve_screens
 import ./reset_screens
 import ./run_screen
+import ./schedule_screen
 import ./sign_in { SignInForm }
 import ./tube_screen
 import ./tubes_screen
@@ -24,7 +25,7 @@ view ErrorPage(error: CallError) at else in Layout {
   } else {
     <main class="flow narrow">
       <h1>{error.message}</h1>
-      <a href="/">"Back to the book"</a>
+      <a href="/">"Back to the schedule"</a>
     </main>
   }
 }

@@ -37,6 +37,7 @@ pub view Shell(children: view()) in Layout {
     <header>
       <a class="brand" href="/"><Icon name={icons.flame}/>"What the Furnace Held"</a>
       <nav>
+        <a href="/" aria-current={current("")}><Icon name={icons.calendar_range}/>"Schedule"</a>
         <a href="/reserve" aria-current={current("reserve")}>
           <Icon name={icons.circle_plus}/>"Reserve"
         </a>

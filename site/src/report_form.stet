@@ -20,7 +20,12 @@ pub view ReportDialog(tube_id: Text, on.close) {
         "For what no run has listed: a spill, a cracked crucible, or what a used tube came with. Reservations that it would spoil are marked as at risk."
       </p>
       <fieldset name="found">
-        <ElementField id="found" label="Elements found" hint="They count until the tube is replaced." list={edit @found}/>
+        <ElementField
+          id="found"
+          label="Elements found"
+          hint="They count until the tube is replaced."
+          list={edit @found}
+        />
       </fieldset>
       <Field label="What happened" name="remark" maxlength="200"/>
       <footer>

@@ -16,7 +16,9 @@ pub view Agenda(tube_id: Text, items: [Item], may_schedule: Bool) {
     <header>
       <h2>"Coming up"</h2>
       if may_schedule {
-        <button on.click={@is_scheduling = true}><Icon name={icons.refresh_cw}/>"Schedule a replacement"</button>
+        <button on.click={@is_scheduling = true}>
+          <Icon name={icons.refresh_cw}/>"Schedule a replacement"
+        </button>
       }
     </header>
     if items.is_empty() { <p class="muted">"Nothing is planned."</p> }
@@ -28,7 +30,9 @@ pub view Agenda(tube_id: Text, items: [Item], may_schedule: Bool) {
         }
       }
     </ul>
-    if @is_scheduling { <ScheduleDialog tube_id={tube_id} on.close={@is_scheduling = false}/> }
+    if @is_scheduling {
+      <ScheduleDialog tube_id={tube_id} on.close={@is_scheduling = false}/>
+    }
   </section>
 }
 
@@ -49,9 +53,13 @@ view ReplacementItem(replacement: PlannedReplacement) {
       </small>
     </div>
     if not replacement.needed_by.is_empty() {
-      <span class="row needed-by"><Icon name={icons.lock}/>"Needed by {locale.list(replacement.needed_by)}"</span>
+      <span class="row needed-by">
+        <Icon name={icons.lock}/>"Needed by {locale.list(replacement.needed_by)}"
+      </span>
     }
-    if replacement.removal is some(removal) { <RemoveButton replacement={replacement} removal={removal}/> }
+    if replacement.removal is some(removal) {
+      <RemoveButton replacement={replacement} removal={removal}/>
+    }
   </li>
 }
 
@@ -66,7 +74,12 @@ view RemoveButton(replacement: PlannedReplacement, removal: Removal) {
   <button
     aria-label="Remove the replacement on {when.day_and_time(replacement.span.start)}"
     on.click={
-      if await dialog.confirm("Remove this replacement?", detail: @consequence, accept: "Remove it", is_destructive: true) {
+      if await dialog.confirm(
+        "Remove this replacement?",
+        detail: @consequence,
+        accept: "Remove it",
+        is_destructive: true,
+      ) {
         await Server.replacements.remove(@decision.seen)
       }
     }
@@ -84,8 +97,16 @@ view ScheduleDialog(tube_id: Text, on.close) {
       }
     >
       <h2>"Schedule a replacement"</h2>
-      <p class="muted">"From then on the tube counts as clean, and people can reserve runs that depend on that."</p>
-      <Field label="Start" name="start" type="datetime-local" value="{when.days_after(when.today, 1)}T09:00" required/>
+      <p class="muted">
+        "From then on the tube counts as clean, and people can reserve runs that depend on that."
+      </p>
+      <Field
+        label="Start"
+        name="start"
+        type="datetime-local"
+        value="{when.days_after(when.today, 1)}T09:00"
+        required
+      />
       <Field label="Hours out of use" name="hours" inputmode="numeric" value="2" required/>
       <Field label="Note" name="remark" maxlength="200"/>
       <footer>

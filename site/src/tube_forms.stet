@@ -39,7 +39,9 @@ pub view TubeMenu(tube: ListedTube) {
       if tube.is_retired { "Bring back into service" } else { "Retire" }
     </menus.MenuItem>
   </menus.Menu>
-  if @is_editing { <EditTubeDialog tube={tube} on.close={@is_editing = false}/> }
+  if @is_editing {
+    <EditTubeDialog tube={tube} on.close={@is_editing = false}/>
+  }
 }
 
 view EditTubeDialog(tube: ListedTube, on.close) {

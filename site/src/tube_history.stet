@@ -1,7 +1,7 @@
 // A table of all that a tube has been through.
 import calls
-import extra/data_table { DataTable, Query }
 import locale
+import extra/data_table { DataTable, Query }
 import ../../src/history { Event }
 import ./element_views { Symbols }
 

@@ -60,11 +60,17 @@ view TubeHeader(tube: ListedTube, is_manager: Bool) {
         "Up to {tube.details.max_temperature} °C"
       </p>
     </hgroup>
-    <button on.click={@is_reporting = true}><Icon name={icons.triangle_alert}/>"Report contamination"</button>
+    <button on.click={@is_reporting = true}>
+      <Icon name={icons.triangle_alert}/>"Report contamination"
+    </button>
     if is_manager { <TubeMenu tube={tube}/> }
-    if not tube.is_retired { <a class="button primary" href="/reserve?tube={tube.id}">"Reserve this tube"</a> }
+    if not tube.is_retired {
+      <a class="button primary" href="/reserve?tube={tube.id}">"Reserve this tube"</a>
+    }
   </header>
-  if @is_reporting { <ReportDialog tube_id={tube.id} on.close={@is_reporting = false}/> }
+  if @is_reporting {
+    <ReportDialog tube_id={tube.id} on.close={@is_reporting = false}/>
+  }
 }
 
 view SourceItem(source: Source) {

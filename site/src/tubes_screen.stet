@@ -9,8 +9,6 @@ import ./layout { Shell }
 import ./tube_forms { NewTubeDialog }
 import ./when
 
-view Home() at "/" in Shell { <a href="/tubes">"See the tubes"</a> }
-
 view TubesScreen(edit day: time.Date? = none) at "/tubes" in Shell {
   live all_tubes = await Server.contents.of_all(day_picker.moment_for(@day))
   live is_manager = await Server.account.is_manager()
@@ -43,7 +41,11 @@ pub view NoTubes() {
 
 view TubeCard(shown: Contents, day: time.Date?) {
   live details = shown.tube.details
-  live address: Href = if day is some(chosen) { "/tubes/{shown.tube.id}?day={chosen}" } else { "/tubes/{shown.tube.id}" }
+  live address: Href = if day is some(chosen) {
+    "/tubes/{shown.tube.id}?day={chosen}"
+  } else {
+    "/tubes/{shown.tube.id}"
+  }
 
   <article class="card stack tube-card" class.retired={shown.tube.is_retired}>
     <div>

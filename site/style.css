@@ -98,6 +98,9 @@ fieldset[name=code], fieldset[name=found] { display: contents }
 
 /* Runs */
 main > .alert { max-width: none }
+.notice { display: flex; align-items: baseline; gap: 0.25rem 0.75rem }
+.notice > svg { flex: none; align-self: start }
+.notice > p { flex: 1; max-width: none; margin: 0; overflow-wrap: anywhere }
 .badge { letter-spacing: normal }
 .entry { flex-wrap: wrap }
 .entry > div { flex: 1 1 16rem }

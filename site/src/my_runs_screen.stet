@@ -5,16 +5,20 @@ import locale
 import extra/data_table { DataTable }
 import ../../share/elements
 import ../../src/runs { ShownRun }
+import ../../src/warnings
 import ./layout { Shell }
 import ./run_views { RunItem }
+import ./warning_list { WarningList }
 
 view MyRunsScreen() at "/runs" in Shell {
   live all_runs = await Server.runs.mine()
+  live my_warnings = await Server.warnings.mine()
   live upcoming = @all_runs.filter(run => run.stage is not :finished)
   live finished = @all_runs.filter(run => run.stage is :finished)
 
   <title>"My runs"</title>
   <h1>"My runs"</h1>
+  <WarningList list={@my_warnings}/>
   if @upcoming.is_empty() {
     <div class="empty">
       <Icon name={icons.flask_conical}/>

@@ -3,13 +3,16 @@ import icons { Icon }
 import locale
 import time
 import ../../src/schedule
+import ../../src/warnings
 import ./layout { Shell }
 import ./tubes_screen { NoTubes }
+import ./warning_list { WarningList }
 import ./week_chart { WeekChart }
 import ./when
 
 view ScheduleScreen(from: time.Date? = none) at "/" in Shell {
   live week = await Server.schedule.week(from, locale.zone_name() else "UTC")
+  live my_warnings = await Server.warnings.mine()
   live first = when.date_of(@week.span.start)
 
   <title>"Schedule"</title>
@@ -37,6 +40,7 @@ view ScheduleScreen(from: time.Date? = none) at "/" in Shell {
     </nav>
     <a class="button primary wide-only" href="/reserve">"Reserve a furnace"</a>
   </header>
+  <WarningList list={@my_warnings}/>
   if @week.lanes.is_empty() {
     <NoTubes/>
     <p class="centered"><a href="/tubes">"Go to the tubes"</a></p>

@@ -1,0 +1,40 @@
+// Tells a person that a run is at risk, or that a manager has canceled one of theirs.
+import icons { Icon }
+import ../../share/elements
+import ../../src/booking
+import ../../src/runs { ShownRun }
+import ../../src/warnings { CanceledRun, Warnings }
+import ./when
+
+pub view WarningList(list: Warnings) {
+  for run in list.at_risk key run.booking.id { <AtRisk run={run}/> }
+  for run in list.canceled key run.booking.id { <Canceled run={run}/> }
+}
+
+view AtRisk(run: ShownRun) {
+  live whose = if run.is_mine { "Your" } else { "{run.owner}'s" }
+
+  <div class="alert danger notice">
+    <Icon name={icons.triangle_alert}/>
+    <p>
+      "{@whose} “{run.booking.sample.name}” on {when.day_of(run.booking.span.start)} is at risk: {elements.in_words(run.at_risk_from)} turned up in {run.tube_name}."
+    </p>
+    if not run.is_mine {
+      <a href="/tubes/{run.booking.tube_id}">"See the tube"</a>
+    } else if run.stage is :planned {
+      <a href="/runs/{run.booking.id}/change">"Find another time"</a>
+    }
+  </div>
+}
+
+view Canceled(run: CanceledRun) {
+  <div class="alert warning notice">
+    <Icon name={icons.calendar_x}/>
+    <p>
+      "{run.manager} canceled your “{run.booking.sample.name}” on {when.day_of(run.booking.span.start)}: {run.reason}"
+    </p>
+    <button class="link" on.click={await Server.booking.dismiss_cancellation(run.booking.id)}>
+      "Dismiss"
+    </button>
+  </div>
+}

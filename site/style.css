@@ -101,6 +101,8 @@ main > .alert { max-width: none }
 .notice { display: flex; align-items: baseline; gap: 0.25rem 0.75rem }
 .notice > svg { flex: none; align-self: start }
 .notice > p { flex: 1; max-width: none; margin: 0; overflow-wrap: anywhere }
+.notice small { display: block; white-space: pre-wrap }
+.notes textarea { min-height: 10rem }
 .badge { letter-spacing: normal }
 .entry { flex-wrap: wrap }
 .entry > div { flex: 1 1 16rem }

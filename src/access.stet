@@ -2,8 +2,9 @@
 // managers takes `Staff`. Every other test of who the user is goes here.
 import calls
 import server/backend { User }
+import server/private_rows
 import ./roles { Role }
-import ./state { Cancellation, State, Tube }
+import ./state { Cancellation, NoteText, State, Tube }
 import ./timeline { Replacement, Report, Run, Span }
 
 pub fn is_manager(user: User) -> Bool { user.role >= Role.manager.rank() }
@@ -64,6 +65,16 @@ pub fn run_for(db: State, user: User, now: Moment, id: Str, action: RunAction) -
 // The user's runs that a manager has canceled, by run id.
 pub fn own_cancellations(db: State, user: User) -> Map<Text, Cancellation> {
   db.cancellations.all().to_map().filter((_, it) => it.run.owner_id == user.id)
+}
+
+pub fn owns_run(db: State, user: User, id: Str) -> Bool { run(db, id).owner_id == user.id }
+
+// Gives "" if there's no note on that run, or if it's someone else's.
+pub fn own_note(db: State, user: User, run_id: Str) -> NoteText {
+  claim result == "" or db.notes.row(run_id)?.owner == user.id
+
+  stored = db.notes.get(run_id) else return ""
+  copy (stored.read(private_rows.read_as(user.id)) else return "")
 }
 
 // ## Replacements

@@ -4,11 +4,12 @@ import server/scenarios { anonymous, wait }
 import server/two_worlds
 import ./account { joined, signed_in }
 import ./booking
-import ./lab { booked, march, plan, reserve }
+import ./lab { booked, march, open_lab, plan, reserve }
 import ./main { play }
 import ./replacements
 import ./state { TubeName }
 import ./tubes { add_tube }
+import ./notes
 import ./people { invited }
 
 // This fails if a user can see or change what's another's, or use what's only for managers. It
@@ -44,6 +45,20 @@ test "only managers can tell what a researcher's email address is" with scenario
       outsiders: [bo, anonymous()],
       () => admin.post_call(Server.people.invite("Ann", "ann@example.com", :researcher)),
       () => admin.post_call(Server.people.invite("Ann", "amy@example.com", :researcher)),
+    )
+  })
+}
+
+test "nobody else can tell what a run's notes say" with scenarios {
+  set_time_limit(5m)
+  two_worlds.run(play, worlds => {
+    lab = open_lab()
+    seen = booked(lab.ann, plan(lab.tube, march(2, 9)))
+    _ = worlds.secretly_either(
+      owner: lab.ann,
+      outsiders: [copy lab.bo, copy lab.mia, anonymous()],
+      () => lab.ann.post_call(Server.notes.save(seen.value.id, Edit.of("", "Quench it"))),
+      () => lab.ann.post_call(Server.notes.save(seen.value.id, Edit.of("", "Let it cool"))),
     )
   })
 }

@@ -64,7 +64,9 @@ export mutation cancel(
   if not db.runs.has(id) { return }
   run = access.run_for(db, user, tx.now, id, :cancel)
   seen.check_unchanged(as_booking(id, run))
-  if run.owner_id != tx.user_id {
+  if run.owner_id == tx.user_id {
+    db.notes.remove(id)
+  } else {
     if reason.is_blank() { fail calls.invalid("Tell its owner why.", field: "reason") }
     db.cancellations.put(id, Cancellation { run, manager_id: tx.user_id, reason })
   }
@@ -73,7 +75,9 @@ export mutation cancel(
 }
 
 export mutation dismiss_cancellation(user: User, edit db: State, id: Text) {
-  if access.own_cancellations(db, user).has(id) { db.cancellations.remove(id) }
+  if not access.own_cancellations(db, user).has(id) { return }
+  db.cancellations.remove(id)
+  db.notes.remove(id)
 }
 
 // Frees the tube for others. What the run has left in it stays.

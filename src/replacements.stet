@@ -65,6 +65,7 @@ fn remove_runs(edit db: State, ids: [Text]) {
     invariant if (old db).is_sound() { db.is_sound() }
 
     db.runs.remove(id)
+    db.notes.remove(id)
   }
 }
 

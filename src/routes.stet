@@ -7,6 +7,7 @@ import ./agenda
 import ./booking
 import ./contents
 import ./history
+import ./notes
 import ./offers
 import ./people
 import ./replacements
@@ -32,6 +33,7 @@ pub fn add(edit router: backend.Router) {
   booking.add_routes(edit router)
   contents.add_routes(edit router)
   history.add_routes(edit router)
+  notes.add_routes(edit router)
   offers.add_routes(edit router)
   people.add_routes(edit router)
   replacements.add_routes(edit router)

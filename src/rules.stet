@@ -9,10 +9,14 @@ pub State is saved_state.Stored {
 
   fn rules(before: State, after: State, edit tx: saved_state.Tx) {
     // A new table won't compile until it's listed here.
-    State { names, tubes: _, runs: _, replacements: _, reports: _, cancellations: _ } = after
+    State { names, tubes: _, runs: _, replacements: _, reports: _, cancellations: _, notes } = after
 
     only_own_name = names.all_changes(before.names, (member_id, _, _) => member_id == tx.user_id)
     tx.guard_rule("only a manager can set someone else's name", only_own_name or is_manager(tx))
+
+    only_own_notes = notes.all_old_rows(before.notes, note => note.owner == tx.user_id)
+      and notes.all_new_values(before.notes, note => note.owner, owner => owner == tx.user_id)
+    tx.guard_rule("only its owner writes or removes a note", only_own_notes)
 
     tube_rules(before, after, edit tx)
     booking_rules(before, after, edit tx)

@@ -4,6 +4,7 @@ part rules
 part soundness
 
 import server/members
+import server/private_rows { Private }
 import server/saved_state
 import server/store
 import ./roles { Role }
@@ -15,6 +16,8 @@ pub type UserName = Text
 
 pub type TubeName = Text
   where not it.is_blank() and it.char_count() <= 40, "Enter a name of up to 40 characters."
+
+pub type NoteText = Text where it.char_count() <= 5_000, "Keep your notes to 5,000 characters."
 
 pub data TubeDetails { name: TubeName, description: Remark, max_temperature: Celsius }
 
@@ -58,6 +61,9 @@ pub type State {
     store.Table(),
   pub reports: store.Table<Text, Report, store.InMemory, ReportIndexes> = store.Table(),
   pub cancellations: store.Table<Text, Cancellation> = store.Table(),  // by run id
+
+  // By run id. These may be unpublished research, so only access.own_note can look inside one.
+  pub notes: store.Table<Text, Private<NoteText>> = store.Table(),
 }
 
 pub State is store.Tables

@@ -13,6 +13,7 @@ fn sample_state() -> State {
   sample.tubes.insert("retired", Tube { ..quartz, is_retired: true })
   sample.runs.insert("salt", run_at(10, 20, leaves: [:sodium]))
   sample.reports.insert("smell", report_at(9, [:sulfur]))
+  sample.notes.insert("salt", Private("ann", "Recipe"))
   sample.replacements.insert("done", replacement_at(6, 8))
   sample.replacements.insert("spare", replacement_at(80, 82))
   sample.replacements.insert("new", replacement_at(30, 32))
@@ -157,4 +158,11 @@ test "only its author or a manager withdraws a report" {
   expect broken_rule(each("bo", "mia"), db => db.reports.remove("smell")) is none
   expect broken_rule("ann", db => db.reports.remove("smell"))
     == "only its author or a manager withdraws a report"
+}
+
+test "only its owner writes or removes a note" {
+  rule = "only its owner writes or removes a note"
+  expect broken_rule("ann", db => db.notes.remove("salt")) is none
+  expect broken_rule("mia", db => db.notes.remove("salt")) == rule
+  expect broken_rule("mia", db => db.notes.put("pure", Private("bo", "Forged"))) == rule
 }

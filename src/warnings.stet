@@ -6,7 +6,7 @@ import ./booking { Booking }
 import ./runs { ShownRun }
 import ./state { State }
 
-pub data CanceledRun { booking: Booking, manager: Text, reason: Text }
+pub data CanceledRun { booking: Booking, manager: Text, reason: Text, notes: Text }
 
 // A manager hears of everyone's runs that are at risk, since a replacement could save them.
 pub data Warnings { at_risk: List<ShownRun>, canceled: List<CanceledRun> }
@@ -16,6 +16,7 @@ export query mine(user: User, db: State, now: Now) -> Warnings {
     booking: booking.as_booking(id, it.run),
     manager: name_of(db, it.manager_id),
     reason: it.reason,
+    notes: access.own_note(db, user, id),
   })
 
   at_risk = all_at_risk(db, user, now).filter(run => run.is_mine or access.is_manager(user))

@@ -7,14 +7,17 @@ import widgets/dialog
 import widgets/toasts
 import ../../share/elements
 import ../../src/booking
+import ../../src/notes
 import ../../src/runs { RunDetails, ShownRun }
 import ./element_views { Symbols }
 import ./layout { Field, Shell }
+import ./notes_form { NotesForm }
 import ./run_views { StageBadge }
 import ./when
 
 view RunScreen(id: Text) at "/runs/{id}" in Shell {
   live details = await Server.runs.details(id)
+  live own_notes = await Server.notes.of_run(id)
   live run = @details.run
 
   <title>{@run.booking.sample.name}</title>
@@ -34,6 +37,7 @@ view RunScreen(id: Text) at "/runs/{id}" in Shell {
   if not @run.at_risk_from.is_empty() { <RiskAlert run={@run}/> }
   <div class="columns">
     <RunFacts details={@details}/>
+    if @own_notes is some(text) { <NotesForm run_id={id} text={text}/> }
   </div>
 }
 

@@ -32,6 +32,9 @@ view Canceled(run: CanceledRun) {
     <Icon name={icons.calendar_x}/>
     <p>
       "{run.manager} canceled your “{run.booking.sample.name}” on {when.day_of(run.booking.span.start)}: {run.reason}"
+      if not run.notes.is_blank() {
+        <small>"Your notes, which go when you dismiss this: {run.notes}"</small>
+      }
     </p>
     <button class="link" on.click={await Server.booking.dismiss_cancellation(run.booking.id)}>
       "Dismiss"

@@ -1,5 +1,5 @@
 // Joining, signing in, and a user's own account.
-import calls
+import calls { Edit }
 import server/backend { Password, Session, User }
 import ../share/joining { anyone_may_join }
 import ./access
@@ -11,7 +11,16 @@ pub type UserName = state.UserName
 
 pub fn name_of(db: State, user_id: Str) -> Text { db.names.get(user_id) else "" }
 
-export query my_name(user: User, db: State) -> Text { name_of(db, user.id) }
+export query my_name(user: User, db: State) -> UserName {
+  db.names.get(user.id) else panic("every account is given a name")
+}
+
+// The first admin starts out as "Admin", which isn't how the lab knows them.
+export mutation rename(user: User, edit db: State, name: Edit<UserName>) -> UserName {
+  new_name = name.over(db.names.get(user.id) else panic("every account is given a name"))
+  db.names.put(user.id, new_name)
+  new_name
+}
 
 export query is_manager(user: User) -> Bool { access.is_manager(user) }
 export query is_admin(user: User) -> Bool { user.role >= Role.admin.rank() }

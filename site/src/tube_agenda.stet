@@ -100,6 +100,7 @@ view ScheduleDialog(tube_id: Text, on.close) {
       <p class="muted">
         "From then on the tube counts as clean, and people can reserve runs that depend on that."
       </p>
+      // allow(unchecked-edit): This only suggests tomorrow morning, and replaces no saved value.
       <Field
         label="Start"
         name="start"

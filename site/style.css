@@ -4,6 +4,7 @@
 @palette { color: #c2410c; gray: warm }
 
 .account-link { color: inherit; text-decoration: none; --gap: 0.5rem }
+.people { display: grid; grid-template-columns: minmax(0, 1fr) 22rem; align-items: start; gap: 2rem 3.5rem }
 .short-form { max-width: 28rem }
 
 .welcome {
@@ -98,17 +99,21 @@ fieldset[name=code], fieldset[name=found] { display: contents }
 
 /* Runs */
 main > .alert { max-width: none }
-.notice { display: flex; align-items: baseline; gap: 0.25rem 0.75rem }
+.notice { display: flex; flex-wrap: wrap; align-items: baseline; gap: 0.25rem 0.75rem }
 .notice > svg { flex: none; align-self: start }
-.notice > p { flex: 1; max-width: none; margin: 0; overflow-wrap: anywhere }
+.notice > :is(a, button) { margin-left: auto }
+.notice > p { flex: 1 1 15rem; max-width: none; margin: 0; overflow-wrap: anywhere }
 .notice small { display: block; white-space: pre-wrap }
+.notes { max-width: none }
 .notes textarea { min-height: 10rem }
+.notes small { display: flex; align-items: center; gap: 0.4rem }
 .badge { letter-spacing: normal }
 .entry { flex-wrap: wrap }
 .entry > div { flex: 1 1 16rem }
 a.entry-title { color: inherit }
 .entry-title { font-weight: 600; text-decoration: none; overflow-wrap: anywhere }
 a.entry-title:hover { text-decoration: underline }
+.entry small, .ruled-out small { white-space: normal; overflow-wrap: anywhere }
 .entry-elements { display: flex; flex-wrap: wrap; align-items: center; gap: 0.25rem 0.5rem; font-size: 0.85rem }
 .entry.replacement .entry-title { color: var(--success) }
 .needed-by { flex-wrap: nowrap; color: var(--muted-foreground); font-size: 0.85rem }
@@ -143,7 +148,7 @@ a.entry-title:hover { text-decoration: underline }
 
 .decision {
   position: sticky;
-  bottom: 1rem;
+  bottom: 0;
   display: grid;
   grid-template-columns: 11rem auto 1fr auto;
   align-items: end;
@@ -153,12 +158,13 @@ a.entry-title:hover { text-decoration: underline }
   box-shadow: 0 4px 24px rgb(0 0 0 / 0.12);
 }
 .decision [role=status] { display: grid; align-self: center; gap: 0.25rem }
+.decision:focus { outline: none }
 .decision > button { align-self: end }
 .decision p { margin: 0 }
 .decision .form-error { grid-column: 1 / -1 }
 
 @media (width < 56rem) {
-  .planner, .decision, .tube-contents { grid-template-columns: minmax(0, 1fr) }
+  .planner, .decision, .tube-contents, .people { grid-template-columns: minmax(0, 1fr) }
   .decision { position: static; box-shadow: none }
 }
 

@@ -41,7 +41,7 @@ test "a researcher describes a sample, compares the offers and reserves one" {
       == ["By then the tube holds Na from Bo's “NVP”, which your sample can't tolerate."]
 
     tab.click("Cathodes, Tue, Mar 2, 1:00 PM")
-    expect tab.is_visible("Free and safe until Wed, Mar 3, 1:00 AM")
+    expect tab.is_visible("Free and safe. It ends on Wed, Mar 3, 1:00 AM")
     tab.click("Reserve this time")
     expect tab.is_visible("Ann's run in Cathodes")
     expect tab.texts(css(".facts dd"))[..4]

@@ -58,7 +58,9 @@ pub view Shell(children: view()) in Layout {
   </div>
 }
 
+// A run's page may be anyone's, so it isn't under "My runs".
 fn current(section: Str) -> Str? {
+  if section == "runs" and router.segments().size > 1 { return none }
   if (router.segments().first() else "") == section { "page" } else { none }
 }
 

@@ -24,7 +24,7 @@ pub view NotesForm(run_id: Text, text: NoteText) {
       ></textarea>
     </label>
     <div class="row">
-      <small class="row muted"><Icon name={icons.lock}/>"Only you can read these."</small>
+      <small class="muted"><Icon name={icons.lock}/>"Only you can read these."</small>
       <button class="end">"Save notes"</button>
     </div>
   </form>

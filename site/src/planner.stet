@@ -25,6 +25,12 @@ pub view Planner(
   live slot = @start.map(at => Slot { tube_id: @tube_id, start: at })
   live plan = plan_for(@entry, @slot)
 
+  // On a phone the last step is out of sight, until it gets the focus.
+  fn choose(chosen: Slot) {
+    (@tube_id, @start) = (copy chosen.tube_id, chosen.start)
+    Window.focus("decision")
+  }
+
   <div class="planner">
     <section class="stack">
       <h2>"What are you baking?"</h2>
@@ -36,11 +42,11 @@ pub view Planner(
         entry={@entry}
         moving={moving}
         chosen={@slot}
-        on.choose={(@tube_id, @start) = (copy value.tube_id, value.start)}
+        on.choose={choose(value)}
       />
     </section>
   </div>
-  <form class="card decision" on.submit={if @plan is some(plan) { await on.save(plan) }}>
+  <form id="decision" tabindex="-1" class="card decision" on.submit={if @plan is some(plan) { await on.save(plan) }}>
     <label>
       "Tube"
       <select value={edit @tube_id}>
@@ -112,7 +118,7 @@ view Verdict(plan: Plan, moving: Text?) {
     none => <p class="muted">"Checking…"</p>
     some(:refused(reason)) => <p class="danger">{reason}</p>
     some(:fits(fit)) => {
-      <p class="success">"Free and safe until {when.day_and_time(plan.start + 1h * plan.hours)}"</p>
+      <p class="success">"Free and safe. It ends on {when.day_and_time(plan.start + 1h * plan.hours)}"</p>
       if plan.sample.leaves.is_empty() {
         <p class="warning">"You've listed no residue. Is that right?"</p>
       } else {

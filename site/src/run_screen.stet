@@ -59,7 +59,7 @@ view RunFacts(details: RunDetails) {
   live span = details.run.booking.span
   live sample = details.run.booking.sample
 
-  <dl class="card facts wide">
+  <dl class="card facts">
     <dt>"When"</dt>
     <dd>
       {when.between(@span.start, @span.end)}

@@ -109,6 +109,30 @@ test "elements that are typed count without Enter, and a mistyped one is pointed
   })
 }
 
+test "a sample lasts through a look at the tubes, but not once it's reserved" {
+  play(() => {
+    tab = open_lab().ann.open_tab("/reserve")
+    describe_sample(tab, "LiCoO2", avoids: "Na")
+    tab.click("Tubes")
+    tab.click("Reserve")
+    expect tab.value("Sample") == "LiCoO2" and tab.count(css(".chip")) == 3
+
+    tab.click("Alumina 1, Tue, Mar 2, 8:00 AM")
+    tab.click("Reserve this time")
+    tab.click("Reserve")
+    expect tab.value("Sample") == "" and tab.count(css(".chip")) == 0
+  })
+}
+
+test "a reload doesn't bring back half of a sample" {
+  play(() => {
+    tab = open_lab().ann.open_tab("/reserve")
+    describe_sample(tab, "LiCoO2", avoids: "Na")
+    tab.reload()
+    expect tab.value("Sample") == "" and tab.value("Hours, with cooling") == ""
+  })
+}
+
 test "a run is moved, but not over a change that was made elsewhere" {
   play(() => {
     lab = open_lab()

@@ -10,16 +10,16 @@ import ./offer_list { MatchLine, OfferList, Slot }
 import ./sample_fields { Entry, SampleFields }
 import ./when
 
-// `moving` is the id of the run that's being changed. The other parameters are where it begins.
+// `moving` is the id of the run that's being changed. `first_tube` and `first_start` are only where
+// those fields begin.
 pub view Planner(
   tube_list: [ListedTube],
-  first_entry: Entry,
+  edit entry: Entry,
   first_tube: Str,
   first_start: Moment?,
   moving: Text?,
   on.save: Plan,
 ) {
-  var entry = copy first_entry
   var tube_id = Text(first_tube)
   var start = first_start
   live slot = @start.map(at => Slot { tube_id: @tube_id, start: at })
@@ -32,7 +32,8 @@ pub view Planner(
   }
 
   <div class="planner">
-    <section class="stack">
+    // A reload would bring back the typed fields and not the elements, which is easy to overlook.
+    <section class="stack" data-never-store="">
       <h2>"What are you baking?"</h2>
       <SampleFields entry={edit @entry}/>
     </section>

@@ -10,6 +10,9 @@ import ./planner { Planner }
 import ./sample_fields { Entry }
 import ./tubes_screen { NoTubes }
 
+// This outlives the screen, so that someone can go and look at a tube before they decide.
+var new_entry = Entry {}
+
 fn reserve(plan: Plan) {
   id = await Server.booking.reserve(plan)
   toasts.show("The tube is yours.", kind: :success)
@@ -26,11 +29,14 @@ view ReserveScreen(tube: Text = "") at "/reserve" in Shell {
   } else {
     <Planner
       tube_list={@tube_list}
-      first_entry={Entry {}}
+      entry={edit @new_entry}
       first_tube={tube}
       first_start={none}
       moving={none}
-      on.save={await reserve(value)}
+      on.save={
+        await reserve(value)
+        @new_entry = Entry {}
+      }
     />
   }
 }
@@ -39,12 +45,13 @@ view ReserveScreen(tube: Text = "") at "/reserve" in Shell {
 view RepeatScreen(id: Text) at "/runs/{id}/repeat" in Shell {
   live tube_list = await Server.tubes.list()
   live earlier = await Server.runs.details(id)
+  var entry = Entry.of(@earlier.plan)
 
   <title>"Run it again"</title>
   <h1>"Run it again"</h1>
   <Planner
     tube_list={@tube_list}
-    first_entry={Entry.of(@earlier.plan)}
+    entry={edit @entry}
     first_tube=""
     first_start={none}
     moving={none}
@@ -58,6 +65,7 @@ view ChangeScreen(id: Text) at "/runs/{id}/change" in Shell {
 
   // If the run is changed in another tab meanwhile, the server refuses to save over that.
   var original = copy @details.plan
+  var entry = Entry.of(@details.plan)
 
   <title>"Change your run"</title>
   <header>
@@ -69,7 +77,7 @@ view ChangeScreen(id: Text) at "/runs/{id}/change" in Shell {
   } else {
     <Planner
       tube_list={@tube_list}
-      first_entry={Entry.of(@original)}
+      entry={edit @entry}
       first_tube={@original.tube_id}
       first_start={@original.start}
       moving={id}

@@ -4,7 +4,7 @@ import server/backend { Staff, Tx }
 import ./access
 import ./refusals
 import ./state { State }
-import ./timeline { Remark, Replacement, Span }
+import ./timeline { Remark, Replacement, Run, Span }
 
 pub type Downtime = Int where 1 <= it <= 72, "Enter a whole number of hours, from 1 to 72."
 
@@ -49,39 +49,46 @@ export mutation remove(_manager: Staff, edit db: State, edit tx: Tx, seen: Seen<
     fail calls.invalid("That replacement has already begun, so it stays in the book.")
   }
 
-  dependents = db.timeline(replacement.tube_id).dependents(id)
-  own_run_ids = dependents.filter((_, run) => run.owner_id == tx.user_id).keys()
-  seen.check_unchanged(Removal { replacement_id: id, own_run_ids })
-
-  // If someone else's run still needs the replacement, the failure brings these back too.
-  remove_runs(edit db, own_run_ids)
-  remove_if_unneeded(edit db, id)
-}
-
-fn remove_runs(edit db: State, ids: [Text]) {
-  claim if (old db).is_sound() { db.is_sound() }
-
-  for id in ids {
-    invariant if (old db).is_sound() { db.is_sound() }
-
-    db.runs.remove(id)
-    db.notes.remove(id)
+  dependents = dependents_of(db, id)
+  if dependents.any((_, run) => run.owner_id != tx.user_id) {
+    others = dependents.values().filter(run => run.owner_id != tx.user_id)
+    fail calls.invalid(refusals.for_dependents(db, others))
   }
+
+  own_run_ids = dependents.keys()
+  seen.check_unchanged(Removal { replacement_id: id, own_run_ids })
+  remove_with_runs(edit db, id, own_run_ids)
 }
 
-fn remove_if_unneeded(edit db: State, id: Str) {
+fn dependents_of(db: State, id: Str) -> Map<Text, Run> {
+  claim db.can_spare(id, result.keys())
+
+  replacement = db.replacements.get(id) else return Map()
+  db.timeline(replacement.tube_id).dependents(id)
+}
+
+fn remove_with_runs(edit db: State, id: Str, run_ids: [Text]) {
+  proved require db.can_spare(id, run_ids)
   claim if (old db).is_sound() { db.is_sound() }
 
-  check_unneeded(db, id)
+  remove_runs(edit db, run_ids)
+  prove db.can_spare(id, [])
   db.replacements.remove(id)
 }
 
-fn check_unneeded(db: State, id: Str) {
-  claim if succeeds { db.can_spare(id) }
+fn remove_runs(edit db: State, ids: [Text]) {
+  claim every id: Text {
+    db.runs.row(id) == if ids.has(id) { none } else { (old db).runs.row(id) }
+  }
 
-  replacement = db.replacements.get(id) else return
-  dependents = db.timeline(replacement.tube_id).dependents(id)
-  if not dependents.is_empty() {
-    fail calls.invalid(refusals.for_dependents(db, dependents.values()))
+  claim if (old db).is_sound() { db.is_sound() }
+
+  for done, id in ids {
+    invariant every any_id: Text {
+      db.runs.row(any_id) == if ids[..done].has(any_id) { none } else { (old db).runs.row(any_id) }
+    }
+
+    db.runs.remove(id)
+    db.notes.remove(id)
   }
 }

@@ -137,7 +137,8 @@ fn replacement_rules(before: State, after: State, edit tx: saved_state.Tx) {
     dependents.all((run_id, run) => run.owner_id == tx.user_id and not after.runs.has(run_id))
   })
 
-  tx.guard_rule("a replacement stays while a run depends on it", none_needed)
+  kept_needed = tx.keeps_rule("a replacement stays while a run depends on it", none_needed)
+  proved require kept_needed
 }
 
 fn report_rules(before: State, after: State, edit tx: saved_state.Tx) {

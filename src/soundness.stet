@@ -44,12 +44,14 @@ spec fn State.is_safe_pair(self, first: Run, second: Run) -> Bool {
   }
 }
 
-// Wherever this replacement keeps one run from spoiling another, a second replacement does too.
-pub spec fn State.can_spare(self, id: Str) -> Bool {
+// Wherever this replacement keeps one run from spoiling another, a second replacement does too, or
+// the run that it protects is one of those that are `leaving` the book with it.
+pub spec fn State.can_spare(self, id: Str, leaving: [Text]) -> Bool {
   every first_id: Text {
     every second_id: Text {
       if @runs.row(first_id) is some(first)
           and @runs.row(second_id) is some(second)
+          and not leaving.has(second_id)
           and would_spoil(first, second)
           and @comes_between(id, first, second) {
         any other_id: Text { other_id != id and @comes_between(other_id, first, second) }

@@ -39,15 +39,15 @@ pub view Planner(
     </section>
     <section class="stack">
       <h2>"Suitable times"</h2>
-      <Finder
-        entry={@entry}
-        moving={moving}
-        chosen={@slot}
-        on.choose={choose(value)}
-      />
+      <Finder entry={@entry} moving={moving} chosen={@slot} on.choose={choose(value)}/>
     </section>
   </div>
-  <form id="decision" tabindex="-1" class="card decision" on.submit={if @plan is some(plan) { await on.save(plan) }}>
+  <form
+    id="decision"
+    tabindex="-1"
+    class="card decision"
+    on.submit={if @plan is some(plan) { await on.save(plan) }}
+  >
     <label>
       "Tube"
       <select value={edit @tube_id}>
@@ -119,7 +119,9 @@ view Verdict(plan: Plan, moving: Text?) {
     none => <p class="muted">"Checking…"</p>
     some(:refused(reason)) => <p class="danger">{reason}</p>
     some(:fits(fit)) => {
-      <p class="success">"Free and safe. It ends on {when.day_and_time(plan.start + 1h * plan.hours)}"</p>
+      <p class="success">
+        "Free and safe. It ends on {when.day_and_time(plan.start + 1h * plan.hours)}"
+      </p>
       if plan.sample.leaves.is_empty() {
         <p class="warning">"You've listed no residue. Is that right?"</p>
       } else {

@@ -92,6 +92,7 @@ view ScheduleDialog(tube_id: Text, on.close) {
   <dialog.Dialog aria-label="Schedule a replacement" on.close={on.close()}>
     <form
       on.submit={
+        // allow(unchecked-edit): The form only suggests tomorrow, and replaces no saved value.
         _ = await Server.replacements.schedule(tube_id, form)
         on.close()
       }
@@ -100,7 +101,6 @@ view ScheduleDialog(tube_id: Text, on.close) {
       <p class="muted">
         "From then on the tube counts as clean, and people can reserve runs that depend on that."
       </p>
-      // allow(unchecked-edit): This only suggests tomorrow morning, and replaces no saved value.
       <Field
         label="Start"
         name="start"

@@ -12,7 +12,7 @@ test "the cards show what each tube holds now, and at the end of any day" {
     _ = reserve(lab.bo, plan(add_tube(lab.mia, "Quartz"), march(3, 9), leaves: [:sulfur]))
     _ = reserve(lab.ann, plan(lab.tube, march(1, 10), leaves: [:cobalt, :lithium]))
     _ = reserve(lab.ann, plan(lab.tube, march(2, 23), leaves: [:sodium, :lithium]))
-    _ = lab.replace_tube(march(4, 9))
+    _ = (lab.replace_tube(march(20, 9)), lab.replace_tube(march(4, 9)))
     _ = reserve(lab.ann, plan(lab.tube, march(4, 12), leaves: [:iron]))
 
     tab = lab.mia.open_tab("/tubes")

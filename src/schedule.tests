@@ -36,8 +36,10 @@ test "the week shows each run where it falls, and the residue that follows" {
     expect edges(tab, ".phase", "Li Co") == "--count: 2; left: 25%; right: 50%;"
     expect edges(tab, ".new-tube", "Thu, Mar 4").starts_with("left: 50%;")
     expect edges(tab, ".run", "Long") == "left: 87.5%; right: 0%;"
+    expect tab.attribute(css(".now"), "style") == "left: 5.36%;"
 
     tab.click("Later week")
+    expect tab.count(css(".now")) == 0
     expect tab.texts(css(".run b")) == ["Long"] and tab.texts(css(".track .phase")) == ["Fe"]
     tab.click("Long, Bo, Sun, Mar 7, 3:00 AM – Tue, Mar 9, 3:00 AM")
     expect tab.is_visible("Bo's run in Alumina 1")

@@ -3,6 +3,7 @@ import test_tabs { css }
 import server/scenarios
 import ./lab { march, open_lab, plan, reserve }
 import ./main { play }
+import ./reports
 
 with scenarios, test_tabs
 
@@ -10,6 +11,7 @@ test "each element is traced to the first run that brought it into this tube" {
   play(() => {
     lab = open_lab()
     _ = reserve(lab.bo, plan(lab.tube, march(1, 10), "Old", leaves: [:lithium, :sodium]))
+    _ = lab.bo.send(Server.reports.add(lab.tube, [:tin], ""))
     _ = lab.replace_tube(march(2, 9))
     _ = reserve(lab.bo, plan(lab.tube, march(4, 9), "LFP", leaves: [:lithium, :iron]))
     _ = reserve(lab.ann, plan(lab.tube, march(3, 9), "LCO", leaves: [:lithium, :cobalt]))
@@ -20,8 +22,10 @@ test "each element is traced to the first run that brought it into this tube" {
     tab.click("Alumina 1")
     expect tab.texts(css(".cell.lit")) == ["Li", "Fe", "Co"]
     expect tab.texts(css(".sources li")) == ["LCO Ann · Wed, Mar 3 Li Co", "LFP Bo · Thu, Mar 4 Fe"]
-    tab.click("Now")
+    tab.type("Date", "2027-03-02")
     expect tab.is_visible("Nothing has left a trace. The tube is clean.")
+    tab.click("Now")
+    expect tab.texts(css(".sources .symbol")) == ["Sn"]
   })
 }
 

@@ -1,5 +1,5 @@
 import test_tabs { css }
-import server/scenarios { wait }
+import server/scenarios { move_clock, wait }
 import ./lab { booked, march, open_lab, plan, reserve }
 import ./main { play }
 import ./reports
@@ -22,6 +22,19 @@ test "a run's owner and the manager are warned of a risk, until the tube is repl
     _ = lab.replace_tube(march(2, 9))
     wait(3s)
     expect anns.count(css(".notice")) == 0
+  })
+}
+
+test "a warning lasts while the run is under way, and then stays only on its own page" {
+  play(() => {
+    lab = open_lab()
+    id = reserve(lab.ann, plan(lab.tube, march(1, 10), avoids: [:lead]))
+    move_clock(2h)
+    _ = lab.bo.send(Server.reports.add(lab.tube, [:lead], ""))
+    expect lab.ann.open_tab("/").count(css(".notice")) == 1
+    move_clock(4h)
+    expect lab.ann.open_tab("/").count(css(".notice")) == 0
+    expect lab.ann.open_tab("/runs/{id}").has_text(css(".alert"), "It may have been spoiled.")
   })
 }
 

@@ -4,7 +4,7 @@
 - **May the manager remove a replacement that only their own runs depend on?** The brief protects "another person's run". So they may, and those runs are canceled in the same step, after they've been shown which. The other reading would leave a run in the book that is known to be spoiled.
 - **Does "someone's later reservation" include your own?** We take it that it does. Nobody can spoil their own later run either.
 - **Was a planned replacement really done?** The book takes it as done once its time has come, and nobody confirms it. If it was skipped, someone has to report what the old tube still holds.
-- **What if a tube holds more than its runs declared?** The brief doesn't say. Anyone can report contamination. A report is never refused for the runs that it would spoil, since it's a fact. Those runs stay booked, and are marked "at risk" until they're moved or the tube is replaced first.
+- **What if a tube holds more than its runs declared?** The brief doesn't say. Anyone can report contamination. A report is never refused for the runs that it would spoil, since it's a fact. Those runs stay booked, and are marked "at risk" until they're moved, the tube is replaced first or the report is withdrawn.
 
 ## Rules that must always hold
 
@@ -34,3 +34,12 @@
 - A run's time includes heating and cooling, and is 1 to 336 whole hours. A replacement takes 1 to 72. Either has to start within 366 days.
 - The elements are those of the first six periods, from hydrogen to radon.
 - Times are shown and typed in the time zone of the person's device.
+- Offers start on a quarter hour from 08:00 to 18:00, in the four weeks from the chosen day, and skip weekends unless asked. Any other time can be typed in.
+- The offer that adds the fewest new elements to its tube is first, and the sooner one wins a tie.
+- A formula or shorthand in a sample's name suggests its residue, less hydrogen, nitrogen, oxygen and the noble gases. Nothing is listed until the researcher accepts it.
+- A tube's contents on a date are those at the end of that day.
+- A report counts from when it's made, so it puts a run that's under way at risk too. One that's made after a replacement has begun counts against the new tube.
+- To move a replacement that someone depends on, the manager schedules the new one first, and then removes the old.
+- A run's notes go when its owner cancels it. If a manager cancels it, they go when the owner dismisses the notice.
+- A retired tube keeps its history and can be brought back. Tubes are never deleted, and no two share a name.
+- Someone who is disabled keeps their reservations, until a manager cancels them.

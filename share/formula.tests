@@ -8,8 +8,23 @@ test "a formula gives its elements, less the gases" {
   expect residue("SiOx") == "Si"
 }
 
+test "a variable amount loses no element" {
+  expect residue("LiNi1-xCoxO2") == "Li, Co and Ni"
+  expect residue("Li1+xAlxTi2-x(PO4)3") == "Li, Al, P and Ti"
+  expect residue("Li7-xLa3Zr2-xTaxO12") == "Li, Zr, La and Ta"
+  expect residue("LiNi1-x-yMnxCoyO2") == "Li, Mn, Co and Ni"
+  expect residue("LiNi1−x−yMnxCoyO2") == "Li, Mn, Co and Ni"
+  expect residue("LiNixMnyCozO2") == "Li, Mn, Co and Ni"
+  expect residue("LiNi1/3Mn1/3Co1/3O2") == "Li, Mn, Co and Ni"
+  expect residue("Dy2O3") == "Dy"
+  expect residue("LiNiO2-δ") == "Li and Ni"
+  expect residue("xLi2MnO3·(1-x)LiCoO2") == "Li, Mn and Co"
+  expect residue("LiNi1-xCoxO2(x=0.1)") == "Li, Co and Ni"
+  expect residue("LiMn2-y Cry O4") == "Li, Cr and Mn"
+}
+
 test "a lab's shorthand is spelled out" {
-  expect residue("NMC811") == "Li, Mn, Co and Ni"
+  expect residue(each("NMC811", "NMC₈₁₁", "NMCδ")) == "Li, Mn, Co and Ni"
   expect residue("Ta-doped LLZO, batch 3") == "Li, Zr, La and Ta"
   expect residue("Co-free LiNiO2") == "Li and Ni"
   expect residue("LFP/C") == "Li, C, P and Fe"
@@ -17,6 +32,7 @@ test "a lab's shorthand is spelled out" {
 
 test "ordinary words give nothing" {
   expect residue(each("", "Sintering test", "batch 12", "Ar purge", "粉")) == "nothing"
+  expect residue(each("Lazy", "Cozy", "Dry run", "xyz", "zinc")) == "nothing"
 }
 
 test "any name can be read" (name: Text) {

@@ -49,6 +49,24 @@ test "a researcher describes a sample, compares the offers and reserves one" {
   })
 }
 
+test "the cobalt in a formula with a variable amount keeps a sensitive sample out" {
+  play(() => {
+    lab = open_lab()
+    ann = lab.ann.open_tab("/reserve")
+    describe_sample(ann, "LiNi1-xCoxO2")
+    ann.click("Alumina 1, Tue, Mar 2, 8:00 AM")
+    ann.click("Reserve this time")
+
+    bo = lab.bo.open_tab("/reserve?tube={lab.tube}")
+    describe_sample(bo, "LiNiO2", avoids: "Co")
+    bo.type("Start", "2027-03-03T09:00")
+    expect bo.has_text(css(".decision"), "holds Co from Ann's “LiNi1-xCoxO2”")
+    bo.click("Reserve this time")
+    expect stored_rows("runs").size == 1
+    expect ann.texts(css(".facts dd"))[2] == "Li Co Ni"
+  })
+}
+
 test "a time that someone has just made unsafe is refused, and says why" {
   play(() => {
     lab = open_lab()

@@ -38,3 +38,87 @@ test "ordinary words give nothing" {
 test "any name can be read" (name: Text) {
   expect likely_residue(name) == elements.tidy(likely_residue(name))
 }
+
+// The rest writes out formulas whose elements are known, and expects to read those back.
+
+table Variable | text: Str {
+  x            | "x"
+  y            | "y"
+  z            | "z"
+  delta        | "δ"
+}
+
+table Sign   | text: Str | is_minus: Bool {
+  hyphen     | "-"       | true
+  en_dash    | "–"       | true
+  true_minus | "−"       | true
+  plus       | "+"       | false
+  plus_minus | "±"       | false
+  slash      | "/"       | false
+}
+
+type Number = Int where 1 <= it <= 99
+type Term = whole(Number) | decimal(Number) | variable(Variable) | multiple(Number, Variable)
+type Terms = List<(Sign, Term)> where it.size <= 3
+data Amount { first: Term, rest: Terms, is_bracketed: Bool }
+data Part { element: Element, amount: Amount? }
+type Parts = List<Part> where it.size <= 4
+
+// `share` is how much of it a mixture has, as in 75Li2S.
+data Formula { share: Amount?, first: Part, second: Part, rest: Parts, has_subscripts: Bool }
+
+fn Term.written(self) -> Text {
+  match self {
+    :whole(n) => "{n}"
+    :decimal(n) => "0.{n}"
+    :variable(variable) => Text(variable.text)
+    :multiple(n, variable) => "{n}{variable.text}"
+  }
+}
+
+fn written(maybe_amount: Amount?) -> Text {
+  amount = maybe_amount else return ""
+  var text = amount.first.written()
+  for (sign, term) in amount.rest { text.add("{sign.text}{term.written()}") }
+  if amount.is_bracketed { "({text})" } else { text }
+}
+
+fn Formula.parts(self) -> List<Part> { [copy @first, copy @second] + @rest }
+
+fn Formula.written(self) -> Text {
+  var text = @parts().map(part => "{part.element.symbol}{written(part.amount)}").join("")
+  if @has_subscripts {
+    for i, small in "₀₁₂₃₄₅₆₇₈₉ₓ₊".char_list() {
+      text = text.replace("0123456789x+"[i..i + 1], "{small}")
+    }
+  }
+
+  written(@share) + text
+}
+
+const gases = ["H", "N", "O", "He", "Ne", "Ar", "Kr", "Xe", "Rn"]
+
+fn less_gases(parts: [Part]) -> Text {
+  elements.in_words(parts.map(part => part.element).filter(it => not gases.has(it.symbol)))
+}
+
+// P2-0.67NaMnO2 is a structure's name and then a formula, so a formula can't begin like that.
+fn Formula.begins_like_a_structure(self) -> Bool {
+  amount = @first.amount else return false
+  (sign, term) = amount.rest.first() else return false
+  is_label = @first.element is :phosphorus and amount.first is :whole(2 | 3) and sign.is_minus
+  is_label and term is :whole(_) | :decimal(_) and @share is none and not amount.is_bracketed
+}
+
+test "however its amounts are written, a formula gives its elements and no other" (drawn: Formula) {
+  if drawn.begins_like_a_structure() { return }
+  expect residue(drawn.written()) == less_gases(drawn.parts())
+}
+
+test "every element is read on either side of an amount" (amount: Amount) {
+  for element in Element.all {
+    expected = less_gases([Part { element: :iron, amount }, Part { element, amount }])
+    expect residue("Fe{element.symbol}{written(amount)}") == expected
+    expect residue("Fe{written(amount)}{element.symbol}") == expected
+  }
+}

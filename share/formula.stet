@@ -19,8 +19,9 @@ table shorthand(word: Str) -> Str {
   else           => ""
 }
 
-const separators = ascii_set(" -/@+,;:")
-const amounts = ascii_set("0123456789.()[]")
+const separators = ascii_set(" \t\r\n-/@+,;:")
+const variables = ascii_set("xyz")
+const amounts = ascii_set("0123456789xyz.()[]")
 
 // The elements in each word of `name` that reads as a formula, less those that leave as a gas.
 pub fn likely_residue(name: Str) -> List<Element> {
@@ -28,7 +29,7 @@ pub fn likely_residue(name: Str) -> List<Element> {
   all_words = words(name)
   for i, word in all_words {
     if all_words.get(i + 1) is some("free") { continue }  // "Co-free" names what isn't there.
-    spelled_out = shorthand(letters(word))
+    spelled_out = shorthand(letters(word).trim_chars(variables))
     found.append(parse(if spelled_out.is_empty() { word[..] } else { spelled_out }) else [])
   }
 
@@ -39,14 +40,26 @@ fn is_gas(element: Element) -> Bool {
   element is :hydrogen | :nitrogen | :oxygen or element.family is :noble_gas
 }
 
-// Characters outside ASCII, such as subscript digits, are left out.
-fn words(name: Str) -> List<Text> {
-  var plain = ""
-  for byte in name.bytes {
-    if separators.has(byte) { plain.push(' ') } else if byte < 128 { plain.push(byte) }
+// Spells a name in ASCII. Characters that mean nothing in a formula are left out.
+fn plain(name: Str) -> Text {
+  var text = ""
+  for c in name.chars {
+    match c {
+      'δ' | 'ₓ' | 'ᵧ' => text.push('x')
+      '₀'..='₉' => text.add("{u32(c) - u32('₀')}")
+      '\u{2010}'..='\u{2015}' | '\u{2212}' => text.push('-')  // hyphens, dashes and the true minus
+      '±' | '₊' | '₋' => text.push('+')  // These are only ever part of an amount.
+      '=' if text.bytes.last() is some('x'..='z') => text.push(' ')  // as in LixCoO2(x=0.5)
+      else => if c.utf8_size() == 1 { text.push_char(c) }
+    }
   }
 
-  plain.words().list().map(word => Text(word))
+  text
+}
+
+// A sign ends a word even inside an amount, so LiNi1-xCoxO2 is read as LiNi1 and xCoxO2.
+fn words(name: Str) -> List<Text> {
+  plain(name).split_in(separators).filter(word => not word.is_empty()).map(word => Text(word))
 }
 
 fn letters(word: Str) -> Text {
@@ -60,14 +73,16 @@ fn letters(word: Str) -> Text {
 
 // Returns none unless the whole word is symbols and amounts, so "Sintering" doesn't give silicon.
 fn parse(word: Str) -> List<Element>? {
+  // "Lazy" is English, and not lanthanum with two variables.
+  if word.size > 3 and word.bytes[1..].all(c => c is 'a'..='z') { return none }
+
   var found = List<Element>(), at = word.bytes.skip(0, amounts)
   while at < word.size {
-    // The x of an amount such as LixCoO2 is never a symbol's second letter.
-    size = if word.bytes.get(at + 1) is some('a'..='w' | 'y') { 2 } else { 1 }
+    // Dy is the only symbol that ends in a variable's letter.
+    is_pair = word.bytes.get(at + 1) is some('a'..='w') or word[at..].starts_with("Dy")
+    size = if is_pair { 2 } else { 1 }
     found.push(try elements.with_symbol(word[at..at + size]))
-    at += size
-    if word.bytes.get(at) == some('x') { at += 1 }
-    at = word.bytes.skip(at, amounts)
+    at = word.bytes.skip(at + size, amounts)
   }
 
   found

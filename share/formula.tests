@@ -30,6 +30,38 @@ test "a lab's shorthand is spelled out" {
   expect residue("LFP/C") == "Li, C, P and Fe"
 }
 
+test "a structure's name gives nothing" {
+  expect residue(each("P2-Na0.67MnO2", "P₂–Na0.67MnO2", "O3/P2-NaMnO2")) == "Na and Mn"
+  expect residue(each("P3-type NaMnO2", "P2-0.67NaMnO2", "NaMnO2 (P2-type)")) == "Na and Mn"
+  expect residue(each("Li2S-P2S5", "75Li2S–25P2S5", "Li7P3-xS11")) == "Li, P and S"
+  expect residue("P2-xSixS5") == "Si, P and S"
+}
+
+test "a temperature gives nothing" {
+  expect residue(each("LiNiO2 800C", "LiNiO2 at 800 °C", "LiNiO2 1073K")) == "Li and Ni"
+  expect residue(each("LiNiO2 80C", "LiNiO2-100C", "LiNiO2 700-800C, 5K/min")) == "Li and Ni"
+  expect residue("LFP/C 700°C") == "Li, C, P and Fe"
+}
+
+test "carbon or potassium after an amount isn't a temperature" {
+  expect residue(each("Fe3C", "Fe3-xC", "Fe3-2δC", "Fe-0.8C")) == "C and Fe"
+  expect residue(each("Mo4/3C", "Mo1,33C", "Mo(4/3)C", "80Mo-20C")) == "C and Mo"
+  expect residue("Na1/2K") == "Na and K"
+}
+
+test "what a sample is free of gives nothing" {
+  expect residue(each("Co-Free LiNiO2", "Co FREE LiNiO2", "LiNiO2 (Co-free)")) == "Li and Ni"
+  expect residue(each("Co3-xO4-free LiNiO2", "LiNiO2-Co-free", "LiNiO2-zinc-free")) == "Li and Ni"
+  expect residue(each("LiNiO2-800C free-standing", "LiNiO2 (free-standing)")) == "Li and Ni"
+}
+
+test "a name that can't be settled is read as the formula that it spells" {
+  expect residue("NFPP") == "F and P"
+  expect residue("batch B") == "B"
+  expect residue("800 C") == "C"
+  expect residue("P2/O3-NaMnO2") == "Na, P and Mn"
+}
+
 test "ordinary words give nothing" {
   expect residue(each("", "Sintering test", "batch 12", "Ar purge", "粉")) == "nothing"
   expect residue(each("Lazy", "Cozy", "Dry run", "xyz", "zinc")) == "nothing"

@@ -154,3 +154,70 @@ test "every element is read on either side of an amount" (amount: Amount) {
     expect residue("Fe{written(amount)}{element.symbol}") == expected
   }
 }
+
+type Structure = p2 | p3 | o2 | o3
+type Dash = Sign where it.is_minus
+type Degrees = Int where 1 <= it <= 3_300
+
+table Unit       | text: Str {
+  bare_celsius   | "C"
+  celsius        | "°C"
+  spaced_celsius | " °C"
+  kelvin         | "K"
+}
+
+table Gap        | text: Str {
+  space          | " "
+  unbroken_space | "\u{a0}"
+  comma          | ", "
+  spaced_dash    | " – "
+}
+
+// Something that a name says about its sample, and that isn't in the sample.
+type Remark =
+  | structure(Structure, Dash)
+  | temperature(Degrees, Unit)
+  | free_of(Formula, Dash, capitals: (Bool, Bool, Bool, Bool))
+
+fn Remark.written(self) -> Text {
+  match self {
+    :structure(structure, dash) => "{structure.name.upper_ascii()}{dash.text}type"
+    :temperature(degrees, unit) => "{degrees}{unit.text}"
+    :free_of(absent, dash, (f, r, e, last_e)) => {
+      letters = [('f', f), ('r', r), ('e', e), ('e', last_e)]
+      free = letters.map(((c, is_capital)) => "{if is_capital { c.upper_ascii() } else { c }}")
+      "{absent.written()}{dash.text}{free.join("")}"
+    }
+  }
+}
+
+test "remarks around a formula add no element, and hide none" (
+  drawn: Formula,
+  before: List<(Remark, Gap)>,
+  after: List<(Gap, Remark, Bool)>,
+) {
+  if drawn.begins_like_a_structure() { return }
+  var name = ""
+  for (remark, gap) in before { name.add("{remark.written()}{gap.text}") }
+  name.add(drawn.written())
+  for (gap, remark, is_bracketed) in after {
+    name.add(gap.text)
+    name.add(if is_bracketed { "({remark.written()})" } else { remark.written() })
+  }
+
+  expect residue(name) == less_gases(drawn.parts())
+}
+
+test "nor do a structure and a temperature that are joined to it" (
+  drawn: Formula,
+  structure: Structure,
+  dash: Dash,
+  degrees: Degrees,
+  unit: Unit,
+) {
+  // After a dash, a share could be the rest of P2's amount, and a small number an amount of carbon.
+  alone = Formula { ..drawn, share: none }
+  if alone.begins_like_a_structure() { return }
+  parts = [structure.name.upper_ascii(), alone.written(), "{99 + degrees}{unit.text}"]
+  expect residue(parts.join(dash.text)) == less_gases(alone.parts())
+}

@@ -49,6 +49,32 @@ test "a researcher describes a sample, compares the offers and reserves one" {
   })
 }
 
+test "a suggestion says that it's a guess, and lists nothing until it's accepted" {
+  play(() => {
+    tab = open_lab().ann.open_tab("/reserve")
+    tab.type("Sample", "P2–Na0.67Mn1−yCoyO2 at 800 °C")
+    expect tab.texts(css(".suggestion span"))
+      == ["That name suggests Na, Mn and Co. This is only a guess from the name, so check it."]
+
+    expect tab.count(css(".chip")) == 0
+    tab.click("Add to what it leaves")
+    expect tab.count(css(".chip")) == 3 and tab.count(css(".suggestion")) == 0
+  })
+}
+
+test "a booked run keeps its lists, whatever its name now suggests" {
+  play(() => {
+    lab = open_lab()
+    first = plan(lab.tube, march(2, 9), "LiNi1-xCoxO2 800C", leaves: [:lithium, :carbon, :nickel])
+    id = reserve(lab.ann, first)
+    tab = lab.ann.open_tab("/runs/{id}/change")
+    expect tab.has_text(css(".suggestion"), "That name suggests Co.")
+    tab.click("Alumina 1, Tue, Mar 2, 8:00 AM")
+    tab.click("Save changes")
+    expect lab.ann.send(Server.runs.details(id)).plan == Plan { ..first, start: march(2, 8) }
+  })
+}
+
 test "the cobalt in a formula with a variable amount keeps a sensitive sample out" {
   play(() => {
     lab = open_lab()

@@ -36,7 +36,10 @@ pub view SampleFields(edit entry: Entry) {
   <Field label="Sample" value={edit @entry.name} placeholder="NMC811, or LiFePO4" maxlength="80"/>
   if not @unlisted.is_empty() {
     <p class="alert row suggestion">
-      <span>"That name suggests {elements.in_words(@unlisted)}."</span>
+      <span>
+        "That name suggests {elements.in_words(@unlisted)}. "
+        "This is only a guess from the name, so check it."
+      </span>
       <button class="small end" on.click={@entry.leaves = elements.tidy(@entry.leaves + @unlisted)}>
         "Add to what it leaves"
       </button>

@@ -3,6 +3,7 @@
 import ./elements { Element }
 
 // Shorthand that battery labs use in place of a formula. A number may follow, as in NMC811.
+// README.md lists these for the lab.
 table shorthand(word: Str) -> Str {
   "NMC" or "NCM" => "LiNiMnCoO"
   "NCA"          => "LiNiCoAlO"
@@ -51,6 +52,7 @@ pub fn likely_residue(name: Str) -> List<Element> {
   elements.tidy(found + latest).filter(it => not is_gas(it))
 }
 
+// The word's elements, or none if it's neither shorthand nor a formula.
 fn Word.spells(self) -> List<Element>? {
   spelled_out = shorthand(letters(@text).trim_chars(variables))
   parse(if spelled_out.is_empty() { @text } else { spelled_out })
@@ -89,8 +91,11 @@ fn is_gas(element: Element) -> Bool {
 
 // Spells a name in ASCII. Characters that mean nothing in a formula are left out.
 fn plain(name: Str) -> Text {
-  var text = "", spelled_out = Text(name)
+  // Without its degree sign, or one of the lookalikes that people type, °C would read as carbon.
+  var spelled_out = Text(name)
   for unit in ["°C", "ºC", "˚C"] { spelled_out = spelled_out.replace(unit, " celsius ") }
+
+  var text = ""
   for c in spelled_out.chars {
     match c {
       'δ' | 'ₓ' | 'ᵧ' => text.push('x')

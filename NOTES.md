@@ -1,19 +1,24 @@
 # Notes
 
 ## Open questions
-- **May the manager remove a replacement that only their own runs depend on?** The brief protects "another person's run". So they may, and those runs are canceled in the same step, after they've been shown which. The other reading would leave a run in the book that is known to be spoiled.
-- **Does "someone's later reservation" include your own?** We take it that it does. Nobody can spoil their own later run either.
-- **Was a planned replacement really done?** The book takes it as done once its time has come, and nobody confirms it. If it was skipped, someone has to report what the old tube still holds.
-- **What if a tube holds more than its runs declared?** The brief doesn't say. Anyone can report contamination. A report is never refused for the runs that it would spoil, since it's a fact. Those runs stay booked, and are marked "at risk" until they're moved, the tube is replaced first or the report is withdrawn.
+- **Is the P2 of "P2-xS5" a structure?** A P2 before a dash gives no element, but a formula has to suggest every element in it. We keep the phosphorus when the dash is followed by a variable amount, since a missed element can spoil a sample.
+- **Is the 3C of "Mo4/3C" a temperature?** The same two rules meet here. A number under 100 that's joined to a formula by a dash, a plus, a slash or a comma is taken for an amount, as in "80Si-20C". So "LiNiO2-800C" suggests no carbon, but "LiNiO2-80C" does.
 
 ## Rules that must always hold
 
 ### Residue
 - A tube holds every element that a run has left in it, or that was reported in it, since it was last replaced. Planned runs and replacements count just as past ones do.
 - Nobody gets a reservation in a tube that will by then hold something that their sample can't tolerate.
-- Nobody gets a reservation whose residue would spoil a later one.
+- Nobody gets a reservation whose residue would spoil a later one, even their own.
 - A planned replacement can't be removed while another person's run depends on it. A run depends on a replacement if, without it, some residue that the run can't tolerate would reach it.
+- A manager may remove a replacement that only their own runs need. Those runs are canceled in the same step, after they've been shown which.
 - No run in the book is ever spoiled by another run in the book.
+- A planned replacement counts as done once its time has come, and nobody confirms it. If it was skipped, someone has to report what the old tube still holds.
+- A report is never refused for the runs that it puts at risk. They stay booked, and are marked "at risk" until they're moved, the tube is replaced first or the report is withdrawn.
+
+### What a sample's name suggests
+- However its amounts are written, a formula suggests every element in it and no other, less hydrogen, nitrogen, oxygen and the noble gases.
+- Nothing is listed until the researcher accepts it, and a suggestion never changes the lists of a run that's already in the book.
 
 ### Time
 - A tube does one thing at a time. Runs and replacements never overlap, though one may start just as another ends.
@@ -36,7 +41,10 @@
 - Times are shown and typed in the time zone of the person's device.
 - Offers start on a quarter hour from 08:00 to 18:00, in the four weeks from the chosen day, and skip weekends unless asked. Any other time can be typed in.
 - The offer that adds the fewest new elements to its tube is first, and the sooner one wins a tie.
-- A formula or shorthand in a sample's name suggests its residue, less hydrogen, nitrogen, oxygen and the noble gases. Nothing is listed until the researcher accepts it.
+- In a formula, x, y, z and δ are amounts, just as numbers are. So are their sums, differences and fractions, with a hyphen, a dash or a true minus. Dy is dysprosium.
+- P2, P3, O2 or O3 at the start of a word gives no element if a hyphen or a dash comes straight after it.
+- A word that's only a number followed by C, °C or K gives no element, even in brackets, and nor does "°C" by itself.
+- The word or formula before "free" gives no element, whichever letters of "free" are capitals.
 - A tube's contents on a date are those at the end of that day.
 - A report counts from when it's made, so it puts a run that's under way at risk too. One that's made after a replacement has begun counts against the new tube.
 - To move a replacement that someone depends on, the manager schedules the new one first, and then removes the old.

@@ -8,6 +8,30 @@ A battery lab's furnace book. It remembers which elements each tube has seen sin
 
 NOTES.md has the rules in full, and the open questions.
 
+## The guess from a sample's name
+A formula in a sample's name suggests what it leaves behind, less hydrogen, nitrogen, oxygen and the noble gases. Its amounts may be variable, as in LiNi1-xCoxO2. A structure ("P2-"), a temperature ("800C") and what the sample is free of ("Co-free") are passed over.
+
+**It's only a guess, which the researcher has to check,** since some names can't be settled:
+- Any other word that spells a formula is read as one. "NFPP" suggests F and P, and misses its sodium and iron. "batch B" suggests boron, "Bay 3" barium, "800 C" carbon and "P2/O3" phosphorus.
+- A word that's neither a formula nor in the table below suggests nothing, as with "YSZ" or "cobalt oxide". Nor does one that comes before "free", even in "LiCoO2 free-standing".
+
+The book knows this shorthand. A number may follow, as in NMC811.
+
+| Shorthand | Suggests |
+|-|-|
+| NMC, NCM | Li, Mn, Co, Ni |
+| NCA | Li, Al, Co, Ni |
+| LCO | Li, Co |
+| LNO | Li, Ni |
+| LMO | Li, Mn |
+| LNMO | Li, Mn, Ni |
+| LFP | Li, P, Fe |
+| LMFP | Li, P, Mn, Fe |
+| LTO | Li, Ti |
+| LLZO | Li, Zr, La |
+| LATP | Li, Al, P, Ti |
+| NVP | Na, P, V |
+
 ## Starting it
 It's written in Stet, and its tests and `stet run --watch` need Node 22.15 or later.
 
@@ -34,7 +58,8 @@ These are proved of single functions. That the server and the screens use their 
 
 ## What's only tested
 - These are also checked as each change is saved: a new run avoids reported contamination, replacements don't overlap each other, a tube isn't retired or derated under a booked run, and only its owner writes a note.
-- That a run which fits is accepted, the finding and ranking of offers, the "at risk" warnings, the guess from a formula, who may read what, and everything on the page. Scenes drive the real page and server, with stale screens, simultaneous calls, lost replies, time zones and restarts.
+- That a run which fits is accepted, the finding and ranking of offers, the "at risk" warnings, who may read what, and everything on the page. Scenes drive the real page and server, with stale screens, simultaneous calls, lost replies, time zones and restarts.
+- The guess from a sample's name. Tests write out random formulas, with every kind of amount and with structures, temperatures and "free" around them, and expect exactly their elements back.
 
 ## Finding your way
 Start at src/timeline.stet, which has the rules about residue as plain functions. src/state.stet is what's saved, src/rules.stet what every change must obey, and src/access.stet who may do what. The page starts in site/src/app.stet, and share/ has the elements. src/busy_lab.tests sets up a realistic lab for screenshots.

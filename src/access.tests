@@ -1,13 +1,13 @@
 import calls { Edit }
 import server/access_test { Customer }
-import server/scenarios { anonymous, wait }
+import server/scenarios { TestClient, anonymous, wait }
 import server/two_worlds
 import ./account { joined, signed_in }
 import ./booking
 import ./lab { booked, march, open_lab, plan, reserve }
 import ./main { play }
 import ./replacements
-import ./state { TubeName }
+import ./state { NoteText, TubeName }
 import ./tubes { add_tube }
 import ./notes
 import ./people { invited }
@@ -28,9 +28,6 @@ test "each route keeps users apart" with scenarios {
     :shared("/_calls/runs/details"),
     :shared("/_calls/booking/reserve"),
     :shared_input("/_calls/reports/add", "tube_id"),
-    // A refusal names the run that is in the way, and any tube may be asked for.
-    :shared_reply("/_calls/booking/change"),
-    :shared_input("/_calls/booking/change", "tube_id"),
   ])
 }
 
@@ -77,8 +74,7 @@ fn set_up_users(name: Str) -> Customer {
   ((clerk, _), (leaver, leaver_id)) =
     (invited("clerk-{name}", :manager), invited("left-{name}", :manager))
   tube = add_tube(clerk, tube_name("Tube {name}"))
-  wanted = plan(tube, march(2, 9))
-  _ = user.send(Server.booking.change(reserve(user, wanted), Edit.of(wanted, wanted)))
+  edit_a_run(user, name, tube)
   clerk.send(Server.booking.cancel(booked(user, plan(tube, march(5, 9))), "Repairs"))
   under_way = plan(add_tube(clerk, tube_name("Busy {name}")), Clock.now() + 5s)
   _ = reserve(user, under_way)
@@ -97,4 +93,16 @@ fn set_up_users(name: Str) -> Customer {
   }
 }
 
+// An Edit that changes something works only once, so the test has the other user try it first.
+// Don't list booking/change's tube as a shared input, which would hide a missing check of the
+// owner.
+fn edit_a_run(user: TestClient, name: Str, tube: Str) {
+  wanted = plan(tube, march(2, 9))
+  moved = plan(tube, march(2, 10), leaves: [:lithium, :iron], avoids: [:sodium, :sulfur])
+  id = reserve(user, wanted)
+  _ = user.send(Server.booking.change(id, Edit.of(wanted, moved)))
+  _ = user.send(Server.notes.save(id, Edit.of("", note_text("Recipe of {name}"))))
+}
+
 fn tube_name(text: Text) -> TubeName { TubeName.of(text) else panic("that's short enough") }
+fn note_text(text: Text) -> NoteText { NoteText.of(text) else panic("that's short enough") }

@@ -3,6 +3,7 @@ import server/scenarios { TestClient, anonymous, kill, start, stored_rows, wait 
 import ./lab { booked, march, open_lab, plan, refusal, reserve }
 import ./main { play }
 import ./tubes { add_tube }
+import ./runs
 
 with scenarios
 
@@ -98,6 +99,20 @@ test "a changed run has to fit too, but isn't in its own way" {
     expect refusal(() => lab.ann.send(Server.booking.cancel(seen, "")))
       .contains("changed since you saw it")
     _ = reserve(lab.bo, plan(lab.tube, march(2, 7), avoids: [:sodium]))
+  })
+}
+
+test "nobody but its owner changes a run, whatever edit they send" {
+  play(() => {
+    lab = open_lab()
+    first = plan(lab.tube, march(2, 9), leaves: [:sodium])
+    seen = booked(lab.ann, first)
+    longer = Plan { ..first, hours: 5 }
+    change = each(Edit.of(first, longer), Edit.of(first, first), Edit.of(longer, first))
+    expect try_changing(each(lab.bo, lab.mia), seen, change) == "That isn't your run."
+
+    shown = lab.ann.send(Server.runs.details(seen.value.id))
+    expect shown.plan == first and shown.run.is_mine
   })
 }
 

@@ -101,18 +101,31 @@ pub table Element | symbol: Str | row: Int | column: Int | family: Family {
   radon           | "Rn"        | 6        | 18          | :noble_gas
 }
 
+pub proof fn all_are_listed() {
+  claim every it: Element { Element.all.has(it) } by { cases it }
+}
+
 pub fn with_symbol(symbol: Str) -> Element? { Element.all.first_where(it => it.symbol == symbol) }
 
 // Puts elements in order of atomic number, with each one once.
-pub fn tidy(elements: [Element]) -> List<Element> { Element.all.filter(it => elements.has(it)) }
+pub fn tidy(elements: [Element]) -> List<Element> {
+  claim every it: Element { result.has(it) == elements.has(it) }
+
+  proof all_are_listed()
+  Element.all.filter(it => elements.has(it))
+}
 
 // The elements that are in both lists.
 pub fn shared(first: [Element], second: [Element]) -> List<Element> {
+  claim every it: Element { result.has(it) == (first.has(it) and second.has(it)) }
+
   tidy(first).filter(it => second.has(it))
 }
 
 // The elements of the first list that aren't in the second.
 pub fn without(first: [Element], second: [Element]) -> List<Element> {
+  claim every it: Element { result.has(it) == (first.has(it) and not second.has(it)) }
+
   tidy(first).filter(it => not second.has(it))
 }
 

@@ -26,7 +26,7 @@ fn contents_at(db: State, tube: ListedTube, at: Moment) -> Contents {
   Contents {
     tube,
     held: timeline.contents(at),
-    run_count: timeline.runs.count((_, run) => run.span.has_begun(at)),
+    run_count: timeline.runs.count((_, run) => timeline.lingers(run.span.start, at)),
     replaced: timeline.last_replaced(at),
     next_replacement: starts.filter(start => start >= at).min(),
   }
@@ -66,7 +66,7 @@ fn sources_at(db: State, user: User, tube_id: Str, at: Moment) -> List<Source> {
     brought: report.found,
   })
 
-  (runs + reports).filter(source => source.at < at).sorted_by(source => source.at)
+  (runs + reports).filter(source => timeline.lingers(source.at, at)).sorted_by(source => source.at)
 }
 
 // A report is kept whole even if it has nothing new, since someone may want to withdraw it.

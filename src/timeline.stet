@@ -1,6 +1,7 @@
 // Everything that has happened to one tube or is planned for it, and what follows from that: what
 // the tube holds at any moment, which runs fit, and which runs depend on a replacement.
 part timeline_meaning
+part timeline_lemmas
 
 import ../share/elements { Element }
 
@@ -39,15 +40,25 @@ pub data Timeline {
 
 // The latest replacement to have begun by `at`.
 pub fn Timeline.last_replaced(self, at: Moment) -> Moment? {
+  claim every _, it in @replacements {
+    if it.span.start < at { result is some(latest) and it.span.start <= latest }
+  }
+
+  claim if result is some(latest) {
+    latest < at and (any _, it in @replacements { it.span.start == latest })
+  }
+
   @replacements.map((_, it) => it.span.start).filter(start => start < at).max()
 }
 
 // Leaves out the tubes that had been thrown away by `at`, so that a screen's work doesn't grow with
 // the years. Nothing from then on depends on them.
 pub fn Timeline.since(take self, at: Moment) -> Timeline {
+  claim result.is_recent_part_of(old self, at)
+
   replaced = @last_replaced(at) else return self
-  @runs.retain((_, run) => run.span.start >= replaced)
-  @replacements.retain((_, replacement) => replacement.span.start >= replaced)
+  @runs.retain((_, run) => run.span.end > replaced)
+  @replacements.retain((_, replacement) => replacement.span.end > replaced)
   @reports.retain((_, report) => report.at >= replaced)
   self
 }
@@ -60,8 +71,9 @@ pub fn Timeline.lingers(self, since: Moment, at: Moment) -> Bool {
 }
 
 pub fn Timeline.contents(self, at: Moment) -> List<Element> {
-  claim every element in Element.all { result.has(element) == @holds(element, at) }
+  claim every element: Element { result.has(element) == @holds(element, at) }
 
+  proof elements.all_are_listed()
   Element.all.filter(element => @has_trace_of(element, at))
 }
 
@@ -69,7 +81,13 @@ fn Timeline.has_trace_of(self, element: Element, at: Moment) -> Bool {
   claim result == @holds(element, at)
 
   @runs.any((_, run) => run.sample.leaves.has(element) and @lingers(run.span.start, at))
-    or @reports.any((_, report) => report.found.has(element) and @lingers(report.at, at))
+    or @has_report_of(element, at)
+}
+
+fn Timeline.has_report_of(self, element: Element, at: Moment) -> Bool {
+  claim result == @was_reported(element, at)
+
+  @reports.any((_, report) => report.found.has(element) and @lingers(report.at, at))
 }
 
 pub fn Timeline.spoils(self, earlier: Run, later: Run) -> Bool {
@@ -85,8 +103,11 @@ pub fn Timeline.endangers(self, report: Report, run: Run) -> Bool {
 
 // The reported elements that would spoil this run.
 pub fn Timeline.risks_to(self, run: Run) -> List<Element> {
-  found = @reports.values().filter(report => @endangers(report, run)).flat_map(it => copy it.found)
-  elements.shared(found, run.sample.avoids)
+  claim every element: Element {
+    result.has(element) == (run.sample.avoids.has(element) and @was_reported(element, run.span.end))
+  }
+
+  elements.tidy(run.sample.avoids).filter(element => @has_report_of(element, run.span.end))
 }
 
 // ## Adding a run
@@ -116,7 +137,7 @@ pub fn Timeline.overlap(self, span: Span) -> Overlap? {
 
 // Returns why `run` can't be added, or none if it can.
 pub fn Timeline.conflict(self, run: Run) -> Conflict? {
-  claim (result is none) == (@is_free(run.span) and @is_clean_for(run) and @is_harmless(run))
+  claim (result is none) == @fits(run)
 
   if @overlap(run.span) is some(overlap) { return Conflict.overlaps(overlap) }
   for id, earlier in @runs {

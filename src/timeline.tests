@@ -150,6 +150,17 @@ test "leaving out earlier tubes changes nothing from then on" (
   expect recent.conflict(next.run()) == tube.conflict(next.run())
 }
 
+test "the earlier tubes' rows are really left out, even one that ends as the replacement starts" {
+  var tube = sample_timeline()
+  tube.runs["last"] = run_at(28, 30)
+  tube.replacements["old"] = replacement_at(2, 4)
+  tube.reports["fresh"] = report_at(30, [:lead])
+  recent = tube.since(hour(31))
+  expect recent.runs.keys() == ["pure"] and recent.replacements.keys() == ["new"]
+  expect recent.reports.keys() == ["fresh"]
+  expect tube.since(hour(30)).runs == tube.runs
+}
+
 test "a run depends on a replacement just if removing it would spoil the run" (steps: List<Step>) {
   var tube = built_from(steps)
   tube.reports.clear()

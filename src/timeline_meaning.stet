@@ -2,38 +2,38 @@
 // code with the functions that they judge.
 part of timeline
 
-spec fn Timeline.is_same_tube(self, from: Moment, to: Moment) -> Bool {
+pub spec fn Timeline.is_same_tube(self, from: Moment, to: Moment) -> Bool {
   every _, replacement in @replacements { not (from < replacement.span.start < to) }
 }
 
-spec fn Timeline.was_left(self, element: Element, at: Moment) -> Bool {
+pub spec fn Timeline.was_left(self, element: Element, at: Moment) -> Bool {
   any _, run in @runs {
     run.sample.leaves.has(element) and run.span.start < at and @is_same_tube(run.span.start, at)
   }
 }
 
-spec fn Timeline.was_reported(self, element: Element, at: Moment) -> Bool {
+pub spec fn Timeline.was_reported(self, element: Element, at: Moment) -> Bool {
   any _, report in @reports {
     report.found.has(element) and report.at < at and @is_same_tube(report.at, at)
   }
 }
 
-spec fn Timeline.holds(self, element: Element, at: Moment) -> Bool {
+pub spec fn Timeline.holds(self, element: Element, at: Moment) -> Bool {
   @was_left(element, at) or @was_reported(element, at)
 }
 
-spec fn Timeline.is_free(self, span: Span) -> Bool {
+pub spec fn Timeline.is_free(self, span: Span) -> Bool {
   (every _, run in @runs { run.span.end <= span.start or span.end <= run.span.start })
     and (every _, it in @replacements { it.span.end <= span.start or span.end <= it.span.start })
 }
 
-spec fn Timeline.is_clean_for(self, run: Run) -> Bool {
+pub spec fn Timeline.is_clean_for(self, run: Run) -> Bool {
   every element in run.sample.avoids {
     not @was_left(element, run.span.start) and not @was_reported(element, run.span.end)
   }
 }
 
-spec fn Timeline.is_harmless(self, run: Run) -> Bool {
+pub spec fn Timeline.is_harmless(self, run: Run) -> Bool {
   every _, later in @runs {
     if run.span.start < later.span.start and @is_same_tube(run.span.start, later.span.start) {
       every element in later.sample.avoids { not run.sample.leaves.has(element) }
@@ -41,7 +41,11 @@ spec fn Timeline.is_harmless(self, run: Run) -> Bool {
   }
 }
 
-spec fn Timeline.needs(self, run: Run, replacement_id: Str) -> Bool {
+pub spec fn Timeline.fits(self, run: Run) -> Bool {
+  @is_free(run.span) and @is_clean_for(run) and @is_harmless(run)
+}
+
+pub spec fn Timeline.needs(self, run: Run, replacement_id: Str) -> Bool {
   @replacements.get(replacement_id) is some(replacement)
     and replacement.span.start < run.span.start
     and (any element in run.sample.avoids {
@@ -55,9 +59,25 @@ spec fn Timeline.needs(self, run: Run, replacement_id: Str) -> Bool {
     })
 }
 
-spec fn Timeline.alone_clears(self, replacement_id: Str, from: Moment, to: Moment) -> Bool {
+pub spec fn Timeline.alone_clears(self, replacement_id: Str, from: Moment, to: Moment) -> Bool {
   not @is_same_tube(from, to)
     and (every id, other in @replacements {
       id == replacement_id or not (from < other.span.start < to)
     })
+}
+
+// This has none but the whole's rows, and any that it lacks were over before the tube was replaced.
+pub spec fn Timeline.is_recent_part_of(self, whole: Timeline, at: Moment) -> Bool {
+  (every id, run in @runs { whole.runs.get(id) == run })
+    and (every id, it in @replacements { whole.replacements.get(id) == it })
+    and (every id, report in @reports { whole.reports.get(id) == report })
+    and (every id, run in whole.runs { @runs.has(id) or @is_replaced_in(run.span.end, at) })
+    and (every id, it in whole.replacements {
+      @replacements.has(id) or @is_replaced_in(it.span.end, at)
+    })
+    and (every id, report in whole.reports { @reports.has(id) or not @is_same_tube(report.at, at) })
+}
+
+pub spec fn Timeline.is_replaced_in(self, from: Moment, to: Moment) -> Bool {
+  any _, replacement in @replacements { from <= replacement.span.start < to }
 }

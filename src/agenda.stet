@@ -22,7 +22,7 @@ pub type Item = run(ShownRun) | replacement(PlannedReplacement)
 
 // The soonest is first.
 export query of_tube(user: User, db: State, now: Now, id: Text) -> List<Item> {
-  tube = db.timeline(id).since(now)
+  tube = db.timeline_since(id, now)
   var items = List<(Moment, Item)>()
   for run_id, run in tube.runs {
     if now < run.span.end {

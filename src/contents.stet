@@ -17,11 +17,15 @@ pub data Contents {
 
 // With no `at`, these are for the present.
 export query of_all(_user: User, db: State, now: Now, at: Moment?) -> List<Contents> {
+  claim succeeds and every it in result { db.holds_just(it.tube.id, it.held, at else now) }
+
   tubes.in_order(db).map(tube => contents_at(db, tube, at else now))
 }
 
 fn contents_at(db: State, tube: ListedTube, at: Moment) -> Contents {
-  timeline = db.timeline(tube.id).since(at)
+  claim result.tube == tube and db.holds_just(tube.id, result.held, at)
+
+  timeline = db.timeline_since(tube.id, at)
   starts = timeline.replacements.map((_, it) => it.span.start)
   Contents {
     tube,
@@ -41,6 +45,8 @@ pub data Source { origin: Origin, at: Moment, title: Text, person: Text, brought
 pub data TracedContents { contents: Contents, sources: List<Source> }
 
 export query of_tube(user: User, db: State, now: Now, id: Text, at: Moment?) -> TracedContents {
+  claim if succeeds { db.holds_just(id, result.contents.held, at else now) }
+
   tube = tubes.listed(id, access.tube(db, id))
   TracedContents {
     contents: contents_at(db, tube, at else now),
@@ -49,7 +55,7 @@ export query of_tube(user: User, db: State, now: Now, id: Text, at: Moment?) -> 
 }
 
 fn sources_at(db: State, user: User, tube_id: Str, at: Moment) -> List<Source> {
-  timeline = db.timeline(tube_id).since(at)
+  timeline = db.timeline_since(tube_id, at)
   runs = timeline.runs.map((id, run) => Source {
     origin: :run(id),
     at: run.span.start,

@@ -66,7 +66,7 @@ fn Results.search_tube(
     return @ruled_out.push(RuledOut { tube, reason: "It can't go above {limit} °C." })
   }
 
-  others = others_in(db, tube.id, now, search.moving)
+  others = db.timeline_since(tube.id, now, search.moving)
   tries_by_day =
     windows.map(it => openings.candidates(others, it, search.sample, 1h * search.hours))
   offers = offers_in(tube, others, tries_by_day)
@@ -75,12 +75,6 @@ fn Results.search_tube(
   }
 
   @offers.append(offers)
-}
-
-fn others_in(db: State, tube_id: Str, now: Moment, moving: Text?) -> Timeline {
-  var others = db.timeline(tube_id).since(now)
-  if moving is some(id) { others.runs.swap_remove(id) }
-  others
 }
 
 // What a tube carries changes with time, so it has an offer for each way that it matches the
@@ -130,5 +124,5 @@ export query check(user: User, db: State, now: Now, plan: Plan, moving: Text?) -
     return :refused(copy refusal.message)
   }
 
-  :fits(match_with(others_in(db, plan.tube_id, now, moving), plan.start, plan.sample))
+  :fits(match_with(db.timeline_since(plan.tube_id, now, moving), plan.start, plan.sample))
 }

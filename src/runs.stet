@@ -39,12 +39,17 @@ pub data RunDetails {
 }
 
 export query details(user: User, db: State, now: Now, id: Text) -> RunDetails {
+  claim if succeeds {
+    db.runs.row(id) is some(saved)
+      and db.holds_just(saved.tube_id, result.held_before, saved.span.start)
+  }
+
   run = access.run(db, id)
   tube = db.timeline(run.tube_id)
   RunDetails {
     run: shown(db, user, now, id, run),
     plan: booking.as_plan(run),
-    held_before: tube.since(run.span.start).contents(run.span.start),
+    held_before: db.timeline_since(run.tube_id, run.span.start).contents(run.span.start),
     relies_on: tube.replacements
       .filter((it, _) => tube.depends_on(run, it))
       .values()

@@ -47,7 +47,7 @@ export query week(user: User, db: State, now: Now, first_day: time.Date?, zone: 
 }
 
 fn lane(db: State, user: User, now: Moment, tube: ListedTube, week: Span) -> Lane {
-  timeline = db.timeline(tube.id).since(week.start)
+  timeline = db.timeline_since(tube.id, week.start)
   in_week = timeline.runs.filter((_, run) => run.span.overlaps(week))
   replacements = timeline.replacements.map((_, it) => it.span).filter(span => span.overlaps(week))
   Lane {

@@ -2,11 +2,14 @@
 // the reply is sent. rules.stet has the rules that every change must follow.
 part rules
 part soundness
+part state_lemmas
+part state_meaning
 
 import server/members
 import server/private_rows { Private }
 import server/saved_state
 import server/store
+import ../share/elements { Element }
 import ./roles { Role }
 import ./timeline { Celsius, Remark, Replacement, Report, Run, Span, Timeline }
 
@@ -91,8 +94,27 @@ pub fn State.timeline(self, tube_id: Str) -> Timeline {
   }
 }
 
+// The tube as the screens and the offers see it, which is only right from `from` on. `without` is
+// the id of a run that's being moved.
+pub fn State.timeline_since(self, tube_id: Str, from: Moment, without: Text? = none) -> Timeline {
+  claim @is_shown_by(result, tube_id, from, without)
+
+  var tube = @timeline(tube_id)
+  if without is some(id) { tube.runs.swap_remove(id) }
+  spec whole = tube
+  recent = tube.since(from)
+  proof recent_part_is_enough(self, whole, recent, tube_id, from, without)
+  recent
+}
+
 // A tube's replacements and reports, which are few, without its runs.
 pub fn State.upkeep(self, tube_id: Str) -> Timeline {
+  claim every at: Moment {
+    every element: Element {
+      result.was_reported(element, at) == @was_reported(tube_id, element, at)
+    }
+  }
+
   Timeline {
     replacements: @replacements.all_with_key(it => it.tube, tube_id).to_map(),
     reports: @reports.all_with_key(it => it.tube, tube_id).to_map(),

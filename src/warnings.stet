@@ -26,7 +26,7 @@ export query mine(user: User, db: State, now: Now) -> Warnings {
 fn all_at_risk(db: State, user: User, now: Moment) -> List<ShownRun> {
   var found = List<ShownRun>()
   for tube_id in db.tubes.all().keys() {
-    tube = db.timeline(tube_id).since(now)
+    tube = db.timeline_since(tube_id, now)
     for id, run in tube.runs {
       if now < run.span.end and not tube.risks_to(run).is_empty() {
         found.push(runs.shown(db, user, now, id, run))

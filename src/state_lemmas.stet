@@ -1,0 +1,36 @@
+// A tube's timeline gives the answers that its saved rows do.
+part of state
+
+proof fn recent_part_is_enough(
+  db: State,
+  whole: Timeline,
+  recent: Timeline,
+  tube_id: Str,
+  from: Moment,
+  without: Text?,
+) {
+  require db.is_copied_by(whole, tube_id, without) and recent.is_recent_part_of(whole, from)
+  claim db.is_shown_by(recent, tube_id, from, without)
+
+  prove every at: Moment {
+    if from <= at { db.has_contents_of(recent, tube_id, at, without) }
+  } by {
+    copy_has_same_contents(db, whole, tube_id, without, at)
+    timeline.contents_are_kept(recent, whole, from, at)
+  }
+}
+
+proof fn copy_has_same_contents(
+  db: State,
+  tube: Timeline,
+  tube_id: Str,
+  without: Text?,
+  at: Moment,
+) {
+  require db.is_copied_by(tube, tube_id, without)
+  claim db.has_contents_of(tube, tube_id, at, without)
+
+  prove every from: Moment {
+    tube.is_same_tube(from, at) == db.is_same_tube(tube_id, from, at)
+  }
+}

@@ -1,0 +1,82 @@
+// What the screens' claims mean, said of the saved rows and without a Timeline. `without` is the id
+// of a run to leave out, because it's being moved.
+part of state
+
+spec fn State.is_same_tube(self, tube_id: Str, from: Moment, to: Moment) -> Bool {
+  every id: Text {
+    if @replacements.row(id) is some(it) and it.tube_id == tube_id {
+      not (from < it.span.start < to)
+    }
+  }
+}
+
+spec fn State.other_run(self, tube_id: Str, id: Text, without: Text?) -> Run? {
+  if without != id and @runs.row(id)?.tube_id == tube_id { @runs.row(id) } else { none }
+}
+
+spec fn State.was_left(self, tube_id: Str, element: Element, at: Moment, without: Text?) -> Bool {
+  any id: Text {
+    @other_run(tube_id, id, without) is some(run)
+      and run.sample.leaves.has(element)
+      and run.span.start < at
+      and @is_same_tube(tube_id, run.span.start, at)
+  }
+}
+
+pub spec fn State.was_reported(self, tube_id: Str, element: Element, at: Moment) -> Bool {
+  any id: Text {
+    @reports.row(id) is some(report)
+      and report.tube_id == tube_id
+      and report.found.has(element)
+      and report.at < at
+      and @is_same_tube(tube_id, report.at, at)
+  }
+}
+
+pub spec fn State.holds(self, tube_id: Str, element: Element, at: Moment, without: Text?) -> Bool {
+  @was_left(tube_id, element, at, without) or @was_reported(tube_id, element, at)
+}
+
+// `held` is every element that's in the tube at that moment, and no other.
+pub spec fn State.holds_just(self, tube_id: Str, held: [Element], at: Moment) -> Bool {
+  every element: Element { held.has(element) == @holds(tube_id, element, at, none) }
+}
+
+// `tube` has all of that tube's saved rows, and no others.
+spec fn State.is_copied_by(self, tube: Timeline, tube_id: Str, without: Text?) -> Bool {
+  (every id: Text { tube.runs.get(id) == @other_run(tube_id, id, without) })
+    and (every id: Text {
+      tube.replacements.get(id)
+        == if @replacements.row(id)?.tube_id == tube_id { @replacements.row(id) } else { none }
+    })
+    and (every id: Text {
+      tube.reports.get(id)
+        == if @reports.row(id)?.tube_id == tube_id { @reports.row(id) } else { none }
+    })
+}
+
+// From `from` on, `tube` holds what the saved rows say that it does.
+pub spec fn State.is_shown_by(
+  self,
+  tube: Timeline,
+  tube_id: Str,
+  from: Moment,
+  without: Text?,
+) -> Bool {
+  every at: Moment {
+    if from <= at { @has_contents_of(tube, tube_id, at, without) }
+  }
+}
+
+spec fn State.has_contents_of(
+  self,
+  tube: Timeline,
+  tube_id: Str,
+  at: Moment,
+  without: Text?,
+) -> Bool {
+  every element: Element {
+    tube.was_left(element, at) == @was_left(tube_id, element, at, without)
+      and tube.was_reported(element, at) == @was_reported(tube_id, element, at)
+  }
+}

@@ -26,6 +26,10 @@ pub data Week { span: Span, days: List<Day>, lanes: List<Lane> }
 
 // The seven days from `first_day`, or else from today.
 export query week(user: User, db: State, now: Now, first_day: time.Date?, zone: Text) -> Week {
+  claim if succeeds {
+    every it in result.lanes { is_true_to(db, it, result.span) }
+  }
+
   local = zones.named(zone)
   first = first_day else local.to_local(now).date
   next_week =
@@ -47,6 +51,8 @@ export query week(user: User, db: State, now: Now, first_day: time.Date?, zone: 
 }
 
 fn lane(db: State, user: User, now: Moment, tube: ListedTube, week: Span) -> Lane {
+  claim if succeeds { is_true_to(db, result, week) }
+
   timeline = db.timeline_since(tube.id, week.start)
   in_week = timeline.runs.filter((_, run) => run.span.overlaps(week))
   replacements = timeline.replacements.map((_, it) => it.span).filter(span => span.overlaps(week))
@@ -60,15 +66,49 @@ fn lane(db: State, user: User, now: Moment, tube: ListedTube, week: Span) -> Lan
   }
 }
 
-fn phases(tube: Timeline, week: Span) -> List<Phase> {
-  changes = tube.runs.map((_, run) => run.span.start)
-    + tube.replacements.map((_, replacement) => replacement.span.start)
-    + tube.reports.map((_, report) => report.at)
+// The lane's phases fill the week, and at each moment they give what the saved rows do.
+spec fn is_true_to(db: State, shown: Lane, week: Span) -> Bool {
+  fill(shown.phases, week.start, week.end)
+    and (every phase in shown.phases {
+      every at: Moment {
+        if phase.span.start < at <= phase.span.end { db.holds_just(shown.tube.id, phase.held, at) }
+      }
+    })
+}
 
+spec fn fill(list: [Phase], from: Moment, to: Moment) -> Bool {
+  (list.first()?.span.start else to) == from
+    and (list.last()?.span.end else from) == to
+    and (every i in 1..list.size { list[i - 1].span.end == list[i].span.start })
+}
+
+spec fn Phase.is_true_of(self, tube: Timeline) -> Bool {
+  every at: Moment {
+    every element: Element {
+      if @span.start < at <= @span.end { @held.has(element) == tube.holds(element, at) }
+    }
+  }
+}
+
+fn phases(tube: Timeline, week: Span) -> List<Phase> {
+  claim fill(result, week.start, week.end)
+  claim every phase in result { phase.is_true_of(tube) }
+
+  ends = changes(tube).filter(at => at < week.end).sorted() + [week.end]
   var found = List<Phase>(), start = week.start
-  for end in changes.filter(at => at < week.end).sorted() + [week.end] {
+  for done, end in ends {
+    invariant fill(found, week.start, start) and start <= week.end
+    invariant every phase in found { phase.is_true_of(tube) }
+    invariant every i in 0..done { ends[i] <= start }
+
     if end <= start { continue }
     held = tube.contents(end)
+    prove every at: Moment {
+      if start < at < end { not tube.changes_at(at) }
+    }
+
+    proof timeline.contents_are_steady(tube, start, end)
+    prove Phase { span: Span { start, end }, held }.is_true_of(tube)
     if found.last()?.held == held {
       start = (found.pop() else panic("it has a last one")).span.start
     }
@@ -78,4 +118,14 @@ fn phases(tube: Timeline, week: Span) -> List<Phase> {
   }
 
   found
+}
+
+fn changes(tube: Timeline) -> List<Moment> {
+  claim every at: Moment {
+    if tube.changes_at(at) { result.has(at) }
+  }
+
+  tube.runs.map((_, run) => run.span.start)
+    + tube.replacements.map((_, replacement) => replacement.span.start)
+    + tube.reports.map((_, report) => report.at)
 }

@@ -25,3 +25,19 @@ pub proof fn needs_are_kept(recent: Timeline, whole: Timeline, from: Moment, run
   require whole.replacements.get(id) is some(replacement) and from <= replacement.span.start
   claim recent.needs(run, id) == whole.needs(run, id)
 }
+
+pub proof fn contents_are_steady(tube: Timeline, start: Moment, end: Moment) {
+  require every at: Moment {
+    if start < at < end { not tube.changes_at(at) }
+  }
+
+  claim every at: Moment {
+    every element: Element {
+      if start < at <= end { tube.holds(element, at) == tube.holds(element, end) }
+    }
+  }
+
+  prove every _, run in tube.runs { tube.changes_at(run.span.start) }
+  prove every _, it in tube.replacements { tube.changes_at(it.span.start) }
+  prove every _, report in tube.reports { tube.changes_at(report.at) }
+}

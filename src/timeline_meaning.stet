@@ -22,6 +22,12 @@ pub spec fn Timeline.holds(self, element: Element, at: Moment) -> Bool {
   @was_left(element, at) or @was_reported(element, at)
 }
 
+pub spec fn Timeline.changes_at(self, at: Moment) -> Bool {
+  (any _, run in @runs { run.span.start == at })
+    or (any _, replacement in @replacements { replacement.span.start == at })
+    or (any _, report in @reports { report.at == at })
+}
+
 pub spec fn Timeline.is_free(self, span: Span) -> Bool {
   (every _, run in @runs { run.span.end <= span.start or span.end <= run.span.start })
     and (every _, it in @replacements { it.span.end <= span.start or span.end <= it.span.start })

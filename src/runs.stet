@@ -18,6 +18,14 @@ pub data ShownRun {
 }
 
 pub fn shown(db: State, user: User, now: Moment, id: Str, run: Run) -> ShownRun {
+  claim if succeeds {
+    result.booking.id == id
+      and result.is_mine == (run.owner_id == user.id)
+      and (every element: Element {
+        result.at_risk_from.has(element) == db.threatens(element, run)
+      })
+  }
+
   ShownRun {
     booking: booking.as_booking(id, run),
     tube_name: access.tube(db, run.tube_id).details.name,

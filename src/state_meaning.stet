@@ -42,6 +42,11 @@ pub spec fn State.holds_just(self, tube_id: Str, held: [Element], at: Moment) ->
   every element: Element { held.has(element) == @holds(tube_id, element, at, none) }
 }
 
+// Someone has reported this element, and it will reach a run that can't tolerate it.
+pub spec fn State.threatens(self, element: Element, run: Run) -> Bool {
+  run.sample.avoids.has(element) and @was_reported(run.tube_id, element, run.span.end)
+}
+
 // `tube` has all of that tube's saved rows, and no others.
 spec fn State.is_copied_by(self, tube: Timeline, tube_id: Str, without: Text?) -> Bool {
   (every id: Text { tube.runs.get(id) == @other_run(tube_id, id, without) })
@@ -55,7 +60,7 @@ spec fn State.is_copied_by(self, tube: Timeline, tube_id: Str, without: Text?) -
     })
 }
 
-// From `from` on, `tube` holds what the saved rows say that it does.
+// From `from` on, `tube` has the saved runs, and holds what the saved rows say that it does.
 pub spec fn State.is_shown_by(
   self,
   tube: Timeline,
@@ -63,9 +68,13 @@ pub spec fn State.is_shown_by(
   from: Moment,
   without: Text?,
 ) -> Bool {
-  every at: Moment {
+  (every at: Moment {
     if from <= at { @has_contents_of(tube, tube_id, at, without) }
-  }
+  })
+    and (every id, run in tube.runs { @other_run(tube_id, id, without) == run })
+    and (every id: Text {
+      if @other_run(tube_id, id, without) is some(run) and from < run.span.end { tube.runs.has(id) }
+    })
 }
 
 spec fn State.has_contents_of(

@@ -110,6 +110,12 @@ pub fn Timeline.risks_to(self, run: Run) -> List<Element> {
   elements.tidy(run.sample.avoids).filter(element => @has_report_of(element, run.span.end))
 }
 
+pub fn Timeline.is_at_risk(self, run: Run) -> Bool {
+  claim result == any element in run.sample.avoids { @was_reported(element, run.span.end) }
+
+  @reports.any((_, report) => @endangers(report, run))
+}
+
 // ## Adding a run
 
 // What stands in a new run's way. Each Text is the id of a run, a replacement or a report.

@@ -102,11 +102,11 @@ pub fn planned_run(db: State, owner_id: Str, now: Moment, plan: Plan) -> Run {
 // Fails unless the run fits among its tube's others. The run that's saved as `id` is left out of
 // those, since this one takes its place.
 pub fn check_fits(db: State, id: Str, run: Run) {
+  claim succeeds == db.fits(run.tube_id, run, Text(id))
   claim if succeeds { db.has_own_time(id, run) and db.is_unspoiled(id, run) }
   claim if succeeds { db.spoils_nothing(id, run) }
 
-  var others = db.timeline(run.tube_id)
-  others.runs.swap_remove(id)
+  others = db.others(run.tube_id, Text(id))
   if others.conflict(run) is some(conflict) {
     fail calls.invalid(refusals.for_conflict(db, others, conflict, run.sample))
   }

@@ -72,7 +72,8 @@ fn booking_rules(before: State, after: State, edit tx: saved_state.Tx) {
     run.span.has_begun(tx.now) or after.has_room_for(id, run)
   })
 
-  tx.guard_rule("a run doesn't overlap, isn't spoiled and spoils no other", all_fit)
+  kept_fit = tx.keeps_rule("a run doesn't overlap, isn't spoiled and spoils no other", all_fit)
+  proved require kept_fit
 }
 
 fn saved_run_rules(before: State, after: State, edit tx: saved_state.Tx) {
@@ -157,7 +158,7 @@ fn report_rules(before: State, after: State, edit tx: saved_state.Tx) {
 }
 
 fn State.has_room_for(self, id: Str, run: Run) -> Bool {
-  var others = @timeline(run.tube_id)
-  others.runs.swap_remove(id)
-  others.conflict(run) is none
+  claim result == @fits(run.tube_id, run, Text(id))
+
+  @others(run.tube_id, Text(id)).conflict(run) is none
 }

@@ -94,13 +94,25 @@ pub fn State.timeline(self, tube_id: Str) -> Timeline {
   }
 }
 
-// The tube as the screens and the offers see it, which is only right from `from` on. `without` is
-// the id of a run that's being moved.
-pub fn State.timeline_since(self, tube_id: Str, from: Moment, without: Text? = none) -> Timeline {
-  claim @is_shown_by(result, tube_id, from, without)
+// The tube's timeline less the run that's saved as `without`, which is being moved.
+pub fn State.others(self, tube_id: Str, without: Text?) -> Timeline {
+  claim @is_copied_by(result, tube_id, without)
+  claim every run: Run { result.fits(run) == @fits(tube_id, run, without) }
 
   var tube = @timeline(tube_id)
   if without is some(id) { tube.runs.swap_remove(id) }
+  prove every run: Run { tube.fits(run) == @fits(tube_id, run, without) } by {
+    copy_has_same_room(self, tube, tube_id, without, run)
+  }
+
+  tube
+}
+
+// The tube as the screens and the offers see it, which is only right from `from` on.
+pub fn State.timeline_since(self, tube_id: Str, from: Moment, without: Text? = none) -> Timeline {
+  claim @is_shown_by(result, tube_id, from, without)
+
+  tube = @others(tube_id, without)
   spec whole = tube
   recent = tube.since(from)
   proof recent_part_is_enough(self, whole, recent, tube_id, from, without)

@@ -76,6 +76,7 @@ test "a run doesn't overlap, isn't spoiled and spoils no other" {
     run_at(19, 21),
     run_at(29, 31),
     run_at(20, 22, avoids: [:sodium]),
+    run_at(20, 22, avoids: [:sulfur]),
     run_at(40, 42, leaves: [:sodium]),
   )
   expect broken_rule("ann", db => db.runs.put("next", misfit))

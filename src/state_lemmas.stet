@@ -34,3 +34,18 @@ proof fn copy_has_same_contents(
     tube.is_same_tube(from, at) == db.is_same_tube(tube_id, from, at)
   }
 }
+
+proof fn copy_has_same_room(db: State, tube: Timeline, tube_id: Str, without: Text?, run: Run) {
+  require db.is_copied_by(tube, tube_id, without)
+  claim tube.fits(run) == db.fits(tube_id, run, without)
+
+  copy_has_same_contents(db, tube, tube_id, without, run.span.start)
+  copy_has_same_contents(db, tube, tube_id, without, run.span.end)
+  prove every to: Moment {
+    tube.is_same_tube(run.span.start, to) == db.is_same_tube(tube_id, run.span.start, to)
+  }
+
+  prove tube.is_free(run.span) == db.is_free(tube_id, run.span, without)
+  prove tube.is_clean_for(run) == db.is_clean_for(tube_id, run, without)
+  prove tube.is_harmless(run) == db.is_harmless(tube_id, run, without)
+}

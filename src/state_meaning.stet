@@ -47,8 +47,41 @@ pub spec fn State.threatens(self, element: Element, run: Run) -> Bool {
   run.sample.avoids.has(element) and @was_reported(run.tube_id, element, run.span.end)
 }
 
+// The run has that time to itself, nothing in the tube spoils it, and it spoils no later run.
+pub spec fn State.fits(self, tube_id: Str, run: Run, without: Text?) -> Bool {
+  @is_free(tube_id, run.span, without)
+    and @is_clean_for(tube_id, run, without)
+    and @is_harmless(tube_id, run, without)
+}
+
+spec fn State.is_free(self, tube_id: Str, span: Span, without: Text?) -> Bool {
+  (every id: Text {
+    if @other_run(tube_id, id, without) is some(it) { are_apart(it.span, span) }
+  })
+    and (every id: Text {
+      if @replacements.row(id) is some(it) and it.tube_id == tube_id { are_apart(it.span, span) }
+    })
+}
+
+spec fn State.is_clean_for(self, tube_id: Str, run: Run, without: Text?) -> Bool {
+  every element in run.sample.avoids {
+    not @was_left(tube_id, element, run.span.start, without)
+      and not @was_reported(tube_id, element, run.span.end)
+  }
+}
+
+spec fn State.is_harmless(self, tube_id: Str, run: Run, without: Text?) -> Bool {
+  every id: Text {
+    if @other_run(tube_id, id, without) is some(later)
+        and run.span.start < later.span.start
+        and @is_same_tube(tube_id, run.span.start, later.span.start) {
+      every element in later.sample.avoids { not run.sample.leaves.has(element) }
+    }
+  }
+}
+
 // `tube` has all of that tube's saved rows, and no others.
-spec fn State.is_copied_by(self, tube: Timeline, tube_id: Str, without: Text?) -> Bool {
+pub spec fn State.is_copied_by(self, tube: Timeline, tube_id: Str, without: Text?) -> Bool {
   (every id: Text { tube.runs.get(id) == @other_run(tube_id, id, without) })
     and (every id: Text {
       tube.replacements.get(id)

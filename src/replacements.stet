@@ -32,6 +32,7 @@ export mutation schedule(
 }
 
 fn add(edit db: State, id: Str, replacement: Replacement) {
+  claim if succeeds { db.replaces_alone(id, replacement) }
   claim if (old db).is_sound() { db.is_sound() }
 
   tube = db.timeline(replacement.tube_id)

@@ -24,7 +24,7 @@ pub State is saved_state.Stored {
     replacement_rules(before, after, edit tx)
     report_rules(before, after, edit tx)
 
-    // No mutation can make two runs overlap, or let one spoil another.
+    // No mutation can give a tube two things to do at once, or let one run spoil another.
     if not tx.skips_proof {
       proved require if before.is_sound() { after.is_sound() }
     }
@@ -124,12 +124,11 @@ fn replacement_rules(before: State, after: State, edit tx: saved_state.Tx) {
 
   all_fit = after.replacements.all_changes(before.replacements, (id, _, new_one) => {
     replacement = new_one else return true
-    var others = after.timeline(replacement.tube_id)
-    others.replacements.swap_remove(id)
-    others.overlap(replacement.span) is none
+    after.has_time_for(id, replacement)
   })
 
-  tx.guard_rule("a replacement overlaps nothing", all_fit)
+  kept_fit = tx.keeps_rule("a replacement overlaps nothing", all_fit)
+  proved require kept_fit
 
   // The manager's own runs may go with it.
   none_needed = after.replacements.all_changes(before.replacements, (id, old_one, _) => {
@@ -161,4 +160,12 @@ fn State.has_room_for(self, id: Str, run: Run) -> Bool {
   claim result == @fits(run.tube_id, run, Text(id))
 
   @others(run.tube_id, Text(id)).conflict(run) is none
+}
+
+fn State.has_time_for(self, id: Str, replacement: Replacement) -> Bool {
+  claim result == @replaces_alone(id, replacement)
+
+  var others = @timeline(replacement.tube_id)
+  others.replacements.swap_remove(id)
+  others.overlap(replacement.span) is none
 }

@@ -3,9 +3,12 @@
 part of state
 
 pub spec fn State.is_sound(self) -> Bool {
-  every id: Text {
+  (every id: Text {
     if @runs.row(id) is some(run) { @has_own_time(id, run) and @is_unspoiled(id, run) }
-  }
+  })
+    and (every id: Text {
+      if @replacements.row(id) is some(it) { @replaces_alone(id, it) }
+    })
 }
 
 pub proof fn an_empty_book_is_sound() { claim State {}.is_sound() }
@@ -20,6 +23,22 @@ pub spec fn State.has_own_time(self, id: Str, run: Run) -> Bool {
     and (every other_id: Text {
       if @replacements.row(other_id) is some(other) and other.tube_id == run.tube_id {
         are_apart(run.span, other.span)
+      }
+    })
+}
+
+// The same, for a replacement.
+pub spec fn State.replaces_alone(self, id: Str, replacement: Replacement) -> Bool {
+  (every other_id: Text {
+    if @runs.row(other_id) is some(other) and other.tube_id == replacement.tube_id {
+      are_apart(replacement.span, other.span)
+    }
+  })
+    and (every other_id: Text {
+      if other_id != id
+          and @replacements.row(other_id) is some(other)
+          and other.tube_id == replacement.tube_id {
+        are_apart(replacement.span, other.span)
       }
     })
 }

@@ -45,6 +45,9 @@ fn tube_rules(before: State, after: State, edit tx: saved_state.Tx) {
   })
 
   tx.guard_rule("a tube stays fit for the runs that are booked in it", suit_runs)
+  if not tx.skips_proof {
+    proved require if before.has_fit_tubes(tx.now) { suit_runs and after.has_fit_tubes(tx.now) }
+  }
 }
 
 fn booking_rules(before: State, after: State, edit tx: saved_state.Tx) {

@@ -11,7 +11,25 @@ pub spec fn State.is_sound(self) -> Bool {
     })
 }
 
-pub proof fn an_empty_book_is_sound() { claim State {}.is_sound() }
+// Each run that isn't over yet is in a tube that's in service and can take its heat.
+pub spec fn State.has_fit_tubes(self, now: Moment) -> Bool {
+  every id: Text {
+    if @runs.row(id) is some(run) and now < run.span.end {
+      @tubes.row(run.tube_id) is some(tube)
+        and not tube.is_retired
+        and run.sample.temperature <= tube.details.max_temperature
+    }
+  }
+}
+
+pub proof fn an_empty_book_is_sound(now: Moment) {
+  claim State {}.is_sound() and State {}.has_fit_tubes(now)
+}
+
+pub proof fn tubes_stay_fit_as_time_passes(db: State, now: Moment, later: Moment) {
+  require db.has_fit_tubes(now) and now <= later
+  claim db.has_fit_tubes(later)
+}
 
 // No other run, and no replacement, takes any of this run's time in its tube.
 pub spec fn State.has_own_time(self, id: Str, run: Run) -> Bool {

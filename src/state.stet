@@ -134,6 +134,16 @@ pub fn State.upkeep(self, tube_id: Str) -> Timeline {
 }
 
 pub fn State.unfinished_runs(self, tube_id: Str, now: Moment) -> List<Run> {
+  claim every id: Text {
+    if @runs.row(id) is some(run) and run.tube_id == tube_id and now < run.span.end {
+      result.has(run)
+    }
+  }
+
+  claim every run in result {
+    run.tube_id == tube_id and now < run.span.end and (any id: Text { @runs.row(id) == run })
+  }
+
   @runs.all_with_key(it => it.tube, tube_id).values().filter(run => now < run.span.end)
 }
 

@@ -1,6 +1,6 @@
 // Reserving a tube, and changing, canceling or ending a reservation.
 import calls { Edit, Seen }
-import server/backend { Tx, User }
+import server/backend { Now, Tx, User }
 import ./access
 import ./refusals
 import ./state { Cancellation, State }
@@ -28,7 +28,34 @@ pub fn as_booking(id: Str, run: Run) -> Booking {
   Booking { id, tube_id: run.tube_id, span: run.span, sample: run.sample }
 }
 
+// All that a plan needs. `without` is the id of the run whose place it takes.
+pub spec fn Plan.is_bookable(self, db: State, now: Moment, without: Text?) -> Bool {
+  @suits_tube_and_time(db, now)
+    and (every run: Run {
+      if @describes(run) { db.fits(@tube_id, run, without) }
+    })
+}
+
+spec fn Plan.suits_tube_and_time(self, db: State, now: Moment) -> Bool {
+  db.tubes.row(@tube_id) is some(tube)
+    and not tube.is_retired
+    and @sample.temperature <= tube.details.max_temperature
+    and now <= @start <= now + 24h * 366
+}
+
+spec fn Plan.describes(self, run: Run) -> Bool {
+  run.tube_id == @tube_id
+    and run.span.start == @start
+    and run.span.end == @start + 1h * @hours
+    and run.sample == @sample
+}
+
 export mutation reserve(_user: User, edit db: State, edit tx: Tx, plan: Plan) -> Text {
+  claim succeeds == plan.is_bookable(old db, tx.now, none)
+  claim if succeeds {
+    db.runs.row(result) is some(run) and plan.describes(run) and run.owner_id == tx.user_id
+  }
+
   id = tx.new_id()
   run = planned_run(db, tx.user_id, tx.now, plan)
   check_fits(db, id, run)
@@ -44,6 +71,8 @@ export mutation change(
   id: Text,
   plan: Edit<Plan>,
 ) -> Plan {
+  claim if succeeds { db.runs.row(id) is some(run) and result.describes(run) }
+
   saved = as_plan(access.run_for(db, user, tx.now, id, :change))
   wanted = plan.over(saved, message: "This run has been changed elsewhere. Reload to see how.")
   run = planned_run(db, tx.user_id, tx.now, wanted)
@@ -87,7 +116,10 @@ export mutation end_early(user: User, edit db: State, edit tx: Tx, id: Text) {
 }
 
 // Fails unless the plan's time is still to come, and its tube can take the heat.
-pub fn planned_run(db: State, owner_id: Str, now: Moment, plan: Plan) -> Run {
+pub fn planned_run(db: State, owner_id: Str, now: Now, plan: Plan) -> Run {
+  claim succeeds == plan.suits_tube_and_time(db, now)
+  claim if succeeds { plan.describes(result) and result.owner_id == owner_id }
+
   tube = access.tube_in_service(db, plan.tube_id)
   limit = tube.details.max_temperature
   if plan.sample.temperature > limit {

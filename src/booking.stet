@@ -131,14 +131,15 @@ pub fn planned_run(db: State, owner_id: Str, now: Now, plan: Plan) -> Run {
   Run { tube_id: plan.tube_id, owner_id, span, sample: plan.sample }
 }
 
-// Fails unless the run fits among its tube's others. The run that's saved as `id` is left out of
-// those, since this one takes its place.
-pub fn check_fits(db: State, id: Str, run: Run) {
-  claim succeeds == db.fits(run.tube_id, run, Text(id))
-  claim if succeeds { db.has_own_time(id, run) and db.is_unspoiled(id, run) }
-  claim if succeeds { db.spoils_nothing(id, run) }
+// Fails unless the run fits among its tube's others. If it's to be saved under an `id`, the run
+// that's there now is left out of those, since this one takes its place.
+pub fn check_fits(db: State, id: Text?, run: Run) {
+  claim succeeds == db.fits(run.tube_id, run, id)
+  claim if succeeds and id is some(own) {
+    db.has_own_time(own, run) and db.is_unspoiled(own, run) and db.spoils_nothing(own, run)
+  }
 
-  others = db.others(run.tube_id, Text(id))
+  others = db.others(run.tube_id, id)
   if others.conflict(run) is some(conflict) {
     fail calls.invalid(refusals.for_conflict(db, others, conflict, run.sample))
   }

@@ -1,4 +1,6 @@
 // Offers suitable times for a sample, favoring tubes that already carry its elements.
+part offers_meaning
+
 import time
 import server/backend { Now, User }
 import ../share/elements { Element }
@@ -34,9 +36,13 @@ pub data RuledOut { tube: ListedTube, reason: Text }
 pub data Results { offers: List<Offer> = [], ruled_out: List<RuledOut> = [] }
 
 export query find(_user: User, db: State, now: Now, search: Search) -> Results {
+  claim succeeds and every offer in result.offers { offer.is_true_to(db, now, search) }
+
   windows = windows_for(search, now)
   var results = Results {}
   for tube in tubes.in_order(db) {
+    invariant every offer in results.offers { offer.is_true_to(db, now, search) }
+
     if not tube.is_retired { results.search_tube(db, tube, now, search, windows) }
   }
 
@@ -45,7 +51,9 @@ export query find(_user: User, db: State, now: Now, search: Search) -> Results {
   results
 }
 
-fn windows_for(search: Search, now: Moment) -> List<Window> {
+fn windows_for(search: Search, now: Now) -> List<Window> {
+  claim every window in result { is_in_coming_year(window, now) }
+
   local = zones.named(search.zone)
   first = max(search.first_day, local.to_local(now).date)
   last = first.plus_days(days_searched - 1) else return []
@@ -57,10 +65,18 @@ fn Results.search_tube(
   edit self,
   db: State,
   tube: ListedTube,
-  now: Moment,
+  now: Now,
   search: Search,
   windows: [Window],
 ) {
+  proved require db.tubes.row(tube.id) is some(saved)
+    and saved.details == tube.details
+    and not saved.is_retired
+  proved require every window in windows { is_in_coming_year(window, now) }
+  claim every offer in @offers {
+    (old @offers).has(offer) or offer.is_true_to(db, now, search)
+  }
+
   limit = tube.details.max_temperature
   if search.sample.temperature > limit {
     return @ruled_out.push(RuledOut { tube, reason: "It can't go above {limit} °C." })
@@ -80,10 +96,18 @@ fn Results.search_tube(
 // What a tube carries changes with time, so it has an offer for each way that it matches the
 // sample. An offer has at most one start a day.
 fn offers_in(tube: ListedTube, others: Timeline, tries_by_day: [List<Run>]) -> List<Offer> {
+  claim every offer in result {
+    offer.tube == tube and are_open(others, tries_by_day, offer.fit, offer.starts)
+  }
+
   var starts = Map<Match, List<Moment>>()
   for tries in tries_by_day {
+    invariant every fit, times in starts { are_open(others, tries_by_day, fit, times) }
+
     var seen_today = Set<Match>()
     for run in openings.that_fit(others, tries) {
+      invariant every known, times in starts { are_open(others, tries_by_day, known, times) }
+
       fit = match_with(others, run.span.start, run.sample)
       if seen_today.add(fit) { starts.get_or_insert(fit, []).push(run.span.start) }
     }
@@ -93,6 +117,8 @@ fn offers_in(tube: ListedTube, others: Timeline, tries_by_day: [List<Run>]) -> L
 }
 
 fn match_with(others: Timeline, start: Moment, sample: Sample) -> Match {
+  claim result.is_true_of(others, start, sample)
+
   held = others.contents(start)
   Match {
     carried: elements.shared(sample.leaves, held),
@@ -117,9 +143,12 @@ pub type Verdict = fits(Match) | refused(Text)
 
 // Says what would happen if this were reserved now.
 export query check(user: User, db: State, now: Now, plan: Plan, moving: Text?) -> Verdict {
+  claim succeeds and (result is :fits(_)) == plan.is_bookable(db, now, moving)
+  claim succeeds and if result is :fits(fit) { fit.is_true_to(db, plan, moving) }
+
   {
     run = booking.planned_run(db, user.id, now, plan)
-    booking.check_fits(db, moving else "", run)
+    booking.check_fits(db, moving, run)
   } catch refusal {
     return :refused(copy refusal.message)
   }

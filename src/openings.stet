@@ -12,6 +12,8 @@ pub data Window { earliest: Moment, latest: Moment }
 
 // A window for the working hours of each of these days, less what has passed.
 pub fn working_hours(days: [time.Date], local: Zone, now: Moment) -> List<Window> {
+  claim every window in result { now <= window.earliest }
+
   days
     .map(day => Window {
       earliest: max(now, on_clock(day, first_hour, local)),
@@ -30,6 +32,12 @@ fn on_clock(day: time.Date, hour: time.Hour, local: Zone) -> Moment {
 // The runs worth trying in a window, earliest first. Between one booking and the next, the tube's
 // past and future stay the same, so if any start in that gap fits, then its first one does.
 pub fn candidates(tube: Timeline, window: Window, sample: Sample, length: Duration) -> List<Run> {
+  claim every run in result {
+    window.earliest <= run.span.start <= window.latest
+      and run.span.end == run.span.start + length
+      and run.sample == sample
+  }
+
   ends = tube.runs.map((_, it) => it.span.end) + tube.replacements.map((_, it) => it.span.end)
   starts = [window.earliest] + ends.filter(end => window.earliest < end)
   starts
@@ -45,7 +53,7 @@ pub fn candidates(tube: Timeline, window: Window, sample: Sample, length: Durati
 }
 
 pub fn that_fit(tube: Timeline, tries: [Run]) -> List<Run> {
-  claim every run in result { tube.conflict(run) is none }
+  claim every run in result { tries.has(run) and tube.fits(run) }
 
   tries.filter(run => tube.conflict(run) is none)
 }

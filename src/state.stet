@@ -111,11 +111,20 @@ pub fn State.others(self, tube_id: Str, without: Text?) -> Timeline {
 // The tube as the screens and the offers see it, which is only right from `from` on.
 pub fn State.timeline_since(self, tube_id: Str, from: Moment, without: Text? = none) -> Timeline {
   claim @is_shown_by(result, tube_id, from, without)
+  claim every run: Run {
+    if from <= run.span.start { result.fits(run) == @fits(tube_id, run, without) }
+  }
 
   tube = @others(tube_id, without)
   spec whole = tube
   recent = tube.since(from)
   proof recent_part_is_enough(self, whole, recent, tube_id, from, without)
+  prove every run: Run {
+    if from <= run.span.start { recent.fits(run) == whole.fits(run) }
+  } by {
+    timeline.conflicts_are_kept(recent, whole, from, run)
+  }
+
   recent
 }
 

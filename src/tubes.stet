@@ -12,6 +12,10 @@ pub data ListedTube { key id: Text, details: TubeDetails, is_retired: Bool }
 
 // The tubes in the order that they were added, with the retired ones last.
 pub fn in_order(db: State) -> List<ListedTube> {
+  claim every it in result {
+    db.tubes.row(it.id) == Tube { details: it.details, is_retired: it.is_retired }
+  }
+
   var tubes = db.tubes.all().to_list().map(((id, tube)) => listed(id, tube))
   tubes.sort_by(tube => tube.is_retired)
   tubes

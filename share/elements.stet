@@ -125,8 +125,10 @@ pub fn shared(first: [Element], second: [Element]) -> List<Element> {
 // The elements of the first list that aren't in the second.
 pub fn without(first: [Element], second: [Element]) -> List<Element> {
   claim every it: Element { result.has(it) == (first.has(it) and not second.has(it)) }
+  claim result.size == Element.all.count(it => first.has(it) and not second.has(it))
 
-  tidy(first).filter(it => not second.has(it))
+  proof all_are_listed()
+  Element.all.filter(it => first.has(it) and not second.has(it))
 }
 
 // Words a list for a sentence, as in "Li, Co and Ni".

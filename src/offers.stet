@@ -1,4 +1,5 @@
 // Offers suitable times for a sample, favoring tubes that already carry its elements.
+part offers_lemmas
 part offers_meaning
 
 import time
@@ -37,6 +38,8 @@ pub data Results { offers: List<Offer> = [], ruled_out: List<RuledOut> = [] }
 
 export query find(_user: User, db: State, now: Now, search: Search) -> Results {
   claim succeeds and every offer in result.offers { offer.is_true_to(db, now, search) }
+  claim succeeds and are_ranked(result.offers, db, search)
+  claim succeeds and none_is_passed_over(result.offers)
 
   windows = windows_for(search, now)
   var results = Results {}
@@ -48,6 +51,7 @@ export query find(_user: User, db: State, now: Now, search: Search) -> Results {
 
   // The fewer elements a run adds to a tube, the more samples that tube stays fit for.
   results.offers.sort_by(offer => (offer.fit.added.size, offer.starts[0]))
+  proof ranking_favors_carriers(results.offers, db, now, search)
   results
 }
 

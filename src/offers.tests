@@ -70,6 +70,18 @@ test "a sensitive sample is offered the times after a replacement, and each can 
   })
 }
 
+test "the search covers four weeks, and no more" {
+  play(() => {
+    lab = open_lab()
+    _ = reserve(lab.ann, plan(lab.tube, march(1, 10), leaves: [:sodium]))
+    _ = lab.replace_tube(march(30, 16))
+    from_the_2nd = search_for(plan("", march(2, 0), avoids: [:sodium]))
+    expect summary(lab.bo, from_the_2nd).is_empty()
+    expect summary(lab.bo, Search { ..from_the_2nd, first_day: time.date(march(3, 0)) })
+      == ["Alumina 1 +nothing Mar 30 18:00"]
+  })
+}
+
 test "a tube that has no offer says why, unless it's retired" {
   play(() => {
     lab = open_lab()

@@ -1,0 +1,66 @@
+// A slow, plain model of the book, written from NOTES.md. It calls none of the code that it checks.
+import ../share/elements { Element }
+import ./timeline { Elements }
+
+// So few elements that runs often meet. They're in order of atomic number.
+pub const few: [Element; 3] = [:lithium, :sodium, :iron]
+
+pub type Choice = [Bool; 3]
+
+pub fn chosen(choice: Choice) -> Elements {
+  var list = List<Element>()
+  for i, is_chosen in choice {
+    if is_chosen { list.push(few[i]) }
+  }
+
+  list
+}
+
+pub type Kind = run | replacement | report
+
+// A report takes no time, so it ends as it starts.
+pub data Entry {
+  id: Text = "",
+  kind: Kind,
+  tube: Text,
+  start: Moment,
+  end: Moment,
+  leaves: Elements = [],
+  avoids: Elements = [],
+}
+
+pub data Book { entries: List<Entry> = [] }
+
+pub fn Book.without(self, id: Str) -> Book { Book { entries: @entries.filter(it => it.id != id) } }
+
+// The runs and reports whose residue is in the tube at that moment.
+pub fn Book.sources(self, tube: Str, at: Moment) -> List<Entry> {
+  earlier = @entries.filter(it => it.tube == tube and it.start < at)
+  new_since = earlier.filter(it => it.kind is :replacement).map(it => it.start).max()
+  earlier.filter(it => it.kind is not :replacement and it.start >= (new_since else it.start))
+}
+
+pub fn Book.held(self, tube: Str, at: Moment) -> List<Element> {
+  sources = @sources(tube, at)
+  few.filter(element => sources.any(it => it.leaves.has(element)))
+}
+
+// The other runs and the reports that leave something in this run's way.
+pub fn Book.threats_to(self, run: Entry) -> List<Entry> {
+  @sources(run.tube, run.end)
+    .filter(it => it.id != run.id and it.leaves.any(element => run.avoids.has(element)))
+}
+
+pub fn Book.has_time_for(self, wanted: Entry) -> Bool {
+  @entries.all(it => {
+    it.tube != wanted.tube or it.kind is :report or it.end <= wanted.start or wanted.end <= it.start
+  })
+}
+
+// Tries the run in a copy of the book, and looks for harm to it or from it.
+pub fn Book.accepts(self, run: Entry) -> Bool {
+  if not @has_time_for(run) { return false }
+  tried = Book { entries: @entries + [copy run] }
+  tried.threats_to(run).is_empty()
+    and @entries.all(it => it.kind is not :run or not tried.threats_to(it).has(run))
+}

@@ -28,6 +28,19 @@ test "a manager schedules a replacement, and can't remove it while someone else 
   })
 }
 
+test "a replacement that's under way still says who needs it" {
+  play(() => {
+    lab = open_lab()
+    _ = reserve(lab.ann, plan(lab.tube, march(1, 10), leaves: [:sodium]))
+    _ = lab.replace_tube(march(2, 9))
+    _ = reserve(lab.bo, plan(lab.tube, march(5, 9), "LLZO", avoids: [:sodium]))
+    move_clock(25h)
+    tab = lab.mia.open_tab("/tubes/{lab.tube}")
+    expect tab.texts(css(".agenda .entry-title")) == ["New tube", "LLZO"]
+    expect tab.is_visible("Needed by Bo's “LLZO”")
+  })
+}
+
 test "a removal is refused if someone has come to need the replacement meanwhile" {
   play(() => {
     lab = open_lab()

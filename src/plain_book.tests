@@ -27,6 +27,7 @@ pub data Entry {
   end: Moment,
   leaves: Elements = [],
   avoids: Elements = [],
+  person: Text = "",
 }
 
 pub data Book { entries: List<Entry> = [] }
@@ -63,4 +64,10 @@ pub fn Book.accepts(self, run: Entry) -> Bool {
   tried = Book { entries: @entries + [copy run] }
   tried.threats_to(run).is_empty()
     and @entries.all(it => it.kind is not :run or not tried.threats_to(it).has(run))
+}
+
+// The runs that something more would reach if this replacement weren't made.
+pub fn Book.dependents(self, replacement_id: Str) -> List<Entry> {
+  rest = @without(replacement_id)
+  @entries.filter(it => it.kind is :run and rest.threats_to(it) != @threats_to(it))
 }

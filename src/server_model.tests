@@ -1,0 +1,232 @@
+// Takes generated steps on both the real server and a plain book. They have to accept and refuse
+// the same ones, and agree afterward on what each screen is told.
+import calls { CallError, Edit, Seen }
+import server/scenarios { TestClient, kill, move_clock, start }
+import ../share/elements
+import ./booking
+import ./lab { Lab, march, open_lab, plan, reserve }
+import ./main { play }
+import ./plain_book { Book, Choice, Entry, Kind, chosen }
+import ./replacements { Removal }
+import ./tubes { add_tube }
+import ./reports
+import ./runs
+import ./contents
+import ./agenda
+import ./warnings
+
+type Person = ann | mia
+type Hour = Int where 0 <= it <= 12  // from the last whole hour, so 0 has just passed
+type Nth = Int where 0 <= it <= 5
+data Request { in_spare_tube: Bool, hour: Hour, is_long: Bool, leaves: Choice, avoids: Choice }
+
+// A step that names the nth run, replacement or report does nothing if there isn't any.
+type Step =
+  | reserve(Person, Request)
+  | change(Nth, Request)
+  | cancel(Nth)
+  | end_early(Nth)
+  | replace(Hour)
+  | remove(Nth)
+  | report(Choice)
+  | withdraw(Nth)
+  | wait_an_hour
+  | restart
+
+data Trial { lab: Lab, spare: Text, book: Book = Book {} }
+
+fn Trial.client(self, name: Str) -> TestClient {
+  if name == "Ann" { @lab.ann } else { @lab.mia }
+}
+
+fn Trial.nth(self, kind: Kind, nth: Nth) -> Entry? {
+  all = @book.entries.filter(it => it.kind == kind)
+  if all.is_empty() { none } else { copy all[nth % all.size] }
+}
+
+fn hours_on(hour: Int) -> Moment { Clock.now().round_down(1h) + 1h * hour }
+
+fn Trial.run_for(self, person: Str, request: Request) -> Entry {
+  Entry {
+    kind: :run,
+    tube: if request.in_spare_tube and request.is_long { @spare } else { @lab.tube },
+    start: hours_on(request.hour),
+    end: hours_on(request.hour + if request.is_long { 2 } else { 1 }),
+    leaves: chosen(request.leaves),
+    avoids: chosen(request.avoids),
+    person,
+  }
+}
+
+fn as_plan(run: Entry) -> booking.Plan {
+  hours: booking.Hours = if run.end - run.start > 1h { 2 } else { 1 }
+  plan(run.tube, run.start, leaves: run.leaves, avoids: run.avoids, hours: hours)
+}
+
+// A refusal gives none. Anything else that goes wrong, such as a broken rule, fails the test.
+fn accepted<T>(call: fn() -> T fails CallError) -> T? {
+  some(call() catch error {
+    expect error.kind is :invalid | :forbidden
+    return none
+  })
+}
+
+fn Trial.take_step(edit self, step: Step) {
+  match step {
+    :reserve(person, request) =>
+      @reserve(@run_for(if person is :ann { "Ann" } else { "Mia" }, request))
+    :change(nth, request) => if @nth(:run, nth) is some(run) { @change(run, request) }
+    :cancel(nth) => if @nth(:run, nth) is some(run) { @cancel(run) }
+    :end_early(nth) => if @nth(:run, nth) is some(run) { @end_early(run) }
+    :replace(hour) => @replace(hours_on(hour))
+    :remove(nth) => if @nth(:replacement, nth) is some(replacement) { @remove(replacement) }
+    :report(found) => @report(found)
+    :withdraw(nth) => if @nth(:report, nth) is some(report) {
+      @lab.bo.send(Server.reports.withdraw(report.id))
+      @book = @book.without(report.id)
+    }
+    :wait_an_hour => move_clock(1h)
+    :restart => {
+      kill()
+      start([])
+    }
+  }
+}
+
+fn Trial.reserve(edit self, run: Entry) {
+  answer = accepted(() => reserve(@client(run.person), as_plan(run)))
+  expect (answer is not none) == (Clock.now() < run.start and @book.accepts(run))
+  if answer is some(id) { @book.entries.push(Entry { ..run, id }) }
+}
+
+fn Trial.change(edit self, run: Entry, request: Request) {
+  (moved, rest) = (Entry { ..@run_for(run.person, request), id: run.id }, @book.without(run.id))
+  changing = Server.booking.change(run.id, Edit.of(as_plan(run), as_plan(moved)))
+  is_accepted = accepted(() => @client(run.person).send(changing)) is not none
+  expect is_accepted == (Clock.now() < min(run.start, moved.start) and rest.accepts(moved))
+  if is_accepted { @book = Book { entries: rest.entries + [moved] } }
+}
+
+fn Trial.cancel(edit self, run: Entry) {
+  seen = Seen.of(@lab.bo.send(Server.runs.details(run.id)).run.booking)
+  is_accepted = accepted(() => @lab.mia.send(Server.booking.cancel(seen, "Repairs"))) is not none
+  expect is_accepted == (Clock.now() < run.start)
+  if is_accepted { @book = @book.without(run.id) }
+}
+
+fn Trial.end_early(edit self, run: Entry) {
+  ending = Server.booking.end_early(run.id)
+  is_accepted = accepted(() => @client(run.person).send(ending)) is not none
+  expect is_accepted == (run.start < Clock.now() < run.end)
+  if is_accepted {
+    @book = Book { entries: @book.without(run.id).entries + [Entry { ..run, end: Clock.now() }] }
+  }
+}
+
+fn Trial.replace(edit self, at: Moment) {
+  replacement = Entry { kind: :replacement, tube: @lab.tube, start: at, end: at + 1h }
+  answer = accepted(() => @lab.mia.send(Server.replacements.schedule(@lab.tube, at, 1, "")))
+  expect (answer is not none) == (Clock.now() < at and @book.has_time_for(replacement))
+  if answer is some(id) { @book.entries.push(Entry { ..replacement, id }) }
+}
+
+// What the manager would agree to by removing it, or none if they can't.
+fn Trial.removal(self, replacement: Entry) -> Removal? {
+  dependents = @book.dependents(replacement.id)
+  if replacement.start < Clock.now() or dependents.any(it => it.person != "Mia") { return none }
+  Removal { replacement_id: replacement.id, own_run_ids: ids(dependents) }
+}
+
+fn Trial.remove(edit self, replacement: Entry) {
+  own_run_ids = ids(@book.dependents(replacement.id))
+  seen = Seen.of(Removal { replacement_id: replacement.id, own_run_ids })
+  is_accepted = accepted(() => @lab.mia.send(Server.replacements.remove(seen))) is not none
+  expect is_accepted == (@removal(replacement) is not none)
+  if is_accepted {
+    @book.entries.retain(it => it.id != replacement.id and not seen.value.own_run_ids.has(it.id))
+  }
+}
+
+fn Trial.report(edit self, found: Choice) {
+  answer = accepted(() => @lab.bo.send(Server.reports.add(@lab.tube, chosen(found), "")))
+  expect (answer is not none) == found.has(true)
+  id = answer else return
+  (tube, now) = (@lab.tube, Clock.now())
+  @book.entries.push(Entry { id, kind: :report, tube, start: now, end: now, leaves: chosen(found) })
+}
+
+fn ids(entries: [Entry]) -> List<Text> { entries.map(it => copy it.id).sorted() }
+
+fn Trial.check_contents(self, at: Moment) {
+  cards = @lab.ann.send(Server.contents.of_all(at))
+  expect cards.map(it => copy it.tube.id) == [copy @lab.tube, copy @spare]
+  for card in cards {
+    expect card.held == @book.held(card.tube.id, at)
+    expect card.run_count == @book.sources(card.tube.id, at).count(it => it.kind is :run)
+  }
+
+  // Each element is traced to the first run or report that brought it.
+  traced = @lab.ann.send(Server.contents.of_tube(@lab.tube, at))
+  sources = @book.sources(@lab.tube, at).sorted_by(it => it.start)
+  expect elements.tidy(traced.sources.flat_map(it => copy it.brought)) == traced.contents.held
+  for element in traced.contents.held {
+    shown = traced.sources.first_where(it => it.brought.has(element))?.origin
+    expect shown.map(origin => match origin {
+      :run(id) | :report(id, _) => copy id
+    }) == sources.first_where(it => it.leaves.has(element))?.id
+  }
+}
+
+fn Trial.check_agenda(self) {
+  items = @lab.mia.send(Server.agenda.of_tube(@lab.tube))
+  expected = @book.entries
+    .filter(it => it.tube == @lab.tube and it.kind is not :report and Clock.now() < it.end)
+    .sorted_by(it => it.start)
+
+  expect items.size == expected.size
+  for i, entry in expected {
+    match items[i] {
+      :run(shown) => expect shown.booking.id == entry.id and shown.owner == entry.person
+      :replacement(shown) => {
+        expect shown.id == entry.id and shown.removal == @removal(entry)
+        needing = @book.dependents(entry.id).sorted_by(it => it.start)
+        expect shown.needed_by == needing.map(it => "{it.person}'s “Powder”")
+      }
+    }
+  }
+}
+
+fn Trial.check_warnings(self) {
+  at_risk = @book.entries.filter(it => {
+    it.kind is :run and Clock.now() < it.end and not @book.threats_to(it).is_empty()
+  })
+
+  for (name, expected) in [
+    ("Mia", copy at_risk),
+    ("Ann", at_risk.filter(it => it.person == "Ann")),
+  ] {
+    shown = @client(name).send(Server.warnings.mine()).at_risk
+    expect shown.map(it => copy it.booking.id).sorted() == ids(expected)
+  }
+}
+
+test "the server agrees with a plain book" (first: [Request; 6], steps: [Step; 30]) with scenarios {
+  set_time_limit(5m)
+  play(() => {
+    lab = open_lab()
+    var trial = Trial { spare: add_tube(lab.mia, "Spare"), lab }
+
+    // Steps seldom build up a run that depends on a replacement, so the book starts out busy.
+    trial.replace(hours_on(4))
+    for i, request in first {
+      trial.take_step(:reserve(if i % 2 == 0 { :ann } else { :mia }, request))
+    }
+
+    for i, step in steps {
+      trial.take_step(step)
+      trial.check_contents(hours_on(i % 14))
+      trial.check_agenda()
+      trial.check_warnings()
+    }
+  })
+}

@@ -13,12 +13,18 @@ import server/http
 import server/private_rows
 import server/saved_state
 import ./access
+import ./notes
 import ./people
+import ./privacy  // so that it's proved
 import ./routes
 import ./state { database }
+import ./warnings
 
 // Only access.own_note can look inside a saved note. This doesn't cover a copy of its text.
 claim never uses private_rows.read_as except [access.own_note]
+
+// privacy.stet has a proof for each of these, so add one there before you list another.
+claim never uses access.own_note except [notes.of_run, notes.save, warnings.mine]
 
 fn main() {
   system.private_file_modes()  // so that this machine's other users can't read what it saves

@@ -83,7 +83,7 @@ fn saved_run_rules(before: State, after: State, edit tx: saved_state.Tx) {
   are_own = after.runs.all_changes(before.runs, (id, old_run, new_run) => {
     previous = old_run else return true
     previous.owner_id == tx.user_id
-      or (new_run is none and is_manager(tx) and after.cancellations.has(id))
+      or (new_run is none and is_manager(tx) and after.explains(id, previous, tx.user_id))
   })
 
   kept_own = tx.keeps_rule(
@@ -104,6 +104,12 @@ fn saved_run_rules(before: State, after: State, edit tx: saved_state.Tx) {
   are_seen =
     after.cancellations.all_old_rows(before.cancellations, it => it.run.owner_id == tx.user_id)
   tx.guard_rule("only a run's owner dismisses its cancellation", are_seen)
+}
+
+// Whether the run's owner will be shown who canceled it, and why.
+fn State.explains(self, id: Str, run: Run, manager_id: Str) -> Bool {
+  notice = @cancellations.get(id) else return false
+  notice.run == run and notice.manager_id == manager_id and not notice.reason.is_blank()
 }
 
 fn is_ended_early(previous: Run, run: Run, now: Moment) -> Bool {

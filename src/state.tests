@@ -116,11 +116,19 @@ test "only its owner changes a run, unless a manager cancels it and tells them" 
   expect broken_rule("ann", db => db.runs.put("pure", run_at(50, 60))) == rule
   expect broken_rule("ann", db => cancel_with_notice(edit db)) == rule
   expect broken_rule("mia", db => cancel_with_notice(edit db)) is none
+  expect broken_rule("mia", db => cancel_with_notice(edit db, reason: " ")) == rule
+  expect broken_rule("mia", db => cancel_with_notice(edit db, signed: "ann")) == rule
+  expect broken_rule("mia", db => cancel_with_notice(edit db, about: "salt")) == rule
 }
 
-fn cancel_with_notice(edit db: State) {
-  run = db.runs.get("pure") else panic("the sample has it")
-  db.cancellations.put("pure", Cancellation { run, manager_id: "mia", reason: "Repairs" })
+fn cancel_with_notice(
+  edit db: State,
+  about: Str = "pure",
+  signed: Str = "mia",
+  reason: Remark = "Repairs",
+) {
+  run = db.runs.get(about) else panic("the sample has it")
+  db.cancellations.put("pure", Cancellation { run, manager_id: signed, reason })
   db.runs.remove("pure")
 }
 

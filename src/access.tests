@@ -1,5 +1,6 @@
 import calls { Edit }
 import server/access_test { Customer }
+import server/request_search
 import server/scenarios { TestClient, anonymous, wait }
 import server/two_worlds
 import ./account { joined, signed_in }
@@ -31,7 +32,25 @@ test "each route keeps users apart" with scenarios {
   ])
 }
 
-// The test above lets a `:shared` route send anything. This one plays a scene twice, changing only
+// A few rules are only checked as a change is saved, and any route might panic. This sends
+// generated requests, moves the clock and restarts the server, and fails on a 500. Each seed takes
+// half a minute, so only try all 128, as `each(0..128)`, after adding a route.
+test "no request breaks a rule" with scenarios {
+  set_time_limit(5m)
+  seed = request_search.Seed.of(each(0..2)) else panic("that's a seed")
+
+  // The search sends these too, but can't be counted on to make them work. They have scenes.
+  seldom_saved: [Str] = [
+    "POST /_calls/account/join",
+    "POST /_calls/people/set_role",
+    "POST /_calls/people/withdraw",
+    "POST /_calls/reset/set_password",
+  ]
+
+  request_search.run(play, seed, set_up_users, except: seldom_saved)
+}
+
+// The first test lets a `:shared` route send anything. This one plays a scene twice, changing only
 // a secret, and fails if any route then sends an outsider something different.
 test "only managers can tell what a researcher's email address is" with scenarios {
   set_time_limit(5m)

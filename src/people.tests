@@ -1,6 +1,8 @@
 import test_tabs { open_tab }
 import server/scenarios { TestClient, anonymous, checkpoint }
 import ./account { mailed_code, signed_in }
+import ./booking
+import ./lab { booked, march, open_lab, plan, refusal, reserve }
 import ./main { play }
 import ./people
 import ./reset
@@ -56,5 +58,35 @@ test "an admin can disable another, even the first, but not themselves" with sce
     ann.send(Server.people.set_disabled(id_of(ann, "admin"), true))
     expect first.send(Server.people.list()) fails e and e.kind is :signed_out
     expect ann.send(Server.people.set_disabled(ann_id, true)) fails e and e.kind is :forbidden
+  })
+}
+
+test "a withdrawn invitation's link is dead, but someone who has joined stays" with scenarios {
+  play(() => {
+    ((mia, _), (_, ann_id)) = (invited("mia", :manager), invited("ann"))
+    since = checkpoint()
+    mia.send(Server.people.invite("bo", "bo@example.com", :researcher))
+    code = mailed_code("bo", since)
+    mia.send(Server.people.withdraw(id_of(mia, "bo")))
+    expect anonymous().send(Server.reset.set_password(code, "a-password")) fails e
+      and e.kind is :invalid
+
+    expect mia.send(Server.people.withdraw(ann_id)) fails e and e.kind is :invalid
+    expect mia.send(Server.people.list()).map(it => copy it.name).sorted()
+      == ["Admin", "ann", "mia"]
+  })
+}
+
+test "someone who is disabled keeps their runs, until a manager cancels them" with scenarios {
+  play(() => {
+    (lab, (cy, cy_id)) = (open_lab(), invited("Cy"))
+    seen = booked(cy, plan(lab.tube, march(3, 9), avoids: [:sodium]))
+    lab.mia.send(Server.people.set_disabled(cy_id, true))
+    expect cy.send(Server.booking.cancel(seen, "")) fails e and e.kind is :signed_out
+
+    salty = plan(lab.tube, march(2, 9), leaves: [:sodium])
+    expect refusal(() => reserve(lab.ann, salty)).contains("would spoil Cy's “Powder”")
+    lab.mia.send(Server.booking.cancel(seen, "Cy has left."))
+    _ = reserve(lab.ann, salty)
   })
 }

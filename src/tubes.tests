@@ -1,4 +1,5 @@
 import calls { Edit }
+import tasks
 import test_tabs { css }
 import server/scenarios { TestClient, anonymous, kill, start }
 import ./account { joined, signed_in }
@@ -7,6 +8,7 @@ import ./main { play }
 import ./state { TubeName }
 import ./timeline { Celsius }
 import ./booking
+import ./runs
 
 pub fn add_tube(manager: TestClient, name: TubeName, max_temperature: Celsius = 1_200) -> Text {
   manager.send(Server.tubes.add(TubeDetails { name, description: "", max_temperature }))
@@ -48,6 +50,23 @@ test "a tube isn't derated or retired under a run that's booked in it" with scen
 
     lab.mia.send(Server.tubes.set_retired(lab.tube, false))
     _ = reserve(lab.ann, plan(lab.tube, march(2, 9)))
+  })
+}
+
+test "a tube's retirement and a run that's asked for at once can't both succeed" with scenarios {
+  play(() => {
+    lab = open_lab()
+    answers = tasks.map(each([true, false], [false, true]), is_retiring => {
+      if is_retiring {
+        return refusal(() => lab.mia.send(Server.tubes.set_retired(lab.tube, true)))
+      }
+
+      refusal(() => reserve(lab.ann, plan(lab.tube, march(2, 9))))
+    })
+
+    expect answers.count(answer => answer == "It wasn't refused.") == 1
+    is_retired = lab.ann.send(Server.tubes.list())[0].is_retired
+    expect lab.ann.send(Server.runs.mine()).is_empty() == is_retired
   })
 }
 

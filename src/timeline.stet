@@ -67,6 +67,8 @@ pub fn Timeline.since(take self, at: Moment) -> Timeline {
 
 // Whether residue that got into the tube at `since` is still there at `at`.
 pub fn Timeline.lingers(self, since: Moment, at: Moment) -> Bool {
+  claim result == (since < at and @is_same_tube(since, at))
+
   since < at and not @replacements.any((_, it) => since < it.span.start and it.span.start < at)
 }
 
@@ -154,10 +156,14 @@ pub fn Timeline.conflict(self, run: Run) -> Conflict? {
     if @endangers(report, run) { return Conflict.spoiled_by_report(id) }
   }
 
+  // Each half is proved where its loops end, since the search loses its way with both at once.
+  prove @is_clean_for(run)
   for id, later in @runs {
     if @spoils(run, later) { return Conflict.spoils_run(id) }
   }
 
+  // This is the other half.
+  prove @is_harmless(run)
   none
 }
 

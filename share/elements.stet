@@ -102,7 +102,7 @@ pub table Element | symbol: Str | row: Int | column: Int | family: Family {
 }
 
 pub proof fn all_are_listed() {
-  claim every it: Element { Element.all.has(it) } by { cases it }
+  claim every it: Element { Element.all.has(it) }
 }
 
 pub fn with_symbol(symbol: Str) -> Element? { Element.all.first_where(it => it.symbol == symbol) }

@@ -44,8 +44,6 @@ export query find(_user: User, db: State, now: Now, search: Search) -> Results {
   windows = windows_for(search, now)
   var results = Results {}
   for tube in tubes.in_order(db) {
-    invariant every offer in results.offers { offer.is_true_to(db, now, search) }
-
     if not tube.is_retired { results.search_tube(db, tube, now, search, windows) }
   }
 
@@ -106,8 +104,6 @@ fn offers_in(tube: ListedTube, others: Timeline, tries_by_day: [List<Run>]) -> L
 
   var starts = Map<Match, List<Moment>>()
   for tries in tries_by_day {
-    invariant every fit, times in starts { are_open(others, tries_by_day, fit, times) }
-
     var seen_today = Set<Match>()
     for run in openings.that_fit(others, tries) {
       invariant every known, times in starts { are_open(others, tries_by_day, known, times) }

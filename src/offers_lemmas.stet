@@ -27,8 +27,6 @@ proof fn ranking_favors_carriers(offers: [Offer], db: State, now: Moment, search
       if second.fit.carries_more_than(first.fit) { second.fit.added.size < first.fit.added.size }
     }
   } by {
-    prove first.fit.is_true_to(db, search.plan(first.tube.id, first.starts[0]), search.moving)
-    prove second.fit.is_true_to(db, search.plan(second.tube.id, second.starts[0]), search.moving)
     elements.all_are_listed()
     if second.fit.carries_more_than(first.fit) {
       subset_counts_less(Element.all, second.fit.added, first.fit.added)

@@ -98,17 +98,17 @@ fn phases(tube: Timeline, week: Span) -> List<Phase> {
   var found = List<Phase>(), start = week.start
   for done, end in ends {
     invariant fill(found, week.start, start) and start <= week.end
-    invariant every phase in found { phase.is_true_of(tube) }
     invariant every i in 0..done { ends[i] <= start }
 
     if end <= start { continue }
-    held = tube.contents(end)
+
+    // Nothing happens between two neighbors in the sorted list, so one look covers the stretch.
     prove every at: Moment {
       if start < at < end { not tube.changes_at(at) }
     }
 
     proof timeline.contents_are_steady(tube, start, end)
-    prove Phase { span: Span { start, end }, held }.is_true_of(tube)
+    held = tube.contents(end)
     if found.last()?.held == held {
       start = (found.pop() else panic("it has a last one")).span.start
     }

@@ -29,10 +29,6 @@ proof fn copy_has_same_contents(
 ) {
   require db.is_copied_by(tube, tube_id, without)
   claim db.has_contents_of(tube, tube_id, at, without)
-
-  prove every from: Moment {
-    tube.is_same_tube(from, at) == db.is_same_tube(tube_id, from, at)
-  }
 }
 
 proof fn copy_has_same_room(db: State, tube: Timeline, tube_id: Str, without: Text?, run: Run) {
@@ -46,6 +42,4 @@ proof fn copy_has_same_room(db: State, tube: Timeline, tube_id: Str, without: Te
   }
 
   prove tube.is_free(run.span) == db.is_free(tube_id, run.span, without)
-  prove tube.is_clean_for(run) == db.is_clean_for(tube_id, run, without)
-  prove tube.is_harmless(run) == db.is_harmless(tube_id, run, without)
 }

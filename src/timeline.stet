@@ -156,13 +156,13 @@ pub fn Timeline.conflict(self, run: Run) -> Conflict? {
     if @endangers(report, run) { return Conflict.spoiled_by_report(id) }
   }
 
-  // Each half is proved where its loops end, since the search loses its way with both at once.
+  // No run or report has turned up that would spoil it.
   prove @is_clean_for(run)
   for id, later in @runs {
     if @spoils(run, later) { return Conflict.spoils_run(id) }
   }
 
-  // This is the other half.
+  // Nor has a run that it would spoil.
   prove @is_harmless(run)
   none
 }

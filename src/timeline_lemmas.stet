@@ -1,4 +1,5 @@
-// Leaving out a tube's earlier rows, as `since` does, changes no answer from then on.
+// Leaving out a tube's earlier rows, as `since` does, changes no answer from then on. And its
+// contents stay the same while nothing happens to it.
 part of timeline
 
 pub proof fn contents_are_kept(recent: Timeline, whole: Timeline, from: Moment, at: Moment) {

@@ -61,10 +61,7 @@ fn all_at_risk(db: State, user: User, now: Moment) -> List<ShownRun> {
     }
   }
 
-  ids = ids_at_risk(db, now)
-  found = ids.map(id => runs.shown(db, user, now, id, access.run(db, id)))
-  prove every i, id in ids { found[i].booking.id == id }
-  found
+  ids_at_risk(db, now).map(id => runs.shown(db, user, now, id, access.run(db, id)))
 }
 
 fn ids_at_risk(db: State, now: Moment) -> List<Text> {
@@ -73,7 +70,6 @@ fn ids_at_risk(db: State, now: Moment) -> List<Text> {
   }
 
   tube_ids = db.tubes.all().keys()
-  prove every id: Text { tube_ids.has(id) == (db.tubes.row(id) is not none) }
   var found = List<Text>()
   for done, tube_id in tube_ids {
     invariant every id: Text {

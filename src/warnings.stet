@@ -3,6 +3,7 @@ import server/backend { Now, User }
 import ./access
 import ./account { name_of }
 import ./booking { Booking }
+import ./roles { Role }
 import ./runs { ShownRun }
 import ./state { State }
 
@@ -18,7 +19,7 @@ export query mine(user: User, db: State, now: Now) -> Warnings {
       lists(result.at_risk, id)
         == (is_at_risk(db, id, now)
           and has_tube(db, id)
-          and (db.runs.row(id)?.owner_id == user.id or access.is_manager(user)))
+          and (db.runs.row(id)?.owner_id == user.id or user.role >= Role.manager.rank()))
     }
   }
 

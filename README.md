@@ -44,25 +44,36 @@ Open http://127.0.0.1:8081 and sign in. Add tubes under Tubes, and invite the la
     stet accept            # records the stored types, after they change
 
 ## What's proved
-These hold after every change that this version can make, starting from an empty book. They take Stet's store and sign-in on trust.
-- No run is spoiled by another run, and none overlaps another run or a replacement in its tube.
+The proofs take Stet's store and sign-in on trust. They end at the server's reply, and say nothing of a call that panics.
+
+**What's saved.** These hold after every change that this version can make, starting from an empty book.
+- No run is spoiled by another run, and no two runs or replacements overlap in a tube.
+- No run is booked or moved into contamination that has been reported. A later report can still put it at risk.
 - A replacement is never removed while another person's run depends on it.
 - Nothing is booked in the past. A run that has begun can only be ended early, and a replacement that has begun can't change.
-- When a run is booked, its tube is in service and can take the heat.
-- Nobody reserves or reports in someone else's name. Only its owner changes a run, though a manager may cancel it if that leaves them a notice. Only its author or a manager withdraws a report, and only managers change tubes and replacements.
+- Until a run is over, its tube is in service and can take the heat. This supposes that the server's clock isn't set back.
+- Nobody reserves or reports in someone else's name. Only its owner changes a run, though a manager may cancel it if that saves a notice with their name and a reason. Only its author or a manager withdraws a report, and only managers change tubes and replacements.
 
-These are proved of single functions. That the server and the screens use their answers properly is only tested.
-- `Timeline.conflict` objects to a run exactly when it overlaps something, would be spoiled by a run or a report, or would spoil a later run.
-- `Timeline.contents` gives exactly the elements that were left or reported since the last replacement. The screens first drop the earlier tubes' rows, which is only tested.
-- `access.own_note` gives a user no notes but their own, and no other code can open a saved note.
+**What the server replies.** These are proved against the saved rows, so they cover the dropping of earlier tubes' rows by `Timeline.since`.
+- A new reservation is accepted exactly when its tube and time are allowed, it overlaps nothing, nothing would spoil it and it would spoil no later run. It's saved as it was asked for. The check of a typed-in time goes by the same rule.
+- The elements that are given for a tube on a date, for each moment of the week's chart and for the start of a run are exactly those left or reported since the last replacement.
+- Every offered time can be reserved as the book then stands, and what its tube "already carries" and what "you add" are true.
+- Offers are in order of how many new elements they add, and then of their first time. None comes before an offer that carries all that it does of the sample's elements, and more. **That the search finds every offer, and the best one, is only tested.**
+- The "at risk" warnings name exactly the unfinished runs that a report threatens: a researcher's own, or everyone's for a manager.
+- What a private note says makes no difference to any reply or refusal that someone else gets. That's proved of the three exports that can open a note, and the compiler checks that there are no others. It doesn't cover timing, or whether a note exists.
+
+## What's checked as each change is saved
+These are tested too, but not proved. Only its owner writes or removes a note, only a run's owner dismisses its cancellation, and only a manager sets someone else's name.
 
 ## What's only tested
-- These are also checked as each change is saved: a new run avoids reported contamination, replacements don't overlap each other, a tube isn't retired or derated under a booked run, and only its owner writes a note.
-- That a run which fits is accepted, the finding and ranking of offers, the "at risk" warnings, who may read what, and everything on the page. Scenes drive the real page and server, with stale screens, simultaneous calls, lost replies, time zones and restarts.
-- The guess from a sample's name. Tests write out random formulas, with every kind of amount and with structures, temperatures and "free" around them, and expect exactly their elements back.
+- **Finding the offers.** On generated books, they're compared with what trying every quarter hour in every tube gives.
+- **That other valid requests are accepted,** such as a move, a cancellation, or scheduling and removing a replacement. Generated steps are taken on both the real server and a plain model. That also compares each tube's count of runs, where its elements came from, its agenda and who needs each replacement.
+- **Who may read what,** apart from notes. Every route is tried as a stranger, in each role and as someone who has left, and a search sends generated requests to look for a 500.
+- **The rest of each reply, and everything on the page,** such as which tubes are listed, the history and the wording of a refusal. Scenes drive the real page and server, with stale screens, simultaneous calls, lost replies, time zones and restarts.
+- **The guess from a sample's name.** Tests write out random formulas, with every kind of amount and with structures, temperatures and "free" around them, and expect exactly their elements back.
 
 ## Finding your way
-Start at src/timeline.stet, which has the rules about residue as plain functions. src/state.stet is what's saved, src/rules.stet what every change must obey, and src/access.stet who may do what. The page starts in site/src/app.stet, and share/ has the elements. src/busy_lab.tests sets up a realistic lab for screenshots.
+Start at src/timeline.stet, which has the rules about residue as plain functions. src/state.stet is what's saved, src/rules.stet what every change must obey, and src/access.stet who may do what. Each file that ends in _meaning says what its module's claims mean, and src/plain_book.tests is the tests' model. The page starts in site/src/app.stet, and share/ has the elements. src/busy_lab.tests sets up a realistic lab for screenshots.
 
 The page uses Stet's look, data tables, MultiSelect, dialogs, menus, toasts and tooltips. These parts were left:
 - extra/data_table, for the week's chart and the periodic table, which place things by time and by chemistry and have no rows to sort.

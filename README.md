@@ -68,7 +68,7 @@ These are tested too, but not proved. Only its owner writes or removes a note, o
 ## What's only tested
 - **Finding the offers.** On generated books, they're compared with what trying every quarter hour in every tube gives.
 - **That other valid requests are accepted,** such as a move, a cancellation, or scheduling and removing a replacement. Generated steps are taken on both the real server and a plain model. That also compares each tube's count of runs, where its elements came from, its agenda and who needs each replacement.
-- **Who may read what,** apart from notes. Every route is tried as a stranger, in each role and as someone who has left, and a search sends generated requests to look for a 500.
+- **Who may read what,** apart from notes. Each route that isn't open to the whole lab is tried as another user, in each role and as someone who has left. A search also sends generated requests to look for a 500.
 - **The rest of each reply, and everything on the page,** such as which tubes are listed, the history and the wording of a refusal. Scenes drive the real page and server, with stale screens, simultaneous calls, lost replies, time zones and restarts.
 - **The guess from a sample's name.** Tests write out random formulas, with every kind of amount and with structures, temperatures and "free" around them, and expect exactly their elements back.
 

@@ -1,8 +1,14 @@
 // Scenes for the fields in which people type elements.
+import random
 import test_tabs { BrowserTab, css }
 import server/scenarios { stored_rows }
-import ./lab { march, open_lab, plan, reserve }
+import ../share/elements { Element }
+import ./contents
+import ./lab { Lab, march, open_lab, plan, reserve }
 import ./main { play }
+import ./runs
+import ./state { TubeName }
+import ./tubes { add_tube }
 
 with scenarios, test_tabs
 
@@ -46,5 +52,64 @@ test "“Ma” isn't taken for magnesium, since it may be manganese" {
     tab.click("Sample")
     expect tab.is_visible("There's no element called “Ma”.")
     expect not tab.has_text(css(".chip"), "Mg")
+  })
+}
+
+// ## Drawn elements, in every field
+
+table Field | label: Str {
+  leaves    | "Leaves behind"
+  avoids    | "Can't tolerate"
+  found     | "Elements found"
+}
+
+type Spelling = symbol | full_name | shortened | misspelled | bracketed
+
+fn Spelling.of(self, element: Element) -> Text {
+  match self {
+    :symbol => Text(element.symbol)
+    :full_name => Text(element.name)
+    :shortened => Text(element.name[..3])
+    :misspelled => "{element.name}q"
+    :bracketed => "({element.symbol})"
+  }
+}
+
+// Types into the field and saves, in a new tube. Returns what the book then has, if anything.
+fn saved_from(lab: Lab, tab: BrowserTab, field: Field, typed: Str) -> List<Element>? {
+  tube = add_tube(lab.mia, TubeName.of("Tube {stored_rows("tubes").size}") else panic("it's short"))
+  if field is :found {
+    tab.visit("/tubes/{tube}")
+    tab.click("Report contamination")
+    tab.type(field.label, typed)
+    tab.click("Report")
+    sources = lab.ann.send(Server.contents.of_tube(tube, march(2, 0))).sources
+    return sources.first().map(it => copy it.brought)
+  }
+
+  tab.visit("/reserve?tube={tube}")
+  plan_a_run(tab)
+  tab.type(field.label, typed)
+  tab.click("Reserve this time")
+  mine = lab.ann.send(Server.runs.mine())
+  sample = (try mine.first_where(it => it.booking.tube_id == tube)).booking.sample
+  if field is :leaves { sample.leaves } else { sample.avoids }
+}
+
+test "what's saved is every element that was typed and no other, or else nothing is" {
+  set_time_limit(5m)
+  field = each(Field.all)
+  play(() => {
+    lab = open_lab()
+    tab = lab.ann.open_tab("/")
+    var rng = random.new(u64(Int(field)))
+    for spelling in Spelling.all {
+      var meant = Element.all.map(it => it)
+      rng.shuffle(edit meant)
+      typed = "{meant[0].symbol} {spelling.of(meant[1])}, {meant[2].name}"
+      saved = saved_from(lab, tab, field, typed)
+      may_be_refused = spelling is not :symbol | :full_name
+      expect saved == elements.tidy(meant[..3]) or (saved is none and may_be_refused)
+    }
   })
 }

@@ -38,6 +38,7 @@
 - A run may leave an element that it can't tolerate, as a doping study does. It doesn't spoil itself.
 - A run's time includes heating and cooling, and is 1 to 336 whole hours. A replacement takes 1 to 72. Either has to start within 366 days.
 - The elements are those of the first six periods, from hydrogen to radon.
+- An element is typed as its symbol, or as three or more letters that begin no other's name. Any other word has to be corrected or removed before the run or the report can be saved.
 - Times are shown and typed in the time zone of the person's device.
 - Offers start on a quarter hour from 08:00 to 18:00, in the four weeks from the chosen day, and skip weekends unless asked. Any other time can be typed in.
 - The offer that adds the fewest new elements to its tube is first, and the sooner one wins a tie.

@@ -138,8 +138,18 @@ pub fn in_words(elements: [Element]) -> Text {
   if symbols.is_empty() { last } else { "{symbols.join(", ")} and {last}" }
 }
 
-// The elements that someone may mean by what they've typed. An exact symbol comes first, so that
-// "S" and Enter gives sulfur, and not sodium.
+// The element that a word stands for, by its symbol or by a start that no other's name has. One or
+// two letters can only be a symbol, or radium's "Ra" would give radon.
+pub fn meant_by(word: Str) -> Element? {
+  typed = word.lower_ascii()
+  found = Element.all.filter(it => {
+    if typed.size <= 2 { it.symbol.lower_ascii() == typed } else { it.name.starts_with(typed) }
+  })
+
+  if found.size == 1 { found[0] } else { none }
+}
+
+// The elements to suggest for what someone has typed so far. An exact symbol comes first.
 pub fn matching(typed: Str) -> List<Element> {
   start = typed.trim().lower_ascii()
   var found = Element.all.filter(it => {

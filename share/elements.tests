@@ -21,3 +21,15 @@ test "an element's own name and symbol find it first" {
   element = each(Element.all)
   expect matching(element.name)[0] == element and matching(element.symbol)[0] == element
 }
+
+expect meant_by(each("sod", "Sodium", "NA")) == :sodium
+expect meant_by(each("", "Ma", "Ra", "Th", "sil", "sulphur")) is none
+
+test "a word is never taken for one element if it could be another" {
+  for element in Element.all {
+    expect meant_by(element.name) == element and meant_by(element.symbol) == element
+    for size in 3..element.name.size {
+      expect (meant_by(element.name[..size]) else element) == element
+    }
+  }
+}

@@ -30,6 +30,15 @@ test "a sample that can't tolerate “sulphur” isn't booked into a tube that h
     tab.click("Reserve this time")
     expect stored_rows("runs").size == 1
     expect tab.is_visible("There's no element called “sulphur”.")
+
+    // The word is still in the way after a look at the tubes, and can then be corrected.
+    tab.click("Tubes")
+    tab.back()
+    expect tab.is_visible("Correct or remove the word that isn't an element.")
+    tab.click("sulphur")
+    tab.type("Can't tolerate", "sulfur")
+    tab.type("Start", "2027-03-03T09:00")
+    expect tab.has_text(css(".decision"), "holds S from Bo's “Powder”")
   })
 }
 
@@ -90,7 +99,7 @@ fn saved_from(lab: Lab, tab: BrowserTab, field: Field, typed: Str) -> List<Eleme
   tab.visit("/reserve?tube={tube}")
   plan_a_run(tab)
   tab.type(field.label, typed)
-  tab.click("Reserve this time")
+  if not tab.is_disabled("Reserve this time") { tab.click("Reserve this time") }
   mine = lab.ann.send(Server.runs.mine())
   sample = (try mine.first_where(it => it.booking.tube_id == tube)).booking.sample
   if field is :leaves { sample.leaves } else { sample.avoids }

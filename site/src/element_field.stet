@@ -5,26 +5,47 @@ import widgets/menus
 import ../../share/elements { Element }
 import ./element_views
 
-fn as_option(element: Element) -> Option { Option { value: element.name, label: element.symbol } }
+// What's in the field. A word that isn't an element stays until it's corrected or removed.
+pub type Picked { known: List<Element> = [], unknown: List<Text> = [] }
 
-pub view ElementField(id: HtmlName, label: Str, hint: Str, edit list: List<Element>) {
-  var typed = ""
-  var unknown = List<Text>()
+pub fn Picked.new(list: [Element] = []) -> Picked { Picked { known: elements.tidy(list) } }
 
-  // Text that's left in the field counts too, so that nobody loses an element by forgetting Enter.
-  fn choose(options: [Option]) {
-    words = options.flat_map(option => option.value.words().list().map(word => Text(word)))
-    @list = elements.tidy(words.filter_map(word => elements.matching(word).first().map(it => it)))
-    @unknown = words.filter(word => elements.matching(word).is_empty())
-  }
+// Returns none while there's an unknown word, so that no form can save a list that's one short.
+pub fn Picked.list(self) -> List<Element>? {
+  if @unknown.is_empty() { @known } else { none }
+}
 
-  fn toggle(element: Element) {
-    @list = if @list.has(element) {
-      elements.without(@list, [element])
-    } else {
-      elements.tidy(@list + [element])
+pub fn Picked.has(self, element: Element) -> Bool { @known.has(element) }
+pub fn Picked.add(edit self, more: [Element]) { @known = elements.tidy(@known + more) }
+
+fn Picked.toggle(edit self, element: Element) {
+  if @has(element) { @known = elements.without(@known, [element]) } else { @add([element]) }
+}
+
+// Text that's left in the field counts too, so that nobody loses an element by forgetting Enter.
+fn Picked.from_options(options: [Option]) -> Picked {
+  var picked = Picked()
+  for option in options {
+    for word in option.value.words() {
+      if elements.meant_by(word) is some(element) {
+        picked.add([element])
+      } else if not picked.unknown.has(word) {
+        picked.unknown.push(word)
+      }
     }
   }
+
+  picked
+}
+
+fn Picked.options(self) -> List<Option> {
+  @known.map(as_option) + @unknown.map(word => Option { value: word, label: word })
+}
+
+fn as_option(element: Element) -> Option { Option { value: element.name, label: element.symbol } }
+
+pub view ElementField(id: HtmlName, label: Str, hint: Str, edit picked: Picked) {
+  var typed = ""
 
   <div class="element-field">
     <div class="row">
@@ -36,27 +57,30 @@ pub view ElementField(id: HtmlName, label: Str, hint: Str, edit list: List<Eleme
         popup_class="picker"
       >
         view label() { <Icon name={icons.grid_3x3}/>"Table" }
-        <PeriodicPicker chosen={@list} on.toggle={toggle(value)}/>
+        <PeriodicPicker chosen={@picked.known} on.toggle={@picked.toggle(value)}/>
       </menus.Popover>
     </div>
     <MultiSelect
       id={id}
       allows_custom={true}
-      placeholder={if @list.is_empty() { "Type a symbol or a name" }}
+      placeholder={if @picked.options().is_empty() { "Type a symbol or a name" }}
       no_options="No such element"
-      chosen={@list.map(element => as_option(element))}
+      chosen={@picked.options()}
       options={elements.matching(@typed).map(element => as_option(element))}
       on.search={@typed = value}
-      on.change={choose(value)}
+      on.change={@picked = Picked.from_options(value)}
     >
       view row(option) {
         <b class="option-symbol">{option.label}</b> " {option.value}"
       }
+      view chip(option) {
+        <span class.danger={@picked.unknown.has(option.value)}>{option.label}</span>
+      }
     </MultiSelect>
-    if @unknown.is_empty() {
+    if @picked.unknown.is_empty() {
       <small class="muted">{hint}</small>
     } else {
-      <small class="danger" role="alert">"There's no element called “{@unknown.join(" ")}”."</small>
+      <small class="danger" role="alert">"There's no element called “{@picked.unknown.join(" ")}”."</small>
     }
   </div>
 }

@@ -77,7 +77,10 @@ fn plan_for(entry: Entry, slot: Slot?) -> Plan? {
   Plan { tube_id, start, hours: try entry.hours, sample: try entry.sample_named(entry.name) }
 }
 
+const correct_words = "Correct or remove the word that isn't an element."
+
 fn next_step(entry: Entry) -> Str {
+  if entry.has_unknown_words() { return correct_words }
   if entry.name.is_blank() { return "Begin by naming your sample." }
   if entry.temperature is none { return "Enter a temperature from 20 to 3,000 °C." }
   if entry.hours is none { return "Enter a whole number of hours, from 1 to 336." }
@@ -104,6 +107,8 @@ view Finder(entry: Entry, moving: Text?, chosen: Slot?, on.choose: Slot) {
       moving,
     }
     <OfferList search={search} chosen={chosen} on.choose={on.choose(value)}/>
+  } else if entry.has_unknown_words() {
+    <p class="empty">{correct_words}</p>
   } else {
     <div class="empty">
       <Icon name={icons.calendar_search}/>

@@ -1,17 +1,17 @@
 // Reports contamination that no run declared.
 import widgets/dialog
-import ../../share/elements { Element }
 import ../../src/reports
-import ./element_field { ElementField }
+import ./element_field { ElementField, Picked }
 import ./layout { Field }
 
 pub view ReportDialog(tube_id: Text, on.close) {
-  var found = List<Element>()
+  var found = Picked()
 
   <dialog.Dialog aria-label="Report contamination" on.close={on.close()}>
     <form
       on.submit={
-        _ = await Server.reports.add(tube_id, elements.tidy(@found), form)
+        list = @found.list() else return Window.focus("found")
+        _ = await Server.reports.add(tube_id, list, form)
         on.close()
       }
     >
@@ -24,7 +24,7 @@ pub view ReportDialog(tube_id: Text, on.close) {
           id="found"
           label="Elements found"
           hint="They count until the tube is replaced."
-          list={edit @found}
+          picked={edit @found}
         />
       </fieldset>
       <Field label="What happened" name="remark" maxlength="200"/>

@@ -77,6 +77,21 @@ def check_screens(tube, run):
     assert timed("warnings/mine") == {"at_risk": [], "canceled": []}
 
 
+def check_changeovers():
+    """A tube that goes back and forth between lithium and sodium, with a replacement each day."""
+    tube = call("tubes/add", details={"name": "Shared", "description": "", "max_temperature": 1200})
+    for day in range(DAYS):
+        call("replacements/schedule", tube_id=tube, start=at(day), hours=1, remark="")
+        left, avoided = ("sodium", "lithium") if day % 2 else ("lithium", "sodium")
+        powder = {"name": "Powder", "temperature": 900, "leaves": [left], "avoids": [avoided]}
+        for hour in (2, 12):
+            call("booking/reserve", plan={"tube_id": tube, "start": at(day, hour), "hours": 8, "sample": powder})
+
+    began = time.monotonic()
+    timed("agenda/of_tube", id=tube)
+    assert time.monotonic() - began < 2, "A tube's page isn't ready by the time that it asks again."
+
+
 def main():
     login = {"email": "admin@example.com", "password": "a-long-password"}
     settings = {"DATA": "data", "ADMIN_EMAIL": login["email"], "ADMIN_PASSWORD": login["password"]}
@@ -86,6 +101,7 @@ def main():
         wait_for_server()
         call("account/sign_in", **login)
         check_screens(*[fill_tube(number) for number in range(TUBES)][-1])
+        check_changeovers()
     finally:
         server.terminate()
         server.wait()

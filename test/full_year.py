@@ -1,6 +1,7 @@
 #!/usr/bin/env python3
 """Books every tube of a large lab solid for a year on the built server, and then asks for each
-screen. The screens ask again every two seconds, so this prints how long each one takes."""
+screen. The screens ask again every two seconds, so this fails if one takes longer than that."""
+import itertools
 import json
 import os
 import subprocess
@@ -14,6 +15,9 @@ TUBES = 8
 DAYS = 360
 DAYS_PER_REPLACEMENT = 60
 METALS = ["manganese", "iron", "cobalt", "nickel", "titanium", "vanadium", "zirconium", "lanthanum"]
+ELEMENTS = METALS + """lithium boron carbon fluorine sodium magnesium aluminum silicon phosphorus sulfur
+    chlorine potassium calcium chromium copper zinc gallium germanium niobium molybdenum tin lead""".split()
+SECONDS_BETWEEN_ASKS = 2
 
 URL = os.environ["URL"]
 browser = urllib.request.build_opener(urllib.request.HTTPCookieProcessor(CookieJar()))
@@ -59,7 +63,9 @@ def fill_tube(number):
 def timed(name, **arguments):
     began = time.monotonic()
     result = call(name, **arguments)
-    print(f"{name}: {(time.monotonic() - began) * 1000:.0f} ms")
+    seconds = time.monotonic() - began
+    print(f"{name}: {seconds * 1000:.0f} ms")
+    assert seconds < SECONDS_BETWEEN_ASKS, f"{name} took {seconds:.1f} s"
     return result
 
 
@@ -77,19 +83,35 @@ def check_screens(tube, run):
     assert timed("warnings/mine") == {"at_risk": [], "canceled": []}
 
 
-def check_changeovers():
-    """A tube that goes back and forth between lithium and sodium, with a replacement each day."""
-    tube = call("tubes/add", details={"name": "Shared", "description": "", "max_temperature": 1200})
+def check_changeovers(days_per_replacement, list_size):
+    """Books a tube for two chemistries that can't tolerate each other, changing at each replacement."""
+    name = f"Every {days_per_replacement} days, with lists of {list_size}"
+    print(name)
+    tube = call("tubes/add", details={"name": name, "description": "", "max_temperature": 1200})
+    lists = [ELEMENTS[:list_size], ELEMENTS[-list_size:]]
     for day in range(DAYS):
-        call("replacements/schedule", tube_id=tube, start=at(day), hours=1, remark="")
-        left, avoided = ("sodium", "lithium") if day % 2 else ("lithium", "sodium")
-        powder = {"name": "Powder", "temperature": 900, "leaves": [left], "avoids": [avoided]}
+        if day % days_per_replacement == 0:
+            call("replacements/schedule", tube_id=tube, start=at(day), hours=1, remark="")
+            call("reports/add", tube_id=tube, found=lists[0], remark="")
+            lists.reverse()
+        powder = {"name": "Powder", "temperature": 900, "leaves": lists[0], "avoids": lists[1]}
         for hour in (2, 12):
-            call("booking/reserve", plan={"tube_id": tube, "start": at(day, hour), "hours": 8, "sample": powder})
+            plan = {"tube_id": tube, "start": at(day, hour), "hours": 8, "sample": powder}
+            run = call("booking/reserve", plan=plan)
 
-    began = time.monotonic()
-    timed("agenda/of_tube", id=tube)
-    assert time.monotonic() - began < 2, "A tube's page isn't ready by the time that it asks again."
+    # Each run needs the latest replacement before it.
+    replacements = [it["replacement"] for it in timed("agenda/of_tube", id=tube) if "replacement" in it]
+    needed_by = [2 * min(days_per_replacement, DAYS - day) for day in range(0, DAYS, days_per_replacement)]
+    assert [len(it["needed_by"]) for it in replacements] == needed_by
+    assert timed("runs/details", id=run)["relies_on"] == replacements[-1]["span"]["start"]
+
+    search = {"sample": powder, "hours": 2, "first_day": at(300)[:10], "with_weekends": True, "zone": "UTC"}
+    timed("offers/find", search=search)
+    timed("offers/check", plan=plan, moving=run)
+    timed("schedule/week", first_day=at(0)[:10], zone="UTC")
+    timed("contents/of_tube", id=tube, at=at(DAYS))
+    timed("runs/mine")
+    timed("warnings/mine")
 
 
 def main():
@@ -101,7 +123,8 @@ def main():
         wait_for_server()
         call("account/sign_in", **login)
         check_screens(*[fill_tube(number) for number in range(TUBES)][-1])
-        check_changeovers()
+        for days_per_replacement, list_size in itertools.product([1, 7, DAYS], [1, len(ELEMENTS) // 2]):
+            check_changeovers(days_per_replacement, list_size)
     finally:
         server.terminate()
         server.wait()

@@ -54,14 +54,18 @@ export query details(user: User, db: State, now: Now, id: Text) -> RunDetails {
 
   run = access.run(db, id)
   tube = db.timeline(run.tube_id)
+
+  // A run can only depend on the latest replacement before it.
+  replaced = tube.last_replaced(run.span.start)
+  is_needed = tube.replacements.any((replacement_id, it) => {
+    it.span.start == replaced and tube.dependents(replacement_id).has(id)
+  })
+
   RunDetails {
     run: shown(db, user, now, id, run),
     plan: booking.as_plan(run),
     held_before: db.timeline_since(run.tube_id, run.span.start).contents(run.span.start),
-    relies_on: tube.replacements
-      .filter((it, _) => tube.depends_on(run, it))
-      .values()
-      .first()?.span.start,
+    relies_on: if is_needed { replaced } else { none },
     allowed: RunAction.all.filter(action => access.run_refusal(user, now, run, action) is none),
   }
 }

@@ -11,6 +11,7 @@ import ./replacements { Removal }
 import ./tubes { add_tube }
 import ./reports
 import ./runs
+import ./runs
 import ./contents
 import ./agenda
 import ./warnings
@@ -186,7 +187,13 @@ fn Trial.check_agenda(self) {
   expect items.size == expected.size
   for i, entry in expected {
     match items[i] {
-      :run(shown) => expect shown.booking.id == entry.id and shown.owner == entry.person
+      :run(shown) => {
+        expect shown.booking.id == entry.id and shown.owner == entry.person
+        needed = @book.entries.first_where(
+          it => it.kind is :replacement and @book.dependents(it.id).has(entry)
+        )
+        expect @lab.ann.send(Server.runs.details(entry.id)).relies_on == needed?.start
+      }
       :replacement(shown) => {
         expect shown.id == entry.id and shown.removal == @removal(entry)
         needing = @book.dependents(entry.id).sorted_by(it => it.start)

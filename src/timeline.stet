@@ -48,6 +48,8 @@ pub fn Timeline.last_replaced(self, at: Moment) -> Moment? {
     latest < at and (any _, it in @replacements { it.span.start == latest })
   }
 
+  claim every from: Moment { @is_same_tube(from, at) == ((result else from) <= from) }
+
   @replacements.map((_, it) => it.span.start).filter(start => start < at).max()
 }
 
@@ -174,28 +176,59 @@ pub fn Timeline.dependents(self, replacement_id: Str) -> Map<Text, Run> {
   claim every id, run in @runs { result.has(id) == @needs(run, replacement_id) }
   claim every id, run in result { @runs.get(id) == run }
 
-  @runs.filter((_, run) => @depends_on(run, replacement_id))
-}
+  start = (@replacements.get(replacement_id) else return Map()).span.start
+  (left, reported) = (@left_by(start), @reported_by(start))
+  next = @next_besides(replacement_id, start)
+  proof needs_follow_from_old_tube(self, replacement_id, start, next)
 
-pub fn Timeline.depends_on(self, run: Run, replacement_id: Str) -> Bool {
-  claim result == @needs(run, replacement_id)
-
-  replacement = @replacements.get(replacement_id) else return false
-  if run.span.start <= replacement.span.start { return false }
-
-  @runs.any((_, earlier) => {
-    run.sample.is_harmed_by(earlier.sample.leaves)
-      and @is_only_one(replacement_id, earlier.span.start, run.span.start)
+  // Without it, the old tube would stay in use until the next replacement.
+  @runs.filter((_, run) => {
+    start < run.span.start
+      and ((run.span.start <= (next else run.span.start) and run.sample.is_harmed_by(left))
+        or (run.span.end <= (next else run.span.end) and run.sample.is_harmed_by(reported)))
   })
-    or @reports.any((_, report) => {
-      run.sample.is_harmed_by(report.found)
-        and @is_only_one(replacement_id, report.at, run.span.end)
-    })
 }
 
-// Whether this replacement, and no other, comes between the two moments.
-fn Timeline.is_only_one(self, replacement_id: Str, from: Moment, to: Moment) -> Bool {
-  @replacements.all(
-    (id, it) => (id == replacement_id) == (from < it.span.start and it.span.start < to)
-  )
+// A tube's page asks these two of every replacement. So unlike `contents`, they pick out the rows
+// that count just once, and not for each element.
+fn Timeline.left_by(self, at: Moment) -> List<Element> {
+  claim every element: Element { result.has(element) == @was_left(element, at) }
+
+  replaced = @last_replaced(at)
+  runs = @runs.filter((_, run) => (replaced else run.span.start) <= run.span.start < at)
+  prove every id, run in @runs {
+    if run.span.start < at and @is_same_tube(run.span.start, at) { runs.get(id) == run }
+  }
+
+  proof elements.all_are_listed()
+  Element.all.filter(element => runs.any((_, run) => run.sample.leaves.has(element)))
+}
+
+fn Timeline.reported_by(self, at: Moment) -> List<Element> {
+  claim every element: Element { result.has(element) == @was_reported(element, at) }
+
+  replaced = @last_replaced(at)
+  reports = @reports.filter((_, report) => (replaced else report.at) <= report.at < at)
+  prove every id, report in @reports {
+    if report.at < at and @is_same_tube(report.at, at) { reports.get(id) == report }
+  }
+
+  proof elements.all_are_listed()
+  Element.all.filter(element => reports.any((_, report) => report.found.has(element)))
+}
+
+// The earliest start of another replacement, from `at` on.
+fn Timeline.next_besides(self, replacement_id: Str, at: Moment) -> Moment? {
+  claim every id, it in @replacements {
+    if id != replacement_id and at <= it.span.start {
+      result is some(next) and next <= it.span.start
+    }
+  }
+
+  claim if result is some(next) {
+    at <= next and (any id, it in @replacements { id != replacement_id and it.span.start == next })
+  }
+
+  later = @replacements.filter((id, it) => id != replacement_id and at <= it.span.start)
+  later.map((_, it) => it.span.start).min()
 }

@@ -42,3 +42,29 @@ pub proof fn contents_are_steady(tube: Timeline, start: Moment, end: Moment) {
   prove every _, it in tube.replacements { tube.changes_at(it.span.start) }
   prove every _, report in tube.reports { tube.changes_at(report.at) }
 }
+
+// A run needs a replacement just if the old tube's residue would reach it before the next one.
+proof fn needs_follow_from_old_tube(tube: Timeline, id: Str, start: Moment, next: Moment?) {
+  require tube.replacements.get(id)?.span.start == start
+  require every to: Moment {
+    (to <= (next else to)) == (every other_id, other in tube.replacements {
+      other_id == id or not (start <= other.span.start < to)
+    })
+  }
+
+  claim every run: Run {
+    tube.needs(run, id)
+      == (start < run.span.start
+        and (any element in run.sample.avoids {
+          (run.span.start <= (next else run.span.start) and tube.was_left(element, start))
+            or (run.span.end <= (next else run.span.end) and tube.was_reported(element, start))
+        }))
+  }
+
+  prove every from: Moment {
+    every to: Moment {
+      tube.alone_clears(id, from, to)
+        == (from < start < to and tube.is_same_tube(from, start) and to <= (next else to))
+    }
+  }
+}

@@ -80,7 +80,9 @@ pub view ElementField(id: HtmlName, label: Str, hint: Str, edit picked: Picked) 
     if @picked.unknown.is_empty() {
       <small class="muted">{hint}</small>
     } else {
-      <small class="danger" role="alert">"There's no element called “{@picked.unknown.join(" ")}”."</small>
+      <small class="danger" role="alert">
+        "There's no element called “{@picked.unknown.join(" ")}”."
+      </small>
     }
   </div>
 }

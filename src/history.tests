@@ -46,3 +46,19 @@ test "the second page starts where the first one ends" {
     expect page.total == 12 and page.rows.map(it => it.at) == [march(2, 12), march(2, 8)]
   })
 }
+
+test "a run is found by its name, even if a word in that is an element's symbol" {
+  play(() => {
+    lab = open_lab()
+    _ = reserve(lab.ann, plan(lab.tube, march(1, 10), "NMC811 in Ar", leaves: [:lithium]))
+    _ = reserve(lab.ann, plan(lab.tube, march(2, 10), "LFP batch B", leaves: [:lithium]))
+    move_clock(48h)
+    _ = lab.bo.send(Server.reports.add(lab.tube, [:lead], "A spill"))
+    tab = lab.ann.open_tab("/tubes/{lab.tube}")
+    for search in ["NMC811 in Ar", "LFP batch B", "Contamination"] {
+      tab.type(css("[type=search]"), search)
+      wait(1s)
+      expect tab.count(css("tbody tr")) == 1 and tab.has_text(css("tbody"), search)
+    }
+  })
+}

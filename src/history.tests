@@ -62,3 +62,26 @@ test "a run is found by its name, even if a word in that is an element's symbol"
     }
   })
 }
+
+type Word = symbol(Element) | name(Element) | other(Text)
+
+fn Word.written(self) -> Text {
+  match self {
+    :symbol(element) => Text(element.symbol)
+    :name(element) => Text(element.name)
+    :other(text) => text
+  }
+}
+
+test "a row is found by all that it shows" (kind: Kind, words: List<Word>, person: Text) {
+  text = words.map(word => word.written()).join(" ")
+  event = Event { id: "", kind, at: march(1, 9), text, person, left: [:lithium] }
+  badge = match kind {
+    :run => ""
+    :replacement => "New tube"
+    :report => "Contamination"
+  }
+
+  query = Query { search: each("{badge} {text}", "{person} Li") }
+  expect query.search_words().all(word => event.mentions(word))
+}

@@ -27,14 +27,22 @@ export query of_tube(
   query.page_of(found)
 }
 
-// A symbol means just that element, or a search for "S" would find nearly every row.
+// A symbol means that element or that whole word, or a search for "S" would find nearly every row.
 fn Event.mentions(self, word: Str) -> Bool {
+  shown = "{@kind.words()} {@text} {@person}"
   if Element.all.first_where(it => it.symbol.lower_ascii() == word or it.name == word)
       is some(element) {
-    return @left.has(element) or text_search.fold(@person).words().list().has(word)
+    return @left.has(element) or text_search.fold(shown).words().list().has(word)
   }
 
-  text_search.contains("{@kind.name} {@text} {@person}", word)
+  text_search.contains(shown, word)
+}
+
+// These include the badge that the page gives each kind.
+table Kind.words(self) -> Str {
+  :run         => "run"
+  :replacement => "replacement, new tube"
+  :report      => "report, contamination"
 }
 
 fn events(db: State, tube_id: Str, now: Moment) -> List<Event> {

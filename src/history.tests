@@ -82,6 +82,9 @@ test "a row is found by all that it shows" (kind: Kind, words: List<Word>, perso
     :report => "Contamination"
   }
 
-  query = Query { search: each("{badge} {text}", "{person} Li") }
-  expect query.search_words().all(word => event.mentions(word))
+  // The table cuts a long search short, so this asks for a word at a time.
+  shown = "{badge} {text} {person} Li"
+  for search in shown.words() {
+    expect Query { search }.search_words().all(word => event.mentions(word))
+  }
 }

@@ -85,6 +85,17 @@ test "an owner cancels a planned run, and ends one that's under way" {
   })
 }
 
+test "its owner is told that a run's notes go when it's canceled" {
+  play(() => {
+    lab = open_lab()
+    tab = lab.ann.open_tab("/runs/{reserve(lab.ann, plan(lab.tube, march(3, 9)))}")
+    tab.type("Private notes", "Ramp at 2 K/min")
+    tab.click("Save notes")
+    tab.click("Cancel run")
+    expect tab.is_visible("Any private notes on it are deleted too.")
+  })
+}
+
 test "a manager cancels someone else's run by giving a reason" {
   play(() => {
     lab = open_lab()

@@ -1,6 +1,7 @@
 import calls { Seen }
 import test_tabs { css }
 import server/scenarios { stored_rows }
+import ./account { signed_in }
 import ./booking
 import ./lab { booked, march, open_lab, plan, refusal, reserve }
 import ./main { play }
@@ -56,6 +57,40 @@ test "if a manager cancels the run, its owner can still read the notes until the
     tab = lab.ann.open_tab("/runs")
     expect tab.texts(css(".notice small")) == ["Your notes, which go when you dismiss this: Recipe"]
     tab.click("Dismiss")
+    expect stored_rows("notes").is_empty()
+  })
+}
+
+type WayOut = cancel_run | remove_replacement | dismiss_notice
+
+test "whichever button deletes someone's notes, they're told so first" {
+  play(() => {
+    lab = open_lab()
+    _ = reserve(lab.bo, plan(lab.tube, march(2, 9), leaves: [:sodium]))
+    _ = lab.replace_tube(march(3, 9))
+    seen = booked(lab.mia, plan(lab.tube, march(4, 9), avoids: [:sodium]))
+    _ = lab.mia.send(Server.notes.save(seen.value.id, Edit.of("", "Recipe")))
+
+    tab = lab.mia.open_tab("/runs/{seen.value.id}")
+    (warning, button) = match each(WayOut.all) {
+      :cancel_run => {
+        tab.click("Cancel run")
+        (css("dialog"), "Cancel it")
+      }
+      :remove_replacement => {
+        tab.click("Alumina 1")
+        tab.click(css(".replacement button"))
+        (css("dialog"), "Remove it")
+      }
+      :dismiss_notice => {
+        signed_in("admin").send(Server.booking.cancel(seen, "Rewiring."))
+        tab.visit("/runs")
+        (css(".notice"), "Dismiss")
+      }
+    }
+
+    expect tab.has_text(warning, "notes") and stored_rows("notes").size == 1
+    tab.click(button)
     expect stored_rows("notes").is_empty()
   })
 }

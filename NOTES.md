@@ -51,6 +51,6 @@
 - A tube's page names the runs that need a replacement until that replacement is over.
 - In a search of a tube's history, an element's symbol or name finds the rows that left it, and those that have it as a whole word.
 - To move a replacement that someone depends on, the manager schedules the new one first, and then removes the old.
-- A run's notes go when its owner cancels it. If a manager cancels it, they go when the owner dismisses the notice.
+- A run's notes go when its owner cancels it. If a manager cancels it, they go when the owner dismisses the notice. Either way, the owner is told so first.
 - A retired tube keeps its history and can be brought back. Tubes are never deleted, and no two share a name.
 - Someone who is disabled keeps their reservations, until a manager cancels them.

@@ -65,7 +65,9 @@ test "a manager is told which of their own runs go with a replacement" {
     _ = reserve(lab.mia, plan(lab.tube, march(5, 9), "Test", avoids: [:sodium]))
     tab = lab.mia.open_tab("/tubes/{lab.tube}")
     tab.click(remove)
-    expect tab.is_visible("This also cancels Mia's “Test”, which the residue would spoil.")
+    expect tab.is_visible(
+      "This also cancels Mia's “Test”, which the residue would spoil. Any private notes on a canceled run are deleted."
+    )
     tab.click("Remove it")
     expect tab.texts(css(".agenda .entry-title")) == ["NVP"]
   })

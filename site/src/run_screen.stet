@@ -109,7 +109,9 @@ view CancelButton(run: ShownRun) {
       <form on.submit={await cancel(@decision.seen, if run.is_mine { "/runs" } else { "/" }, form)}>
         <h2>"Cancel this run?"</h2>
         <p>"“{run.booking.sample.name}” gives up its time in {run.tube_name}."</p>
-        if not run.is_mine {
+        if run.is_mine {
+          <p>"Any private notes on it are deleted too."</p>
+        } else {
           <Field label="Tell {run.owner} why" name="reason" required autofocus/>
         }
         <footer>

@@ -68,7 +68,7 @@ view RemoveButton(replacement: PlannedReplacement, removal: Removal) {
   live consequence = if replacement.needed_by.is_empty() {
     "No run depends on it. The tube will keep its residue."
   } else {
-    "This also cancels {locale.list(replacement.needed_by)}, which the residue would spoil."
+    "This also cancels {locale.list(replacement.needed_by)}, which the residue would spoil. Any private notes on a canceled run are deleted."
   }
 
   <button

@@ -23,6 +23,12 @@ test "a variable amount loses no element" {
   expect residue("LiMn2-y Cry O4") == "Li, Cr and Mn"
 }
 
+test "a hydrate's n is an amount" {
+  expect residue(each("V2O5·nH2O", "V2O5.nH2O", "V2O5*nH2O")) == "V"
+  expect residue("FeS·nH2O") == "S and Fe"
+  expect residue("CuSO4*5H2O") == "S and Cu"
+}
+
 test "a lab's shorthand is spelled out" {
   expect residue(each("NMC811", "NMC₈₁₁", "NMCδ")) == "Li, Mn, Co and Ni"
   expect residue("Ta-doped LLZO, batch 3") == "Li, Zr, La and Ta"

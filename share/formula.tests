@@ -161,6 +161,18 @@ test "every element is read on either side of an amount" (amount: Amount) {
   }
 }
 
+test "two formulas with a dot between them give the elements of both" (
+  first: Formula,
+  second: Formula,
+  has_n: Bool,
+) {
+  if first.begins_like_a_structure() { return }
+  for dot in ["·", "•", "∙", "⋅", ".", "*"] {
+    added = if has_n { "n{Formula { ..second, share: none }.written()}" } else { second.written() }
+    expect residue("{first.written()}{dot}{added}") == less_gases(first.parts() + second.parts())
+  }
+}
+
 type Structure = p2 | p3 | o2 | o3
 type Dash = Sign where it.is_minus
 type Degrees = Int where 1 <= it <= 3_300

@@ -42,7 +42,7 @@
 - Times are shown and typed in the time zone of the person's device.
 - Offers start on a quarter hour from 08:00 to 18:00, in the four weeks from the chosen day, and skip weekends unless asked. Any other time can be typed in.
 - The offer that adds the fewest new elements to its tube is first, and the sooner one wins a tie.
-- In a formula, x, y, z and δ are amounts, just as numbers are. So are their sums, differences and fractions, with a hyphen, a dash or a true minus. Dy is dysprosium.
+- In a formula, x, y, z and δ are amounts, just as numbers are. So are their sums, differences and fractions, with a hyphen, a dash or a true minus. So is an n straight after a hydrate's dot, as in V2O5·nH2O. Dy is dysprosium.
 - P2, P3, O2 or O3 at the start of a word gives no element if a hyphen or a dash comes straight after it.
 - A word that's only a number followed by C, °C or K gives no element, even in brackets, and nor does "°C" by itself.
 - The word or formula before "free" gives no element, whichever letters of "free" are capitals.

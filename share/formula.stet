@@ -95,6 +95,9 @@ fn plain(name: Str) -> Text {
   var spelled_out = Text(name)
   for unit in ["°C", "ºC", "˚C"] { spelled_out = spelled_out.replace(unit, " celsius ") }
 
+  // The n of FeS·nH2O is an amount. Without its dot, it would turn the sulfur into tin.
+  for dot in ["·", "•", "∙", "⋅", ".", "*"] { spelled_out = spelled_out.replace("{dot}n", "x") }
+
   var text = ""
   for c in spelled_out.chars {
     match c {
@@ -103,6 +106,7 @@ fn plain(name: Str) -> Text {
       '\u{2010}'..='\u{2015}' | '\u{2212}' => text.push('-')  // hyphens, dashes and the true minus
       '\u{a0}' | '\u{2000}'..='\u{200a}' | '\u{202f}' | '\u{3000}' => text.push(' ')  // spaces
       '±' | '₊' | '₋' => text.push('+')  // These are only ever part of an amount.
+      '*' => continue  // It stands for a hydrate's dot.
       '=' if text.bytes.last() is some('x'..='z') => text.push(' ')  // as in LixCoO2(x=0.5)
       else => if c.utf8_size() == 1 { text.push_char(c) }
     }

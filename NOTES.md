@@ -1,6 +1,15 @@
 # Notes
 
 ## Open questions
+Please decide the first three before the lab relies on the book, since each can spoil a sample.
+- **Should someone confirm a replacement?** Today it counts as done once its time has come. If it was skipped, the tube shows as clean and nobody is warned until someone reports what it holds. That's so even if the tube was retired at the time, when the week's chart doesn't show the replacement. We could warn the runs that depend on it until a manager confirms it, and refuse to retire a tube that has one planned.
+- **Can the server's clock be trusted?** Today it is. If it's set back, a run that has begun can be canceled, which forgets its residue, and a report doesn't count until the clock reaches it again. We could refuse changes until the clock has caught up, though one wrong jump ahead would then lock the book.
+- **Should a withdrawn report leave a trace?** Today its author or a manager removes it outright, and the warnings on the runs that it put at risk just go. We could keep it in the history with who withdrew it, or leave withdrawing to managers.
+- **May a manager end someone else's run?** Today only its owner can. If the tube cracks or the owner has left, it can't be replaced or retired for up to 336 hours. We could let a manager end it with a reason, as with canceling.
+- **May two people have the same name?** Today anyone can rename themselves to anything, so Ann's runs and reports can be shown as Bo's, and only managers see the addresses in People. We could refuse a name that's taken, or leave renaming to managers.
+- **Should one person's bookings or reports be limited?** Today they aren't, so one account can take every tube for a year, and a manager has to cancel each run by hand.
+- **Should a half-entered sample outlast a reload?** Today it's all cleared, since the typed fields would come back without the elements. We could keep the whole sample on the device.
+- **Which letters are amounts?** Only x, y, z, δ and a hydrate's n are, since others can end a symbol, as in "LiNiaCobO2". So "Li1+aMn2-aO4" suggests only lithium.
 - **Is the P2 of "P2-xS5" a structure?** A P2 before a dash gives no element, but a formula has to suggest every element in it. We keep the phosphorus when the dash is followed by a variable amount, since a missed element can spoil a sample.
 - **Is the 3C of "Mo4/3C" a temperature?** The same two rules meet here. A number under 100 that's joined to a formula by a dash, a plus, a slash or a comma is taken for an amount, as in "80Si-20C". So "LiNiO2-800C" suggests no carbon, but "LiNiO2-80C" does.
 
@@ -17,7 +26,7 @@
 - A report is never refused for the runs that it puts at risk. They stay booked, and are marked "at risk" until they're moved, the tube is replaced first or the report is withdrawn.
 
 ### What a sample's name suggests
-- However its amounts are written, a formula suggests every element in it and no other, less hydrogen, nitrogen, oxygen and the noble gases.
+- However its amounts are written, in the ways that are listed below, a formula suggests every element in it and no other, less hydrogen, nitrogen, oxygen and the noble gases.
 - Nothing is listed until the researcher accepts it, and a suggestion never changes the lists of a run that's already in the book.
 
 ### Time
@@ -35,6 +44,7 @@
 
 ## Other rules
 - A run leaves its residue from the moment that it starts, whether or not anyone turned up.
+- "Run again" starts from the hours that the run really took, rounded up, so they're fewer if it was ended early.
 - A run may leave an element that it can't tolerate, as a doping study does. It doesn't spoil itself.
 - A run's time includes heating and cooling, and is 1 to 336 whole hours. A replacement takes 1 to 72. Either has to start within 366 days.
 - The elements are those of the first six periods, from hydrogen to radon.

@@ -14,6 +14,7 @@ A formula in a sample's name suggests what it leaves behind, less hydrogen, nitr
 **It's only a guess, which the researcher has to check,** since some names can't be settled:
 - Any other word that spells a formula is read as one. "NFPP" suggests F and P, and misses its sodium and iron. "batch B" suggests boron, "Bay 3" barium, "800 C" carbon and "P2/O3" phosphorus.
 - A word that's neither a formula nor in the table below suggests nothing, as with "YSZ" or "cobalt oxide". Nor does one that comes before "free", even in "LiCoO2 free-standing".
+- A word is also passed over if it has an underscore or braces, as in "LiFePO4_800C", or a letter for an amount that the book doesn't know. So "Li1+aMn2-aO4" misses its manganese.
 
 The book knows this shorthand. A number may follow, as in NMC811.
 
@@ -44,19 +45,19 @@ Open http://127.0.0.1:8081 and sign in. Add tubes under Tubes, and invite the la
     stet accept            # records the stored types, after they change
 
 ## What's proved
-The proofs take Stet's store and sign-in on trust. They end at the server's reply, and say nothing of a call that panics.
+The proofs take Stet's store and sign-in on trust. They start from the request that the server gets, end at its reply, and say nothing of a call that panics. "The past", "begun" and "over" go by the server's clock, so those rules suppose that it isn't set back.
 
 **What's saved.** These hold after every change that this version can make, starting from an empty book.
-- No run is spoiled by another run, and no two runs or replacements overlap in a tube.
+- No run is spoiled by another run, going by the elements that each one lists and counting every planned replacement as done. And no two runs or replacements overlap in a tube.
 - No run is booked or moved into contamination that has been reported. A later report can still put it at risk.
 - A replacement is never removed while another person's run depends on it.
 - Nothing is booked in the past. A run that has begun can only be ended early, and a replacement that has begun can't change.
-- Until a run is over, its tube is in service and can take the heat. This supposes that the server's clock isn't set back.
-- Nobody reserves or reports in someone else's name. Only its owner changes a run, though a manager may cancel it if that saves a notice with their name and a reason. Only its author or a manager withdraws a report, and only managers change tubes and replacements.
+- Until a run is over, its tube is in service and can take the heat.
+- Nobody reserves or reports from someone else's account, though two accounts can show the same name. Only its owner changes a run, though a manager may cancel it if that saves a notice with their name and a reason. Only its author or a manager withdraws a report, and only managers change tubes and replacements.
 
 **What the server replies.** These are proved against the saved rows, so they cover the dropping of earlier tubes' rows by `Timeline.since`.
 - A new reservation is accepted exactly when its tube and time are allowed, it overlaps nothing, nothing would spoil it and it would spoil no later run. It's saved as it was asked for. The check of a typed-in time goes by the same rule.
-- The elements that are given for a tube on a date, for each moment of the week's chart and for the start of a run are exactly those left or reported since the last replacement.
+- The elements that are given for a tube on a date, for each moment of the week's chart and for the start of a run are exactly those left or reported since the last replacement. Turning a date into a moment in your time zone is only tested.
 - Every offered time can be reserved as the book then stands, and what its tube "already carries" and what "you add" are true.
 - Offers are in order of how many new elements they add, and then of their first time. None comes before an offer that carries all that it does of the sample's elements, and more. **That the search finds every offer, and the best one, is only tested.**
 - The "at risk" warnings name exactly the unfinished runs that a report threatens: a researcher's own, or everyone's for a manager.
@@ -67,9 +68,11 @@ These are tested too, but not proved. Only its owner writes or removes a note, o
 
 ## What's only tested
 - **Finding the offers.** On generated books, they're compared with what trying every quarter hour in every tube gives.
-- **That other valid requests are accepted,** such as a move, a cancellation, or scheduling and removing a replacement. Generated steps are taken on both the real server and a plain model. That also compares each tube's count of runs, where its elements came from, its agenda and who needs each replacement.
+- **That other valid requests are accepted,** such as a move, a cancellation, or scheduling and removing a replacement. Generated steps are taken on both the real server and a plain model. That also compares each tube's count of runs, where its elements came from, its agenda, who needs each replacement and which one each run's page names.
 - **Who may read what,** apart from notes. Each route that isn't open to the whole lab is tried as another user, in each role and as someone who has left. A search also sends generated requests to look for a 500.
 - **The rest of each reply, and everything on the page,** such as which tubes are listed, the history and the wording of a refusal. Scenes drive the real page and server, with stale screens, simultaneous calls, lost replies, time zones and restarts.
+- **That the elements which you type are the ones that are sent.** Each field is given drawn elements, spelled well and badly, and has to save them all or nothing.
+- **Speed.** With a year of bookings, the built server has to answer the schedule's, the tubes', the runs' and the offers' queries within two seconds. A tube's history isn't timed.
 - **The guess from a sample's name.** Tests write out random formulas, with every kind of amount and with structures, temperatures and "free" around them, and expect exactly their elements back.
 
 ## Finding your way

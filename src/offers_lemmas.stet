@@ -18,8 +18,6 @@ proof fn ranking_favors_carriers(offers: [Offer], db: State, now: Moment, search
   prove every offer in offers {
     offer.fit.added.size
       == count_new(db, search.plan(offer.tube.id, offer.starts[0]), search.moving)
-  } by {
-    counts_new_elements(offer.fit, db, search.plan(offer.tube.id, offer.starts[0]), search.moving)
   }
 
   prove every first in offers {
@@ -32,11 +30,6 @@ proof fn ranking_favors_carriers(offers: [Offer], db: State, now: Moment, search
       subset_counts_less(Element.all, second.fit.added, first.fit.added)
     }
   }
-}
-
-proof fn counts_new_elements(fit: Match, db: State, plan: Plan, moving: Text?) {
-  require fit.is_true_to(db, plan, moving)
-  claim fit.added.size == count_new(db, plan, moving)
 }
 
 proof fn subset_counts_less(all: [Element], few: [Element], many: [Element]) {

@@ -61,6 +61,7 @@ proof fn needs_follow_from_old_tube(tube: Timeline, id: Str, start: Moment, next
         }))
   }
 
+  // It's the only replacement between two moments just if no other is on either side of it.
   prove every from: Moment {
     every to: Moment {
       tube.alone_clears(id, from, to)

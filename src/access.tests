@@ -36,8 +36,8 @@ test "each route keeps users apart" with scenarios {
 // generated requests, moves the clock and restarts the server, and fails on a 500. Each seed takes
 // half a minute, so only try all 128, as `each(0..128)`, after adding a route.
 test "no request breaks a rule" with scenarios {
-  set_time_limit(5m)
-  seed = request_search.Seed.of(each(0..2)) else panic("that's a seed")
+  set_time_limit(10m)
+  seed = request_search.Seed.of(each(0..6)) else panic("that's a seed")
 
   // The search sends these too, but can't be counted on to make them work. They have scenes.
   seldom_saved: [Str] = [

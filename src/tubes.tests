@@ -1,7 +1,7 @@
 import calls { Edit }
 import tasks
 import test_tabs { css }
-import server/scenarios { TestClient, anonymous, kill, start }
+import server/scenarios { TestClient, anonymous, kill, move_clock, start }
 import ./account { joined, signed_in }
 import ./lab { booked, march, open_lab, plan, refusal, reserve }
 import ./main { play }
@@ -50,6 +50,44 @@ test "a tube isn't derated or retired under a run that's booked in it" with scen
 
     lab.mia.send(Server.tubes.set_retired(lab.tube, false))
     _ = reserve(lab.ann, plan(lab.tube, march(2, 9)))
+  })
+}
+
+test "a tube isn't retired until its planned replacement is removed, so it keeps its residue"
+    with scenarios, test_tabs {
+  play(() => {
+    lab = open_lab()
+    _ = reserve(lab.bo, plan(lab.tube, march(1, 10), leaves: [:sodium]))
+    _ = lab.replace_tube(march(3, 9))
+    move_clock(6h)
+    tab = lab.mia.open_tab("/tubes/{lab.tube}")
+    tab.click("Manage")
+    tab.click("Retire")
+    expect tab.texts(css("h1")) == ["Alumina 1"]
+    expect tab.is_visible("This tube has a replacement planned. Remove that before you retire it.")
+
+    tab.click(css(".replacement button"))
+    tab.click("Remove it")
+    tab.click("Manage")
+    tab.click("Retire")
+    expect tab.texts(css("h1")) == ["Alumina 1 Retired"]
+
+    move_clock(72h)
+    tab.click("Manage")
+    tab.click("Bring back into service")
+    expect tab.texts(css(".cell.lit")) == ["Na"]
+    expect refusal(() => reserve(lab.ann, plan(lab.tube, march(5, 9), avoids: [:sodium])))
+      .contains("holds Na")
+  })
+}
+
+test "a replacement that has begun doesn't keep a tube from being retired" with scenarios {
+  play(() => {
+    lab = open_lab()
+    _ = lab.replace_tube(march(1, 10))
+    move_clock(each(90m, 4h))
+    lab.mia.send(Server.tubes.set_retired(lab.tube, true))
+    expect lab.ann.send(Server.tubes.list())[0].is_retired
   })
 }
 

@@ -30,9 +30,11 @@ pub data Entry {
   person: Text = "",
 }
 
-pub data Book { entries: List<Entry> = [] }
+pub data Book { entries: List<Entry> = [], retired: List<Text> = [] }
 
-pub fn Book.without(self, id: Str) -> Book { Book { entries: @entries.filter(it => it.id != id) } }
+pub fn Book.without(self, id: Str) -> Book {
+  Book { ..self, entries: @entries.filter(it => it.id != id) }
+}
 
 // The runs and reports whose residue is in the tube at that moment.
 pub fn Book.sources(self, tube: Str, at: Moment) -> List<Entry> {
@@ -53,8 +55,17 @@ pub fn Book.threats_to(self, run: Entry) -> List<Entry> {
 }
 
 pub fn Book.has_time_for(self, wanted: Entry) -> Bool {
+  if @retired.has(wanted.tube) { return false }
   @entries.all(it => {
     it.tube != wanted.tube or it.kind is :report or it.end <= wanted.start or wanted.end <= it.start
+  })
+}
+
+pub fn Book.may_retire(self, tube: Str, now: Moment) -> Bool {
+  @entries.filter(it => it.tube == tube).all(it => match it.kind {
+    :run => it.end <= now
+    :replacement => it.start < now
+    :report => true
   })
 }
 

@@ -27,6 +27,11 @@ pub State is saved_state.Stored {
     // No mutation can give a tube two things to do at once, or let one run spoil another.
     if not tx.skips_proof {
       proved require if before.is_sound() { after.is_sound() }
+
+      // Nor can it leave a replacement planned for a tube that's out of service.
+      proved require if before.replaces_tubes_in_service(tx.now) {
+        after.replaces_tubes_in_service(tx.now)
+      }
     }
   }
 }
@@ -48,6 +53,15 @@ fn tube_rules(before: State, after: State, edit tx: saved_state.Tx) {
   if not tx.skips_proof {
     proved require if before.has_fit_tubes(tx.now) { suit_runs and after.has_fit_tubes(tx.now) }
   }
+
+  // In an older book, a tube that's already retired may have one.
+  none_awaited = after.tubes.all_changes(before.tubes, (id, old_tube, tube) => {
+    is_retiring = old_tube?.is_retired != true and tube?.is_retired == true
+    not (is_retiring and after.awaits_replacement(id, tx.now))
+  })
+
+  kept_awaited = tx.keeps_rule("a tube isn't retired with a replacement to come", none_awaited)
+  proved require kept_awaited
 }
 
 fn booking_rules(before: State, after: State, edit tx: saved_state.Tx) {

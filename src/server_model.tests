@@ -28,6 +28,8 @@ type Step =
   | cancel(Nth)
   | end_early(Nth)
   | replace(Hour)
+  | replace_spare(Hour)
+  | set_spare_retired(Bool)
   | remove(Nth)
   | report(Choice)
   | withdraw(Nth)
@@ -79,7 +81,9 @@ fn Trial.take_step(edit self, step: Step) {
     :change(nth, request) => if @nth(:run, nth) is some(run) { @change(run, request) }
     :cancel(nth) => if @nth(:run, nth) is some(run) { @cancel(run) }
     :end_early(nth) => if @nth(:run, nth) is some(run) { @end_early(run) }
-    :replace(hour) => @replace(hours_on(hour))
+    :replace(hour) => @replace(copy @lab.tube, hours_on(hour))
+    :replace_spare(hour) => @replace(copy @spare, hours_on(hour))
+    :set_spare_retired(is_retired) => @set_retired(copy @spare, is_retired)
     :remove(nth) => if @nth(:replacement, nth) is some(replacement) { @remove(replacement) }
     :report(found) => @report(found)
     :withdraw(nth) => if @nth(:report, nth) is some(report) {
@@ -105,7 +109,7 @@ fn Trial.change(edit self, run: Entry, request: Request) {
   changing = Server.booking.change(run.id, Edit.of(as_plan(run), as_plan(moved)))
   is_accepted = accepted(() => @client(run.person).send(changing)) is not none
   expect is_accepted == (Clock.now() < min(run.start, moved.start) and rest.accepts(moved))
-  if is_accepted { @book = Book { entries: rest.entries + [moved] } }
+  if is_accepted { @book.entries = rest.entries + [moved] }
 }
 
 fn Trial.cancel(edit self, run: Entry) {
@@ -120,15 +124,24 @@ fn Trial.end_early(edit self, run: Entry) {
   is_accepted = accepted(() => @client(run.person).send(ending)) is not none
   expect is_accepted == (run.start < Clock.now() < run.end)
   if is_accepted {
-    @book = Book { entries: @book.without(run.id).entries + [Entry { ..run, end: Clock.now() }] }
+    @book.entries = @book.without(run.id).entries + [Entry { ..run, end: Clock.now() }]
   }
 }
 
-fn Trial.replace(edit self, at: Moment) {
-  replacement = Entry { kind: :replacement, tube: @lab.tube, start: at, end: at + 1h }
-  answer = accepted(() => @lab.mia.send(Server.replacements.schedule(@lab.tube, at, 1, "")))
+fn Trial.replace(edit self, tube: Text, at: Moment) {
+  replacement = Entry { kind: :replacement, tube, start: at, end: at + 1h }
+  answer = accepted(() => @lab.mia.send(Server.replacements.schedule(tube, at, 1, "")))
   expect (answer is not none) == (Clock.now() < at and @book.has_time_for(replacement))
   if answer is some(id) { @book.entries.push(Entry { ..replacement, id }) }
+}
+
+fn Trial.set_retired(edit self, tube: Text, is_retired: Bool) {
+  setting = Server.tubes.set_retired(tube, is_retired)
+  is_accepted = accepted(() => @lab.mia.send(setting)) is not none
+  expect is_accepted == (not is_retired or @book.may_retire(tube, Clock.now()))
+  if not is_accepted { return }
+  @book.retired.retain(it => it != tube)
+  if is_retired { @book.retired.push(tube) }
 }
 
 // What the manager would agree to by removing it, or none if they can't.
@@ -224,7 +237,7 @@ test "the server agrees with a plain book" (first: [Request; 6], steps: [Step; 3
     var trial = Trial { spare: add_tube(lab.mia, "Spare"), lab }
 
     // Steps seldom build up a run that depends on a replacement, so the book starts out busy.
-    trial.replace(hours_on(4))
+    trial.replace(copy trial.lab.tube, hours_on(4))
     for i, request in first {
       trial.take_step(:reserve(if i % 2 == 0 { :ann } else { :mia }, request))
     }

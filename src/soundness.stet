@@ -22,13 +22,24 @@ pub spec fn State.has_fit_tubes(self, now: Moment) -> Bool {
   }
 }
 
+// Nobody replaces a retired tube, so the book would call it clean with its residue still in it.
+pub spec fn State.replaces_tubes_in_service(self, now: Moment) -> Bool {
+  every id: Text {
+    if @replacements.row(id) is some(it) and now <= it.span.start {
+      @tubes.row(it.tube_id) is some(tube) and not tube.is_retired
+    }
+  }
+}
+
 pub proof fn an_empty_book_is_sound(now: Moment) {
   claim State {}.is_sound() and State {}.has_fit_tubes(now)
+  claim State {}.replaces_tubes_in_service(now)
 }
 
 pub proof fn tubes_stay_fit_as_time_passes(db: State, now: Moment, later: Moment) {
-  require db.has_fit_tubes(now) and now <= later
-  claim db.has_fit_tubes(later)
+  require now <= later
+  claim if db.has_fit_tubes(now) { db.has_fit_tubes(later) }
+  claim if db.replaces_tubes_in_service(now) { db.replaces_tubes_in_service(later) }
 }
 
 // No other run, and no replacement, takes any of this run's time in its tube.

@@ -156,6 +156,14 @@ pub fn State.unfinished_runs(self, tube_id: Str, now: Moment) -> List<Run> {
   @runs.all_with_key(it => it.tube, tube_id).values().filter(run => now < run.span.end)
 }
 
+pub fn State.awaits_replacement(self, tube_id: Str, now: Moment) -> Bool {
+  claim result == any id: Text {
+    @replacements.row(id) is some(it) and it.tube_id == tube_id and now <= it.span.start
+  }
+
+  @replacements.all_with_key(it => it.tube, tube_id).values().any(it => not it.span.has_begun(now))
+}
+
 pub const database = saved_state.Database<State>.new()
 
 // Users sign in with an email address that they've shown is theirs. Their session is in a cookie.

@@ -11,6 +11,8 @@ fn sample_state() -> State {
   var sample = State {}
   sample.tubes.insert("tube", quartz)
   sample.tubes.insert("retired", Tube { ..quartz, is_retired: true })
+  sample.tubes.insert("idle", quartz)
+  sample.replacements.insert("awaited", Replacement { ..replacement_at(15, 17), tube_id: "idle" })
   sample.runs.insert("salt", run_at(10, 20, leaves: [:sodium]))
   sample.reports.insert("smell", report_at(9, [:sulfur]))
   sample.notes.insert("salt", Private("ann", "Recipe"))
@@ -153,6 +155,17 @@ test "a tube stays fit for the runs that are booked in it" {
   unfit = each(cooler, Tube { ..quartz, is_retired: true })
   expect broken_rule("mia", db => db.tubes.put("tube", unfit))
     == "a tube stays fit for the runs that are booked in it"
+}
+
+test "a tube isn't retired with a replacement to come" {
+  retired = Tube { ..quartz, is_retired: true }
+  expect broken_rule("mia", db => db.tubes.put("idle", retired))
+    == "a tube isn't retired with a replacement to come"
+
+  expect broken_rule("mia", db => {
+    db.replacements.remove("awaited")
+    db.tubes.put("idle", retired)
+  }) is none
 }
 
 test "a report has its true author and time, and isn't edited" {

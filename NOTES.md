@@ -2,7 +2,7 @@
 
 ## Open questions
 Please decide the first three before the lab relies on the book, since each can spoil a sample.
-- **Should someone confirm a replacement?** Today it counts as done once its time has come. If it was skipped, the tube shows as clean and nobody is warned until someone reports what it holds. That's so even if the tube was retired at the time, when the week's chart doesn't show the replacement. We could warn the runs that depend on it until a manager confirms it, and refuse to retire a tube that has one planned.
+- **Should someone confirm a replacement?** Today it counts as done once its time has come. If it was skipped, the tube shows as clean and nobody is warned until someone reports what it holds. We could warn the runs that depend on it until a manager confirms it.
 - **Can the server's clock be trusted?** Today it is. If it's set back, a run that has begun can be canceled, which forgets its residue, and a report doesn't count until the clock reaches it again. We could refuse changes until the clock has caught up, though one wrong jump ahead would then lock the book.
 - **Should a withdrawn report leave a trace?** Today its author or a manager removes it outright, and the warnings on the runs that it put at risk just go. We could keep it in the history with who withdrew it, or leave withdrawing to managers.
 - **May a manager end someone else's run?** Today only its owner can. If the tube cracks or the owner has left, it can't be replaced or retired for up to 336 hours. We could let a manager end it with a reason, as with canceling.
@@ -33,6 +33,7 @@ Please decide the first three before the lab relies on the book, since each can 
 - A tube does one thing at a time. Runs and replacements never overlap, though one may start just as another ends.
 - The past isn't rewritten. Nothing is booked for a time that has passed, and a run or a replacement that has begun can't be changed or removed. A run that's under way can be ended early, and its residue still counts.
 - No run is planned in a retired tube, or hotter than its tube can stand.
+- Nobody can retire a tube that has a replacement still to come, and the manager is told to remove that first. One that has begun is no obstacle.
 
 ### Who may see and do what
 - A visitor sees nothing. People join by invitation.

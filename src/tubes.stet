@@ -70,6 +70,10 @@ export mutation set_retired(
     )
   }
 
+  if is_retired and db.awaits_replacement(id, tx.now) {
+    fail calls.invalid("This tube has a replacement planned. Remove that before you retire it.")
+  }
+
   db.tubes.put(id, Tube { ..tube, is_retired })
 }
 

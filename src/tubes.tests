@@ -9,6 +9,7 @@ import ./state { TubeName }
 import ./timeline { Celsius }
 import ./booking
 import ./runs
+import ./agenda
 
 pub fn add_tube(manager: TestClient, name: TubeName, max_temperature: Celsius = 1_200) -> Text {
   manager.send(Server.tubes.add(TubeDetails { name, description: "", max_temperature }))
@@ -105,6 +106,20 @@ test "a tube's retirement and a run that's asked for at once can't both succeed"
     expect answers.count(answer => answer == "It wasn't refused.") == 1
     is_retired = lab.ann.send(Server.tubes.list())[0].is_retired
     expect lab.ann.send(Server.runs.mine()).is_empty() == is_retired
+  })
+}
+
+test "nor can its retirement and a replacement that's scheduled at once" with scenarios {
+  play(() => {
+    lab = open_lab()
+    answers = tasks.map(each([true, false], [false, true]), is_retiring => {
+      if not is_retiring { return refusal(() => lab.replace_tube(march(2, 9))) }
+      refusal(() => lab.mia.send(Server.tubes.set_retired(lab.tube, true)))
+    })
+
+    expect answers.count(answer => answer == "It wasn't refused.") == 1
+    is_retired = lab.ann.send(Server.tubes.list())[0].is_retired
+    expect lab.ann.send(Server.agenda.of_tube(lab.tube)).is_empty() == is_retired
   })
 }
 

@@ -63,6 +63,20 @@ test "a run is found by its name, even if a word in that is an element's symbol"
   })
 }
 
+test "a report that its author withdraws stays in the history, even once the tube is replaced" {
+  play(() => {
+    lab = open_lab()
+    id = lab.bo.send(Server.reports.add(lab.tube, [:lead], "A spill"))
+    _ = lab.replace_tube(march(2, 9))
+    move_clock(48h)
+    lab.bo.send(Server.reports.withdraw(id))
+    expect lab.ann.open_tab("/tubes/{lab.tube}").texts(css("tbody tr")) == [
+      "Mar 2, 2027, 9:00 AM New tube Mia",
+      "Mar 1, 2027, 9:00 AM Contamination A spill Withdrawn by Bo on Mar 3, 2027, 9:00 AM Bo Pb",
+    ]
+  })
+}
+
 type Word = symbol(Element) | name(Element) | other(Text)
 
 fn Word.written(self) -> Text {

@@ -9,7 +9,16 @@ pub State is saved_state.Stored {
 
   fn rules(before: State, after: State, edit tx: saved_state.Tx) {
     // A new table won't compile until it's listed here.
-    State { names, tubes: _, runs: _, replacements: _, reports: _, cancellations: _, notes } = after
+    State {
+      names,
+      tubes: _,
+      runs: _,
+      replacements: _,
+      reports: _,
+      cancellations: _,
+      withdrawals: _,
+      notes,
+    } = after
 
     only_own_name = names.all_changes(before.names, (member_id, _, _) => member_id == tx.user_id)
     tx.guard_rule("only a manager can set someone else's name", only_own_name or is_manager(tx))
@@ -177,6 +186,25 @@ fn report_rules(before: State, after: State, edit tx: saved_state.Tx) {
     after.reports.all_old_rows(before.reports, it => it.reporter_id == tx.user_id or is_manager(tx))
   kept_own = tx.keeps_rule("only its author or a manager withdraws a report", are_own)
   proved require kept_own
+
+  all_stay = after.reports.all_changes(before.reports, (id, old_report, _) => {
+    old_report is none or after.withdrawals.get(id)?.report == old_report
+  }) and after.withdrawals.all_old_rows(before.withdrawals, _ => false)
+
+  kept_all = tx.keeps_rule("a report never leaves the history", all_stay)
+  proved require kept_all
+
+  are_true = after.withdrawals.all_changes(before.withdrawals, (id, _, withdrawal) => {
+    it = withdrawal else return true
+    before.reports.get(id) == it.report
+      and not after.reports.has(id)
+      and it.withdrawer_id == tx.user_id
+      and it.at == tx.now
+      and (it.report.reporter_id == tx.user_id or not it.reason.is_blank())
+  })
+
+  kept_true = tx.keeps_rule("a withdrawal says who and when, and why if it's not theirs", are_true)
+  proved require kept_true
 }
 
 fn State.has_room_for(self, id: Str, run: Run) -> Bool {

@@ -52,6 +52,15 @@ pub ReportIndexes is store.Indexes<Text, Report> {
   fn add_keys(edit self, _id: Text, report: Report) { @tube.add(report.tube_id) }
 }
 
+// A report that was a mistake. Only the tube's history shows it, and it counts for nothing.
+pub data Withdrawal { report: Report, withdrawer_id: Text, at: Moment, reason: Remark }
+
+pub data WithdrawalIndexes { tube: store.Index<Text> }
+
+pub WithdrawalIndexes is store.Indexes<Text, Withdrawal> {
+  fn add_keys(edit self, _id: Text, withdrawal: Withdrawal) { @tube.add(withdrawal.report.tube_id) }
+}
+
 // Tells a run's owner that a manager has canceled it. It's kept until they dismiss it.
 pub data Cancellation { run: Run, manager_id: Text, reason: Remark }
 
@@ -64,6 +73,9 @@ pub type State {
     store.Table(),
   pub reports: store.Table<Text, Report, store.InMemory, ReportIndexes> = store.Table(),
   pub cancellations: store.Table<Text, Cancellation> = store.Table(),  // by run id
+
+  // By report id. A report moves here as it's withdrawn.
+  pub withdrawals: store.Table<Text, Withdrawal, store.InMemory, WithdrawalIndexes> = store.Table(),
 
   // By run id. These may be unpublished research, so only access.own_note can look inside one.
   pub notes: store.Table<Text, Private<NoteText>> = store.Table(),

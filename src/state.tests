@@ -15,6 +15,13 @@ fn sample_state() -> State {
   sample.replacements.insert("awaited", Replacement { ..replacement_at(15, 17), tube_id: "idle" })
   sample.runs.insert("salt", run_at(10, 20, leaves: [:sodium]))
   sample.reports.insert("smell", report_at(9, [:sulfur]))
+  sample.withdrawals.insert("mistake", Withdrawal {
+    report: report_at(2, [:lead]),
+    withdrawer_id: "bo",
+    at: hour(3),
+    reason: "",
+  })
+
   sample.notes.insert("salt", Private("ann", "Recipe"))
   sample.replacements.insert("done", replacement_at(6, 8))
   sample.replacements.insert("spare", replacement_at(80, 82))
@@ -177,9 +184,43 @@ test "a report has its true author and time, and isn't edited" {
 }
 
 test "only its author or a manager withdraws a report" {
-  expect broken_rule(each("bo", "mia"), db => db.reports.remove("smell")) is none
-  expect broken_rule("ann", db => db.reports.remove("smell"))
+  allowed = each("bo", "mia")
+  expect broken_rule(allowed, db => withdraw(edit db, signed: allowed)) is none
+  expect broken_rule("ann", db => withdraw(edit db, signed: "ann"))
     == "only its author or a manager withdraws a report"
+}
+
+test "a report never leaves the history" {
+  rule = "a report never leaves the history"
+  expect broken_rule(each("bo", "mia"), db => db.reports.remove("smell")) == rule
+  expect broken_rule("mia", db => withdraw(edit db, report: report_at(9, [:iron]))) == rule
+  expect broken_rule("bo", db => db.withdrawals.remove("mistake")) == rule
+  expect broken_rule("bo", db => {
+    _ = db.withdrawals.update("mistake", it => { it.reason = "Duplicate" })
+  }) == rule
+}
+
+test "a withdrawal says who and when, and why if it's not theirs" {
+  rule = "a withdrawal says who and when, and why if it's not theirs"
+  expect broken_rule("bo", db => withdraw(edit db, signed: "bo", reason: "")) is none
+  expect broken_rule("mia", db => withdraw(edit db, reason: " ")) == rule
+  expect broken_rule("mia", db => withdraw(edit db, signed: "bo")) == rule
+  expect broken_rule("mia", db => withdraw(edit db, at: 14)) == rule
+  expect broken_rule("mia", db => {
+    withdraw(edit db)
+    db.reports.put("smell", report_at(9, [:sulfur]))
+  }) == rule
+}
+
+fn withdraw(
+  edit db: State,
+  report: Report = report_at(9, [:sulfur]),
+  signed: Str = "mia",
+  at: Int = 15,
+  reason: Remark = "Wrong furnace",
+) {
+  db.withdrawals.put("smell", Withdrawal { report, withdrawer_id: signed, at: hour(at), reason })
+  db.reports.remove("smell")
 }
 
 test "only its owner writes or removes a note" {

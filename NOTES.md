@@ -1,10 +1,9 @@
 # Notes
 
 ## Open questions
-Please decide the first three before the lab relies on the book, since each can spoil a sample.
+Please decide the first two before the lab relies on the book, since each can spoil a sample.
 - **Should someone confirm a replacement?** Today it counts as done once its time has come. If it was skipped, the tube shows as clean and nobody is warned until someone reports what it holds. We could warn the runs that depend on it until a manager confirms it.
 - **Can the server's clock be trusted?** Today it is. If it's set back, a run that has begun can be canceled, which forgets its residue, and a report doesn't count until the clock reaches it again. We could refuse changes until the clock has caught up, though one wrong jump ahead would then lock the book.
-- **Should a withdrawn report leave a trace?** Today its author or a manager removes it outright, and the warnings on the runs that it put at risk just go. We could keep it in the history with who withdrew it, or leave withdrawing to managers.
 - **May a manager end someone else's run?** Today only its owner can. If the tube cracks or the owner has left, it can't be replaced or retired for up to 336 hours. We could let a manager end it with a reason, as with canceling.
 - **May two people have the same name?** Today anyone can rename themselves to anything, so Ann's runs and reports can be shown as Bo's, and only managers see the addresses in People. We could refuse a name that's taken, or leave renaming to managers.
 - **Should one person's bookings or reports be limited?** Today they aren't, so one account can take every tube for a year, and a manager has to cancel each run by hand.
@@ -24,6 +23,8 @@ Please decide the first three before the lab relies on the book, since each can 
 - No run in the book is ever spoiled by another run in the book.
 - A planned replacement counts as done once its time has come, and nobody confirms it. If it was skipped, someone has to report what the old tube still holds.
 - A report is never refused for the runs that it puts at risk. They stay booked, and are marked "at risk" until they're moved, the tube is replaced first or the report is withdrawn.
+- A report never leaves its tube's history. Once it's withdrawn it stays at the time that it was made, with its author, elements and remark, and is marked "Withdrawn" with who did that, when, and any reason.
+- A withdrawn report adds nothing to the tube's contents on any date, and causes no refusal, warning or need for a replacement. Withdrawing it again changes nothing, and it can't be brought back.
 
 ### What a sample's name suggests
 - However its amounts are written, in the ways that are listed below, a formula suggests every element in it and no other, less hydrogen, nitrogen, oxygen and the noble gases.
@@ -41,6 +42,7 @@ Please decide the first three before the lab relies on the book, since each can 
 - A run's private notes are read and written by its owner alone. Not even a manager sees them.
 - A **manager** can also add, edit and retire tubes, schedule and remove replacements, withdraw any report, invite researchers and disable them. Only managers see email addresses.
 - A manager can cancel someone else's planned run, as when its owner has left, but has to give a reason, which the owner is shown.
+- A manager who withdraws someone else's report has to give a reason, which everyone can read in the history.
 - An **admin** is a manager who also gives out roles.
 
 ## Other rules
@@ -60,7 +62,7 @@ Please decide the first three before the lab relies on the book, since each can 
 - A tube's contents on a date are those at the end of that day.
 - A report counts from when it's made, so it puts a run that's under way at risk too. One that's made after a replacement has begun counts against the new tube.
 - A tube's page names the runs that need a replacement until that replacement is over.
-- In a search of a tube's history, an element's symbol or name finds the rows that left it, and those that have it as a whole word.
+- In a search of a tube's history, an element's symbol or name finds the rows that left it, and those that have it as a whole word. A withdrawn report is also found by "withdrawn", by whoever withdrew it and by the reason.
 - To move a replacement that someone depends on, the manager schedules the new one first, and then removes the old.
 - A run's notes go when its owner cancels it. If a manager cancels it, they go when the owner dismisses the notice. Either way, the owner is told so first.
 - A retired tube keeps its history and can be brought back. Tubes are never deleted, and no two share a name.

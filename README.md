@@ -54,11 +54,12 @@ The proofs take Stet's store and sign-in on trust. They start from the request t
 - Nothing is booked in the past. A run that has begun can only be ended early, and a replacement that has begun can't change.
 - Until a run is over, its tube is in service and can take the heat.
 - Until a replacement has begun, its tube is in service, so nobody can retire a tube that has one still to come.
+- A report is never edited or lost. A withdrawn one is kept for good, with who withdrew it and when, and with a reason unless that was its author. That the history shows it is only tested.
 - Nobody reserves or reports from someone else's account, though two accounts can show the same name. Only its owner changes a run, though a manager may cancel it if that saves a notice with their name and a reason. Only its author or a manager withdraws a report, and only managers change tubes and replacements.
 
 **What the server replies.** These are proved against the saved rows, so they cover the dropping of earlier tubes' rows by `Timeline.since`.
 - A new reservation is accepted exactly when its tube and time are allowed, it overlaps nothing, nothing would spoil it and it would spoil no later run. It's saved as it was asked for. The check of a typed-in time goes by the same rule.
-- The elements that are given for a tube on a date, for each moment of the week's chart and for the start of a run are exactly those left or reported since the last replacement. Turning a date into a moment in your time zone is only tested.
+- The elements that are given for a tube on a date, for each moment of the week's chart and for the start of a run are exactly those left or reported since the last replacement, not counting a withdrawn report. Turning a date into a moment in your time zone is only tested.
 - Every offered time can be reserved as the book then stands, and what its tube "already carries" and what "you add" are true.
 - Offers are in order of how many new elements they add, and then of their first time. None comes before an offer that carries all that it does of the sample's elements, and more. **That the search finds every offer, and the best one, is only tested.**
 - The "at risk" warnings name exactly the unfinished runs that a report threatens: a researcher's own, or everyone's for a manager.
@@ -69,7 +70,7 @@ These are tested too, but not proved. Only its owner writes or removes a note, o
 
 ## What's only tested
 - **Finding the offers.** On generated books, they're compared with what trying every quarter hour in every tube gives.
-- **That other valid requests are accepted,** such as a move, a cancellation, retiring a tube, or scheduling and removing a replacement. Generated steps are taken on both the real server and a plain model. That also compares each tube's count of runs, where its elements came from, its agenda, who needs each replacement and which one each run's page names.
+- **That other valid requests are accepted,** such as a move, a cancellation, retiring a tube, or scheduling and removing a replacement. Generated steps are taken on both the real server and a plain model. That also compares each tube's count of runs, where its elements came from, its agenda, the reports in its history, who needs each replacement and which one each run's page names.
 - **Who may read what,** apart from notes. Each route that isn't open to the whole lab is tried as another user, in each role and as someone who has left. A search also sends generated requests to look for a 500.
 - **The rest of each reply, and everything on the page,** such as which tubes are listed, the history and the wording of a refusal. Scenes drive the real page and server, with stale screens, simultaneous calls, lost replies, time zones and restarts.
 - **That the elements which you type are the ones that are sent.** Each field is given drawn elements, spelled well and badly, and has to save them all or nothing.

@@ -63,6 +63,9 @@ fieldset[name=code], fieldset[name=found] { display: contents }
 /* An element that a sample can't tolerate is an outline, so that it's never taken for residue. */
 .avoided .symbol { background: none; color: var(--destructive); box-shadow: inset 0 0 0 1px currentColor }
 
+/* Nor is one from a report that has been withdrawn. */
+.withdrawn .symbol { background: var(--muted); color: var(--muted-foreground); text-decoration: line-through }
+
 .periodic { container-type: inline-size; display: grid; grid-template-columns: repeat(18, minmax(0, 1fr)); gap: 2px }
 .cell {
   display: grid;
@@ -92,6 +95,14 @@ fieldset[name=code], fieldset[name=found] { display: contents }
 .tube-card:hover { border-color: var(--primary) }
 .tube-contents { display: grid; grid-template-columns: minmax(0, 3fr) minmax(0, 2fr); align-items: start; gap: 2rem 3.5rem }
 .sources .entry > div { flex-basis: 10rem }
+.withdrawal {
+  max-width: 36rem;
+  margin-top: 0.25rem;
+  color: var(--muted-foreground);
+  font-size: 0.85rem;
+  white-space: normal;
+  overflow-wrap: anywhere;
+}
 .tube-card.retired { opacity: 0.65 }
 .tube-age { display: grid; margin-top: auto; font-size: 0.85rem }
 .day-picker [type=date] { width: auto }

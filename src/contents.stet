@@ -36,7 +36,7 @@ fn contents_at(db: State, tube: ListedTube, at: Moment) -> Contents {
   }
 }
 
-pub type Origin = run(id: Text) | report(id: Text, may_withdraw: Bool)
+pub type Origin = run(id: Text) | report(id: Text, is_mine: Bool, may_withdraw: Bool)
 
 // A run that was the first to bring some elements into the tube, or a report.
 pub data Source { origin: Origin, at: Moment, title: Text, person: Text, brought: List<Element> }
@@ -65,7 +65,7 @@ fn sources_at(db: State, user: User, tube_id: Str, at: Moment) -> List<Source> {
   })
 
   reports = timeline.reports.map((id, report) => Source {
-    origin: :report(id, access.may_withdraw(user, report)),
+    origin: :report(id, report.reporter_id == user.id, access.may_withdraw(user, report)),
     at: report.at,
     title: report.remark,
     person: name_of(db, report.reporter_id),
@@ -81,7 +81,7 @@ fn first_to_bring(sources: [Source]) -> List<Source> {
   for source in sources {
     new = elements.without(source.brought, held)
     held.extend(new)
-    if source.origin is :report(_, _) {
+    if source.origin is :report(_, _, _) {
       firsts.push(source)
     } else if not new.is_empty() {
       firsts.push(Source { ..source, brought: new })

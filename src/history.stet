@@ -6,11 +6,24 @@ import server/backend { Now, User }
 import ../share/elements { Element }
 import ./account { name_of }
 import ./state { State }
+import ./timeline { Report }
 
 pub type Kind = run | replacement | report
 
-// `text` is a run's sample, or else the remark. `left` is what went into the tube.
-pub data Event { id: Text, kind: Kind, at: Moment, text: Text, person: Text, left: List<Element> }
+pub data Withdrawn { person: Text, at: Moment, reason: Text }
+
+// `text` is a run's sample, or else the remark. `left` is what went into the tube, or what a report
+// said had, if that has been withdrawn.
+pub data Event {
+  id: Text,
+  kind: Kind,
+  at: Moment,
+  text: Text,
+  person: Text,
+  left: List<Element>,
+  withdrawn: Withdrawn? = none,
+}
+
 pub Event is fields.Fields
 
 export query of_tube(
@@ -29,7 +42,8 @@ export query of_tube(
 
 // A symbol means that element or that whole word, or a search for "S" would find nearly every row.
 fn Event.mentions(self, word: Str) -> Bool {
-  shown = "{@kind.words()} {@text} {@person}"
+  mark = @withdrawn.map(it => "withdrawn by {it.person} {it.reason}") else ""
+  shown = "{@kind.words()} {@text} {@person} {mark}"
   if Element.all.first_where(it => it.symbol.lower_ascii() == word or it.name == word)
       is some(element) {
     return @left.has(element) or text_search.fold(shown).words().list().has(word)
@@ -65,14 +79,22 @@ fn events(db: State, tube_id: Str, now: Moment) -> List<Event> {
     left: [],
   })
 
-  reports = tube.reports.map((id, report) => Event {
+  reports = tube.reports.map((id, report) => report_event(db, id, report))
+  withdrawals = db.withdrawals.all_with_key(it => it.tube, tube_id).to_map().map((id, it) => Event {
+    ..report_event(db, id, it.report),
+    withdrawn: Withdrawn { person: name_of(db, it.withdrawer_id), at: it.at, reason: it.reason },
+  })
+
+  runs + replacements + reports + withdrawals
+}
+
+fn report_event(db: State, id: Str, report: Report) -> Event {
+  Event {
     id,
     kind: :report,
     at: report.at,
     text: report.remark,
     person: name_of(db, report.reporter_id),
     left: report.found,
-  })
-
-  runs + replacements + reports
+  }
 }

@@ -87,9 +87,22 @@ fn Word.written(self) -> Text {
   }
 }
 
-test "a row is found by all that it shows" (kind: Kind, words: List<Word>, person: Text) {
-  text = words.map(word => word.written()).join(" ")
-  event = Event { id: "", kind, at: march(1, 9), text, person, left: [:lithium] }
+fn sentence(words: [Word]) -> Text { words.map(word => word.written()).join(" ") }
+
+test "a row is found by all that it shows" (
+  kind: Kind,
+  words: List<Word>,
+  person: Text,
+  withdrawal: (Text, List<Word>)?,
+) {
+  text = sentence(words)
+  withdrawn = withdrawal.map(((by_whom, why)) => Withdrawn {
+    person: by_whom,
+    at: march(1, 10),
+    reason: sentence(why),
+  })
+
+  event = Event { id: "", kind, at: march(1, 9), text, person, left: [:lithium], withdrawn }
   badge = match kind {
     :run => ""
     :replacement => "New tube"
@@ -97,7 +110,8 @@ test "a row is found by all that it shows" (kind: Kind, words: List<Word>, perso
   }
 
   // The table cuts a long search short, so this asks for a word at a time.
-  shown = "{badge} {text} {person} Li"
+  mark = withdrawn.map(it => "Withdrawn by {it.person} {it.reason}") else ""
+  shown = "{badge} {text} {mark} {person} Li"
   for search in shown.words() {
     expect Query { search }.search_words().all(word => event.mentions(word))
   }

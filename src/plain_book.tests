@@ -30,7 +30,8 @@ pub data Entry {
   person: Text = "",
 }
 
-pub data Book { entries: List<Entry> = [], retired: List<Text> = [] }
+// A withdrawn report is no longer an entry, and its `person` is whoever withdrew it.
+pub data Book { entries: List<Entry> = [], retired: List<Text> = [], withdrawn: List<Entry> = [] }
 
 pub fn Book.without(self, id: Str) -> Book {
   Book { ..self, entries: @entries.filter(it => it.id != id) }

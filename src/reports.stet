@@ -3,7 +3,7 @@
 import calls
 import server/backend { Tx, User }
 import ./access
-import ./state { State }
+import ./state { State, Withdrawal }
 import ./timeline { Elements, Remark, Report }
 
 export mutation add(
@@ -25,8 +25,14 @@ export mutation add(
 }
 
 // For a report that was a mistake. Reports are never edited, so its id says which one was seen.
-export mutation withdraw(user: User, edit db: State, id: Text) {
+// Only a manager who is withdrawing someone else's needs a reason.
+export mutation withdraw(user: User, edit db: State, edit tx: Tx, id: Text, reason: Remark = "") {
   report = db.reports.get(id) else return
   if not access.may_withdraw(user, report) { fail calls.forbidden("That isn't your report.") }
+  if report.reporter_id != tx.user_id and reason.is_blank() {
+    fail calls.invalid("Say why it's being withdrawn.", field: "reason")
+  }
+
+  db.withdrawals.insert(id, Withdrawal { report, withdrawer_id: tx.user_id, at: tx.now, reason })
   db.reports.remove(id)
 }

@@ -1,6 +1,7 @@
 // Takes generated steps on both the real server and a plain book. They have to accept and refuse
 // the same ones, and agree afterward on what each screen is told.
 import calls { CallError, Edit, Seen }
+import extra/data_table { Query }
 import server/scenarios { TestClient, kill, move_clock, start }
 import ../share/elements
 import ./booking
@@ -8,6 +9,7 @@ import ./lab { Lab, march, open_lab, plan, reserve }
 import ./main { play }
 import ./plain_book { Book, Choice, Entry, Kind, chosen }
 import ./replacements { Removal }
+import ./timeline { Remark }
 import ./tubes { add_tube }
 import ./reports
 import ./runs
@@ -15,8 +17,10 @@ import ./runs
 import ./contents
 import ./agenda
 import ./warnings
+import ./history
 
 type Person = ann | mia
+type Caller = ann | bo | mia
 type Hour = Int where 0 <= it <= 12  // from the last whole hour, so 0 has just passed
 type Nth = Int where 0 <= it <= 5
 data Request { in_spare_tube: Bool, hour: Hour, is_long: Bool, leaves: Choice, avoids: Choice }
@@ -32,14 +36,24 @@ type Step =
   | set_spare_retired(Bool)
   | remove(Nth)
   | report(Choice)
-  | withdraw(Nth)
+  | withdraw(Nth, Caller, has_reason: Bool)
   | wait_an_hour
   | restart
 
 data Trial { lab: Lab, spare: Text, book: Book = Book {} }
 
 fn Trial.client(self, name: Str) -> TestClient {
-  if name == "Ann" { @lab.ann } else { @lab.mia }
+  if name == "Ann" { @lab.ann } else if name == "Bo" { @lab.bo } else { @lab.mia }
+}
+
+table Caller.shown(self) -> Str {
+  :ann => "Ann"
+  :bo  => "Bo"
+  :mia => "Mia"
+}
+
+fn reason_if(has_reason: Bool) -> Remark {
+  if has_reason { "A crack" } else { " " }
 }
 
 fn Trial.nth(self, kind: Kind, nth: Nth) -> Entry? {
@@ -86,9 +100,8 @@ fn Trial.take_step(edit self, step: Step) {
     :set_spare_retired(is_retired) => @set_retired(copy @spare, is_retired)
     :remove(nth) => if @nth(:replacement, nth) is some(replacement) { @remove(replacement) }
     :report(found) => @report(found)
-    :withdraw(nth) => if @nth(:report, nth) is some(report) {
-      @lab.bo.send(Server.reports.withdraw(report.id))
-      @book = @book.without(report.id)
+    :withdraw(nth, caller, has_reason) => if @nth(:report, nth) is some(report) {
+      @withdraw(report, caller.shown(), reason_if(has_reason))
     }
     :wait_an_hour => move_clock(1h)
     :restart => {
@@ -169,6 +182,17 @@ fn Trial.report(edit self, found: Choice) {
   @book.entries.push(Entry { id, kind: :report, tube, start: now, end: now, leaves: chosen(found) })
 }
 
+// Bo made every report.
+fn Trial.withdraw(edit self, report: Entry, name: Str, reason: Remark) {
+  withdrawing = Server.reports.withdraw(report.id, reason)
+  is_accepted = accepted(() => @client(name).send(withdrawing)) is not none
+  expect is_accepted == (name == "Bo" or (name == "Mia" and not reason.is_blank()))
+  if is_accepted {
+    @book = @book.without(report.id)
+    @book.withdrawn.push(Entry { ..report, person: name })
+  }
+}
+
 fn ids(entries: [Entry]) -> List<Text> { entries.map(it => copy it.id).sorted() }
 
 fn Trial.check_contents(self, at: Moment) {
@@ -186,7 +210,7 @@ fn Trial.check_contents(self, at: Moment) {
   for element in traced.contents.held {
     shown = traced.sources.first_where(it => it.brought.has(element))?.origin
     expect shown.map(origin => match origin {
-      :run(id) | :report(id, _) => copy id
+      :run(id) | :report(id, _, _) => copy id
     }) == sources.first_where(it => it.leaves.has(element))?.id
   }
 }
@@ -230,6 +254,18 @@ fn Trial.check_warnings(self) {
   }
 }
 
+// Every report is there, and just those that were withdrawn say by whom.
+fn Trial.check_reports(self) {
+  query = Query { search: "contamination", page_size: 50 }
+  shown = @lab.ann.send(Server.history.of_tube(@lab.tube, query)).rows
+  expected = @book.entries.filter(it => it.kind is :report) + @book.withdrawn
+  expect shown.size == expected.size
+  for report in expected {
+    row = shown.first_where(it => it.id == report.id) else panic("it has left the history")
+    expect row.left == report.leaves and (row.withdrawn?.person else "") == report.person
+  }
+}
+
 test "the server agrees with a plain book" (first: [Request; 6], steps: [Step; 30]) with scenarios {
   set_time_limit(5m)
   play(() => {
@@ -247,6 +283,7 @@ test "the server agrees with a plain book" (first: [Request; 6], steps: [Step; 3
       trial.check_contents(hours_on(i % 14))
       trial.check_agenda()
       trial.check_warnings()
+      trial.check_reports()
     }
   })
 }

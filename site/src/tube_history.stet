@@ -2,7 +2,7 @@
 import calls
 import locale
 import extra/data_table { DataTable, Query }
-import ../../src/history { Event }
+import ../../src/history { Event, Withdrawn }
 import ./element_views { Symbols }
 
 pub view History(tube_id: Text) {
@@ -33,7 +33,10 @@ pub view History(tube_id: Text) {
         match field {
           "at" => "{locale.date_time(past.at)}"
           "text" => <What past={past}/>
-          "left" => <Symbols list={past.left}/>
+          "left" => <Symbols
+            list={past.left}
+            class={if past.withdrawn is not none { "withdrawn" }}
+          />
           else => "{past.person}"
         }
       }
@@ -47,4 +50,13 @@ view What(past: Event) {
     :replacement => <span><span class="badge success">"New tube"</span>" {past.text}"</span>
     :report => <span><span class="badge warning">"Contamination"</span>" {past.text}"</span>
   }
+  if past.withdrawn is some(withdrawn) { <WithdrawnMark withdrawn={withdrawn}/> }
+}
+
+view WithdrawnMark(withdrawn: Withdrawn) {
+  <div class="withdrawal">
+    <span class="badge">"Withdrawn"</span>
+    " by {withdrawn.person} on {locale.date_time(withdrawn.at)}"
+    if not withdrawn.reason.is_blank() { ": {withdrawn.reason}" }
+  </div>
 }

@@ -9,7 +9,7 @@ import ../../src/reports
 import ../../src/tubes { ListedTube }
 import ./day_picker { DayPicker }
 import ./element_views { PeriodicTable, Symbols }
-import ./layout { Shell }
+import ./layout { Field, Shell }
 import ./report_form { ReportDialog }
 import ./tube_agenda { Agenda }
 import ./tube_forms { TubeMenu }
@@ -74,30 +74,46 @@ view TubeHeader(tube: ListedTube, is_manager: Bool) {
 }
 
 view SourceItem(source: Source) {
+  var is_withdrawing = false
+
   <li class="entry">
     <div>
       match source.origin {
         :run(id) => <a class="entry-title" href="/runs/{id}">{source.title}</a>
-        :report(_, _) => {
+        :report(_, _, _) => {
           <span class="entry-title warning">"Reported contamination"</span>
           if not source.title.is_blank() { <small>{source.title}</small> }
         }
       }
       <small>
         "{source.person} · {when.day_of(source.at)}"
-        if source.origin is :report(id, true) {
+        if source.origin is :report(_, _, true) {
           " · "
-          <button class="link" on.click={await withdraw(id)}>"Withdraw"</button>
+          <button class="link" on.click={@is_withdrawing = true}>"Withdraw"</button>
         }
       </small>
     </div>
     <Symbols list={source.brought}/>
+    if @is_withdrawing and source.origin is :report(id, is_mine, _) {
+      <WithdrawDialog report_id={id} is_mine={is_mine} on.close={@is_withdrawing = false}/>
+    }
   </li>
 }
 
-fn withdraw(report_id: Text) {
-  detail = "Do this only if it was a mistake. The book will forget that these elements were found."
-  if await dialog.confirm("Withdraw this report?", detail: detail, accept: "Withdraw it") {
-    await Server.reports.withdraw(report_id)
-  }
+view WithdrawDialog(report_id: Text, is_mine: Bool, on.close) {
+  <dialog.Dialog aria-label="Withdraw this report?" on.close={on.close()}>
+    <form on.submit={await Server.reports.withdraw(report_id, form)}>
+      <h2>"Withdraw this report?"</h2>
+      <p>
+        "Do this only if it was a mistake. Its elements will stop counting, and it can't be brought back. It stays in the history, marked as withdrawn."
+      </p>
+      if not is_mine {
+        <Field label="Tell the lab why" name="reason" maxlength="200" required autofocus/>
+      }
+      <footer>
+        <button type="button" on.click={on.close()}>"Keep it"</button>
+        <button class="danger">"Withdraw it"</button>
+      </footer>
+    </form>
+  </dialog.Dialog>
 }

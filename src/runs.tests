@@ -1,8 +1,11 @@
+import calls { Edit }
 import test_tabs { BrowserTab, css }
 import server/scenarios { move_clock, wait }
 import ./lab { march, open_lab, plan, reserve }
 import ./main { play }
 import ./reports
+import ./notes
+import ./contents
 
 with scenarios, test_tabs
 
@@ -108,5 +111,35 @@ test "a manager cancels someone else's run by giving a reason" {
     expect tab.address() == "/"
     wait(3s)
     expect anns_tab.is_visible("That run isn't in the book. It may have been canceled.")
+  })
+}
+
+test "a manager ends someone else's run by giving a reason, and its owner is told" {
+  play(() => {
+    lab = open_lab()
+    id = reserve(lab.ann, plan(lab.tube, march(1, 10), leaves: [:sodium], hours: 336))
+    _ = lab.ann.send(Server.notes.save(id, Edit.of("", "Recipe")))
+    move_clock(3h)
+    expect buttons(lab.bo.open_tab("/runs/{id}")).is_empty()
+    mias = lab.mia.open_tab("/runs/{id}")
+    expect buttons(mias) == ["End early"]
+    mias.click("End early")
+    mias.type("Tell Ann why", "The tube cracked")
+    mias.click("End it")
+    expect mias.texts(css(".facts dd"))[0].starts_with("Mon, Mar 1, 10:00 AM – 12:00 PM")
+    expect lab.bo.send(Server.contents.of_all(none))[0].held == [:sodium]
+    _ = lab.replace_tube(march(1, 13))
+
+    move_clock(24h)
+    anns = lab.ann.open_tab(each("/", "/runs"))
+    expect anns.texts(css(".notice p"))
+      == ["Mia ended your “Powder” on Mon, Mar 1, 12:00 PM: The tube cracked"]
+    expect [lab.bo, lab.mia].all(other => other.open_tab("/").count(css(".notice")) == 0)
+    anns.click("Dismiss")
+    expect anns.count(css(".notice")) == 0
+
+    anns.visit("/runs/{id}")
+    expect anns.is_visible("Ann's run in Alumina 1") and anns.value("Private notes") == "Recipe"
+    expect lab.mia.send(Server.notes.of_run(id)) is none
   })
 }

@@ -31,6 +31,12 @@ pub fn stage(span: Span, now: Moment) -> Stage {
 // Returns why `user` may not do `action` to this run, or none if they may. The page is told the
 // answers too, so it offers only what the server would allow.
 pub fn run_refusal(user: User, now: Moment, run: Run, action: RunAction) -> Str? {
+  // No run can hold a tube against a manager, who may cancel it or end it until it's over.
+  spec way_out = if now <= run.span.start { RunAction.cancel } else { RunAction.end_early }
+  claim if user.role >= Role.manager.rank() and now < run.span.end and action == way_out {
+    result is none
+  }
+
   run_rules(
     action,
     stage(run.span, now),

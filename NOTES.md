@@ -4,7 +4,6 @@
 Please decide the first two before the lab relies on the book, since each can spoil a sample.
 - **Should someone confirm a replacement?** Today it counts as done once its time has come. If it was skipped, the tube shows as clean and nobody is warned until someone reports what it holds. We could warn the runs that depend on it until a manager confirms it.
 - **Can the server's clock be trusted?** Today it is. If it's set back, a run that has begun can be canceled, which forgets its residue, and a report doesn't count until the clock reaches it again. We could refuse changes until the clock has caught up, though one wrong jump ahead would then lock the book.
-- **May a manager end someone else's run?** Today only its owner can. If the tube cracks or the owner has left, it can't be replaced or retired for up to 336 hours. We could let a manager end it with a reason, as with canceling.
 - **May two people have the same name?** Today anyone can rename themselves to anything, so Ann's runs and reports can be shown as Bo's, and only managers see the addresses in People. We could refuse a name that's taken, or leave renaming to managers.
 - **Should one person's bookings or reports be limited?** Today they aren't, so one account can take every tube for a year, and a manager has to cancel each run by hand.
 - **Should a half-entered sample outlast a reload?** Today it's all cleared, since the typed fields would come back without the elements. We could keep the whole sample on the device.
@@ -32,16 +31,17 @@ Please decide the first two before the lab relies on the book, since each can sp
 
 ### Time
 - A tube does one thing at a time. Runs and replacements never overlap, though one may start just as another ends.
-- The past isn't rewritten. Nothing is booked for a time that has passed, and a run or a replacement that has begun can't be changed or removed. A run that's under way can be ended early, and its residue still counts.
+- The past isn't rewritten. Nothing is booked for a time that has passed, and a run or a replacement that has begun can't be changed or removed. A run that's under way can be ended early, which never loses its residue or its notes.
 - No run is planned in a retired tube, or hotter than its tube can stand.
 - Nobody can retire a tube that has a replacement still to come, and the manager is told to remove that first. One that has begun is no obstacle.
 
 ### Who may see and do what
 - A visitor sees nothing. People join by invitation.
-- A **researcher** sees every tube, run, replacement and report, and who made each. They reserve in their own name, and only they can change their run or end it early. They can report contamination, and withdraw their own report.
+- A **researcher** sees every tube, run, replacement and report, and who made each. They reserve in their own name, and can change, cancel or end only their own runs. They can report contamination, and withdraw their own report.
 - A run's private notes are read and written by its owner alone. Not even a manager sees them.
 - A **manager** can also add, edit and retire tubes, schedule and remove replacements, withdraw any report, invite researchers and disable them. Only managers see email addresses.
 - A manager can cancel someone else's planned run, as when its owner has left, but has to give a reason, which the owner is shown.
+- A manager can end someone else's run that's under way, as when its tube cracks, but has to give a reason. The run stays its owner's, who is shown who ended it, when and why, until they dismiss that.
 - A manager who withdraws someone else's report has to give a reason, which everyone can read in the history.
 - An **admin** is a manager who also gives out roles.
 

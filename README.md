@@ -3,7 +3,7 @@
 A battery lab's furnace book. It remembers which elements each tube has seen since it was last replaced, and keeps sensitive samples away from them.
 
 - **Researchers** say what a sample leaves behind and what it can't tolerate, and are offered suitable times, with the tubes that already carry the same elements first. A run is refused if earlier residue would spoil it, or if it would spoil a later one.
-- **The lab manager** adds tubes and schedules their replacements, and can't remove one that someone else's run depends on.
+- **The lab manager** adds tubes and schedules their replacements, and can't remove one that someone else's run depends on. With a reason, they can cancel or end anyone's run.
 - **Everyone** sees the week's schedule, and what each tube holds on any date and why. Anyone can report a spill, and whoever it puts at risk is warned in the app. No mail is sent about runs.
 
 NOTES.md has the rules in full, and the open questions.
@@ -51,11 +51,11 @@ The proofs take Stet's store and sign-in on trust. They start from the request t
 - No run is spoiled by another run, going by the elements that each one lists and counting every planned replacement as done. And no two runs or replacements overlap in a tube.
 - No run is booked or moved into contamination that has been reported. A later report can still put it at risk.
 - A replacement is never removed while another person's run depends on it.
-- Nothing is booked in the past. A run that has begun can only be ended early, and a replacement that has begun can't change.
+- Nothing is booked in the past. A run that has begun can only be ended early, which keeps its owner, its residue and its notes. Dismissing the notice of that keeps the notes too. A replacement that has begun can't change.
 - Until a run is over, its tube is in service and can take the heat.
 - Until a replacement has begun, its tube is in service, so nobody can retire a tube that has one still to come.
 - A report is never edited or lost. A withdrawn one is kept for good, with who withdrew it and when, and with a reason unless that was its author. That the history shows it is only tested.
-- Nobody reserves or reports from someone else's account, though two accounts can show the same name. Only its owner changes a run, though a manager may cancel it if that saves a notice with their name and a reason. Only its author or a manager withdraws a report, and only managers change tubes and replacements.
+- Nobody reserves or reports from someone else's account, though two accounts can show the same name. Only its owner changes a run, though a manager may cancel it or end it early if that saves a notice with their name and a reason. Only the owner dismisses the notice of an ending. Only its author or a manager withdraws a report, and only managers change tubes and replacements.
 
 **What the server replies.** These are proved against the saved rows, so they cover the dropping of earlier tubes' rows by `Timeline.since`.
 - A new reservation is accepted exactly when its tube and time are allowed, it overlaps nothing, nothing would spoil it and it would spoil no later run. It's saved as it was asked for. The check of a typed-in time goes by the same rule.
@@ -66,11 +66,11 @@ The proofs take Stet's store and sign-in on trust. They start from the request t
 - What a private note says makes no difference to any reply or refusal that someone else gets. That's proved of the three exports that can open a note, and the compiler checks that there are no others. It doesn't cover timing, or whether a note exists.
 
 ## What's checked as each change is saved
-These are tested too, but not proved. Only its owner writes or removes a note, only a run's owner dismisses its cancellation, and only a manager sets someone else's name.
+These are tested too, but not proved. Only its owner writes or removes a note, no note is removed while its run is in the book, only a run's owner dismisses its cancellation, and only a manager sets someone else's name.
 
 ## What's only tested
 - **Finding the offers.** On generated books, they're compared with what trying every quarter hour in every tube gives.
-- **That other valid requests are accepted,** such as a move, a cancellation, retiring a tube, or scheduling and removing a replacement. Generated steps are taken on both the real server and a plain model. That also compares each tube's count of runs, where its elements came from, its agenda, the reports in its history, who needs each replacement and which one each run's page names.
+- **That other valid requests are accepted,** such as a move, a cancellation, ending a run, withdrawing a report, retiring a tube, or scheduling and removing a replacement. Generated steps are taken on both the real server and a plain model. That also compares each tube's count of runs, where its elements came from, its agenda, the reports in its history, who needs each replacement and which one each run's page names.
 - **Who may read what,** apart from notes. Each route that isn't open to the whole lab is tried as another user, in each role and as someone who has left. A search also sends generated requests to look for a 500.
 - **The rest of each reply, and everything on the page,** such as which tubes are listed, the history and the wording of a refusal. Scenes drive the real page and server, with stale screens, simultaneous calls, lost replies, time zones and restarts.
 - **That the elements which you type are the ones that are sent.** Each field is given drawn elements, spelled well and badly, and has to save them all or nothing.

@@ -4,7 +4,7 @@ import calls
 import server/backend { User }
 import server/private_rows
 import ./roles { Role }
-import ./state { Cancellation, NoteText, State, Tube }
+import ./state { Notice, NoteText, State, Tube }
 import ./timeline { Replacement, Report, Run, Span }
 
 pub fn is_manager(user: User) -> Bool { user.role >= Role.manager.rank() }
@@ -47,13 +47,14 @@ pub fn run_refusal(user: User, now: Moment, run: Run, action: RunAction) -> Str?
 
 // The first row that matches wins.
 table run_rules(action: RunAction, stage: Stage, is_owner: Bool, is_manager: Bool) -> Str? {
-  :cancel            | :planned   | _     | true => none
-  _                  | _          | false | _    => "That isn't your run."
-  _                  | :finished  | true  | _    => "That run is over, so it stays in the book."
-  :change or :cancel | :planned   | true  | _    => none
-  :change or :cancel | :under_way | true  | _    => "That run has begun, so it can only be ended early."
-  :end_early         | :planned   | true  | _    => "That run hasn't begun, so cancel it instead."
-  :end_early         | :under_way | true  | _    => none
+  :cancel            | :planned   | _     | true  => none
+  :change or :cancel | _          | false | _     => "That isn't your run."
+  :end_early         | _          | false | false => "That isn't your run."
+  _                  | :finished  | _     | _     => "That run is over, so it stays in the book."
+  :change or :cancel | :planned   | true  | _     => none
+  :change or :cancel | :under_way | true  | _     => "That run has begun, so it can only be ended early."
+  :end_early         | :planned   | _     | _     => "That run hasn't begun, so cancel it instead."
+  :end_early         | :under_way | _     | _     => none
 }
 
 pub fn run(db: State, id: Str) -> Run {
@@ -69,8 +70,13 @@ pub fn run_for(db: State, user: User, now: Moment, id: Str, action: RunAction) -
 }
 
 // The user's runs that a manager has canceled, by run id.
-pub fn own_cancellations(db: State, user: User) -> Map<Text, Cancellation> {
+pub fn own_cancellations(db: State, user: User) -> Map<Text, Notice> {
   db.cancellations.all().to_map().filter((_, it) => it.run.owner_id == user.id)
+}
+
+// Those that a manager has ended.
+pub fn own_endings(db: State, user: User) -> Map<Text, Notice> {
+  db.endings.all().to_map().filter((_, it) => it.run.owner_id == user.id)
 }
 
 pub fn owns_run(db: State, user: User, id: Str) -> Bool { run(db, id).owner_id == user.id }

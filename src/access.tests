@@ -97,7 +97,9 @@ fn set_up_users(name: Str) -> Customer {
   clerk.send(Server.booking.cancel(booked(user, plan(tube, march(5, 9))), "Repairs"))
   under_way = plan(add_tube(clerk, tube_name("Busy {name}")), Clock.now() + 5s)
   _ = reserve(user, under_way)
+  cracked = reserve(user, plan(add_tube(clerk, tube_name("Cracked {name}")), Clock.now() + 5s))
   wait(6s)
+  clerk.send(Server.booking.end_early(cracked, "A crack"))
   _ = reserve(leaver, plan(tube, march(3, 9)))
   _ = clerk.send(Server.replacements.schedule(tube, march(4, 9), 2, ""))
   Customer {

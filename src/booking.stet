@@ -3,7 +3,7 @@ import calls { Edit, Seen }
 import server/backend { Now, Tx, User }
 import ./access
 import ./refusals
-import ./state { Cancellation, State }
+import ./state { Notice, State }
 import ./timeline { Remark, Run, Sample, Span }
 
 pub type Hours = Int where 1 <= it <= 336, "Enter a whole number of hours, from 1 to 336."
@@ -96,8 +96,7 @@ export mutation cancel(
   if run.owner_id == tx.user_id {
     db.notes.remove(id)
   } else {
-    if reason.is_blank() { fail calls.invalid("Tell its owner why.", field: "reason") }
-    db.cancellations.put(id, Cancellation { run, manager_id: tx.user_id, reason })
+    db.cancellations.put(id, notice(run, tx.user_id, reason))
   }
 
   db.runs.remove(id)
@@ -109,10 +108,26 @@ export mutation dismiss_cancellation(user: User, edit db: State, id: Text) {
   db.notes.remove(id)
 }
 
-// Frees the tube for others. What the run has left in it stays.
-export mutation end_early(user: User, edit db: State, edit tx: Tx, id: Text) {
+// Frees the tube for others. What the run has left in it stays. As with canceling, a manager needs
+// a reason for someone else's.
+export mutation end_early(user: User, edit db: State, edit tx: Tx, id: Text, reason: Reason = "") {
+  claim identical(db.notes, (old db).notes)
+
   run = access.run_for(db, user, tx.now, id, :end_early)
-  db.runs.put(id, Run { ..run, span: Span { start: run.span.start, end: tx.now } })
+  ended = Run { ..run, span: Span { start: run.span.start, end: tx.now } }
+  if run.owner_id != tx.user_id { db.endings.put(id, notice(ended, tx.user_id, reason)) }
+  db.runs.put(id, ended)
+}
+
+export mutation dismiss_ending(user: User, edit db: State, id: Text) {
+  claim identical(db.notes, (old db).notes)
+
+  if access.own_endings(db, user).has(id) { db.endings.remove(id) }
+}
+
+fn notice(run: Run, manager_id: Str, reason: Reason) -> Notice {
+  if reason.is_blank() { fail calls.invalid("Tell its owner why.", field: "reason") }
+  Notice { run, manager_id, reason }
 }
 
 // Fails unless the plan's time is still to come, and its tube can take the heat.

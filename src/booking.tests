@@ -1,9 +1,10 @@
 import tasks
-import server/scenarios { TestClient, anonymous, kill, start, stored_rows, wait }
+import server/scenarios { TestClient, anonymous, kill, move_clock, start, stored_rows, wait }
 import ./lab { booked, march, open_lab, plan, refusal, reserve }
 import ./main { play }
 import ./tubes { add_tube }
 import ./runs
+import ./warnings
 
 with scenarios
 
@@ -146,12 +147,51 @@ test "a run that has begun can only be ended, which frees the tube and keeps the
     expect refusal(() => lab.ann.send(Server.booking.cancel(seen, "")))
       == "That run has begun, so it can only be ended early."
     expect refusal(() => lab.mia.send(Server.booking.cancel(seen, "No"))) == "That isn't your run."
-    expect refusal(() => lab.mia.send(ending)) == "That isn't your run."
+    expect refusal(() => lab.mia.send(ending)) == "Tell its owner why."
     lab.ann.send(ending)
     expect refusal(() => lab.ann.send(ending)) == "That run is over, so it stays in the book."
 
     expect refusal(() => reserve(lab.bo, plan(lab.tube, march(1, 11), avoids: [:sodium])))
       .contains("holds Na")
     _ = reserve(lab.bo, plan(lab.tube, march(1, 11)))
+  })
+}
+
+test "only a manager with a reason ends someone else's run, and only its owner dismisses that" {
+  play(() => {
+    lab = open_lab()
+    id = reserve(lab.ann, plan(lab.tube, march(1, 10), hours: 336))
+    ending = Server.booking.end_early(id, "The tube cracked")
+    expect refusal(() => lab.mia.send(ending)) == "That run hasn't begun, so cancel it instead."
+
+    move_clock(3h)
+    expect refusal(() => lab.bo.send(ending)) == "That isn't your run."
+    expect refusal(() => lab.mia.send(Server.booking.end_early(id, " "))) == "Tell its owner why."
+    lab.mia.send(ending)
+    expect refusal(() => lab.mia.send(ending)) == "That run is over, so it stays in the book."
+    lab.mia.send(Server.tubes.set_retired(lab.tube, true))
+
+    each(lab.bo, lab.mia).send(Server.booking.dismiss_ending(id))
+    kill()
+    start([])
+    expect lab.ann.send(Server.warnings.mine()).ended.size == 1
+    lab.ann.send(Server.booking.dismiss_ending(id))
+    expect stored_rows("endings").is_empty()
+  })
+}
+
+test "if a run's owner and a manager end it at once, there's a notice only if the manager did" {
+  play(() => {
+    lab = open_lab()
+    id = reserve(lab.ann, plan(lab.tube, march(1, 10)))
+    move_clock(2h)
+    enders = tasks.map(each([true, false], [false, true]), is_manager => {
+      who = if is_manager { copy lab.mia } else { copy lab.ann }
+      answer = refusal(() => who.send(Server.booking.end_early(id, "A crack")))
+      if answer == "It wasn't refused." { some(is_manager) } else { none }
+    })
+
+    [was_manager] = enders.filter_map(it => it) else panic("just one of them can end it")
+    expect lab.ann.send(Server.warnings.mine()).ended.size == if was_manager { 1 } else { 0 }
   })
 }

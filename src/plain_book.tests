@@ -30,8 +30,12 @@ pub data Entry {
   person: Text = "",
 }
 
-// A withdrawn report is no longer an entry, and its `person` is whoever withdrew it.
-pub data Book { entries: List<Entry> = [], retired: List<Text> = [], withdrawn: List<Entry> = [] }
+pub data Book {
+  entries: List<Entry> = [],
+  retired: List<Text> = [],
+  withdrawn: List<Entry> = [],  // reports that were entries, each with the person who withdrew it
+  stopped: List<Entry> = [],    // runs that a manager ended for someone else
+}
 
 pub fn Book.without(self, id: Str) -> Book {
   Book { ..self, entries: @entries.filter(it => it.id != id) }

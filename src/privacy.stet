@@ -4,6 +4,7 @@
 import calls { Edit }
 import server/backend { Now, User }
 import server/private_rows { Private }
+import ./access
 import ./notes
 import ./state { NoteText, State }
 import ./warnings
@@ -69,6 +70,7 @@ pub fn warnings_tell_nothing(
   claim result
 
   other = rewritten(db, user, run_id, text) else return proof_only(true)
+  prove identical(access.own_endings(db, user), access.own_endings(other, user))
   first = outcome(() => warnings.mine(user, db, now))
   second = outcome(() => warnings.mine(user, other, now))
   proof_only(identical(first, second))

@@ -16,6 +16,7 @@ pub State is saved_state.Stored {
       replacements: _,
       reports: _,
       cancellations: _,
+      endings: _,
       withdrawals: _,
       notes,
     } = after
@@ -26,6 +27,10 @@ pub State is saved_state.Stored {
     only_own_notes = notes.all_old_rows(before.notes, note => note.owner == tx.user_id)
       and notes.all_new_values(before.notes, note => note.owner, owner => owner == tx.user_id)
     tx.guard_rule("only its owner writes or removes a note", only_own_notes)
+
+    notes_stay =
+      notes.all_changes(before.notes, (id, _, note) => note is not none or not after.runs.has(id))
+    tx.guard_rule("a note stays while its run is in the book", notes_stay)
 
     tube_rules(before, after, edit tx)
     booking_rules(before, after, edit tx)
@@ -105,14 +110,16 @@ fn booking_rules(before: State, after: State, edit tx: saved_state.Tx) {
 fn saved_run_rules(before: State, after: State, edit tx: saved_state.Tx) {
   are_own = after.runs.all_changes(before.runs, (id, old_run, new_run) => {
     previous = old_run else return true
-    previous.owner_id == tx.user_id
-      or (new_run is none and is_manager(tx) and after.explains(id, previous, tx.user_id))
+    if previous.owner_id == tx.user_id { return true }
+    is_manager(tx) and match new_run {
+      none => explains(after.cancellations.get(id), previous, tx.user_id)
+      some(run) =>
+        is_ended_early(previous, run, tx.now) and explains(after.endings.get(id), run, tx.user_id)
+    }
   })
 
-  kept_own = tx.keeps_rule(
-    "only its owner changes a run, unless a manager cancels it and tells them",
-    are_own,
-  )
+  kept_own =
+    tx.keeps_rule("only its owner changes a run, unless a manager stops it and tells them", are_own)
   proved require kept_own
 
   past_is_kept = after.runs.all_changes(before.runs, (_, old_run, new_run) => {
@@ -127,11 +134,18 @@ fn saved_run_rules(before: State, after: State, edit tx: saved_state.Tx) {
   are_seen =
     after.cancellations.all_old_rows(before.cancellations, it => it.run.owner_id == tx.user_id)
   tx.guard_rule("only a run's owner dismisses its cancellation", are_seen)
+
+  endings_are_seen = after.endings.all_changes(before.endings, (_, old_notice, notice) => {
+    notice is not none or old_notice?.run.owner_id == tx.user_id
+  })
+
+  kept_seen = tx.keeps_rule("only a run's owner dismisses its ending", endings_are_seen)
+  proved require kept_seen
 }
 
-// Whether the run's owner will be shown who canceled it, and why.
-fn State.explains(self, id: Str, run: Run, manager_id: Str) -> Bool {
-  notice = @cancellations.get(id) else return false
+// Whether the run's owner will be shown who stopped it, and why.
+fn explains(saved: Notice?, run: Run, manager_id: Str) -> Bool {
+  notice = saved else return false
   notice.run == run and notice.manager_id == manager_id and not notice.reason.is_blank()
 }
 

@@ -30,7 +30,7 @@ type Step =
   | reserve(Person, Request)
   | change(Nth, Request)
   | cancel(Nth)
-  | end_early(Nth)
+  | end_early(Nth, Caller, has_reason: Bool)
   | replace(Hour)
   | replace_spare(Hour)
   | set_spare_retired(Bool)
@@ -59,6 +59,12 @@ fn reason_if(has_reason: Bool) -> Remark {
 fn Trial.nth(self, kind: Kind, nth: Nth) -> Entry? {
   all = @book.entries.filter(it => it.kind == kind)
   if all.is_empty() { none } else { copy all[nth % all.size] }
+}
+
+// Few runs are under way at once, so half of the steps look for one.
+fn Trial.under_way_or_nth(self, nth: Nth) -> Entry? {
+  under_way = @book.entries.first_where(it => it.kind is :run and it.start < Clock.now() < it.end)
+  if nth % 2 == 0 and under_way is some(run) { copy run } else { @nth(:run, nth) }
 }
 
 fn hours_on(hour: Int) -> Moment { Clock.now().round_down(1h) + 1h * hour }
@@ -94,7 +100,9 @@ fn Trial.take_step(edit self, step: Step) {
       @reserve(@run_for(if person is :ann { "Ann" } else { "Mia" }, request))
     :change(nth, request) => if @nth(:run, nth) is some(run) { @change(run, request) }
     :cancel(nth) => if @nth(:run, nth) is some(run) { @cancel(run) }
-    :end_early(nth) => if @nth(:run, nth) is some(run) { @end_early(run) }
+    :end_early(nth, caller, has_reason) => if @under_way_or_nth(nth) is some(run) {
+      @end_early(run, caller.shown(), reason_if(has_reason))
+    }
     :replace(hour) => @replace(copy @lab.tube, hours_on(hour))
     :replace_spare(hour) => @replace(copy @spare, hours_on(hour))
     :set_spare_retired(is_retired) => @set_retired(copy @spare, is_retired)
@@ -132,10 +140,12 @@ fn Trial.cancel(edit self, run: Entry) {
   if is_accepted { @book = @book.without(run.id) }
 }
 
-fn Trial.end_early(edit self, run: Entry) {
-  ending = Server.booking.end_early(run.id)
-  is_accepted = accepted(() => @client(run.person).send(ending)) is not none
-  expect is_accepted == (run.start < Clock.now() < run.end)
+fn Trial.end_early(edit self, run: Entry, name: Str, reason: Remark) {
+  ending = Server.booking.end_early(run.id, reason)
+  is_accepted = accepted(() => @client(name).send(ending)) is not none
+  may_end = name == run.person or (name == "Mia" and not reason.is_blank())
+  expect is_accepted == (may_end and run.start < Clock.now() < run.end)
+  if is_accepted and name != run.person { @book.stopped.push(run) }
   if is_accepted {
     @book.entries = @book.without(run.id).entries + [Entry { ..run, end: Clock.now() }]
   }
@@ -249,8 +259,10 @@ fn Trial.check_warnings(self) {
     ("Mia", copy at_risk),
     ("Ann", at_risk.filter(it => it.person == "Ann")),
   ] {
-    shown = @client(name).send(Server.warnings.mine()).at_risk
-    expect shown.map(it => copy it.booking.id).sorted() == ids(expected)
+    shown = @client(name).send(Server.warnings.mine())
+    expect shown.at_risk.map(it => copy it.booking.id).sorted() == ids(expected)
+    expect shown.ended.map(it => copy it.booking.id).sorted()
+      == ids(@book.stopped.filter(it => it.person == name))
   }
 }
 

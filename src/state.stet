@@ -61,8 +61,8 @@ pub WithdrawalIndexes is store.Indexes<Text, Withdrawal> {
   fn add_keys(edit self, _id: Text, withdrawal: Withdrawal) { @tube.add(withdrawal.report.tube_id) }
 }
 
-// Tells a run's owner that a manager has canceled it. It's kept until they dismiss it.
-pub data Cancellation { run: Run, manager_id: Text, reason: Remark }
+// Tells a run's owner that a manager has canceled it or ended it. It's kept until they dismiss it.
+pub data Notice { run: Run, manager_id: Text, reason: Remark }
 
 pub type State {
   // By user id. Show these to others, and not email addresses.
@@ -72,7 +72,8 @@ pub type State {
   pub replacements: store.Table<Text, Replacement, store.InMemory, ReplacementIndexes> =
     store.Table(),
   pub reports: store.Table<Text, Report, store.InMemory, ReportIndexes> = store.Table(),
-  pub cancellations: store.Table<Text, Cancellation> = store.Table(),  // by run id
+  pub cancellations: store.Table<Text, Notice> = store.Table(),  // by run id
+  pub endings: store.Table<Text, Notice> = store.Table(),  // by run id, with the run as it ended
 
   // By report id. A report moves here as it's withdrawn.
   pub withdrawals: store.Table<Text, Withdrawal, store.InMemory, WithdrawalIndexes> = store.Table(),

@@ -27,11 +27,15 @@ fn sample_state() -> State {
   sample.replacements.insert("spare", replacement_at(80, 82))
   sample.replacements.insert("new", replacement_at(30, 32))
   sample.runs.insert("pure", Run { ..run_at(50, 60, avoids: [:sodium]), owner_id: "bo" })
-  sample.cancellations.insert("gone", Cancellation {
+  sample.cancellations.insert("gone", Notice {
     run: run_at(90, 92),
     manager_id: "mia",
     reason: "Repairs",
   })
+
+  sample.notes.insert("gone", Private("ann", "Recipe"))
+  sample.runs.insert("short", run_at(3, 4))
+  sample.endings.insert("short", Notice { run: run_at(3, 4), manager_id: "mia", reason: "A crack" })
 
   sample
 }
@@ -118,8 +122,8 @@ test "a replacement stays while a run depends on it" {
   expect broken_rule("mia", db => db.replacements.put("new", replacement_at(64, 66))) == rule
 }
 
-test "only its owner changes a run, unless a manager cancels it and tells them" {
-  rule = "only its owner changes a run, unless a manager cancels it and tells them"
+test "only its owner changes a run, unless a manager stops it and tells them" {
+  rule = "only its owner changes a run, unless a manager stops it and tells them"
   expect broken_rule("bo", db => db.runs.remove("pure")) is none
   expect broken_rule(each("ann", "mia"), db => db.runs.remove("pure")) == rule
   expect broken_rule("ann", db => db.runs.put("pure", run_at(50, 60))) == rule
@@ -137,8 +141,27 @@ fn cancel_with_notice(
   reason: Remark = "Repairs",
 ) {
   run = db.runs.get(about) else panic("the sample has it")
-  db.cancellations.put("pure", Cancellation { run, manager_id: signed, reason })
+  db.cancellations.put("pure", Notice { run, manager_id: signed, reason })
   db.runs.remove("pure")
+}
+
+test "a manager's only change to someone else's run is to end it now, and tell them" {
+  rule = "only its owner changes a run, unless a manager stops it and tells them"
+  ended = run_at(10, 15, leaves: [:sodium])
+  expect broken_rule("mia", db => end_with_notice(edit db, ended)) is none
+  expect broken_rule("mia", db => db.runs.put("salt", ended)) == rule
+  expect broken_rule("bo", db => end_with_notice(edit db, ended, signed: "bo")) == rule
+  expect broken_rule("mia", db => end_with_notice(edit db, ended, signed: "bo")) == rule
+  expect broken_rule("mia", db => end_with_notice(edit db, ended, reason: " ")) == rule
+
+  rewritten =
+    each(run_at(10, 15), run_at(10, 16, leaves: [:sodium]), Run { ..ended, owner_id: "mia" })
+  expect broken_rule("mia", db => end_with_notice(edit db, rewritten)) == rule
+}
+
+fn end_with_notice(edit db: State, run: Run, signed: Str = "mia", reason: Remark = "A crack") {
+  db.endings.put("salt", Notice { run, manager_id: signed, reason })
+  db.runs.put("salt", run)
 }
 
 test "a run that has begun can only be ended early" {
@@ -154,6 +177,12 @@ test "only a run's owner dismisses its cancellation" {
   expect broken_rule("ann", db => db.cancellations.remove("gone")) is none
   expect broken_rule("mia", db => db.cancellations.remove("gone"))
     == "only a run's owner dismisses its cancellation"
+}
+
+test "only a run's owner dismisses its ending" {
+  expect broken_rule("ann", db => db.endings.remove("short")) is none
+  expect broken_rule(each("bo", "mia"), db => db.endings.remove("short"))
+    == "only a run's owner dismisses its ending"
 }
 
 test "a tube stays fit for the runs that are booked in it" {
@@ -225,7 +254,13 @@ fn withdraw(
 
 test "only its owner writes or removes a note" {
   rule = "only its owner writes or removes a note"
-  expect broken_rule("ann", db => db.notes.remove("salt")) is none
-  expect broken_rule("mia", db => db.notes.remove("salt")) == rule
+  expect broken_rule("ann", db => db.notes.remove("gone")) is none
+  expect broken_rule("mia", db => db.notes.remove("gone")) == rule
   expect broken_rule("mia", db => db.notes.put("pure", Private("bo", "Forged"))) == rule
+}
+
+test "a note stays while its run is in the book" {
+  expect broken_rule("ann", db => db.notes.put("salt", Private("ann", "It cracked"))) is none
+  expect broken_rule("ann", db => db.notes.remove("salt"))
+    == "a note stays while its run is in the book"
 }

@@ -9,8 +9,11 @@ import ./state { State }
 
 pub data CanceledRun { booking: Booking, manager: Text, reason: Text, notes: Text }
 
+// Its booking ends when the manager ended it.
+pub data EndedRun { booking: Booking, manager: Text, reason: Text }
+
 // A manager hears of everyone's runs that are at risk, since a replacement could save them.
-pub data Warnings { at_risk: List<ShownRun>, canceled: List<CanceledRun> }
+pub data Warnings { at_risk: List<ShownRun>, canceled: List<CanceledRun>, ended: List<EndedRun> }
 
 export query mine(user: User, db: State, now: Now) -> Warnings {
   // Nobody goes unwarned, and there are no false alarms.
@@ -30,8 +33,14 @@ export query mine(user: User, db: State, now: Now) -> Warnings {
     notes: access.own_note(db, user, id),
   })
 
+  ended = access.own_endings(db, user).map((id, it) => EndedRun {
+    booking: booking.as_booking(id, it.run),
+    manager: name_of(db, it.manager_id),
+    reason: it.reason,
+  })
+
   at_risk = all_at_risk(db, user, now).filter(run => run.is_mine or access.is_manager(user))
-  Warnings { at_risk: at_risk.sorted_by(run => run.booking.span.start), canceled }
+  Warnings { at_risk: at_risk.sorted_by(run => run.booking.span.start), canceled, ended }
 }
 
 spec fn lists(shown: [ShownRun], id: Str) -> Bool {

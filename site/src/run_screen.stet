@@ -32,7 +32,7 @@ view RunScreen(id: Text) at "/runs/{id}" in Shell {
     if @details.allowed.has(:change) { <a class="button" href="/runs/{id}/change">"Change"</a> }
     if @run.is_mine { <a class="button" href="/runs/{id}/repeat">"Run again"</a> }
     if @details.allowed.has(:cancel) { <CancelButton run={@run}/> }
-    if @details.allowed.has(:end_early) { <EndButton id={id}/> }
+    if @details.allowed.has(:end_early) { <EndButton run={@run}/> }
   </header>
   if not @run.at_risk_from.is_empty() { <RiskAlert run={@run}/> }
   <div class="columns">
@@ -80,17 +80,25 @@ view RunFacts(details: RunDetails) {
   </dl>
 }
 
-view EndButton(id: Text) {
-  <button
-    on.click={
-      detail = "The tube is free for others from now on. What the run leaves behind still counts."
-      if await dialog.confirm("End this run now?", detail: detail, accept: "End it") {
-        await Server.booking.end_early(id)
-      }
-    }
-  >
-    "End early"
-  </button>
+view EndButton(run: ShownRun) {
+  var is_asking = false
+
+  <button on.click={@is_asking = true}>"End early"</button>
+  if @is_asking {
+    <dialog.Dialog aria-label="End this run now?" on.close={@is_asking = false}>
+      <form on.submit={await Server.booking.end_early(run.booking.id, form)}>
+        <h2>"End this run now?"</h2>
+        <p>"The tube is free for others from now on. What the run leaves behind still counts."</p>
+        if not run.is_mine {
+          <Field label="Tell {run.owner} why" name="reason" maxlength="200" required autofocus/>
+        }
+        <footer>
+          <button type="button" on.click={@is_asking = false}>"Let it run"</button>
+          <button class="danger">"End it"</button>
+        </footer>
+      </form>
+    </dialog.Dialog>
+  }
 }
 
 fn cancel(seen: calls.Seen<booking.Booking>, next: Href, reason: booking.Reason = "") {

@@ -1,14 +1,15 @@
-// Tells a person that a run is at risk, or that a manager has canceled one of theirs.
+// Tells a person that a run is at risk, or that a manager has canceled or ended one of theirs.
 import icons { Icon }
 import ../../share/elements
 import ../../src/booking
 import ../../src/runs { ShownRun }
-import ../../src/warnings { CanceledRun, Warnings }
+import ../../src/warnings { CanceledRun, EndedRun, Warnings }
 import ./when
 
 pub view WarningList(list: Warnings) {
   for run in list.at_risk key run.booking.id { <AtRisk run={run}/> }
   for run in list.canceled key run.booking.id { <Canceled run={run}/> }
+  for run in list.ended key run.booking.id { <Ended run={run}/> }
 }
 
 view AtRisk(run: ShownRun) {
@@ -37,6 +38,18 @@ view Canceled(run: CanceledRun) {
       }
     </p>
     <button class="link" on.click={await Server.booking.dismiss_cancellation(run.booking.id)}>
+      "Dismiss"
+    </button>
+  </div>
+}
+
+view Ended(run: EndedRun) {
+  <div class="alert warning notice">
+    <Icon name={icons.circle_stop}/>
+    <p>
+      "{run.manager} ended your “{run.booking.sample.name}” on {when.day_and_time(run.booking.span.end)}: {run.reason}"
+    </p>
+    <button class="link" on.click={await Server.booking.dismiss_ending(run.booking.id)}>
       "Dismiss"
     </button>
   </div>

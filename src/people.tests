@@ -1,5 +1,6 @@
+import calls { Edit }
 import test_tabs { open_tab }
-import server/scenarios { TestClient, anonymous, checkpoint }
+import server/scenarios { TestClient, anonymous, checkpoint, start, wait }
 import ./account { mailed_code, signed_in }
 import ./booking
 import ./lab { booked, march, open_lab, plan, refusal, reserve }
@@ -88,5 +89,70 @@ test "someone who is disabled keeps their runs, until a manager cancels them" wi
     expect refusal(() => reserve(lab.ann, salty)).contains("would spoil Cy's “Powder”")
     lab.mia.send(Server.booking.cancel(seen, "Cy has left."))
     _ = reserve(lab.ann, salty)
+  })
+}
+
+fn rename(who: TestClient, name: UserName) -> Text {
+  refusal(() => who.send(Server.account.rename(Edit.of(who.send(Server.account.my_name()), name))))
+}
+
+fn invite_cy(manager: TestClient, name: UserName) -> Text {
+  refusal(() => manager.send(Server.people.invite(name, "cy@example.com", :researcher)))
+}
+
+const taken = "Someone else already has that name."
+const accepted = "It wasn't refused."
+
+test "nobody takes another's name, even once they're disabled" with scenarios, test_tabs {
+  play(() => {
+    lab = open_lab()
+    if each(false, true) {
+      lab.mia.send(Server.people.set_disabled(id_of(lab.mia, "bo"), true))
+    }
+
+    expect rename(lab.ann, " bo ") == taken
+    tab = lab.ann.open_tab("/account")
+    tab.type("Your name in the book", "Bo")
+    tab.click("Change name")
+    expect tab.is_visible(taken) and lab.ann.send(Server.account.my_name()) == "Ann"
+
+    expect rename(lab.ann, "ANN") == accepted and invite_cy(lab.mia, "Ann") == taken
+    expect rename(lab.ann, "Ann Lee") == accepted and invite_cy(lab.mia, "Ann") == accepted
+  })
+}
+
+test "an invitation needs a free name, and holds it until it's withdrawn"
+    with scenarios, test_tabs {
+  play(() => {
+    lab = open_lab()
+    (tab, since) = (lab.mia.open_tab("/people"), checkpoint())
+    tab.type("Their name", "bo")
+    tab.type("Their email", "cy@example.com")
+    tab.click("Invite")
+    expect tab.is_visible(taken)
+    wait(1m)
+    expect since.outgoing_calls("MAIL").is_empty() and lab.mia.send(Server.people.list()).size == 4
+
+    expect invite_cy(lab.mia, "Cy") == accepted
+    expect invite_cy(lab.mia, "Cy") == accepted
+    expect rename(lab.ann, "Cy") == taken
+    lab.mia.send(Server.people.withdraw(id_of(lab.mia, "cy")))
+    expect rename(lab.ann, "Cy") == accepted
+  })
+}
+
+test "an admin from the settings gets the first free name" with scenarios {
+  play(() => {
+    _ = invited("Ann")
+    expect rename(signed_in("ann"), "admin 3") == accepted
+    for (login, name) in [("second", "Admin 2"), ("third", "Admin 4")] {
+      start(["ADMIN_EMAIL={login}@example.com"])
+      expect signed_in(login).send(Server.account.my_name()) == name
+    }
+
+    expect signed_in("admin").send(Server.account.my_name()) == "Admin"
+    expect rename(signed_in("admin"), "Zoe") == accepted
+    start(["ADMIN_EMAIL=fourth@example.com"])
+    expect signed_in("fourth").send(Server.account.my_name()) == "Admin"
   })
 }

@@ -24,6 +24,15 @@ pub State is saved_state.Stored {
     only_own_name = names.all_changes(before.names, (member_id, _, _) => member_id == tx.user_id)
     tx.guard_rule("only a manager can set someone else's name", only_own_name or is_manager(tx))
 
+    // Two people in an older book may share a name, and can keep it.
+    are_free = names.all_changes(before.names, (member_id, _, new_name) => {
+      name = new_name else return true
+      not after.is_name_taken(name, member_id)
+    })
+
+    kept_free = tx.keeps_rule("nobody is given a name that someone else has", are_free)
+    proved require kept_free
+
     only_own_notes = notes.all_old_rows(before.notes, note => note.owner == tx.user_id)
       and notes.all_new_values(before.notes, note => note.owner, owner => owner == tx.user_id)
     tx.guard_rule("only its owner writes or removes a note", only_own_notes)

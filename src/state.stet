@@ -5,6 +5,7 @@ part soundness
 part state_lemmas
 part state_meaning
 
+import unicode
 import server/members
 import server/private_rows { Private }
 import server/saved_state
@@ -83,6 +84,18 @@ pub type State {
 }
 
 pub State is store.Tables
+
+// Whether anyone but this member has the name, even if they're only invited, or are disabled.
+pub fn State.is_name_taken(self, name: Str, member_id: Str) -> Bool {
+  claim result == any id: Text {
+    id != member_id
+      and @names.row(id) is some(other)
+      and unicode.name_key(other) == unicode.name_key(name)
+  }
+
+  key = unicode.name_key(name)
+  @names.all().to_map().any((id, other) => id != member_id and unicode.name_key(other) == key)
+}
 
 pub fn State.timeline(self, tube_id: Str) -> Timeline {
   // A tube's timeline has all of that tube's rows, and no others.

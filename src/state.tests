@@ -9,6 +9,7 @@ const quartz = Tube {
 // It's hour 15. Ann's run is leaving sodium, and after a replacement, Bo's can't tolerate it.
 fn sample_state() -> State {
   var sample = State {}
+  sample.names.insert("bo", "Bo")
   sample.tubes.insert("tube", quartz)
   sample.tubes.insert("retired", Tube { ..quartz, is_retired: true })
   sample.tubes.insert("idle", quartz)
@@ -54,6 +55,17 @@ test "only a manager can set someone else's name" {
   rule = "only a manager can set someone else's name"
   expect broken_rule(each("ann", "mia"), db => db.names.put("ann", "Ann")) is none
   expect broken_rule("bo", db => db.names.put("ann", "Ann")) == rule
+}
+
+test "nobody is given a name that someone else has" {
+  rule = "nobody is given a name that someone else has"
+  name: UserName = each("Bo", " bO ")
+  expect broken_rule("bo", db => db.names.put("bo", name)) is none
+  expect broken_rule(each("ann", "mia"), db => db.names.put("ann", name)) == rule
+  expect broken_rule("mia", db => {
+    db.names.put("ann", "Émile")
+    db.names.put("cy", "éMILE")
+  }) == rule
 }
 
 test "only a manager changes a tube, and none is deleted" {

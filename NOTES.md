@@ -4,7 +4,6 @@
 Please decide the first two before the lab relies on the book, since each can spoil a sample.
 - **Should someone confirm a replacement?** Today it counts as done once its time has come. If it was skipped, the tube shows as clean and nobody is warned until someone reports what it holds. We could warn the runs that depend on it until a manager confirms it.
 - **Can the server's clock be trusted?** Today it is. If it's set back, a run that has begun can be canceled, which forgets its residue, and a report doesn't count until the clock reaches it again. We could refuse changes until the clock has caught up, though one wrong jump ahead would then lock the book.
-- **May two people have the same name?** Today anyone can rename themselves to anything, so Ann's runs and reports can be shown as Bo's, and only managers see the addresses in People. We could refuse a name that's taken, or leave renaming to managers.
 - **Should one person's bookings or reports be limited?** Today they aren't, so one account can take every tube for a year, and a manager has to cancel each run by hand.
 - **Should a half-entered sample outlast a reload?** Today it's all cleared, since the typed fields would come back without the elements. We could keep the whole sample on the device.
 - **Which letters are amounts?** Only x, y, z, δ and a hydrate's n are, since others can end a symbol, as in "LiNiaCobO2". So "Li1+aMn2-aO4" suggests only lithium.
@@ -44,6 +43,7 @@ Please decide the first two before the lab relies on the book, since each can sp
 - A manager can end someone else's run that's under way, as when its tube cracks, but has to give a reason. The run stays its owner's, who is shown who ended it, when and why, until they dismiss that.
 - A manager who withdraws someone else's report has to give a reason, which everyone can read in the history.
 - An **admin** is a manager who also gives out roles.
+- Nobody is given a name that someone else has, by renaming or by an invitation. Capitals and spaces at the ends make no difference, as with tubes' names.
 
 ## Other rules
 - A run leaves its residue from the moment that it starts, whether or not anyone turned up.
@@ -67,3 +67,5 @@ Please decide the first two before the lab relies on the book, since each can sp
 - A run's notes go when its owner cancels it. If a manager cancels it, they go when the owner dismisses the notice. Either way, the owner is told so first.
 - A retired tube keeps its history and can be brought back. Tubes are never deleted, and no two share a name.
 - Someone who is disabled keeps their reservations, until a manager cancels them.
+- People who are invited or disabled keep their names, and withdrawing an invitation frees its name. An address can be invited again under the name that it has.
+- An admin who's added from the server's settings is never refused, and gets the first free name of "Admin", "Admin 2", "Admin 3" and so on.

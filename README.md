@@ -40,6 +40,8 @@ It's written in Stet, and its tests and `stet run --watch` need Node 22.15 or la
 
 Open http://127.0.0.1:8081 and sign in. Add tubes under Tubes, and invite the lab under People. Until mail is set up, each invitation's link is printed in the terminal. The server also starts with no settings, but nobody can sign in until it has been given an admin. Admins give out roles, and can demote or disable each other.
 
+A name that someone else has is refused, whatever its capitals or the spaces at its ends. **Names that only look alike aren't caught,** such as "Bo" with a Cyrillic "о" or an invisible character, or "Ann Lee" with two spaces. A manager can tell them apart by their addresses under People.
+
     stet test --scripts    # runs the tests, and the built server with a full year of bookings
     stet prove             # proves the claims
     stet accept            # records the stored types, after they change
@@ -55,7 +57,8 @@ The proofs take Stet's store and sign-in on trust. They start from the request t
 - Until a run is over, its tube is in service and can take the heat.
 - Until a replacement has begun, its tube is in service, so nobody can retire a tube that has one still to come.
 - A report is never edited or lost. A withdrawn one is kept for good, with who withdrew it and when, and with a reason unless that was its author. That the history shows it is only tested.
-- Nobody reserves or reports from someone else's account, though two accounts can show the same name. Only its owner changes a run, though a manager may cancel it or end it early if that saves a notice with their name and a reason. Only the owner dismisses the notice of an ending. Only its author or a manager withdraws a report, and only managers change tubes and replacements.
+- Nobody reserves or reports from someone else's account. Only its owner changes a run, though a manager may cancel it or end it early if that saves a notice with their name and a reason. Only the owner dismisses the notice of an ending. Only its author or a manager withdraws a report, and only managers change tubes and replacements.
+- Nobody is given a name that someone else has, going by Stet's comparison of names.
 
 **What the server replies.** These are proved against the saved rows, so they cover the dropping of earlier tubes' rows by `Timeline.since`.
 - A new reservation is accepted exactly when its tube and time are allowed, it overlaps nothing, nothing would spoil it and it would spoil no later run. It's saved as it was asked for. The check of a typed-in time goes by the same rule.
@@ -70,7 +73,7 @@ These are tested too, but not proved. Only its owner writes or removes a note, n
 
 ## What's only tested
 - **Finding the offers.** On generated books, they're compared with what trying every quarter hour in every tube gives.
-- **That other valid requests are accepted,** such as a move, a cancellation, ending a run, withdrawing a report, retiring a tube, or scheduling and removing a replacement. Generated steps are taken on both the real server and a plain model. That also compares each tube's count of runs, where its elements came from, its agenda, the reports in its history, who needs each replacement and which one each run's page names.
+- **That other valid requests are accepted,** such as a move, a cancellation, ending a run, withdrawing a report, taking a free name, retiring a tube, or scheduling and removing a replacement. Generated steps are taken on both the real server and a plain model. That also compares each tube's count of runs, where its elements came from, its agenda, the reports in its history, who needs each replacement and which one each run's page names.
 - **Who may read what,** apart from notes. Each route that isn't open to the whole lab is tried as another user, in each role and as someone who has left. A search also sends generated requests to look for a 500.
 - **The rest of each reply, and everything on the page,** such as which tubes are listed, the history and the wording of a refusal. Scenes drive the real page and server, with stale screens, simultaneous calls, lost replies, time zones and restarts.
 - **That the elements which you type are the ones that are sent.** Each field is given drawn elements, spelled well and badly, and has to save them all or nothing.

@@ -1,5 +1,6 @@
 // Joining, signing in, and a user's own account.
 import calls { Edit }
+import error
 import server/backend { Password, Session, User }
 import ../share/joining { anyone_may_join }
 import ./access
@@ -11,6 +12,16 @@ pub type UserName = state.UserName
 
 pub fn name_of(db: State, user_id: Str) -> Text { db.names.get(user_id) else "" }
 
+const name_is_taken: Literal = "Someone else already has that name."
+
+// Someone who shares their name, as they may in an older book, isn't refused for keeping it.
+pub fn set_name(edit db: State, member_id: Str, name: UserName) {
+  if db.names.get(member_id) == name { return }
+  if db.is_name_taken(name, member_id) { fail calls.invalid(name_is_taken, field: "name") }
+
+  db.names.put(member_id, name)
+}
+
 export query my_name(user: User, db: State) -> UserName {
   db.names.get(user.id) else panic("every account is given a name")
 }
@@ -18,7 +29,7 @@ export query my_name(user: User, db: State) -> UserName {
 // The first admin starts out as "Admin", which isn't how the lab knows them.
 export mutation rename(user: User, edit db: State, name: Edit<UserName>) -> UserName {
   new_name = name.over(db.names.get(user.id) else panic("every account is given a name"))
-  db.names.put(user.id, new_name)
+  set_name(edit db, user.id, new_name)
   new_name
 }
 
@@ -41,7 +52,9 @@ export mutation join(
   if not anyone_may_join { fail calls.forbidden("You need an invitation to join.") }
   account_mail.check_can_send()
   backend.sign_up_with_code(edit session, email, password, code, database, (draft, user) => {
-    draft.state.names.insert(user.id, name)
+    set_name(edit draft.state, user.id, name) catch _ {
+      fail error.with_sentence(error.conflict(), name_is_taken)
+    }
   })
 }
 

@@ -22,8 +22,23 @@ pub fn add_first_admin() {
     "ADMIN_PASSWORD",
     database,
     Role.admin.rank(),
-    (draft, admin) => { draft.state.names.insert(admin.id, "Admin") },
+    (draft, admin) => {
+      name = free_admin_name(draft.state, admin.id)
+      draft.state.names.insert(admin.id, name)
+    },
   )
+}
+
+fn free_admin_name(db: State, admin_id: Str) -> UserName {
+  claim not db.is_name_taken(result, admin_id)
+
+  var name: UserName = "Admin", number = 1
+  while db.is_name_taken(name, admin_id) {
+    number += 1
+    name = "Admin {number}"
+  }
+
+  name
 }
 
 pub data Person {
@@ -64,7 +79,7 @@ Invitation is backend.Change {
     if @role is not :researcher { roles.check_at_least(staff.role, :admin) }
     member = password_reset.invite(edit tx, @email, members.as_staff(staff), database)
     members.set_role(edit tx, member.id, @role.rank(), members.as_staff(staff), database)
-    db.names.put(member.id, @name)
+    account.set_name(edit db, member.id, @name)  // A refusal undoes the above, so no mail is sent.
   }
 }
 

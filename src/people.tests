@@ -1,4 +1,5 @@
 import calls { Edit }
+import tasks
 import test_tabs { open_tab }
 import server/scenarios { TestClient, anonymous, checkpoint, start, wait }
 import ./account { mailed_code, signed_in }
@@ -138,6 +139,31 @@ test "an invitation needs a free name, and holds it until it's withdrawn"
     expect rename(lab.ann, "Cy") == taken
     lab.mia.send(Server.people.withdraw(id_of(lab.mia, "cy")))
     expect rename(lab.ann, "Cy") == accepted
+  })
+}
+
+test "inviting someone again under a taken name leaves their first link working" with scenarios {
+  play(() => {
+    (lab, since) = (open_lab(), checkpoint())
+    expect invite_cy(lab.mia, "Cy") == accepted
+    code = mailed_code("cy", since)
+    expect invite_cy(lab.mia, "Bo") == taken
+    anonymous().send(Server.reset.set_password(code, "a-password"))
+    expect signed_in("cy").send(Server.account.my_name()) == "Cy"
+  })
+}
+
+test "of those who ask for one name at once, just one gets it" with scenarios {
+  play(() => {
+    lab = open_lab()
+    answers = tasks.map(each([0, 1, 2], [2, 1, 0]), who => match who {
+      0 => rename(lab.ann, "Dee")
+      1 => rename(lab.bo, "DEE")
+      else => invite_cy(lab.mia, "dee")
+    })
+
+    expect answers.sorted() == [accepted, taken, taken]
+    expect lab.mia.send(Server.people.list()).count(it => it.name.lower_ascii() == "dee") == 1
   })
 }
 

@@ -69,3 +69,4 @@ Please decide the first two before the lab relies on the book, since each can sp
 - Someone who is disabled keeps their reservations, until a manager cancels them.
 - People who are invited or disabled keep their names, and withdrawing an invitation frees its name. An address can be invited again under the name that it has.
 - An admin who's added from the server's settings is never refused, and gets the first free name of "Admin", "Admin 2", "Admin 3" and so on.
+- A book that was saved earlier works as it is. Two people who share a name there can keep it exactly as it's written, or take a free one. A replacement that's planned for a retired tube there still counts, unless a manager removes it before it begins.

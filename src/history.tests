@@ -77,6 +77,15 @@ test "a report that its author withdraws stays in the history, even once the tub
   })
 }
 
+test "a withdrawn report is found by an element that its reason names in a sentence" {
+  play(() => {
+    lab = open_lab()
+    id = lab.bo.send(Server.reports.add(lab.tube, [:lead], ""))
+    lab.mia.send(Server.reports.withdraw(id, "It was tin, not lead."))
+    expect lab.ann.send(Server.history.of_tube(lab.tube, Query { search: "tin" })).total == 1
+  })
+}
+
 type Word = symbol(Element) | name(Element) | other(Text)
 
 fn Word.written(self) -> Text {

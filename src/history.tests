@@ -125,3 +125,16 @@ test "a row is found by all that it shows" (
     expect Query { search }.search_words().all(word => event.mentions(word))
   }
 }
+
+test "an element's word is found whatever marks are around it" (element: Element) {
+  word = each(Text(element.symbol), Text(element.name))
+  (open, close) = each(("", ","), ("", "."), ("", "?!"), ("(", ");"), ("“", "”"), ("'", "':"))
+  text = "Xx {open}{word}{close} yy"
+  event = Event { id: "", kind: :run, at: march(1, 9), text, person: "", left: [] }
+  for other in Element.all {
+    is_named = word == other.symbol
+    expect event.mentions(other.symbol.lower_ascii()) == is_named
+  }
+
+  expect event.mentions(word.lower_ascii())
+}

@@ -62,7 +62,7 @@ Please decide the first two before the lab relies on the book, since each can sp
 - A tube's contents on a date are those at the end of that day.
 - A report counts from when it's made, so it puts a run that's under way at risk too. One that's made after a replacement has begun counts against the new tube.
 - A tube's page names the runs that need a replacement until that replacement is over.
-- In a search of a tube's history, an element's symbol or name finds the rows that left it, and those that have it as a whole word. A withdrawn report is also found by "withdrawn", by whoever withdrew it and by the reason.
+- In a search of a tube's history, an element's symbol or name finds the rows that left it, and those that have it as a whole word, whatever punctuation is around that. A withdrawn report is also found by "withdrawn", by whoever withdrew it and by the reason.
 - To move a replacement that someone depends on, the manager schedules the new one first, and then removes the old.
 - A run's notes go when its owner cancels it. If a manager cancels it, they go when the owner dismisses the notice. Either way, the owner is told so first.
 - A retired tube keeps its history and can be brought back. Tubes are never deleted, and no two share a name.

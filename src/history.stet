@@ -1,6 +1,7 @@
 // Everything that a tube has been through, a page at a time.
 import fields
 import text_search
+import unicode
 import extra/data_table { Query, ServerPage }
 import server/backend { Now, User }
 import ../share/elements { Element }
@@ -46,10 +47,16 @@ fn Event.mentions(self, word: Str) -> Bool {
   shown = "{@kind.words()} {@text} {@person} {mark}"
   if Element.all.first_where(it => it.symbol.lower_ascii() == word or it.name == word)
       is some(element) {
-    return @left.has(element) or text_search.fold(shown).words().list().has(word)
+    return @left.has(element) or has_whole_word(shown, word)
   }
 
   text_search.contains(shown, word)
+}
+
+fn has_whole_word(text: Str, word: Str) -> Bool {
+  text_search.fold(text).words().list().any(it => {
+    unicode.trim_where(it, unicode.is_punctuation_or_symbol) == word
+  })
 }
 
 // These include the badge that the page gives each kind.

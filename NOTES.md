@@ -1,14 +1,7 @@
 # Notes
 
 ## Open questions
-Please decide the first two before the lab relies on the book, since each can spoil a sample.
-- **Should someone confirm a replacement?** Today it counts as done once its time has come. If it was skipped, the tube shows as clean and nobody is warned until someone reports what it holds. We could warn the runs that depend on it until a manager confirms it.
-- **Can the server's clock be trusted?** Today it is. If it's set back, a run that has begun can be canceled, which forgets its residue, and a report doesn't count until the clock reaches it again. We could refuse changes until the clock has caught up, though one wrong jump ahead would then lock the book.
-- **Should one person's bookings or reports be limited?** Today they aren't, so one account can take every tube for a year, and a manager has to cancel each run by hand.
-- **Should a half-entered sample outlast a reload?** Today it's all cleared, since the typed fields would come back without the elements. We could keep the whole sample on the device.
-- **Which letters are amounts?** Only x, y, z, δ and a hydrate's n are, since others can end a symbol, as in "LiNiaCobO2". So "Li1+aMn2-aO4" suggests only lithium.
-- **Is the P2 of "P2-xS5" a structure?** A P2 before a dash gives no element, but a formula has to suggest every element in it. We keep the phosphorus when the dash is followed by a variable amount, since a missed element can spoil a sample.
-- **Is the 3C of "Mo4/3C" a temperature?** The same two rules meet here. A number under 100 that's joined to a formula by a dash, a plus, a slash or a comma is taken for an amount, as in "80Si-20C". So "LiNiO2-800C" suggests no carbon, but "LiNiO2-80C" does.
+There are none.
 
 ## Rules that must always hold
 
@@ -31,6 +24,7 @@ Please decide the first two before the lab relies on the book, since each can sp
 ### Time
 - A tube does one thing at a time. Runs and replacements never overlap, though one may start just as another ends.
 - The past isn't rewritten. Nothing is booked for a time that has passed, and a run or a replacement that has begun can't be changed or removed. A run that's under way can be ended early, which never loses its residue or its notes.
+- The server's clock is trusted to say what has passed.
 - No run is planned in a retired tube, or hotter than its tube can stand.
 - Nobody can retire a tube that has a replacement still to come, and the manager is told to remove that first. One that has begun is no obstacle.
 
@@ -50,14 +44,16 @@ Please decide the first two before the lab relies on the book, since each can sp
 - "Run again" starts from the hours that the run really took, rounded up, so they're fewer if it was ended early.
 - A run may leave an element that it can't tolerate, as a doping study does. It doesn't spoil itself.
 - A run's time includes heating and cooling, and is 1 to 336 whole hours. A replacement takes 1 to 72. Either has to start within 366 days.
+- One person's bookings and reports aren't limited.
+- A reload clears a half-entered sample.
 - The elements are those of the first six periods, from hydrogen to radon.
 - An element is typed as its symbol, or as three or more letters that begin no other's name. Any other word has to be corrected or removed before the run or the report can be saved.
 - Times are shown and typed in the time zone of the person's device.
 - Offers start on a quarter hour from 08:00 to 18:00, in the four weeks from the chosen day, and skip weekends unless asked. Any other time can be typed in.
 - The offer that adds the fewest new elements to its tube is first, and the sooner one wins a tie.
-- In a formula, x, y, z and δ are amounts, just as numbers are. So are their sums, differences and fractions, with a hyphen, a dash or a true minus. So is an n straight after a hydrate's dot, as in V2O5·nH2O. Dy is dysprosium.
-- P2, P3, O2 or O3 at the start of a word gives no element if a hyphen or a dash comes straight after it.
-- A word that's only a number followed by C, °C or K gives no element, even in brackets, and nor does "°C" by itself.
+- In a formula, x, y, z and δ are amounts, just as numbers are. So are their sums, differences and fractions, with a hyphen, a dash or a true minus. So is an n straight after a hydrate's dot, as in V2O5·nH2O. No other letter is, since it can end a symbol. Dy is dysprosium.
+- P2, P3, O2 or O3 at the start of a word gives no element if a hyphen or a dash comes straight after it. But "P2-xS5" keeps its phosphorus, since a variable amount follows the dash.
+- A word that's only a number followed by C, °C or K gives no element, even in brackets, and nor does "°C" by itself. But a number under 100 that's joined to a formula by a dash, a plus, a slash or a comma is an amount, as in "80Si-20C". So "LiNiO2-800C" suggests no carbon, and "LiNiO2-80C" does.
 - The word or formula before "free" gives no element, whichever letters of "free" are capitals.
 - A tube's contents on a date are those at the end of that day.
 - A report counts from when it's made, so it puts a run that's under way at risk too. One that's made after a replacement has begun counts against the new tube.

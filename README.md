@@ -6,7 +6,7 @@ A battery lab's furnace book. It remembers which elements each tube has seen sin
 - **The lab manager** adds tubes and schedules their replacements, and can't remove one that someone else's run depends on. With a reason, they can cancel or end anyone's run.
 - **Everyone** sees the week's schedule, and what each tube holds on any date and why. Anyone can report a spill, and whoever it puts at risk is warned in the app. No mail is sent about runs.
 
-NOTES.md has the rules in full, and the open questions.
+NOTES.md has the rules in full. Two limits are worth knowing: a replacement counts as done without being confirmed, and one person's bookings and reports aren't limited.
 
 ## The guess from a sample's name
 A formula in a sample's name suggests what it leaves behind, less hydrogen, nitrogen, oxygen and the noble gases. Its amounts may be variable, as in LiNi1-xCoxO2. A structure ("P2-"), a temperature ("800C") and what the sample is free of ("Co-free") are passed over.
@@ -91,6 +91,10 @@ The page uses Stet's look, data tables, MultiSelect, dialogs, menus, toasts and 
 
 ## Putting it online
 Stet's pages are experimental.
+
+**Keep the server's clock right,** as with NTP, since the book trusts it to say what has happened. If it's set back, a run that has begun can be canceled, which forgets its residue, and a report doesn't count until the clock reaches it again. If it's ahead, a replacement counts as done before anyone has made it. Either can put a sample into a tube that spoils it.
+
+A book from an earlier version opens as it is. Look through its retired tubes, and remove any replacement that's planned for one, or it will count as done. Once a report has been withdrawn or a manager has ended someone's run, the earlier version may refuse to open the book.
 
 For a hosting service, run `stet release --verify --target x86_64-linux-gnu` and then `stet deploy docker`, which adds a Dockerfile and out/backup. Ship everything in out/, and give it these settings. `stet doc DEPLOY BACKUPS` has the rest.
 - HOST=0.0.0.0 serves other machines, and PORT is 8080 by default. HOSTS lists the names that people call it by, separated by commas, such as notes.example.com or a router's nas.lan or nas.fritz.box. The server refuses any other, apart from an address or a local name such as localhost.

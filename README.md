@@ -73,9 +73,10 @@ These are tested too, but not proved. Only its owner writes or removes a note, n
 
 ## What's only tested
 - **Finding the offers.** On generated books, they're compared with what trying every quarter hour in every tube gives.
-- **That other valid requests are accepted,** such as a move, a cancellation, ending a run, withdrawing a report, taking a free name, retiring a tube, or scheduling and removing a replacement. Generated steps are taken on both the real server and a plain model. That also compares each tube's count of runs, where its elements came from, its agenda, the reports in its history, who needs each replacement and which one each run's page names.
+- **That other valid requests are accepted,** such as a move, a cancellation, ending a run, withdrawing a report, retiring a tube, or scheduling and removing a replacement. Generated steps are taken on both the real server and a plain model. That also compares each tube's count of runs, where its elements came from, its agenda, the reports in its history, who needs each replacement and which one each run's page names.
+- **That a free name is accepted, and that an older book's shared names and retired tubes go on working.** These have a few examples each.
 - **Who may read what,** apart from notes. Each route that isn't open to the whole lab is tried as another user, in each role and as someone who has left. A search also sends generated requests to look for a 500.
-- **The rest of each reply, and everything on the page,** such as which tubes are listed, the history and the wording of a refusal. Scenes drive the real page and server, with stale screens, simultaneous calls, lost replies, time zones and restarts.
+- **The rest of each reply, and everything on the page,** such as which tubes are listed, the history, the notices, which name an admin gets and the wording of a refusal. Scenes drive the real page and server, with stale screens, simultaneous calls, lost replies, time zones and restarts.
 - **That the elements which you type are the ones that are sent.** Each field is given drawn elements, spelled well and badly, and has to save them all or nothing.
 - **Speed.** With a year of bookings, the built server has to answer the schedule's, the tubes', the runs' and the offers' queries within two seconds. A tube's history isn't timed.
 - **The guess from a sample's name.** Tests write out random formulas, with every kind of amount and with structures, temperatures and "free" around them, and expect exactly their elements back.

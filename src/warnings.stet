@@ -71,7 +71,10 @@ fn all_at_risk(db: State, user: User, now: Moment) -> List<ShownRun> {
     }
   }
 
-  ids_at_risk(db, now).map(id => runs.shown(db, user, now, id, access.run(db, id)))
+  ids = ids_at_risk(db, now)
+  shown = ids.map(id => runs.shown(db, user, now, id, access.run(db, id)))
+  prove every id: Text { lists(shown, id) == ids.has(id) }
+  shown
 }
 
 fn ids_at_risk(db: State, now: Moment) -> List<Text> {

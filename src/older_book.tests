@@ -2,9 +2,10 @@
 import test_tabs { css }
 import server/saved_state
 import server/scenarios { move_clock }
-import ./account
-import ./lab { march, open_lab, plan, refusal, reserve }
-import ./main { play }
+import ../share/elements
+import ./account { signed_in }
+import ./lab { Lab, march, open_lab, plan, refusal, reserve }
+import ./main { play, play_on }
 import ./state { State, UserName }
 import ./tubes
 import ./contents
@@ -56,5 +57,36 @@ test "a retired tube with a replacement planned can be edited, brought back or r
     lab.mia.send(Server.tubes.set_retired(lab.tube, false))
     held = copy lab.ann.send(Server.contents.of_all(march(4, 9)))[0].held
     expect held.has(:sodium) == is_removed
+  })
+}
+
+// The version before replacements were marked wrote these files, in a scene. Its tube was replaced
+// on March 2, 5 and 6, and had runs on March 1, 3 and 7. On March 4 Bo reported lead, and reported
+// tin and withdrew that.
+const first_file: [u8] = embed "older_book/state.0"
+const second_file: [u8] = embed "older_book/state.1"
+const end_file: [u8] = embed "older_book/state.end"
+
+// The scene begins on March 9.
+fn play_older_book(scene: fn(Lab)) {
+  files: [(Str, [u8])] = [
+    ("data/state.0", first_file),
+    ("data/state.1", second_file),
+    ("data/state.end", end_file),
+  ]
+  play_on(files, () => {
+    move_clock(24h * 8)
+    mia = signed_in("Mia")
+    tube = copy mia.send(Server.tubes.list())[0].id
+    scene(Lab { ann: signed_in("Ann"), bo: signed_in("Bo"), mia, tube })
+  })
+}
+
+test "a book that was saved earlier has the same contents on every date" with scenarios {
+  play_older_book(lab => {
+    days = List.filled_by(9, day => lab.ann.send(Server.contents.of_all(march(day + 1, 0))))
+    expect days.map(cards => elements.in_words(cards[0].held)) == [
+      "nothing", "Na", "nothing", "Li and Co", "Li, Co and Pb", "nothing", "nothing", "Fe", "Fe",
+    ]
   })
 }

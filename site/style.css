@@ -95,7 +95,7 @@ fieldset[name=code], fieldset[name=found] { display: contents }
 .tube-card:hover { border-color: var(--primary) }
 .tube-contents { display: grid; grid-template-columns: minmax(0, 3fr) minmax(0, 2fr); align-items: start; gap: 2rem 3.5rem }
 .sources .entry > div { flex-basis: 10rem }
-.withdrawal {
+.mark {
   max-width: 36rem;
   margin-top: 0.25rem;
   color: var(--muted-foreground);
@@ -103,6 +103,7 @@ fieldset[name=code], fieldset[name=found] { display: contents }
   white-space: normal;
   overflow-wrap: anywhere;
 }
+.actions { --gap: 0.5rem; margin-top: 0.4rem }
 .tube-card.retired { opacity: 0.65 }
 .tube-age { display: grid; margin-top: auto; font-size: 0.85rem }
 .day-picker [type=date] { width: auto }

@@ -5,16 +5,22 @@ import unicode
 import extra/data_table { Query, ServerPage }
 import server/backend { Now, User }
 import ../share/elements { Element }
+import ./access
 import ./account { name_of }
 import ./state { State }
-import ./timeline { Report }
+import ./timeline { Replacement, Report }
 
 pub type Kind = run | replacement | report
 
-pub data Withdrawn { person: Text, at: Moment, reason: Text }
+pub data Signature { person: Text, at: Moment, reason: Text = "" }
+
+// What has become of a replacement or a report.
+pub type Mark = unconfirmed | done(Signature) | withdrawn(Signature)
+
+pub type Action = confirm
 
 // `text` is a run's sample, or else the remark. `left` is what went into the tube, or what a report
-// said had, if that has been withdrawn.
+// said had, if that has been withdrawn. `allowed` is what the user may do to it.
 pub data Event {
   id: Text,
   kind: Kind,
@@ -22,20 +28,15 @@ pub data Event {
   text: Text,
   person: Text,
   left: List<Element>,
-  withdrawn: Withdrawn? = none,
+  mark: Mark? = none,
+  allowed: List<Action> = [],
 }
 
 pub Event is fields.Fields
 
-export query of_tube(
-  _user: User,
-  db: State,
-  now: Now,
-  id: Text,
-  query: Query,
-) -> ServerPage<Event> {
+export query of_tube(user: User, db: State, now: Now, id: Text, query: Query) -> ServerPage<Event> {
   words = query.search_words()
-  var found = events(db, id, now).filter(event => words.all(word => event.mentions(word)))
+  var found = events(db, user, id, now).filter(event => words.all(word => event.mentions(word)))
   found.sort_by(event => event.at)
   if query.order("-at").is_descending { found.reverse() }
   query.page_of(found)
@@ -43,7 +44,7 @@ export query of_tube(
 
 // A symbol means that element or that whole word, or a search for "S" would find nearly every row.
 fn Event.mentions(self, word: Str) -> Bool {
-  mark = @withdrawn.map(it => "withdrawn by {it.person} {it.reason}") else ""
+  mark = @mark.map(it => it.words()) else ""
   shown = "{@kind.words()} {@text} {@person} {mark}"
   if Element.all.first_where(it => it.symbol.lower_ascii() == word or it.name == word)
       is some(element) {
@@ -66,7 +67,15 @@ table Kind.words(self) -> Str {
   :report      => "report, contamination"
 }
 
-fn events(db: State, tube_id: Str, now: Moment) -> List<Event> {
+fn Mark.words(self) -> Text {
+  match self {
+    :unconfirmed => "unconfirmed"
+    :done(it) => "done by {it.person}"
+    :withdrawn(it) => "withdrawn by {it.person} {it.reason}"
+  }
+}
+
+fn events(db: State, user: User, tube_id: Str, now: Moment) -> List<Event> {
   tube = db.timeline(tube_id)
   runs = tube.runs.filter((_, run) => run.span.end <= now).map((id, run) => Event {
     id,
@@ -77,22 +86,38 @@ fn events(db: State, tube_id: Str, now: Moment) -> List<Event> {
     left: run.sample.leaves,
   })
 
-  replacements = tube.replacements.filter((_, it) => it.span.end <= now).map((id, it) => Event {
-    id,
-    kind: :replacement,
-    at: it.span.start,
-    text: it.remark,
-    person: name_of(db, it.manager_id),
-    left: [],
+  replacements = tube.replacements.filter((_, it) => it.span.has_begun(now)).map((id, it) => {
+    done = db.confirmations.get(id)
+      .map(said => Mark.done(Signature { person: name_of(db, said.manager_id), at: said.at }))
+    Event {
+      ..replacement_event(db, id, it),
+      mark: done else Mark.unconfirmed,
+      allowed: if access.is_manager(user) and done is none { [:confirm] } else { [] },
+    }
   })
 
   reports = tube.reports.map((id, report) => report_event(db, id, report))
   withdrawals = db.withdrawals.all_with_key(it => it.tube, tube_id).to_map().map((id, it) => Event {
     ..report_event(db, id, it.report),
-    withdrawn: Withdrawn { person: name_of(db, it.withdrawer_id), at: it.at, reason: it.reason },
+    mark: Mark.withdrawn(Signature {
+      person: name_of(db, it.withdrawer_id),
+      at: it.at,
+      reason: it.reason,
+    }),
   })
 
   runs + replacements + reports + withdrawals
+}
+
+fn replacement_event(db: State, id: Str, replacement: Replacement) -> Event {
+  Event {
+    id,
+    kind: :replacement,
+    at: replacement.span.start,
+    text: replacement.remark,
+    person: name_of(db, replacement.manager_id),
+    left: [],
+  }
 }
 
 fn report_event(db: State, id: Str, report: Report) -> Event {

@@ -22,7 +22,7 @@ test "the history has what's over, newest first, and can be searched by element 
     expect tab.texts(css("tbody tr")) == [
       "Mar 4, 2027, 9:00 AM Contamination A spill Bo Pb",
       "Mar 3, 2027, 9:00 AM Sulfide Bo S",
-      "Mar 2, 2027, 9:00 AM New tube Mia",
+      "Mar 2, 2027, 9:00 AM New tube Unconfirmed Mia",
       "Mar 1, 2027, 10:00 AM Salts Ann Li Na",
     ]
 
@@ -71,7 +71,7 @@ test "a report that its author withdraws stays in the history, even once the tub
     move_clock(48h)
     lab.bo.send(Server.reports.withdraw(id))
     expect lab.ann.open_tab("/tubes/{lab.tube}").texts(css("tbody tr")) == [
-      "Mar 2, 2027, 9:00 AM New tube Mia",
+      "Mar 2, 2027, 9:00 AM New tube Unconfirmed Mia",
       "Mar 1, 2027, 9:00 AM Contamination A spill Withdrawn by Bo on Mar 3, 2027, 9:00 AM Bo Pb",
     ]
   })
@@ -98,20 +98,36 @@ fn Word.written(self) -> Text {
 
 fn sentence(words: [Word]) -> Text { words.map(word => word.written()).join(" ") }
 
+type MarkName = unconfirmed | done | withdrawn
+
+// A mark, and the words that the page gives it.
+fn as_shown(name: MarkName, person: Text, why: [Word]) -> (Mark, Text) {
+  signature = Signature { person, at: march(1, 10), reason: sentence(why) }
+  match name {
+    :unconfirmed => (:unconfirmed, "Unconfirmed")
+    :done => (:done(signature), "Done by {person}")
+    :withdrawn => (:withdrawn(signature), "Withdrawn by {person} {sentence(why)}")
+  }
+}
+
 test "a row is found by all that it shows" (
   kind: Kind,
   words: List<Word>,
   person: Text,
-  withdrawal: (Text, List<Word>)?,
+  marked: (MarkName, Text, List<Word>)?,
 ) {
   text = sentence(words)
-  withdrawn = withdrawal.map(((by_whom, why)) => Withdrawn {
-    person: by_whom,
-    at: march(1, 10),
-    reason: sentence(why),
-  })
+  mark = marked.map(((name, by_whom, why)) => as_shown(name, by_whom, why))
+  event = Event {
+    id: "",
+    kind,
+    at: march(1, 9),
+    text,
+    person,
+    left: [:lithium],
+    mark: mark.map(it => copy it.0),
+  }
 
-  event = Event { id: "", kind, at: march(1, 9), text, person, left: [:lithium], withdrawn }
   badge = match kind {
     :run => ""
     :replacement => "New tube"
@@ -119,8 +135,7 @@ test "a row is found by all that it shows" (
   }
 
   // The table cuts a long search short, so this asks for a word at a time.
-  mark = withdrawn.map(it => "Withdrawn by {it.person} {it.reason}") else ""
-  shown = "{badge} {text} {mark} {person} Li"
+  shown = "{badge} {text} {mark.map(it => copy it.1) else ""} {person} Li"
   for search in shown.words() {
     expect Query { search }.search_words().all(word => event.mentions(word))
   }

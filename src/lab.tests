@@ -2,9 +2,11 @@
 import calls { CallError, Seen }
 import test_tabs { BrowserTab, open_blank_tab }
 import time
-import server/scenarios { TestClient }
+import server/scenarios { TestClient, move_clock }
+import extra/data_table { Query }
 import ./account { joined, sign_in_by_form }
 import ./booking { Booking, Hours, Plan }
+import ./history
 import ./people { invited }
 import ./replacements
 import ./timeline { Celsius, Elements, Sample, SampleName, Span }
@@ -68,4 +70,25 @@ pub fn refusal<T>(call: fn() -> T fails CallError) -> Text {
 // Has the manager schedule a replacement, which takes two hours.
 pub fn Lab.replace_tube(self, start: Moment) -> Text {
   @mia.send(Server.replacements.schedule(@tube, start, 2, ""))
+}
+
+// Sets the clock to that moment, or just after it.
+pub fn go_to(at: Moment) { move_clock(at - Clock.now()) }
+
+// The ids of the rows in the tube's history that a search finds, newest first.
+pub fn Lab.found_by(self, search: Str) -> List<Text> {
+  @bo.send(Server.history.of_tube(@tube, Query { search })).rows.map(it => copy it.id)
+}
+
+// Each of these is an id.
+pub data Week { salt: Text, replacement: Text, early: Text, late: Text }
+
+// Bo's run leaves sodium, and after a replacement, Ann has two that can't tolerate it.
+pub fn Lab.book_usual_week(self) -> Week {
+  Week {
+    salt: reserve(@bo, plan(@tube, march(1, 10), "Salt", leaves: [:sodium])),
+    replacement: @replace_tube(march(2, 9)),
+    early: reserve(@ann, plan(@tube, march(3, 9), "Early", leaves: [:lithium], avoids: [:sodium])),
+    late: reserve(@ann, plan(@tube, march(8, 9), "Late", leaves: [:lithium], avoids: [:sodium])),
+  }
 }

@@ -1,9 +1,10 @@
-// A manager schedules a tube's replacements, and removes those that nobody else needs.
+// A manager schedules a tube's replacements, removes those that nobody else needs, and says whether
+// they were made.
 import calls { Seen }
 import server/backend { Staff, Tx }
 import ./access
 import ./refusals
-import ./state { State }
+import ./state { Confirmation, State }
 import ./timeline { Remark, Replacement, Run, Span }
 
 pub type Downtime = Int where 1 <= it <= 72, "Enter a whole number of hours, from 1 to 72."
@@ -92,4 +93,13 @@ fn remove_runs(edit db: State, ids: [Text]) {
     db.runs.remove(id)
     db.notes.remove(id)
   }
+}
+
+// ## Whether it was made
+
+// A replacement that has begun can't change, so its id says which one was seen.
+export mutation confirm(_manager: Staff, edit db: State, edit tx: Tx, id: Text) {
+  _ = access.begun_replacement(db, tx.now, id)
+  if db.confirmations.has(id) { return }
+  db.confirmations.insert(id, Confirmation { manager_id: tx.user_id, at: tx.now })
 }

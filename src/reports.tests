@@ -85,8 +85,9 @@ test "if two people withdraw a report at once, the history has just one of them"
     })
 
     rows = lab.ann.send(Server.history.of_tube(lab.tube, Query {})).rows
-    marks = rows.filter_map(row => row.withdrawn.map(it => "{it.person}: {it.reason}"))
-    expect rows.size == 1 and (marks == ["Bo: "] or marks == ["Mia: Duplicate"])
+    expect rows.size == 1
+      and rows[0].mark is some(:withdrawn(it))
+      and ["Bo: ", "Mia: Duplicate"].has("{it.person}: {it.reason}")
   })
 }
 

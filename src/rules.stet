@@ -17,6 +17,7 @@ pub State is saved_state.Stored {
       reports: _,
       cancellations: _,
       endings: _,
+      confirmations: _,
       withdrawals: _,
       notes,
     } = after
@@ -45,6 +46,7 @@ pub State is saved_state.Stored {
     booking_rules(before, after, edit tx)
     saved_run_rules(before, after, edit tx)
     replacement_rules(before, after, edit tx)
+    mark_rules(before, after, edit tx)
     report_rules(before, after, edit tx)
 
     // No mutation can give a tube two things to do at once, or let one run spoil another.
@@ -194,6 +196,24 @@ fn replacement_rules(before: State, after: State, edit tx: saved_state.Tx) {
 
   kept_needed = tx.keeps_rule("a replacement stays while a run depends on it", none_needed)
   proved require kept_needed
+}
+
+fn mark_rules(before: State, after: State, edit tx: saved_state.Tx) {
+  are_managed = after.confirmations.all_changes(before.confirmations, (_, _, _) => is_manager(tx))
+  kept_managed = tx.keeps_rule("only a manager marks a replacement", are_managed)
+  proved require kept_managed
+
+  are_confirmed = after.confirmations.all_changes(before.confirmations, (id, old_one, new_one) => {
+    old_one is none
+      and new_one == Confirmation { manager_id: tx.user_id, at: tx.now }
+      and (before.replacements.get(id)?.span.start else tx.now) < tx.now
+  })
+
+  kept_confirmed = tx.keeps_rule(
+    "a replacement that has begun is confirmed once, with who and when",
+    are_confirmed,
+  )
+  proved require kept_confirmed
 }
 
 fn report_rules(before: State, after: State, edit tx: saved_state.Tx) {

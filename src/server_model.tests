@@ -274,7 +274,8 @@ fn Trial.check_reports(self) {
   expect shown.size == expected.size
   for report in expected {
     row = shown.first_where(it => it.id == report.id) else panic("it has left the history")
-    expect row.left == report.leaves and (row.withdrawn?.person else "") == report.person
+    withdrawer = if row.mark is some(:withdrawn(it)) { copy it.person } else { "" }
+    expect row.left == report.leaves and withdrawer == report.person
   }
 }
 

@@ -47,6 +47,9 @@ pub ReplacementIndexes is store.Indexes<Text, Replacement> {
   fn add_keys(edit self, _id: Text, replacement: Replacement) { @tube.add(replacement.tube_id) }
 }
 
+// A manager's word that a replacement was made. One that has begun is unconfirmed without it.
+pub data Confirmation { manager_id: Text, at: Moment }
+
 pub data ReportIndexes { tube: store.Index<Text> }
 
 pub ReportIndexes is store.Indexes<Text, Report> {
@@ -75,6 +78,9 @@ pub type State {
   pub reports: store.Table<Text, Report, store.InMemory, ReportIndexes> = store.Table(),
   pub cancellations: store.Table<Text, Notice> = store.Table(),  // by run id
   pub endings: store.Table<Text, Notice> = store.Table(),  // by run id, with the run as it ended
+
+  // By replacement id.
+  pub confirmations: store.Table<Text, Confirmation> = store.Table(),
 
   // By report id. A report moves here as it's withdrawn.
   pub withdrawals: store.Table<Text, Withdrawal, store.InMemory, WithdrawalIndexes> = store.Table(),

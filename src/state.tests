@@ -25,6 +25,8 @@ fn sample_state() -> State {
 
   sample.notes.insert("salt", Private("ann", "Recipe"))
   sample.replacements.insert("done", replacement_at(6, 8))
+  sample.replacements.insert("checked", replacement_at(0, 1))
+  sample.confirmations.insert("checked", Confirmation { manager_id: "mia", at: hour(2) })
   sample.replacements.insert("spare", replacement_at(80, 82))
   sample.replacements.insert("new", replacement_at(30, 32))
   sample.runs.insert("pure", Run { ..run_at(50, 60, avoids: [:sodium]), owner_id: "bo" })
@@ -132,6 +134,25 @@ test "a replacement stays while a run depends on it" {
   expect broken_rule("mia", db => db.replacements.remove("spare")) is none
   expect broken_rule("mia", db => db.replacements.remove("new")) == rule
   expect broken_rule("mia", db => db.replacements.put("new", replacement_at(64, 66))) == rule
+}
+
+test "only a manager marks a replacement" {
+  rule = "only a manager marks a replacement"
+  expect broken_rule("mia", db => confirm(edit db)) is none
+  expect broken_rule("ann", db => confirm(edit db, signed: "ann")) == rule
+}
+
+test "a replacement that has begun is confirmed once, with who and when" {
+  rule = "a replacement that has begun is confirmed once, with who and when"
+  id = each("awaited", "checked", "unknown")
+  expect broken_rule("mia", db => confirm(edit db, id: id)) == rule
+  expect broken_rule("mia", db => confirm(edit db, signed: "ann")) == rule
+  expect broken_rule("mia", db => confirm(edit db, at: 14)) == rule
+  expect broken_rule("mia", db => db.confirmations.remove("checked")) == rule
+}
+
+fn confirm(edit db: State, id: Str = "done", signed: Str = "mia", at: Int = 15) {
+  db.confirmations.put(id, Confirmation { manager_id: signed, at: hour(at) })
 }
 
 test "only its owner changes a run, unless a manager stops it and tells them" {

@@ -2,8 +2,10 @@
 import calls
 import locale
 import extra/data_table { DataTable, Query }
-import ../../src/history { Event, Withdrawn }
+import ../../src/history { Event, Mark, Signature }
 import ./element_views { Symbols }
+import ./replacement_marks { ConfirmButton }
+import ./when
 
 pub view History(tube_id: Text) {
   var query = Query { page_size: 10 }
@@ -35,7 +37,7 @@ pub view History(tube_id: Text) {
           "text" => <What past={past}/>
           "left" => <Symbols
             list={past.left}
-            class={if past.withdrawn is not none { "withdrawn" }}
+            class={if past.mark is some(:withdrawn(_)) { "withdrawn" }}
           />
           else => "{past.person}"
         }
@@ -50,13 +52,29 @@ view What(past: Event) {
     :replacement => <span><span class="badge success">"New tube"</span>" {past.text}"</span>
     :report => <span><span class="badge warning">"Contamination"</span>" {past.text}"</span>
   }
-  if past.withdrawn is some(withdrawn) { <WithdrawnMark withdrawn={withdrawn}/> }
+  if past.mark is some(mark) { <MarkLine mark={mark}/> }
+  if not past.allowed.is_empty() { <Actions past={past}/> }
 }
 
-view WithdrawnMark(withdrawn: Withdrawn) {
-  <div class="withdrawal">
-    <span class="badge">"Withdrawn"</span>
-    " by {withdrawn.person} on {locale.date_time(withdrawn.at)}"
-    if not withdrawn.reason.is_blank() { ": {withdrawn.reason}" }
+view MarkLine(mark: Mark) {
+  <div class="mark">
+    match mark {
+      :unconfirmed => <span class="badge warning">"Unconfirmed"</span>
+      :done(it) => { <span class="badge success">"Done"</span><Signed signature={it}/> }
+      :withdrawn(it) => { <span class="badge">"Withdrawn"</span><Signed signature={it}/> }
+    }
+  </div>
+}
+
+view Signed(signature: Signature) {
+  " by {signature.person} on {locale.date_time(signature.at)}"
+  if not signature.reason.is_blank() { ": {signature.reason}" }
+}
+
+view Actions(past: Event) {
+  live name = "the {past.kind.name} on {when.day_and_time(past.at)}"
+
+  <div class="row actions">
+    if past.allowed.has(:confirm) { <ConfirmButton id={past.id} name={@name}/> }
   </div>
 }

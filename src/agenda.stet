@@ -23,13 +23,11 @@ pub type Item = run(ShownRun) | replacement(PlannedReplacement)
 // The soonest is first.
 export query of_tube(user: User, db: State, now: Now, id: Text) -> List<Item> {
   // Who needs a replacement that's under way depends on what the old tube held.
-  spans = db.upkeep(id).replacements.map((_, it) => it.span)
-  under_way = spans.first_where(span => span.has_begun(now) and now < span.end)
-  tube = db.timeline_since(id, under_way?.start else now)
+  tube = db.timeline_since(id, db.being_replaced_since(id, now) else now)
   var items = List<(Moment, Item)>()
   for run_id, run in tube.runs {
     if now < run.span.end {
-      items.push((run.span.start, :run(runs.shown(db, user, now, run_id, run))))
+      items.push((run.span.start, :run(runs.shown(db, user, now, tube, run_id, run))))
     }
   }
 

@@ -5,24 +5,25 @@ import ./access { RunAction, Stage }
 import ./account { name_of }
 import ./booking { Booking, Plan }
 import ./state { State }
-import ./timeline { Run }
+import ./timeline { Run, Timeline }
 
-// `at_risk_from` is the reported elements that the sample can't tolerate.
+// `harmful` is the elements that it meets and can't tolerate.
 pub data ShownRun {
   booking: Booking,
   tube_name: Text,
   owner: Text,
   is_mine: Bool,
   stage: Stage,
-  at_risk_from: List<Element>,
+  harmful: List<Element>,
 }
 
-pub fn shown(db: State, user: User, now: Moment, id: Str, run: Run) -> ShownRun {
+// `tube` is the run's timeline, which has to reach back to the run.
+pub fn shown(db: State, user: User, now: Moment, tube: Timeline, id: Str, run: Run) -> ShownRun {
   claim if succeeds {
     result.booking.id == id
       and result.is_mine == (run.owner_id == user.id)
       and (every element: Element {
-        result.at_risk_from.has(element) == db.threatens(element, run)
+        result.harmful.has(element) == db.threatens(element, Text(id), run)
       })
   }
 
@@ -32,7 +33,7 @@ pub fn shown(db: State, user: User, now: Moment, id: Str, run: Run) -> ShownRun 
     owner: name_of(db, run.owner_id),
     is_mine: run.owner_id == user.id,
     stage: access.stage(run.span, now),
-    at_risk_from: db.upkeep(run.tube_id).risks_to(run),
+    harmful: tube.harmful_to(id, run),
   }
 }
 
@@ -62,7 +63,7 @@ export query details(user: User, db: State, now: Now, id: Text) -> RunDetails {
   })
 
   RunDetails {
-    run: shown(db, user, now, id, run),
+    run: shown(db, user, now, tube, id, run),
     plan: booking.as_plan(run),
     held_before: db.timeline_since(run.tube_id, run.span.start).contents(run.span.start),
     relies_on: if is_needed { replaced } else { none },
@@ -72,6 +73,12 @@ export query details(user: User, db: State, now: Now, id: Text) -> RunDetails {
 
 // The earliest is first.
 export query mine(user: User, db: State, now: Now) -> List<ShownRun> {
-  own = db.runs.all_with_key(it => it.owner, user.id).to_list()
-  own.map(((id, run)) => shown(db, user, now, id, run)).sorted_by(it => it.booking.span.start)
+  own = db.tubes_used_by(user.id).flat_map(tube_id => {
+    tube = db.timeline(tube_id)
+    tube.runs
+      .filter((_, run) => run.owner_id == user.id)
+      .map((id, run) => shown(db, user, now, tube, id, run))
+  })
+
+  own.sorted_by(it => (it.booking.span.start, it.booking.id[..]))
 }

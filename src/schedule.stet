@@ -59,7 +59,7 @@ fn lane(db: State, user: User, now: Moment, tube: ListedTube, week: Span) -> Lan
   Lane {
     tube,
     runs: in_week
-      .map((id, run) => runs.shown(db, user, now, id, run))
+      .map((id, run) => runs.shown(db, user, now, timeline, id, run))
       .sorted_by(it => it.booking.span.start),
     replacements: replacements.sorted_by(span => span.start),
     phases: phases(timeline, week),

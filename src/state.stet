@@ -160,18 +160,16 @@ pub fn State.timeline_since(self, tube_id: Str, from: Moment, without: Text? = n
   recent
 }
 
-// A tube's replacements and reports, which are few, without its runs.
-pub fn State.upkeep(self, tube_id: Str) -> Timeline {
-  claim every at: Moment {
-    every element: Element {
-      result.was_reported(element, at) == @was_reported(tube_id, element, at)
-    }
-  }
+// The start of the replacement that's under way in this tube, if any is.
+pub fn State.being_replaced_since(self, tube_id: Str, now: Moment) -> Moment? {
+  spans = @replacements.all_with_key(it => it.tube, tube_id).values().map(it => it.span)
+  spans.first_where(span => span.has_begun(now) and now < span.end)?.start
+}
 
-  Timeline {
-    replacements: @replacements.all_with_key(it => it.tube, tube_id).to_map(),
-    reports: @reports.all_with_key(it => it.tube, tube_id).to_map(),
-  }
+// The ids of the tubes in which this person has a run, past or planned.
+pub fn State.tubes_used_by(self, owner_id: Str) -> List<Text> {
+  own = @runs.all_with_key(it => it.owner, owner_id).values()
+  @tubes.all().keys().filter(tube_id => own.any(run => run.tube_id == tube_id))
 }
 
 pub fn State.unfinished_runs(self, tube_id: Str, now: Moment) -> List<Run> {

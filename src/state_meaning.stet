@@ -42,9 +42,9 @@ pub spec fn State.holds_just(self, tube_id: Str, held: [Element], at: Moment) ->
   every element: Element { held.has(element) == @holds(tube_id, element, at, none) }
 }
 
-// Someone has reported this element, and it will reach a run that can't tolerate it.
-pub spec fn State.threatens(self, element: Element, run: Run) -> Bool {
-  run.sample.avoids.has(element) and @was_reported(run.tube_id, element, run.span.end)
+// The run can't tolerate this element, and a report or another run has put it in the run's way.
+pub spec fn State.threatens(self, element: Element, id: Text, run: Run) -> Bool {
+  run.sample.avoids.has(element) and @holds(run.tube_id, element, run.span.end, id)
 }
 
 // The run has that time to itself, nothing in the tube spoils it, and it spoils no later run.

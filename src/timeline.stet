@@ -105,19 +105,43 @@ pub fn Timeline.endangers(self, report: Report, run: Run) -> Bool {
   @lingers(report.at, run.span.end) and run.sample.is_harmed_by(report.found)
 }
 
-// The reported elements that would spoil this run.
-pub fn Timeline.risks_to(self, run: Run) -> List<Element> {
-  claim every element: Element {
-    result.has(element) == (run.sample.avoids.has(element) and @was_reported(element, run.span.end))
-  }
+// ## A run that's in the book
 
-  elements.tidy(run.sample.avoids).filter(element => @has_report_of(element, run.span.end))
+// Just the other runs and the reports that leave something in the way of the run that has this id.
+// A tube only gains elements while a run is in it, so one look at the run's end covers all of it.
+pub fn Timeline.threats_to(self, id: Str, run: Run) -> Timeline {
+  end = run.span.end
+  replaced = @last_replaced(end)
+  Timeline {
+    runs: @runs.filter((other_id, other) => {
+      (replaced else other.span.start) <= other.span.start < end
+        and other_id != id
+        and run.sample.is_harmed_by(other.sample.leaves)
+    }),
+    reports: @reports.filter((_, report) => {
+      (replaced else report.at) <= report.at < end and run.sample.is_harmed_by(report.found)
+    }),
+  }
 }
 
-pub fn Timeline.is_at_risk(self, run: Run) -> Bool {
-  claim result == any element in run.sample.avoids { @was_reported(element, run.span.end) }
+// The elements that the run meets and can't tolerate, apart from its own residue.
+pub fn Timeline.harmful_to(self, id: Str, run: Run) -> List<Element> {
+  claim every element: Element {
+    result.has(element)
+      == (run.sample.avoids.has(element) and @holds_besides(id, element, run.span.end))
+  }
 
-  @reports.any((_, report) => @endangers(report, run))
+  threats = @threats_to(id, run)
+  elements.tidy(run.sample.avoids).filter(element => {
+    threats.runs.any((_, other) => other.sample.leaves.has(element))
+      or threats.reports.any((_, report) => report.found.has(element))
+  })
+}
+
+pub fn Timeline.is_harmed(self, id: Str, run: Run) -> Bool {
+  claim result == any element in run.sample.avoids { @holds_besides(id, element, run.span.end) }
+
+  not @harmful_to(id, run).is_empty()
 }
 
 // ## Adding a run

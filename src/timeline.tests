@@ -174,3 +174,17 @@ test "a run depends on a replacement just if removing it would spoil the run" (s
     expect tube.dependents(id) == spoiled
   }
 }
+
+test "a run is harmed by what reports and other runs put in its way, and not by its own residue" {
+  var tube = sample_timeline()
+  fussy = run_at(40, 44, leaves: [:iron], avoids: [:sodium, :sulfur, :iron, :lithium, :lead, :tin])
+  tube.runs["fussy"] = fussy
+  tube.reports["during"] = report_at(43, [:lead])
+  tube.reports["after"] = report_at(44, [:tin])
+  expect tube.harmful_to("fussy", fussy) == [:lead]
+
+  tube.replacements.clear()
+  expect tube.harmful_to("fussy", fussy) == [:sodium, :sulfur, :lead]
+  tube.runs["rust"] = run_at(0, 1, leaves: [:iron])
+  expect tube.harmful_to("fussy", fussy) == [:sodium, :sulfur, :iron, :lead]
+}

@@ -22,6 +22,17 @@ pub spec fn Timeline.holds(self, element: Element, at: Moment) -> Bool {
   @was_left(element, at) or @was_reported(element, at)
 }
 
+// The same, leaving out what the run with this id left.
+pub spec fn Timeline.holds_besides(self, run_id: Str, element: Element, at: Moment) -> Bool {
+  @was_reported(element, at)
+    or (any id, run in @runs {
+      id != run_id
+        and run.sample.leaves.has(element)
+        and run.span.start < at
+        and @is_same_tube(run.span.start, at)
+    })
+}
+
 pub spec fn Timeline.changes_at(self, at: Moment) -> Bool {
   (any _, run in @runs { run.span.start == at })
     or (any _, replacement in @replacements { replacement.span.start == at })

@@ -50,7 +50,7 @@ spec fn lists(shown: [ShownRun], id: Str) -> Bool {
 spec fn is_at_risk(db: State, id: Str, now: Moment) -> Bool {
   db.runs.row(id) is some(run)
     and now < run.span.end
-    and (any element in run.sample.avoids { db.threatens(element, run) })
+    and (any element in run.sample.avoids { db.threatens(element, Text(id), run) })
 }
 
 // True of every run, since a run is only booked in a tube that's there, and no tube is deleted.
@@ -71,38 +71,12 @@ fn all_at_risk(db: State, user: User, now: Moment) -> List<ShownRun> {
     }
   }
 
-  ids = ids_at_risk(db, now)
-  shown = ids.map(id => runs.shown(db, user, now, id, access.run(db, id)))
-  prove every id: Text { lists(shown, id) == ids.has(id) }
-  shown
+  db.tubes.all().keys().flat_map(tube_id => at_risk_in(db, user, now, tube_id))
 }
 
-fn ids_at_risk(db: State, now: Moment) -> List<Text> {
-  claim every id: Text {
-    result.has(id) == (is_at_risk(db, id, now) and has_tube(db, id))
-  }
-
-  tube_ids = db.tubes.all().keys()
-  var found = List<Text>()
-  for done, tube_id in tube_ids {
-    invariant every id: Text {
-      found.has(id)
-        == (is_at_risk(db, id, now)
-          and db.runs.row(id) is some(run)
-          and tube_ids[..done].has(run.tube_id))
-    }
-
-    found.append(at_risk_in(db, tube_id, now))
-  }
-
-  found
-}
-
-fn at_risk_in(db: State, tube_id: Str, now: Moment) -> List<Text> {
-  claim every id: Text {
-    result.has(id) == (db.runs.row(id)?.tube_id == tube_id and is_at_risk(db, id, now))
-  }
-
+fn at_risk_in(db: State, user: User, now: Moment, tube_id: Str) -> List<ShownRun> {
   tube = db.timeline_since(tube_id, now)
-  tube.runs.filter((_, run) => now < run.span.end and tube.is_at_risk(run)).keys()
+  tube.runs
+    .filter((id, run) => now < run.span.end and tube.is_harmed(id, run))
+    .map((id, run) => runs.shown(db, user, now, tube, id, run))
 }

@@ -34,7 +34,7 @@ view RunScreen(id: Text) at "/runs/{id}" in Shell {
     if @details.allowed.has(:cancel) { <CancelButton run={@run}/> }
     if @details.allowed.has(:end_early) { <EndButton run={@run}/> }
   </header>
-  if not @run.at_risk_from.is_empty() { <RiskAlert run={@run}/> }
+  if not @run.harmful.is_empty() { <RiskAlert run={@run}/> }
   <div class="columns">
     <RunFacts details={@details}/>
     if @own_notes is some(text) { <NotesForm run_id={id} text={text}/> }
@@ -45,7 +45,7 @@ view RiskAlert(run: ShownRun) {
   <p class="alert danger">
     <Icon name={icons.triangle_alert}/>
     <span>
-      "This sample can't tolerate {elements.in_words(run.at_risk_from)}, which someone reported in the tube after it was reserved. "
+      "This sample can't tolerate {elements.in_words(run.harmful)}, which someone reported in the tube after it was reserved. "
       if run.stage is :planned {
         "It needs another tube, or this one replaced before it starts."
       } else {

@@ -4,7 +4,7 @@ import ./element_views { Symbols }
 import ./when
 
 pub fn is_at_risk(run: ShownRun) -> Bool {
-  run.stage is not :finished and not run.at_risk_from.is_empty()
+  run.stage is not :finished and not run.harmful.is_empty()
 }
 
 pub view StageBadge(run: ShownRun) {

@@ -18,7 +18,7 @@ view AtRisk(run: ShownRun) {
   <div class="alert danger notice">
     <Icon name={icons.triangle_alert}/>
     <p>
-      "{@whose} “{run.booking.sample.name}” on {when.day_of(run.booking.span.start)} is at risk: {elements.in_words(run.at_risk_from)} turned up in {run.tube_name}."
+      "{@whose} “{run.booking.sample.name}” on {when.day_of(run.booking.span.start)} is at risk: {elements.in_words(run.harmful)} turned up in {run.tube_name}."
     </p>
     if not run.is_mine {
       <a href="/tubes/{run.booking.tube_id}">"See the tube"</a>

@@ -15,9 +15,9 @@ pub type Kind = run | replacement | report
 pub data Signature { person: Text, at: Moment, reason: Text = "" }
 
 // What has become of a replacement or a report.
-pub type Mark = unconfirmed | done(Signature) | withdrawn(Signature)
+pub type Mark = unconfirmed | done(Signature) | skipped(Signature) | withdrawn(Signature)
 
-pub type Action = confirm
+pub type Action = confirm | skip
 
 // `text` is a run's sample, or else the remark. `left` is what went into the tube, or what a report
 // said had, if that has been withdrawn. `allowed` is what the user may do to it.
@@ -71,6 +71,7 @@ fn Mark.words(self) -> Text {
   match self {
     :unconfirmed => "unconfirmed"
     :done(it) => "done by {it.person}"
+    :skipped(it) => "skipped by {it.person} {it.reason}"
     :withdrawn(it) => "withdrawn by {it.person} {it.reason}"
   }
 }
@@ -92,8 +93,23 @@ fn events(db: State, user: User, tube_id: Str, now: Moment) -> List<Event> {
     Event {
       ..replacement_event(db, id, it),
       mark: done else Mark.unconfirmed,
-      allowed: if access.is_manager(user) and done is none { [:confirm] } else { [] },
+      allowed: if not access.is_manager(user) {
+        []
+      } else if done is none {
+        [:confirm, :skip]
+      } else {
+        [:skip]
+      },
     }
+  })
+
+  skips = db.skips.all_with_key(it => it.tube, tube_id).to_map().map((id, it) => Event {
+    ..replacement_event(db, id, it.replacement),
+    mark: Mark.skipped(Signature {
+      person: name_of(db, it.manager_id),
+      at: it.at,
+      reason: it.reason,
+    }),
   })
 
   reports = tube.reports.map((id, report) => report_event(db, id, report))
@@ -106,7 +122,7 @@ fn events(db: State, user: User, tube_id: Str, now: Moment) -> List<Event> {
     }),
   })
 
-  runs + replacements + reports + withdrawals
+  runs + replacements + skips + reports + withdrawals
 }
 
 fn replacement_event(db: State, id: Str, replacement: Replacement) -> Event {

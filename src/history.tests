@@ -98,7 +98,7 @@ fn Word.written(self) -> Text {
 
 fn sentence(words: [Word]) -> Text { words.map(word => word.written()).join(" ") }
 
-type MarkName = unconfirmed | done | withdrawn
+type MarkName = unconfirmed | done | skipped | withdrawn
 
 // A mark, and the words that the page gives it.
 fn as_shown(name: MarkName, person: Text, why: [Word]) -> (Mark, Text) {
@@ -106,6 +106,7 @@ fn as_shown(name: MarkName, person: Text, why: [Word]) -> (Mark, Text) {
   match name {
     :unconfirmed => (:unconfirmed, "Unconfirmed")
     :done => (:done(signature), "Done by {person}")
+    :skipped => (:skipped(signature), "Skipped by {person} {sentence(why)}")
     :withdrawn => (:withdrawn(signature), "Withdrawn by {person} {sentence(why)}")
   }
 }

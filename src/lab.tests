@@ -4,8 +4,10 @@ import test_tabs { BrowserTab, open_blank_tab }
 import time
 import server/scenarios { TestClient, move_clock }
 import extra/data_table { Query }
+import ../share/elements
 import ./account { joined, sign_in_by_form }
 import ./booking { Booking, Hours, Plan }
+import ./contents
 import ./history
 import ./people { invited }
 import ./replacements
@@ -74,6 +76,15 @@ pub fn Lab.replace_tube(self, start: Moment) -> Text {
 
 // Sets the clock to that moment, or just after it.
 pub fn go_to(at: Moment) { move_clock(at - Clock.now()) }
+
+pub fn Lab.skip(self, replacement_id: Str) {
+  @mia.send(Server.replacements.skip(replacement_id, "No tube in stock"))
+}
+
+// What the tube holds at that moment, or else now.
+pub fn Lab.held(self, at: Moment? = none) -> Text {
+  elements.in_words(@bo.send(Server.contents.of_tube(@tube, at)).contents.held)
+}
 
 // The ids of the rows in the tube's history that a search finds, newest first.
 pub fn Lab.found_by(self, search: Str) -> List<Text> {

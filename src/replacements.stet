@@ -4,7 +4,7 @@ import calls { Seen }
 import server/backend { Staff, Tx }
 import ./access
 import ./refusals
-import ./state { Confirmation, State }
+import ./state { Confirmation, Skip, State }
 import ./timeline { Remark, Replacement, Run, Span }
 
 pub type Downtime = Int where 1 <= it <= 72, "Enter a whole number of hours, from 1 to 72."
@@ -99,7 +99,17 @@ fn remove_runs(edit db: State, ids: [Text]) {
 
 // A replacement that has begun can't change, so its id says which one was seen.
 export mutation confirm(_manager: Staff, edit db: State, edit tx: Tx, id: Text) {
+  if db.skips.has(id) { fail calls.invalid("That replacement was skipped, and that's final.") }
   _ = access.begun_replacement(db, tx.now, id)
   if db.confirmations.has(id) { return }
   db.confirmations.insert(id, Confirmation { manager_id: tx.user_id, at: tx.now })
+}
+
+// That it wasn't made is a fact, so this is accepted even if it harms someone's run.
+export mutation skip(_manager: Staff, edit db: State, edit tx: Tx, id: Text, reason: Remark) {
+  if db.skips.has(id) { return }
+  replacement = access.begun_replacement(db, tx.now, id)
+  if reason.is_blank() { fail calls.invalid("Say why it was skipped.", field: "reason") }
+  db.skips.insert(id, Skip { replacement, manager_id: tx.user_id, at: tx.now, reason })
+  db.replacements.remove(id)
 }

@@ -18,6 +18,7 @@ pub State is saved_state.Stored {
       cancellations: _,
       endings: _,
       confirmations: _,
+      skips: _,
       withdrawals: _,
       notes,
     } = after
@@ -49,7 +50,8 @@ pub State is saved_state.Stored {
     mark_rules(before, after, edit tx)
     report_rules(before, after, edit tx)
 
-    // No mutation can give a tube two things to do at once, or let one run spoil another.
+    // No mutation can give a tube two things to do at once, or let one run spoil another unless a
+    // replacement between them was skipped.
     if not tx.skips_proof {
       proved require if before.is_sound() { after.is_sound() }
 
@@ -172,11 +174,12 @@ fn replacement_rules(before: State, after: State, edit tx: saved_state.Tx) {
   kept_managed = tx.keeps_rule("only a manager schedules or removes a replacement", are_managed)
   proved require kept_managed
 
-  are_ahead = after.replacements.all_changes(before.replacements, (_, old_one, new_one) => {
+  are_ahead = after.replacements.all_changes(before.replacements, (id, old_one, new_one) => {
+    if new_one is none and is_skipped(after, id, old_one) { return true }
     (old_one?.span.start else tx.now) >= tx.now and (new_one?.span.start else tx.now) >= tx.now
   })
 
-  kept_ahead = tx.keeps_rule("only a replacement that's still to come can change", are_ahead)
+  kept_ahead = tx.keeps_rule("a replacement that has begun can only be skipped", are_ahead)
   proved require kept_ahead
 
   all_fit = after.replacements.all_changes(before.replacements, (id, _, new_one) => {
@@ -190,6 +193,7 @@ fn replacement_rules(before: State, after: State, edit tx: saved_state.Tx) {
   // The manager's own runs may go with it.
   none_needed = after.replacements.all_changes(before.replacements, (id, old_one, _) => {
     removed = old_one else return true
+    if is_skipped(after, id, old_one) { return true }
     dependents = before.timeline(removed.tube_id).dependents(id)
     dependents.all((run_id, run) => run.owner_id == tx.user_id and not after.runs.has(run_id))
   })
@@ -198,8 +202,13 @@ fn replacement_rules(before: State, after: State, edit tx: saved_state.Tx) {
   proved require kept_needed
 }
 
+fn is_skipped(db: State, id: Str, replacement: Replacement?) -> Bool {
+  db.skips.get(id) is some(skip) and replacement == skip.replacement
+}
+
 fn mark_rules(before: State, after: State, edit tx: saved_state.Tx) {
   are_managed = after.confirmations.all_changes(before.confirmations, (_, _, _) => is_manager(tx))
+    and after.skips.all_changes(before.skips, (_, _, _) => is_manager(tx))
   kept_managed = tx.keeps_rule("only a manager marks a replacement", are_managed)
   proved require kept_managed
 
@@ -214,6 +223,28 @@ fn mark_rules(before: State, after: State, edit tx: saved_state.Tx) {
     are_confirmed,
   )
   proved require kept_confirmed
+
+  are_final = after.skips.all_old_rows(before.skips, _ => false)
+    and after.replacements.all_changes(before.replacements, (id, _, new_one) => {
+      new_one is none or not after.skips.has(id)
+    })
+
+  kept_final = tx.keeps_rule("a skipped replacement stays skipped, and in the history", are_final)
+  proved require kept_final
+
+  are_true = after.skips.all_changes(before.skips, (id, _, skip) => {
+    it = skip else return true
+    before.replacements.get(id) == it.replacement
+      and it.replacement.span.start < tx.now
+      and not after.replacements.has(id)
+      and it.manager_id == tx.user_id
+      and it.at == tx.now
+      and not it.reason.is_blank()
+  })
+
+  kept_true =
+    tx.keeps_rule("a skip takes out a begun replacement, with who, when and why", are_true)
+  proved require kept_true
 }
 
 fn report_rules(before: State, after: State, edit tx: saved_state.Tx) {

@@ -7,7 +7,8 @@ import ./booking { Booking, Plan }
 import ./state { State }
 import ./timeline { Run, Timeline }
 
-// `harmful` is the elements that it meets and can't tolerate.
+// `harmful` is the elements that it meets and can't tolerate, and `skipped` is the start of each
+// skipped replacement that would have taken some of them away.
 pub data ShownRun {
   booking: Booking,
   tube_name: Text,
@@ -15,6 +16,7 @@ pub data ShownRun {
   is_mine: Bool,
   stage: Stage,
   harmful: List<Element>,
+  skipped: List<Moment>,
 }
 
 // `tube` is the run's timeline, which has to reach back to the run.
@@ -27,13 +29,16 @@ pub fn shown(db: State, user: User, now: Moment, tube: Timeline, id: Str, run: R
       })
   }
 
+  harmful = tube.harmful_to(id, run)
+  since = if harmful.is_empty() { none } else { tube.harmful_since(id, run) }
   ShownRun {
     booking: booking.as_booking(id, run),
     tube_name: access.tube(db, run.tube_id).details.name,
     owner: name_of(db, run.owner_id),
     is_mine: run.owner_id == user.id,
     stage: access.stage(run.span, now),
-    harmful: tube.harmful_to(id, run),
+    harmful,
+    skipped: since.map(at => db.skipped_between(run.tube_id, at, run.span.end)) else [],
   }
 }
 

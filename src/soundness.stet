@@ -85,10 +85,12 @@ pub spec fn State.spoils_nothing(self, id: Str, run: Run) -> Bool {
 }
 
 // If a run leaves an element that a later run in the same tube can't tolerate, the tube is replaced
-// between the two.
+// between the two, or was to be until a manager said that it hadn't been.
 spec fn State.is_safe_pair(self, first: Run, second: Run) -> Bool {
   if would_spoil(first, second) {
-    any id: Text { @comes_between(id, first, second) }
+    any id: Text {
+      @comes_between(id, first, second) or @was_skipped_between(id, first, second)
+    }
   }
 }
 
@@ -118,6 +120,12 @@ spec fn State.comes_between(self, replacement_id: Str, first: Run, second: Run) 
   @replacements.row(replacement_id) is some(it)
     and it.tube_id == first.tube_id
     and first.span.start < it.span.start < second.span.start
+}
+
+spec fn State.was_skipped_between(self, replacement_id: Str, first: Run, second: Run) -> Bool {
+  @skips.row(replacement_id) is some(skip)
+    and skip.replacement.tube_id == first.tube_id
+    and first.span.start < skip.replacement.span.start < second.span.start
 }
 
 spec fn are_apart(first: Span, second: Span) -> Bool {

@@ -50,6 +50,15 @@ pub ReplacementIndexes is store.Indexes<Text, Replacement> {
 // A manager's word that a replacement was made. One that has begun is unconfirmed without it.
 pub data Confirmation { manager_id: Text, at: Moment }
 
+// A replacement that wasn't made. Only the history and the warnings show it, and it cleans nothing.
+pub data Skip { replacement: Replacement, manager_id: Text, at: Moment, reason: Remark }
+
+pub data SkipIndexes { tube: store.Index<Text> }
+
+pub SkipIndexes is store.Indexes<Text, Skip> {
+  fn add_keys(edit self, _id: Text, skip: Skip) { @tube.add(skip.replacement.tube_id) }
+}
+
 pub data ReportIndexes { tube: store.Index<Text> }
 
 pub ReportIndexes is store.Indexes<Text, Report> {
@@ -79,8 +88,9 @@ pub type State {
   pub cancellations: store.Table<Text, Notice> = store.Table(),  // by run id
   pub endings: store.Table<Text, Notice> = store.Table(),  // by run id, with the run as it ended
 
-  // By replacement id.
+  // By replacement id. A replacement moves to `skips` as it's skipped, even if it was confirmed.
   pub confirmations: store.Table<Text, Confirmation> = store.Table(),
+  pub skips: store.Table<Text, Skip, store.InMemory, SkipIndexes> = store.Table(),
 
   // By report id. A report moves here as it's withdrawn.
   pub withdrawals: store.Table<Text, Withdrawal, store.InMemory, WithdrawalIndexes> = store.Table(),
@@ -164,6 +174,12 @@ pub fn State.timeline_since(self, tube_id: Str, from: Moment, without: Text? = n
 pub fn State.being_replaced_since(self, tube_id: Str, now: Moment) -> Moment? {
   spans = @replacements.all_with_key(it => it.tube, tube_id).values().map(it => it.span)
   spans.first_where(span => span.has_begun(now) and now < span.end)?.start
+}
+
+// The starts of the tube's skipped replacements that fall between two moments, earliest first.
+pub fn State.skipped_between(self, tube_id: Str, from: Moment, to: Moment) -> List<Moment> {
+  skips = @skips.all_with_key(it => it.tube, tube_id).values()
+  skips.map(it => it.replacement.span.start).filter(start => from < start < to).sorted()
 }
 
 // The ids of the tubes in which this person has a run, past or planned.

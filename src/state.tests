@@ -27,6 +27,13 @@ fn sample_state() -> State {
   sample.replacements.insert("done", replacement_at(6, 8))
   sample.replacements.insert("checked", replacement_at(0, 1))
   sample.confirmations.insert("checked", Confirmation { manager_id: "mia", at: hour(2) })
+  sample.skips.insert("missed", Skip {
+    replacement: replacement_at(9, 10),
+    manager_id: "mia",
+    at: hour(10),
+    reason: "No stock",
+  })
+
   sample.replacements.insert("spare", replacement_at(80, 82))
   sample.replacements.insert("new", replacement_at(30, 32))
   sample.runs.insert("pure", Run { ..run_at(50, 60, avoids: [:sodium]), owner_id: "bo" })
@@ -117,10 +124,11 @@ test "only a manager schedules or removes a replacement" {
   expect broken_rule("ann", db => db.replacements.remove("spare")) == rule
 }
 
-test "only a replacement that's still to come can change" {
-  rule = "only a replacement that's still to come can change"
+test "a replacement that has begun can only be skipped" {
+  rule = "a replacement that has begun can only be skipped"
   expect broken_rule("mia", db => db.replacements.put("next", replacement_at(4, 5))) == rule
   expect broken_rule("mia", db => db.replacements.remove("done")) == rule
+  expect broken_rule("mia", db => skip(edit db, replacement: replacement_at(6, 7))) == rule
 }
 
 test "a replacement overlaps nothing" {
@@ -140,11 +148,16 @@ test "only a manager marks a replacement" {
   rule = "only a manager marks a replacement"
   expect broken_rule("mia", db => confirm(edit db)) is none
   expect broken_rule("ann", db => confirm(edit db, signed: "ann")) == rule
+  expect broken_rule("mia", db => skip(edit db)) is none
+  expect broken_rule("ann", db => {
+    skip(edit db, signed: "ann")
+    db.replacements.put("done", replacement_at(6, 8))
+  }) == rule
 }
 
 test "a replacement that has begun is confirmed once, with who and when" {
   rule = "a replacement that has begun is confirmed once, with who and when"
-  id = each("awaited", "checked", "unknown")
+  id = each("awaited", "checked", "missed", "unknown")
   expect broken_rule("mia", db => confirm(edit db, id: id)) == rule
   expect broken_rule("mia", db => confirm(edit db, signed: "ann")) == rule
   expect broken_rule("mia", db => confirm(edit db, at: 14)) == rule
@@ -153,6 +166,41 @@ test "a replacement that has begun is confirmed once, with who and when" {
 
 fn confirm(edit db: State, id: Str = "done", signed: Str = "mia", at: Int = 15) {
   db.confirmations.put(id, Confirmation { manager_id: signed, at: hour(at) })
+}
+
+test "a skipped replacement stays skipped, and in the history" {
+  rule = "a skipped replacement stays skipped, and in the history"
+  expect broken_rule("mia", db => db.skips.remove("missed")) == rule
+  expect broken_rule("mia", db => db.replacements.put("missed", replacement_at(70, 72))) == rule
+  expect broken_rule("mia", db => {
+    _ = db.skips.update("missed", it => { it.reason = "Forgot" })
+  }) == rule
+}
+
+test "a skip takes out a begun replacement, with who, when and why" {
+  rule = "a skip takes out a begun replacement, with who, when and why"
+  expect broken_rule("mia", db => skip(edit db, signed: "ann")) == rule
+  expect broken_rule("mia", db => skip(edit db, at: 14)) == rule
+  expect broken_rule("mia", db => skip(edit db, reason: " ")) == rule
+  expect broken_rule("mia", db => skip(edit db, id: "unknown")) == rule
+  expect broken_rule("mia", db => skip(edit db, id: "new", replacement: replacement_at(30, 32)))
+    == rule
+  expect broken_rule("mia", db => {
+    skip(edit db)
+    db.replacements.put("done", replacement_at(6, 8))
+  }) == rule
+}
+
+fn skip(
+  edit db: State,
+  id: Str = "done",
+  replacement: Replacement = replacement_at(6, 8),
+  signed: Str = "mia",
+  at: Int = 15,
+  reason: Remark = "No stock",
+) {
+  db.skips.put(id, Skip { replacement, manager_id: signed, at: hour(at), reason })
+  db.replacements.remove(id)
 }
 
 test "only its owner changes a run, unless a manager stops it and tells them" {

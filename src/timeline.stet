@@ -138,6 +138,12 @@ pub fn Timeline.harmful_to(self, id: Str, run: Run) -> List<Element> {
   })
 }
 
+// When the first of those got into the tube.
+pub fn Timeline.harmful_since(self, id: Str, run: Run) -> Moment? {
+  threats = @threats_to(id, run)
+  (threats.runs.map((_, it) => it.span.start) + threats.reports.map((_, it) => it.at)).min()
+}
+
 pub fn Timeline.is_harmed(self, id: Str, run: Run) -> Bool {
   claim result == any element in run.sample.avoids { @holds_besides(id, element, run.span.end) }
 

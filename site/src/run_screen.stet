@@ -45,7 +45,12 @@ view RiskAlert(run: ShownRun) {
   <p class="alert danger">
     <Icon name={icons.triangle_alert}/>
     <span>
-      "This sample can't tolerate {elements.in_words(run.harmful)}, which someone reported in the tube after it was reserved. "
+      "This sample can't tolerate {elements.in_words(run.harmful)}, which "
+      if run.skipped.is_empty() {
+        "someone reported in the tube after it was reserved. "
+      } else {
+        "the tube holds.{run_views.skips_in_words(run)} "
+      }
       if run.stage is :planned {
         "It needs another tube, or this one replaced before it starts."
       } else {

@@ -1,10 +1,21 @@
 // The parts that show a run on several screens.
+import locale
 import ../../src/runs { ShownRun }
 import ./element_views { Symbols }
 import ./when
 
 pub fn is_at_risk(run: ShownRun) -> Bool {
   run.stage is not :finished and not run.harmful.is_empty()
+}
+
+// A sentence to follow a warning, with a space before it, or "" if no skip is to blame.
+pub fn skips_in_words(run: ShownRun) -> Text {
+  times = locale.list(run.skipped.map(start => when.day_and_time(start)))
+  match run.skipped.size {
+    0 => ""
+    1 => " The replacement on {times} was skipped."
+    else => " The replacements on {times} were skipped."
+  }
 }
 
 pub view StageBadge(run: ShownRun) {

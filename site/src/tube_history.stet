@@ -4,7 +4,7 @@ import locale
 import extra/data_table { DataTable, Query }
 import ../../src/history { Event, Mark, Signature }
 import ./element_views { Symbols }
-import ./replacement_marks { ConfirmButton }
+import ./replacement_marks { ConfirmButton, SkipButton }
 import ./when
 
 pub view History(tube_id: Text) {
@@ -49,7 +49,10 @@ pub view History(tube_id: Text) {
 view What(past: Event) {
   match past.kind {
     :run => <a href="/runs/{past.id}">{past.text}</a>
-    :replacement => <span><span class="badge success">"New tube"</span>" {past.text}"</span>
+    :replacement => <span>
+      <span class="badge" class.success={past.mark is not some(:skipped(_))}>"New tube"</span>
+      " {past.text}"
+    </span>
     :report => <span><span class="badge warning">"Contamination"</span>" {past.text}"</span>
   }
   if past.mark is some(mark) { <MarkLine mark={mark}/> }
@@ -61,6 +64,7 @@ view MarkLine(mark: Mark) {
     match mark {
       :unconfirmed => <span class="badge warning">"Unconfirmed"</span>
       :done(it) => { <span class="badge success">"Done"</span><Signed signature={it}/> }
+      :skipped(it) => { <span class="badge danger">"Skipped"</span><Signed signature={it}/> }
       :withdrawn(it) => { <span class="badge">"Withdrawn"</span><Signed signature={it}/> }
     }
   </div>
@@ -76,5 +80,6 @@ view Actions(past: Event) {
 
   <div class="row actions">
     if past.allowed.has(:confirm) { <ConfirmButton id={past.id} name={@name}/> }
+    if past.allowed.has(:skip) { <SkipButton id={past.id} name={@name}/> }
   </div>
 }

@@ -4,6 +4,7 @@ import ../../share/elements
 import ../../src/booking
 import ../../src/runs { ShownRun }
 import ../../src/warnings { CanceledRun, EndedRun, Warnings }
+import ./run_views
 import ./when
 
 pub view WarningList(list: Warnings) {
@@ -18,7 +19,7 @@ view AtRisk(run: ShownRun) {
   <div class="alert danger notice">
     <Icon name={icons.triangle_alert}/>
     <p>
-      "{@whose} “{run.booking.sample.name}” on {when.day_of(run.booking.span.start)} is at risk: {elements.in_words(run.harmful)} turned up in {run.tube_name}."
+      "{@whose} “{run.booking.sample.name}” on {when.day_of(run.booking.span.start)} is at risk: {elements.in_words(run.harmful)} turned up in {run.tube_name}.{run_views.skips_in_words(run)}"
     </p>
     if not run.is_mine {
       <a href="/tubes/{run.booking.tube_id}">"See the tube"</a>

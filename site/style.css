@@ -113,7 +113,7 @@ fieldset[name=code], fieldset[name=found] { display: contents }
 main > .alert { max-width: none }
 .notice { display: flex; flex-wrap: wrap; align-items: baseline; gap: 0.25rem 0.75rem }
 .notice > svg { flex: none; align-self: start }
-.notice > :is(a, button) { margin-left: auto }
+.notice > :is(a, button, .actions) { margin: 0 0 0 auto }
 .notice > p { flex: 1 1 15rem; max-width: none; margin: 0; overflow-wrap: anywhere }
 .notice small { display: block; white-space: pre-wrap }
 .notes { max-width: none }

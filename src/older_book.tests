@@ -90,3 +90,15 @@ test "a book that was saved earlier has the same contents on every date" with sc
     ]
   })
 }
+
+test "an earlier book's replacements are unconfirmed, and only the latest has a reminder"
+    with scenarios, test_tabs {
+  play_older_book(lab => {
+    expect lab.found_by("unconfirmed").size == 3
+    tab = lab.mia.open_tab("/")
+    expect tab.texts(css(".notice p"))
+      == ["The replacement of Alumina 1 on Sat, Mar 6, 9:00 AM is unconfirmed."]
+    tab.click("Mark done: the replacement of Alumina 1 on Sat, Mar 6, 9:00 AM")
+    expect tab.count(css(".notice")) == 0 and lab.found_by("unconfirmed").size == 2
+  })
+}

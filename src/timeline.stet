@@ -107,20 +107,21 @@ pub fn Timeline.endangers(self, report: Report, run: Run) -> Bool {
 
 // ## A run that's in the book
 
+// Whether residue that got in at `since` harms this run, whose tube was last `replaced` then. A
+// tube only gains elements while a run is in it, so one look at the run's end covers all of its
+// time.
+fn Run.meets(self, residue: [Element], since: Moment, replaced: Moment?) -> Bool {
+  (replaced else since) <= since < @span.end and @sample.is_harmed_by(residue)
+}
+
 // Just the other runs and the reports that leave something in the way of the run that has this id.
-// A tube only gains elements while a run is in it, so one look at the run's end covers all of it.
 pub fn Timeline.threats_to(self, id: Str, run: Run) -> Timeline {
-  end = run.span.end
-  replaced = @last_replaced(end)
+  replaced = @last_replaced(run.span.end)
   Timeline {
-    runs: @runs.filter((other_id, other) => {
-      (replaced else other.span.start) <= other.span.start < end
-        and other_id != id
-        and run.sample.is_harmed_by(other.sample.leaves)
-    }),
-    reports: @reports.filter((_, report) => {
-      (replaced else report.at) <= report.at < end and run.sample.is_harmed_by(report.found)
-    }),
+    runs: @runs.filter(
+      (other_id, it) => run.meets(it.sample.leaves, it.span.start, replaced) and other_id != id
+    ),
+    reports: @reports.filter((_, it) => run.meets(it.found, it.at, replaced)),
   }
 }
 
@@ -147,7 +148,10 @@ pub fn Timeline.harmful_since(self, id: Str, run: Run) -> Moment? {
 pub fn Timeline.is_harmed(self, id: Str, run: Run) -> Bool {
   claim result == any element in run.sample.avoids { @holds_besides(id, element, run.span.end) }
 
-  not @harmful_to(id, run).is_empty()
+  replaced = @last_replaced(run.span.end)
+  @runs.any(
+    (other_id, it) => run.meets(it.sample.leaves, it.span.start, replaced) and other_id != id
+  ) or @reports.any((_, it) => run.meets(it.found, it.at, replaced))
 }
 
 // ## Adding a run

@@ -1,4 +1,4 @@
-// What a person needs to hear about their reservations.
+// What a person needs to hear about their reservations, and a manager about the replacements.
 import server/backend { Now, User }
 import ./access
 import ./account { name_of }
@@ -6,14 +6,25 @@ import ./booking { Booking }
 import ./roles { Role }
 import ./runs { ShownRun }
 import ./state { State }
+import ./tubes { ListedTube }
 
 pub data CanceledRun { booking: Booking, manager: Text, reason: Text, notes: Text }
 
 // Its booking ends when the manager ended it.
 pub data EndedRun { booking: Booking, manager: Text, reason: Text }
 
-// A manager hears of everyone's runs that are at risk, since a replacement could save them.
-pub data Warnings { at_risk: List<ShownRun>, canceled: List<CanceledRun>, ended: List<EndedRun> }
+// Asks a manager whether a replacement was made.
+pub data Reminder { replacement_id: Text, tube_id: Text, tube_name: Text, start: Moment }
+
+// A manager hears of everyone's runs that are at risk, since a replacement could save them. The
+// runs `to_check` are only safe if a replacement that's unconfirmed was made.
+pub data Warnings {
+  at_risk: List<ShownRun>,
+  to_check: List<ShownRun>,
+  canceled: List<CanceledRun>,
+  ended: List<EndedRun>,
+  reminders: List<Reminder>,
+}
 
 export query mine(user: User, db: State, now: Now) -> Warnings {
   // Nobody goes unwarned, and there are no false alarms.
@@ -40,7 +51,14 @@ export query mine(user: User, db: State, now: Now) -> Warnings {
   })
 
   at_risk = all_at_risk(db, user, now).filter(run => run.is_mine or access.is_manager(user))
-  Warnings { at_risk: at_risk.sorted_by(run => run.booking.span.start), canceled, ended }
+  to_check = db.tubes_used_by(user.id).flat_map(tube_id => to_check_in(db, user, now, tube_id))
+  Warnings {
+    at_risk: at_risk.sorted_by(run => run.booking.span.start),
+    to_check: to_check.sorted_by(run => run.booking.span.start),
+    canceled,
+    ended,
+    reminders: if access.is_manager(user) { reminders(db, now) } else { [] },
+  }
 }
 
 spec fn lists(shown: [ShownRun], id: Str) -> Bool {
@@ -79,4 +97,32 @@ fn at_risk_in(db: State, user: User, now: Moment, tube_id: Str) -> List<ShownRun
   tube.runs
     .filter((id, run) => now < run.span.end and tube.is_harmed(id, run))
     .map((id, run) => runs.shown(db, user, now, tube, id, run))
+}
+
+// ## Unconfirmed replacements
+
+fn to_check_in(db: State, user: User, now: Moment, tube_id: Str) -> List<ShownRun> {
+  tube = db.timeline_since(tube_id, now)
+  var at_worst = db.timeline(tube_id)
+  at_worst.replacements.retain((id, it) => not it.span.has_begun(now) or db.confirmations.has(id))
+  tube.runs
+    .filter((_, run) => run.owner_id == user.id and now < run.span.end)
+    .filter((id, run) => at_worst.is_harmed(id, run) and not tube.is_harmed(id, run))
+    .map((id, run) => runs.shown(db, user, now, tube, id, run))
+}
+
+fn reminders(db: State, now: Moment) -> List<Reminder> {
+  tubes.in_order(db).filter_map(tube => reminder_for(db, now, tube))
+}
+
+fn reminder_for(db: State, now: Moment, tube: ListedTube) -> Reminder? {
+  all = db.replacements.all_with_key(it => it.tube, tube.id).to_list()
+  (id, latest) = try all.filter(it => it.1.span.has_begun(now)).max_by(it => it.1.span.start)
+  if db.confirmations.has(id) { return none }
+  Reminder {
+    replacement_id: id,
+    tube_id: tube.id,
+    tube_name: tube.details.name,
+    start: latest.span.start,
+  }
 }

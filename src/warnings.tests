@@ -1,7 +1,8 @@
 import test_tabs { css }
 import server/scenarios { move_clock, wait }
-import ./lab { booked, march, open_lab, plan, reserve }
+import ./lab { booked, go_to, march, open_lab, plan, reserve }
 import ./main { play }
+import ./replacements
 import ./reports
 import ./tubes { add_tube }
 
@@ -61,5 +62,58 @@ test "only its owner is told why a run was canceled, until they dismiss that" {
     expect tab.is_visible("Mia canceled your “Powder” on Wed, Mar 3: Rewiring.")
     tab.click("Dismiss")
     expect tab.count(css(".notice")) == 0
+  })
+}
+
+test "an unconfirmed replacement reminds managers, and warns those who need it, until it's done" {
+  play(() => {
+    lab = open_lab()
+    _ = lab.book_usual_week()
+    _ = reserve(lab.bo, plan(lab.tube, march(5, 9), "Hardy", avoids: [:lead]))
+    (anns, bos, mias) = (lab.ann.open_tab("/"), lab.bo.open_tab("/"), lab.mia.open_tab("/"))
+    expect [anns, bos, mias].all(tab => tab.count(css(".notice")) == 0)
+
+    go_to(march(2, 12))
+    wait(3s)
+    expect anns.texts(css(".notice p")) == [
+      "Check that the tube was replaced. Your “Early” on Wed, Mar 3 needs that, and nobody has confirmed it for Alumina 1.",
+      "Check that the tube was replaced. Your “Late” on Mon, Mar 8 needs that, and nobody has confirmed it for Alumina 1.",
+    ]
+    expect mias.texts(css(".notice p"))
+      == ["The replacement of Alumina 1 on Tue, Mar 2, 9:00 AM is unconfirmed."]
+    expect bos.count(css(".notice")) == 0
+
+    mias.click("Mark done: the replacement of Alumina 1 on Tue, Mar 2, 9:00 AM")
+    wait(3s)
+    expect [anns, bos, mias].all(tab => tab.count(css(".notice")) == 0)
+    anns.visit("/tubes/{lab.tube}")
+    expect anns.texts(css(".mark")) == ["Done by Mia on Mar 2, 2027, 12:00 PM"]
+  })
+}
+
+test "the reminder is for the latest replacement that hasn't been skipped" {
+  play(() => {
+    lab = open_lab()
+    _ = (lab.replace_tube(march(2, 14)), lab.book_usual_week())
+    go_to(march(2, 17))
+    (anns, mias) = (lab.ann.open_tab("/"), lab.mia.open_tab("/"))
+    for time in ["2:00 PM", "9:00 AM"] {
+      expect anns.count(css(".to-check")) == 2 and anns.count(css(".notice")) == 2
+      expect lab.held() == "nothing"
+      expect mias.texts(css(".notice p"))
+        == ["The replacement of Alumina 1 on Tue, Mar 2, {time} is unconfirmed."]
+
+      mias.click("Mark skipped: the replacement of Alumina 1 on Tue, Mar 2, {time}")
+      mias.type("Tell the lab why", "No tube in stock")
+      mias.click("It was skipped")
+      wait(3s)
+    }
+
+    skips = "The replacements on Tue, Mar 2, 9:00 AM and Tue, Mar 2, 2:00 PM were skipped."
+    expect anns.texts(css(".notice p")) == [
+      "Your “Early” on Wed, Mar 3 is at risk: Na turned up in Alumina 1. {skips}",
+      "Your “Late” on Mon, Mar 8 is at risk: Na turned up in Alumina 1. {skips}",
+    ]
+    expect mias.count(css(".reminder")) == 0 and mias.count(css("dialog")) == 0
   })
 }

@@ -83,7 +83,7 @@ def check_screens(tube, run):
     assert len(timed("agenda/of_tube", id=tube)) == DAYS + DAYS // DAYS_PER_REPLACEMENT
     assert timed("runs/details", id=run)["held_before"] == ["lithium", METALS[TUBES - 1]]
     assert len(timed("runs/mine")) == TUBES * DAYS
-    assert timed("warnings/mine") == {"at_risk": [], "canceled": [], "ended": []}
+    assert timed("warnings/mine") == {"at_risk": [], "to_check": [], "canceled": [], "ended": [], "reminders": []}
 
 
 def check_changeovers(days_per_replacement, list_size):

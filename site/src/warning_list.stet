@@ -1,16 +1,19 @@
-// Tells a person that a run is at risk, or that a manager has canceled or ended one of theirs.
+// Tells a person what has become of their runs, and asks a manager whether replacements were made.
 import icons { Icon }
 import ../../share/elements
 import ../../src/booking
 import ../../src/runs { ShownRun }
-import ../../src/warnings { CanceledRun, EndedRun, Warnings }
+import ../../src/warnings { CanceledRun, EndedRun, Reminder, Warnings }
+import ./replacement_marks { ConfirmButton, SkipButton }
 import ./run_views
 import ./when
 
 pub view WarningList(list: Warnings) {
   for run in list.at_risk key run.booking.id { <AtRisk run={run}/> }
+  for run in list.to_check key run.booking.id { <ToCheck run={run}/> }
   for run in list.canceled key run.booking.id { <Canceled run={run}/> }
   for run in list.ended key run.booking.id { <Ended run={run}/> }
+  for it in list.reminders key it.replacement_id { <Unconfirmed reminder={it}/> }
 }
 
 view AtRisk(run: ShownRun) {
@@ -26,6 +29,17 @@ view AtRisk(run: ShownRun) {
     } else if run.stage is :planned {
       <a href="/runs/{run.booking.id}/change">"Find another time"</a>
     }
+  </div>
+}
+
+view ToCheck(run: ShownRun) {
+  <div class="alert warning notice to-check">
+    <Icon name={icons.refresh_cw}/>
+    <p>
+      <span>"Check that the tube was replaced."</span>
+      " Your “{run.booking.sample.name}” on {when.day_of(run.booking.span.start)} needs that, and nobody has confirmed it for {run.tube_name}."
+    </p>
+    <a href="/tubes/{run.booking.tube_id}">"See the tube"</a>
   </div>
 }
 
@@ -53,5 +67,23 @@ view Ended(run: EndedRun) {
     <button class="link" on.click={await Server.booking.dismiss_ending(run.booking.id)}>
       "Dismiss"
     </button>
+  </div>
+}
+
+view Unconfirmed(reminder: Reminder) {
+  live start = when.day_and_time(reminder.start)
+  live name = "the replacement of {reminder.tube_name} on {@start}"
+
+  <div class="alert notice reminder">
+    <Icon name={icons.refresh_cw}/>
+    <p>
+      "The replacement of "
+      <a href="/tubes/{reminder.tube_id}">{reminder.tube_name}</a>
+      " on {@start} is unconfirmed."
+    </p>
+    <div class="row actions">
+      <ConfirmButton id={reminder.replacement_id} name={@name}/>
+      <SkipButton id={reminder.replacement_id} name={@name}/>
+    </div>
   </div>
 }

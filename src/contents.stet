@@ -66,7 +66,7 @@ fn sources_at(db: State, user: User, tube_id: Str, at: Moment) -> List<Source> {
 
   reports = timeline.reports.map((id, report) => Source {
     origin: :report(id, report.reporter_id == user.id, access.may_withdraw(user, report)),
-    at: report.at,
+    at: report.since,
     title: report.remark,
     person: name_of(db, report.reporter_id),
     brought: report.found,

@@ -17,10 +17,11 @@ pub data Signature { person: Text, at: Moment, reason: Text = "" }
 // What has become of a replacement or a report.
 pub type Mark = unconfirmed | done(Signature) | skipped(Signature) | withdrawn(Signature)
 
-pub type Action = confirm | skip
+pub type Action = confirm | skip | withdraw(is_mine: Bool)
 
 // `text` is a run's sample, or else the remark. `left` is what went into the tube, or what a report
-// said had, if that has been withdrawn. `allowed` is what the user may do to it.
+// said had, if that has been withdrawn. `since` is only for a report that was dated back, and
+// `allowed` is what the user may do to the row.
 pub data Event {
   id: Text,
   kind: Kind,
@@ -28,6 +29,7 @@ pub data Event {
   text: Text,
   person: Text,
   left: List<Element>,
+  since: Moment? = none,
   mark: Mark? = none,
   allowed: List<Action> = [],
 }
@@ -112,7 +114,15 @@ fn events(db: State, user: User, tube_id: Str, now: Moment) -> List<Event> {
     }),
   })
 
-  reports = tube.reports.map((id, report) => report_event(db, id, report))
+  reports = tube.reports.map((id, it) => Event {
+    ..report_event(db, id, it),
+    allowed: if access.may_withdraw(user, it) {
+      [:withdraw(it.reporter_id == user.id)]
+    } else {
+      []
+    },
+  })
+
   withdrawals = db.withdrawals.all_with_key(it => it.tube, tube_id).to_map().map((id, it) => Event {
     ..report_event(db, id, it.report),
     mark: Mark.withdrawn(Signature {
@@ -140,9 +150,10 @@ fn report_event(db: State, id: Str, report: Report) -> Event {
   Event {
     id,
     kind: :report,
-    at: report.at,
+    at: report.made(),
     text: report.remark,
     person: name_of(db, report.reporter_id),
     left: report.found,
+    since: if report.made_later is none { none } else { report.since },
   }
 }

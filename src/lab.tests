@@ -11,6 +11,7 @@ import ./contents
 import ./history
 import ./people { invited }
 import ./replacements
+import ./runs
 import ./timeline { Celsius, Elements, Sample, SampleName, Span }
 import ./tubes { add_tube }
 
@@ -84,6 +85,11 @@ pub fn Lab.skip(self, replacement_id: Str) {
 // What the tube holds at that moment, or else now.
 pub fn Lab.held(self, at: Moment? = none) -> Text {
   elements.in_words(@bo.send(Server.contents.of_tube(@tube, at)).contents.held)
+}
+
+// What the run meets and can't tolerate.
+pub fn Lab.harm_to(self, run_id: Str) -> Text {
+  elements.in_words(@bo.send(Server.runs.details(run_id)).run.harmful)
 }
 
 // The ids of the rows in the tube's history that a search finds, newest first.

@@ -120,7 +120,7 @@ test "a new replacement rescues a run from a skipped one, and then has to stay" 
     expect lab.ann.send(Server.runs.details(week.late)).relies_on == march(5, 9)
     expect refusal(() => lab.mia.send(Server.replacements.remove(removal)))
       == "This replacement has to stay. Without it, residue would spoil Ann's “Late”."
-    expect lab.ann.send(Server.runs.details(week.early)).run.harmful == [:sodium]
+    expect lab.harm_to(week.early) == "Na"
   })
 }
 
@@ -135,7 +135,7 @@ test "the rest of a skipped replacement's time is free, and a run there doesn't 
     expect lab.found_by("skipped") == [id]
     run_id = reserve(lab.ann, doping)
     go_to(march(1, 17))
-    expect lab.ann.send(Server.runs.details(run_id)).run.harmful.is_empty()
+    expect lab.harm_to(run_id) == "nothing"
   })
 }
 

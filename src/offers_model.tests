@@ -101,7 +101,7 @@ fn saved(book: Book) -> State {
       :report => db.reports.insert(it.id, Report {
         tube_id,
         reporter_id: "bo",
-        at: start,
+        since: start,
         found: it.leaves,
         remark: "",
       })

@@ -102,3 +102,12 @@ test "an earlier book's replacements are unconfirmed, and only the latest has a 
     expect tab.count(css(".notice")) == 0 and lab.found_by("unconfirmed").size == 2
   })
 }
+
+test "an earlier book's reports were made when they count from" with scenarios, test_tabs {
+  play_older_book(lab => {
+    expect lab.ann.open_tab("/tubes/{lab.tube}").texts(css("tbody tr"))[3..5] == [
+      "Mar 4, 2027, 9:00 AM Contamination A mistake Withdrawn by Bo on Mar 4, 2027, 9:00 AM Bo Sn",
+      "Mar 4, 2027, 9:00 AM Contamination A spill Bo Pb",
+    ]
+  })
+}

@@ -24,7 +24,7 @@ test "the first opening is the one that trying every start would find" (
     latest: hour(wanted.start + Int(hours_open) % 20),
   }
 
-  tube.reports.retain((_, report) => report.at < window.earliest)  // Nobody reports the future.
+  tube.reports.retain((_, report) => report.since < window.earliest)  // Nobody reports the future.
 
   run = wanted.run()
   found = that_fit(tube, candidates(tube, window, run.sample, 1h * wanted.length))

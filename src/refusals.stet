@@ -5,10 +5,17 @@ import ./state { State }
 import ./timeline { Conflict, Overlap, Run, Sample, Timeline }
 
 const days_ahead = 366
+const days_back = 366
 
 pub fn for_start(start: Moment, now: Moment) -> Text? {
   if start < now { return "That time has already passed." }
   if start - now > 24h * days_ahead { return "The book only runs a year ahead." }
+  none
+}
+
+pub fn for_dating(since: Moment, now: Moment) -> Text? {
+  if now < since { return "That time hasn't come yet." }
+  if now - since > 24h * days_back { return "A report can only go back a year." }
   none
 }
 

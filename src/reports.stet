@@ -3,9 +3,11 @@
 import calls
 import server/backend { Tx, User }
 import ./access
+import ./refusals
 import ./state { State, Withdrawal }
 import ./timeline { Elements, Remark, Report }
 
+// With no `dated`, the elements count from now.
 export mutation add(
   _user: User,
   edit db: State,
@@ -13,14 +15,29 @@ export mutation add(
   tube_id: Text,
   found: Elements,
   remark: Remark,
+  dated: Moment? = none,
 ) -> Text {
   _ = access.tube(db, tube_id)
   if found.is_empty() {
     fail calls.invalid("Choose the elements that were found.", field: "found")
   }
 
+  since = dated else tx.now
+  if refusals.for_dating(since, tx.now) is some(reason) {
+    fail calls.invalid(reason, field: "dated")
+  }
+
   id = tx.new_id()
-  db.reports.insert(id, Report { tube_id, reporter_id: tx.user_id, at: tx.now, found, remark })
+  made_later = if since < tx.now { some(tx.now) } else { none }
+  db.reports.insert(id, Report {
+    tube_id,
+    reporter_id: tx.user_id,
+    since,
+    found,
+    remark,
+    made_later,
+  })
+
   id
 }
 

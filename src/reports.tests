@@ -2,13 +2,14 @@ import calls { Seen }
 import tasks
 import test_tabs { css }
 import extra/data_table { Query }
-import server/scenarios { kill, move_clock, start, wait }
+import server/scenarios { kill, move_clock, start, stored_rows, wait }
 import ./booking
-import ./lab { march, open_lab, plan, refusal, reserve }
+import ./lab { go_to, march, open_lab, plan, refusal, reserve, tab_in_zone }
 import ./main { play }
 import ./replacements { Removal }
 import ./warnings
 import ./history
+import ./runs
 
 with scenarios
 
@@ -109,5 +110,107 @@ test "a run that a report has put at risk can still be ended early" {
     _ = lab.bo.send(Server.reports.add(lab.tube, [:sulfur], ""))
     wait(90m)
     lab.ann.send(Server.booking.end_early(id))
+  })
+}
+
+test "a report that's dated back counts from then, and stays in the history where it was made"
+    with test_tabs {
+  play(() => {
+    lab = open_lab()
+    week = lab.book_usual_week()
+    go_to(march(4, 9))
+    lab.mia.send(Server.replacements.confirm(week.replacement))
+    tab = lab.bo.open_tab("/tubes/{lab.tube}")
+    tab.click("Report contamination")
+    expect tab.value("There since") == "2027-03-04T09:00"
+    tab.type("Elements found", "Na")
+    tab.press("enter")
+    tab.type("There since", "2027-03-04T10:00")
+    tab.click("Report")
+    expect tab.is_visible("That time hasn't come yet.")
+    tab.type("There since", "2027-03-03T13:00")
+    tab.click("Report")
+    expect lab.harm_to(week.late) == "Na" and lab.harm_to(week.early) == "nothing"
+
+    go_to(march(4, 9) + 5m)
+    _ = lab.bo.send(Server.reports.add(lab.tube, [:sodium], "", march(3, 13) - 1m))
+    expect lab.harm_to(week.early) == "Na"
+    expect lab.held(march(4, 0)) == "Li and Na" and lab.held(march(3, 0)) == "nothing"
+    expect lab.ann.open_tab("/tubes/{lab.tube}").texts(css("tbody tr"))[..2] == [
+      "Mar 4, 2027, 9:05 AM Contamination There since Mar 3, 2027, 12:59 PM Bo Na",
+      "Mar 4, 2027, 9:00 AM Contamination There since Mar 3, 2027, 1:00 PM Bo Na",
+    ]
+
+    wait(3s)
+    tab.click("Withdraw the report on Thu, Mar 4, 9:05 AM")
+    tab.click("Withdraw it")
+    expect lab.harm_to(week.late) == "Na" and lab.harm_to(week.early) == "nothing"
+    expect tab.count(css("dialog")) == 0
+      and tab.texts(css(".mark"))[..2]
+        == ["There since Mar 3, 2027, 12:59 PM", "Withdrawn by Bo on Mar 4, 2027, 9:05 AM"]
+  })
+}
+
+test "a report goes back up to 366 days, and one at a replacement's start is of the new tube" {
+  play(() => {
+    lab = open_lab()
+    _ = lab.replace_tube(march(2, 9))
+    go_to(march(4, 9))
+    too_old = Server.reports.add(lab.tube, [:tin], "", march(4 - 366, 9) - 1m)
+    expect refusal(() => lab.bo.send(too_old)) == "A report can only go back a year."
+    _ = lab.bo.send(Server.reports.add(lab.tube, [:tin], "", march(4 - 366, 9) + 1m))
+    _ = lab.bo.send(Server.reports.add(lab.tube, [:sulfur], "", march(2, 9) - 1ms))
+    _ = lab.bo.send(Server.reports.add(lab.tube, [:lead], "", march(2, 9)))
+    expect lab.held(march(2, 9)) == "S and Sn" and lab.held() == "Pb"
+  })
+}
+
+test "a manager withdraws a report on a tube that has been thrown away, from the history"
+    with test_tabs {
+  play(() => {
+    lab = open_lab()
+    _ = lab.replace_tube(march(2, 9))
+    go_to(march(4, 9))
+    _ = lab.bo.send(Server.reports.add(lab.tube, [:lead], "", march(1, 12)))
+    withdraw = "Withdraw the report on Thu, Mar 4, 9:00 AM"
+    expect not lab.ann.open_tab("/tubes/{lab.tube}").is_visible(withdraw)
+    tab = lab.mia.open_tab("/tubes/{lab.tube}")
+    tab.click(withdraw)
+    tab.type("Tell the lab why", "Wrong furnace")
+    tab.click("Withdraw it")
+    expect lab.held(march(2, 0)) == "nothing" and not tab.is_visible(withdraw)
+  })
+}
+
+test "a report whose time isn't changed counts from when it's sent" with test_tabs {
+  play(() => {
+    lab = open_lab()
+    tab = lab.bo.open_tab("/tubes/{lab.tube}")
+    tab.click("Report contamination")
+    tab.type("Elements found", "Pb")
+    tab.press("enter")
+    wait(10m)
+    tab.click("Report")
+    expect lab.held(march(1, 9) + 10m) == "nothing" and lab.held() == "Pb"
+    expect tab.count(css("tbody tr")) == 1 and tab.count(css(".mark")) == 0
+  })
+}
+
+// New York's clocks show 1:30 twice on November 7, and this run starts at the second of those.
+test "what a run left is reported from its very start, once it has begun" with test_tabs {
+  play(() => {
+    lab = open_lab()
+    begins = march(252, 6) + 30m + 20s
+    id = reserve(lab.bo, plan(lab.tube, begins))
+    expect not lab.ann.open_tab("/runs/{id}").is_visible("Report what it left")
+    go_to(begins + 1h)
+    tab = tab_in_zone("Ann", "America/New_York", "/runs/{id}")
+    tab.click("Report what it left")
+    expect tab.value("There since").starts_with("2027-11-07T01:30")
+    tab.type("Elements found", "Pb")
+    tab.press("enter")
+    tab.click("Report")
+    expect tab.count(css("dialog")) == 0
+    expect stored_rows("reports")[0].value.contains("{begins.ms()}")
   })
 }

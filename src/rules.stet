@@ -250,11 +250,19 @@ fn mark_rules(before: State, after: State, edit tx: saved_state.Tx) {
 fn report_rules(before: State, after: State, edit tx: saved_state.Tx) {
   are_honest = after.reports.all_changes(before.reports, (_, old_report, new_report) => {
     report = new_report else return true
-    old_report is none and report.reporter_id == tx.user_id and report.at == tx.now
+    old_report is none and report.reporter_id == tx.user_id and report.made() == tx.now
   })
 
   kept_honest = tx.keeps_rule("a report has its true author and time, and isn't edited", are_honest)
   proved require kept_honest
+
+  are_recent = after.reports.all_new_values(
+    before.reports,
+    it => it.since,
+    since => tx.now - 24h * 366 <= since <= tx.now,
+  )
+  kept_recent = tx.keeps_rule("a report is dated within the last 366 days", are_recent)
+  proved require kept_recent
 
   are_own =
     after.reports.all_old_rows(before.reports, it => it.reporter_id == tx.user_id or is_manager(tx))

@@ -80,10 +80,10 @@ test "an owner cancels a planned run, and ends one that's under way" {
 
     move_clock(90m)
     tab.visit("/runs/{soon}")
-    expect buttons(tab) == ["Run again", "End early"]
+    expect buttons(tab) == ["Run again", "End early", "Report what it left"]
     tab.click("End early")
     tab.click("End it")
-    expect buttons(tab) == ["Run again"]
+    expect buttons(tab) == ["Run again", "Report what it left"]
     expect tab.texts(css(".facts dd"))[0].starts_with("Mon, Mar 1, 10:00 AM – 10:30 AM")
   })
 }
@@ -120,9 +120,9 @@ test "a manager ends someone else's run by giving a reason, and its owner is tol
     id = reserve(lab.ann, plan(lab.tube, march(1, 10), leaves: [:sodium], hours: 336))
     _ = lab.ann.send(Server.notes.save(id, Edit.of("", "Recipe")))
     move_clock(3h)
-    expect buttons(lab.bo.open_tab("/runs/{id}")).is_empty()
+    expect buttons(lab.bo.open_tab("/runs/{id}")) == ["Report what it left"]
     mias = lab.mia.open_tab("/runs/{id}")
-    expect buttons(mias) == ["End early"]
+    expect buttons(mias) == ["End early", "Report what it left"]
     mias.click("End early")
     mias.type("Tell Ann why", "The tube cracked")
     mias.click("End it")

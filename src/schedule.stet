@@ -127,5 +127,5 @@ fn changes(tube: Timeline) -> List<Moment> {
 
   tube.runs.map((_, run) => run.span.start)
     + tube.replacements.map((_, replacement) => replacement.span.start)
-    + tube.reports.map((_, report) => report.at)
+    + tube.reports.map((_, report) => report.since)
 }

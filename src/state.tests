@@ -293,6 +293,13 @@ test "a report has its true author and time, and isn't edited" {
   expect broken_rule("bo", db => db.reports.put("smell", report_at(15, [:iron]))) == rule
 }
 
+test "a report is dated within the last 366 days" {
+  (since, is_allowed) = each((15, true), (15 - 24 * 366, true), (16, false), (14 - 24 * 366, false))
+  report = Report { ..report_at(since, [:iron]), made_later: hour(15) }
+  expect broken_rule("bo", db => db.reports.put("next", report))
+    == if is_allowed { none } else { "a report is dated within the last 366 days" }
+}
+
 test "only its author or a manager withdraws a report" {
   allowed = each("bo", "mia")
   expect broken_rule(allowed, db => withdraw(edit db, signed: allowed)) is none

@@ -28,8 +28,8 @@ pub spec fn State.was_reported(self, tube_id: Str, element: Element, at: Moment)
     @reports.row(id) is some(report)
       and report.tube_id == tube_id
       and report.found.has(element)
-      and report.at < at
-      and @is_same_tube(tube_id, report.at, at)
+      and report.since < at
+      and @is_same_tube(tube_id, report.since, at)
   }
 }
 

@@ -3,6 +3,7 @@
 part timeline_meaning
 part timeline_lemmas
 
+import server/store
 import ../share/elements { Element }
 
 // A form shows the message that follows each `where`.
@@ -28,8 +29,20 @@ pub fn Sample.is_harmed_by(self, residue: [Element]) -> Bool {
 pub data Run { tube_id: Text, owner_id: Text, span: Span, sample: Sample }
 pub data Replacement { tube_id: Text, manager_id: Text, span: Span, remark: Remark }
 
-// Contamination that no run declared, as from a cracked crucible.
-pub data Report { tube_id: Text, reporter_id: Text, at: Moment, found: Elements, remark: Remark }
+// Contamination that no run declared, as from a cracked crucible. It counts from `since`, which is
+// also when it was made, unless it was dated back and so `made_later`.
+pub data Report {
+  tube_id: Text,
+  reporter_id: Text,
+  since: Moment,
+  found: Elements,
+  remark: Remark,
+  made_later: Moment? = none,
+}
+
+pub Report is store.Row { since as "at" }
+
+pub fn Report.made(self) -> Moment { @made_later else @since }
 
 // Each of these is by id.
 pub data Timeline {
@@ -61,7 +74,7 @@ pub fn Timeline.since(take self, at: Moment) -> Timeline {
   replaced = @last_replaced(at) else return self
   @runs.retain((_, run) => run.span.end > replaced)
   @replacements.retain((_, replacement) => replacement.span.end > replaced)
-  @reports.retain((_, report) => report.at >= replaced)
+  @reports.retain((_, report) => report.since >= replaced)
   self
 }
 
@@ -91,7 +104,7 @@ fn Timeline.has_trace_of(self, element: Element, at: Moment) -> Bool {
 fn Timeline.has_report_of(self, element: Element, at: Moment) -> Bool {
   claim result == @was_reported(element, at)
 
-  @reports.any((_, report) => report.found.has(element) and @lingers(report.at, at))
+  @reports.any((_, report) => report.found.has(element) and @lingers(report.since, at))
 }
 
 pub fn Timeline.spoils(self, earlier: Run, later: Run) -> Bool {
@@ -102,7 +115,7 @@ pub fn Timeline.spoils(self, earlier: Run, later: Run) -> Bool {
 // A report counts against a run that's already under way, since nobody knows when the
 // contamination really got in.
 pub fn Timeline.endangers(self, report: Report, run: Run) -> Bool {
-  @lingers(report.at, run.span.end) and run.sample.is_harmed_by(report.found)
+  @lingers(report.since, run.span.end) and run.sample.is_harmed_by(report.found)
 }
 
 // ## A run that's in the book
@@ -121,7 +134,7 @@ pub fn Timeline.threats_to(self, id: Str, run: Run) -> Timeline {
     runs: @runs.filter(
       (other_id, it) => run.meets(it.sample.leaves, it.span.start, replaced) and other_id != id
     ),
-    reports: @reports.filter((_, it) => run.meets(it.found, it.at, replaced)),
+    reports: @reports.filter((_, it) => run.meets(it.found, it.since, replaced)),
   }
 }
 
@@ -142,7 +155,7 @@ pub fn Timeline.harmful_to(self, id: Str, run: Run) -> List<Element> {
 // When the first of those got into the tube.
 pub fn Timeline.harmful_since(self, id: Str, run: Run) -> Moment? {
   threats = @threats_to(id, run)
-  (threats.runs.map((_, it) => it.span.start) + threats.reports.map((_, it) => it.at)).min()
+  (threats.runs.map((_, it) => it.span.start) + threats.reports.map((_, it) => it.since)).min()
 }
 
 pub fn Timeline.is_harmed(self, id: Str, run: Run) -> Bool {
@@ -151,7 +164,7 @@ pub fn Timeline.is_harmed(self, id: Str, run: Run) -> Bool {
   replaced = @last_replaced(run.span.end)
   @runs.any(
     (other_id, it) => run.meets(it.sample.leaves, it.span.start, replaced) and other_id != id
-  ) or @reports.any((_, it) => run.meets(it.found, it.at, replaced))
+  ) or @reports.any((_, it) => run.meets(it.found, it.since, replaced))
 }
 
 // ## Adding a run
@@ -242,9 +255,9 @@ fn Timeline.reported_by(self, at: Moment) -> List<Element> {
   claim every element: Element { result.has(element) == @was_reported(element, at) }
 
   replaced = @last_replaced(at)
-  reports = @reports.filter((_, report) => (replaced else report.at) <= report.at < at)
+  reports = @reports.filter((_, report) => (replaced else report.since) <= report.since < at)
   prove every id, report in @reports {
-    if report.at < at and @is_same_tube(report.at, at) { reports.get(id) == report }
+    if report.since < at and @is_same_tube(report.since, at) { reports.get(id) == report }
   }
 
   proof elements.all_are_listed()

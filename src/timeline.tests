@@ -13,7 +13,7 @@ pub fn replacement_at(start: Int, end: Int) -> Replacement {
 }
 
 pub fn report_at(at: Int, found: Elements) -> Report {
-  Report { tube_id: "tube", reporter_id: "bo", at: hour(at), found, remark: "" }
+  Report { tube_id: "tube", reporter_id: "bo", since: hour(at), found, remark: "" }
 }
 
 // Sodium goes in at 10 and sulfur at 25. The tube is replaced at 30, and from 50 it has a sample
@@ -127,7 +127,7 @@ fn replayed(tube: Timeline, until: Int) -> List<Element> {
     }
 
     for _, report in tube.reports {
-      if report.at == hour(number) { held.extend(report.found) }
+      if report.since == hour(number) { held.extend(report.found) }
     }
   }
 

@@ -40,7 +40,7 @@ pub proof fn contents_are_steady(tube: Timeline, start: Moment, end: Moment) {
 
   prove every _, run in tube.runs { tube.changes_at(run.span.start) }
   prove every _, it in tube.replacements { tube.changes_at(it.span.start) }
-  prove every _, report in tube.reports { tube.changes_at(report.at) }
+  prove every _, report in tube.reports { tube.changes_at(report.since) }
 }
 
 // A run needs a replacement just if the old tube's residue would reach it before the next one.

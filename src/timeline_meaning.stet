@@ -14,7 +14,7 @@ pub spec fn Timeline.was_left(self, element: Element, at: Moment) -> Bool {
 
 pub spec fn Timeline.was_reported(self, element: Element, at: Moment) -> Bool {
   any _, report in @reports {
-    report.found.has(element) and report.at < at and @is_same_tube(report.at, at)
+    report.found.has(element) and report.since < at and @is_same_tube(report.since, at)
   }
 }
 
@@ -36,7 +36,7 @@ pub spec fn Timeline.holds_besides(self, run_id: Str, element: Element, at: Mome
 pub spec fn Timeline.changes_at(self, at: Moment) -> Bool {
   (any _, run in @runs { run.span.start == at })
     or (any _, replacement in @replacements { replacement.span.start == at })
-    or (any _, report in @reports { report.at == at })
+    or (any _, report in @reports { report.since == at })
 }
 
 pub spec fn Timeline.is_free(self, span: Span) -> Bool {
@@ -71,7 +71,7 @@ pub spec fn Timeline.needs(self, run: Run, replacement_id: Str) -> Bool {
           and @alone_clears(replacement_id, earlier.span.start, run.span.start)
       })
         or (any _, report in @reports {
-          report.found.has(element) and @alone_clears(replacement_id, report.at, run.span.end)
+          report.found.has(element) and @alone_clears(replacement_id, report.since, run.span.end)
         })
     })
 }
@@ -92,7 +92,7 @@ pub spec fn Timeline.is_recent_part_of(self, whole: Timeline, at: Moment) -> Boo
     and (every id, it in whole.replacements {
       @replacements.has(id) or @is_replaced_in(it.span.end, at)
     })
-    and (every id, report in whole.reports { @reports.has(id) or not @is_same_tube(report.at, at) })
+    and (every id, report in whole.reports { @reports.has(id) or not @is_same_tube(report.since, at) })
 }
 
 pub spec fn Timeline.is_replaced_in(self, from: Moment, to: Moment) -> Bool {

@@ -1,23 +1,32 @@
-// Reports contamination that no run declared.
+// Reports contamination that no run declared, and withdraws a report.
 import widgets/dialog
 import ../../src/reports
+import ../../src/timeline { Elements, Remark }
 import ./element_field { ElementField, Picked }
 import ./layout { Field }
 
-pub view ReportDialog(tube_id: Text, on.close) {
+fn send(tube_id: Text, found: Elements, since: Moment?, remark: Remark) {
+  _ = await Server.reports.add(tube_id, found, remark, since)
+}
+
+// The report is `dated` then, or else as it's sent, unless the person gives another time.
+pub view ReportDialog(tube_id: Text, dated: Moment? = none, on.close) {
   var found = Picked()
+  var suggested = dated else Clock.now()
+  var since: Moment? = @suggested
 
   <dialog.Dialog aria-label="Report contamination" on.close={on.close()}>
     <form
       on.submit={
         list = @found.list() else return Window.focus("found")
-        _ = await Server.reports.add(tube_id, list, form)
+        // The field has only whole minutes, by this device's clock, so it's sent only if it's changed.
+        await send(tube_id, list, if @since == @suggested { dated } else { @since }, form)
         on.close()
       }
     >
       <h2>"Report contamination"</h2>
       <p class="muted">
-        "For what no run has listed: a spill, a cracked crucible, or what a used tube came with. Reservations that it would spoil are marked as at risk."
+        "For what no run has listed: a spill, a cracked crucible, or what a used tube came with. Runs that it reaches are marked as at risk, or as exposed if they're over."
       </p>
       <fieldset name="found">
         <ElementField
@@ -27,10 +36,29 @@ pub view ReportDialog(tube_id: Text, on.close) {
           picked={edit @found}
         />
       </fieldset>
+      <Field label="There since" name="dated" type="datetime-local" value={edit @since} required/>
       <Field label="What happened" name="remark" maxlength="200"/>
       <footer>
         <button type="button" on.click={on.close()}>"Cancel"</button>
         <button class="primary">"Report"</button>
+      </footer>
+    </form>
+  </dialog.Dialog>
+}
+
+pub view WithdrawDialog(report_id: Text, is_mine: Bool, on.close) {
+  <dialog.Dialog aria-label="Withdraw this report?" on.close={on.close()}>
+    <form on.submit={await Server.reports.withdraw(report_id, form)}>
+      <h2>"Withdraw this report?"</h2>
+      <p>
+        "Do this only if it was a mistake. Its elements will stop counting, and it can't be brought back. It stays in the history, marked as withdrawn."
+      </p>
+      if not is_mine {
+        <Field label="Tell the lab why" name="reason" maxlength="200" required autofocus/>
+      }
+      <footer>
+        <button type="button" on.click={on.close()}>"Keep it"</button>
+        <button class="danger">"Withdraw it"</button>
       </footer>
     </form>
   </dialog.Dialog>

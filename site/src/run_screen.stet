@@ -12,6 +12,7 @@ import ../../src/runs { RunDetails, ShownRun }
 import ./element_views { Symbols }
 import ./layout { Field, Shell }
 import ./notes_form { NotesForm }
+import ./report_form { ReportDialog }
 import ./run_views { StageBadge }
 import ./when
 
@@ -33,6 +34,7 @@ view RunScreen(id: Text) at "/runs/{id}" in Shell {
     if @run.is_mine { <a class="button" href="/runs/{id}/repeat">"Run again"</a> }
     if @details.allowed.has(:cancel) { <CancelButton run={@run}/> }
     if @details.allowed.has(:end_early) { <EndButton run={@run}/> }
+    if @run.stage is not :planned { <ReportButton run={@run}/> }
   </header>
   if not @run.harmful.is_empty() { <RiskAlert run={@run}/> }
   <div class="columns">
@@ -83,6 +85,19 @@ view RunFacts(details: RunDetails) {
       <dd>"The replacement on {when.day_of(at)}"</dd>
     }
   </dl>
+}
+
+view ReportButton(run: ShownRun) {
+  var is_reporting = false
+
+  <button on.click={@is_reporting = true}>"Report what it left"</button>
+  if @is_reporting {
+    <ReportDialog
+      tube_id={run.booking.tube_id}
+      dated={run.booking.span.start}
+      on.close={@is_reporting = false}
+    />
+  }
 }
 
 view EndButton(run: ShownRun) {

@@ -5,6 +5,7 @@ import extra/data_table { DataTable, Query }
 import ../../src/history { Event, Mark, Signature }
 import ./element_views { Symbols }
 import ./replacement_marks { ConfirmButton, SkipButton }
+import ./report_form { WithdrawDialog }
 import ./when
 
 pub view History(tube_id: Text) {
@@ -55,6 +56,7 @@ view What(past: Event) {
     </span>
     :report => <span><span class="badge warning">"Contamination"</span>" {past.text}"</span>
   }
+  if past.since is some(since) { <div class="mark">"There since {locale.date_time(since)}"</div> }
   if past.mark is some(mark) { <MarkLine mark={mark}/> }
   if not past.allowed.is_empty() { <Actions past={past}/> }
 }
@@ -79,7 +81,21 @@ view Actions(past: Event) {
   live name = "the {past.kind.name} on {when.day_and_time(past.at)}"
 
   <div class="row actions">
-    if past.allowed.has(:confirm) { <ConfirmButton id={past.id} name={@name}/> }
-    if past.allowed.has(:skip) { <SkipButton id={past.id} name={@name}/> }
+    for action in past.allowed key action {
+      match action {
+        :confirm => <ConfirmButton id={past.id} name={@name}/>
+        :skip => <SkipButton id={past.id} name={@name}/>
+        :withdraw(is_mine) => <WithdrawButton id={past.id} name={@name} is_mine={is_mine}/>
+      }
+    }
   </div>
+}
+
+view WithdrawButton(id: Text, name: Text, is_mine: Bool) {
+  var is_asking = false
+
+  <button class="small" aria-label="Withdraw {name}" on.click={@is_asking = true}>"Withdraw"</button>
+  if @is_asking {
+    <WithdrawDialog report_id={id} is_mine={is_mine} on.close={@is_asking = false}/>
+  }
 }

@@ -1,16 +1,14 @@
 // One tube: what it holds and why, what's planned for it, and its history.
 import icons { Icon }
 import time
-import widgets/dialog
 import ../../src/account
 import ../../src/agenda
 import ../../src/contents { Source }
-import ../../src/reports
 import ../../src/tubes { ListedTube }
 import ./day_picker { DayPicker }
 import ./element_views { PeriodicTable, Symbols }
-import ./layout { Field, Shell }
-import ./report_form { ReportDialog }
+import ./layout { Shell }
+import ./report_form { ReportDialog, WithdrawDialog }
 import ./tube_agenda { Agenda }
 import ./tube_forms { TubeMenu }
 import ./tube_history { History }
@@ -98,22 +96,4 @@ view SourceItem(source: Source) {
       <WithdrawDialog report_id={id} is_mine={is_mine} on.close={@is_withdrawing = false}/>
     }
   </li>
-}
-
-view WithdrawDialog(report_id: Text, is_mine: Bool, on.close) {
-  <dialog.Dialog aria-label="Withdraw this report?" on.close={on.close()}>
-    <form on.submit={await Server.reports.withdraw(report_id, form)}>
-      <h2>"Withdraw this report?"</h2>
-      <p>
-        "Do this only if it was a mistake. Its elements will stop counting, and it can't be brought back. It stays in the history, marked as withdrawn."
-      </p>
-      if not is_mine {
-        <Field label="Tell the lab why" name="reason" maxlength="200" required autofocus/>
-      }
-      <footer>
-        <button type="button" on.click={on.close()}>"Keep it"</button>
-        <button class="danger">"Withdraw it"</button>
-      </footer>
-    </form>
-  </dialog.Dialog>
 }

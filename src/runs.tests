@@ -3,6 +3,7 @@ import test_tabs { BrowserTab, css }
 import server/scenarios { move_clock, wait }
 import ./lab { march, open_lab, plan, reserve }
 import ./main { play }
+import ./replacements
 import ./reports
 import ./notes
 import ./contents
@@ -128,9 +129,10 @@ test "a manager ends someone else's run by giving a reason, and its owner is tol
     mias.click("End it")
     expect mias.texts(css(".facts dd"))[0].starts_with("Mon, Mar 1, 10:00 AM – 12:00 PM")
     expect lab.bo.send(Server.contents.of_all(none))[0].held == [:sodium]
-    _ = lab.replace_tube(march(1, 13))
+    replacement_id = lab.replace_tube(march(1, 13))
 
     move_clock(24h)
+    lab.mia.send(Server.replacements.confirm(replacement_id))
     anns = lab.ann.open_tab(each("/", "/runs"))
     expect anns.texts(css(".notice p"))
       == ["Mia ended your “Powder” on Mon, Mar 1, 12:00 PM: The tube cracked"]

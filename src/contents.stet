@@ -4,6 +4,7 @@ import ../share/elements { Element }
 import ./access
 import ./account { name_of }
 import ./state { State }
+import ./timeline { Timeline }
 import ./tubes { ListedTube }
 
 // `run_count` is the runs since `replaced`, and `next_replacement` is the first one after that.
@@ -38,7 +39,7 @@ fn contents_at(db: State, tube: ListedTube, at: Moment) -> Contents {
 
 pub type Origin = run(id: Text) | report(id: Text, is_mine: Bool, may_withdraw: Bool)
 
-// A run that was the first to bring some elements into the tube, or a report.
+// A run that brought some elements into the tube, or a report, at the time that it counts from.
 pub data Source { origin: Origin, at: Moment, title: Text, person: Text, brought: List<Element> }
 
 // The earliest source is first.
@@ -56,6 +57,11 @@ export query of_tube(user: User, db: State, now: Now, id: Text, at: Moment?) -> 
 
 fn sources_at(db: State, user: User, tube_id: Str, at: Moment) -> List<Source> {
   timeline = db.timeline_since(tube_id, at)
+  sources(db, user, timeline).filter(source => timeline.lingers(source.at, at))
+}
+
+// Each of the timeline's runs and reports, earliest first.
+pub fn sources(db: State, user: User, timeline: Timeline) -> List<Source> {
   runs = timeline.runs.map((id, run) => Source {
     origin: :run(id),
     at: run.span.start,
@@ -72,13 +78,13 @@ fn sources_at(db: State, user: User, tube_id: Str, at: Moment) -> List<Source> {
     brought: report.found,
   })
 
-  (runs + reports).filter(source => timeline.lingers(source.at, at)).sorted_by(source => source.at)
+  (runs + reports).sorted_by(source => source.at)
 }
 
 // A report is kept whole even if it has nothing new, since someone may want to withdraw it.
-fn first_to_bring(sources: [Source]) -> List<Source> {
+fn first_to_bring(all: [Source]) -> List<Source> {
   var held = List<Element>(), firsts = List<Source>()
-  for source in sources {
+  for source in all {
     new = elements.without(source.brought, held)
     held.extend(new)
     if source.origin is :report(_, _, _) {

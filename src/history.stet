@@ -14,8 +14,13 @@ pub type Kind = run | replacement | report
 
 pub data Signature { person: Text, at: Moment, reason: Text = "" }
 
-// What has become of a replacement or a report.
-pub type Mark = unconfirmed | done(Signature) | skipped(Signature) | withdrawn(Signature)
+// What has become of a run, a replacement or a report.
+pub type Mark =
+  | exposed(List<Element>)
+  | unconfirmed
+  | done(Signature)
+  | skipped(Signature)
+  | withdrawn(Signature)
 
 pub type Action = confirm | skip | withdraw(is_mine: Bool)
 
@@ -50,7 +55,8 @@ fn Event.mentions(self, word: Str) -> Bool {
   shown = "{@kind.words()} {@text} {@person} {mark}"
   if Element.all.first_where(it => it.symbol.lower_ascii() == word or it.name == word)
       is some(element) {
-    return @left.has(element) or has_whole_word(shown, word)
+    was_met = @mark is some(:exposed(met)) and met.has(element)
+    return @left.has(element) or was_met or has_whole_word(shown, word)
   }
 
   text_search.contains(shown, word)
@@ -71,6 +77,7 @@ table Kind.words(self) -> Str {
 
 fn Mark.words(self) -> Text {
   match self {
+    :exposed(met) => "exposed to {elements.in_words(met)}"
     :unconfirmed => "unconfirmed"
     :done(it) => "done by {it.person}"
     :skipped(it) => "skipped by {it.person} {it.reason}"
@@ -87,6 +94,7 @@ fn events(db: State, user: User, tube_id: Str, now: Moment) -> List<Event> {
     text: run.sample.name,
     person: name_of(db, run.owner_id),
     left: run.sample.leaves,
+    mark: if tube.is_harmed(id, run) { Mark.exposed(tube.harmful_to(id, run)) } else { none },
   })
 
   replacements = tube.replacements.filter((_, it) => it.span.has_begun(now)).map((id, it) => {

@@ -98,12 +98,13 @@ fn Word.written(self) -> Text {
 
 fn sentence(words: [Word]) -> Text { words.map(word => word.written()).join(" ") }
 
-type MarkName = unconfirmed | done | skipped | withdrawn
+type MarkName = exposed | unconfirmed | done | skipped | withdrawn
 
 // A mark, and the words that the page gives it.
 fn as_shown(name: MarkName, person: Text, why: [Word]) -> (Mark, Text) {
   signature = Signature { person, at: march(1, 10), reason: sentence(why) }
   match name {
+    :exposed => (:exposed([:sodium, :lead]), "Exposed to Na and Pb")
     :unconfirmed => (:unconfirmed, "Unconfirmed")
     :done => (:done(signature), "Done by {person}")
     :skipped => (:skipped(signature), "Skipped by {person} {sentence(why)}")

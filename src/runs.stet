@@ -4,6 +4,7 @@ import ../share/elements { Element }
 import ./access { RunAction, Stage }
 import ./account { name_of }
 import ./booking { Booking, Plan }
+import ./contents { Source }
 import ./state { State }
 import ./timeline { Run, Timeline }
 
@@ -43,12 +44,14 @@ pub fn shown(db: State, user: User, now: Moment, tube: Timeline, id: Str, run: R
 }
 
 // `held_before` is what the tube holds as the run starts, and `relies_on` is the start of the
-// replacement that keeps it safe, if it needs one.
+// replacement that keeps it safe, if it needs one. `sources` are where its harmful elements came
+// from.
 pub data RunDetails {
   run: ShownRun,
   plan: Plan,
   held_before: List<Element>,
   relies_on: Moment?,
+  sources: List<Source>,
   allowed: List<RunAction>,
 }
 
@@ -72,6 +75,8 @@ export query details(user: User, db: State, now: Now, id: Text) -> RunDetails {
     plan: booking.as_plan(run),
     held_before: db.timeline_since(run.tube_id, run.span.start).contents(run.span.start),
     relies_on: if is_needed { replaced } else { none },
+    sources: contents.sources(db, user, tube.threats_to(id, run))
+      .map(it => Source { ..it, brought: elements.shared(it.brought, run.sample.avoids) }),
     allowed: RunAction.all.filter(action => access.run_refusal(user, now, run, action) is none),
   }
 }

@@ -14,6 +14,7 @@ import ./layout { Field, Shell }
 import ./notes_form { NotesForm }
 import ./report_form { ReportDialog }
 import ./run_views { StageBadge }
+import ./tube_screen { SourceItem }
 import ./when
 
 view RunScreen(id: Text) at "/runs/{id}" in Shell {
@@ -41,6 +42,14 @@ view RunScreen(id: Text) at "/runs/{id}" in Shell {
     <RunFacts details={@details}/>
     if @own_notes is some(text) { <NotesForm run_id={id} text={text}/> }
   </div>
+  if not @details.sources.is_empty() {
+    <section>
+      <h2>"Where {elements.in_words(@run.harmful)} came from"</h2>
+      <ul class="list sources">
+        for source in @details.sources key source.origin { <SourceItem source={source}/> }
+      </ul>
+    </section>
+  }
 }
 
 view RiskAlert(run: ShownRun) {
@@ -48,7 +57,9 @@ view RiskAlert(run: ShownRun) {
     <Icon name={icons.triangle_alert}/>
     <span>
       "This sample can't tolerate {elements.in_words(run.harmful)}, which "
-      if run.skipped.is_empty() {
+      if run.stage is :finished {
+        "the tube held while it ran.{run_views.skips_in_words(run)} "
+      } else if run.skipped.is_empty() {
         "someone reported in the tube after it was reserved. "
       } else {
         "the tube holds.{run_views.skips_in_words(run)} "

@@ -4,6 +4,8 @@ import ../../src/runs { ShownRun }
 import ./element_views { Symbols }
 import ./when
 
+pub fn is_exposed(run: ShownRun) -> Bool { run.stage is :finished and not run.harmful.is_empty() }
+
 pub fn is_at_risk(run: ShownRun) -> Bool {
   run.stage is not :finished and not run.harmful.is_empty()
 }
@@ -20,6 +22,7 @@ pub fn skips_in_words(run: ShownRun) -> Text {
 
 pub view StageBadge(run: ShownRun) {
   if is_at_risk(run) { <span class="badge danger">"At risk"</span> }
+  if is_exposed(run) { <span class="badge danger">"Exposed"</span> }
   if run.stage is :under_way { <span class="badge primary">"Under way"</span> }
 }
 

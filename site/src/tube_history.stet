@@ -2,6 +2,7 @@
 import calls
 import locale
 import extra/data_table { DataTable, Query }
+import ../../share/elements
 import ../../src/history { Event, Mark, Signature }
 import ./element_views { Symbols }
 import ./replacement_marks { ConfirmButton, SkipButton }
@@ -64,6 +65,7 @@ view What(past: Event) {
 view MarkLine(mark: Mark) {
   <div class="mark">
     match mark {
+      :exposed(met) => { <span class="badge danger">"Exposed"</span>" to {elements.in_words(met)}" }
       :unconfirmed => <span class="badge warning">"Unconfirmed"</span>
       :done(it) => { <span class="badge success">"Done"</span><Signed signature={it}/> }
       :skipped(it) => { <span class="badge danger">"Skipped"</span><Signed signature={it}/> }

@@ -71,7 +71,7 @@ view TubeHeader(tube: ListedTube, is_manager: Bool) {
   }
 }
 
-view SourceItem(source: Source) {
+pub view SourceItem(source: Source) {
   var is_withdrawing = false
 
   <li class="entry">

@@ -1,10 +1,11 @@
 // Reserving a tube, and changing, canceling or ending a reservation.
 import calls { Edit, Seen }
 import server/backend { Now, Tx, User }
+import ../share/elements
 import ./access
 import ./refusals
-import ./state { Notice, State }
-import ./timeline { Remark, Run, Sample, Span }
+import ./state { Dismissal, Notice, State }
+import ./timeline { Elements, Remark, Run, Sample, Span }
 
 pub type Hours = Int where 1 <= it <= 336, "Enter a whole number of hours, from 1 to 336."
 
@@ -123,6 +124,15 @@ export mutation dismiss_ending(user: User, edit db: State, id: Text) {
   claim identical(db.notes, (old db).notes)
 
   if access.own_endings(db, user).has(id) { db.endings.remove(id) }
+}
+
+// `shown` is what the notice named, since the run may have been exposed to more by now.
+export mutation dismiss_exposure(user: User, edit db: State, edit tx: Tx, id: Text, shown: Elements) {
+  if not access.owns_run(db, user, id) { fail calls.forbidden("That isn't your run.") }
+  run = access.run(db, id)
+  if tx.now < run.span.end { fail calls.invalid("That run isn't over yet.") }
+  seen = elements.shared(shown, db.timeline(run.tube_id).harmful_to(id, run))
+  db.dismissals.put(id, Dismissal { elements: elements.tidy(db.dismissed(id) + seen) })
 }
 
 fn notice(run: Run, manager_id: Str, reason: Reason) -> Notice {

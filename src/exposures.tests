@@ -1,9 +1,11 @@
 // Scenes for finished runs that met something which they can't tolerate.
-import test_tabs { css }
-import server/scenarios { kill, start }
-import ./lab { go_to, march, open_lab, plan, reserve }
+import test_tabs { BrowserTab, css }
+import server/scenarios { kill, start, wait }
+import ./lab { go_to, march, open_lab, plan, refusal, reserve }
 import ./main { play }
+import ./booking
 import ./reports
+import ./warnings
 
 with scenarios, test_tabs
 
@@ -58,5 +60,67 @@ test "an exposed run's page names every source, and only the skips that let one 
     expect tab.texts(css(".sources li"))
       == ["Salt Bo · Mon, Mar 1 Na", "Reported contamination A spill Bo · Wed, Mar 3 Na Pb"]
     expect tab.has_text(css(".alert"), "ran. The replacement on Tue, Mar 2, 9:00 AM was skipped.")
+  })
+}
+
+fn report_what_it_left(tab: BrowserTab, symbol: Str) {
+  tab.click("Report what it left")
+  tab.type("Elements found", symbol)
+  tab.press("enter")
+  tab.click("Report")
+  wait(3s)
+}
+
+test "an owner dismisses the notice, which only comes back for another element" {
+  play(() => {
+    lab = open_lab()
+    salt = reserve(lab.bo, plan(lab.tube, march(1, 10), leaves: [:sodium]))
+    id = reserve(lab.ann, plan(lab.tube, march(1, 15), avoids: [:sulfur, :lead]))
+    replacement = lab.replace_tube(march(2, 9))
+    go_to(march(4, 9))
+    (anns, bos) = (lab.ann.open_tab(each("/", "/runs")), lab.bo.open_tab("/runs/{salt}"))
+    report_what_it_left(bos, "Pb")
+    expect lab.held(march(2, 0)) == "Na and Pb" and lab.held() == "nothing"
+    for other in [lab.bo, lab.mia] {
+      expect other.send(Server.warnings.mine()).exposed.is_empty()
+      expect refusal(() => other.send(Server.booking.dismiss_exposure(id, [:lead])))
+        == "That isn't your run."
+    }
+
+    wait(3s)
+    expect anns.texts(css(".notice p"))
+      == ["Your “Powder” on Mon, Mar 1 was exposed to Pb in Alumina 1."]
+    anns.click("Dismiss")
+    expect anns.count(css(".notice")) == 0 and lab.found_by("exposed") == [copy id]
+
+    report_what_it_left(bos, "Pb")
+    expect anns.count(css(".notice")) == 0
+    report_what_it_left(bos, "S")
+    expect anns.texts(css(".notice p"))
+      == ["Your “Powder” on Mon, Mar 1 was exposed to S in Alumina 1."]
+    expect lab.harm_to(id) == "S and Pb"
+
+    lab.skip(replacement)
+    expect lab.held() == "Na, S and Pb"
+  })
+}
+
+test "a dismissal covers neither an element that wasn't shown, nor one that's still to come" {
+  play(() => {
+    lab = open_lab()
+    id = reserve(lab.ann, plan(lab.tube, march(1, 10), avoids: [:sulfur, :tin, :lead]))
+    _ = lab.bo.send(Server.reports.add(lab.tube, [:lead], ""))
+    expect refusal(() => lab.ann.send(Server.booking.dismiss_exposure(id, [:lead])))
+      == "That run isn't over yet."
+
+    go_to(march(2, 9))
+    tab = lab.ann.open_tab("/")
+    tab.set_network(:late_request(5s))
+    tab.click("Dismiss")
+    _ = lab.bo.send(Server.reports.add(lab.tube, [:sulfur], "", march(1, 10)))
+    wait(20s)
+    lab.ann.send(Server.booking.dismiss_exposure(id, [:tin]))
+    _ = lab.bo.send(Server.reports.add(lab.tube, [:tin], "", march(1, 10)))
+    expect lab.ann.send(Server.warnings.mine()).exposed[0].news == [:sulfur, :tin]
   })
 }

@@ -83,9 +83,10 @@ test "a replacement that was done and then skipped cleans nothing, on any date" 
     anns.visit("/?from=2027-03-02")
     expect anns.texts(css(".track .phase")) == ["Na", "Li Na"]
     expect anns.count(css(".track .new-tube")) == 0 and anns.texts(css(".at-risk b")) == ["Late"]
-    expect anns.texts(css(".notice p")).has(
-      "Your “Late” on Mon, Mar 8 is at risk: Na turned up in Alumina 1. The replacement on Tue, Mar 2, 9:00 AM was skipped."
-    )
+    expect anns.texts(css(".notice p")) == [
+      "Your “Late” on Mon, Mar 8 is at risk: Na turned up in Alumina 1. The replacement on Tue, Mar 2, 9:00 AM was skipped.",
+      "Your “Early” on Wed, Mar 3 was exposed to Na in Alumina 1.",
+    ]
 
     anns.visit("/runs/{week.late}")
     expect anns.texts(css(".alert")) == [
@@ -135,7 +136,8 @@ test "the rest of a skipped replacement's time is free, and a run there doesn't 
     expect lab.found_by("skipped") == [id]
     run_id = reserve(lab.ann, doping)
     go_to(march(1, 17))
-    expect lab.harm_to(run_id) == "nothing"
+    expect lab.harm_to(run_id) == "nothing" and lab.found_by("exposed").is_empty()
+    expect lab.ann.open_tab("/").count(css(".notice")) == 0
   })
 }
 

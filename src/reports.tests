@@ -134,7 +134,8 @@ test "a report that's dated back counts from then, and stays in the history wher
 
     go_to(march(4, 9) + 5m)
     _ = lab.bo.send(Server.reports.add(lab.tube, [:sodium], "", march(3, 13) - 1m))
-    expect lab.harm_to(week.early) == "Na"
+    expect lab.harm_to(week.early) == "Na" and lab.found_by("exposed") == [copy week.early]
+    expect lab.ann.send(Server.warnings.mine()).exposed.size == 1
     expect lab.held(march(4, 0)) == "Li and Na" and lab.held(march(3, 0)) == "nothing"
     expect lab.ann.open_tab("/tubes/{lab.tube}").texts(css("tbody tr"))[..2] == [
       "Mar 4, 2027, 9:05 AM Contamination There since Mar 3, 2027, 12:59 PM Bo Na",
@@ -144,6 +145,9 @@ test "a report that's dated back counts from then, and stays in the history wher
     wait(3s)
     tab.click("Withdraw the report on Thu, Mar 4, 9:05 AM")
     tab.click("Withdraw it")
+    expect lab.found_by("exposed").is_empty()
+    expect lab.ann.open_tab("/").texts(css(".notice p"))
+      == ["Your “Late” on Mon, Mar 8 is at risk: Na turned up in Alumina 1."]
     expect lab.harm_to(week.late) == "Na" and lab.harm_to(week.early) == "nothing"
     expect tab.count(css("dialog")) == 0
       and tab.texts(css(".mark"))[..2]

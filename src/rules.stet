@@ -17,6 +17,7 @@ pub State is saved_state.Stored {
       reports: _,
       cancellations: _,
       endings: _,
+      dismissals: _,
       confirmations: _,
       skips: _,
       withdrawals: _,
@@ -154,6 +155,16 @@ fn saved_run_rules(before: State, after: State, edit tx: saved_state.Tx) {
 
   kept_seen = tx.keeps_rule("only a run's owner dismisses its ending", endings_are_seen)
   proved require kept_seen
+
+  are_dismissed = after.dismissals.all_changes(before.dismissals, (id, old_one, new_one) => {
+    dismissal = new_one else return false
+    before.runs.get(id)?.owner_id == tx.user_id
+      and (old_one?.elements else []).all(element => dismissal.elements.has(element))
+  })
+
+  kept_dismissed =
+    tx.keeps_rule("only a run's owner dismisses its exposure, for good", are_dismissed)
+  proved require kept_dismissed
 }
 
 // Whether the run's owner will be shown who stopped it, and why.

@@ -77,6 +77,9 @@ pub WithdrawalIndexes is store.Indexes<Text, Withdrawal> {
 // Tells a run's owner that a manager has canceled it or ended it. It's kept until they dismiss it.
 pub data Notice { run: Run, manager_id: Text, reason: Remark }
 
+// The elements that an exposed run's owner has been told of, and has dismissed.
+pub data Dismissal { elements: List<Element> }
+
 pub type State {
   // By user id. Show these to others, and not email addresses.
   pub names: store.Table<Text, UserName> = store.Table(),
@@ -87,6 +90,7 @@ pub type State {
   pub reports: store.Table<Text, Report, store.InMemory, ReportIndexes> = store.Table(),
   pub cancellations: store.Table<Text, Notice> = store.Table(),  // by run id
   pub endings: store.Table<Text, Notice> = store.Table(),  // by run id, with the run as it ended
+  pub dismissals: store.Table<Text, Dismissal> = store.Table(),  // by run id
 
   // By replacement id. A replacement moves to `skips` as it's skipped, even if it was confirmed.
   pub confirmations: store.Table<Text, Confirmation> = store.Table(),
@@ -180,6 +184,10 @@ pub fn State.being_replaced_since(self, tube_id: Str, now: Moment) -> Moment? {
 pub fn State.skipped_between(self, tube_id: Str, from: Moment, to: Moment) -> List<Moment> {
   skips = @skips.all_with_key(it => it.tube, tube_id).values()
   skips.map(it => it.replacement.span.start).filter(start => from < start < to).sorted()
+}
+
+pub fn State.dismissed(self, run_id: Str) -> List<Element> {
+  @dismissals.get(run_id)?.elements else []
 }
 
 // The ids of the tubes in which this person has a run, past or planned.

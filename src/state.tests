@@ -45,6 +45,7 @@ fn sample_state() -> State {
 
   sample.notes.insert("gone", Private("ann", "Recipe"))
   sample.runs.insert("short", run_at(3, 4))
+  sample.dismissals.insert("short", Dismissal { elements: [:lead] })
   sample.endings.insert("short", Notice { run: run_at(3, 4), manager_id: "mia", reason: "A crack" })
 
   sample
@@ -264,6 +265,15 @@ test "only a run's owner dismisses its ending" {
   expect broken_rule("ann", db => db.endings.remove("short")) is none
   expect broken_rule(each("bo", "mia"), db => db.endings.remove("short"))
     == "only a run's owner dismisses its ending"
+}
+
+test "only a run's owner dismisses its exposure, for good" {
+  rule = "only a run's owner dismisses its exposure, for good"
+  (more, other) = (Dismissal { elements: [:tin, :lead] }, Dismissal { elements: [:tin] })
+  expect broken_rule("ann", db => db.dismissals.put("short", more)) is none
+  expect broken_rule(each("bo", "mia"), db => db.dismissals.put("short", more)) == rule
+  expect broken_rule("ann", db => db.dismissals.put("short", other)) == rule
+  expect broken_rule("ann", db => db.dismissals.remove("short")) == rule
 }
 
 test "a tube stays fit for the runs that are booked in it" {

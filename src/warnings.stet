@@ -1,5 +1,6 @@
 // What a person needs to hear about their reservations, and a manager about the replacements.
 import server/backend { Now, User }
+import ../share/elements { Element }
 import ./access
 import ./account { name_of }
 import ./booking { Booking }
@@ -13,6 +14,9 @@ pub data CanceledRun { booking: Booking, manager: Text, reason: Text, notes: Tex
 // Its booking ends when the manager ended it.
 pub data EndedRun { booking: Booking, manager: Text, reason: Text }
 
+// `news` is the elements that its owner hasn't dismissed.
+pub data ExposedRun { run: ShownRun, news: List<Element> }
+
 // Asks a manager whether a replacement was made.
 pub data Reminder { replacement_id: Text, tube_id: Text, tube_name: Text, start: Moment }
 
@@ -21,6 +25,7 @@ pub data Reminder { replacement_id: Text, tube_id: Text, tube_name: Text, start:
 pub data Warnings {
   at_risk: List<ShownRun>,
   to_check: List<ShownRun>,
+  exposed: List<ExposedRun>,
   canceled: List<CanceledRun>,
   ended: List<EndedRun>,
   reminders: List<Reminder>,
@@ -51,10 +56,13 @@ export query mine(user: User, db: State, now: Now) -> Warnings {
   })
 
   at_risk = all_at_risk(db, user, now).filter(run => run.is_mine or access.is_manager(user))
-  to_check = db.tubes_used_by(user.id).flat_map(tube_id => to_check_in(db, user, now, tube_id))
+  used = db.tubes_used_by(user.id)
+  to_check = used.flat_map(tube_id => to_check_in(db, user, now, tube_id))
+  exposed = used.flat_map(tube_id => exposed_in(db, user, now, tube_id))
   Warnings {
     at_risk: at_risk.sorted_by(run => run.booking.span.start),
     to_check: to_check.sorted_by(run => run.booking.span.start),
+    exposed: exposed.sorted_by(it => it.run.booking.span.start),
     canceled,
     ended,
     reminders: if access.is_manager(user) { reminders(db, now) } else { [] },
@@ -97,6 +105,21 @@ fn at_risk_in(db: State, user: User, now: Moment, tube_id: Str) -> List<ShownRun
   tube.runs
     .filter((id, run) => now < run.span.end and tube.is_harmed(id, run))
     .map((id, run) => runs.shown(db, user, now, tube, id, run))
+}
+
+// ## Exposed runs
+
+fn exposed_in(db: State, user: User, now: Moment, tube_id: Str) -> List<ExposedRun> {
+  tube = db.timeline(tube_id)
+  tube.runs
+    .filter(
+      (id, run) => run.owner_id == user.id and run.span.end <= now and tube.is_harmed(id, run)
+    )
+    .map((id, run) => {
+      shown = runs.shown(db, user, now, tube, id, run)
+      ExposedRun { news: elements.without(shown.harmful, db.dismissed(id)), run: shown }
+    })
+    .filter(it => not it.news.is_empty())
 }
 
 // ## Unconfirmed replacements

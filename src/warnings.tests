@@ -26,7 +26,7 @@ test "a run's owner and the manager are warned of a risk, until the tube is repl
   })
 }
 
-test "a warning lasts while the run is under way, and then stays only on its own page" {
+test "a warning lasts while the run is under way, and then becomes a notice of exposure" {
   play(() => {
     lab = open_lab()
     id = reserve(lab.ann, plan(lab.tube, march(1, 10), avoids: [:lead]))
@@ -34,7 +34,8 @@ test "a warning lasts while the run is under way, and then stays only on its own
     _ = lab.bo.send(Server.reports.add(lab.tube, [:lead], ""))
     expect lab.ann.open_tab("/").count(css(".notice")) == 1
     move_clock(4h)
-    expect lab.ann.open_tab("/").count(css(".notice")) == 0
+    expect lab.ann.open_tab("/").texts(css(".notice p"))
+      == ["Your “Powder” on Mon, Mar 1 was exposed to Pb in Alumina 1."]
     expect lab.ann.open_tab("/runs/{id}").has_text(css(".alert"), "It may have been spoiled.")
   })
 }

@@ -83,7 +83,8 @@ def check_screens(tube, run):
     assert len(timed("agenda/of_tube", id=tube)) == DAYS + DAYS // DAYS_PER_REPLACEMENT
     assert timed("runs/details", id=run)["held_before"] == ["lithium", METALS[TUBES - 1]]
     assert len(timed("runs/mine")) == TUBES * DAYS
-    assert timed("warnings/mine") == {"at_risk": [], "to_check": [], "canceled": [], "ended": [], "reminders": []}
+    kinds = ["at_risk", "to_check", "exposed", "canceled", "ended", "reminders"]
+    assert timed("warnings/mine") == {kind: [] for kind in kinds}
 
 
 def check_changeovers(days_per_replacement, list_size):

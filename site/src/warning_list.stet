@@ -1,9 +1,9 @@
 // Tells a person what has become of their runs, and asks a manager whether replacements were made.
 import icons { Icon }
-import ../../share/elements
+import ../../share/elements { Element }
 import ../../src/booking
 import ../../src/runs { ShownRun }
-import ../../src/warnings { CanceledRun, EndedRun, Reminder, Warnings }
+import ../../src/warnings { CanceledRun, EndedRun, ExposedRun, Reminder, Warnings }
 import ./replacement_marks { ConfirmButton, SkipButton }
 import ./run_views
 import ./when
@@ -11,6 +11,7 @@ import ./when
 pub view WarningList(list: Warnings) {
   for run in list.at_risk key run.booking.id { <AtRisk run={run}/> }
   for run in list.to_check key run.booking.id { <ToCheck run={run}/> }
+  for it in list.exposed key it.run.booking.id { <Exposed run={it.run} news={it.news}/> }
   for run in list.canceled key run.booking.id { <Canceled run={run}/> }
   for run in list.ended key run.booking.id { <Ended run={run}/> }
   for it in list.reminders key it.replacement_id { <Unconfirmed reminder={it}/> }
@@ -40,6 +41,20 @@ view ToCheck(run: ShownRun) {
       " Your “{run.booking.sample.name}” on {when.day_of(run.booking.span.start)} needs that, and nobody has confirmed it for {run.tube_name}."
     </p>
     <a href="/tubes/{run.booking.tube_id}">"See the tube"</a>
+  </div>
+}
+
+view Exposed(run: ShownRun, news: List<Element>) {
+  <div class="alert danger notice exposure">
+    <Icon name={icons.flask_conical_off}/>
+    <p>
+      "Your "
+      <a href="/runs/{run.booking.id}">"“{run.booking.sample.name}”"</a>
+      " on {when.day_of(run.booking.span.start)} was exposed to {elements.in_words(news)} in {run.tube_name}."
+    </p>
+    <button class="link" on.click={await Server.booking.dismiss_exposure(run.booking.id, news)}>
+      "Dismiss"
+    </button>
   </div>
 }
 

@@ -18,7 +18,7 @@ pub fn chosen(choice: Choice) -> Elements {
 
 pub type Kind = run | replacement | report
 
-// A report takes no time, so it ends as it starts.
+// A report takes no time, so it ends as it starts, which is when it counts from.
 pub data Entry {
   id: Text = "",
   kind: Kind,
@@ -35,6 +35,9 @@ pub data Book {
   retired: List<Text> = [],
   withdrawn: List<Entry> = [],  // reports that were entries, each with the person who withdrew it
   stopped: List<Entry> = [],    // runs that a manager ended for someone else
+  skipped: List<Entry> = [],    // replacements that were entries
+  done: List<Text> = [],        // the ids of replacements
+  dismissed: List<(Text, Element)> = [],  // each with a run's id
 }
 
 pub fn Book.without(self, id: Str) -> Book {
@@ -57,6 +60,43 @@ pub fn Book.held(self, tube: Str, at: Moment) -> List<Element> {
 pub fn Book.threats_to(self, run: Entry) -> List<Entry> {
   @sources(run.tube, run.end)
     .filter(it => it.id != run.id and it.leaves.any(element => run.avoids.has(element)))
+}
+
+// What the tube holds at any time during this run that it can't tolerate, less its own residue.
+pub fn Book.harm_to(self, run: Entry) -> List<Element> {
+  others = @without(run.id)
+  moments = @entries.map(it => it.start + 1ms).filter(at => run.start < at <= run.end)
+  met = moments.flat_map(at => others.held(run.tube, at))
+  few.filter(element => run.avoids.has(element) and met.has(element))
+}
+
+// The starts of the skipped replacements that would each have kept some threat from this run.
+pub fn Book.skips_to_blame(self, run: Entry) -> List<Moment> {
+  @skipped
+    .filter(it => Book { entries: @entries + [copy it] }.threats_to(run) != @threats_to(run))
+    .map(it => it.start)
+    .sorted()
+}
+
+pub fn Book.unconfirmed(self, now: Moment) -> List<Entry> {
+  @entries.filter(it => it.kind is :replacement and it.start < now and not @done.has(it.id))
+}
+
+pub fn Book.needs_a_check(self, run: Entry, now: Moment) -> Bool {
+  at_worst = Book { entries: @entries.filter(it => not @unconfirmed(now).has(it)) }
+  now < run.end and @harm_to(run).is_empty() and not at_worst.harm_to(run).is_empty()
+}
+
+// The unconfirmed replacements that no other in their tube has begun after.
+pub fn Book.reminders(self, now: Moment) -> List<Entry> {
+  @unconfirmed(now).filter(it => not @entries.any(other => {
+    other.kind is :replacement and other.tube == it.tube and it.start < other.start < now
+  }))
+}
+
+// What the notice of this run's exposure names, which is nothing if there's no notice.
+pub fn Book.news_of(self, run: Entry, now: Moment) -> List<Element> {
+  @harm_to(run).filter(element => run.end <= now and not @dismissed.has((copy run.id, element)))
 }
 
 pub fn Book.has_time_for(self, wanted: Entry) -> Bool {

@@ -9,12 +9,12 @@ import ./lab { Lab, march, open_lab, plan, reserve }
 import ./main { play }
 import ./plain_book { Book, Choice, Entry, Kind, chosen }
 import ./replacements { Removal }
-import ./timeline { Remark }
+import ./timeline { Elements, Remark }
 import ./tubes { add_tube }
 import ./reports
 import ./runs
 import ./runs
-import ./contents
+import ./contents { Origin }
 import ./agenda
 import ./warnings
 import ./history
@@ -35,7 +35,11 @@ type Step =
   | replace_spare(Hour)
   | set_spare_retired(Bool)
   | remove(Nth)
+  | confirm(Nth, Caller)
+  | skip(Nth, Caller, has_reason: Bool)
   | report(Choice)
+  | report_earlier(Choice, Hour)
+  | dismiss(Nth, Caller)
   | withdraw(Nth, Caller, has_reason: Bool)
   | wait_an_hour
   | restart
@@ -58,6 +62,11 @@ fn reason_if(has_reason: Bool) -> Remark {
 
 fn Trial.nth(self, kind: Kind, nth: Nth) -> Entry? {
   all = @book.entries.filter(it => it.kind == kind)
+  if all.is_empty() { none } else { copy all[nth % all.size] }
+}
+
+fn Trial.nth_to_mark(self, nth: Nth) -> Entry? {
+  all = @book.entries.filter(it => it.kind is :replacement) + @book.skipped
   if all.is_empty() { none } else { copy all[nth % all.size] }
 }
 
@@ -107,7 +116,13 @@ fn Trial.take_step(edit self, step: Step) {
     :replace_spare(hour) => @replace(copy @spare, hours_on(hour))
     :set_spare_retired(is_retired) => @set_retired(copy @spare, is_retired)
     :remove(nth) => if @nth(:replacement, nth) is some(replacement) { @remove(replacement) }
-    :report(found) => @report(found)
+    :confirm(nth, caller) => if @nth_to_mark(nth) is some(it) { @confirm(it, caller.shown()) }
+    :skip(nth, caller, has_reason) => if @nth_to_mark(nth) is some(replacement) {
+      @skip(replacement, caller.shown(), reason_if(has_reason))
+    }
+    :report(found) => @report(found, none)
+    :report_earlier(found, hour) => @report(found, hours_on(1 - hour))
+    :dismiss(nth, caller) => if @nth(:run, nth) is some(run) { @dismiss(run, caller.shown()) }
     :withdraw(nth, caller, has_reason) => if @nth(:report, nth) is some(report) {
       @withdraw(report, caller.shown(), reason_if(has_reason))
     }
@@ -184,12 +199,42 @@ fn Trial.remove(edit self, replacement: Entry) {
   }
 }
 
-fn Trial.report(edit self, found: Choice) {
-  answer = accepted(() => @lab.bo.send(Server.reports.add(@lab.tube, chosen(found), "")))
-  expect (answer is not none) == found.has(true)
+fn Trial.confirm(edit self, replacement: Entry, name: Str) {
+  confirming = Server.replacements.confirm(replacement.id)
+  is_accepted = accepted(() => @client(name).send(confirming)) is not none
+  may_mark = name == "Mia" and replacement.start < Clock.now()
+  expect is_accepted == (may_mark and not @book.skipped.has(replacement))
+  if is_accepted { @book.done.push(replacement.id) }
+}
+
+fn Trial.skip(edit self, replacement: Entry, name: Str, reason: Remark) {
+  skipping = Server.replacements.skip(replacement.id, reason)
+  is_accepted = accepted(() => @client(name).send(skipping)) is not none
+  is_repeat = @book.skipped.has(replacement)
+  may_mark = name == "Mia" and replacement.start < Clock.now()
+  expect is_accepted == (may_mark and (is_repeat or not reason.is_blank()))
+  if is_accepted and not is_repeat {
+    @book = @book.without(replacement.id)
+    @book.skipped.push(replacement)
+  }
+}
+
+fn Trial.report(edit self, found: Choice, dated: Moment?) {
+  answer = accepted(() => @lab.bo.send(Server.reports.add(@lab.tube, chosen(found), "", dated)))
+  (tube, start) = (@lab.tube, dated else Clock.now())
+  expect (answer is not none) == (found.has(true) and start <= Clock.now())
   id = answer else return
-  (tube, now) = (@lab.tube, Clock.now())
-  @book.entries.push(Entry { id, kind: :report, tube, start: now, end: now, leaves: chosen(found) })
+  @book.entries.push(Entry { id, kind: :report, tube, start, end: start, leaves: chosen(found) })
+}
+
+fn Trial.dismiss(edit self, run: Entry, name: Str) {
+  news = @book.news_of(run, Clock.now())
+  dismissing = Server.booking.dismiss_exposure(run.id, Elements.of(copy news) else panic("few"))
+  is_accepted = accepted(() => @client(name).send(dismissing)) is not none
+  expect is_accepted == (name == run.person and run.end <= Clock.now())
+  if is_accepted {
+    @book.dismissed.append(news.map(element => (copy run.id, element)))
+  }
 }
 
 // Bo made every report.
@@ -205,6 +250,12 @@ fn Trial.withdraw(edit self, report: Entry, name: Str, reason: Remark) {
 
 fn ids(entries: [Entry]) -> List<Text> { entries.map(it => copy it.id).sorted() }
 
+fn id_of(origin: Origin) -> Text {
+  match origin {
+    :run(id) | :report(id, _, _) => copy id
+  }
+}
+
 fn Trial.check_contents(self, at: Moment) {
   cards = @lab.ann.send(Server.contents.of_all(at))
   expect cards.map(it => copy it.tube.id) == [copy @lab.tube, copy @spare]
@@ -215,13 +266,12 @@ fn Trial.check_contents(self, at: Moment) {
 
   // Each element is traced to the first run or report that brought it.
   traced = @lab.ann.send(Server.contents.of_tube(@lab.tube, at))
-  sources = @book.sources(@lab.tube, at).sorted_by(it => it.start)
+  sources = @book.sources(@lab.tube, at).sorted_by(it => (it.start, it.kind is :report))
   expect elements.tidy(traced.sources.flat_map(it => copy it.brought)) == traced.contents.held
   for element in traced.contents.held {
     shown = traced.sources.first_where(it => it.brought.has(element))?.origin
-    expect shown.map(origin => match origin {
-      :run(id) | :report(id, _, _) => copy id
-    }) == sources.first_where(it => it.leaves.has(element))?.id
+    expect shown.map(origin => id_of(origin))
+      == sources.first_where(it => it.leaves.has(element))?.id
   }
 }
 
@@ -263,6 +313,17 @@ fn Trial.check_warnings(self) {
     expect shown.at_risk.map(it => copy it.booking.id).sorted() == ids(expected)
     expect shown.ended.map(it => copy it.booking.id).sorted()
       == ids(@book.stopped.filter(it => it.person == name))
+
+    (own, now) = (@book.entries.filter(it => it.kind is :run and it.person == name), Clock.now())
+    expect shown.to_check.map(it => copy it.booking.id).sorted()
+      == ids(own.filter(it => @book.needs_a_check(it, now)))
+    expect shown.exposed.map(it => (copy it.run.booking.id, copy it.news)).sorted_by(it => it.0[..])
+      == own
+        .map(it => (copy it.id, @book.news_of(it, now)))
+        .filter(it => not it.1.is_empty())
+        .sorted_by(it => it.0[..])
+    expect shown.reminders.map(it => copy it.replacement_id).sorted()
+      == ids(@book.reminders(now).filter(_ => name == "Mia"))
   }
 }
 
@@ -279,14 +340,53 @@ fn Trial.check_reports(self) {
   }
 }
 
+// Each run's page says what harms it, where that came from and which skips let it through.
+fn Trial.check_runs(self) {
+  for run in @book.entries.filter(it => it.kind is :run) {
+    shown = @lab.bo.send(Server.runs.details(run.id))
+    expect shown.run.harmful == @book.harm_to(run)
+    expect shown.run.skipped == @book.skips_to_blame(run)
+    expect shown.sources.map(it => id_of(it.origin)).sorted() == ids(@book.threats_to(run))
+  }
+}
+
+fn Trial.check_marks(self) {
+  here = @book.entries.filter(it => it.tube == @lab.tube)
+  for (search, expected) in [
+    ("exposed", here.filter(it => it.end <= Clock.now() and not @book.harm_to(it).is_empty())),
+    ("unconfirmed", @book.unconfirmed(Clock.now())),
+    ("done", here.filter(it => @book.done.has(it.id))),
+    ("skipped", copy @book.skipped),
+  ] {
+    expect @lab.found_by(search).sorted() == ids(expected.filter(it => it.tube == @lab.tube))
+  }
+}
+
 test "the server agrees with a plain book" (first: [Request; 6], steps: [Step; 30]) with scenarios {
   set_time_limit(5m)
+  compare(first, [], steps)
+}
+
+// Steps seldom reach a replacement that has begun, so this book starts out with two.
+test "it agrees about the past too" (first: [Request; 12], is_skipped: [Bool; 2], steps: [Step; 20])
+    with scenarios {
+  set_time_limit(5m)
+  var then = List<Step>.filled(7, :wait_an_hour)
+  for nth in [Nth(1), Nth(0)] {
+    if is_skipped[nth] { then.push(:skip(nth, :mia, true)) }
+  }
+
+  compare(first, [:replace(6)], then + steps)
+}
+
+fn compare(first: [Request], replacing: [Step], steps: [Step]) {
   play(() => {
     lab = open_lab()
     var trial = Trial { spare: add_tube(lab.mia, "Spare"), lab }
 
     // Steps seldom build up a run that depends on a replacement, so the book starts out busy.
     trial.replace(copy trial.lab.tube, hours_on(4))
+    for step in replacing { trial.take_step(step) }
     for i, request in first {
       trial.take_step(:reserve(if i % 2 == 0 { :ann } else { :mia }, request))
     }
@@ -297,6 +397,8 @@ test "the server agrees with a plain book" (first: [Request; 6], steps: [Step; 3
       trial.check_agenda()
       trial.check_warnings()
       trial.check_reports()
+      trial.check_runs()
+      trial.check_marks()
     }
   })
 }

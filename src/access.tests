@@ -1,4 +1,4 @@
-import calls { Edit }
+import calls { Edit, Seen }
 import server/access_test { Customer }
 import server/request_search
 import server/scenarios { TestClient, anonymous, wait }
@@ -7,7 +7,7 @@ import ./account { joined, signed_in }
 import ./booking
 import ./lab { booked, march, open_lab, plan, reserve }
 import ./main { play }
-import ./replacements
+import ./replacements { Removal }
 import ./state { NoteText, TubeName }
 import ./tubes { add_tube }
 import ./notes
@@ -47,7 +47,7 @@ test "no request breaks a rule" with scenarios {
     "POST /_calls/reset/set_password",
   ]
 
-  request_search.run(play, seed, set_up_users, except: seldom_saved)
+  request_search.run(play, seed, set_up_for_search, except: seldom_saved)
 }
 
 // The first test lets a `:shared` route send anything. This one plays a scene twice, changing only
@@ -112,6 +112,23 @@ fn set_up_users(name: Str) -> Customer {
     refused: [(signed_out, "/_calls/account/my_name"), (clerk, only_for_admins)],
     leavers: [(leaver, admin.new_call(Server.people.set_disabled(leaver_id, true)))],
   }
+}
+
+// Gives the search a replacement that has begun, to mark, and requests to copy that it seldom gets
+// to work. The first test doesn't need them, and with more tubes it no longer finds the notices.
+fn set_up_for_search(name: Str) -> Customer {
+  admin = signed_in("admin")
+  worn = add_tube(admin, tube_name("Worn {name}"))
+  _ = admin.send(Server.replacements.schedule(worn, Clock.now() + 5s, 2, ""))
+  replacement_id = admin.send(Server.replacements.schedule(worn, march(6, 9), 2, ""))
+  admin.send(Server.replacements.remove(Seen.of(Removal { replacement_id, own_run_ids: [] })))
+  customer = set_up_users(name)
+  cracked =
+    reserve(customer.people[0], plan(add_tube(admin, tube_name("Split {name}")), Clock.now() + 5s))
+  wait(6s)
+  admin.send(Server.booking.end_early(cracked, "A crack"))
+  customer.people[0].send(Server.booking.dismiss_ending(cracked))
+  customer
 }
 
 // An Edit that changes something works only once, so the test has the other user try it first.

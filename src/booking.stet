@@ -127,7 +127,13 @@ export mutation dismiss_ending(user: User, edit db: State, id: Text) {
 }
 
 // `shown` is what the notice named, since the run may have been exposed to more by now.
-export mutation dismiss_exposure(user: User, edit db: State, edit tx: Tx, id: Text, shown: Elements) {
+export mutation dismiss_exposure(
+  user: User,
+  edit db: State,
+  edit tx: Tx,
+  id: Text,
+  shown: Elements,
+) {
   if not access.owns_run(db, user, id) { fail calls.forbidden("That isn't your run.") }
   run = access.run(db, id)
   if tx.now < run.span.end { fail calls.invalid("That run isn't over yet.") }

@@ -2,8 +2,8 @@
 import calls { CallError, Seen }
 import test_tabs { BrowserTab, open_blank_tab }
 import time
-import server/scenarios { TestClient, move_clock }
 import extra/data_table { Query }
+import server/scenarios { TestClient, move_clock }
 import ../share/elements
 import ./account { joined, sign_in_by_form }
 import ./booking { Booking, Hours, Plan }

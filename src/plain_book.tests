@@ -34,9 +34,9 @@ pub data Book {
   entries: List<Entry> = [],
   retired: List<Text> = [],
   withdrawn: List<Entry> = [],  // reports that were entries, each with the person who withdrew it
-  stopped: List<Entry> = [],    // runs that a manager ended for someone else
-  skipped: List<Entry> = [],    // replacements that were entries
-  done: List<Text> = [],        // the ids of replacements
+  stopped: List<Entry> = [],  // runs that a manager ended for someone else
+  skipped: List<Entry> = [],  // replacements that were entries
+  done: List<Text> = [],  // the ids of replacements
   dismissed: List<(Text, Element)> = [],  // each with a run's id
 }
 

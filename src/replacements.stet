@@ -99,7 +99,10 @@ fn remove_runs(edit db: State, ids: [Text]) {
 
 // A replacement that has begun can't change, so its id says which one was seen.
 export mutation confirm(_manager: Staff, edit db: State, edit tx: Tx, id: Text) {
-  if db.skips.has(id) { fail calls.invalid("That replacement was skipped, and that's final.") }
+  if db.skips.has(id) {
+    fail calls.invalid("That replacement was skipped, and that's final.")
+  }
+
   _ = access.begun_replacement(db, tx.now, id)
   if db.confirmations.has(id) { return }
   db.confirmations.insert(id, Confirmation { manager_id: tx.user_id, at: tx.now })
@@ -109,7 +112,10 @@ export mutation confirm(_manager: Staff, edit db: State, edit tx: Tx, id: Text) 
 export mutation skip(_manager: Staff, edit db: State, edit tx: Tx, id: Text, reason: Remark) {
   if db.skips.has(id) { return }
   replacement = access.begun_replacement(db, tx.now, id)
-  if reason.is_blank() { fail calls.invalid("Say why it was skipped.", field: "reason") }
+  if reason.is_blank() {
+    fail calls.invalid("Say why it was skipped.", field: "reason")
+  }
+
   db.skips.insert(id, Skip { replacement, manager_id: tx.user_id, at: tx.now, reason })
   db.replacements.remove(id)
 }

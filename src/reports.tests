@@ -9,7 +9,6 @@ import ./main { play }
 import ./replacements { Removal }
 import ./warnings
 import ./history
-import ./runs
 
 with scenarios
 

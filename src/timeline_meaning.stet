@@ -92,7 +92,9 @@ pub spec fn Timeline.is_recent_part_of(self, whole: Timeline, at: Moment) -> Boo
     and (every id, it in whole.replacements {
       @replacements.has(id) or @is_replaced_in(it.span.end, at)
     })
-    and (every id, report in whole.reports { @reports.has(id) or not @is_same_tube(report.since, at) })
+    and (every id, report in whole.reports {
+      @reports.has(id) or not @is_same_tube(report.since, at)
+    })
 }
 
 pub spec fn Timeline.is_replaced_in(self, from: Moment, to: Moment) -> Bool {

@@ -2,7 +2,6 @@ import test_tabs { css }
 import server/scenarios { move_clock, wait }
 import ./lab { booked, go_to, march, open_lab, plan, reserve }
 import ./main { play }
-import ./replacements
 import ./reports
 import ./tubes { add_tube }
 

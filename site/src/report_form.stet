@@ -19,7 +19,8 @@ pub view ReportDialog(tube_id: Text, dated: Moment? = none, on.close) {
     <form
       on.submit={
         list = @found.list() else return Window.focus("found")
-        // The field has only whole minutes, by this device's clock, so it's sent only if it's changed.
+        // The field has only whole minutes, by this device's clock, so it's sent only if it's
+        // changed.
         await send(tube_id, list, if @since == @suggested { dated } else { @since }, form)
         on.close()
       }

@@ -57,7 +57,9 @@ view What(past: Event) {
     </span>
     :report => <span><span class="badge warning">"Contamination"</span>" {past.text}"</span>
   }
-  if past.since is some(since) { <div class="mark">"There since {locale.date_time(since)}"</div> }
+  if past.since is some(since) {
+    <div class="mark">"There since {locale.date_time(since)}"</div>
+  }
   if past.mark is some(mark) { <MarkLine mark={mark}/> }
   if not past.allowed.is_empty() { <Actions past={past}/> }
 }
@@ -65,11 +67,19 @@ view What(past: Event) {
 view MarkLine(mark: Mark) {
   <div class="mark">
     match mark {
-      :exposed(met) => { <span class="badge danger">"Exposed"</span>" to {elements.in_words(met)}" }
+      :exposed(met) => {
+        <span class="badge danger">"Exposed"</span>" to {elements.in_words(met)}"
+      }
       :unconfirmed => <span class="badge warning">"Unconfirmed"</span>
-      :done(it) => { <span class="badge success">"Done"</span><Signed signature={it}/> }
-      :skipped(it) => { <span class="badge danger">"Skipped"</span><Signed signature={it}/> }
-      :withdrawn(it) => { <span class="badge">"Withdrawn"</span><Signed signature={it}/> }
+      :done(it) => {
+        <span class="badge success">"Done"</span><Signed signature={it}/>
+      }
+      :skipped(it) => {
+        <span class="badge danger">"Skipped"</span><Signed signature={it}/>
+      }
+      :withdrawn(it) => {
+        <span class="badge">"Withdrawn"</span><Signed signature={it}/>
+      }
     }
   </div>
 }
@@ -96,7 +106,9 @@ view Actions(past: Event) {
 view WithdrawButton(id: Text, name: Text, is_mine: Bool) {
   var is_asking = false
 
-  <button class="small" aria-label="Withdraw {name}" on.click={@is_asking = true}>"Withdraw"</button>
+  <button class="small" aria-label="Withdraw {name}" on.click={@is_asking = true}>
+    "Withdraw"
+  </button>
   if @is_asking {
     <WithdrawDialog report_id={id} is_mine={is_mine} on.close={@is_asking = false}/>
   }

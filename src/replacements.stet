@@ -33,6 +33,7 @@ export mutation schedule(
 }
 
 fn add(edit db: State, id: Str, replacement: Replacement) {
+  require not db.skips.has(id)  // It's a new id.
   claim if succeeds { db.replaces_alone(id, replacement) }
   claim if (old db).is_sound() { db.is_sound() }
 
@@ -64,6 +65,7 @@ export mutation remove(_manager: Staff, edit db: State, edit tx: Tx, seen: Seen<
 
 fn dependents_of(db: State, id: Str) -> Map<Text, Run> {
   claim db.can_spare(id, result.keys())
+  claim if db.is_sound() { db.can_spare_for_reports(id, result.keys()) }
 
   replacement = db.replacements.get(id) else return Map()
   db.timeline(replacement.tube_id).dependents(id)
@@ -71,7 +73,8 @@ fn dependents_of(db: State, id: Str) -> Map<Text, Run> {
 
 fn remove_with_runs(edit db: State, id: Str, run_ids: [Text]) {
   proved require db.can_spare(id, run_ids)
-  claim if (old db).is_sound() { db.is_sound() }
+  proved require if db.is_sound() { db.can_spare_for_reports(id, run_ids) }
+  claim if (old db).is_sound() { db.is_sound() and db.adds_no_harm_to(old db) }
 
   remove_runs(edit db, run_ids)
   prove db.can_spare(id, [])
@@ -110,6 +113,11 @@ export mutation confirm(_manager: Staff, edit db: State, edit tx: Tx, id: Text) 
 
 // That it wasn't made is a fact, so this is accepted even if it harms someone's run.
 export mutation skip(_manager: Staff, edit db: State, edit tx: Tx, id: Text, reason: Remark) {
+  spec has_begun = (old db).replacements.row(id) is some(it) and it.span.start < (old tx).now
+  claim succeeds == ((old db).skips.row(id) is not none or (has_begun and not reason.is_blank()))
+  claim if succeeds { db.skips.row(id) is not none }
+  claim identical(db.runs, (old db).runs)
+
   if db.skips.has(id) { return }
   replacement = access.begun_replacement(db, tx.now, id)
   if reason.is_blank() {

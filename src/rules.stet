@@ -56,7 +56,12 @@ pub State is saved_state.Stored {
     if not tx.skips_proof {
       proved require if before.is_sound() { after.is_sound() }
 
-      // Nor can it leave a replacement planned for a tube that's out of service.
+      // Only a skip or a report puts a run in harm's way.
+      proved require if before.is_sound() and identical(after.skips, before.skips) {
+        after.adds_no_harm_to(before)
+      }
+
+      // No mutation can leave a replacement planned for a tube that's out of service.
       proved require if before.replaces_tubes_in_service(tx.now) {
         after.replaces_tubes_in_service(tx.now)
       }

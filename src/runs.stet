@@ -22,8 +22,10 @@ pub data ShownRun {
 
 // `tube` is the run's timeline, which has to reach back to the run.
 pub fn shown(db: State, user: User, now: Moment, tube: Timeline, id: Str, run: Run) -> ShownRun {
+  proved require db.has_threats_of(tube, run.tube_id, run.span.end)
   claim if succeeds {
     result.booking.id == id
+      and (result.stage is :finished) == (run.span.end <= now)
       and result.is_mine == (run.owner_id == user.id)
       and (every element: Element {
         result.harmful.has(element) == db.threatens(element, Text(id), run)
@@ -61,8 +63,18 @@ export query details(user: User, db: State, now: Now, id: Text) -> RunDetails {
       and db.holds_just(saved.tube_id, result.held_before, saved.span.start)
   }
 
+  // The page marks it just if it has a harmful element, as exposed if it's over and else as at
+  // risk.
+  claim if succeeds {
+    db.runs.row(id) is some(saved)
+      and (result.run.stage is :finished) == (saved.span.end <= now)
+      and (every element: Element {
+        result.run.harmful.has(element) == db.threatens(element, id, saved)
+      })
+  }
+
   run = access.run(db, id)
-  tube = db.timeline(run.tube_id)
+  tube = db.timeline_for_runs(run.tube_id)
 
   // A run can only depend on the latest replacement before it.
   replaced = tube.last_replaced(run.span.start)
@@ -84,7 +96,7 @@ export query details(user: User, db: State, now: Now, id: Text) -> RunDetails {
 // The earliest is first.
 export query mine(user: User, db: State, now: Now) -> List<ShownRun> {
   own = db.tubes_used_by(user.id).flat_map(tube_id => {
-    tube = db.timeline(tube_id)
+    tube = db.timeline_for_runs(tube_id)
     tube.runs
       .filter((_, run) => run.owner_id == user.id)
       .map((id, run) => shown(db, user, now, tube, id, run))

@@ -42,6 +42,41 @@ pub proof fn tubes_stay_fit_as_time_passes(db: State, now: Moment, later: Moment
   claim if db.replaces_tubes_in_service(now) { db.replaces_tubes_in_service(later) }
 }
 
+// Whatever spoils a run in this book spoiled it in the `earlier` one too, or is a new report.
+pub spec fn State.adds_no_harm_to(self, earlier: State) -> Bool {
+  every id: Text {
+    every source_id: Text {
+      (if @is_spoiled_by_run(id, source_id) { earlier.is_spoiled_by_run(id, source_id) })
+        and (if @is_spoiled_by_report(id, source_id)
+            and earlier.reports.row(source_id) is not none {
+              earlier.is_spoiled_by_report(id, source_id)
+            })
+    }
+  }
+}
+
+pub spec fn State.is_spoiled_by_run(self, id: Text, other_id: Text) -> Bool {
+  @runs.row(id) is some(run)
+    and @runs.row(other_id) is some(other)
+    and would_spoil(other, run)
+    and (every replacement_id: Text { not @comes_between(replacement_id, other, run) })
+}
+
+pub spec fn State.is_spoiled_by_report(self, id: Text, report_id: Text) -> Bool {
+  @runs.row(id) is some(run)
+    and @reports.row(report_id) is some(report)
+    and would_reach(report, run)
+    and (every replacement_id: Text { not @clears(replacement_id, report, run) })
+}
+
+// The screens only look at a run's end, and that misses nothing that the tube held while it ran.
+pub proof fn the_end_shows_all(db: State, id: Text, run: Run, element: Element, at: Moment) {
+  require db.is_sound() and db.runs.row(id) == run and run.span.start < at <= run.span.end
+  claim if db.holds(run.tube_id, element, at, id) {
+    db.holds(run.tube_id, element, run.span.end, id)
+  }
+}
+
 // No other run, and no replacement, takes any of this run's time in its tube.
 pub spec fn State.has_own_time(self, id: Str, run: Run) -> Bool {
   (every other_id: Text {
@@ -108,6 +143,33 @@ pub spec fn State.can_spare(self, id: Str, leaving: [Text]) -> Bool {
       }
     }
   }
+}
+
+// The same, for a run that it keeps a report's elements from.
+pub spec fn State.can_spare_for_reports(self, id: Str, leaving: [Text]) -> Bool {
+  every report_id: Text {
+    every run_id: Text {
+      if @reports.row(report_id) is some(report)
+          and @runs.row(run_id) is some(run)
+          and not leaving.has(run_id)
+          and would_reach(report, run)
+          and @clears(id, report, run) {
+        any other_id: Text { other_id != id and @clears(other_id, report, run) }
+      }
+    }
+  }
+}
+
+spec fn would_reach(report: Report, run: Run) -> Bool {
+  report.tube_id == run.tube_id
+    and report.since < run.span.end
+    and (any element in report.found { run.sample.avoids.has(element) })
+}
+
+spec fn State.clears(self, replacement_id: Str, report: Report, run: Run) -> Bool {
+  @replacements.row(replacement_id) is some(it)
+    and it.tube_id == run.tube_id
+    and report.since < it.span.start < run.span.end
 }
 
 spec fn would_spoil(first: Run, second: Run) -> Bool {

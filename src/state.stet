@@ -140,6 +140,19 @@ pub fn State.timeline(self, tube_id: Str) -> Timeline {
   }
 }
 
+// The whole timeline, for saying what harms any of its runs.
+pub fn State.timeline_for_runs(self, tube_id: Str) -> Timeline {
+  claim @is_copied_by(result, tube_id, none)
+  claim every at: Moment { @has_threats_of(result, tube_id, at) }
+
+  tube = @timeline(tube_id)
+  prove every at: Moment { @has_threats_of(tube, tube_id, at) } by {
+    copy_has_same_threats(self, tube, tube_id, at)
+  }
+
+  tube
+}
+
 // The tube's timeline less the run that's saved as `without`, which is being moved.
 pub fn State.others(self, tube_id: Str, without: Text?) -> Timeline {
   claim @is_copied_by(result, tube_id, without)
@@ -161,6 +174,10 @@ pub fn State.timeline_since(self, tube_id: Str, from: Moment, without: Text? = n
     if from <= run.span.start { result.fits(run) == @fits(tube_id, run, without) }
   }
 
+  claim every at: Moment {
+    if from <= at and without is none { @has_threats_of(result, tube_id, at) }
+  }
+
   tube = @others(tube_id, without)
   spec whole = tube
   recent = tube.since(from)
@@ -169,6 +186,12 @@ pub fn State.timeline_since(self, tube_id: Str, from: Moment, without: Text? = n
     if from <= run.span.start { recent.fits(run) == whole.fits(run) }
   } by {
     timeline.conflicts_are_kept(recent, whole, from, run)
+  }
+
+  prove every at: Moment {
+    if from <= at and without is none { @has_threats_of(recent, tube_id, at) }
+  } by {
+    recent_part_has_threats(self, whole, recent, tube_id, from, at)
   }
 
   recent
@@ -192,6 +215,15 @@ pub fn State.dismissed(self, run_id: Str) -> List<Element> {
 
 // The ids of the tubes in which this person has a run, past or planned.
 pub fn State.tubes_used_by(self, owner_id: Str) -> List<Text> {
+  claim every tube_id in result { @tubes.row(tube_id) is not none }
+  claim every id: Text {
+    if @runs.row(id) is some(run)
+        and run.owner_id == owner_id
+        and @tubes.row(run.tube_id) is not none {
+      result.has(run.tube_id)
+    }
+  }
+
   own = @runs.all_with_key(it => it.owner, owner_id).values()
   @tubes.all().keys().filter(tube_id => own.any(run => run.tube_id == tube_id))
 }

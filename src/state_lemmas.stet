@@ -20,6 +20,22 @@ proof fn recent_part_is_enough(
   }
 }
 
+proof fn recent_part_has_threats(
+  db: State,
+  whole: Timeline,
+  recent: Timeline,
+  tube_id: Str,
+  from: Moment,
+  at: Moment,
+) {
+  require db.is_copied_by(whole, tube_id, none) and recent.is_recent_part_of(whole, from)
+  require from <= at
+  claim db.has_threats_of(recent, tube_id, at)
+
+  copy_has_same_threats(db, whole, tube_id, at)
+  timeline.threats_are_kept(recent, whole, from, at)
+}
+
 proof fn copy_has_same_contents(
   db: State,
   tube: Timeline,
@@ -29,6 +45,13 @@ proof fn copy_has_same_contents(
 ) {
   require db.is_copied_by(tube, tube_id, without)
   claim db.has_contents_of(tube, tube_id, at, without)
+}
+
+proof fn copy_has_same_threats(db: State, tube: Timeline, tube_id: Str, at: Moment) {
+  require db.is_copied_by(tube, tube_id, none)
+  claim db.has_threats_of(tube, tube_id, at)
+
+  copy_has_same_contents(db, tube, tube_id, none, at)
 }
 
 proof fn copy_has_same_room(db: State, tube: Timeline, tube_id: Str, without: Text?, run: Run) {

@@ -110,6 +110,15 @@ pub spec fn State.is_shown_by(
     })
 }
 
+// `tube` also holds what the saved rows say that it does if any one run is left out.
+pub spec fn State.has_threats_of(self, tube: Timeline, tube_id: Str, at: Moment) -> Bool {
+  every id: Text {
+    every element: Element {
+      tube.holds_besides(id, element, at) == @holds(tube_id, element, at, id)
+    }
+  }
+}
+
 spec fn State.has_contents_of(
   self,
   tube: Timeline,

@@ -10,6 +10,17 @@ pub proof fn contents_are_kept(recent: Timeline, whole: Timeline, from: Moment, 
   }
 }
 
+pub proof fn threats_are_kept(recent: Timeline, whole: Timeline, from: Moment, at: Moment) {
+  require recent.is_recent_part_of(whole, from) and from <= at
+  claim every id: Text {
+    every element: Element {
+      recent.holds_besides(id, element, at) == whole.holds_besides(id, element, at)
+    }
+  }
+
+  contents_are_kept(recent, whole, from, at)
+}
+
 pub proof fn conflicts_are_kept(recent: Timeline, whole: Timeline, from: Moment, run: Run) {
   require recent.is_recent_part_of(whole, from) and from <= run.span.start
   claim recent.fits(run) == whole.fits(run)

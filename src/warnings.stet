@@ -7,6 +7,7 @@ import ./booking { Booking }
 import ./roles { Role }
 import ./runs { ShownRun }
 import ./state { State }
+import ./timeline { Run, Timeline }
 import ./tubes { ListedTube }
 
 pub data CanceledRun { booking: Booking, manager: Text, reason: Text, notes: Text }
@@ -42,6 +43,16 @@ export query mine(user: User, db: State, now: Now) -> Warnings {
     }
   }
 
+  // Its owner alone hears of each element that a finished run met, until they dismiss it.
+  claim if succeeds {
+    every id: Text {
+      every element: Element {
+        tells(result.exposed, id, element)
+          == (is_news(db, user, id, element, now) and has_tube(db, id))
+      }
+    }
+  }
+
   canceled = access.own_cancellations(db, user).map((id, it) => CanceledRun {
     booking: booking.as_booking(id, it.run),
     manager: name_of(db, it.manager_id),
@@ -56,13 +67,10 @@ export query mine(user: User, db: State, now: Now) -> Warnings {
   })
 
   at_risk = all_at_risk(db, user, now).filter(run => run.is_mine or access.is_manager(user))
-  used = db.tubes_used_by(user.id)
-  to_check = used.flat_map(tube_id => to_check_in(db, user, now, tube_id))
-  exposed = used.flat_map(tube_id => exposed_in(db, user, now, tube_id))
   Warnings {
     at_risk: at_risk.sorted_by(run => run.booking.span.start),
-    to_check: to_check.sorted_by(run => run.booking.span.start),
-    exposed: exposed.sorted_by(it => it.run.booking.span.start),
+    to_check: all_to_check(db, user, now),
+    exposed: all_exposed(db, user, now),
     canceled,
     ended,
     reminders: if access.is_manager(user) { reminders(db, now) } else { [] },
@@ -84,7 +92,7 @@ spec fn has_tube(db: State, id: Str) -> Bool {
   db.runs.row(id) is some(run) and db.tubes.row(run.tube_id) is not none
 }
 
-fn all_at_risk(db: State, user: User, now: Moment) -> List<ShownRun> {
+pub fn all_at_risk(db: State, user: User, now: Moment) -> List<ShownRun> {
   claim if succeeds {
     every id: Text {
       lists(result, id) == (is_at_risk(db, id, now) and has_tube(db, id))
@@ -97,44 +105,165 @@ fn all_at_risk(db: State, user: User, now: Moment) -> List<ShownRun> {
     }
   }
 
-  db.tubes.all().keys().flat_map(tube_id => at_risk_in(db, user, now, tube_id))
+  tube_ids = db.tubes.all().keys()
+  var found = List<ShownRun>()
+  for done, tube_id in tube_ids {
+    invariant every id: Text {
+      lists(found, id)
+        == (is_at_risk(db, id, now)
+          and db.runs.row(id) is some(run)
+          and tube_ids[..done].has(run.tube_id))
+    }
+
+    invariant every it in found {
+      it.is_mine == (db.runs.row(it.booking.id)?.owner_id == user.id)
+    }
+
+    found.append(at_risk_in(db, user, now, tube_id))
+  }
+
+  found
 }
 
 fn at_risk_in(db: State, user: User, now: Moment, tube_id: Str) -> List<ShownRun> {
+  claim if succeeds {
+    every id: Text {
+      lists(result, id) == (db.runs.row(id)?.tube_id == tube_id and is_at_risk(db, id, now))
+    }
+  }
+
+  claim if succeeds {
+    every it in result {
+      it.is_mine == (db.runs.row(it.booking.id)?.owner_id == user.id)
+    }
+  }
+
   tube = db.timeline_since(tube_id, now)
-  tube.runs
-    .filter((id, run) => now < run.span.end and tube.is_harmed(id, run))
-    .map((id, run) => runs.shown(db, user, now, tube, id, run))
+  ids = tube.runs.filter((id, run) => now < run.span.end and tube.is_harmed(id, run)).keys()
+  prove every id: Text {
+    ids.has(id) == (db.runs.row(id)?.tube_id == tube_id and is_at_risk(db, id, now))
+  }
+
+  shown = ids.map(id => runs.shown(db, user, now, tube, id, tube.runs[id]))
+  prove every id: Text { lists(shown, id) == ids.has(id) }
+  shown
 }
 
 // ## Exposed runs
 
+spec fn tells(notices: [ExposedRun], id: Str, element: Element) -> Bool {
+  any it in notices { it.run.booking.id == id and it.news.has(element) }
+}
+
+spec fn is_news(db: State, user: User, id: Text, element: Element, now: Moment) -> Bool {
+  db.runs.row(id) is some(run)
+    and run.owner_id == user.id
+    and run.span.end <= now
+    and db.threatens(element, id, run)
+    and not (db.dismissals.row(id) is some(dismissal) and dismissal.elements.has(element))
+}
+
+pub fn all_exposed(db: State, user: User, now: Moment) -> List<ExposedRun> {
+  claim if succeeds {
+    every id: Text {
+      every element: Element {
+        tells(result, id, element) == (is_news(db, user, id, element, now) and has_tube(db, id))
+      }
+    }
+  }
+
+  tube_ids = db.tubes_used_by(user.id)
+  var found = List<ExposedRun>()
+  for done, tube_id in tube_ids {
+    invariant every id: Text {
+      every element: Element {
+        tells(found, id, element)
+          == (is_news(db, user, id, element, now)
+            and db.runs.row(id) is some(run)
+            and tube_ids[..done].has(run.tube_id))
+      }
+    }
+
+    found.append(exposed_in(db, user, now, tube_id))
+  }
+
+  found.sorted_by(it => it.run.booking.span.start)
+}
+
 fn exposed_in(db: State, user: User, now: Moment, tube_id: Str) -> List<ExposedRun> {
-  tube = db.timeline(tube_id)
-  tube.runs
-    .filter(
-      (id, run) => run.owner_id == user.id and run.span.end <= now and tube.is_harmed(id, run)
-    )
-    .map((id, run) => {
-      shown = runs.shown(db, user, now, tube, id, run)
-      ExposedRun { news: elements.without(shown.harmful, db.dismissed(id)), run: shown }
-    })
-    .filter(it => not it.news.is_empty())
+  claim if succeeds {
+    every id: Text {
+      every element: Element {
+        tells(result, id, element)
+          == (db.runs.row(id)?.tube_id == tube_id and is_news(db, user, id, element, now))
+      }
+    }
+  }
+
+  tube = db.timeline_for_runs(tube_id)
+  ids = tube.runs.keys()
+  var found = List<ExposedRun>()
+  for done, run_id in ids {
+    invariant every id: Text {
+      every element: Element {
+        tells(found, id, element) == (ids[..done].has(id) and is_news(db, user, id, element, now))
+      }
+    }
+
+    if notice_of(db, user, now, tube, run_id, tube.runs[run_id]) is some(notice) {
+      found.push(notice)
+    }
+  }
+
+  found
+}
+
+fn notice_of(
+  db: State,
+  user: User,
+  now: Moment,
+  tube: Timeline,
+  id: Text,
+  run: Run,
+) -> ExposedRun? {
+  proved require db.runs.row(id) == run and db.has_threats_of(tube, run.tube_id, run.span.end)
+  claim if succeeds and result is some(it) { it.run.booking.id == id }
+  claim if succeeds {
+    every element: Element {
+      (result is some(it) and it.news.has(element)) == is_news(db, user, id, element, now)
+    }
+  }
+
+  if run.owner_id != user.id or now < run.span.end { return none }
+  news = elements.without(tube.harmful_to(id, run), db.dismissed(id))
+  if news.is_empty() {
+    none
+  } else {
+    ExposedRun { run: runs.shown(db, user, now, tube, id, run), news }
+  }
 }
 
 // ## Unconfirmed replacements
 
+pub fn all_to_check(db: State, user: User, now: Moment) -> List<ShownRun> {
+  found = db.tubes_used_by(user.id).flat_map(tube_id => to_check_in(db, user, now, tube_id))
+  found.sorted_by(run => run.booking.span.start)
+}
+
 fn to_check_in(db: State, user: User, now: Moment, tube_id: Str) -> List<ShownRun> {
-  tube = db.timeline_since(tube_id, now)
   var at_worst = db.timeline(tube_id)
+  count = at_worst.replacements.size
   at_worst.replacements.retain((id, it) => not it.span.has_begun(now) or db.confirmations.has(id))
+  if at_worst.replacements.size == count { return [] }
+
+  tube = db.timeline_since(tube_id, now)
   tube.runs
     .filter((_, run) => run.owner_id == user.id and now < run.span.end)
     .filter((id, run) => at_worst.is_harmed(id, run) and not tube.is_harmed(id, run))
     .map((id, run) => runs.shown(db, user, now, tube, id, run))
 }
 
-fn reminders(db: State, now: Moment) -> List<Reminder> {
+pub fn reminders(db: State, now: Moment) -> List<Reminder> {
   tubes.in_order(db).filter_map(tube => reminder_for(db, now, tube))
 }
 

@@ -1,6 +1,6 @@
 // Tells a person what has become of their runs, and asks a manager whether replacements were made.
 import icons { Icon }
-import ../../share/elements { Element }
+import ../../share/elements
 import ../../src/booking
 import ../../src/runs { ShownRun }
 import ../../src/warnings { CanceledRun, EndedRun, ExposedRun, Reminder, Warnings }
@@ -11,7 +11,7 @@ import ./when
 pub view WarningList(list: Warnings) {
   for run in list.at_risk key run.booking.id { <AtRisk run={run}/> }
   for run in list.to_check key run.booking.id { <ToCheck run={run}/> }
-  for it in list.exposed key it.run.booking.id { <Exposed run={it.run} news={it.news}/> }
+  for it in list.exposed key it.run.booking.id { <Exposed notice={it}/> }
   for run in list.canceled key run.booking.id { <Canceled run={run}/> }
   for run in list.ended key run.booking.id { <Ended run={run}/> }
   for it in list.reminders key it.replacement_id { <Unconfirmed reminder={it}/> }
@@ -44,15 +44,20 @@ view ToCheck(run: ShownRun) {
   </div>
 }
 
-view Exposed(run: ShownRun, news: List<Element>) {
+view Exposed(notice: ExposedRun) {
+  live run = notice.run.booking
+
   <div class="alert danger notice exposure">
     <Icon name={icons.flask_conical_off}/>
     <p>
       "Your "
-      <a href="/runs/{run.booking.id}">"“{run.booking.sample.name}”"</a>
-      " on {when.day_of(run.booking.span.start)} was exposed to {elements.in_words(news)} in {run.tube_name}."
+      <a href="/runs/{@run.id}">"“{@run.sample.name}”"</a>
+      " on {when.day_of(@run.span.start)} was exposed to {elements.in_words(notice.news)} in {notice.run.tube_name}."
     </p>
-    <button class="link" on.click={await Server.booking.dismiss_exposure(run.booking.id, news)}>
+    <button
+      class="link"
+      on.click={await Server.booking.dismiss_exposure(@run.id, copy notice.news)}
+    >
       "Dismiss"
     </button>
   </div>

@@ -104,6 +104,7 @@ fieldset[name=code], fieldset[name=found] { display: contents }
   overflow-wrap: anywhere;
 }
 .actions { --gap: 0.5rem; margin-top: 0.4rem }
+td:has(.mark, .actions) { padding-block: 0.5rem }
 .tube-card.retired { opacity: 0.65 }
 .tube-age { display: grid; margin-top: auto; font-size: 0.85rem }
 .day-picker [type=date] { width: auto }

@@ -24,7 +24,7 @@ test "everyone sees that a skip exposed a run, to what, and which run left that"
     tab = lab.bo.open_tab("/runs/{week.early}")
     expect tab.texts(css("h1")) == ["Early Exposed"]
     expect tab.texts(css(".alert")) == [
-      "This sample can't tolerate Na, which the tube held while it ran. The replacement on Tue, Mar 2, 9:00 AM was skipped. It may have been spoiled.",
+      "This sample can't tolerate Na, which the tube held while it ran. It may have been spoiled. The replacement on Tue, Mar 2, 9:00 AM was skipped.",
     ]
     expect tab.texts(css(".sources li")) == ["Salt Bo · Mon, Mar 1 Na"]
 
@@ -55,11 +55,14 @@ test "an exposed run's page names every source, and only the skips that let one 
     _ = lab.bo.send(Server.reports.add(lab.tube, [:sodium, :lead, :tin], "A spill", march(3, 12)))
     _ = lab.bo.send(Server.reports.add(lab.tube, [:lead], "Too late", march(3, 13)))
 
-    tab = lab.ann.open_tab("/runs/{id}")
+    tab = each(lab.ann, lab.bo).open_tab("/runs/{id}")
     expect tab.is_visible("Where Na and Pb came from")
     expect tab.texts(css(".sources li"))
       == ["Salt Bo · Mon, Mar 1 Na", "Reported contamination A spill Bo · Wed, Mar 3 Na Pb"]
-    expect tab.has_text(css(".alert"), "ran. The replacement on Tue, Mar 2, 9:00 AM was skipped.")
+    expect tab.has_text(
+      css(".alert"),
+      "spoiled. The replacement on Tue, Mar 2, 9:00 AM was skipped.",
+    )
   })
 }
 

@@ -90,7 +90,7 @@ test "a replacement that was done and then skipped cleans nothing, on any date" 
 
     anns.visit("/runs/{week.late}")
     expect anns.texts(css(".alert")) == [
-      "This sample can't tolerate Na, which the tube holds. The replacement on Tue, Mar 2, 9:00 AM was skipped. It needs another tube, or this one replaced before it starts.",
+      "This sample can't tolerate Na, which the tube holds. It needs another tube, or this one replaced before it starts. The replacement on Tue, Mar 2, 9:00 AM was skipped.",
     ]
     expect not anns.is_visible("Depends on")
 
@@ -161,5 +161,21 @@ test "a skip wins over a confirmation, and no run that's booked at that moment g
     expect lab.found_by("skipped") == [id] and lab.held() == "Na"
     is_booked = answers.any(it => it.0 == 2 and it.1 == "It wasn't refused.")
     expect lab.bo.send(Server.warnings.mine()).at_risk.size == if is_booked { 1 } else { 0 }
+  })
+}
+
+test "the replacement that's skipped is the one that was chosen, even if the history grows meanwhile" {
+  play(() => {
+    lab = open_lab()
+    id = lab.replace_tube(march(2, 9))
+    _ = lab.replace_tube(march(2, 11))
+    go_to(march(2, 11) - 1m)
+    tab = lab.mia.open_tab("/tubes/{lab.tube}")
+    tab.click(mark_skipped)
+    tab.type("Tell the lab why", "No tube in stock")
+    wait(2m)
+    expect tab.count(css("tbody tr")) == 2
+    tab.click("It was skipped")
+    expect lab.found_by("skipped") == [id]
   })
 }

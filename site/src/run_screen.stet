@@ -46,7 +46,7 @@ view RunScreen(id: Text) at "/runs/{id}" in Shell {
     <section>
       <h2>"Where {elements.in_words(@run.harmful)} came from"</h2>
       <ul class="list sources">
-        for source in @details.sources key source.origin { <SourceItem source={source}/> }
+        for source in @details.sources key source.origin { <SourceItem source={source} is_whole={false}/> }
       </ul>
     </section>
   }
@@ -58,17 +58,18 @@ view RiskAlert(run: ShownRun) {
     <span>
       "This sample can't tolerate {elements.in_words(run.harmful)}, which "
       if run.stage is :finished {
-        "the tube held while it ran.{run_views.skips_in_words(run)} "
+        "the tube held while it ran. "
       } else if run.skipped.is_empty() {
         "someone reported in the tube after it was reserved. "
       } else {
-        "the tube holds.{run_views.skips_in_words(run)} "
+        "the tube holds. "
       }
       if run.stage is :planned {
         "It needs another tube, or this one replaced before it starts."
       } else {
         "It may have been spoiled."
       }
+      {run_views.skips_in_words(run)}
     </span>
   </p>
 }

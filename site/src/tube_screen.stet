@@ -71,7 +71,8 @@ view TubeHeader(tube: ListedTube, is_manager: Bool) {
   }
 }
 
-pub view SourceItem(source: Source) {
+// A report can only be withdrawn where all of its elements are shown.
+pub view SourceItem(source: Source, is_whole: Bool = true) {
   var is_withdrawing = false
 
   <li class="entry">
@@ -85,7 +86,7 @@ pub view SourceItem(source: Source) {
       }
       <small>
         "{source.person} · {when.day_of(source.at)}"
-        if source.origin is :report(_, _, true) {
+        if is_whole and source.origin is :report(_, _, true) {
           " · "
           <button class="link" on.click={@is_withdrawing = true}>"Withdraw"</button>
         }

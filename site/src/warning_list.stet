@@ -94,7 +94,7 @@ view Unconfirmed(reminder: Reminder) {
   live start = when.day_and_time(reminder.start)
   live name = "the replacement of {reminder.tube_name} on {@start}"
 
-  <div class="alert notice reminder">
+  <div class="alert warning notice reminder">
     <Icon name={icons.refresh_cw}/>
     <p>
       "The replacement of "

@@ -28,6 +28,8 @@ export mutation schedule(
 
   id = tx.new_id()
   span = Span { start, end: start + 1h * hours }
+
+  // allow(slow-guard): It's one lookup by key.
   add(edit db, id, Replacement { tube_id, manager_id: tx.user_id, span, remark })
   id
 }

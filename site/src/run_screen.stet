@@ -46,7 +46,9 @@ view RunScreen(id: Text) at "/runs/{id}" in Shell {
     <section>
       <h2>"Where {elements.in_words(@run.harmful)} came from"</h2>
       <ul class="list sources">
-        for source in @details.sources key source.origin { <SourceItem source={source} is_whole={false}/> }
+        for source in @details.sources key source.origin {
+          <SourceItem source={source} is_whole={false}/>
+        }
       </ul>
     </section>
   }

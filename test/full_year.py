@@ -118,6 +118,29 @@ def check_changeovers(days_per_replacement, list_size):
     timed("warnings/mine")
 
 
+def soon():
+    return (datetime.now(timezone.utc) + timedelta(seconds=SECONDS_BETWEEN_ASKS)).isoformat()
+
+
+def check_skip():
+    """Has a year of runs depend on one replacement, which is first unconfirmed and then skipped."""
+    print("A skipped replacement")
+    tube = call("tubes/add", details={"name": "Skipped", "description": "", "max_temperature": 1200})
+    call("reports/add", tube_id=tube, found=["sodium"], remark="", dated=at(-DAYS))
+    replacement = call("replacements/schedule", tube_id=tube, start=soon(), hours=1, remark="")
+    for day in range(1, DAYS + 1):
+        call("booking/reserve", plan={"tube_id": tube, "start": at(day), "hours": 10, "sample": sample("iron")})
+
+    def warned(kind):
+        return [run for run in timed("warnings/mine")[kind] if run["booking"]["tube_id"] == tube]
+
+    time.sleep(SECONDS_BETWEEN_ASKS)
+    assert len(warned("to_check")) == DAYS
+    call("replacements/skip", id=replacement, reason="No tube in stock")
+    assert [(run["harmful"], len(run["skipped"])) for run in warned("at_risk")] == [(["sodium"], 1)] * DAYS
+    assert len(timed("agenda/of_tube", id=tube)) == DAYS
+
+
 def main():
     login = {"email": "admin@example.com", "password": "a-long-password"}
     settings = {"DATA": "data", "ADMIN_EMAIL": login["email"], "ADMIN_PASSWORD": login["password"]}
@@ -129,6 +152,7 @@ def main():
         check_screens(*[fill_tube(number) for number in range(TUBES)][-1])
         for days_per_replacement, list_size in itertools.product([1, 7, DAYS], [1, len(ELEMENTS) // 2]):
             check_changeovers(days_per_replacement, list_size)
+        check_skip()
     finally:
         server.terminate()
         server.wait()

@@ -3,10 +3,10 @@
 A battery lab's furnace book. It remembers which elements each tube has seen since it was last replaced, and keeps sensitive samples away from them.
 
 - **Researchers** say what a sample leaves behind and what it can't tolerate, and are offered suitable times, with the tubes that already carry the same elements first. A run is refused if earlier residue would spoil it, or if it would spoil a later one.
-- **The lab manager** adds tubes and schedules their replacements, and can't remove one that someone else's run depends on. With a reason, they can cancel or end anyone's run.
-- **Everyone** sees the week's schedule, and what each tube holds on any date and why. Anyone can report a spill, and whoever it puts at risk is warned in the app. No mail is sent about runs.
+- **The lab manager** adds tubes and schedules their replacements, and can't remove one that someone else's run depends on. They mark each one that has begun as done or skipped, and a skipped one cleans nothing. With a reason, they can cancel or end anyone's run.
+- **Everyone** sees the week's schedule, and what each tube holds on any date and why. Anyone can report a spill, and date it back by up to a year. A run that a report or a skip harms is marked "at risk", or "exposed" once it's over, and its owner is told in the app. No mail is sent about runs.
 
-NOTES.md has the rules in full. Two limits are worth knowing: a replacement counts as done without being confirmed, and one person's bookings and reports aren't limited.
+NOTES.md has the rules in full. Two limits are worth knowing: an unconfirmed replacement still counts as made, though those who need it are told to check, and one person's bookings and reports aren't limited.
 
 ## The guess from a sample's name
 A formula in a sample's name suggests what it leaves behind, less hydrogen, nitrogen, oxygen and the noble gases. Its amounts may be variable, as in LiNi1-xCoxO2. A structure ("P2-"), a temperature ("800C") and what the sample is free of ("Co-free") are passed over.
@@ -50,22 +50,27 @@ A name that someone else has is refused, whatever its capitals or the spaces at 
 The proofs take Stet's store and sign-in on trust. They start from the request that the server gets, end at its reply, and say nothing of a call that panics. "The past", "begun" and "over" go by the server's clock, so those rules suppose that it isn't set back.
 
 **What's saved.** These hold after every change that this version can make, starting from an empty book.
-- No run is spoiled by another run, going by the elements that each one lists and counting every planned replacement as done. And no two runs or replacements overlap in a tube.
+- No run is spoiled by another run unless a replacement between them was skipped, going by the elements that each one lists and counting every other replacement as made. And no two runs or replacements overlap in a tube, apart from skipped replacements.
+- Only a skip or a new report puts a run in harm's way. No booking, move or removal of a replacement does, even if the run is at risk already.
 - No run is booked or moved into contamination that has been reported. A later report can still put it at risk.
-- A replacement is never removed while another person's run depends on it.
-- Nothing is booked in the past. A run that has begun can only be ended early, which keeps its owner, its residue and its notes. Dismissing the notice of that keeps the notes too. A replacement that has begun can't change.
+- A replacement that's still to come is never removed while another person's run depends on it.
+- Only a manager marks a replacement, and only once it has begun. A mark is saved with who gave it and when, and a skip with a reason. A skipped replacement is taken out of the plan and kept for good, and can't then be marked done. That the history shows it is only tested.
+- Nothing is booked in the past. A run that has begun can only be ended early, which keeps its owner, its residue and its notes. Dismissing the notice of that keeps the notes too. A replacement that has begun can only be marked.
 - Until a run is over, its tube is in service and can take the heat.
 - Until a replacement has begun, its tube is in service, so nobody can retire a tube that has one still to come.
-- A report is never edited or lost. A withdrawn one is kept for good, with who withdrew it and when, and with a reason unless that was its author. That the history shows it is only tested.
-- Nobody reserves or reports from someone else's account. Only its owner changes a run, though a manager may cancel it or end it early if that saves a notice with their name and a reason. Only the owner dismisses the notice of an ending. Only its author or a manager withdraws a report, and only managers change tubes and replacements.
+- A report has the time that it was made, and counts from then or from up to 366 days before. It's never edited or lost. A withdrawn one is kept for good, with who withdrew it and when, and with a reason unless that was its author. That the history shows it is only tested.
+- Nobody reserves or reports from someone else's account. Only its owner changes a run, though a manager may cancel it or end it early if that saves a notice with their name and a reason. Only the owner dismisses the notice of an ending or an exposure. Only its author or a manager withdraws a report, and only managers change tubes and replacements.
 - Nobody is given a name that someone else has, going by Stet's comparison of names.
 
 **What the server replies.** These are proved against the saved rows, so they cover the dropping of earlier tubes' rows by `Timeline.since`.
 - A new reservation is accepted exactly when its tube and time are allowed, it overlaps nothing, nothing would spoil it and it would spoil no later run. It's saved as it was asked for. The check of a typed-in time goes by the same rule.
-- The elements that are given for a tube on a date, for each moment of the week's chart and for the start of a run are exactly those left or reported since the last replacement, not counting a withdrawn report. Turning a date into a moment in your time zone is only tested.
+- The elements that are given for a tube on a date, for each moment of the week's chart and for the start of a run are exactly those left or reported since the last replacement, not counting a skipped replacement or a withdrawn report. Turning a date into a moment in your time zone is only tested.
 - Every offered time can be reserved as the book then stands, and what its tube "already carries" and what "you add" are true.
 - Offers are in order of how many new elements they add, and then of their first time. None comes before an offer that carries all that it does of the sample's elements, and more. **That the search finds every offer, and the best one, is only tested.**
-- The "at risk" warnings name exactly the unfinished runs that a report threatens: a researcher's own, or everyone's for a manager.
+- A run's page is given exactly the elements that the run can't tolerate and that a report or another run puts in its tube by the time that it ends, and whether it's over. That misses nothing that the tube held while it ran. Drawing the mark from those is only tested, and so is the mark in the history.
+- The "at risk" warnings name exactly the unfinished runs that have such an element: a researcher's own, or everyone's for a manager.
+- The notices of exposure name exactly such elements of a person's own finished runs, less those that are saved as dismissed. That a dismissal saves just what was shown is only tested.
+- A skip is accepted exactly when the replacement has begun and there's a reason, or it's a repeat, and it changes no run.
 - What a private note says makes no difference to any reply or refusal that someone else gets. That's proved of the three exports that can open a note, and the compiler checks that there are no others. It doesn't cover timing, or whether a note exists.
 
 ## What's checked as each change is saved
@@ -73,12 +78,14 @@ These are tested too, but not proved. Only its owner writes or removes a note, n
 
 ## What's only tested
 - **Finding the offers.** On generated books, they're compared with what trying every quarter hour in every tube gives.
-- **That other valid requests are accepted,** such as a move, a cancellation, ending a run, withdrawing a report, retiring a tube, or scheduling and removing a replacement. Generated steps are taken on both the real server and a plain model. That also compares each tube's count of runs, where its elements came from, its agenda, the reports in its history, who needs each replacement and which one each run's page names.
+- **That other valid requests are accepted,** such as a move, a cancellation, ending a run, withdrawing a report, retiring a tube, dating a report back, or scheduling, removing and confirming a replacement. Generated steps are taken on both the real server and a plain model. That also compares each tube's count of runs, where its elements came from, its agenda, the reports in its history, who needs each replacement and which one each run's page names.
+- **The reminders, the warnings to check a tube, and which runs, reports and skips are named as the cause of harm.** These are compared with the same model, as are the marks in the history.
+- **That an earlier book opens with the same contents.** src/older_book/ has one that the version before marks wrote.
 - **That a free name is accepted, and that an older book's shared names and retired tubes go on working.** These have a few examples each.
 - **Who may read what,** apart from notes. Each route that isn't open to the whole lab is tried as another user, in each role and as someone who has left. A search also sends generated requests to look for a 500.
 - **The rest of each reply, and everything on the page,** such as which tubes are listed, the history, the notices, which name an admin gets and the wording of a refusal. Scenes drive the real page and server, with stale screens, simultaneous calls, lost replies, time zones and restarts.
 - **That the elements which you type are the ones that are sent.** Each field is given drawn elements, spelled well and badly, and has to save them all or nothing.
-- **Speed.** With a year of bookings, the built server has to answer the schedule's, the tubes', the runs' and the offers' queries within two seconds. A tube's history isn't timed.
+- **Speed.** With a year of bookings, the built server has to answer the schedule's, the tubes', the runs' and the offers' queries within two seconds. A tube's history isn't timed, and nor is a book with years of finished runs.
 - **The guess from a sample's name.** Tests write out random formulas, with every kind of amount and with structures, temperatures and "free" around them, and expect exactly their elements back.
 
 ## Finding your way
@@ -93,9 +100,9 @@ The page uses Stet's look, data tables, MultiSelect, dialogs, menus, toasts and 
 ## Putting it online
 Stet's pages are experimental.
 
-**Keep the server's clock right,** as with NTP, since the book trusts it to say what has happened. If it's set back, a run that has begun can be canceled, which forgets its residue, and a report doesn't count until the clock reaches it again. If it's ahead, a replacement counts as done before anyone has made it. Either can put a sample into a tube that spoils it.
+**Keep the server's clock right,** as with NTP, since the book trusts it to say what has happened. If it's set back, a run that has begun can be canceled, which forgets its residue, and a report doesn't count until the clock reaches it again. If it's ahead, a replacement counts as made before anyone has made it. Either can put a sample into a tube that spoils it.
 
-A book from an earlier version opens as it is. Look through its retired tubes, and remove any replacement that's planned for one, or it will count as done. Once a report has been withdrawn or a manager has ended someone's run, the earlier version may refuse to open the book.
+A book from an earlier version opens as it is. Its replacements that have begun are unconfirmed, so mark the latest one of each tube, which ends the warnings to check it. Look through its retired tubes, and remove any replacement that's planned for one, or it will count as made until it's skipped. Back the book up first, since the earlier version may refuse it once anyone has used something that's new, as by marking a replacement.
 
 For a hosting service, run `stet release --verify --target x86_64-linux-gnu` and then `stet deploy docker`, which adds a Dockerfile and out/backup. Ship everything in out/, and give it these settings. `stet doc DEPLOY BACKUPS` has the rest.
 - HOST=0.0.0.0 serves other machines, and PORT is 8080 by default. HOSTS lists the names that people call it by, separated by commas, such as notes.example.com or a router's nas.lan or nas.fritz.box. The server refuses any other, apart from an address or a local name such as localhost.

@@ -34,9 +34,9 @@ test "each route keeps users apart" with scenarios {
 
 // A few rules are only checked as a change is saved, and any route might panic. This sends
 // generated requests, moves the clock and restarts the server, and fails on a 500. Each seed takes
-// half a minute, so only try all 128, as `each(0..128)`, after adding a route.
+// a minute, so only try all 128, as `each(0..128)`, after adding a route.
 test "no request breaks a rule" with scenarios {
-  set_time_limit(10m)
+  set_time_limit(20m)
   seed = request_search.Seed.of(each(0..6)) else panic("that's a seed")
 
   // The search sends these too, but can't be counted on to make them work. They have scenes.

@@ -1,7 +1,7 @@
 # Notes
 
 ## Open questions
-- **Does a report from "Report what it left" count against that run itself?** It's an ordinary report, dated at the run's start, and isn't tied to the run. So if the run can't tolerate what's reported, it's marked too. "Its own residue" is taken to mean just what the run lists.
+- **May a replacement be changed so that residue reaches a run?** The ticket doesn't list that as a refusal, but it moves and cancels no run, and only a skip may let one run spoil another. So such a change is refused, even if the run is the manager's own. They have to move or cancel the run first.
 
 ## Rules that must always hold
 
@@ -11,14 +11,21 @@
 - Nobody gets a reservation whose residue would spoil a later one, even their own.
 - A planned replacement can't be removed while another person's run depends on it. A run depends on a replacement if, without it, some residue that the run can't tolerate would reach it.
 - A manager may remove a replacement that only their own runs need. Those runs are canceled in the same step, after they've been shown which.
-- No booking, move or removal of a replacement puts a run in harm's way. Skipping a replacement is the only way that one run can come to spoil another.
+- No booking or move of a run, and no change or removal of a replacement, puts a run in harm's way, even one that's at risk already. Skipping a replacement is the only way that one run can come to spoil another.
 - A run meets harm if, at any time while it runs, its tube holds something that it can't tolerate, apart from its own residue. Every such run is marked, "at risk" until it's over and "exposed" from then on, and its owner is told. No other run is.
 - Neither a report nor a skip is ever refused for the runs that it harms. Unfinished ones stay booked, and are at risk until they're moved, the tube is replaced first or the report is withdrawn.
-- Everyone sees that a run was exposed and to what, on its page and in the history. Its page names the reports and runs that the elements came from.
+- Everyone sees that a run was exposed and to what, on its page and in the history, and its owner sees that under "My runs" too. Its page names the reports and runs that the elements came from.
 - An exposed run's owner has a notice until they dismiss it, which leaves the mark. It comes back only for an element that they haven't dismissed for that run.
 - A report counts from the time that it gives until the next replacement that isn't skipped. That time is when it's made, or up to 366 days before. One that's dated just as a replacement starts counts against the new tube.
 - A report never leaves its tube's history. Once it's withdrawn it stays at the time that it was made, with its author, elements and remark, and is marked "Withdrawn" with who did that, when, and any reason.
 - A withdrawn report adds nothing to the tube's contents on any date, and causes no refusal, warning, mark, notice or need for a replacement. Withdrawing it again changes nothing, and it can't be brought back.
+
+### Changing a replacement
+- Only a manager changes a replacement, and only before it begins. Any manager can change its start, hours and note, within the limits of scheduling.
+- A change is saved whole or not at all. It never loses a replacement or leaves two in its place, and it never brings back one that was removed.
+- It stays in its tube, and has the name of the manager who last changed it. Saving it as it was changes nothing.
+- Its new time may overlap its old time, but not a run or another replacement. No run is moved or canceled.
+- A new value is refused for a field that another manager has changed to something else since the form was opened.
 
 ### Whether a replacement was made
 - One that has begun is "Unconfirmed" until a manager marks it "Done", or "Skipped" with a reason. Nobody else can mark one, and nor can a manager before it begins.
@@ -43,7 +50,7 @@
 - A visitor sees nothing. People join by invitation.
 - A **researcher** sees every tube, run, replacement and report, and who made each. They reserve in their own name, and can change, cancel or end only their own runs. They can report contamination, and withdraw their own report.
 - A run's private notes are read and written by its owner alone. Not even a manager sees them.
-- A **manager** can also add, edit and retire tubes, schedule, remove and mark replacements, withdraw any report, invite researchers and disable them. Only managers see email addresses.
+- A **manager** can also add, edit and retire tubes, schedule, change, remove and mark replacements, withdraw any report, invite researchers and disable them. Only managers see email addresses.
 - A manager can cancel someone else's planned run, as when its owner has left, but has to give a reason, which the owner is shown.
 - A manager can end someone else's run that's under way, as when its tube cracks, but has to give a reason. The run stays its owner's, who is shown who ended it, when and why, until they dismiss that.
 - A manager who withdraws someone else's report has to give a reason, which everyone can read in the history.
@@ -68,6 +75,7 @@
 - The word or formula before "free" gives no element, whichever letters of "free" are capitals.
 - A tube's contents on a date are those at the end of that day.
 - A report that's dated while a run is under way counts against that run. One that's dated just as the run ends doesn't.
+- "Report what it left" makes an ordinary report, dated at the run's start. So it marks that run too, if the run can't tolerate what's reported.
 - "Where it came from" and a run's page give a report the time that it counts from. The history keeps it at the time that it was made, and shows both.
 - A replacement is in the history as soon as it has begun, and is marked from there. One that was Done and then Skipped shows only the skip.
 - A retired tube's replacements can be marked, and have a reminder, like any others.
@@ -76,10 +84,11 @@
 - Dismissing a notice of exposure covers just the elements that it showed and that the run is still exposed to. A notice that comes back names only the others.
 - A tube's page names the runs that need a replacement until that replacement is over.
 - In a search of a tube's history, an element's symbol or name finds the rows that left it or were exposed to it, and those that have it as a whole word, whatever punctuation is around that. A withdrawn report is also found by "withdrawn", by whoever withdrew it and by the reason. A replacement is found by its mark, by whoever gave that and by the reason, and an exposed run by "exposed". Dates aren't searched.
-- To move a replacement that someone depends on, the manager schedules the new one first, and then removes the old.
+- Under "My runs", a search of the finished runs finds an exposed one by "exposed", or by the symbols in its mark.
+- A change to a replacement that's refused for the runs that it would harm names them.
 - A run's notes go when its owner cancels it. If a manager cancels it, they go when the owner dismisses the notice. Either way, the owner is told so first.
 - A retired tube keeps its history and can be brought back. Tubes are never deleted, and no two share a name.
 - Someone who is disabled keeps their reservations, until a manager cancels them.
 - People who are invited or disabled keep their names, and withdrawing an invitation frees its name. An address can be invited again under the name that it has.
 - An admin who's added from the server's settings is never refused, and gets the first free name of "Admin", "Admin 2", "Admin 3" and so on.
-- A book that was saved earlier works as it is. Its replacements that have begun are unconfirmed, and a finished run there that a report reached is exposed. Two people who share a name there can keep it exactly as it's written, or take a free one. A replacement that's planned for a retired tube there still counts, unless a manager removes it before it begins.
+- A book that was saved earlier works as it is. Its replacements that have begun are unconfirmed, and a finished run there that a report reached is exposed. Two people who share a name there can keep it exactly as it's written, or take a free one. A replacement that's planned for a retired tube there still counts, and a manager can change or remove it before it begins.

@@ -6,6 +6,7 @@ import ./main { play }
 import ./booking
 import ./reports
 import ./warnings
+import ./replacements
 
 with scenarios, test_tabs
 
@@ -125,5 +126,36 @@ test "a dismissal covers neither an element that wasn't shown, nor one that's st
     lab.ann.send(Server.booking.dismiss_exposure(id, [:tin]))
     _ = lab.bo.send(Server.reports.add(lab.tube, [:tin], "", march(1, 10)))
     expect lab.ann.send(Server.warnings.mine()).exposed[0].news == [:sulfur, :tin]
+  })
+}
+
+test "an owner's finished runs show which were exposed, even once the notice is dismissed" {
+  play(() => {
+    lab = open_lab()
+    _ = reserve(lab.bo, plan(lab.tube, march(1, 10), leaves: [:sodium]))
+    _ = lab.mia.send(Server.replacements.schedule(lab.tube, march(2, 9), 2, "From stores"))
+    first = reserve(lab.ann, plan(lab.tube, march(3, 9), "First", avoids: [:lead]))
+    _ = reserve(lab.ann, plan(lab.tube, march(3, 14), "Second"))
+    go_to(march(4, 9))
+    bos = lab.bo.open_tab("/runs/{first}")
+    report_what_it_left(bos, "Pb")
+
+    anns = lab.ann.open_tab("/runs")
+    anns.click("Dismiss")
+    samples = css("tbody td:first-child")
+    expect anns.count(css(".notice")) == 0
+    expect anns.texts(samples) == ["Second", "First Exposed to Pb"]
+    anns.type(css("input[type=search]"), each("exposed", "Pb"))
+    wait(1s)
+    expect anns.texts(samples) == ["First Exposed to Pb"]
+
+    bos.visit("/tubes/{lab.tube}")
+    bos.click("Withdraw the report on Thu, Mar 4, 9:00 AM")
+    bos.click("Withdraw it")
+    wait(3s)
+    expect anns.count(css("tbody a")) == 0
+    anns.type(css("input[type=search]"), "")
+    wait(1s)
+    expect anns.texts(samples) == ["Second", "First"]
   })
 }

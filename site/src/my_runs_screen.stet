@@ -3,11 +3,12 @@ import fields
 import icons { Icon }
 import locale
 import extra/data_table { DataTable }
-import ../../share/elements
+import ../../share/elements { Element }
 import ../../src/runs { ShownRun }
 import ../../src/warnings
 import ./layout { Shell }
 import ./run_views { RunItem }
+import ./tube_history { MarkLine }
 import ./warning_list { WarningList }
 
 view MyRunsScreen() at "/runs" in Shell {
@@ -38,7 +39,18 @@ view MyRunsScreen() at "/runs" in Shell {
   }
 }
 
-data Row { id: Text, sample: Text, start: Moment, tube: Text, temperature: Int, leaves: Text }
+// `mark` is an exposed run's mark in words, for the search.
+data Row {
+  id: Text,
+  sample: Text,
+  start: Moment,
+  tube: Text,
+  temperature: Int,
+  leaves: Text,
+  harmful: List<Element>,
+  mark: Text,
+}
+
 Row is fields.Fields
 
 fn as_row(run: ShownRun) -> Row {
@@ -50,12 +62,14 @@ fn as_row(run: ShownRun) -> Row {
     tube: run.tube_name,
     temperature: sample.temperature,
     leaves: elements.in_words(sample.leaves),
+    harmful: run.harmful,
+    mark: if run.harmful.is_empty() { "" } else { "Exposed to {elements.in_words(run.harmful)}" },
   }
 }
 
 view FinishedRuns(finished: List<ShownRun>) {
   live columns = [
-    data_table.column("sample", "Sample"),
+    data_table.column("sample", "Sample", also_shows: ["mark"]),
     data_table.column("start", "Started", searchable: false),
     data_table.column("tube", "Tube", filter: true),
     data_table.column("leaves", "Left behind", sortable: false),
@@ -71,7 +85,10 @@ view FinishedRuns(finished: List<ShownRun>) {
   <DataTable table={@table} label="Finished runs">
     view cell(row, field) {
       match field {
-        "sample" => <a class="row-link" href="/runs/{row.id}">{row.sample}</a>
+        "sample" => {
+          <a class="row-link" href="/runs/{row.id}">{row.sample}</a>
+          if not row.harmful.is_empty() { <MarkLine mark={:exposed(row.harmful)}/> }
+        }
         "start" => "{locale.date_time(row.start)}"
         else => "{@table.cell_text(row, field)}"
       }

@@ -64,7 +64,7 @@ view What(past: Event) {
   if not past.allowed.is_empty() { <Actions past={past}/> }
 }
 
-view MarkLine(mark: Mark) {
+pub view MarkLine(mark: Mark) {
   <div class="mark">
     match mark {
       :exposed(met) => {

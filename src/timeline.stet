@@ -216,7 +216,7 @@ pub fn Timeline.conflict(self, run: Run) -> Conflict? {
   none
 }
 
-// ## Removing a replacement
+// ## Removing or moving a replacement
 
 // The runs that some residue would spoil if this replacement weren't made, by id.
 pub fn Timeline.dependents(self, replacement_id: Str) -> Map<Text, Run> {
@@ -224,11 +224,30 @@ pub fn Timeline.dependents(self, replacement_id: Str) -> Map<Text, Run> {
   claim every id, run in result { @runs.get(id) == run }
 
   start = (@replacements.get(replacement_id) else return Map()).span.start
-  (left, reported) = (@left_by(start), @reported_by(start))
   next = @next_besides(replacement_id, start)
   proof needs_follow_from_old_tube(self, replacement_id, start, next)
 
   // Without it, the old tube would stay in use until the next replacement.
+  @spoiled_by_old_tube(start, next)
+}
+
+// The runs that some more residue would spoil if this replacement were `changed`, by id. Moving it
+// later can leave a run in the old tube, and moving it earlier can put residue in the new one.
+pub fn Timeline.harmed_by_change(
+  self,
+  replacement_id: Str,
+  changed: Replacement,
+) -> Map<Text, Run> {
+  start = (@replacements.get(replacement_id) else return Map()).span.start
+  var after = copy self
+  after.replacements[replacement_id] = changed
+  next = after.replacements.map((_, it) => it.span.start).filter(at => start <= at).min()
+  after.spoiled_by_old_tube(start, next)
+}
+
+// The runs that would be spoiled if what the tube holds at `start` stayed until `next`.
+fn Timeline.spoiled_by_old_tube(self, start: Moment, next: Moment?) -> Map<Text, Run> {
+  (left, reported) = (@left_by(start), @reported_by(start))
   @runs.filter((_, run) => {
     start < run.span.start
       and ((run.span.start <= (next else run.span.start) and run.sample.is_harmed_by(left))

@@ -77,6 +77,31 @@ test "a run depends on the one replacement that stands between it and harm" {
   expect tube.dependents("newer").is_empty()
 }
 
+fn harmed_by_moving(tube: Timeline, id: Str, start: Int) -> List<Text> {
+  tube.harmed_by_change(id, replacement_at(start, start + 1)).keys()
+}
+
+test "a replacement can move anywhere between the residue and the run that needs it" {
+  var tube = sample_timeline()
+  expect harmed_by_moving(tube, "new", each(20, 30, 31, 49)).is_empty()
+  expect harmed_by_moving(tube, "new", each(9, 60)) == ["pure"]
+  expect harmed_by_moving(tube, "unknown", 60).is_empty()
+
+  // It can go further if a second one takes its place.
+  tube.replacements["newer"] = replacement_at(48, 50)
+  expect harmed_by_moving(tube, "new", each(9, 60)).is_empty()
+}
+
+test "a move harms a run if it lets a report through, even one that's at risk already" {
+  var tube = sample_timeline()
+  tube.runs["fussy"] = run_at(44, 46, avoids: [:sulfur])
+  tube.reports["again"] = report_at(40, [:sulfur])
+  expect harmed_by_moving(tube, "new", each(26, 43)).is_empty()
+
+  // A report that's dated just as a replacement starts counts against the new tube.
+  expect harmed_by_moving(tube, "new", each(25, 46)) == ["fussy"]
+}
+
 // ## Generated books
 
 // So few elements and hours that runs often meet.
@@ -172,6 +197,23 @@ test "a run depends on a replacement just if removing it would spoil the run" (s
     })
 
     expect tube.dependents(id) == spoiled
+  }
+}
+
+test "a move harms just the runs that then have a new threat" (steps: List<Step>, to: Start) {
+  tube = built_from(steps)
+  for id, _ in tube.replacements {
+    var moved = copy tube
+    moved.replacements.swap_remove(id)
+    if moved.overlap(hours(to, to + 1)) is not none { continue }
+    moved.replacements[id] = replacement_at(to, to + 1)
+    harmed = tube.runs.filter((run_id, run) => {
+      (before, after) = (tube.threats_to(run_id, run), moved.threats_to(run_id, run))
+      after.runs.any((it, _) => not before.runs.has(it))
+        or after.reports.any((it, _) => not before.reports.has(it))
+    })
+
+    expect harmed_by_moving(tube, id, to) == harmed.keys()
   }
 }
 

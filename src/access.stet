@@ -98,6 +98,16 @@ pub fn may_remove(user: User, now: Moment, replacement: Replacement, dependents:
     and dependents.all(run => run.owner_id == user.id)
 }
 
+pub fn planned_replacement(db: State, now: Moment, id: Str) -> Replacement {
+  found = db.replacements.get(id)
+    else fail calls.not_found("That replacement has been removed or skipped.")
+  if found.span.has_begun(now) {
+    fail calls.invalid("That replacement has already begun, so it can't be changed.")
+  }
+
+  found
+}
+
 pub fn begun_replacement(db: State, now: Moment, id: Str) -> Replacement {
   found = db.replacements.get(id) else fail calls.not_found("That replacement isn't in the book.")
   if not found.span.has_begun(now) { fail calls.invalid("That replacement hasn't begun yet.") }

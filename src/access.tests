@@ -7,7 +7,7 @@ import ./account { joined, signed_in }
 import ./booking
 import ./lab { booked, march, open_lab, plan, reserve }
 import ./main { play }
-import ./replacements { Removal }
+import ./replacements { Details, Removal }
 import ./state { NoteText, TubeName }
 import ./tubes { add_tube }
 import ./notes
@@ -62,6 +62,11 @@ test "only managers can tell what a researcher's email address is" with scenario
       () => admin.post_call(Server.people.invite("Ann", "ann@example.com", :researcher)),
       () => admin.post_call(Server.people.invite("Ann", "amy@example.com", :researcher)),
     )
+
+    // The test can't make up this call by itself.
+    for outsider in [bo, anonymous()] {
+      _ = outsider.post_call(Server.replacements.change("unknown", put_off_by_a_day(march(2, 9))))
+    }
   })
 }
 
@@ -121,6 +126,7 @@ fn set_up_for_search(name: Str) -> Customer {
   worn = add_tube(admin, tube_name("Worn {name}"))
   _ = admin.send(Server.replacements.schedule(worn, Clock.now() + 5s, 2, ""))
   replacement_id = admin.send(Server.replacements.schedule(worn, march(6, 9), 2, ""))
+  _ = admin.send(Server.replacements.change(replacement_id, put_off_by_a_day(march(6, 9))))
   admin.send(Server.replacements.remove(Seen.of(Removal { replacement_id, own_run_ids: [] })))
   customer = set_up_users(name)
   cracked =
@@ -140,6 +146,11 @@ fn edit_a_run(user: TestClient, name: Str, tube: Str) {
   id = reserve(user, wanted)
   _ = user.send(Server.booking.change(id, Edit.of(wanted, moved)))
   _ = user.send(Server.notes.save(id, Edit.of("", note_text("Recipe of {name}"))))
+}
+
+fn put_off_by_a_day(start: Moment) -> Edit<Details> {
+  details = Details { start, hours: 2, remark: "" }
+  Edit.of(details, Details { ..details, start: start + 24h })
 }
 
 fn tube_name(text: Text) -> TubeName { TubeName.of(text) else panic("that's short enough") }

@@ -49,8 +49,13 @@ pub fn for_conflict(db: State, tube: Timeline, conflict: Conflict, sample: Sampl
 }
 
 pub fn for_dependents(db: State, runs: [Run]) -> Text {
-  names = runs.map(run => run_name(db, run)).join(", ")
-  "This replacement has to stay. Without it, residue would spoil {names}."
+  "This replacement has to stay. Without it, residue would spoil {run_names(db, runs)}."
 }
+
+pub fn for_moving(db: State, harmed: [Run]) -> Text {
+  "If the tube were replaced then, residue would spoil {run_names(db, harmed)}."
+}
+
+fn run_names(db: State, runs: [Run]) -> Text { runs.map(run => run_name(db, run)).join(", ") }
 
 pub fn run_name(db: State, run: Run) -> Text { "{name_of(db, run.owner_id)}'s “{run.sample.name}”" }

@@ -1,6 +1,6 @@
-// A manager schedules a tube's replacements, removes those that nobody else needs, and says whether
-// they were made.
-import calls { Seen }
+// A manager schedules a tube's replacements, changes them, removes those that nobody else needs,
+// and says whether they were made.
+import calls { Edit, Seen }
 import server/backend { Staff, Tx }
 import ./access
 import ./refusals
@@ -8,6 +8,15 @@ import ./state { Confirmation, Skip, State }
 import ./timeline { Remark, Replacement, Run, Span }
 
 pub type Downtime = Int where 1 <= it <= 72, "Enter a whole number of hours, from 1 to 72."
+
+// What a manager can change about a replacement.
+pub data Details { start: Moment, hours: Downtime, remark: Remark }
+
+pub fn details_of(replacement: Replacement) -> Details {
+  length = replacement.span.end - replacement.span.start
+  hours = Downtime.of(length.ms() / 3_600_000) else panic("every replacement has a Downtime")
+  Details { start: replacement.span.start, hours, remark: replacement.remark }
+}
 
 // What a manager agrees to by removing a replacement: their own runs that depend on it go too.
 pub data Removal { replacement_id: Text, own_run_ids: List<Text> }
@@ -22,12 +31,8 @@ export mutation schedule(
   remark: Remark,
 ) -> Text {
   _ = access.tube_in_service(db, tube_id)
-  if refusals.for_start(start, tx.now) is some(reason) {
-    fail calls.invalid(reason, field: "start")
-  }
-
+  span = planned_span(start, hours, tx.now)
   id = tx.new_id()
-  span = Span { start, end: start + 1h * hours }
 
   // allow(slow-guard): It's one lookup by key.
   add(edit db, id, Replacement { tube_id, manager_id: tx.user_id, span, remark })
@@ -39,12 +44,48 @@ fn add(edit db: State, id: Str, replacement: Replacement) {
   claim if succeeds { db.replaces_alone(id, replacement) }
   claim if (old db).is_sound() { db.is_sound() }
 
-  tube = db.timeline(replacement.tube_id)
-  if tube.overlap(replacement.span) is some(overlap) {
-    fail calls.invalid(refusals.for_overlap(db, tube, overlap), field: "start")
+  check_time_is_free(db, id, replacement)
+  db.replacements.insert(id, replacement)
+}
+
+fn planned_span(start: Moment, hours: Downtime, now: Moment) -> Span {
+  if refusals.for_start(start, now) is some(reason) { fail calls.invalid(reason, field: "start") }
+  Span { start, end: start + 1h * hours }
+}
+
+// The replacement that's saved under this id is left out, since this one takes its place.
+fn check_time_is_free(db: State, id: Str, replacement: Replacement) {
+  claim succeeds == db.replaces_alone(id, replacement)
+
+  var others = db.timeline(replacement.tube_id)
+  others.replacements.swap_remove(id)
+  if others.overlap(replacement.span) is some(overlap) {
+    fail calls.invalid(refusals.for_overlap(db, others, overlap), field: "start")
+  }
+}
+
+// Unlike a removal, this cancels no run, so it's refused even if it only harms the manager's own.
+export mutation change(
+  _manager: Staff,
+  edit db: State,
+  edit tx: Tx,
+  id: Text,
+  details: Edit<Details>,
+) -> Details {
+  saved = access.planned_replacement(db, tx.now, id)
+  wanted = details.over(details_of(saved))
+  if wanted == details_of(saved) { return wanted }
+
+  span = planned_span(wanted.start, wanted.hours, tx.now)
+  changed = Replacement { ..saved, manager_id: tx.user_id, span, remark: wanted.remark }
+  check_time_is_free(db, id, changed)
+  harmed = db.timeline(saved.tube_id).harmed_by_change(id, changed)
+  if not harmed.is_empty() {
+    fail calls.invalid(refusals.for_moving(db, harmed.values()), field: "start")
   }
 
-  db.replacements.insert(id, replacement)
+  db.replacements.put(id, changed)
+  wanted
 }
 
 export mutation remove(_manager: Staff, edit db: State, edit tx: Tx, seen: Seen<Removal>) {

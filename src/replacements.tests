@@ -1,7 +1,9 @@
 import tasks
 import server/scenarios { TestClient, stored_rows, wait }
-import ./lab { march, open_lab, plan, refusal, reserve }
+import ./lab { Lab, march, open_lab, plan, refusal, reserve }
 import ./main { play }
+import ./agenda
+import ./reports
 
 with scenarios
 
@@ -82,5 +84,102 @@ test "a replacement needs a manager and a free time that's still to come" {
     wait(1h)
     expect try_removing(lab.mia, id)
       == "That replacement has already begun, so it stays in the book."
+  })
+}
+
+// ## Changing one
+
+fn at(start: Moment) -> Details { Details { start, hours: 2, remark: "" } }
+
+fn try_moving(who: TestClient, id: Str, from: Moment, to: Moment) -> Text {
+  refusal(() => who.send(Server.replacements.change(id, Edit.of(at(from), at(to)))))
+}
+
+// When the tube's replacements that are still to come start.
+fn starts(lab: Lab) -> List<Moment> {
+  lab.bo.send(Server.agenda.of_tube(lab.tube)).filter_map(item => {
+    if item is :replacement(it) { it.span.start } else { none }
+  })
+}
+
+test "a replacement can't move past a run that needs it, or before the residue that it clears" {
+  play(() => {
+    lab = open_lab()
+    _ = reserve(lab.bo, plan(lab.tube, march(2, 9), leaves: [:sodium]))
+    id = lab.replace_tube(march(3, 9))
+    (owner, name) = each((lab.ann, "Ann"), (lab.mia, "Mia"))
+    run = reserve(owner, plan(lab.tube, march(5, 9), "LLZO", avoids: [:sodium]))
+    for to in [march(2, 7), march(5, 13)] {
+      expect try_moving(lab.mia, id, march(3, 9), to)
+        == "If the tube were replaced then, residue would spoil {name}'s “LLZO”."
+    }
+
+    expect starts(lab) == [march(3, 9)] and stored_rows("runs").size == 2
+    expect try_moving(lab.mia, id, march(3, 9), march(2, 13)) == "It wasn't refused."
+    expect try_moving(lab.mia, id, march(2, 13), march(5, 7)) == "It wasn't refused."
+    expect starts(lab) == [march(5, 7)] and lab.harm_to(run) == "nothing"
+  })
+}
+
+test "a move can save a run from a report, and then can't be taken back" {
+  play(() => {
+    lab = open_lab()
+    run = reserve(lab.ann, plan(lab.tube, march(3, 9), avoids: [:lead]))
+    id = lab.replace_tube(march(4, 9))
+    _ = lab.bo.send(Server.reports.add(lab.tube, [:lead], ""))
+
+    // A run that's at risk either way is no obstacle.
+    expect try_moving(lab.mia, id, march(4, 9), march(5, 9)) == "It wasn't refused."
+    expect lab.harm_to(run) == "Pb"
+    expect try_moving(lab.mia, id, march(5, 9), march(2, 9)) == "It wasn't refused."
+    expect lab.harm_to(run) == "nothing"
+    expect try_moving(lab.mia, id, march(2, 9), march(5, 9)).ends_with("spoil Ann's “Powder”.")
+  })
+}
+
+test "a replacement can move past another, but not onto it" {
+  play(() => {
+    lab = open_lab()
+    id = lab.replace_tube(march(2, 9))
+    _ = lab.replace_tube(march(3, 9))
+    expect try_moving(lab.mia, id, march(2, 9), march(3, 8)) == "The tube is being replaced then."
+    expect try_moving(lab.mia, id, march(2, 9), march(3, 11)) == "It wasn't refused."
+    expect starts(lab) == [march(3, 9), march(3, 11)]
+  })
+}
+
+test "a change is refused from a researcher, and once the replacement has begun or gone" {
+  play(() => {
+    lab = open_lab()
+    (id, removed) = (lab.replace_tube(march(1, 10)), lab.replace_tube(march(2, 9)))
+    moving = Server.replacements.change(id, Edit.of(at(march(1, 10)), at(march(3, 9))))
+    expect lab.ann.send(moving) fails e and e.kind is :forbidden
+
+    gone = "That replacement has been removed or skipped."
+    _ = try_removing(lab.mia, removed)
+    expect try_moving(lab.mia, removed, march(2, 9), march(3, 9)) == gone
+    wait(1h)
+    expect try_moving(lab.mia, id, march(1, 10), each(march(1, 10), march(3, 9)))
+      == "That replacement has already begun, so it can't be changed."
+    lab.skip(id)
+    expect try_moving(lab.mia, id, march(1, 10), march(3, 9)) == gone
+    expect stored_rows("replacements").is_empty()
+  })
+}
+
+test "a move can't succeed along with another move, or with a run that needs the old time" {
+  play(() => {
+    lab = open_lab()
+    _ = reserve(lab.ann, plan(lab.tube, march(2, 9), leaves: [:sodium]))
+    id = lab.replace_tube(march(3, 9))
+    days = each([5, 6, 7], [6, 7, 5], [7, 5, 6])
+    answers = tasks.map(days, day => {
+      if day > 5 { return try_moving(lab.mia, id, march(3, 9), march(day, 9)) }
+      refusal(() => reserve(lab.bo, plan(lab.tube, march(day, 9), avoids: [:sodium])))
+    })
+
+    expect answers.count(answer => answer == "It wasn't refused.") == 1
+    winner = days[answers.find("It wasn't refused.") else panic("one was accepted")]
+    expect starts(lab) == [march(if winner > 5 { winner } else { 3 }, 9)]
   })
 }

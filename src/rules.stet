@@ -187,7 +187,8 @@ fn is_ended_early(previous: Run, run: Run, now: Moment) -> Bool {
 
 fn replacement_rules(before: State, after: State, edit tx: saved_state.Tx) {
   are_managed = after.replacements.all_changes(before.replacements, (_, _, _) => is_manager(tx))
-  kept_managed = tx.keeps_rule("only a manager schedules or removes a replacement", are_managed)
+  kept_managed =
+    tx.keeps_rule("only a manager schedules, changes or removes a replacement", are_managed)
   proved require kept_managed
 
   are_ahead = after.replacements.all_changes(before.replacements, (id, old_one, new_one) => {
@@ -206,12 +207,23 @@ fn replacement_rules(before: State, after: State, edit tx: saved_state.Tx) {
   kept_fit = tx.keeps_rule("a replacement overlaps nothing", all_fit)
   proved require kept_fit
 
-  // The manager's own runs may go with it.
-  none_needed = after.replacements.all_changes(before.replacements, (id, old_one, _) => {
-    removed = old_one else return true
+  are_signed = after.replacements.all_changes(before.replacements, (_, old_one, new_one) => {
+    it = new_one else return true
+    it.manager_id == tx.user_id and it.tube_id == (old_one?.tube_id else it.tube_id)
+  })
+
+  kept_signed =
+    tx.keeps_rule("a replacement keeps its tube, and says who last changed it", are_signed)
+  proved require kept_signed
+
+  // It may move if that harms no run. If it's removed, the manager's own runs may go with it.
+  none_needed = after.replacements.all_changes(before.replacements, (id, old_one, new_one) => {
+    previous = old_one else return true
     if is_skipped(after, id, old_one) { return true }
-    dependents = before.timeline(removed.tube_id).dependents(id)
-    dependents.all((run_id, run) => run.owner_id == tx.user_id and not after.runs.has(run_id))
+    tube = before.timeline(previous.tube_id)
+    if new_one is some(changed) { return tube.harmed_by_change(id, changed).is_empty() }
+    tube.dependents(id)
+      .all((run_id, run) => run.owner_id == tx.user_id and not after.runs.has(run_id))
   })
 
   kept_needed = tx.keeps_rule("a replacement stays while a run depends on it", none_needed)

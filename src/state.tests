@@ -118,16 +118,19 @@ test "a run doesn't overlap, isn't spoiled and spoils no other" {
     == "a run doesn't overlap, isn't spoiled and spoils no other"
 }
 
-test "only a manager schedules or removes a replacement" {
-  rule = "only a manager schedules or removes a replacement"
+test "only a manager schedules, changes or removes a replacement" {
+  rule = "only a manager schedules, changes or removes a replacement"
   expect broken_rule("mia", db => db.replacements.put("next", replacement_at(70, 72))) is none
   expect broken_rule("ann", db => db.replacements.put("next", replacement_at(70, 72))) == rule
+  expect broken_rule("ann", db => db.replacements.put("spare", replacement_at(70, 72))) == rule
   expect broken_rule("ann", db => db.replacements.remove("spare")) == rule
 }
 
 test "a replacement that has begun can only be skipped" {
   rule = "a replacement that has begun can only be skipped"
   expect broken_rule("mia", db => db.replacements.put("next", replacement_at(4, 5))) == rule
+  expect broken_rule("mia", db => db.replacements.put("spare", replacement_at(4, 5))) == rule
+  expect broken_rule("mia", db => db.replacements.put("done", replacement_at(70, 72))) == rule
   expect broken_rule("mia", db => db.replacements.remove("done")) == rule
   expect broken_rule("mia", db => skip(edit db, replacement: replacement_at(6, 7))) == rule
 }
@@ -138,10 +141,19 @@ test "a replacement overlaps nothing" {
     == "a replacement overlaps nothing"
 }
 
+test "a replacement keeps its tube, and says who last changed it" {
+  moved = replacement_at(81, 83)
+  wrong = each(Replacement { ..moved, tube_id: "idle" }, Replacement { ..moved, manager_id: "bo" })
+  expect broken_rule("mia", db => db.replacements.put("spare", moved)) is none
+  expect broken_rule("mia", db => db.replacements.put("spare", wrong))
+    == "a replacement keeps its tube, and says who last changed it"
+}
+
 test "a replacement stays while a run depends on it" {
   rule = "a replacement stays while a run depends on it"
   expect broken_rule("mia", db => db.replacements.remove("spare")) is none
   expect broken_rule("mia", db => db.replacements.remove("new")) == rule
+  expect broken_rule("mia", db => db.replacements.put("new", replacement_at(48, 50))) is none
   expect broken_rule("mia", db => db.replacements.put("new", replacement_at(64, 66))) == rule
 }
 

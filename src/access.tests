@@ -9,7 +9,7 @@ import ./lab { booked, march, open_lab, plan, reserve }
 import ./main { play }
 import ./replacements { Details, Removal }
 import ./state { NoteText, TubeName }
-import ./tubes { add_tube }
+import ./tubes { TubeDetails, add_tube }
 import ./notes
 import ./people { invited }
 
@@ -64,8 +64,9 @@ test "only managers can tell what a researcher's email address is" with scenario
     )
 
     // The test can't make up this call by itself.
+    details = Details { start: march(2, 9), hours: 2, remark: "" }
     for outsider in [bo, anonymous()] {
-      _ = outsider.post_call(Server.replacements.change("unknown", put_off_by_a_day(march(2, 9))))
+      _ = outsider.post_call(Server.replacements.change("unknown", details, details))
     }
   })
 }
@@ -123,10 +124,14 @@ fn set_up_users(name: Str) -> Customer {
 // to work. The first test doesn't need them, and with more tubes it no longer finds the notices.
 fn set_up_for_search(name: Str) -> Customer {
   admin = signed_in("admin")
-  worn = add_tube(admin, tube_name("Worn {name}"))
+  new = TubeDetails { name: tube_name("New {name}"), description: "", max_temperature: 1_100 }
+  worn = admin.send(Server.tubes.add(new))
+  renaming = Edit.of(new, TubeDetails { ..new, name: tube_name("Worn {name}") })
+  _ = admin.send(Server.tubes.update(worn, renaming))
   _ = admin.send(Server.replacements.schedule(worn, Clock.now() + 5s, 2, ""))
   replacement_id = admin.send(Server.replacements.schedule(worn, march(6, 9), 2, ""))
-  _ = admin.send(Server.replacements.change(replacement_id, put_off_by_a_day(march(6, 9))))
+  opened = Details { start: march(6, 9), hours: 2, remark: "" }
+  admin.send(Server.replacements.change(replacement_id, opened, Details { ..opened, hours: 3 }))
   admin.send(Server.replacements.remove(Seen.of(Removal { replacement_id, own_run_ids: [] })))
   customer = set_up_users(name)
   cracked =
@@ -146,11 +151,6 @@ fn edit_a_run(user: TestClient, name: Str, tube: Str) {
   id = reserve(user, wanted)
   _ = user.send(Server.booking.change(id, Edit.of(wanted, moved)))
   _ = user.send(Server.notes.save(id, Edit.of("", note_text("Recipe of {name}"))))
-}
-
-fn put_off_by_a_day(start: Moment) -> Edit<Details> {
-  details = Details { start, hours: 2, remark: "" }
-  Edit.of(details, Details { ..details, start: start + 24h })
 }
 
 fn tube_name(text: Text) -> TubeName { TubeName.of(text) else panic("that's short enough") }

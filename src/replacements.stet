@@ -1,6 +1,6 @@
 // A manager schedules a tube's replacements, changes them, removes those that nobody else needs,
 // and says whether they were made.
-import calls { Edit, Seen }
+import calls { Seen }
 import server/backend { Staff, Tx }
 import ./access
 import ./refusals
@@ -64,28 +64,48 @@ fn check_time_is_free(db: State, id: Str, replacement: Replacement) {
   }
 }
 
-// Unlike a removal, this cancels no run, so it's refused even if it only harms the manager's own.
+// `opened` is what the form began with. A calls.Edit wouldn't do, since its form follows another
+// manager's change, and then lets this one type over it.
 export mutation change(
   _manager: Staff,
   edit db: State,
   edit tx: Tx,
   id: Text,
-  details: Edit<Details>,
-) -> Details {
+  opened: Details,
+  typed: Details,
+) {
   saved = access.planned_replacement(db, tx.now, id)
-  wanted = details.over(details_of(saved))
-  if wanted == details_of(saved) { return wanted }
+  current = details_of(saved)
+  wanted = Details {
+    start: settled("start", opened.start, typed.start, current.start),
+    hours: settled("hours", opened.hours, typed.hours, current.hours),
+    remark: settled("remark", opened.remark, typed.remark, current.remark),
+  }
+
+  if wanted == current { return }
 
   span = planned_span(wanted.start, wanted.hours, tx.now)
   changed = Replacement { ..saved, manager_id: tx.user_id, span, remark: wanted.remark }
   check_time_is_free(db, id, changed)
+
+  // Unlike a removal, this cancels no run, so even the manager's own stand in its way.
   harmed = db.timeline(saved.tube_id).harmed_by_change(id, changed)
   if not harmed.is_empty() {
     fail calls.invalid(refusals.for_moving(db, harmed.values()), field: "start")
   }
 
   db.replacements.put(id, changed)
-  wanted
+}
+
+// A field that was left alone keeps whatever it has been given since the form was opened.
+fn settled<T: Equal + Copy>(field: Str, opened: T, typed: T, current: T) -> T {
+  if typed == opened { return current }
+  if current != opened and current != typed {
+    reason = "This has been changed since you opened the form. Open it again to see how."
+    fail calls.invalid(reason, field: field)
+  }
+
+  typed
 }
 
 export mutation remove(_manager: Staff, edit db: State, edit tx: Tx, seen: Seen<Removal>) {

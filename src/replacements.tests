@@ -2,6 +2,7 @@ import tasks
 import server/scenarios { TestClient, stored_rows, wait }
 import ./lab { Lab, march, open_lab, plan, refusal, reserve }
 import ./main { play }
+import ./people { invited }
 import ./agenda
 import ./reports
 
@@ -92,7 +93,7 @@ test "a replacement needs a manager and a free time that's still to come" {
 fn at(start: Moment) -> Details { Details { start, hours: 2, remark: "" } }
 
 fn try_moving(who: TestClient, id: Str, from: Moment, to: Moment) -> Text {
-  refusal(() => who.send(Server.replacements.change(id, Edit.of(at(from), at(to)))))
+  refusal(() => who.send(Server.replacements.change(id, at(from), at(to))))
 }
 
 // When the tube's replacements that are still to come start.
@@ -152,7 +153,7 @@ test "a change is refused from a researcher, and once the replacement has begun 
   play(() => {
     lab = open_lab()
     (id, removed) = (lab.replace_tube(march(1, 10)), lab.replace_tube(march(2, 9)))
-    moving = Server.replacements.change(id, Edit.of(at(march(1, 10)), at(march(3, 9))))
+    moving = Server.replacements.change(id, at(march(1, 10)), at(march(3, 9)))
     expect lab.ann.send(moving) fails e and e.kind is :forbidden
 
     gone = "That replacement has been removed or skipped."
@@ -164,6 +165,44 @@ test "a change is refused from a researcher, and once the replacement has begun 
     lab.skip(id)
     expect try_moving(lab.mia, id, march(1, 10), march(3, 9)) == gone
     expect stored_rows("replacements").is_empty()
+  })
+}
+
+test "a new value is refused just if its field has been changed to something else" {
+  opened = at(march(2, 9))
+  (moved, longer, noted) =
+    (at(march(3, 9)), Details { ..opened, hours: 3 }, Details { ..opened, remark: "Late" })
+  all = Details { start: march(3, 9), hours: 3, remark: "Late" }
+
+  // Max saves the first, and then Mia the second. It's none if she's refused.
+  (first, second, outcome) = each<(Details, Details, (Details, Text)?)>(
+    (moved, at(march(4, 9)), none),
+    (longer, Details { ..all, hours: 4 }, none),
+    (noted, Details { ..all, remark: "Early" }, none),
+    (moved, longer, (Details { ..moved, hours: 3 }, "Mia")),
+    (longer, noted, (Details { ..noted, hours: 3 }, "Mia")),
+    (noted, all, (all, "Mia")),
+    (all, moved, (all, "Max")),
+    (all, opened, (all, "Max")),
+  )
+
+  play(() => {
+    lab = open_lab()
+    (max, _) = invited("Max", :manager)
+    id = lab.replace_tube(opened.start)
+    max.send(Server.replacements.change(id, opened, first))
+    answer = refusal(() => lab.mia.send(Server.replacements.change(id, opened, second)))
+    expect answer
+      == if outcome is none {
+        "This has been changed since you opened the form. Open it again to see how."
+      } else {
+        "It wasn't refused."
+      }
+
+    (details, manager) = outcome else (first, "Max")
+    expect lab.bo.send(Server.agenda.of_tube(lab.tube)) is [:replacement(it)]
+      and it.span == Span { start: details.start, end: details.start + 1h * details.hours }
+      and (it.remark, it.manager) == (details.remark, manager)
   })
 }
 

@@ -91,11 +91,13 @@ pub fn own_note(db: State, user: User, run_id: Str) -> NoteText {
 
 // ## Replacements
 
+pub fn may_change(user: User, now: Moment, replacement: Replacement) -> Bool {
+  is_manager(user) and not replacement.span.has_begun(now)
+}
+
 // Whether to offer a removal. The mutation finds out for itself, so that it can say what's wrong.
 pub fn may_remove(user: User, now: Moment, replacement: Replacement, dependents: [Run]) -> Bool {
-  is_manager(user)
-    and not replacement.span.has_begun(now)
-    and dependents.all(run => run.owner_id == user.id)
+  may_change(user, now, replacement) and dependents.all(run => run.owner_id == user.id)
 }
 
 pub fn planned_replacement(db: State, now: Moment, id: Str) -> Replacement {

@@ -3,7 +3,7 @@ import server/backend { Now, User }
 import ./access
 import ./account { name_of }
 import ./refusals
-import ./replacements { Removal }
+import ./replacements { Details, Removal }
 import ./runs { ShownRun }
 import ./state { State }
 import ./timeline { Replacement, Span, Timeline }
@@ -13,8 +13,9 @@ pub data PlannedReplacement {
   id: Text,
   span: Span,
   manager: Text,
-  remark: Text,
+  details: Details,
   needed_by: List<Text>,
+  may_change: Bool,
   removal: Removal?,
 }
 
@@ -54,10 +55,11 @@ fn planned(
     id,
     span: replacement.span,
     manager: name_of(db, replacement.manager_id),
-    remark: replacement.remark,
+    details: replacements.details_of(replacement),
     needed_by: dependents.values()
       .sorted_by(run => run.span.start)
       .map(run => refusals.run_name(db, run)),
+    may_change: access.may_change(user, now, replacement),
     removal: if may_remove {
       Removal { replacement_id: id, own_run_ids: dependents.keys() }
     } else {

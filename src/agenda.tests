@@ -18,13 +18,14 @@ test "a manager schedules a replacement, and can't remove it while someone else 
     tab.type("Start", "2027-03-02T10:00")
     tab.click("Schedule")
     expect tab.texts(css(".replacement small")) == ["Tue, Mar 2, 10:00 AM – 12:00 PM · Mia"]
-    expect tab.count(css(".replacement button")) == 1
+    expect tab.texts(css(".replacement button")) == ["Change", "Remove"]
 
     _ = reserve(lab.bo, plan(lab.tube, march(5, 9), "LLZO", avoids: [:sodium]))
     _ = reserve(lab.bo, plan(lab.tube, march(4, 9), "Hardy"))
     wait(3s)
     expect tab.texts(css(".agenda .entry-title")) == ["NVP", "New tube", "Hardy", "LLZO"]
-    expect tab.is_visible("Needed by Bo's “LLZO”") and tab.count(css(".replacement button")) == 0
+    expect tab.is_visible("Needed by Bo's “LLZO”")
+    expect tab.texts(css(".replacement button")) == ["Change"]
   })
 }
 

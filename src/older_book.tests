@@ -48,9 +48,14 @@ test "a retired tube with a replacement planned can be edited, brought back or r
     tab.click("Save")
     expect tab.texts(css("h1")) == ["Old Retired"]
 
+    tab.click(css(".replacement button", text: "Change"))
+    tab.type("Start", "2027-03-03T11:00")
+    tab.click("Save")
+    expect tab.texts(css(".replacement small")) == ["Wed, Mar 3, 11:00 AM – 1:00 PM · Mia"]
+
     is_removed = each(false, true)
     if is_removed {
-      tab.click(css(".replacement button"))
+      tab.click(css(".replacement button", text: "Remove"))
       tab.click("Remove it")
     }
 

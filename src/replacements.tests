@@ -202,7 +202,7 @@ test "a new value is refused just if its field has been changed to something els
     (details, manager) = outcome else (first, "Max")
     expect lab.bo.send(Server.agenda.of_tube(lab.tube)) is [:replacement(it)]
       and it.span == Span { start: details.start, end: details.start + 1h * details.hours }
-      and (it.remark, it.manager) == (details.remark, manager)
+      and (it.details.remark, it.manager) == (details.remark, manager)
   })
 }
 

@@ -1,5 +1,6 @@
-// A tube's runs and replacements to come, where a manager schedules and removes replacements.
+// What's to come in a tube, where a manager schedules, changes and removes replacements.
 import calls
+import editing { Draft }
 import icons { Icon }
 import locale
 import widgets/dialog
@@ -11,6 +12,9 @@ import ./when
 
 pub view Agenda(tube_id: Text, items: [Item], may_schedule: Bool) {
   var is_scheduling = false
+
+  // It's kept as it was when its form was opened, which is what the server compares with.
+  var changing: PlannedReplacement? = none
 
   <section class="agenda">
     <header>
@@ -26,12 +30,18 @@ pub view Agenda(tube_id: Text, items: [Item], may_schedule: Bool) {
       for item in items key id_of(item) {
         match item {
           :run(run) => <RunItem run={run} detail={run.owner}/>
-          :replacement(replacement) => <ReplacementItem replacement={replacement}/>
+          :replacement(replacement) => <ReplacementItem
+            replacement={replacement}
+            on.change={@changing = replacement}
+          />
         }
       }
     </ul>
     if @is_scheduling {
       <ScheduleDialog tube_id={tube_id} on.close={@is_scheduling = false}/>
+    }
+    if @changing is some(opened) {
+      <ChangeDialog opened={opened} on.close={@changing = none}/>
     }
   </section>
 }
@@ -43,13 +53,13 @@ fn id_of(item: Item) -> Text {
   }
 }
 
-view ReplacementItem(replacement: PlannedReplacement) {
+view ReplacementItem(replacement: PlannedReplacement, on.change) {
   <li class="entry replacement">
     <div>
       <span class="row entry-title"><Icon name={icons.refresh_cw}/>"New tube"</span>
       <small>
         "{when.between(replacement.span.start, replacement.span.end)} · {replacement.manager}"
-        if not replacement.remark.is_blank() { " · {replacement.remark}" }
+        if not replacement.details.remark.is_blank() { " · {replacement.details.remark}" }
       </small>
     </div>
     if not replacement.needed_by.is_empty() {
@@ -57,8 +67,18 @@ view ReplacementItem(replacement: PlannedReplacement) {
         <Icon name={icons.lock}/>"Needed by {locale.list(replacement.needed_by)}"
       </span>
     }
-    if replacement.removal is some(removal) {
-      <RemoveButton replacement={replacement} removal={removal}/>
+    if replacement.may_change {
+      <span class="row">
+        <button
+          aria-label="Change the replacement on {when.day_and_time(replacement.span.start)}"
+          on.click={on.change()}
+        >
+          "Change"
+        </button>
+        if replacement.removal is some(removal) {
+          <RemoveButton replacement={replacement} removal={removal}/>
+        }
+      </span>
     }
   </li>
 }
@@ -113,6 +133,32 @@ view ScheduleDialog(tube_id: Text, on.close) {
       <footer>
         <button type="button" on.click={on.close()}>"Cancel"</button>
         <button class="primary">"Schedule"</button>
+      </footer>
+    </form>
+  </dialog.Dialog>
+}
+
+// This outlasts the replacement's row, so that it can say why a save is refused once that has gone.
+view ChangeDialog(opened: PlannedReplacement, on.close) {
+  var draft = Draft.of(opened.details)
+
+  <dialog.Dialog aria-label="Change this replacement" on.close={on.close()}>
+    <form
+      edits={edit @draft}
+      key={opened.id}
+      on.submit={
+        await Server.replacements.change(opened.id, opened.details, form)
+        on.close()
+      }
+    >
+      <h2>"Change this replacement"</h2>
+      <p class="muted">"No run is moved or canceled, so the new time can't let residue reach one."</p>
+      <Field label="Start" type="datetime-local" value={edit @draft.start} required/>
+      <Field label="Hours out of use" inputmode="numeric" value={edit @draft.hours} required/>
+      <Field label="Note" value={edit @draft.remark} maxlength="200"/>
+      <footer>
+        <button type="button" on.click={on.close()}>"Cancel"</button>
+        <button class="primary">"Save"</button>
       </footer>
     </form>
   </dialog.Dialog>

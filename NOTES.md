@@ -86,6 +86,7 @@
 - In a search of a tube's history, an element's symbol or name finds the rows that left it or were exposed to it, and those that have it as a whole word, whatever punctuation is around that. A withdrawn report is also found by "withdrawn", by whoever withdrew it and by the reason. A replacement is found by its mark, by whoever gave that and by the reason, and an exposed run by "exposed". Dates aren't searched.
 - Under "My runs", a search of the finished runs finds an exposed one by "exposed", or by the symbols in its mark.
 - A change to a replacement that's refused for the runs that it would harm names them.
+- A removal is stopped if another manager has just moved the replacement, and can then be tried again.
 - If two managers change different fields of a replacement, both changes are kept. The form goes on showing what it opened with, so one who's refused has to open it again.
 - A run's notes go when its owner cancels it. If a manager cancels it, they go when the owner dismisses the notice. Either way, the owner is told so first.
 - A retired tube keeps its history and can be brought back. Tubes are never deleted, and no two share a name.

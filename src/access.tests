@@ -132,7 +132,8 @@ fn set_up_for_search(name: Str) -> Customer {
   replacement_id = admin.send(Server.replacements.schedule(worn, march(6, 9), 2, ""))
   opened = Details { start: march(6, 9), hours: 2, remark: "" }
   admin.send(Server.replacements.change(replacement_id, opened, Details { ..opened, hours: 3 }))
-  admin.send(Server.replacements.remove(Seen.of(Removal { replacement_id, own_run_ids: [] })))
+  removal = Removal { replacement_id, start: opened.start, own_run_ids: [] }
+  admin.send(Server.replacements.remove(Seen.of(removal)))
   customer = set_up_users(name)
   cracked =
     reserve(customer.people[0], plan(add_tube(admin, tube_name("Split {name}")), Clock.now() + 5s))

@@ -61,7 +61,7 @@ fn planned(
       .map(run => refusals.run_name(db, run)),
     may_change: access.may_change(user, now, replacement),
     removal: if may_remove {
-      Removal { replacement_id: id, own_run_ids: dependents.keys() }
+      Removal { replacement_id: id, start: replacement.span.start, own_run_ids: dependents.keys() }
     } else {
       none
     },

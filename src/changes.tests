@@ -184,6 +184,25 @@ test "a form that's out of date neither undoes a move nor brings back what was r
   })
 }
 
+test "a removal is stopped once if the replacement has moved since it was seen" {
+  play(() => {
+    lab = open_lab()
+    _ = set_scene(lab)
+    mias = lab.mia.open_tab("/tubes/{lab.tube}")
+    maxs = invited("Max", :manager).0.open_tab("/tubes/{lab.tube}")
+    mias.click(css(".replacement button", text: "Remove"))
+    open_form(maxs)
+    save(maxs, "Start", "2027-03-03T09:00")
+    wait(each(0s, 3s))
+    mias.click("Remove it")
+    expect mias.has_text(css("body"), "has changed") and stored_rows("replacements").size == 1
+
+    mias.click("Remove the replacement on Wed, Mar 3, 9:00 AM")
+    mias.click("Remove it")
+    expect stored_rows("replacements").is_empty()
+  })
+}
+
 test "a new note keeps another manager's move, even if its reply is lost" {
   play(() => {
     lab = open_lab()

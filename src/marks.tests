@@ -116,7 +116,12 @@ test "a new replacement rescues a run from a skipped one, and then has to stay" 
     week = lab.book_usual_week()
     go_to(march(4, 9))
     lab.skip(week.replacement)
-    removal = Seen.of(Removal { replacement_id: lab.replace_tube(march(5, 9)), own_run_ids: [] })
+    removal = Seen.of(Removal {
+      replacement_id: lab.replace_tube(march(5, 9)),
+      start: march(5, 9),
+      own_run_ids: [],
+    })
+
     expect lab.ann.send(Server.warnings.mine()).at_risk.is_empty()
     expect lab.ann.send(Server.runs.details(week.late)).relies_on == march(5, 9)
     expect refusal(() => lab.mia.send(Server.replacements.remove(removal)))

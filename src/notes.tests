@@ -39,6 +39,7 @@ test "notes go with a run that its owner gives up" {
 
     lab.mia.send(Server.replacements.remove(Seen.of(Removal {
       replacement_id,
+      start: march(3, 9),
       own_run_ids: [pure],
     })))
 
@@ -79,7 +80,7 @@ test "whichever button deletes someone's notes, they're told so first" {
       }
       :remove_replacement => {
         tab.click("Alumina 1")
-        tab.click(css(".replacement button"))
+        tab.click(css(".replacement button", text: "Remove"))
         (css("dialog"), "Remove it")
       }
       :dismiss_notice => {

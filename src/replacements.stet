@@ -18,8 +18,9 @@ pub fn details_of(replacement: Replacement) -> Details {
   Details { start: replacement.span.start, hours, remark: replacement.remark }
 }
 
-// What a manager agrees to by removing a replacement: their own runs that depend on it go too.
-pub data Removal { replacement_id: Text, own_run_ids: List<Text> }
+// What a manager agrees to by removing a replacement: it's the one at that time, and their own runs
+// that depend on it go too.
+pub data Removal { replacement_id: Text, start: Moment, own_run_ids: List<Text> }
 
 export mutation schedule(
   _manager: Staff,
@@ -122,7 +123,7 @@ export mutation remove(_manager: Staff, edit db: State, edit tx: Tx, seen: Seen<
   }
 
   own_run_ids = dependents.keys()
-  seen.check_unchanged(Removal { replacement_id: id, own_run_ids })
+  seen.check_unchanged(Removal { replacement_id: id, start: replacement.span.start, own_run_ids })
   remove_with_runs(edit db, id, own_run_ids)
 }
 

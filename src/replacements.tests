@@ -8,8 +8,13 @@ import ./reports
 
 with scenarios
 
-fn try_removing(who: TestClient, replacement_id: Str, own_run_ids: List<Text> = []) -> Text {
-  removal = Seen.of(Removal { replacement_id, own_run_ids })
+fn try_removing(
+  who: TestClient,
+  replacement_id: Str,
+  own_run_ids: List<Text> = [],
+  start: Moment = march(3, 9),
+) -> Text {
+  removal = Seen.of(Removal { replacement_id, start, own_run_ids })
   refusal(() => who.send(Server.replacements.remove(removal)))
 }
 
@@ -24,7 +29,8 @@ test "a replacement clears the way for a run, and then has to stay until another
 
     second = lab.replace_tube(march(4, 9))
     expect try_removing(lab.mia, first) == "It wasn't refused."
-    expect try_removing(lab.mia, second).starts_with("This replacement has to stay.")
+    expect try_removing(lab.mia, second, start: march(4, 9))
+      .starts_with("This replacement has to stay.")
   })
 }
 
@@ -81,9 +87,9 @@ test "a replacement needs a manager and a free time that's still to come" {
     id = lab.replace_tube(march(1, 10))
     expect refusal(() => reserve(lab.ann, plan(lab.tube, march(1, 11))))
       == "The tube is being replaced then."
-    expect try_removing(lab.ann, id) != "It wasn't refused."
+    expect try_removing(lab.ann, id, start: march(1, 10)) != "It wasn't refused."
     wait(1h)
-    expect try_removing(lab.mia, id)
+    expect try_removing(lab.mia, id, start: march(1, 10))
       == "That replacement has already begun, so it stays in the book."
   })
 }
@@ -157,7 +163,7 @@ test "a change is refused from a researcher, and once the replacement has begun 
     expect lab.ann.send(moving) fails e and e.kind is :forbidden
 
     gone = "That replacement has been removed or skipped."
-    _ = try_removing(lab.mia, removed)
+    _ = try_removing(lab.mia, removed, start: march(2, 9))
     expect try_moving(lab.mia, removed, march(2, 9), march(3, 9)) == gone
     wait(1h)
     expect try_moving(lab.mia, id, march(1, 10), each(march(1, 10), march(3, 9)))

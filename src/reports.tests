@@ -96,7 +96,12 @@ test "a replacement that rescues a run from a report has to stay" {
     lab = open_lab()
     _ = reserve(lab.ann, plan(lab.tube, march(5, 9), avoids: [:sulfur]))
     _ = lab.bo.send(Server.reports.add(lab.tube, [:sulfur], ""))
-    removal = Seen.of(Removal { replacement_id: lab.replace_tube(march(3, 9)), own_run_ids: [] })
+    removal = Seen.of(Removal {
+      replacement_id: lab.replace_tube(march(3, 9)),
+      start: march(3, 9),
+      own_run_ids: [],
+    })
+
     expect refusal(() => lab.mia.send(Server.replacements.remove(removal)))
       .ends_with("would spoil Ann's “Powder”.")
   })

@@ -186,12 +186,12 @@ fn Trial.set_retired(edit self, tube: Text, is_retired: Bool) {
 fn Trial.removal(self, replacement: Entry) -> Removal? {
   dependents = @book.dependents(replacement.id)
   if replacement.start < Clock.now() or dependents.any(it => it.person != "Mia") { return none }
-  Removal { replacement_id: replacement.id, own_run_ids: ids(dependents) }
+  Removal { replacement_id: replacement.id, start: replacement.start, own_run_ids: ids(dependents) }
 }
 
 fn Trial.remove(edit self, replacement: Entry) {
   own_run_ids = ids(@book.dependents(replacement.id))
-  seen = Seen.of(Removal { replacement_id: replacement.id, own_run_ids })
+  seen = Seen.of(Removal { replacement_id: replacement.id, start: replacement.start, own_run_ids })
   is_accepted = accepted(() => @lab.mia.send(Server.replacements.remove(seen))) is not none
   expect is_accepted == (@removal(replacement) is not none)
   if is_accepted {

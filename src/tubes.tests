@@ -67,7 +67,7 @@ test "a tube isn't retired until its planned replacement is removed, so it keeps
     expect tab.texts(css("h1")) == ["Alumina 1"]
     expect tab.is_visible("This tube has a replacement planned. Remove that before you retire it.")
 
-    tab.click(css(".replacement button"))
+    tab.click(css(".replacement button", text: "Remove"))
     tab.click("Remove it")
     tab.click("Manage")
     tab.click("Retire")

@@ -122,6 +122,16 @@ pub fn Book.accepts(self, run: Entry) -> Bool {
     and @entries.all(it => it.kind is not :run or not tried.threats_to(it).has(run))
 }
 
+// Tries the change in a copy of the book, and looks for a run that something more would reach.
+pub fn Book.accepts_change(self, changed: Entry) -> Bool {
+  rest = @without(changed.id)
+  tried = Book { entries: rest.entries + [copy changed] }
+  rest.has_time_for(changed)
+    and @entries.filter(it => it.kind is :run).all(run => {
+      tried.threats_to(run).all(threat => @threats_to(run).has(threat))
+    })
+}
+
 // The runs that something more would reach if this replacement weren't made.
 pub fn Book.dependents(self, replacement_id: Str) -> List<Entry> {
   rest = @without(replacement_id)

@@ -8,7 +8,7 @@ import ./booking
 import ./lab { Lab, march, open_lab, plan, reserve }
 import ./main { play }
 import ./plain_book { Book, Choice, Entry, Kind, chosen }
-import ./replacements { Removal }
+import ./replacements { Details, Removal }
 import ./timeline { Elements, Remark }
 import ./tubes { add_tube }
 import ./reports
@@ -34,6 +34,7 @@ type Step =
   | replace(Hour)
   | replace_spare(Hour)
   | set_spare_retired(Bool)
+  | move(Nth, Caller, Hour, is_long: Bool)
   | remove(Nth)
   | confirm(Nth, Caller)
   | skip(Nth, Caller, has_reason: Bool)
@@ -115,6 +116,10 @@ fn Trial.take_step(edit self, step: Step) {
     :replace(hour) => @replace(copy @lab.tube, hours_on(hour))
     :replace_spare(hour) => @replace(copy @spare, hours_on(hour))
     :set_spare_retired(is_retired) => @set_retired(copy @spare, is_retired)
+    :move(nth, caller, hour, is_long) => if @nth(:replacement, nth) is some(it) {
+      end = hours_on(hour + if is_long { 2 } else { 1 })
+      @move(it, Entry { ..it, start: hours_on(hour), end }, caller.shown())
+    }
     :remove(nth) => if @nth(:replacement, nth) is some(replacement) { @remove(replacement) }
     :confirm(nth, caller) => if @nth_to_mark(nth) is some(it) { @confirm(it, caller.shown()) }
     :skip(nth, caller, has_reason) => if @nth_to_mark(nth) is some(replacement) {
@@ -171,6 +176,21 @@ fn Trial.replace(edit self, tube: Text, at: Moment) {
   answer = accepted(() => @lab.mia.send(Server.replacements.schedule(tube, at, 1, "")))
   expect (answer is not none) == (Clock.now() < at and @book.has_time_for(replacement))
   if answer is some(id) { @book.entries.push(Entry { ..replacement, id }) }
+}
+
+fn as_details(replacement: Entry) -> Details {
+  is_long = replacement.end - replacement.start > 1h
+  Details { start: replacement.start, hours: if is_long { 2 } else { 1 }, remark: "" }
+}
+
+fn Trial.move(edit self, replacement: Entry, moved: Entry, name: Str) {
+  moving = Server.replacements.change(moved.id, as_details(replacement), as_details(moved))
+  is_accepted = accepted(() => @client(name).send(moving)) is not none
+  may_change = name == "Mia" and Clock.now() < replacement.start
+  expect is_accepted == (may_change and Clock.now() < moved.start and @book.accepts_change(moved))
+  if is_accepted {
+    @book.entries = @book.without(moved.id).entries + [copy moved]
+  }
 }
 
 fn Trial.set_retired(edit self, tube: Text, is_retired: Bool) {
@@ -293,6 +313,8 @@ fn Trial.check_agenda(self) {
       }
       :replacement(shown) => {
         expect shown.id == entry.id and shown.removal == @removal(entry)
+        expect shown.details == as_details(entry)
+          and shown.may_change == (Clock.now() < entry.start)
         needing = @book.dependents(entry.id).sorted_by(it => it.start)
         expect shown.needed_by == needing.map(it => "{it.person}'s “Powder”")
       }
@@ -377,6 +399,17 @@ test "it agrees about the past too" (first: [Request; 12], is_skipped: [Bool; 2]
   }
 
   compare(first, [:replace(6)], then + steps)
+}
+
+// They seldom move one that a run depends on either, so this does little else.
+test "it agrees about moving replacements" (
+  first: [Request; 12],
+  found: Choice,
+  moves: [(Nth, Hour, Bool); 12],
+) with scenarios {
+  set_time_limit(5m)
+  steps = moves.map(((nth, hour, is_long)) => Step.move(nth, :mia, hour, is_long))
+  compare(first, [:replace(8)], [Step.report(found)] + steps)
 }
 
 fn compare(first: [Request], replacing: [Step], steps: [Step]) {

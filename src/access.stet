@@ -101,8 +101,11 @@ pub fn may_remove(user: User, now: Moment, replacement: Replacement, dependents:
 }
 
 pub fn planned_replacement(db: State, now: Moment, id: Str) -> Replacement {
-  found = db.replacements.get(id)
-    else fail calls.not_found("That replacement has been removed or skipped.")
+  if db.skips.has(id) {
+    fail calls.invalid("That replacement was skipped, and that's final.")
+  }
+
+  found = db.replacements.get(id) else fail calls.not_found("That replacement has been removed.")
   if found.span.has_begun(now) {
     fail calls.invalid("That replacement has already begun, so it can't be changed.")
   }

@@ -179,7 +179,7 @@ test "a form that's out of date neither undoes a move nor brings back what was r
     maxs.click("Remove it")
     wait(delay)
     save(mias, "Start", "2027-03-04T09:00")
-    expect errors(mias) == ["That replacement has been removed or skipped."]
+    expect errors(mias) == ["That replacement has been removed."]
     expect mias.value("Start") == "2027-03-04T09:00" and stored_rows("replacements").is_empty()
   })
 }

@@ -126,10 +126,9 @@ pub fn Book.accepts(self, run: Entry) -> Bool {
 pub fn Book.accepts_change(self, changed: Entry) -> Bool {
   rest = @without(changed.id)
   tried = Book { entries: rest.entries + [copy changed] }
-  rest.has_time_for(changed)
-    and @entries.filter(it => it.kind is :run).all(run => {
-      tried.threats_to(run).all(threat => @threats_to(run).has(threat))
-    })
+  rest.has_time_for(changed) and @entries.filter(it => it.kind is :run).all(run => {
+    tried.threats_to(run).all(threat => @threats_to(run).has(threat))
+  })
 }
 
 // The runs that something more would reach if this replacement weren't made.

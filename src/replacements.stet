@@ -75,6 +75,45 @@ export mutation change(
   opened: Details,
   typed: Details,
 ) {
+  // It's still one replacement, and nothing else in the book has changed.
+  claim identical(db, State { ..old db, replacements: db.replacements })
+  claim every other_id: Text {
+    if other_id != id or fails {
+      db.replacements.row(other_id) == (old db).replacements.row(other_id)
+    }
+  }
+
+  claim if succeeds {
+    (old db).replacements.row(id) is some(was)
+      and db.replacements.row(id) is some(it)
+      and it.tube_id == was.tube_id
+      and is_merged(opened.start, typed.start, was.span.start, it.span.start)
+      and is_merged(opened.hours, typed.hours, hours_in(was.span), hours_in(it.span))
+      and is_merged(opened.remark, typed.remark, was.remark, it.remark)
+  }
+
+  // Saving it as it was changes nothing, not even the name.
+  claim if typed == opened { identical(db, old db) }
+
+  // Unless it has been changed meanwhile, these are all that can stand in the way.
+  claim if (old db).is_sound()
+      and (old db).replacements.row(id) is some(was)
+      and (old db).skips.row(id) is none
+      and opened.start == was.span.start
+      and opened.hours == hours_in(was.span)
+      and opened.remark == was.remark
+      and typed != opened {
+    every it: Replacement {
+      if typed.describes(it) and it.tube_id == was.tube_id {
+        succeeds
+          == (tx.now <= was.span.start
+            and tx.now <= typed.start <= tx.now + 24h * 366
+            and (old db).replaces_alone(id, it)
+            and (old db).can_move(id, typed.start))
+      }
+    }
+  }
+
   saved = access.planned_replacement(db, tx.now, id)
   current = details_of(saved)
   wanted = Details {
@@ -88,14 +127,37 @@ export mutation change(
   span = planned_span(wanted.start, wanted.hours, tx.now)
   changed = Replacement { ..saved, manager_id: tx.user_id, span, remark: wanted.remark }
   check_time_is_free(db, id, changed)
+  check_harms_no_run(db, id, changed)
+  db.replacements.put(id, changed)
+}
 
-  // Unlike a removal, this cancels no run, so even the manager's own stand in its way.
-  harmed = db.timeline(saved.tube_id).harmed_by_change(id, changed)
+spec fn Details.describes(self, it: Replacement) -> Bool {
+  it.span.start == @start and it.span.end == @start + 1h * @hours and it.remark == @remark
+}
+
+spec fn hours_in(span: Span) -> Int { (span.end - span.start).ms() / 3_600_000 }
+
+// A field's new value is what was typed, and takes the place of nothing that its author hadn't
+// seen.
+spec fn is_merged<T: Equal>(opened: T, typed: T, before: T, after: T) -> Bool {
+  if typed == opened {
+    after == before
+  } else {
+    after == typed and (before == opened or before == typed)
+  }
+}
+
+// Unlike a removal, a change cancels no run, so even the manager's own stand in its way.
+fn check_harms_no_run(db: State, id: Str, changed: Replacement) {
+  proved require db.replacements.row(id)?.tube_id == changed.tube_id
+  claim if db.is_sound() { succeeds == db.can_move(id, changed.span.start) }
+
+  tube = db.timeline(changed.tube_id)
+  harmed = tube.harmed_by_change(id, changed)
+  proof state.moves_are_judged_alike(db, tube, changed.tube_id, id, changed.span.start)
   if not harmed.is_empty() {
     fail calls.invalid(refusals.for_moving(db, harmed.values()), field: "start")
   }
-
-  db.replacements.put(id, changed)
 }
 
 // A field that was left alone keeps whatever it has been given since the form was opened.

@@ -162,14 +162,15 @@ test "a change is refused from a researcher, and once the replacement has begun 
     moving = Server.replacements.change(id, at(march(1, 10)), at(march(3, 9)))
     expect lab.ann.send(moving) fails e and e.kind is :forbidden
 
-    gone = "That replacement has been removed or skipped."
     _ = try_removing(lab.mia, removed, start: march(2, 9))
-    expect try_moving(lab.mia, removed, march(2, 9), march(3, 9)) == gone
+    expect try_moving(lab.mia, removed, march(2, 9), march(3, 9))
+      == "That replacement has been removed."
     wait(1h)
     expect try_moving(lab.mia, id, march(1, 10), each(march(1, 10), march(3, 9)))
       == "That replacement has already begun, so it can't be changed."
     lab.skip(id)
-    expect try_moving(lab.mia, id, march(1, 10), march(3, 9)) == gone
+    expect try_moving(lab.mia, id, march(1, 10), march(3, 9))
+      == "That replacement was skipped, and that's final."
     expect stored_rows("replacements").is_empty()
   })
 }

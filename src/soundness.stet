@@ -160,6 +160,33 @@ pub spec fn State.can_spare_for_reports(self, id: Str, leaving: [Text]) -> Bool 
   }
 }
 
+// Wherever this replacement keeps residue from a run, it still would if it started at `moved`, or a
+// second replacement does too.
+pub spec fn State.can_move(self, id: Str, moved: Moment) -> Bool {
+  (every first_id: Text {
+    every second_id: Text {
+      if @runs.row(first_id) is some(first)
+          and @runs.row(second_id) is some(second)
+          and would_spoil(first, second)
+          and @comes_between(id, first, second) {
+        first.span.start < moved < second.span.start
+          or (any other_id: Text { other_id != id and @comes_between(other_id, first, second) })
+      }
+    }
+  })
+    and (every report_id: Text {
+      every run_id: Text {
+        if @reports.row(report_id) is some(report)
+            and @runs.row(run_id) is some(run)
+            and would_reach(report, run)
+            and @clears(id, report, run) {
+          report.since < moved < run.span.end
+            or (any other_id: Text { other_id != id and @clears(other_id, report, run) })
+        }
+      }
+    })
+}
+
 spec fn would_reach(report: Report, run: Run) -> Bool {
   report.tube_id == run.tube_id
     and report.since < run.span.end

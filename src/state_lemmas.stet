@@ -66,3 +66,35 @@ proof fn copy_has_same_room(db: State, tube: Timeline, tube_id: Str, without: Te
 
   prove tube.is_free(run.span) == db.is_free(tube_id, run.span, without)
 }
+
+pub proof fn moves_are_judged_alike(
+  db: State,
+  tube: Timeline,
+  tube_id: Str,
+  id: Str,
+  moved: Moment,
+) {
+  require db.is_copied_by(tube, tube_id, none) and db.replacements.row(id)?.tube_id == tube_id
+  claim if db.is_sound() and db.can_move(id, moved) {
+    every _, run in tube.runs { not tube.misses(run, id, moved) }
+  }
+
+  claim if db.is_sound() and not db.can_move(id, moved) {
+    any _, run in tube.runs { tube.misses(run, id, moved) }
+  }
+
+  prove every from: Moment {
+    every to: Moment {
+      tube.alone_clears(id, from, to)
+        == (db.replacements.row(id) is some(it)
+          and from < it.span.start < to
+          and (every other_id: Text {
+            if other_id != id
+                and db.replacements.row(other_id) is some(other)
+                and other.tube_id == tube_id {
+              not (from < other.span.start < to)
+            }
+          }))
+    }
+  }
+}

@@ -238,10 +238,17 @@ pub fn Timeline.harmed_by_change(
   replacement_id: Str,
   changed: Replacement,
 ) -> Map<Text, Run> {
+  claim every id, run in @runs {
+    result.has(id) == @misses(run, replacement_id, changed.span.start)
+  }
+
+  claim every id, run in result { @runs.get(id) == run }
+
   start = (@replacements.get(replacement_id) else return Map()).span.start
   var after = copy self
   after.replacements[replacement_id] = changed
   next = after.replacements.map((_, it) => it.span.start).filter(at => start <= at).min()
+  proof misses_follow_from_old_tube(self, after, replacement_id, changed, start, next)
   after.spoiled_by_old_tube(start, next)
 }
 

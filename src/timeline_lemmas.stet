@@ -80,3 +80,42 @@ proof fn needs_follow_from_old_tube(tube: Timeline, id: Str, start: Moment, next
     }
   }
 }
+
+// The same goes for one that has moved, where the old tube is the one that's then in use at
+// `start`.
+proof fn misses_follow_from_old_tube(
+  tube: Timeline,
+  after: Timeline,
+  id: Str,
+  changed: Replacement,
+  start: Moment,
+  next: Moment?,
+) {
+  require tube.replacements.get(id)?.span.start == start
+  require identical(after.runs, tube.runs) and identical(after.reports, tube.reports)
+  require every any_id: Text {
+    after.replacements.get(any_id)
+      == if any_id == id { some(changed) } else { tube.replacements.get(any_id) }
+  }
+
+  require every to: Moment {
+    (to <= (next else to))
+      == (every _, it in after.replacements { not (start <= it.span.start < to) })
+  }
+
+  claim every run: Run {
+    tube.misses(run, id, changed.span.start)
+      == (start < run.span.start
+        and (any element in run.sample.avoids {
+          (run.span.start <= (next else run.span.start) and after.was_left(element, start))
+            or (run.span.end <= (next else run.span.end) and after.was_reported(element, start))
+        }))
+  }
+
+  prove every from: Moment {
+    every to: Moment {
+      (tube.alone_clears(id, from, to) and not (from < changed.span.start < to))
+        == (from < start < to and after.is_same_tube(from, start) and to <= (next else to))
+    }
+  }
+}

@@ -76,6 +76,24 @@ pub spec fn Timeline.needs(self, run: Run, replacement_id: Str) -> Bool {
     })
 }
 
+// The run needs that replacement, and would go without it if it started at `moved` instead.
+pub spec fn Timeline.misses(self, run: Run, replacement_id: Str, moved: Moment) -> Bool {
+  @replacements.get(replacement_id) is some(replacement)
+    and replacement.span.start < run.span.start
+    and (any element in run.sample.avoids {
+      (any _, earlier in @runs {
+        earlier.sample.leaves.has(element)
+          and @alone_clears(replacement_id, earlier.span.start, run.span.start)
+          and not (earlier.span.start < moved < run.span.start)
+      })
+        or (any _, report in @reports {
+          report.found.has(element)
+            and @alone_clears(replacement_id, report.since, run.span.end)
+            and not (report.since < moved < run.span.end)
+        })
+    })
+}
+
 pub spec fn Timeline.alone_clears(self, replacement_id: Str, from: Moment, to: Moment) -> Bool {
   not @is_same_tube(from, to)
     and (every id, other in @replacements {

@@ -140,6 +140,7 @@ view ScheduleDialog(tube_id: Text, on.close) {
 
 // This outlasts the replacement's row, so that it can say why a save is refused once that has gone.
 view ChangeDialog(opened: PlannedReplacement, on.close) {
+  // allow(unchecked-edit): The server is sent what the form opened with, and checks each field.
   var draft = Draft.of(opened.details)
 
   <dialog.Dialog aria-label="Change this replacement" on.close={on.close()}>
@@ -152,7 +153,9 @@ view ChangeDialog(opened: PlannedReplacement, on.close) {
       }
     >
       <h2>"Change this replacement"</h2>
-      <p class="muted">"No run is moved or canceled, so the new time can't let residue reach one."</p>
+      <p class="muted">
+        "No run is moved or canceled, so the new time can't let residue reach one."
+      </p>
       <Field label="Start" type="datetime-local" value={edit @draft.start} required/>
       <Field label="Hours out of use" inputmode="numeric" value={edit @draft.hours} required/>
       <Field label="Note" value={edit @draft.remark} maxlength="200"/>

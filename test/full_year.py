@@ -109,6 +109,11 @@ def check_changeovers(days_per_replacement, list_size):
     assert [len(it["needed_by"]) for it in replacements] == needed_by
     assert timed("runs/details", id=run)["relies_on"] == replacements[-1]["span"]["start"]
 
+    # The first one can move by an hour, however many runs need it.
+    first = replacements[0]
+    timed("replacements/change", id=first["id"], opened=first["details"], typed=first["details"] | {"start": at(0, 1)})
+    assert call("agenda/of_tube", id=tube)[0]["replacement"]["span"]["start"] == first["span"]["end"]
+
     search = {"sample": powder, "hours": 2, "first_day": at(300)[:10], "with_weekends": True, "zone": "UTC"}
     timed("offers/find", search=search)
     timed("offers/check", plan=plan, moving=run)

@@ -3,7 +3,7 @@
 A battery lab's furnace book. It remembers which elements each tube has seen since it was last replaced, and keeps sensitive samples away from them.
 
 - **Researchers** say what a sample leaves behind and what it can't tolerate, and are offered suitable times, with the tubes that already carry the same elements first. A run is refused if earlier residue would spoil it, or if it would spoil a later one.
-- **The lab manager** adds tubes and schedules their replacements, and can't remove one that someone else's run depends on. They mark each one that has begun as done or skipped, and a skipped one cleans nothing. With a reason, they can cancel or end anyone's run.
+- **The lab manager** adds tubes and schedules their replacements. They can change one until it begins, unless that would let residue reach a run, and can't remove one that someone else's run depends on. They mark each one that has begun as done or skipped, and a skipped one cleans nothing. With a reason, they can cancel or end anyone's run.
 - **Everyone** sees the week's schedule, and what each tube holds on any date and why. Anyone can report a spill, and date it back by up to a year. A run that a report or a skip harms is marked "at risk", or "exposed" once it's over, and its owner is told in the app. No mail is sent about runs.
 
 NOTES.md has the rules in full. Two limits are worth knowing: an unconfirmed replacement still counts as made, though those who need it are told to check, and one person's bookings and reports aren't limited.
@@ -51,9 +51,10 @@ The proofs take Stet's store and sign-in on trust. They start from the request t
 
 **What's saved.** These hold after every change that this version can make, starting from an empty book.
 - No run is spoiled by another run unless a replacement between them was skipped, going by the elements that each one lists and counting every other replacement as made. And no two runs or replacements overlap in a tube, apart from skipped replacements.
-- Only a skip or a new report puts a run in harm's way. No booking, move or removal of a replacement does, even if the run is at risk already.
+- Only a skip or a new report puts a run in harm's way. No booking or move of a run does, and no change or removal of a replacement, even if the run is at risk already.
 - No run is booked or moved into contamination that has been reported. A later report can still put it at risk.
 - A replacement that's still to come is never removed while another person's run depends on it.
+- Only a manager changes a replacement, and only before it begins. It keeps its tube, and is saved with that manager's name.
 - Only a manager marks a replacement, and only once it has begun. A mark is saved with who gave it and when, and a skip with a reason. A skipped replacement is taken out of the plan and kept for good, and can't then be marked done. That the history shows it is only tested.
 - Nothing is booked in the past. A run that has begun can only be ended early, which keeps its owner, its residue and its notes. Dismissing the notice of that keeps the notes too. A replacement that has begun can only be marked.
 - Until a run is over, its tube is in service and can take the heat.
@@ -67,9 +68,11 @@ The proofs take Stet's store and sign-in on trust. They start from the request t
 - The elements that are given for a tube on a date, for each moment of the week's chart and for the start of a run are exactly those left or reported since the last replacement, not counting a skipped replacement or a withdrawn report. Turning a date into a moment in your time zone is only tested.
 - Every offered time can be reserved as the book then stands, and what its tube "already carries" and what "you add" are true.
 - Offers are in order of how many new elements they add, and then of their first time. None comes before an offer that carries all that it does of the sample's elements, and more. **That the search finds every offer, and the best one, is only tested.**
-- A run's page is given exactly the elements that the run can't tolerate and that a report or another run puts in its tube by the time that it ends, and whether it's over. That misses nothing that the tube held while it ran. Drawing the mark from those is only tested, and so is the mark in the history.
+- A run's page is given exactly the elements that the run can't tolerate and that a report or another run puts in its tube by the time that it ends, and whether it's over. That misses nothing that the tube held while it ran. Drawing the mark from those is only tested, and so are the marks in the history and under "My runs".
 - The "at risk" warnings name exactly the unfinished runs that have such an element: a researcher's own, or everyone's for a manager.
 - The notices of exposure name exactly such elements of a person's own finished runs, less those that are saved as dismissed. That a dismissal saves just what was shown is only tested.
+- A change to a replacement is saved whole or not at all. It leaves that one replacement in its place, and nothing else in the book changes. Each field gets what was typed, or keeps what's saved if it was left alone, and a value that was saved since the form opened is never overwritten. Saving it as it was changes nothing. That the page sends what the form opened with is only tested.
+- If nobody has changed it meanwhile, a new start, hours or note is accepted exactly when the replacement is still planned and hasn't begun, its time is allowed and free, and no more residue would reach any run.
 - A skip is accepted exactly when the replacement has begun and there's a reason, or it's a repeat, and it changes no run.
 - What a private note says makes no difference to any reply or refusal that someone else gets. That's proved of the three exports that can open a note, and the compiler checks that there are no others. It doesn't cover timing, or whether a note exists.
 
@@ -80,12 +83,13 @@ These are tested too, but not proved. Only its owner writes or removes a note, n
 - **Finding the offers.** On generated books, they're compared with what trying every quarter hour in every tube gives.
 - **That other valid requests are accepted,** such as a move, a cancellation, ending a run, withdrawing a report, retiring a tube, dating a report back, or scheduling, removing and confirming a replacement. Generated steps are taken on both the real server and a plain model. That also compares each tube's count of runs, where its elements came from, its agenda, the reports in its history, who needs each replacement and which one each run's page names.
 - **The reminders, the warnings to check a tube, and which runs, reports and skips are named as the cause of harm.** These are compared with the same model, as are the marks in the history.
+- **That two managers can change different fields of a replacement, and that a removal is stopped if it has just been moved.** These have a few examples each.
 - **That an earlier book opens with the same contents.** src/older_book/ has one that the version before marks wrote.
 - **That a free name is accepted, and that an older book's shared names and retired tubes go on working.** These have a few examples each.
 - **Who may read what,** apart from notes. Each route that isn't open to the whole lab is tried as another user, in each role and as someone who has left. A search also sends generated requests to look for a 500.
 - **The rest of each reply, and everything on the page,** such as which tubes are listed, the history, the notices, which name an admin gets and the wording of a refusal. Scenes drive the real page and server, with stale screens, simultaneous calls, lost replies, time zones and restarts.
 - **That the elements which you type are the ones that are sent.** Each field is given drawn elements, spelled well and badly, and has to save them all or nothing.
-- **Speed.** With a year of bookings, the built server has to answer the schedule's, the tubes', the runs' and the offers' queries within two seconds. A tube's history isn't timed, and nor is a book with years of finished runs.
+- **Speed.** With a year of bookings, the built server has to answer the schedule's, the tubes', the runs' and the offers' queries, and move a replacement, within two seconds. A tube's history isn't timed, and nor is a book with years of finished runs.
 - **The guess from a sample's name.** Tests write out random formulas, with every kind of amount and with structures, temperatures and "free" around them, and expect exactly their elements back.
 
 ## Finding your way

@@ -47,34 +47,50 @@ A name that someone else has is refused, whatever its capitals or the spaces at 
     stet accept            # records the stored types, after they change
 
 ## What's proved
-The proofs take Stet's store and sign-in on trust. They start from the request that the server gets, end at its reply, and say nothing of a call that panics. "The past", "begun" and "over" go by the server's clock, so those rules suppose that it isn't set back.
+These limits apply to every rule below.
+- The proofs cover the server, from the request that it gets to its reply. **The page isn't proved.** So nothing here says that it sends the elements, dates and times that you see in a form, or that it shows all that comes back.
+- The proofs go by what the book says. A run leaves just the elements that it lists, and a replacement counts as made unless it's marked as skipped.
+- "The past", "begun" and "over" go by the server's clock, which mustn't be set back.
+- The proofs suppose that the book started out empty and that only this version has changed it. They take Stet's store and sign-in on trust, and say nothing of a request that crashes.
 
-**What's saved.** These hold after every change that this version can make, starting from an empty book.
-- No run is spoiled by another run unless a replacement between them was skipped, going by the elements that each one lists and counting every other replacement as made. And no two runs or replacements overlap in a tube, apart from skipped replacements.
-- Only a skip or a new report puts a run in harm's way. No booking or move of a run does, and no change or removal of a replacement, even if the run is at risk already.
-- No run is booked or moved into contamination that has been reported. A later report can still put it at risk.
-- A replacement that's still to come is never removed while another person's run depends on it.
-- Only a manager changes a replacement, and only before it begins. It keeps its tube, and is saved with that manager's name.
-- Only a manager marks a replacement, and only once it has begun. A mark is saved with who gave it and when, and a skip with a reason. A skipped replacement is taken out of the plan and kept for good, and can't then be marked done. That the history shows it is only tested.
-- Nothing is booked in the past. A run that has begun can only be ended early, which keeps its owner, its residue and its notes. Dismissing the notice of that keeps the notes too. A replacement that has begun can only be marked.
-- Until a run is over, its tube is in service and can take the heat.
-- Until a replacement has begun, its tube is in service, so nobody can retire a tube that has one still to come.
-- A report has the time that it was made, and counts from then or from up to 366 days before. It's never edited or lost. A withdrawn one is kept for good, with who withdrew it and when, and with a reason unless that was its author. That the history shows it is only tested.
-- Nobody reserves or reports from someone else's account. Only its owner changes a run, though a manager may cancel it or end it early if that saves a notice with their name and a reason. Only the owner dismisses the notice of an ending or an exposure. Only its author or a manager withdraws a report, and only managers change tubes and replacements.
-- Nobody is given a name that someone else has, going by Stet's comparison of names.
+**Keeping samples safe.**
+- No run is spoiled by another run, unless a replacement between them was skipped.
+- No run is booked or moved into contamination that has been reported.
+- Only a skip or a new report puts a run in harm's way. Booking or moving a run never does, and nor does changing or removing a replacement, even for a run that's at risk already.
+- A planned replacement is never removed while another person's run depends on it.
+- No two runs or replacements overlap in a tube, apart from skipped replacements.
+- Until a run is over, its tube is in service and can take the heat. A tube that has a replacement still to come can't be retired.
 
-**What the server replies.** These are proved against the saved rows, so they cover the dropping of earlier tubes' rows by `Timeline.since`.
+**Keeping the past.**
+- Nothing is booked in the past.
+- A run that has begun can only be ended early, which keeps its owner, its residue and its notes.
+- A replacement can be changed or removed only before it begins, and marked done or skipped only after that. The mark is saved with who gave it and when. A skip has a reason too, is kept for good and can't be undone.
+- A report is saved with the time that it was made, and counts from then or from up to 366 days before. It's never edited or lost. A withdrawn one is kept for good, with who withdrew it and when, and with a reason unless that was its author.
+
+**Who may change what.**
+- Nobody reserves or reports from someone else's account.
+- Only its owner changes a run. A manager may cancel it or end it early, which saves a notice with their name and a reason.
+- Only a run's owner dismisses the notice that it was ended or exposed.
+- Only its author or a manager withdraws a report.
+- Only managers add, change or retire tubes, and schedule, change, remove or mark replacements. A replacement stays in its tube, and has the name of the manager who last changed it.
+- Nobody is given a name that someone else has, though one that only looks the same is allowed.
+
+**What's accepted.**
 - A new reservation is accepted exactly when its tube and time are allowed, it overlaps nothing, nothing would spoil it and it would spoil no later run. It's saved as it was asked for. The check of a typed-in time goes by the same rule.
-- The elements that are given for a tube on a date, for each moment of the week's chart and for the start of a run are exactly those left or reported since the last replacement, not counting a skipped replacement or a withdrawn report. Turning a date into a moment in your time zone is only tested.
+- A change to a replacement that nobody else has changed meanwhile is accepted exactly when the replacement is still planned and hasn't begun, its time is allowed and free, and no more residue would reach any run.
+- A change to a replacement is saved as it was typed, or not at all. It leaves that one replacement in its place, and nothing else in the book changes. Saving the form as it was changes nothing.
+- If two managers change one replacement, a field that the second left alone keeps the first one's value. The second can't overwrite a field that's now different from when they opened the form.
+- A manager's skip is accepted exactly when the replacement has begun and there's a reason, or it's a repeat. It moves and cancels no run.
+- For other requests, such as a report, a move of a run, a new replacement or a dismissal, the rules above limit what can be saved. **That they're accepted, and saved as they were asked for, is only tested.**
+
+**What you're told.**
+- A tube's contents are exactly the elements that were left or reported since its last replacement, not counting a withdrawn report. That goes for any date, for the week's chart and for the start of a run.
 - Every offered time can be reserved as the book then stands, and what its tube "already carries" and what "you add" are true.
-- Offers are in order of how many new elements they add, and then of their first time. None comes before an offer that carries all that it does of the sample's elements, and more. **That the search finds every offer, and the best one, is only tested.**
-- A run's page is given exactly the elements that the run can't tolerate and that a report or another run puts in its tube by the time that it ends, and whether it's over. That misses nothing that the tube held while it ran. Drawing the mark from those is only tested, and so are the marks in the history and under "My runs".
+- The offers that add the fewest new elements to their tube come first, and the sooner one wins a tie. **That the search finds every offer, and so the best one, is only tested.**
+- A run's page is given exactly the elements that the run can't tolerate and that a report or another run puts in its tube before it ends. The marks in the history and under "My runs" are only tested.
 - The "at risk" warnings name exactly the unfinished runs that have such an element: a researcher's own, or everyone's for a manager.
-- The notices of exposure name exactly such elements of a person's own finished runs, less those that are saved as dismissed. That a dismissal saves just what was shown is only tested.
-- A change to a replacement is saved whole or not at all. It leaves that one replacement in its place, and nothing else in the book changes. Each field gets what was typed, or keeps what's saved if it was left alone, and a value that was saved since the form opened is never overwritten. Saving it as it was changes nothing. That the page sends what the form opened with is only tested.
-- If nobody has changed it meanwhile, a new start, hours or note is accepted exactly when the replacement is still planned and hasn't begun, its time is allowed and free, and no more residue would reach any run.
-- A skip is accepted exactly when the replacement has begun and there's a reason, or it's a repeat, and it changes no run.
-- What a private note says makes no difference to any reply or refusal that someone else gets. That's proved of the three exports that can open a note, and the compiler checks that there are no others. It doesn't cover timing, or whether a note exists.
+- The notices of exposure name exactly such elements for a person's own finished runs, less those that they've dismissed.
+- What a private note says makes no difference to any reply or refusal that someone else gets. That doesn't cover how long a reply takes, or whether a note exists.
 
 ## What's checked as each change is saved
 These are tested too, but not proved. Only its owner writes or removes a note, no note is removed while its run is in the book, only a run's owner dismisses its cancellation, and only a manager sets someone else's name.
@@ -88,7 +104,7 @@ These are tested too, but not proved. Only its owner writes or removes a note, n
 - **That a free name is accepted, and that an older book's shared names and retired tubes go on working.** These have a few examples each.
 - **Who may read what,** apart from notes. Each route that isn't open to the whole lab is tried as another user, in each role and as someone who has left. A search also sends generated requests to look for a 500.
 - **The rest of each reply, and everything on the page,** such as which tubes are listed, the history, the notices, which name an admin gets and the wording of a refusal. Scenes drive the real page and server, with stale screens, simultaneous calls, lost replies, time zones and restarts.
-- **That the elements which you type are the ones that are sent.** Each field is given drawn elements, spelled well and badly, and has to save them all or nothing.
+- **That the elements which you type are the ones that are sent.** Each field is given drawn elements, spelled well and badly, and has to save them all or nothing. That test doesn't press Enter, which takes the highlighted suggestion.
 - **Speed.** With a year of bookings, the built server has to answer the schedule's, the tubes', the runs' and the offers' queries, and move a replacement, within two seconds. A tube's history isn't timed, and nor is a book with years of finished runs.
 - **The guess from a sample's name.** Tests write out random formulas, with every kind of amount and with structures, temperatures and "free" around them, and expect exactly their elements back.
 

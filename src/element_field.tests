@@ -64,6 +64,80 @@ test "“Ma” isn't taken for magnesium, since it may be manganese" {
   })
 }
 
+fn enter(tab: BrowserTab, label: Str, typed: Str) {
+  tab.type(label, typed)
+  tab.press("enter")
+}
+
+// The elements that are listed, and then the words that aren't elements.
+fn listed(tab: BrowserTab) -> List<Text> { tab.texts(css(".chip")).map(it => it.replace(" ×", "")) }
+
+test "entering an element that's already listed changes nothing" {
+  play(() => {
+    lab = open_lab()
+    ann = lab.ann.open_tab("/reserve?tube={lab.tube}")
+    plan_a_run(ann)
+    ann.type("Sample", "NMC811")
+    ann.click("Add to what it leaves")
+    for symbol in ["Co", "Ni"] { enter(ann, "Leaves behind", symbol) }
+    expect listed(ann) == ["Li", "Mn", "Co", "Ni"]
+    ann.type("Start", "2027-03-02T09:00")
+    ann.click("Reserve this time")
+    expect lab.held(march(3, 0)) == "Li, Mn, Co and Ni"
+    _ = reserve(lab.bo, plan(lab.tube, march(4, 9), avoids: [:copper, :nitrogen]))
+
+    bo = lab.bo.open_tab("/tubes/{lab.tube}")
+    bo.click("Report contamination")
+    for symbol in ["S", "S"] { enter(bo, "Elements found", symbol) }
+    bo.click("Report")
+    expect lab.held(march(2, 0)) == "S"
+  })
+}
+
+test "Enter doesn't settle a word that isn't one element" {
+  play(() => {
+    lab = open_lab()
+    tab = lab.ann.open_tab("/reserve?tube={lab.tube}")
+    plan_a_run(tab)
+    for word in ["Ma", "sil", "Th"] {
+      enter(tab, "Can't tolerate", word)
+      expect listed(tab) == [word] and tab.texts(css(".chip .danger")) == [word]
+      expect tab.is_disabled("Reserve this time")
+      tab.click("Remove: {word}")
+      expect tab.is_enabled("Reserve this time")
+    }
+  })
+}
+
+test "Enter in an empty field adds nothing" {
+  play(() => {
+    tab = open_lab().ann.open_tab("/reserve")
+    tab.click("Can't tolerate")
+    tab.press("enter")
+    expect listed(tab).is_empty()
+    enter(tab, "Can't tolerate", "S,")
+    expect listed(tab) == ["S"]
+  })
+}
+
+test "a suggestion is added by a click or by the arrow keys, and a clear word by Enter" {
+  play(() => {
+    tab = open_lab().ann.open_tab("/reserve")
+    tab.type("Can't tolerate", "Ma")
+    tab.click("Mn manganese")
+    expect listed(tab) == ["Mn"]
+
+    tab.click("Remove: Mn")
+    tab.type("Can't tolerate", "Ma")
+    for key in ["down", "down", "enter"] { tab.press(key) }
+    expect listed(tab) == ["Mn"]
+
+    tab.click("Remove: Mn")
+    enter(tab, "Can't tolerate", "mang")
+    expect listed(tab) == ["Mn"]
+  })
+}
+
 // ## Drawn elements, in every field
 
 table Field | label: Str {

@@ -196,3 +196,36 @@ test "what's saved is every element that was typed and no other, or else nothing
     }
   })
 }
+
+fn open_field(lab: Lab, field: Field) -> BrowserTab {
+  if field is not :found { return lab.ann.open_tab("/reserve") }
+  tab = lab.ann.open_tab("/tubes/{lab.tube}")
+  tab.click("Report contamination")
+  tab
+}
+
+// Each of these begins as some other element does, and they're few, so that words come up again.
+const confusable: [Element] = [:cobalt, :sulfur, :nickel, :manganese, :phosphorus, :silicon]
+
+fn drawn_word(edit rng: random.Rng) -> Text {
+  element = confusable[rng.below(confusable.size)]
+  word = if rng.below(3) == 0 { element.symbol } else { element.name[..rng.below(5)] }
+  "{word}{["", "", " ", ","][rng.below(4)]}"
+}
+
+test "Enter gives just what leaving the field gives, whatever is listed already" {
+  set_time_limit(5m)
+  field = each(Field.all)
+  play(() => {
+    lab = open_lab()
+    (entering, leaving) = (open_field(lab, field), open_field(lab, field))
+    var rng = random.new(u64(Int(field)))
+    for _ in 0..25 {
+      word = drawn_word(edit rng)
+      enter(entering, field.label, word)
+      leaving.type(field.label, word)
+      leaving.press("tab")
+      expect (word, listed(entering)) == (word, listed(leaving))
+    }
+  })
+}

@@ -35,6 +35,10 @@
 - Managers have one reminder for each tube whose latest begun replacement, not counting skipped ones, is unconfirmed.
 - An unfinished run that isn't at risk, but would be if all of its tube's unconfirmed replacements were skipped, warns its owner to check that the tube was replaced.
 
+### What the forms save
+- A run or a report is saved with just the elements that were typed or picked, or not at all.
+- In a field for elements, Enter after a typed word gives just what leaving the field gives. A suggestion is only added by a click, or by the arrow keys and Enter.
+
 ### What a sample's name suggests
 - However its amounts are written, in the ways that are listed below, a formula suggests every element in it and no other, less hydrogen, nitrogen, oxygen and the noble gases.
 - Nothing is listed until the researcher accepts it, and a suggestion never changes the lists of a run that's already in the book.

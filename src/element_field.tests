@@ -210,7 +210,10 @@ const confusable: [Element] = [:cobalt, :sulfur, :nickel, :manganese, :phosphoru
 fn drawn_word(edit rng: random.Rng) -> Text {
   element = confusable[rng.below(confusable.size)]
   word = if rng.below(3) == 0 { element.symbol } else { element.name[..rng.below(5)] }
-  "{word}{["", "", " ", ","][rng.below(4)]}"
+  ending = ["", "", " ", ","][rng.below(4)]
+
+  // With nothing typed at all, Enter sends a report, as it does any form.
+  if word.is_empty() { " {ending}" } else { "{word}{ending}" }
 }
 
 test "Enter gives just what leaving the field gives, whatever is listed already" {

@@ -47,6 +47,11 @@ fn as_option(element: Element) -> Option { Option { value: element.name, label: 
 pub view ElementField(id: HtmlName, label: Str, hint: Str, edit picked: Picked) {
   var typed = ""
 
+  // MultiSelect gives Enter its first option, so that's the typed word itself. It also hides an
+  // option that's chosen already, and the space keeps this one from ever being so.
+  live as_typed = Option { value: " {@typed}", label: @typed.trim() }
+  live suggested = elements.matching(@typed).map(element => as_option(element))
+
   <div class="element-field">
     <div class="row">
       <label for={id}>{label}</label>
@@ -66,12 +71,18 @@ pub view ElementField(id: HtmlName, label: Str, hint: Str, edit picked: Picked) 
       placeholder={if @picked.options().is_empty() { "Type a symbol or a name" }}
       no_options="No such element"
       chosen={@picked.options()}
-      options={elements.matching(@typed).map(element => as_option(element))}
+      options={if @suggested.is_empty() { [] } else { [@as_typed] + @suggested }}
       on.search={@typed = value}
       on.change={@picked = Picked.from_options(value)}
     >
       view row(option) {
-        <b class="option-symbol">{option.label}</b> " {option.value}"
+        if option != @as_typed {
+          <b class="option-symbol">{option.label}</b> " {option.value}"
+        } else if option.label.is_empty() {
+          <span class="muted">"Type an element, or pick one"</span>
+        } else {
+          <span class="muted">"“{option.label}”, as typed"</span>
+        }
       }
       view chip(option) {
         <span class.danger={@picked.unknown.has(option.value)}>{option.label}</span>

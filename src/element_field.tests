@@ -204,6 +204,34 @@ fn open_field(lab: Lab, field: Field) -> BrowserTab {
   tab
 }
 
+test "a formula stays to be corrected, with or without Enter" {
+  set_time_limit(5m)
+  field = each(Field.all)
+  play(() => {
+    lab = open_lab()
+    tab = open_field(lab, field)
+    if field is not :found {
+      plan_a_run(tab)
+      tab.type("Tube", "Alumina 1")
+    }
+
+    for word in ["NiO", "TiN", "CoP", "HF", "NI"] {
+      for presses_enter in [false, true] {
+        tab.type(field.label, word)
+        if presses_enter { tab.press("enter") }
+        save = if field is :found { "Report" } else { "Reserve this time" }
+        if tab.is_enabled(save) { tab.click(save) }
+        expect stored_rows("reports").is_empty() and stored_rows("runs").is_empty()
+        expect listed(tab) == [word] and tab.texts(css(".chip .danger")) == [word]
+        tab.click("Remove: {word}")
+      }
+    }
+
+    for word in ["nio", "Tin", "cop", "hf", "FE"] { enter(tab, field.label, word) }
+    expect listed(tab) == ["Fe", "Cu", "Nb", "Sn", "Hf"]
+  })
+}
+
 // Each of these begins as some other element does, and they're few, so that words come up again.
 const confusable: [Element] = [:cobalt, :sulfur, :nickel, :manganese, :phosphorus, :silicon]
 

@@ -33,3 +33,28 @@ test "a word is never taken for one element if it could be another" {
     }
   }
 }
+
+// Every way to write the word in capitals and small letters.
+fn spellings(word: Str) -> List<Text> {
+  if word.is_empty() { return [""] }
+  (small, capital) = (word[..1].lower_ascii(), word[..1].upper_ascii())
+  spellings(word[1..]).flat_map(rest => ["{small}{rest}", "{capital}{rest}"])
+}
+
+// Whether the word can be made by writing at least this many symbols in a row.
+fn joins_symbols(word: Str, count: Int) -> Bool {
+  if word.is_empty() { return count <= 0 }
+  Element.all.any(
+    it => word.strip_prefix(it.symbol) is some(rest) and joins_symbols(rest, count - 1)
+  )
+}
+
+test "capitals make no difference to a word, unless they make it a formula" {
+  element = each(Element.all)
+  var words = spellings(element.symbol)
+  for size in 1..=element.name.size { words.append(spellings(element.name[..size])) }
+  for word in words {
+    expected = if joins_symbols(word, 2) { none } else { meant_by(word.lower_ascii()) }
+    expect (word, meant_by(word)) == (word, expected)
+  }
+}

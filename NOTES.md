@@ -69,7 +69,7 @@
 - One person's bookings and reports aren't limited.
 - A reload clears a half-entered sample.
 - The elements are those of the first six periods, from hydrogen to radon.
-- An element is typed as its symbol, or as three or more letters that begin no other's name. Any other word has to be corrected or removed before the run or the report can be saved.
+- An element is typed as its symbol, or as three or more letters that begin no other's name. But a word whose capitals split all of it into two or more of the book's symbols is a formula, and no element. Any word that isn't an element has to be corrected or removed before the run or the report can be saved.
 - Times are shown and typed in the time zone of the person's device.
 - Offers start on a quarter hour from 08:00 to 18:00, in the four weeks from the chosen day, and skip weekends unless asked. Any other time can be typed in.
 - The offer that adds the fewest new elements to its tube is first, and the sooner one wins a tie.

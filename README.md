@@ -8,6 +8,9 @@ A battery lab's furnace book. It remembers which elements each tube has seen sin
 
 NOTES.md has the rules in full. Two limits are worth knowing: an unconfirmed replacement still counts as made, though those who need it are told to check, and one person's bookings and reports aren't limited.
 
+## Typing an element
+Type its symbol, or three or more letters of its name. A word that isn't one element stays in the field's list, marked, until it's corrected or removed. So does a formula, such as "NiO", "TiN" or "HF". **Only its capitals show that a word is a formula,** so "nio" still means niobium, and "NI" is refused, since it spells nitrogen and iodine.
+
 ## The guess from a sample's name
 A formula in a sample's name suggests what it leaves behind, less hydrogen, nitrogen, oxygen and the noble gases. Its amounts may be variable, as in LiNi1-xCoxO2. A structure ("P2-"), a temperature ("800C") and what the sample is free of ("Co-free") are passed over.
 
@@ -104,7 +107,7 @@ These are tested too, but not proved. Only its owner writes or removes a note, n
 - **That a free name is accepted, and that an older book's shared names and retired tubes go on working.** These have a few examples each.
 - **Who may read what,** apart from notes. Each route that isn't open to the whole lab is tried as another user, in each role and as someone who has left. A search also sends generated requests to look for a 500.
 - **The rest of each reply, and everything on the page,** such as which tubes are listed, the history, the notices, which name an admin gets and the wording of a refusal. Scenes drive the real page and server, with stale screens, simultaneous calls, lost replies, time zones and restarts.
-- **That the elements which you type are the ones that are sent.** Each field is given drawn elements, spelled well and badly, and has to save them all or nothing. Drawn words also have to give the same list with Enter as by leaving the field.
+- **That the elements which you type are the ones that are sent.** Each field is given drawn elements, spelled well and badly, and has to save them all or nothing. Drawn words also have to give the same list with Enter as by leaving the field. Every way to capitalize a symbol or the start of a name is tried, to see that just the formulas are refused.
 - **Speed.** With a year of bookings, the built server has to answer the schedule's, the tubes', the runs' and the offers' queries, and move a replacement, within two seconds. A tube's history isn't timed, and nor is a book with years of finished runs.
 - **The guess from a sample's name.** Tests write out random formulas, with every kind of amount and with structures, temperatures and "free" around them, and expect exactly their elements back.
 

@@ -141,12 +141,25 @@ pub fn in_words(elements: [Element]) -> Text {
 // The element that a word stands for, by its symbol or by a start that no other's name has. One or
 // two letters can only be a symbol, or radium's "Ra" would give radon.
 pub fn meant_by(word: Str) -> Element? {
+  if is_formula(word) { return none }
   typed = word.lower_ascii()
   found = Element.all.filter(it => {
     if typed.size <= 2 { it.symbol.lower_ascii() == typed } else { it.name.starts_with(typed) }
   })
 
   if found.size == 1 { found[0] } else { none }
+}
+
+// Whether the word's capitals split it into two or more symbols. NiO isn't the start of "niobium".
+fn is_formula(word: Str) -> Bool {
+  var spaced = ""
+  for c in word.chars {
+    if c is 'A'..='Z' { spaced.push(' ') }
+    spaced.push_char(c)
+  }
+
+  parts = spaced.words().list()
+  parts.size >= 2 and parts.all(part => with_symbol(part) is not none)
 }
 
 // The elements to suggest for what someone has typed so far. An exact symbol comes first.

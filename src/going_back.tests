@@ -1,7 +1,10 @@
 // Scenes for leaving "Reserve", "Change" or "Run again" and coming back.
+import calls { Edit }
+import random
 import test_tabs { BrowserTab, css }
 import server/scenarios { wait }
-import ./lab { march, open_lab, plan, refusal, reserve }
+import ./booking { Plan }
+import ./lab { Lab, march, open_lab, plan, refusal, reserve }
 import ./main { play }
 import ./runs
 import ./tubes { add_tube }
@@ -107,5 +110,151 @@ test "what's kept is for one form of one run, and isn't saved over a change made
 
     tab.reload()
     expect shown(tab).avoids == ["K"]
+  })
+}
+
+// ## Drawn walks among the forms
+
+const run_names: [Str] = ["First", "Second"]
+
+// The button that opens a form, and the run whose page it's on. "Reserve" belongs to neither run.
+data Form { button: Text, run: Size }
+
+// What a form should show, and the saved run that it was opened on.
+data Left { shown: Shown, opened: Plan }
+
+// `history` has the form at each address that Back leads to, and ends with the present one.
+data Walk {
+  lab: Lab,
+  tab: BrowserTab,
+  tube_ids: List<Text>,
+  run_ids: List<Text>,
+  history: List<Form?> = [],
+  left: Map<Form, Left> = Map(),
+}
+
+fn Walk.form(self) -> Form {
+  if @history.last() is some(some(form)) { copy form } else { panic("each step ends on a form") }
+}
+
+fn Walk.saved(self) -> Plan {
+  @lab.ann.send(Server.runs.details(@run_ids[@form().run])).plan
+}
+
+fn as_typed(at: Moment) -> Text { "{at}"[..16] }
+
+fn Walk.start_afresh(edit self) {
+  (form, saved) = (@form(), @saved())
+  avoids = saved.sample.avoids.map(it => Text(it.symbol))
+  sample = Shown { name: saved.sample.name, avoids, hours: "{saved.hours}" }
+  @left[form] = Left {
+    shown: match form.button {
+      "Change" => Shown { ..sample, tube: saved.tube_id, start: as_typed(saved.start) }
+      "Run again" => sample
+
+      // A link keeps this one's sample. Whether its tube and start come back is up to Stet.
+      else => Shown {
+        ..(@left.get(form)?.shown else Shown {}),
+        tube: @tab.value("Tube"),
+        start: @tab.value("Start"),
+      }
+    },
+    opened: saved,
+  }
+}
+
+fn Walk.open(edit self, button: Str, run: Size) {
+  open_form(@tab, run_names[run], button)
+  @history.append([none, none, Form { button, run: if button == "Reserve" { 0 } else { run } }])
+  @start_afresh()
+}
+
+fn Walk.go_back_to_a_form(edit self) {
+  loop {
+    @tab.back()
+    _ = @history.pop()
+    if @history.last() is some(some(_)) { return }
+  }
+}
+
+// Each run keeps to a day of its own, so that nothing but a stale form is refused.
+fn Walk.enter_something(edit self, edit rng: random.Rng) {
+  form = @form()
+  edit entered = @left[form].shown
+  match rng.below(4) {
+    0 => {
+      symbol = ["Li", "Na", "K"][min(entered.avoids.size, 2)]
+      avoid(@tab, symbol)
+      if not entered.avoids.has(symbol) { entered.avoids.push(symbol) }
+    }
+    1 => {
+      entered.hours = "{1 + rng.below(8)}"
+      @tab.type("Hours, with cooling", entered.hours)
+    }
+    2 => {
+      tube = rng.below(2)
+      entered.tube = @tube_ids[tube]
+      @tab.type("Tube", ["Alumina 1", "Spare"][tube])
+    }
+    else => {
+      entered.start = as_typed(march(2 + form.run, 8 + rng.below(4)))
+      @tab.type("Start", entered.start)
+    }
+  }
+}
+
+fn Walk.change_elsewhere(self) {
+  saved = @saved()
+  later = Plan { ..saved, start: saved.start + 1m }
+  _ = @lab.ann.send(Server.booking.change(@run_ids[@form().run], Edit.of(saved, later)))
+}
+
+fn Walk.save_change(edit self) {
+  (before, left) = (@saved(), copy @left[@form()])
+  @tab.click("Save changes")
+  if before != left.opened {
+    expect @saved() == before
+    return
+  }
+
+  @tab.back()
+  @start_afresh()
+  expect @left[@form()].shown == left.shown
+}
+
+test "Back finds each form as it was left, a link starts it afresh, and no save undoes another" {
+  set_time_limit(5m)
+  seed = each(0..4)
+  play(() => {
+    lab = open_lab()
+    var walk = Walk {
+      tab: lab.ann.open_tab("/"),
+      tube_ids: [copy lab.tube, add_tube(lab.mia, "Spare")],
+      run_ids: [
+        reserve(lab.ann, plan(lab.tube, march(2, 9), "First")),
+        reserve(lab.ann, plan(lab.tube, march(3, 9), "Second")),
+      ],
+      lab,
+    }
+
+    var rng = random.new(u64(seed))
+    walk.open("Change", 0)
+    for _ in 0..20 {
+      for _ in 0..rng.below(3) { walk.enter_something(edit rng) }
+      match rng.below(6) {
+        0 | 1 => walk.open(["Change", "Run again", "Reserve"][rng.below(3)], rng.below(2))
+        2 if walk.history.count(it => it is not none) > 1 => walk.go_back_to_a_form()
+        3 if walk.form().button == "Change" => walk.save_change()
+        else => {
+          walk.tab.click("Tubes")
+          if rng.below(3) == 0 { walk.change_elsewhere() }
+          walk.tab.back()
+        }
+      }
+
+      // A page drops keys for two seconds after it takes away the field that they were going to.
+      wait(3s)
+      expect shown(walk.tab) == walk.left[walk.form()].shown
+    }
   })
 }

@@ -38,6 +38,7 @@
 ### What the forms save
 - A run or a report is saved with just the elements that were typed or picked, or not at all.
 - In a field for elements, Enter after a typed word gives just what leaving the field gives. A suggestion is only added by a click, or by the arrow keys and Enter.
+- On "Reserve", "Change" and "Run again", Back finds the sample, hours, tube and start as they were left. What's kept belongs to that form and that run alone, and saving it never overwrites a change that was made elsewhere meanwhile.
 
 ### What a sample's name suggests
 - However its amounts are written, in the ways that are listed below, a formula suggests every element in it and no other, less hydrogen, nitrogen, oxygen and the noble gases.
@@ -67,7 +68,8 @@
 - A run may leave an element that it can't tolerate, as a doping study does. It doesn't spoil itself.
 - A run's time includes heating and cooling, and is 1 to 336 whole hours. A replacement takes 1 to 72. Either has to start within 366 days.
 - One person's bookings and reports aren't limited.
-- A reload clears a half-entered sample.
+- A reload clears a half-entered sample. So does saving it, or "Leave it as it is".
+- A link to "Change" or "Run again" starts afresh from the saved run, and drops what was kept for that form. A link to "Reserve" keeps its sample.
 - The elements are those of the first six periods, from hydrogen to radon.
 - An element is typed as its symbol, or as three or more letters that begin no other's name. But a word whose capitals split all of it into two or more of the book's symbols is a formula, and no element. Any word that isn't an element has to be corrected or removed before the run or the report can be saved.
 - Times are shown and typed in the time zone of the person's device.

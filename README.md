@@ -108,6 +108,7 @@ These are tested too, but not proved. Only its owner writes or removes a note, n
 - **Who may read what,** apart from notes. Each route that isn't open to the whole lab is tried as another user, in each role and as someone who has left. A search also sends generated requests to look for a 500.
 - **The rest of each reply, and everything on the page,** such as which tubes are listed, the history, the notices, which name an admin gets and the wording of a refusal. Scenes drive the real page and server, with stale screens, simultaneous calls, lost replies, time zones and restarts.
 - **That the elements which you type are the ones that are sent.** Each field is given drawn elements, spelled well and badly, and has to save them all or nothing. Drawn words also have to give the same list with Enter as by leaving the field. Every way to capitalize a symbol or the start of a name is tried, to see that just the formulas are refused.
+- **That Back finds a run's form as it was left.** Drawn walks go among the forms of two runs, by links and by Back, while the runs are also changed elsewhere.
 - **Speed.** With a year of bookings, the built server has to answer the schedule's, the tubes', the runs' and the offers' queries, and move a replacement, within two seconds. A tube's history isn't timed, and nor is a book with years of finished runs.
 - **The guess from a sample's name.** Tests write out random formulas, with every kind of amount and with structures, temperatures and "free" around them, and expect exactly their elements back.
 

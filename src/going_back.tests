@@ -113,6 +113,49 @@ test "what's kept is for one form of one run, and isn't saved over a change made
   })
 }
 
+test "an offer that was picked is kept too, even over a start that was typed first" {
+  form = each("Change", "Run again", "Reserve")
+  play(() => {
+    lab = open_lab()
+    tab = lab.ann.open_tab("/runs/{reserve(lab.ann, plan(lab.tube, march(2, 9)))}")
+    tab.click(form)
+    tab.type("Peak temperature, °C", "900")
+    tab.type("Hours, with cooling", "6")
+    tab.type("Start", "2027-03-09T09:00")
+    tab.click("Alumina 1, Wed, Mar 3, 8:00 AM")
+    tab.click("Tubes")
+    tab.back()
+    expect shown(tab).tube == lab.tube and shown(tab).start == "2027-03-03T08:00"
+    expect not tab.screen().contains("You had typed")
+  })
+}
+
+test "“Reserve this tube” keeps the sample, and Back still finds the earlier tube and start" {
+  play(() => {
+    lab = open_lab()
+    spare = add_tube(lab.mia, "Spare")
+    tab = lab.ann.open_tab("/reserve")
+    avoid(tab, "Na")
+    tab.type("Tube", "Alumina 1")
+    tab.type("Start", "2027-03-03T09:00")
+    for link in ["Tubes", "Spare", "Reserve this tube"] { tab.click(link) }
+    expect shown(tab) == Shown { avoids: ["Na"], tube: spare }
+    for _ in 0..3 { tab.back() }
+    expect shown(tab) == Shown { avoids: ["Na"], tube: lab.tube, start: "2027-03-03T09:00" }
+  })
+}
+
+test "“Leave it as it is” gives the changes up" {
+  play(() => {
+    lab = open_lab()
+    tab = lab.ann.open_tab("/runs/{reserve(lab.ann, plan(lab.tube, march(2, 9)))}/change")
+    avoid(tab, "Na")
+    tab.click("Leave it as it is")
+    tab.back()
+    expect shown(tab).avoids.is_empty()
+  })
+}
+
 // ## Drawn walks among the forms
 
 const run_names: [Str] = ["First", "Second"]

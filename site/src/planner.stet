@@ -7,27 +7,25 @@ import ../../src/offers { Search }
 import ../../src/tubes { ListedTube }
 import ./layout { Field }
 import ./offer_list { MatchLine, OfferList, Slot }
+import ./plan_drafts { PlanDraft, Purpose }
 import ./sample_fields { Entry, SampleFields }
 import ./when
 
-// `moving` is the id of the run that's being changed. `first_tube` and `first_start` are only where
-// those fields begin.
-pub view Planner(
-  tube_list: [ListedTube],
-  edit entry: Entry,
-  first_tube: Str,
-  first_start: Moment?,
-  moving: Text?,
-  on.save: Plan,
-) {
-  var tube_id = Text(first_tube)
-  var start = first_start
-  live slot = @start.map(at => Slot { tube_id: @tube_id, start: at })
-  live plan = plan_for(@entry, @slot)
+// The draft is kept for its `purpose` until it's saved.
+pub view Planner(tube_list: [ListedTube], purpose: Purpose, edit draft: PlanDraft, on.save: Plan) {
+  live moving = if purpose is :change(id) { some(copy id) } else { none }
+  live slot = @draft.start.map(at => Slot { tube_id: @draft.tube_id, start: at })
+  live plan = plan_for(@draft.entry, @slot)
+
+  task keep_draft {
+    restart on @draft, purpose
+
+    plan_drafts.keep(purpose, @draft)
+  }
 
   // On a phone the last step is out of sight, until it gets the focus.
   fn choose(chosen: Slot) {
-    (@tube_id, @start) = (copy chosen.tube_id, chosen.start)
+    (@draft.tube_id, @draft.start) = (copy chosen.tube_id, chosen.start)
     Window.focus("decision")
   }
 
@@ -35,38 +33,42 @@ pub view Planner(
     // A reload would bring back the typed fields and not the elements, which is easy to overlook.
     <section class="stack" data-never-store="">
       <h2>"What are you baking?"</h2>
-      <SampleFields entry={edit @entry}/>
+      <SampleFields entry={edit @draft.entry}/>
     </section>
     <section class="stack">
       <h2>"Suitable times"</h2>
-      <Finder entry={@entry} moving={moving} chosen={@slot} on.choose={choose(value)}/>
+      <Finder entry={@draft.entry} moving={@moving} chosen={@slot} on.choose={choose(value)}/>
     </section>
   </div>
   <form
     id="decision"
+    key={@draft.form_key}
     tabindex="-1"
     class="card decision"
-    on.submit={if @plan is some(plan) { await on.save(plan) }}
+    on.submit={
+      await on.save(@plan else return)
+      plan_drafts.forget(purpose)
+    }
   >
     <label>
       "Tube"
-      <select value={edit @tube_id}>
+      <select value={edit @draft.tube_id}>
         <option value="">"Choose…"</option>
         for tube in tube_list if not tube.is_retired {
           <option value={tube.id}>{tube.details.name}</option>
         }
       </select>
     </label>
-    <Field label="Start" type="datetime-local" value={edit @start}/>
+    <Field label="Start" type="datetime-local" value={edit @draft.start}/>
     <div role="status">
       if @plan is some(plan) {
-        <Verdict plan={plan} moving={moving}/>
+        <Verdict plan={plan} moving={@moving}/>
       } else {
-        <p class="muted">{next_step(@entry)}</p>
+        <p class="muted">{next_step(@draft.entry)}</p>
       }
     </div>
     <button class="primary" disabled={@plan is none}>
-      if moving is none { "Reserve this time" } else { "Save changes" }
+      if @moving is none { "Reserve this time" } else { "Save changes" }
     </button>
   </form>
 }

@@ -1,16 +1,18 @@
 // The screens that reserve a run and change one.
 import calls { Edit }
+import page
 import router
 import widgets/toasts
 import ../../src/booking { Plan }
 import ../../src/runs
 import ../../src/tubes
 import ./layout { Shell }
+import ./plan_drafts { PlanDraft }
 import ./planner { Planner }
 import ./sample_fields { Entry }
 import ./tubes_screen { NoTubes }
 
-// This outlives the screen, so that someone can go and look at a tube before they decide.
+// A new run's sample is kept even if they come back by a link, as from a tube's page.
 var new_entry = Entry {}
 
 fn reserve(plan: Plan) {
@@ -21,6 +23,16 @@ fn reserve(plan: Plan) {
 
 view ReserveScreen(tube: Text = "") at "/reserve" in Shell {
   live tube_list = await Server.tubes.list()
+  var draft = PlanDraft {
+    ..(plan_drafts.resumed(:reserve(tube)) else PlanDraft { tube_id: tube }),
+    entry: @new_entry,
+  }
+
+  task keep_entry {
+    restart on @draft.entry
+
+    @new_entry = @draft.entry
+  }
 
   <title>"Reserve a furnace"</title>
   <h1>"Reserve a furnace"</h1>
@@ -29,10 +41,8 @@ view ReserveScreen(tube: Text = "") at "/reserve" in Shell {
   } else {
     <Planner
       tube_list={@tube_list}
-      entry={edit @new_entry}
-      first_tube={tube}
-      first_start={none}
-      moving={none}
+      purpose={:reserve(tube)}
+      draft={edit @draft}
       on.save={
         await reserve(value)
         @new_entry = Entry {}
@@ -45,16 +55,15 @@ view ReserveScreen(tube: Text = "") at "/reserve" in Shell {
 view RepeatScreen(id: Text) at "/runs/{id}/repeat" in Shell {
   live tube_list = await Server.tubes.list()
   live earlier = await Server.runs.details(id)
-  var entry = Entry.of(@earlier.plan)
+  var draft = plan_drafts.resumed(:repeat(id))
+    else PlanDraft { entry: Entry.of(@earlier.plan), form_key: page.uuid() }
 
   <title>"Run it again"</title>
   <h1>"Run it again"</h1>
   <Planner
     tube_list={@tube_list}
-    entry={edit @entry}
-    first_tube=""
-    first_start={none}
-    moving={none}
+    purpose={:repeat(id)}
+    draft={edit @draft}
     on.save={await reserve(value)}
   />
 }
@@ -62,27 +71,34 @@ view RepeatScreen(id: Text) at "/runs/{id}/repeat" in Shell {
 view ChangeScreen(id: Text) at "/runs/{id}/change" in Shell {
   live tube_list = await Server.tubes.list()
   live details = await Server.runs.details(id)
+  var draft = plan_drafts.resumed(:change(id)) else PlanDraft {
+    entry: Entry.of(@details.plan),
+    tube_id: @details.plan.tube_id,
+    start: @details.plan.start,
+    original: @details.plan,
+    form_key: page.uuid(),
+  }
 
-  // If the run is changed in another tab meanwhile, the server refuses to save over that.
-  var original = copy @details.plan
-  var entry = Entry.of(@details.plan)
+  fn give_up() {
+    plan_drafts.forget(:change(id))
+    router.push("/runs/{id}")
+  }
 
   <title>"Change your run"</title>
   <header>
     <h1>"Change your run"</h1>
-    <button on.click={router.push("/runs/{id}")}>"Leave it as it is"</button>
+    <button on.click={give_up()}>"Leave it as it is"</button>
   </header>
   if not @details.allowed.has(:change) {
     <p class="alert warning">"Only its owner can change a run, and only before it begins."</p>
   } else {
     <Planner
       tube_list={@tube_list}
-      entry={edit @entry}
-      first_tube={@original.tube_id}
-      first_start={@original.start}
-      moving={id}
+      purpose={:change(id)}
+      draft={edit @draft}
       on.save={
-        _ = await Server.booking.change(id, Edit.of(@original, value))
+        original = @draft.original else panic("a change begins from a saved run")
+        _ = await Server.booking.change(id, Edit.of(original, value))
         router.push("/runs/{id}")
       }
     />

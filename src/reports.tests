@@ -1,6 +1,6 @@
 import calls { Seen }
 import tasks
-import test_tabs { css }
+import test_tabs { BrowserTab, css }
 import extra/data_table { Query }
 import server/scenarios { kill, move_clock, start, stored_rows, wait }
 import ./booking
@@ -190,17 +190,38 @@ test "a manager withdraws a report on a tube that has been thrown away, from the
   })
 }
 
-test "a report whose time isn't changed counts from when it's sent" with test_tabs {
+fn begin_report(tab: BrowserTab, symbol: Str) {
+  tab.click("Report contamination")
+  tab.type("Elements found", symbol)
+  tab.press("enter")
+}
+
+test "a report whose time is left alone counts from then, though the tube is replaced meanwhile"
+    with test_tabs {
   play(() => {
     lab = open_lab()
+    first = reserve(lab.ann, plan(lab.tube, march(1, 10), "First", avoids: [:lead]))
+    second = reserve(lab.ann, plan(lab.tube, march(1, 17), "Second", avoids: [:lead]))
+    _ = lab.replace_tube(march(1, 14))
+    go_to(march(1, 13) + 58m)
     tab = lab.bo.open_tab("/tubes/{lab.tube}")
-    tab.click("Report contamination")
-    tab.type("Elements found", "Pb")
-    tab.press("enter")
-    wait(10m)
+    begin_report(tab, "Pb")
+    wait(3m)
+    expect tab.value("There since") == "2027-03-01T13:58"
     tab.click("Report")
-    expect lab.held(march(1, 9) + 10m) == "nothing" and lab.held() == "Pb"
-    expect tab.count(css("tbody tr")) == 1 and tab.count(css(".mark")) == 0
+    expect lab.harm_to(first) == "Pb" and lab.harm_to(second) == "nothing"
+    expect lab.held() == "nothing"
+    expect lab.ann.open_tab("/").texts(css(".exposure p"))
+      == ["Your “First” on Mon, Mar 1 was exposed to Pb in Alumina 1."]
+
+    wait(4m)
+    begin_report(tab, "Sn")
+    wait(30s)
+    tab.click("Report")
+    expect tab.texts(css("tbody tr"))[..2] == [
+      "Mar 1, 2027, 2:05 PM Contamination Withdraw Bo Sn",
+      "Mar 1, 2027, 2:01 PM Contamination There since Mar 1, 2027, 1:58 PM Withdraw Bo Pb",
+    ]
   })
 }
 

@@ -1,14 +1,19 @@
 import calls { Seen }
+import random
 import tasks
 import test_tabs { BrowserTab, css }
+import time
 import extra/data_table { Query }
 import server/scenarios { kill, move_clock, start, stored_rows, wait }
 import ./booking
 import ./lab { go_to, march, open_lab, plan, refusal, reserve, tab_in_zone }
 import ./main { play }
 import ./replacements { Removal }
+import ./state { TubeName }
+import ./tubes { add_tube }
 import ./warnings
 import ./history
+import ./contents
 
 with scenarios
 
@@ -196,6 +201,10 @@ fn begin_report(tab: BrowserTab, symbol: Str) {
   tab.press("enter")
 }
 
+fn form_time(tab: BrowserTab) -> Moment {
+  time.parse("{tab.value("There since")}:00Z") else panic("the field shows whole minutes")
+}
+
 test "a report whose time is left alone counts from then, though the tube is replaced meanwhile"
     with test_tabs {
   play(() => {
@@ -222,6 +231,44 @@ test "a report whose time is left alone counts from then, though the tube is rep
       "Mar 1, 2027, 2:05 PM Contamination Withdraw Bo Sn",
       "Mar 1, 2027, 2:01 PM Contamination There since Mar 1, 2027, 1:58 PM Withdraw Bo Pb",
     ]
+  })
+}
+
+// A scene has just one clock, so setting it back stands in for a device whose clock is ahead.
+test "a report counts from what its form shows, whenever it's opened and sent" with test_tabs {
+  set_time_limit(5m)
+  lead = each(0s, 150s)
+  play(() => {
+    lab = open_lab()
+    tab = lab.bo.open_tab("/")
+    var rng = random.new(4)
+    for round in 0..10 {
+      tube = add_tube(lab.mia, TubeName.of("Tube {round}") else panic("it's short"))
+      tab.visit("/tubes/{tube}")
+      wait(1s * rng.below(60))
+      begin_report(tab, "Pb")
+      is_typed = rng.below(3) == 0
+      if is_typed {
+        tab.type("There since", "{form_time(tab) + 1m * [-2, 1][rng.below(2)]}"[..16])
+      }
+
+      wait(1s * rng.below([20, 200][round % 2]))
+      move_clock(-lead)
+      shown = form_time(tab)
+      tab.click("Report")
+
+      rows = lab.ann.send(Server.history.of_tube(tube, Query {})).rows
+      if is_typed and Clock.now() < shown {
+        expect rows.is_empty() and tab.is_visible("That time hasn't come yet.")
+        continue
+      }
+
+      made = rows[0].at
+      counts_from = lab.ann.send(Server.contents.of_tube(tube, march(2, 0))).sources[0].at
+      expect counts_from == min(shown, made)
+      is_same_minute = "{counts_from}"[..16] == "{made}"[..16]
+      expect rows[0].since == if is_same_minute { none } else { some(shown) }
+    }
   })
 }
 

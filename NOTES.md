@@ -16,7 +16,7 @@
 - Neither a report nor a skip is ever refused for the runs that it harms. Unfinished ones stay booked, and are at risk until they're moved, the tube is replaced first or the report is withdrawn.
 - Everyone sees that a run was exposed and to what, on its page and in the history, and its owner sees that under "My runs" too. Its page names the reports and runs that the elements came from.
 - An exposed run's owner has a notice until they dismiss it, which leaves the mark. It comes back only for an element that they haven't dismissed for that run.
-- A report counts from the time that it gives until the next replacement that isn't skipped. That time is when it's made, or up to 366 days before. One that's dated just as a replacement starts counts against the new tube.
+- A report counts from the time that it gives until the next replacement that isn't skipped. That time is the one that its form shows, even if it's left alone, and is up to 366 days before the report is made. If it was left alone and is ahead of the server's clock, the report counts from when it's sent. One that's dated just as a replacement starts counts against the new tube.
 - A report never leaves its tube's history. Once it's withdrawn it stays at the time that it was made, with its author, elements and remark, and is marked "Withdrawn" with who did that, when, and any reason.
 - A withdrawn report adds nothing to the tube's contents on any date, and causes no refusal, warning, mark, notice or need for a replacement. Withdrawing it again changes nothing, and it can't be brought back.
 
@@ -80,9 +80,10 @@
 - A word that's only a number followed by C, °C or K gives no element, even in brackets, and nor does "°C" by itself. But a number under 100 that's joined to a formula by a dash, a plus, a slash or a comma is an amount, as in "80Si-20C". So "LiNiO2-800C" suggests no carbon, and "LiNiO2-80C" does.
 - The word or formula before "free" gives no element, whichever letters of "free" are capitals.
 - A tube's contents on a date are those at the end of that day.
+- A report's time that's changed and then put back counts as left alone.
 - A report that's dated while a run is under way counts against that run. One that's dated just as the run ends doesn't.
 - "Report what it left" makes an ordinary report, dated at the run's start. So it marks that run too, if the run can't tolerate what's reported.
-- "Where it came from" and a run's page give a report the time that it counts from. The history keeps it at the time that it was made, and shows both.
+- "Where it came from" and a run's page give a report the time that it counts from. The history keeps it at the time that it was made, and gives "There since" only if that's a different minute.
 - A replacement is in the history as soon as it has begun, and is marked from there. One that was Done and then Skipped shows only the skip.
 - A retired tube's replacements can be marked, and have a reminder, like any others.
 - A warning names each skipped replacement that would have taken away something that harms the run.

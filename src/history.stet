@@ -25,8 +25,8 @@ pub type Mark =
 pub type Action = confirm | skip | withdraw(is_mine: Bool)
 
 // `text` is a run's sample, or else the remark. `left` is what went into the tube, or what a report
-// said had, if that has been withdrawn. `since` is only for a report that was dated back, and
-// `allowed` is what the user may do to the row.
+// said had, if that has been withdrawn. `since` is only for a report that's dated to an earlier
+// minute, and `allowed` is what the user may do to the row.
 pub data Event {
   id: Text,
   kind: Kind,
@@ -155,6 +155,7 @@ fn replacement_event(db: State, id: Str, replacement: Replacement) -> Event {
 }
 
 fn report_event(db: State, id: Str, report: Report) -> Event {
+  is_same_minute = report.since.round_down(1m) == report.made().round_down(1m)
   Event {
     id,
     kind: :report,
@@ -162,6 +163,6 @@ fn report_event(db: State, id: Str, report: Report) -> Event {
     text: report.remark,
     person: name_of(db, report.reporter_id),
     left: report.found,
-    since: if report.made_later is none { none } else { report.since },
+    since: if is_same_minute { none } else { report.since },
   }
 }

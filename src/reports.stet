@@ -7,7 +7,8 @@ import ./refusals
 import ./state { State, Withdrawal }
 import ./timeline { Elements, Remark, Report }
 
-// With no `dated`, the elements count from now.
+// With no `dated`, the elements count from now. They do too if it `is_suggested` by a device whose
+// clock is ahead, since that's no mistake of the person's.
 export mutation add(
   _user: User,
   edit db: State,
@@ -16,13 +17,22 @@ export mutation add(
   found: Elements,
   remark: Remark,
   dated: Moment? = none,
+  is_suggested: Bool = false,
 ) -> Text {
+  claim if succeeds {
+    db.reports.row(result) is some(report)
+      and report.tube_id == tube_id
+      and report.found == found
+      and report.since == if dated is some(at) and at <= tx.now { at } else { tx.now }
+  }
+
   _ = access.tube(db, tube_id)
   if found.is_empty() {
     fail calls.invalid("Choose the elements that were found.", field: "found")
   }
 
-  since = dated else tx.now
+  asked = dated else tx.now
+  since = if is_suggested { min(asked, tx.now) } else { asked }
   if refusals.for_dating(since, tx.now) is some(reason) {
     fail calls.invalid(reason, field: "dated")
   }

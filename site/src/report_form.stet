@@ -5,23 +5,22 @@ import ../../src/timeline { Elements, Remark }
 import ./element_field { ElementField, Picked }
 import ./layout { Field }
 
-fn send(tube_id: Text, found: Elements, since: Moment?, remark: Remark) {
-  _ = await Server.reports.add(tube_id, found, remark, since)
+fn send(tube_id: Text, found: Elements, since: Moment?, is_suggested: Bool, remark: Remark) {
+  _ = await Server.reports.add(tube_id, found, remark, since, is_suggested)
 }
 
-// The report is `dated` then, or else as it's sent, unless the person gives another time.
+// The report is `dated` then, or else at the minute that this opens, unless the person gives
+// another time.
 pub view ReportDialog(tube_id: Text, dated: Moment? = none, on.close) {
   var found = Picked()
-  var suggested = dated else Clock.now()
+  var suggested = dated else Clock.now().round_down(1m)
   var since: Moment? = @suggested
 
   <dialog.Dialog aria-label="Report contamination" on.close={on.close()}>
     <form
       on.submit={
         list = @found.list() else return Window.focus("found")
-        // The field has only whole minutes, by this device's clock, so it's sent only if it's
-        // changed.
-        await send(tube_id, list, if @since == @suggested { dated } else { @since }, form)
+        await send(tube_id, list, @since, @since == @suggested, form)
         on.close()
       }
     >

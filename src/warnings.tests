@@ -1,9 +1,10 @@
-import test_tabs { css }
+import test_tabs { BrowserTab, css }
 import server/scenarios { move_clock, wait }
-import ./lab { booked, go_to, march, open_lab, plan, reserve }
+import ./lab { Lab, booked, go_to, march, open_lab, plan, reserve }
 import ./main { play }
 import ./reports
 import ./tubes { add_tube }
+import ./replacements
 
 with scenarios, test_tabs
 
@@ -115,5 +116,64 @@ test "the reminder is for the latest replacement that hasn't been skipped" {
       "Your “Late” on Mon, Mar 8 is at risk: Na turned up in Alumina 1. {skips}",
     ]
     expect mias.count(css(".reminder")) == 0 and mias.count(css("dialog")) == 0
+  })
+}
+
+// ## Booking a run that needs an unconfirmed replacement
+
+const check_it = "Check that the tube was replaced."
+
+// Returns the id of the replacement, which is on March 2.
+fn salt_and_replace(lab: Lab) -> Text {
+  _ = reserve(lab.bo, plan(lab.tube, march(1, 10), "Salt", leaves: [:sodium]))
+  lab.replace_tube(march(2, 9))
+}
+
+fn plan_a_run(lab: Lab, avoids: Str) -> BrowserTab {
+  tab = lab.ann.open_tab("/reserve?tube={lab.tube}")
+  tab.type("Sample", "Pure")
+  tab.type("Can't tolerate", avoids)
+  tab.press("enter")
+  tab.type("Peak temperature, °C", "900")
+  tab.type("Hours, with cooling", "4")
+  tab.type("Start", "2027-03-03T09:15")
+  tab
+}
+
+// The first sentence of what the form says about the chosen time.
+fn verdict(tab: BrowserTab) -> Text { "{tab.texts(css(".decision p"))[0].cut('.').0}." }
+
+test "each form and the run's page say to check the tube, until the replacement is done" {
+  play(() => {
+    lab = open_lab()
+    replacement = salt_and_replace(lab)
+    go_to(march(3, 9))
+    tab = plan_a_run(lab, "Na")
+    expect verdict(tab) == check_it and not tab.screen().contains("Free and safe")
+    tab.click("Reserve this time")
+    page = tab.address()
+    expect tab.is_visible(check_it) and not lab.bo.open_tab(page).screen().contains(check_it)
+
+    (changing, repeating) = (lab.ann.open_tab("{page}/change"), lab.ann.open_tab("{page}/repeat"))
+    repeating.click("Alumina 1, Thu, Mar 4, 8:00 AM")
+    expect verdict(changing) == check_it and verdict(repeating) == check_it
+
+    lab.mia.send(Server.replacements.confirm(replacement))
+    wait(3s)
+    expect not tab.screen().contains(check_it)
+    expect verdict(changing) == "Free and safe." and verdict(repeating) == "Free and safe."
+  })
+}
+
+test "a replacement that hasn't begun or isn't needed gives no warning, and a skipped one refuses" {
+  play(() => {
+    lab = open_lab()
+    replacement = salt_and_replace(lab)
+    expect verdict(plan_a_run(lab, "Na")) == "Free and safe."
+    go_to(march(3, 9))
+    expect verdict(plan_a_run(lab, "K")) == "Free and safe."
+    lab.skip(replacement)
+    expect verdict(plan_a_run(lab, "Na"))
+      == "By then the tube holds Na from Bo's “Salt”, which your sample can't tolerate."
   })
 }

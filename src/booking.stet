@@ -44,7 +44,7 @@ spec fn Plan.suits_tube_and_time(self, db: State, now: Moment) -> Bool {
     and now <= @start <= now + 24h * 366
 }
 
-spec fn Plan.describes(self, run: Run) -> Bool {
+pub spec fn Plan.describes(self, run: Run) -> Bool {
   run.tube_id == @tube_id
     and run.span.start == @start
     and run.span.end == @start + 1h * @hours

@@ -146,6 +146,14 @@ export query check(user: User, db: State, now: Now, plan: Plan, moving: Text?) -
   claim succeeds and (result is :fits(_)) == plan.is_bookable(db, now, moving)
   claim succeeds and if result is :fits(fit) { fit.is_true_to(db, plan, moving) }
 
+  // Nobody is told "Free and safe" for a run that would be warned to check its tube.
+  claim succeeds
+    and if result is :fits(_) {
+      every run: Run {
+        if plan.describes(run) { not db.needs_a_check(run, moving, now) }
+      }
+    }
+
   {
     run = booking.planned_run(db, user.id, now, plan)
     booking.check_fits(db, moving, run)

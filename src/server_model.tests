@@ -7,7 +7,7 @@ import ../share/elements
 import ./booking
 import ./lab { Lab, march, open_lab, plan, reserve }
 import ./main { play }
-import ./plain_book { Book, Choice, Entry, Kind, chosen }
+import ./plain_book { Book, Choice, Entry, Kind, chosen, few }
 import ./replacements { Details, Removal }
 import ./timeline { Elements, Remark }
 import ./tubes { add_tube }
@@ -18,6 +18,7 @@ import ./contents { Origin }
 import ./agenda
 import ./warnings
 import ./history
+import ./offers
 
 type Person = ann | mia
 type Caller = ann | bo | mia
@@ -349,6 +350,36 @@ fn Trial.check_warnings(self) {
   }
 }
 
+// A time is called free and safe just if the run could be saved, and wouldn't then be warned.
+fn Trial.check_verdict(self, run: Entry, moving: Text?) {
+  verdict = @client(run.person).send(Server.offers.check(as_plan(run), moving))
+  rest = @book.without(run.id)
+  is_bookable = Clock.now() < run.start and rest.accepts(run)
+  is_warned = Book { ..rest, entries: rest.entries + [copy run] }.needs_a_check(run, Clock.now())
+  expect (verdict is not :refused(_)) == is_bookable
+  expect (verdict is :fits(_)) == (is_bookable and not is_warned)
+}
+
+// Tries that hour for a new run that can't tolerate each element, and for each run that can move.
+fn Trial.check_verdicts(self, start: Moment) {
+  for element in few {
+    new = Entry {
+      kind: :run,
+      tube: @lab.tube,
+      start,
+      end: start + 1h,
+      avoids: [element],
+      person: "Ann",
+    }
+
+    @check_verdict(new, none)
+  }
+
+  for run in @book.entries.filter(it => it.kind is :run and Clock.now() < it.start) {
+    @check_verdict(Entry { ..run, start, end: start + 1h }, copy run.id)
+  }
+}
+
 // Every report is there, and just those that were withdrawn say by whom.
 fn Trial.check_reports(self) {
   query = Query { search: "contamination", page_size: 50 }
@@ -429,6 +460,7 @@ fn compare(first: [Request], replacing: [Step], steps: [Step]) {
       trial.check_contents(hours_on(i % 14))
       trial.check_agenda()
       trial.check_warnings()
+      trial.check_verdicts(hours_on(i % 14))
       trial.check_reports()
       trial.check_runs()
       trial.check_marks()

@@ -47,6 +47,55 @@ pub spec fn State.threatens(self, element: Element, id: Text, run: Run) -> Bool 
   run.sample.avoids.has(element) and @holds(run.tube_id, element, run.span.end, id)
 }
 
+// The run is safe as the book stands, but not if its tube's unconfirmed replacements were skipped.
+pub spec fn State.needs_a_check(self, run: Run, without: Text?, now: Moment) -> Bool {
+  now < run.span.end
+    and (every element in run.sample.avoids {
+      not @holds(run.tube_id, element, run.span.end, without)
+    })
+    and (any element in run.sample.avoids {
+      @might_hold(run.tube_id, element, run.span.end, without, now)
+    })
+}
+
+pub spec fn State.might_hold(
+  self,
+  tube_id: Str,
+  element: Element,
+  at: Moment,
+  without: Text?,
+  now: Moment,
+) -> Bool {
+  (any id: Text {
+    @other_run(tube_id, id, without) is some(run)
+      and run.sample.leaves.has(element)
+      and run.span.start < at
+      and @might_be_same_tube(tube_id, run.span.start, at, now)
+  })
+    or (any id: Text {
+      @reports.row(id) is some(report)
+        and report.tube_id == tube_id
+        and report.found.has(element)
+        and report.since < at
+        and @might_be_same_tube(tube_id, report.since, at, now)
+    })
+}
+
+// Every replacement between the two moments has begun, and nobody has confirmed it.
+spec fn State.might_be_same_tube(
+  self,
+  tube_id: Str,
+  from: Moment,
+  to: Moment,
+  now: Moment,
+) -> Bool {
+  every id: Text {
+    if @replacements.row(id) is some(it) and it.tube_id == tube_id and from < it.span.start < to {
+      it.span.start < now and @confirmations.row(id) is none
+    }
+  }
+}
+
 // The run has that time to itself, nothing in the tube spoils it, and it spoils no later run.
 pub spec fn State.fits(self, tube_id: Str, run: Run, without: Text?) -> Bool {
   @is_free(tube_id, run.span, without)

@@ -33,7 +33,8 @@
 - A skipped replacement cleans nothing on any date, and the rest of its time is free. All but the history and the warnings are as if it had never been planned.
 - A skipped replacement never leaves its tube's history, which shows each replacement's mark, who gave it, when, and any reason.
 - Managers have one reminder for each tube whose latest begun replacement, not counting skipped ones, is unconfirmed.
-- An unfinished run that isn't at risk, but would be if all of its tube's unconfirmed replacements were skipped, warns its owner to check that the tube was replaced.
+- An unfinished run that isn't at risk, but would be if all of its tube's unconfirmed replacements were skipped, warns its owner to check that the tube was replaced. They see that on its page too, for as long as it holds.
+- Nobody is told "Free and safe" for a run that would get that warning. "Reserve", "Change" and "Run again" give the warning in its place. It refuses nothing, and makes no difference to the offers or their order.
 
 ### What the forms save
 - A run or a report is saved with just the elements that were typed or picked, or not at all.

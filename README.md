@@ -90,6 +90,7 @@ These limits apply to every rule below.
 - A tube's contents are exactly the elements that were left or reported since its last replacement, not counting a withdrawn report. That goes for any date, for the week's chart and for the start of a run.
 - Every offered time can be reserved as the book then stands, and what its tube "already carries" and what "you add" are true.
 - The offers that add the fewest new elements to their tube come first, and the sooner one wins a tie. **That the search finds every offer, and so the best one, is only tested.**
+- A time that can be reserved is called "Free and safe" exactly when the run would also be safe with all of its tube's unconfirmed replacements skipped. Otherwise you're told to check the tube. A run's page tells its owner to check by the same rule, and nobody else.
 - A run's page is given exactly the elements that the run can't tolerate and that a report or another run puts in its tube before it ends. The marks in the history and under "My runs" are only tested.
 - The "at risk" warnings name exactly the unfinished runs that have such an element: a researcher's own, or everyone's for a manager.
 - The notices of exposure name exactly such elements for a person's own finished runs, less those that they've dismissed.

@@ -139,27 +139,34 @@ fn why_none_fit(db: State, others: Timeline, tries_by_day: [List<Run>]) -> Text 
   "It has no gap that's long enough on those days."
 }
 
-pub type Verdict = fits(Match) | refused(Text)
+// A run that `fits_if_replaced` can be reserved, but needs a replacement that's unconfirmed.
+pub type Verdict = fits(Match) | fits_if_replaced(Match) | refused(Text)
 
 // Says what would happen if this were reserved now.
 export query check(user: User, db: State, now: Now, plan: Plan, moving: Text?) -> Verdict {
-  claim succeeds and (result is :fits(_)) == plan.is_bookable(db, now, moving)
-  claim succeeds and if result is :fits(fit) { fit.is_true_to(db, plan, moving) }
-
-  // Nobody is told "Free and safe" for a run that would be warned to check its tube.
+  claim succeeds and (result is not :refused(_)) == plan.is_bookable(db, now, moving)
   claim succeeds
-    and if result is :fits(_) {
+    and if result is :fits(fit) | :fits_if_replaced(fit) { fit.is_true_to(db, plan, moving) }
+
+  // Nobody is told "Free and safe" for a run that would be warned to check its tube, and nobody
+  // else is told to check.
+  claim succeeds
+    and if result is not :refused(_) {
       every run: Run {
-        if plan.describes(run) { not db.needs_a_check(run, moving, now) }
+        if plan.describes(run) {
+          (result is :fits(_)) == not db.needs_a_check(run, moving, now)
+        }
       }
     }
 
-  {
-    run = booking.planned_run(db, user.id, now, plan)
-    booking.check_fits(db, moving, run)
+  run = {
+    planned = booking.planned_run(db, user.id, now, plan)
+    booking.check_fits(db, moving, planned)
+    planned
   } catch refusal {
     return :refused(copy refusal.message)
   }
 
-  :fits(match_with(db.timeline_since(plan.tube_id, now, moving), plan.start, plan.sample))
+  fit = match_with(db.timeline_since(plan.tube_id, now, moving), plan.start, plan.sample)
+  if db.should_check(run, moving, now) { :fits_if_replaced(fit) } else { :fits(fit) }
 }

@@ -47,12 +47,13 @@ pub fn shown(db: State, user: User, now: Moment, tube: Timeline, id: Str, run: R
 
 // `held_before` is what the tube holds as the run starts, and `relies_on` is the start of the
 // replacement that keeps it safe, if it needs one. `sources` are where its harmful elements came
-// from.
+// from. Only its owner `should_check` that the tube was replaced.
 pub data RunDetails {
   run: ShownRun,
   plan: Plan,
   held_before: List<Element>,
   relies_on: Moment?,
+  should_check: Bool,
   sources: List<Source>,
   allowed: List<RunAction>,
 }
@@ -73,6 +74,11 @@ export query details(user: User, db: State, now: Now, id: Text) -> RunDetails {
       })
   }
 
+  claim if succeeds {
+    db.runs.row(id) is some(saved)
+      and result.should_check == (saved.owner_id == user.id and db.needs_a_check(saved, id, now))
+  }
+
   run = access.run(db, id)
   tube = db.timeline_for_runs(run.tube_id)
 
@@ -87,6 +93,7 @@ export query details(user: User, db: State, now: Now, id: Text) -> RunDetails {
     plan: booking.as_plan(run),
     held_before: db.timeline_since(run.tube_id, run.span.start).contents(run.span.start),
     relies_on: if is_needed { replaced } else { none },
+    should_check: access.owns_run(db, user, id) and db.should_check(run, copy id, now),
     sources: contents.sources(db, user, tube.threats_to(id, run))
       .map(it => Source { ..it, brought: elements.shared(it.brought, run.sample.avoids) }),
     allowed: RunAction.all.filter(action => access.run_refusal(user, now, run, action) is none),

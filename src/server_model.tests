@@ -397,7 +397,9 @@ fn Trial.check_reports(self) {
 fn Trial.check_runs(self) {
   for run in @book.entries.filter(it => it.kind is :run) {
     shown = @lab.bo.send(Server.runs.details(run.id))
-    expect shown.run.harmful == @book.harm_to(run)
+    expect shown.run.harmful == @book.harm_to(run) and not shown.should_check
+    expect @client(run.person).send(Server.runs.details(run.id)).should_check
+      == @book.needs_a_check(run, Clock.now())
     expect shown.run.skipped == @book.skips_to_blame(run)
     expect shown.sources.map(it => id_of(it.origin)).sorted() == ids(@book.threats_to(run))
   }

@@ -197,6 +197,43 @@ pub fn State.timeline_since(self, tube_id: Str, from: Moment, without: Text? = n
   recent
 }
 
+// The tube as it would be if all of its unconfirmed replacements were skipped.
+pub fn State.timeline_at_worst(self, tube_id: Str, now: Moment) -> Timeline {
+  claim every without: Text? {
+    every element: Element {
+      every at: Moment {
+        result.holds_besides(without, element, at)
+          == @might_hold(tube_id, element, at, without, now)
+      }
+    }
+  }
+
+  var tube = @timeline(tube_id)
+  tube.replacements.retain((id, it) => not it.span.has_begun(now) or @confirmations.has(id))
+  prove every from: Moment {
+    every to: Moment {
+      tube.is_same_tube(from, to) == @might_be_same_tube(tube_id, from, to, now)
+    }
+  }
+
+  tube
+}
+
+// Whether the run's owner should check that its tube was replaced. `id` is the run's, or that of
+// the run whose place it would take.
+pub fn State.should_check(self, run: Run, id: Text?, now: Moment) -> Bool {
+  claim result == @needs_a_check(run, id, now)
+
+  (tube, at_worst) = (@timeline(run.tube_id), @timeline_at_worst(run.tube_id, now))
+  prove every element: Element {
+    tube.holds_besides(id, element, run.span.end) == @holds(run.tube_id, element, run.span.end, id)
+  } by {
+    copy_has_same_contents(self, tube, run.tube_id, none, run.span.end)
+  }
+
+  now < run.span.end and at_worst.is_harmed(id, run) and not tube.is_harmed(id, run)
+}
+
 // The start of the replacement that's under way in this tube, if any is.
 pub fn State.being_replaced_since(self, tube_id: Str, now: Moment) -> Moment? {
   spans = @replacements.all_with_key(it => it.tube, tube_id).values().map(it => it.span)

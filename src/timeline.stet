@@ -158,7 +158,8 @@ pub fn Timeline.harmful_since(self, id: Str, run: Run) -> Moment? {
   (threats.runs.map((_, it) => it.span.start) + threats.reports.map((_, it) => it.since)).min()
 }
 
-pub fn Timeline.is_harmed(self, id: Str, run: Run) -> Bool {
+// A run that isn't in the book yet has no id.
+pub fn Timeline.is_harmed(self, id: Str?, run: Run) -> Bool {
   claim result == any element in run.sample.avoids { @holds_besides(id, element, run.span.end) }
 
   replaced = @last_replaced(run.span.end)

@@ -23,7 +23,7 @@ pub spec fn Timeline.holds(self, element: Element, at: Moment) -> Bool {
 }
 
 // The same, leaving out what the run with this id left.
-pub spec fn Timeline.holds_besides(self, run_id: Str, element: Element, at: Moment) -> Bool {
+pub spec fn Timeline.holds_besides(self, run_id: Str?, element: Element, at: Moment) -> Bool {
   @was_reported(element, at)
     or (any id, run in @runs {
       id != run_id

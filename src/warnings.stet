@@ -251,10 +251,8 @@ pub fn all_to_check(db: State, user: User, now: Moment) -> List<ShownRun> {
 }
 
 fn to_check_in(db: State, user: User, now: Moment, tube_id: Str) -> List<ShownRun> {
-  var at_worst = db.timeline(tube_id)
-  count = at_worst.replacements.size
-  at_worst.replacements.retain((id, it) => not it.span.has_begun(now) or db.confirmations.has(id))
-  if at_worst.replacements.size == count { return [] }
+  at_worst = db.timeline_at_worst(tube_id, now)
+  if at_worst.replacements.size == db.replacements.count_by(it => it.tube, tube_id) { return [] }
 
   tube = db.timeline_since(tube_id, now)
   tube.runs

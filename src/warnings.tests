@@ -153,6 +153,7 @@ test "each form and the run's page say to check the tube, until the replacement 
     tab.click("Reserve this time")
     page = tab.address()
     expect tab.is_visible(check_it) and not lab.bo.open_tab(page).screen().contains(check_it)
+    expect tab.is_visible("Nothing, if the tube was replaced")
 
     (changing, repeating) = (lab.ann.open_tab("{page}/change"), lab.ann.open_tab("{page}/repeat"))
     repeating.click("Alumina 1, Thu, Mar 4, 8:00 AM")
@@ -160,7 +161,7 @@ test "each form and the run's page say to check the tube, until the replacement 
 
     lab.mia.send(Server.replacements.confirm(replacement))
     wait(3s)
-    expect not tab.screen().contains(check_it)
+    expect not tab.screen().contains(check_it) and tab.is_visible("Nothing: the tube is clean")
     expect verdict(changing) == "Free and safe." and verdict(repeating) == "Free and safe."
   })
 }

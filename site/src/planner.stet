@@ -3,7 +3,7 @@ import icons { Icon }
 import locale
 import time
 import ../../src/booking { Plan }
-import ../../src/offers { Search }
+import ../../src/offers { Match, Search }
 import ../../src/tubes { ListedTube }
 import ./layout { Field }
 import ./offer_list { MatchLine, OfferList, Slot }
@@ -121,19 +121,29 @@ view Finder(entry: Entry, moving: Text?, chosen: Slot?, on.choose: Slot) {
 
 view Verdict(plan: Plan, moving: Text?) {
   live verdict = Server.offers.check(plan, moving)
+  live end = when.day_and_time(plan.start + 1h * plan.hours)
 
   match @verdict {
     none => <p class="muted">"Checking…"</p>
     some(:refused(reason)) => <p class="danger">{reason}</p>
     some(:fits(fit)) => {
-      <p class="success">
-        "Free and safe. It ends on {when.day_and_time(plan.start + 1h * plan.hours)}"
-      </p>
-      if plan.sample.leaves.is_empty() {
-        <p class="warning">"You've listed no residue. Is that right?"</p>
-      } else {
-        <MatchLine fit={fit}/>
-      }
+      <p class="success">"Free and safe. It ends on {@end}"</p>
+      <Residue plan={plan} fit={fit}/>
     }
+    some(:fits_if_replaced(fit)) => {
+      <p class="warning">
+        <strong>"Check that the tube was replaced."</strong>
+        " This run needs that, and nobody has confirmed it. The run ends on {@end}"
+      </p>
+      <Residue plan={plan} fit={fit}/>
+    }
+  }
+}
+
+view Residue(plan: Plan, fit: Match) {
+  if plan.sample.leaves.is_empty() {
+    <p class="warning">"You've listed no residue. Is that right?"</p>
+  } else {
+    <MatchLine fit={fit}/>
   }
 }

@@ -15,6 +15,7 @@ import ./notes_form { NotesForm }
 import ./report_form { ReportDialog }
 import ./run_views { StageBadge }
 import ./tube_screen { SourceItem }
+import ./warning_list { ToCheck }
 import ./when
 
 view RunScreen(id: Text) at "/runs/{id}" in Shell {
@@ -38,6 +39,7 @@ view RunScreen(id: Text) at "/runs/{id}" in Shell {
     if @run.stage is not :planned { <ReportButton run={@run}/> }
   </header>
   if not @run.harmful.is_empty() { <RiskAlert run={@run}/> }
+  if @details.should_check { <ToCheck run={@run}/> }
   <div class="columns">
     <RunFacts details={@details}/>
     if @own_notes is some(text) { <NotesForm run_id={id} text={text}/> }
@@ -79,6 +81,11 @@ view RiskAlert(run: ShownRun) {
 view RunFacts(details: RunDetails) {
   live span = details.run.booking.span
   live sample = details.run.booking.sample
+  live if_clean = if details.should_check {
+    "Nothing, if the tube was replaced"
+  } else {
+    "Nothing: the tube is clean"
+  }
 
   <dl class="card facts">
     <dt>"When"</dt>
@@ -93,7 +100,7 @@ view RunFacts(details: RunDetails) {
     <dt>"Can't tolerate"</dt>
     <dd><Symbols list={@sample.avoids} if_none="Nothing listed" class="avoided"/></dd>
     <dt>"In the tube before it"</dt>
-    <dd><Symbols list={details.held_before} if_none="Nothing: the tube is clean"/></dd>
+    <dd><Symbols list={details.held_before} if_none={@if_clean}/></dd>
     if details.relies_on is some(at) {
       <dt>"Depends on"</dt>
       <dd>"The replacement on {when.day_of(at)}"</dd>

@@ -33,7 +33,7 @@ view AtRisk(run: ShownRun) {
   </div>
 }
 
-view ToCheck(run: ShownRun) {
+pub view ToCheck(run: ShownRun) {
   <div class="alert warning notice to-check">
     <Icon name={icons.refresh_cw}/>
     <p>

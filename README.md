@@ -90,7 +90,7 @@ These limits apply to every rule below.
 - A tube's contents are exactly the elements that were left or reported since its last replacement, not counting a withdrawn report. That goes for any date, for the week's chart and for the start of a run.
 - Every offered time can be reserved as the book then stands, and what its tube "already carries" and what "you add" are true.
 - The offers that add the fewest new elements to their tube come first, and the sooner one wins a tie. **That the search finds every offer, and so the best one, is only tested.**
-- A time that can be reserved is called "Free and safe" exactly when the run would also be safe with all of its tube's unconfirmed replacements skipped. Otherwise you're told to check the tube. A run's page tells its owner to check by the same rule, and nobody else.
+- A time that can be reserved is called "Free and safe" exactly when the run would also be safe with all of its tube's unconfirmed replacements skipped. Otherwise you're told to check the tube. The warnings to check a tube, and the one on a run's page, go by the same rule for each unfinished run that isn't at risk. Only its owner gets them.
 - A run's page is given exactly the elements that the run can't tolerate and that a report or another run puts in its tube before it ends. The marks in the history and under "My runs" are only tested.
 - The "at risk" warnings name exactly the unfinished runs that have such an element: a researcher's own, or everyone's for a manager.
 - The notices of exposure name exactly such elements for a person's own finished runs, less those that they've dismissed.
@@ -102,7 +102,7 @@ These are tested too, but not proved. Only its owner writes or removes a note, n
 ## What's only tested
 - **Finding the offers.** On generated books, they're compared with what trying every quarter hour in every tube gives.
 - **That other valid requests are accepted,** such as a move, a cancellation, ending a run, withdrawing a report, retiring a tube, dating a report back, or scheduling, removing and confirming a replacement. Generated steps are taken on both the real server and a plain model. That also compares each tube's count of runs, where its elements came from, its agenda, the reports in its history, who needs each replacement and which one each run's page names.
-- **The reminders, the warnings to check a tube, and which runs, reports and skips are named as the cause of harm.** These are compared with the same model, as are the marks in the history.
+- **The reminders, and which runs, reports and skips are named as the cause of harm.** These are compared with the same model, as are the marks in the history.
 - **That two managers can change different fields of a replacement, and that a removal is stopped if it has just been moved.** These have a few examples each.
 - **That an earlier book opens with the same contents.** src/older_book/ has one that the version before marks wrote.
 - **That a free name is accepted, and that an older book's shared names and retired tubes go on working.** These have a few examples each.

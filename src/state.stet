@@ -197,6 +197,22 @@ pub fn State.timeline_since(self, tube_id: Str, from: Moment, without: Text? = n
   recent
 }
 
+fn State.is_unconfirmed(self, id: Str, replacement: Replacement, now: Moment) -> Bool {
+  replacement.span.has_begun(now) and not @confirmations.has(id)
+}
+
+pub fn State.has_unconfirmed(self, tube_id: Str, now: Moment) -> Bool {
+  claim result
+    or (every id: Text {
+      if @runs.row(id) is some(run) and run.tube_id == tube_id { not @needs_a_check(run, id, now) }
+    })
+
+  @replacements
+    .all_with_key(it => it.tube, tube_id)
+    .to_map()
+    .any((id, it) => @is_unconfirmed(id, it, now))
+}
+
 // The tube as it would be if all of its unconfirmed replacements were skipped.
 pub fn State.timeline_at_worst(self, tube_id: Str, now: Moment) -> Timeline {
   claim every without: Text? {
@@ -209,7 +225,7 @@ pub fn State.timeline_at_worst(self, tube_id: Str, now: Moment) -> Timeline {
   }
 
   var tube = @timeline(tube_id)
-  tube.replacements.retain((id, it) => not it.span.has_begun(now) or @confirmations.has(id))
+  tube.replacements.retain((id, it) => not @is_unconfirmed(id, it, now))
   prove every from: Moment {
     every to: Moment {
       tube.is_same_tube(from, to) == @might_be_same_tube(tube_id, from, to, now)

@@ -53,6 +53,13 @@ export query mine(user: User, db: State, now: Now) -> Warnings {
     }
   }
 
+  // Its owner alone is told to check the tube, by the rule that the forms go by.
+  claim if succeeds {
+    every id: Text {
+      lists(result.to_check, id) == (is_to_check(db, user, id, now) and has_tube(db, id))
+    }
+  }
+
   canceled = access.own_cancellations(db, user).map((id, it) => CanceledRun {
     booking: booking.as_booking(id, it.run),
     manager: name_of(db, it.manager_id),
@@ -245,20 +252,62 @@ fn notice_of(
 
 // ## Unconfirmed replacements
 
+spec fn is_to_check(db: State, user: User, id: Text, now: Moment) -> Bool {
+  db.runs.row(id) is some(run) and run.owner_id == user.id and db.needs_a_check(run, id, now)
+}
+
 pub fn all_to_check(db: State, user: User, now: Moment) -> List<ShownRun> {
-  found = db.tubes_used_by(user.id).flat_map(tube_id => to_check_in(db, user, now, tube_id))
+  claim if succeeds {
+    every id: Text {
+      lists(result, id) == (is_to_check(db, user, id, now) and has_tube(db, id))
+    }
+  }
+
+  tube_ids = db.tubes_used_by(user.id)
+  var found = List<ShownRun>()
+  for done, tube_id in tube_ids {
+    invariant every id: Text {
+      lists(found, id)
+        == (is_to_check(db, user, id, now)
+          and db.runs.row(id) is some(run)
+          and tube_ids[..done].has(run.tube_id))
+    }
+
+    found.append(to_check_in(db, user, now, tube_id))
+  }
+
   found.sorted_by(run => run.booking.span.start)
 }
 
 fn to_check_in(db: State, user: User, now: Moment, tube_id: Str) -> List<ShownRun> {
-  at_worst = db.timeline_at_worst(tube_id, now)
-  if at_worst.replacements.size == db.replacements.count_by(it => it.tube, tube_id) { return [] }
+  claim if succeeds {
+    every id: Text {
+      lists(result, id) == (db.runs.row(id)?.tube_id == tube_id and is_to_check(db, user, id, now))
+    }
+  }
 
-  tube = db.timeline_since(tube_id, now)
-  tube.runs
-    .filter((_, run) => run.owner_id == user.id and now < run.span.end)
-    .filter((id, run) => at_worst.is_harmed(id, run) and not tube.is_harmed(id, run))
-    .map((id, run) => runs.shown(db, user, now, tube, id, run))
+  if not db.has_unconfirmed(tube_id, now) { return [] }
+  (tube, at_worst) = (db.timeline_since(tube_id, now), db.timeline_at_worst(tube_id, now))
+  prove every id, run in tube.runs {
+    db.needs_a_check(run, id, now)
+      == (now < run.span.end and at_worst.is_harmed(id, run) and not tube.is_harmed(id, run))
+  }
+
+  ids = tube.runs
+    .filter((id, run) => {
+      run.owner_id == user.id
+        and now < run.span.end
+        and at_worst.is_harmed(id, run)
+        and not tube.is_harmed(id, run)
+    })
+    .keys()
+  prove every id: Text {
+    ids.has(id) == (db.runs.row(id)?.tube_id == tube_id and is_to_check(db, user, id, now))
+  }
+
+  shown = ids.map(id => runs.shown(db, user, now, tube, id, tube.runs[id]))
+  prove every id: Text { lists(shown, id) == ids.has(id) }
+  shown
 }
 
 pub fn reminders(db: State, now: Moment) -> List<Reminder> {

@@ -134,15 +134,18 @@ def check_skip():
     call("reports/add", tube_id=tube, found=["sodium"], remark="", dated=at(-DAYS))
     replacement = call("replacements/schedule", tube_id=tube, start=soon(), hours=1, remark="")
     for day in range(1, DAYS + 1):
-        call("booking/reserve", plan={"tube_id": tube, "start": at(day), "hours": 10, "sample": sample("iron")})
+        plan = {"tube_id": tube, "start": at(day), "hours": 10, "sample": sample("iron")}
+        run = call("booking/reserve", plan=plan)
 
     def warned(kind):
-        return [run for run in timed("warnings/mine")[kind] if run["booking"]["tube_id"] == tube]
+        return [it for it in timed("warnings/mine")[kind] if it["booking"]["tube_id"] == tube]
 
     time.sleep(SECONDS_BETWEEN_ASKS)
     assert len(warned("to_check")) == DAYS
+    assert "fits_if_replaced" in timed("offers/check", plan=plan, moving=run)
+    assert timed("runs/details", id=run)["should_check"]
     call("replacements/skip", id=replacement, reason="No tube in stock")
-    assert [(run["harmful"], len(run["skipped"])) for run in warned("at_risk")] == [(["sodium"], 1)] * DAYS
+    assert [(it["harmful"], len(it["skipped"])) for it in warned("at_risk")] == [(["sodium"], 1)] * DAYS
     assert len(timed("agenda/of_tube", id=tube)) == DAYS
 
 

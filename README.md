@@ -84,7 +84,8 @@ These limits apply to every rule below.
 - A change to a replacement is saved as it was typed, or not at all. It leaves that one replacement in its place, and nothing else in the book changes. Saving the form as it was changes nothing.
 - If two managers change one replacement, a field that the second left alone keeps the first one's value. The second can't overwrite a field that's now different from when they opened the form.
 - A manager's skip is accepted exactly when the replacement has begun and there's a reason, or it's a repeat. It moves and cancels no run.
-- For other requests, such as a report, a move of a run, a new replacement or a dismissal, the rules above limit what can be saved. **That they're accepted, and saved as they were asked for, is only tested.**
+- A report that's accepted is saved in its tube with the elements that were sent, and counts from the time that was sent. If it has none, or one that was left alone and is ahead of the server's clock, it counts from when it's made. **That it's accepted is only tested.**
+- For other requests, such as a move of a run, a new replacement or a dismissal, the rules above limit what can be saved. **That they're accepted, and saved as they were asked for, is only tested.**
 
 **What you're told.**
 - A tube's contents are exactly the elements that were left or reported since its last replacement, not counting a withdrawn report. That goes for any date, for the week's chart and for the start of a run.
@@ -109,6 +110,7 @@ These are tested too, but not proved. Only its owner writes or removes a note, n
 - **Who may read what,** apart from notes. Each route that isn't open to the whole lab is tried as another user, in each role and as someone who has left. A search also sends generated requests to look for a 500.
 - **The rest of each reply, and everything on the page,** such as which tubes are listed, the history, the notices, which name an admin gets and the wording of a refusal. Scenes drive the real page and server, with stale screens, simultaneous calls, lost replies, time zones and restarts.
 - **That the elements which you type are the ones that are sent.** Each field is given drawn elements, spelled well and badly, and has to save them all or nothing. Drawn words also have to give the same list with Enter as by leaving the field. Every way to capitalize a symbol or the start of a name is tried, to see that just the formulas are refused.
+- **That a report is sent with the time that its form shows,** for drawn times of opening and sending it, and when the history gives "There since".
 - **That Back finds a run's form as it was left.** Drawn walks go among the forms of two runs, by links and by Back, while the runs are also changed elsewhere.
 - **Speed.** With a year of bookings, the built server has to answer the schedule's, the tubes', the runs' and the offers' queries, and move a replacement, within two seconds. A tube's history isn't timed, and nor is a book with years of finished runs.
 - **The guess from a sample's name.** Tests write out random formulas, with every kind of amount and with structures, temperatures and "free" around them, and expect exactly their elements back.

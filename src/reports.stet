@@ -23,7 +23,8 @@ export mutation add(
     db.reports.row(result) is some(report)
       and report.tube_id == tube_id
       and report.found == found
-      and report.since == if dated is some(at) and at <= tx.now { at } else { tx.now }
+      and report.since
+        == if dated is some(at) and (at <= tx.now or not is_suggested) { at } else { tx.now }
   }
 
   _ = access.tube(db, tube_id)

@@ -1,7 +1,7 @@
 # Notes
 
 ## Open questions
-- **May a replacement be changed so that residue reaches a run?** The ticket doesn't list that as a refusal, but it moves and cancels no run, and only a skip may let one run spoil another. So such a change is refused, even if the run is the manager's own. They have to move or cancel the run first.
+There are none.
 
 ## Rules that must always hold
 
@@ -25,6 +25,7 @@
 - A change is saved whole or not at all. It never loses a replacement or leaves two in its place, and it never brings back one that was removed.
 - It stays in its tube, and has the name of the manager who last changed it. Saving it as it was changes nothing.
 - Its new time may overlap its old time, but not a run or another replacement. No run is moved or canceled.
+- A change that would let residue reach a run is refused, even if the run is the manager's own.
 - A new value is refused for a field that another manager has changed to something else since the form was opened.
 
 ### Whether a replacement was made

@@ -135,11 +135,18 @@ fn set_up_for_search(name: Str) -> Customer {
   removal = Removal { replacement_id, start: opened.start, own_run_ids: [] }
   admin.send(Server.replacements.remove(Seen.of(removal)))
   customer = set_up_users(name)
-  cracked =
-    reserve(customer.people[0], plan(add_tube(admin, tube_name("Split {name}")), Clock.now() + 5s))
-  wait(6s)
-  admin.send(Server.booking.end_early(cracked, "A crack"))
-  customer.people[0].send(Server.booking.dismiss_ending(cracked))
+  split = add_tube(admin, tube_name("Split {name}"))
+
+  // Most of these notices are left for the search to dismiss.
+  for round in 0..4 {
+    cracked = reserve(customer.people[0], plan(split, Clock.now() + 5s))
+    wait(6s)
+    admin.send(Server.booking.end_early(cracked, "A crack"))
+    if round == 0 {
+      customer.people[0].send(Server.booking.dismiss_ending(cracked))
+    }
+  }
+
   customer
 }
 

@@ -1,6 +1,6 @@
 import tasks
 import server/scenarios { TestClient, anonymous, kill, move_clock, start, stored_rows, wait }
-import ./lab { booked, march, open_lab, plan, refusal, reserve }
+import ./lab { accepted, booked, march, open_lab, plan, refusal, reserve }
 import ./main { play }
 import ./tubes { add_tube }
 import ./runs
@@ -63,7 +63,7 @@ test "of two runs that are asked for at once, only one is booked if it would spo
 
     if each(false, true) { asks.reverse() }
     answers = tasks.map(asks, ((who, wanted)) => refusal(() => reserve(who, wanted)))
-    expect answers.count(answer => answer == "It wasn't refused.") == 1
+    expect answers.count(answer => answer == accepted) == 1
     expect stored_rows("runs").size == 1
   })
 }
@@ -94,7 +94,7 @@ test "a changed run has to fit too, but isn't in its own way" {
     expect try_changing(lab.ann, seen, rusty).starts_with("Your Fe would spoil")
 
     later = Edit.of(first, Plan { ..first, start: march(2, 11) })
-    expect try_changing(lab.ann, seen, later) == "It wasn't refused."
+    expect try_changing(lab.ann, seen, later) == accepted
     expect try_changing(lab.ann, seen, Edit.of(first, Plan { ..first, hours: 5 }))
       .contains("changed")
     expect refusal(() => lab.ann.send(Server.booking.cancel(seen, "")))
@@ -188,7 +188,7 @@ test "if a run's owner and a manager end it at once, there's a notice only if th
     enders = tasks.map(each([true, false], [false, true]), is_manager => {
       who = if is_manager { copy lab.mia } else { copy lab.ann }
       answer = refusal(() => who.send(Server.booking.end_early(id, "A crack")))
-      if answer == "It wasn't refused." { some(is_manager) } else { none }
+      if answer == accepted { some(is_manager) } else { none }
     })
 
     [was_manager] = enders.filter_map(it => it) else panic("just one of them can end it")

@@ -64,10 +64,12 @@ pub fn tab_in_zone(name: Str, zone: Str, address: Str) -> BrowserTab {
   tab
 }
 
-// Returns what the server says as it refuses a call.
+pub const accepted = "It wasn't refused."
+
+// Returns what the server says as it refuses a call, or else `accepted`.
 pub fn refusal<T>(call: fn() -> T fails CallError) -> Text {
   _ = call() catch error { return copy error.message }
-  "It wasn't refused."
+  accepted
 }
 
 // Has the manager schedule a replacement, which takes two hours.

@@ -4,7 +4,7 @@ import server/saved_state
 import server/scenarios { move_clock }
 import ../share/elements
 import ./account { signed_in }
-import ./lab { Lab, march, open_lab, plan, refusal, reserve }
+import ./lab { Lab, accepted, march, open_lab, plan, refusal, reserve }
 import ./main { play, play_on }
 import ./state { State, UserName }
 import ./tubes
@@ -25,7 +25,7 @@ fn renaming(user_id: Str, name: UserName) -> Text {
 }
 
 test "two people who share a name can each keep it, or take a free one" {
-  expect renaming(each("bo", "other bo"), each("Bo", "Bo Lee")) == "It wasn't refused."
+  expect renaming(each("bo", "other bo"), each("Bo", "Bo Lee")) == accepted
   expect renaming(each("bo", "other cy"), "Cy") == "Someone else already has that name."
 }
 

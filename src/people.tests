@@ -4,7 +4,7 @@ import test_tabs { open_tab }
 import server/scenarios { TestClient, anonymous, checkpoint, start, wait }
 import ./account { mailed_code, signed_in }
 import ./booking
-import ./lab { booked, march, open_lab, plan, refusal, reserve }
+import ./lab { accepted, booked, march, open_lab, plan, refusal, reserve }
 import ./main { play }
 import ./people
 import ./reset
@@ -102,7 +102,6 @@ fn invite_cy(manager: TestClient, name: UserName) -> Text {
 }
 
 const taken = "Someone else already has that name."
-const accepted = "It wasn't refused."
 
 test "nobody takes another's name, even once they're disabled" with scenarios, test_tabs {
   play(() => {

@@ -1,6 +1,6 @@
 import tasks
 import server/scenarios { TestClient, stored_rows, wait }
-import ./lab { Lab, march, open_lab, plan, refusal, reserve }
+import ./lab { Lab, accepted, march, open_lab, plan, refusal, reserve }
 import ./main { play }
 import ./people { invited }
 import ./agenda
@@ -28,7 +28,7 @@ test "a replacement clears the way for a run, and then has to stay until another
       == "This replacement has to stay. Without it, residue would spoil Bo's “LLZO”."
 
     second = lab.replace_tube(march(4, 9))
-    expect try_removing(lab.mia, first) == "It wasn't refused."
+    expect try_removing(lab.mia, first) == accepted
     expect try_removing(lab.mia, second, start: march(4, 9))
       .starts_with("This replacement has to stay.")
   })
@@ -43,7 +43,7 @@ test "the manager's own runs go with a replacement, but only if they've agreed t
     kept = reserve(lab.mia, plan(lab.tube, march(5, 9), avoids: [:iron]))
     expect try_removing(lab.mia, id).contains("changed since you saw it")
     expect try_removing(lab.mia, id, [copy own, copy kept]).contains("changed since you saw it")
-    expect try_removing(lab.mia, id, [own]) == "It wasn't refused."
+    expect try_removing(lab.mia, id, [own]) == accepted
     expect stored_rows("runs").size == 2 and stored_rows("replacements").is_empty()
   })
 }
@@ -70,7 +70,7 @@ test "a removal and a run that needs the replacement can't both succeed" {
       refusal(() => reserve(lab.bo, plan(lab.tube, march(5, 9), avoids: [:sodium])))
     })
 
-    expect answers.count(answer => answer == "It wasn't refused.") == 1
+    expect answers.count(answer => answer == accepted) == 1
   })
 }
 
@@ -87,7 +87,7 @@ test "a replacement needs a manager and a free time that's still to come" {
     id = lab.replace_tube(march(1, 10))
     expect refusal(() => reserve(lab.ann, plan(lab.tube, march(1, 11))))
       == "The tube is being replaced then."
-    expect try_removing(lab.ann, id, start: march(1, 10)) != "It wasn't refused."
+    expect try_removing(lab.ann, id, start: march(1, 10)) != accepted
     wait(1h)
     expect try_removing(lab.mia, id, start: march(1, 10))
       == "That replacement has already begun, so it stays in the book."
@@ -122,8 +122,8 @@ test "a replacement can't move past a run that needs it, or before the residue t
     }
 
     expect starts(lab) == [march(3, 9)] and stored_rows("runs").size == 2
-    expect try_moving(lab.mia, id, march(3, 9), march(2, 13)) == "It wasn't refused."
-    expect try_moving(lab.mia, id, march(2, 13), march(5, 7)) == "It wasn't refused."
+    expect try_moving(lab.mia, id, march(3, 9), march(2, 13)) == accepted
+    expect try_moving(lab.mia, id, march(2, 13), march(5, 7)) == accepted
     expect starts(lab) == [march(5, 7)] and lab.harm_to(run) == "nothing"
   })
 }
@@ -136,9 +136,9 @@ test "a move can save a run from a report, and then can't be taken back" {
     _ = lab.bo.send(Server.reports.add(lab.tube, [:lead], ""))
 
     // A run that's at risk either way is no obstacle.
-    expect try_moving(lab.mia, id, march(4, 9), march(5, 9)) == "It wasn't refused."
+    expect try_moving(lab.mia, id, march(4, 9), march(5, 9)) == accepted
     expect lab.harm_to(run) == "Pb"
-    expect try_moving(lab.mia, id, march(5, 9), march(2, 9)) == "It wasn't refused."
+    expect try_moving(lab.mia, id, march(5, 9), march(2, 9)) == accepted
     expect lab.harm_to(run) == "nothing"
     expect try_moving(lab.mia, id, march(2, 9), march(5, 9)).ends_with("spoil Ann's “Powder”.")
   })
@@ -150,7 +150,7 @@ test "a replacement can move past another, but not onto it" {
     id = lab.replace_tube(march(2, 9))
     _ = lab.replace_tube(march(3, 9))
     expect try_moving(lab.mia, id, march(2, 9), march(3, 8)) == "The tube is being replaced then."
-    expect try_moving(lab.mia, id, march(2, 9), march(3, 11)) == "It wasn't refused."
+    expect try_moving(lab.mia, id, march(2, 9), march(3, 11)) == accepted
     expect starts(lab) == [march(3, 9), march(3, 11)]
   })
 }
@@ -203,7 +203,7 @@ test "a new value is refused just if its field has been changed to something els
       == if outcome is none {
         "This has been changed since you opened the form. Open it again to see how."
       } else {
-        "It wasn't refused."
+        accepted
       }
 
     (details, manager) = outcome else (first, "Max")
@@ -224,8 +224,8 @@ test "a move can't succeed along with another move, or with a run that needs the
       refusal(() => reserve(lab.bo, plan(lab.tube, march(day, 9), avoids: [:sodium])))
     })
 
-    expect answers.count(answer => answer == "It wasn't refused.") == 1
-    winner = days[answers.find("It wasn't refused.") else panic("one was accepted")]
+    expect answers.count(answer => answer == accepted) == 1
+    winner = days[answers.find(accepted) else panic("one was accepted")]
     expect starts(lab) == [march(if winner > 5 { winner } else { 3 }, 9)]
   })
 }

@@ -98,7 +98,7 @@ fn as_plan(run: Entry) -> booking.Plan {
 }
 
 // A refusal gives none. Anything else that goes wrong, such as a broken rule, fails the test.
-fn accepted<T>(call: fn() -> T fails CallError) -> T? {
+fn reply_to<T>(call: fn() -> T fails CallError) -> T? {
   some(call() catch error {
     expect error.kind is :invalid | :forbidden
     return none
@@ -141,7 +141,7 @@ fn Trial.take_step(edit self, step: Step) {
 }
 
 fn Trial.reserve(edit self, run: Entry) {
-  answer = accepted(() => reserve(@client(run.person), as_plan(run)))
+  answer = reply_to(() => reserve(@client(run.person), as_plan(run)))
   expect (answer is not none) == (Clock.now() < run.start and @book.accepts(run))
   if answer is some(id) { @book.entries.push(Entry { ..run, id }) }
 }
@@ -149,21 +149,21 @@ fn Trial.reserve(edit self, run: Entry) {
 fn Trial.change(edit self, run: Entry, request: Request) {
   (moved, rest) = (Entry { ..@run_for(run.person, request), id: run.id }, @book.without(run.id))
   changing = Server.booking.change(run.id, Edit.of(as_plan(run), as_plan(moved)))
-  is_accepted = accepted(() => @client(run.person).send(changing)) is not none
+  is_accepted = reply_to(() => @client(run.person).send(changing)) is not none
   expect is_accepted == (Clock.now() < min(run.start, moved.start) and rest.accepts(moved))
   if is_accepted { @book.entries = rest.entries + [moved] }
 }
 
 fn Trial.cancel(edit self, run: Entry) {
   seen = Seen.of(@lab.bo.send(Server.runs.details(run.id)).run.booking)
-  is_accepted = accepted(() => @lab.mia.send(Server.booking.cancel(seen, "Repairs"))) is not none
+  is_accepted = reply_to(() => @lab.mia.send(Server.booking.cancel(seen, "Repairs"))) is not none
   expect is_accepted == (Clock.now() < run.start)
   if is_accepted { @book = @book.without(run.id) }
 }
 
 fn Trial.end_early(edit self, run: Entry, name: Str, reason: Remark) {
   ending = Server.booking.end_early(run.id, reason)
-  is_accepted = accepted(() => @client(name).send(ending)) is not none
+  is_accepted = reply_to(() => @client(name).send(ending)) is not none
   may_end = name == run.person or (name == "Mia" and not reason.is_blank())
   expect is_accepted == (may_end and run.start < Clock.now() < run.end)
   if is_accepted and name != run.person { @book.stopped.push(run) }
@@ -174,7 +174,7 @@ fn Trial.end_early(edit self, run: Entry, name: Str, reason: Remark) {
 
 fn Trial.replace(edit self, tube: Text, at: Moment) {
   replacement = Entry { kind: :replacement, tube, start: at, end: at + 1h }
-  answer = accepted(() => @lab.mia.send(Server.replacements.schedule(tube, at, 1, "")))
+  answer = reply_to(() => @lab.mia.send(Server.replacements.schedule(tube, at, 1, "")))
   expect (answer is not none) == (Clock.now() < at and @book.has_time_for(replacement))
   if answer is some(id) { @book.entries.push(Entry { ..replacement, id }) }
 }
@@ -186,7 +186,7 @@ fn as_details(replacement: Entry) -> Details {
 
 fn Trial.move(edit self, replacement: Entry, moved: Entry, name: Str) {
   moving = Server.replacements.change(moved.id, as_details(replacement), as_details(moved))
-  is_accepted = accepted(() => @client(name).send(moving)) is not none
+  is_accepted = reply_to(() => @client(name).send(moving)) is not none
   may_change = name == "Mia" and Clock.now() < replacement.start
   expect is_accepted == (may_change and Clock.now() < moved.start and @book.accepts_change(moved))
   if is_accepted {
@@ -196,7 +196,7 @@ fn Trial.move(edit self, replacement: Entry, moved: Entry, name: Str) {
 
 fn Trial.set_retired(edit self, tube: Text, is_retired: Bool) {
   setting = Server.tubes.set_retired(tube, is_retired)
-  is_accepted = accepted(() => @lab.mia.send(setting)) is not none
+  is_accepted = reply_to(() => @lab.mia.send(setting)) is not none
   expect is_accepted == (not is_retired or @book.may_retire(tube, Clock.now()))
   if not is_accepted { return }
   @book.retired.retain(it => it != tube)
@@ -213,7 +213,7 @@ fn Trial.removal(self, replacement: Entry) -> Removal? {
 fn Trial.remove(edit self, replacement: Entry) {
   own_run_ids = ids(@book.dependents(replacement.id))
   seen = Seen.of(Removal { replacement_id: replacement.id, start: replacement.start, own_run_ids })
-  is_accepted = accepted(() => @lab.mia.send(Server.replacements.remove(seen))) is not none
+  is_accepted = reply_to(() => @lab.mia.send(Server.replacements.remove(seen))) is not none
   expect is_accepted == (@removal(replacement) is not none)
   if is_accepted {
     @book.entries.retain(it => it.id != replacement.id and not seen.value.own_run_ids.has(it.id))
@@ -222,7 +222,7 @@ fn Trial.remove(edit self, replacement: Entry) {
 
 fn Trial.confirm(edit self, replacement: Entry, name: Str) {
   confirming = Server.replacements.confirm(replacement.id)
-  is_accepted = accepted(() => @client(name).send(confirming)) is not none
+  is_accepted = reply_to(() => @client(name).send(confirming)) is not none
   may_mark = name == "Mia" and replacement.start < Clock.now()
   expect is_accepted == (may_mark and not @book.skipped.has(replacement))
   if is_accepted { @book.done.push(replacement.id) }
@@ -230,7 +230,7 @@ fn Trial.confirm(edit self, replacement: Entry, name: Str) {
 
 fn Trial.skip(edit self, replacement: Entry, name: Str, reason: Remark) {
   skipping = Server.replacements.skip(replacement.id, reason)
-  is_accepted = accepted(() => @client(name).send(skipping)) is not none
+  is_accepted = reply_to(() => @client(name).send(skipping)) is not none
   is_repeat = @book.skipped.has(replacement)
   may_mark = name == "Mia" and replacement.start < Clock.now()
   expect is_accepted == (may_mark and (is_repeat or not reason.is_blank()))
@@ -241,7 +241,7 @@ fn Trial.skip(edit self, replacement: Entry, name: Str, reason: Remark) {
 }
 
 fn Trial.report(edit self, found: Choice, dated: Moment?) {
-  answer = accepted(() => @lab.bo.send(Server.reports.add(@lab.tube, chosen(found), "", dated)))
+  answer = reply_to(() => @lab.bo.send(Server.reports.add(@lab.tube, chosen(found), "", dated)))
   (tube, start) = (@lab.tube, dated else Clock.now())
   expect (answer is not none) == (found.has(true) and start <= Clock.now())
   id = answer else return
@@ -251,7 +251,7 @@ fn Trial.report(edit self, found: Choice, dated: Moment?) {
 fn Trial.dismiss(edit self, run: Entry, name: Str) {
   news = @book.news_of(run, Clock.now())
   dismissing = Server.booking.dismiss_exposure(run.id, Elements.of(copy news) else panic("few"))
-  is_accepted = accepted(() => @client(name).send(dismissing)) is not none
+  is_accepted = reply_to(() => @client(name).send(dismissing)) is not none
   expect is_accepted == (name == run.person and run.end <= Clock.now())
   if is_accepted {
     @book.dismissed.append(news.map(element => (copy run.id, element)))
@@ -261,7 +261,7 @@ fn Trial.dismiss(edit self, run: Entry, name: Str) {
 // Bo made every report.
 fn Trial.withdraw(edit self, report: Entry, name: Str, reason: Remark) {
   withdrawing = Server.reports.withdraw(report.id, reason)
-  is_accepted = accepted(() => @client(name).send(withdrawing)) is not none
+  is_accepted = reply_to(() => @client(name).send(withdrawing)) is not none
   expect is_accepted == (name == "Bo" or (name == "Mia" and not reason.is_blank()))
   if is_accepted {
     @book = @book.without(report.id)

@@ -3,7 +3,7 @@ import tasks
 import test_tabs { css }
 import server/scenarios { TestClient, anonymous, kill, move_clock, start }
 import ./account { joined, signed_in }
-import ./lab { booked, march, open_lab, plan, refusal, reserve }
+import ./lab { accepted, booked, march, open_lab, plan, refusal, reserve }
 import ./main { play }
 import ./state { TubeName }
 import ./timeline { Celsius }
@@ -103,7 +103,7 @@ test "a tube's retirement and a run that's asked for at once can't both succeed"
       refusal(() => reserve(lab.ann, plan(lab.tube, march(2, 9))))
     })
 
-    expect answers.count(answer => answer == "It wasn't refused.") == 1
+    expect answers.count(answer => answer == accepted) == 1
     is_retired = lab.ann.send(Server.tubes.list())[0].is_retired
     expect lab.ann.send(Server.runs.mine()).is_empty() == is_retired
   })
@@ -117,7 +117,7 @@ test "nor can its retirement and a replacement that's scheduled at once" with sc
       refusal(() => lab.mia.send(Server.tubes.set_retired(lab.tube, true)))
     })
 
-    expect answers.count(answer => answer == "It wasn't refused.") == 1
+    expect answers.count(answer => answer == accepted) == 1
     is_retired = lab.ann.send(Server.tubes.list())[0].is_retired
     expect lab.ann.send(Server.agenda.of_tube(lab.tube)).is_empty() == is_retired
   })

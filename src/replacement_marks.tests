@@ -4,7 +4,7 @@ import tasks
 import test_tabs { css }
 import time
 import server/scenarios { kill, start, wait }
-import ./lab { go_to, march, open_lab, plan, refusal, reserve }
+import ./lab { accepted, go_to, march, open_lab, plan, refusal, reserve }
 import ./main { play }
 import ./people { invited }
 import ./replacements { Removal }
@@ -164,7 +164,7 @@ test "a skip wins over a confirmation, and no run that's booked at that moment g
     )
 
     expect lab.found_by("skipped") == [id] and lab.held() == "Na"
-    is_booked = answers.any(it => it.0 == 2 and it.1 == "It wasn't refused.")
+    is_booked = answers.any(it => it.0 == 2 and it.1 == accepted)
     expect lab.bo.send(Server.warnings.mine()).at_risk.size == if is_booked { 1 } else { 0 }
   })
 }

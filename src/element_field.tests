@@ -4,6 +4,7 @@ import test_tabs { BrowserTab, css }
 import server/scenarios { stored_rows }
 import ../share/elements { Element }
 import ./contents
+import ./forms { chips, enter, plan_a_run }
 import ./lab { Lab, march, open_lab, plan, reserve }
 import ./main { play }
 import ./runs
@@ -11,14 +12,6 @@ import ./state { TubeName }
 import ./tubes { add_tube }
 
 with scenarios, test_tabs
-
-// Fills in all that a reservation needs, apart from its elements.
-fn plan_a_run(tab: BrowserTab) {
-  tab.type("Sample", "Powder")
-  tab.type("Peak temperature, °C", "900")
-  tab.type("Hours, with cooling", "12")
-  tab.type("Start", "2027-03-03T09:00")
-}
 
 test "a sample that can't tolerate “sulphur” isn't booked into a tube that holds sulfur" {
   play(() => {
@@ -64,14 +57,6 @@ test "“Ma” isn't taken for magnesium, since it may be manganese" {
   })
 }
 
-fn enter(tab: BrowserTab, label: Str, typed: Str) {
-  tab.type(label, typed)
-  tab.press("enter")
-}
-
-// The elements that are listed, and then the words that aren't elements.
-fn listed(tab: BrowserTab) -> List<Text> { tab.texts(css(".chip")).map(it => it.replace(" ×", "")) }
-
 test "entering an element that's already listed changes nothing" {
   play(() => {
     lab = open_lab()
@@ -80,7 +65,7 @@ test "entering an element that's already listed changes nothing" {
     ann.type("Sample", "NMC811")
     ann.click("Add to what it leaves")
     for symbol in ["Co", "Ni"] { enter(ann, "Leaves behind", symbol) }
-    expect listed(ann) == ["Li", "Mn", "Co", "Ni"]
+    expect chips(ann) == ["Li", "Mn", "Co", "Ni"]
     ann.type("Start", "2027-03-02T09:00")
     ann.click("Reserve this time")
     expect lab.held(march(3, 0)) == "Li, Mn, Co and Ni"
@@ -101,7 +86,7 @@ test "Enter doesn't settle a word that isn't one element" {
     plan_a_run(tab)
     for word in ["Ma", "sil", "Th"] {
       enter(tab, "Can't tolerate", word)
-      expect listed(tab) == [word] and tab.texts(css(".chip .danger")) == [word]
+      expect chips(tab) == [word] and tab.texts(css(".chip .danger")) == [word]
       expect tab.is_disabled("Reserve this time")
       tab.click("Remove: {word}")
       expect tab.is_enabled("Reserve this time")
@@ -114,9 +99,9 @@ test "Enter in an empty field adds nothing" {
     tab = open_lab().ann.open_tab("/reserve")
     tab.click("Can't tolerate")
     tab.press("enter")
-    expect listed(tab).is_empty()
+    expect chips(tab).is_empty()
     enter(tab, "Can't tolerate", "S,")
-    expect listed(tab) == ["S"]
+    expect chips(tab) == ["S"]
   })
 }
 
@@ -125,16 +110,16 @@ test "a suggestion is added by a click or by the arrow keys, and a clear word by
     tab = open_lab().ann.open_tab("/reserve")
     tab.type("Can't tolerate", "Ma")
     tab.click("Mn manganese")
-    expect listed(tab) == ["Mn"]
+    expect chips(tab) == ["Mn"]
 
     tab.click("Remove: Mn")
     tab.type("Can't tolerate", "Ma")
     for key in ["down", "down", "enter"] { tab.press(key) }
-    expect listed(tab) == ["Mn"]
+    expect chips(tab) == ["Mn"]
 
     tab.click("Remove: Mn")
     enter(tab, "Can't tolerate", "mang")
-    expect listed(tab) == ["Mn"]
+    expect chips(tab) == ["Mn"]
   })
 }
 
@@ -222,13 +207,13 @@ test "a formula stays to be corrected, with or without Enter" {
         save = if field is :found { "Report" } else { "Reserve this time" }
         if tab.is_enabled(save) { tab.click(save) }
         expect stored_rows("reports").is_empty() and stored_rows("runs").is_empty()
-        expect listed(tab) == [word] and tab.texts(css(".chip .danger")) == [word]
+        expect chips(tab) == [word] and tab.texts(css(".chip .danger")) == [word]
         tab.click("Remove: {word}")
       }
     }
 
     for word in ["nio", "Tin", "cop", "hf", "FE"] { enter(tab, field.label, word) }
-    expect listed(tab) == ["Fe", "Cu", "Nb", "Sn", "Hf"]
+    expect chips(tab) == ["Fe", "Cu", "Nb", "Sn", "Hf"]
   })
 }
 
@@ -256,7 +241,7 @@ test "Enter gives just what leaving the field gives, whatever is listed already"
       enter(entering, field.label, word)
       leaving.type(field.label, word)
       leaving.press("tab")
-      expect (word, listed(entering)) == (word, listed(leaving))
+      expect (word, chips(entering)) == (word, chips(leaving))
     }
   })
 }

@@ -1,6 +1,7 @@
 // Scenes for finished runs that met something which they can't tolerate.
 import test_tabs { BrowserTab, css }
 import server/scenarios { kill, start, wait }
+import ./forms { begin_report }
 import ./lab { go_to, march, open_lab, plan, refusal, reserve }
 import ./main { play }
 import ./booking
@@ -68,9 +69,7 @@ test "an exposed run's page names every source, and only the skips that let one 
 }
 
 fn report_what_it_left(tab: BrowserTab, symbol: Str) {
-  tab.click("Report what it left")
-  tab.type("Elements found", symbol)
-  tab.press("enter")
+  begin_report(tab, symbol, button: "Report what it left")
   tab.click("Report")
   wait(3s)
 }

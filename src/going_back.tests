@@ -4,6 +4,7 @@ import random
 import test_tabs { BrowserTab, css }
 import server/scenarios { wait }
 import ./booking { Plan }
+import ./forms { chips, enter, plan_a_run }
 import ./lab { Lab, march, open_lab, plan, refusal, reserve }
 import ./main { play }
 import ./runs
@@ -23,16 +24,11 @@ data Shown {
 fn shown(tab: BrowserTab) -> Shown {
   Shown {
     name: tab.value("Sample"),
-    avoids: tab.texts(css(".chip")).map(it => it.replace(" ×", "")),
+    avoids: chips(tab),
     hours: tab.value("Hours, with cooling"),
     tube: tab.value("Tube"),
     start: tab.value("Start"),
   }
-}
-
-fn avoid(tab: BrowserTab, symbol: Str) {
-  tab.type("Can't tolerate", symbol)
-  tab.press("enter")
 }
 
 test "a form is as it was left after a look at a tube that's ruled out, and is saved so" {
@@ -43,12 +39,9 @@ test "a form is as it was left after a look at a tube that's ruled out, and is s
     id = reserve(lab.ann, plan(lab.tube, march(2, 9)))
     tab = lab.ann.open_tab("/runs/{id}")
     tab.click(form)
-    tab.type("Sample", "Batch 2")
-    avoid(tab, "Na")
-    tab.type("Peak temperature, °C", "900")
-    tab.type("Hours, with cooling", "6")
+    enter(tab, "Can't tolerate", "Na")
     tab.type("Tube", "Alumina 1")
-    tab.type("Start", "2027-03-03T09:00")
+    plan_a_run(tab, "Batch 2", hours: 6)
     tab.click(css(".ruled-out a"))
     expect tab.title() == "Salty"
     tab.back()
@@ -72,7 +65,7 @@ test "a form is as it was left after a look at a tube that's ruled out, and is s
   })
 }
 
-fn open_form(tab: BrowserTab, run_name: Str, form: Str) {
+fn go_to_run_form(tab: BrowserTab, run_name: Str, form: Str) {
   tab.click("My runs")
   tab.click(run_name)
   tab.click(form)
@@ -84,22 +77,22 @@ test "what's kept is for one form of one run, and isn't saved over a change made
     id = reserve(lab.ann, plan(lab.tube, march(2, 9), "First"))
     _ = reserve(lab.ann, plan(lab.tube, march(3, 9), "Second"))
     tab = lab.ann.open_tab("/")
-    open_form(tab, "First", "Change")
-    avoid(tab, "Na")
+    go_to_run_form(tab, "First", "Change")
+    enter(tab, "Can't tolerate", "Na")
     for (run_name, form) in [
       ("Second", "Change"),
       ("First", "Run again"),
       ("First", "Reserve"),
       ("First", "Change"),
     ] {
-      open_form(tab, run_name, form)
+      go_to_run_form(tab, run_name, form)
       expect shown(tab).avoids.is_empty()
     }
 
-    avoid(tab, "Na")
+    enter(tab, "Can't tolerate", "Na")
     tab.click("Tubes")
     other = lab.ann.open_tab("/runs/{id}/change")
-    avoid(other, "K")
+    enter(other, "Can't tolerate", "K")
     other.click("Save changes")
     tab.back()
     wait(3s)
@@ -135,7 +128,7 @@ test "“Reserve this tube” keeps the sample, and Back still finds the earlier
     lab = open_lab()
     spare = add_tube(lab.mia, "Spare")
     tab = lab.ann.open_tab("/reserve")
-    avoid(tab, "Na")
+    enter(tab, "Can't tolerate", "Na")
     tab.type("Tube", "Alumina 1")
     tab.type("Start", "2027-03-03T09:00")
     for link in ["Tubes", "Spare", "Reserve this tube"] { tab.click(link) }
@@ -149,7 +142,7 @@ test "“Leave it as it is” gives the changes up" {
   play(() => {
     lab = open_lab()
     tab = lab.ann.open_tab("/runs/{reserve(lab.ann, plan(lab.tube, march(2, 9)))}/change")
-    avoid(tab, "Na")
+    enter(tab, "Can't tolerate", "Na")
     tab.click("Leave it as it is")
     tab.back()
     expect shown(tab).avoids.is_empty()
@@ -207,7 +200,7 @@ fn Walk.start_afresh(edit self) {
 }
 
 fn Walk.open(edit self, button: Str, run: Size) {
-  open_form(@tab, run_names[run], button)
+  go_to_run_form(@tab, run_names[run], button)
   @history.append([none, none, Form { button, run: if button == "Reserve" { 0 } else { run } }])
   @start_afresh()
 }
@@ -227,7 +220,7 @@ fn Walk.enter_something(edit self, edit rng: random.Rng) {
   match rng.below(4) {
     0 => {
       symbol = ["Li", "Na", "K"][min(entered.avoids.size, 2)]
-      avoid(@tab, symbol)
+      enter(@tab, "Can't tolerate", symbol)
       if not entered.avoids.has(symbol) { entered.avoids.push(symbol) }
     }
     1 => {

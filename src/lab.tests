@@ -12,7 +12,7 @@ import ./history
 import ./people { invited }
 import ./replacements
 import ./runs
-import ./timeline { Celsius, Elements, Sample, SampleName, Span }
+import ./timeline { Celsius, Elements, Remark, Sample, SampleName, Span }
 import ./tubes { add_tube }
 
 // Two researchers, their manager, and the id of their one tube.
@@ -73,8 +73,8 @@ pub fn refusal<T>(call: fn() -> T fails CallError) -> Text {
 }
 
 // Has the manager schedule a replacement, which takes two hours.
-pub fn Lab.replace_tube(self, start: Moment) -> Text {
-  @mia.send(Server.replacements.schedule(@tube, start, 2, ""))
+pub fn Lab.replace_tube(self, start: Moment, note: Remark = "") -> Text {
+  @mia.send(Server.replacements.schedule(@tube, start, 2, note))
 }
 
 // Sets the clock to that moment, or just after it.
@@ -100,13 +100,25 @@ pub fn Lab.found_by(self, search: Str) -> List<Text> {
 }
 
 // Each of these is an id.
+pub data Salted { salt: Text, replacement: Text }
+
+// Bo's run leaves sodium on March 1, and the tube is to be replaced on March 2.
+pub fn Lab.salt_and_replace(self, note: Remark = "") -> Salted {
+  Salted {
+    salt: reserve(@bo, plan(@tube, march(1, 10), "Salt", leaves: [:sodium])),
+    replacement: @replace_tube(march(2, 9), note),
+  }
+}
+
+// So is each of these.
 pub data Week { salt: Text, replacement: Text, early: Text, late: Text }
 
-// Bo's run leaves sodium, and after a replacement, Ann has two that can't tolerate it.
+// After the salt and the replacement, Ann has two runs that can't tolerate sodium.
 pub fn Lab.book_usual_week(self) -> Week {
+  Salted { salt, replacement } = @salt_and_replace()
   Week {
-    salt: reserve(@bo, plan(@tube, march(1, 10), "Salt", leaves: [:sodium])),
-    replacement: @replace_tube(march(2, 9)),
+    salt,
+    replacement,
     early: reserve(@ann, plan(@tube, march(3, 9), "Early", leaves: [:lithium], avoids: [:sodium])),
     late: reserve(@ann, plan(@tube, march(8, 9), "Late", leaves: [:lithium], avoids: [:sodium])),
   }

@@ -3,6 +3,7 @@ import calls { Edit }
 import test_tabs { BrowserTab, css }
 import server/scenarios { stored_rows, wait }
 import ./booking { Plan }
+import ./forms { enter, fill_in_sample }
 import ./lab { march, open_lab, plan, reserve, tab_in_zone }
 import ./main { play }
 import ./runs
@@ -10,16 +11,11 @@ import ./tubes { add_tube }
 
 with scenarios, test_tabs
 
+// Takes what it leaves from the guess that its name gives.
 fn describe_sample(tab: BrowserTab, name: Str, avoids: Str = "") {
-  tab.type("Sample", name)
+  fill_in_sample(tab, name)
   tab.click("Add to what it leaves")
-  if not avoids.is_empty() {
-    tab.type("Can't tolerate", avoids)
-    tab.press("enter")
-  }
-
-  tab.type("Peak temperature, °C", "900")
-  tab.type("Hours, with cooling", "12")
+  if not avoids.is_empty() { enter(tab, "Can't tolerate", avoids) }
 }
 
 test "a researcher describes a sample, compares the offers and reserves one" {

@@ -10,15 +10,10 @@ import ./warnings
 
 with scenarios, test_tabs
 
+const note = "From stores"
 const as_scheduled = "Tue, Mar 2, 9:00 AM – 11:00 AM · Mia · From stores"
 
-// Bo's run leaves sodium on March 1, and the tube is to be replaced on March 2. Returns that id.
-fn set_scene(lab: Lab) -> Text {
-  _ = reserve(lab.bo, plan(lab.tube, march(1, 10), leaves: [:sodium]))
-  lab.mia.send(Server.replacements.schedule(lab.tube, march(2, 9), 2, "From stores"))
-}
-
-fn open_form(tab: BrowserTab) { tab.click(css(".replacement button", text: "Change")) }
+fn open_change_dialog(tab: BrowserTab) { tab.click(css(".replacement button", text: "Change")) }
 
 fn save(tab: BrowserTab, label: Str, text: Str) {
   tab.type(label, text)
@@ -29,15 +24,15 @@ fn fields(tab: BrowserTab) -> List<Text> {
   [tab.value("Start"), tab.value("Hours out of use"), tab.value("Note")]
 }
 
-fn listed(tab: BrowserTab) -> List<Text> { tab.texts(css(".replacement small")) }
+fn replacement_rows(tab: BrowserTab) -> List<Text> { tab.texts(css(".replacement small")) }
 fn errors(tab: BrowserTab) -> List<Text> { tab.texts(css("dialog :is(.field-error, .form-error)")) }
 
 test "a replacement moves to a later day, and its old time is free" {
   play(() => {
     lab = open_lab()
-    _ = set_scene(lab)
+    _ = lab.salt_and_replace(note)
     tab = lab.mia.open_tab("/tubes/{lab.tube}")
-    open_form(tab)
+    open_change_dialog(tab)
     expect fields(tab) == ["2027-03-02T09:00", "2", "From stores"]
     save(tab, "Start", "2027-03-04T14:00")
     expect tab.count(css("dialog")) == 0
@@ -47,7 +42,7 @@ test "a replacement moves to a later day, and its old time is free" {
       tab.reload()
     }
 
-    expect listed(tab) == ["Thu, Mar 4, 2:00 PM – 4:00 PM · Mia · From stores"]
+    expect replacement_rows(tab) == ["Thu, Mar 4, 2:00 PM – 4:00 PM · Mia · From stores"]
     expect [2, 3, 4].map(day => lab.held(march(day, 24))) == ["Na", "Na", "nothing"]
     lane = lab.ann.send(Server.schedule.week(none, "UTC")).lanes[0]
     expect lane.replacements.map(it => (it.start, it.end)) == [(march(4, 14), march(4, 16))]
@@ -58,13 +53,13 @@ test "a replacement moves to a later day, and its old time is free" {
 test "a replacement's new time may overlap its old one" {
   play(() => {
     lab = open_lab()
-    _ = set_scene(lab)
+    _ = lab.salt_and_replace(note)
     tab = lab.mia.open_tab("/tubes/{lab.tube}")
-    open_form(tab)
+    open_change_dialog(tab)
     save(tab, "Start", "2027-03-02T10:00")
-    open_form(tab)
+    open_change_dialog(tab)
     save(tab, "Hours out of use", "3")
-    expect listed(tab) == ["Tue, Mar 2, 10:00 AM – 1:00 PM · Mia · From stores"]
+    expect replacement_rows(tab) == ["Tue, Mar 2, 10:00 AM – 1:00 PM · Mia · From stores"]
     expect refusal(() => reserve(lab.bo, plan(lab.tube, march(2, 12))))
       == "The tube is being replaced then."
     for hour in [6, 13] { _ = reserve(lab.bo, plan(lab.tube, march(2, hour))) }
@@ -74,12 +69,12 @@ test "a replacement's new time may overlap its old one" {
 test "a refused change says why, and keeps what was typed" {
   play(() => {
     lab = open_lab()
-    _ = set_scene(lab)
+    _ = lab.salt_and_replace(note)
     tab = lab.mia.open_tab("/tubes/{lab.tube}")
-    open_form(tab)
+    open_change_dialog(tab)
     for (at, hours, reason) in [
       ("2027-03-01T08:00", "2", "That time has already passed."),
-      ("2027-03-01T13:00", "2", "The tube is taken then, by Bo's “Powder”."),
+      ("2027-03-01T13:00", "2", "The tube is taken then, by Bo's “Salt”."),
       ("2028-03-02T09:00", "2", "The book only runs a year ahead."),
       ("2027-03-02T09:00", "0", "Enter a whole number of hours, from 1 to 72."),
       ("2027-03-02T09:00", "73", "Enter a whole number of hours, from 1 to 72."),
@@ -88,12 +83,12 @@ test "a refused change says why, and keeps what was typed" {
       tab.type("Hours out of use", hours)
       save(tab, "Note", "Late")
       expect errors(tab) == [reason] and fields(tab) == [at, hours, "Late"]
-      expect listed(tab) == [as_scheduled]
+      expect replacement_rows(tab) == [as_scheduled]
     }
 
     tab.type("Hours out of use", "2")
     save(tab, "Start", "2027-03-01T14:00")
-    expect listed(tab) == ["Mon, Mar 1, 2:00 PM – 4:00 PM · Mia · Late"]
+    expect replacement_rows(tab) == ["Mon, Mar 1, 2:00 PM – 4:00 PM · Mia · Late"]
     expect lab.held(march(1, 24)) == "nothing"
   })
 }
@@ -101,18 +96,18 @@ test "a refused change says why, and keeps what was typed" {
 test "a replacement has the name of whoever last changed it, and all else follows its new time" {
   play(() => {
     lab = open_lab()
-    id = set_scene(lab)
+    id = lab.salt_and_replace(note).replacement
     run = reserve(lab.ann, plan(lab.tube, march(8, 9), avoids: [:sodium]))
     (runs, tab) = (stored_rows("runs"), invited("Max", :manager).0.open_tab("/tubes/{lab.tube}"))
-    open_form(tab)
+    open_change_dialog(tab)
     tab.click("Save")
-    expect tab.count(css("dialog")) == 0 and listed(tab) == [as_scheduled]
+    expect tab.count(css("dialog")) == 0 and replacement_rows(tab) == [as_scheduled]
 
-    open_form(tab)
+    open_change_dialog(tab)
     save(tab, "Start", "2027-03-09T09:00")
     expect errors(tab) == ["If the tube were replaced then, residue would spoil Ann's “Powder”."]
     save(tab, "Start", "2027-03-04T09:00")
-    expect listed(tab) == ["Thu, Mar 4, 9:00 AM – 11:00 AM · Max · From stores"]
+    expect replacement_rows(tab) == ["Thu, Mar 4, 9:00 AM – 11:00 AM · Max · From stores"]
     expect stored_rows("runs") == runs
     expect lab.ann.open_tab("/runs/{run}").has_text(css("main"), "Thu, Mar 4")
 
@@ -128,16 +123,16 @@ test "a replacement has the name of whoever last changed it, and all else follow
 test "only a manager can change a replacement, and only until it begins" {
   play(() => {
     lab = open_lab()
-    id = set_scene(lab)
+    id = lab.salt_and_replace(note).replacement
     anns = lab.ann.open_tab("/tubes/{lab.tube}")
-    expect listed(anns) == [as_scheduled] and anns.count(css(".replacement button")) == 0
+    expect replacement_rows(anns) == [as_scheduled] and anns.count(css(".replacement button")) == 0
     opened = Details { start: march(2, 9), hours: 2, remark: "From stores" }
     moving = Server.replacements.change(id, opened, Details { ..opened, start: march(3, 9) })
     expect lab.ann.send(moving) fails e and e.kind is :forbidden
 
     go_to(march(2, 8) + 30m)
     tab = lab.mia.open_tab("/tubes/{lab.tube}")
-    open_form(tab)
+    open_change_dialog(tab)
 
     // By noon its row has left the agenda.
     go_to(each(march(2, 9) + 30m, march(2, 12)))
@@ -155,11 +150,11 @@ test "only a manager can change a replacement, and only until it begins" {
 test "a form that's out of date neither undoes a move nor brings back what was removed" {
   play(() => {
     lab = open_lab()
-    _ = set_scene(lab)
+    _ = lab.salt_and_replace(note)
     mias = lab.mia.open_tab("/tubes/{lab.tube}")
     maxs = invited("Max", :manager).0.open_tab("/tubes/{lab.tube}")
-    open_form(mias)
-    open_form(maxs)
+    open_change_dialog(mias)
+    open_change_dialog(maxs)
     save(maxs, "Start", "2027-03-03T09:00")
 
     // It makes no difference whether her page has heard of that.
@@ -171,9 +166,9 @@ test "a form that's out of date neither undoes a move nor brings back what was r
     expect mias.value("Start") == "2027-03-04T09:00"
     mias.click("Cancel")
     wait(3s)
-    expect listed(mias) == ["Wed, Mar 3, 9:00 AM – 11:00 AM · Max · From stores"]
+    expect replacement_rows(mias) == ["Wed, Mar 3, 9:00 AM – 11:00 AM · Max · From stores"]
 
-    open_form(mias)
+    open_change_dialog(mias)
     expect mias.value("Start") == "2027-03-03T09:00"
     maxs.click(css(".replacement button", text: "Remove"))
     maxs.click("Remove it")
@@ -187,11 +182,11 @@ test "a form that's out of date neither undoes a move nor brings back what was r
 test "a removal is stopped once if the replacement has moved since it was seen" {
   play(() => {
     lab = open_lab()
-    _ = set_scene(lab)
+    _ = lab.salt_and_replace(note)
     mias = lab.mia.open_tab("/tubes/{lab.tube}")
     maxs = invited("Max", :manager).0.open_tab("/tubes/{lab.tube}")
     mias.click(css(".replacement button", text: "Remove"))
-    open_form(maxs)
+    open_change_dialog(maxs)
     save(maxs, "Start", "2027-03-03T09:00")
     wait(each(0s, 3s))
     mias.click("Remove it")
@@ -206,18 +201,18 @@ test "a removal is stopped once if the replacement has moved since it was seen" 
 test "a new note keeps another manager's move, even if its reply is lost" {
   play(() => {
     lab = open_lab()
-    _ = set_scene(lab)
+    _ = lab.salt_and_replace(note)
     mias = lab.mia.open_tab("/tubes/{lab.tube}")
     maxs = invited("Max", :manager).0.open_tab("/tubes/{lab.tube}")
-    open_form(mias)
-    open_form(maxs)
+    open_change_dialog(mias)
+    open_change_dialog(maxs)
     save(maxs, "Start", "2027-03-03T09:00")
     wait(3s)
     mias.set_network(each(:ok, :lost_reply(1)))
     save(mias, "Note", "")
     wait(30s)
     expect mias.count(css("dialog")) == 0
-    expect listed(mias) == ["Wed, Mar 3, 9:00 AM – 11:00 AM · Mia"]
+    expect replacement_rows(mias) == ["Wed, Mar 3, 9:00 AM – 11:00 AM · Mia"]
   })
 }
 
@@ -229,7 +224,7 @@ test "saving the form as it was keeps a start that its field can't show exactly"
     _ = lab.replace_tube(each(march(2, 9) + 20s, march(252, 5) + 30m, march(252, 6) + 30m))
     before = stored_rows("replacements")
     tab = tab_in_zone("Max", "America/New_York", "/tubes/{lab.tube}")
-    open_form(tab)
+    open_change_dialog(tab)
     expect tab.value("Start") is "2027-03-02T04:00" | "2027-11-07T01:30"
     tab.click("Save")
     expect tab.count(css("dialog")) == 0 and stored_rows("replacements") == before

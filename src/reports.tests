@@ -6,6 +6,7 @@ import time
 import extra/data_table { Query }
 import server/scenarios { kill, move_clock, start, stored_rows, wait }
 import ./booking
+import ./forms { begin_report, enter }
 import ./lab { go_to, march, open_lab, plan, refusal, reserve, tab_in_zone }
 import ./main { play }
 import ./replacements { Removal }
@@ -132,8 +133,7 @@ test "a report that's dated back counts from then, and stays in the history wher
     tab = lab.bo.open_tab("/tubes/{lab.tube}")
     tab.click("Report contamination")
     expect tab.value("There since") == "2027-03-04T09:00"
-    tab.type("Elements found", "Na")
-    tab.press("enter")
+    enter(tab, "Elements found", "Na")
     tab.type("There since", "2027-03-04T10:00")
     tab.click("Report")
     expect tab.is_visible("That time hasn't come yet.")
@@ -193,12 +193,6 @@ test "a manager withdraws a report on a tube that has been thrown away, from the
     tab.click("Withdraw it")
     expect lab.held(march(2, 0)) == "nothing" and not tab.is_visible(withdraw)
   })
-}
-
-fn begin_report(tab: BrowserTab, symbol: Str) {
-  tab.click("Report contamination")
-  tab.type("Elements found", symbol)
-  tab.press("enter")
 }
 
 fn form_time(tab: BrowserTab) -> Moment {
@@ -283,8 +277,7 @@ test "what a run left is reported from its very start, once it has begun" with t
     tab = tab_in_zone("Ann", "America/New_York", "/runs/{id}")
     tab.click("Report what it left")
     expect tab.value("There since").starts_with("2027-11-07T01:30")
-    tab.type("Elements found", "Pb")
-    tab.press("enter")
+    enter(tab, "Elements found", "Pb")
     tab.click("Report")
     expect tab.count(css("dialog")) == 0
     expect stored_rows("reports")[0].value.contains("{begins.ms()}")

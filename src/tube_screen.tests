@@ -1,6 +1,7 @@
 // Scenes for a tube's own page.
 import test_tabs { css }
 import server/scenarios
+import ./forms { enter }
 import ./lab { march, open_lab, plan, reserve }
 import ./main { play }
 import ./reports
@@ -36,8 +37,7 @@ test "a researcher reports contamination, which only they or a manager can withd
     tab.click("Report contamination")
     tab.click("Report")
     expect tab.is_visible("Choose the elements that were found.")
-    tab.type("Elements found", "Pb")
-    tab.press("enter")
+    enter(tab, "Elements found", "Pb")
     tab.type("What happened", "A spill")
     tab.click("Report")
     expect tab.texts(css(".cell.lit")) == ["Pb"] and tab.is_visible("A spill")

@@ -1,5 +1,6 @@
 import test_tabs { BrowserTab, css }
 import server/scenarios { move_clock, wait }
+import ./forms { enter, plan_a_run }
 import ./lab { Lab, booked, go_to, march, open_lab, plan, reserve }
 import ./main { play }
 import ./reports
@@ -123,20 +124,11 @@ test "the reminder is for the latest replacement that hasn't been skipped" {
 
 const check_it = "Check that the tube was replaced."
 
-// Returns the id of the replacement, which is on March 2.
-fn salt_and_replace(lab: Lab) -> Text {
-  _ = reserve(lab.bo, plan(lab.tube, march(1, 10), "Salt", leaves: [:sodium]))
-  lab.replace_tube(march(2, 9))
-}
-
-fn plan_a_run(lab: Lab, avoids: Str) -> BrowserTab {
+// Ann's "Reserve", filled in for a run on March 3 that can't tolerate this element.
+fn form_avoiding(lab: Lab, symbol: Str) -> BrowserTab {
   tab = lab.ann.open_tab("/reserve?tube={lab.tube}")
-  tab.type("Sample", "Pure")
-  tab.type("Can't tolerate", avoids)
-  tab.press("enter")
-  tab.type("Peak temperature, °C", "900")
-  tab.type("Hours, with cooling", "4")
-  tab.type("Start", "2027-03-03T09:15")
+  enter(tab, "Can't tolerate", symbol)
+  plan_a_run(tab, "Pure", hours: 4, start: "2027-03-03T09:15")
   tab
 }
 
@@ -146,9 +138,9 @@ fn verdict(tab: BrowserTab) -> Text { "{tab.texts(css(".decision p"))[0].cut('.'
 test "each form and the run's page say to check the tube, until the replacement is done" {
   play(() => {
     lab = open_lab()
-    replacement = salt_and_replace(lab)
+    replacement = lab.salt_and_replace().replacement
     go_to(march(3, 9))
-    tab = plan_a_run(lab, "Na")
+    tab = form_avoiding(lab, "Na")
     expect verdict(tab) == check_it and not tab.screen().contains("Free and safe")
     tab.click("Reserve this time")
     page = tab.address()
@@ -169,12 +161,12 @@ test "each form and the run's page say to check the tube, until the replacement 
 test "a replacement that hasn't begun or isn't needed gives no warning, and a skipped one refuses" {
   play(() => {
     lab = open_lab()
-    replacement = salt_and_replace(lab)
-    expect verdict(plan_a_run(lab, "Na")) == "Free and safe."
+    replacement = lab.salt_and_replace().replacement
+    expect verdict(form_avoiding(lab, "Na")) == "Free and safe."
     go_to(march(3, 9))
-    expect verdict(plan_a_run(lab, "K")) == "Free and safe."
+    expect verdict(form_avoiding(lab, "K")) == "Free and safe."
     lab.skip(replacement)
-    expect verdict(plan_a_run(lab, "Na"))
+    expect verdict(form_avoiding(lab, "Na"))
       == "By then the tube holds Na from Bo's “Salt”, which your sample can't tolerate."
   })
 }

@@ -4,7 +4,7 @@ import random
 import test_tabs { BrowserTab, css }
 import server/scenarios { wait }
 import ./booking { Plan }
-import ./forms { chips, enter, plan_a_run }
+import ./forms { chips, enter, fill_in_sample, plan_a_run }
 import ./lab { Lab, march, open_lab, plan, refusal, reserve }
 import ./main { play }
 import ./runs
@@ -146,6 +146,73 @@ test "“Leave it as it is” gives the changes up" {
     tab.click("Leave it as it is")
     tab.back()
     expect shown(tab).avoids.is_empty()
+  })
+}
+
+test "“Reserve” keeps its sample while another run is repeated, and nothing once it's saved" {
+  play(() => {
+    lab = open_lab()
+    _ = reserve(lab.ann, plan(lab.tube, march(2, 9), "First"))
+    tab = lab.ann.open_tab("/reserve")
+    tab.type("Sample", "Draft")
+    enter(tab, "Can't tolerate", "Na")
+    go_to_run_form(tab, "First", "Run again")
+    expect shown(tab) == Shown { name: "First", hours: "4" }
+    tab.click("Alumina 1, Wed, Mar 3, 8:00 AM")
+    tab.click("Reserve this time")
+
+    tab.click("Reserve")
+    expect shown(tab) == Shown { name: "Draft", avoids: ["Na"] }
+    fill_in_sample(tab, "Draft", hours: 4)
+    tab.click("Alumina 1, Thu, Mar 4, 8:00 AM")
+    tab.click("Reserve this time")
+    tab.back()
+    expect shown(tab) == Shown {}
+    expect lab.ann.send(Server.runs.mine()).map(it => it.booking.span.start)
+      == [march(2, 9), march(3, 8), march(4, 8)]
+  })
+}
+
+test "“Reserve” has one sample, whichever address it's changed or saved at" {
+  play(() => {
+    lab = open_lab()
+    spare = add_tube(lab.mia, "Spare")
+    tab = lab.ann.open_tab("/reserve")
+    tab.type("Tube", "Alumina 1")
+    plan_a_run(tab, "Draft")
+    for link in ["Tubes", "Spare", "Reserve this tube"] { tab.click(link) }
+    tab.type("Sample", "Renamed")
+    for _ in 0..3 { tab.back() }
+    first_slot = Shown { tube: lab.tube, start: "2027-03-03T09:00" }
+    expect shown(tab) == Shown { ..first_slot, name: "Renamed", hours: "12" }
+
+    for _ in 0..3 { tab.forward() }
+    tab.click("Spare, Tue, Mar 2, 8:00 AM")
+    tab.click("Reserve this time")
+    tab.back()
+    expect shown(tab) == Shown { tube: spare }
+    for _ in 0..3 { tab.back() }
+    expect shown(tab) == first_slot
+  })
+}
+
+test "after a change is saved, Back and a reload both start from the saved run" {
+  play(() => {
+    lab = open_lab()
+    id = reserve(lab.ann, plan(lab.tube, march(2, 9)))
+    tab = lab.ann.open_tab("/runs/{id}/change")
+    enter(tab, "Can't tolerate", "Na")
+    tab.click("Save changes")
+    tab.back()
+    expect shown(tab).avoids == ["Na"]
+    tab.type("Hours, with cooling", "6")
+    tab.click("Save changes")
+    expect tab.address() == "/runs/{id}"
+
+    tab.click("Change")
+    enter(tab, "Can't tolerate", "K")
+    tab.reload()
+    expect shown(tab).avoids == ["Na"] and shown(tab).hours == "6"
   })
 }
 

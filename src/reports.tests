@@ -6,7 +6,7 @@ import time
 import extra/data_table { Query }
 import server/scenarios { kill, move_clock, start, stored_rows, wait }
 import ./booking
-import ./forms { begin_report, enter }
+import ./forms { begin_report, chips, enter }
 import ./lab { go_to, march, open_lab, plan, refusal, reserve, tab_in_zone }
 import ./main { play }
 import ./replacements { Removal }
@@ -225,6 +225,24 @@ test "a report whose time is left alone counts from then, though the tube is rep
       "Mar 1, 2027, 2:05 PM Contamination Withdraw Bo Sn",
       "Mar 1, 2027, 2:01 PM Contamination There since Mar 1, 2027, 1:58 PM Withdraw Bo Pb",
     ]
+  })
+}
+
+test "a report that's given up leaves nothing in the next one's form" with test_tabs {
+  play(() => {
+    lab = open_lab()
+    tab = lab.bo.open_tab("/tubes/{lab.tube}")
+    begin_report(tab, "Pb")
+    tab.type("There since", "2027-02-20T10:00")
+    tab.click("Cancel")
+
+    go_to(march(1, 9) + 10m)
+    tab.click("Report contamination")
+    expect tab.value("There since") == "2027-03-01T09:10" and chips(tab).is_empty()
+    enter(tab, "Elements found", "Sn")
+    tab.click("Report")
+    expect lab.held() == "Sn"
+    expect tab.texts(css("tbody tr")) == ["Mar 1, 2027, 9:10 AM Contamination Withdraw Bo Sn"]
   })
 }
 

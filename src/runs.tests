@@ -1,7 +1,7 @@
 import calls { Edit }
 import test_tabs { BrowserTab, css }
 import server/scenarios { move_clock, wait }
-import ./lab { march, open_lab, plan, reserve }
+import ./lab { go_to, march, open_lab, plan, reserve }
 import ./main { play }
 import ./replacements
 import ./reports
@@ -143,5 +143,27 @@ test "a manager ends someone else's run by giving a reason, and its owner is tol
     anns.visit("/runs/{id}")
     expect anns.is_visible("Ann's run in Alumina 1") and anns.value("Private notes") == "Recipe"
     expect lab.mia.send(Server.notes.of_run(id)) is none
+  })
+}
+
+test "a reason that's too long is refused, and a manager who backs out changes nothing" {
+  play(() => {
+    lab = open_lab()
+    tab = lab.mia.open_tab("/runs/{reserve(lab.ann, plan(lab.tube, march(2, 9)))}")
+    tab.click("Cancel run")
+    tab.type("Tell Ann why", "a".repeat(201))
+    tab.click("Cancel it")
+    expect tab.has_text(css("dialog"), "Keep this to 200 characters.")
+    tab.click("Keep it")
+    expect tab.count(css("dialog")) == 0
+
+    go_to(march(2, 10))
+    wait(3s)
+    tab.click("End early")
+    tab.type("Tell Ann why", "Cracked")
+    tab.click("Let it run")
+    expect tab.count(css("dialog")) == 0
+    expect tab.texts(css(".facts dd"))[0] == "Tue, Mar 2, 9:00 AM – 1:00 PM (4h)"
+    expect lab.ann.open_tab("/").count(css(".notice")) == 0
   })
 }

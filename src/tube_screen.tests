@@ -50,6 +50,20 @@ test "a researcher reports contamination, which only they or a manager can withd
   })
 }
 
+test "a report can be withdrawn on its tube's page, but not on a run's, which shows only part" {
+  play(() => {
+    lab = open_lab()
+    id = reserve(lab.ann, plan(lab.tube, march(2, 9), avoids: [:lead]))
+    _ = lab.bo.send(Server.reports.add(lab.tube, [:lead, :tin], ""))
+    (who, may_withdraw) = each((lab.ann, false), (lab.bo, true), (lab.mia, true))
+    tab = who.open_tab("/runs/{id}")
+    expect tab.texts(css(".sources li")) == ["Reported contamination Bo · Mon, Mar 1 Pb"]
+    tab.click("Alumina 1")
+    expect tab.texts(css(".sources .symbol")) == ["Sn", "Pb"]
+    expect tab.texts(css(".sources button")) == if may_withdraw { ["Withdraw"] } else { [] }
+  })
+}
+
 test "a manager renames a tube, retires it and brings it back" {
   play(() => {
     lab = open_lab()

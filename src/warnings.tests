@@ -120,6 +120,34 @@ test "the reminder is for the latest replacement that hasn't been skipped" {
   })
 }
 
+test "notices come a kind at a time, and by start within a kind, whichever tube they're of" {
+  play(() => {
+    lab = open_lab()
+    quartz = add_tube(lab.mia, "Quartz")
+    _ = lab.salt_and_replace()
+    _ = reserve(lab.ann, plan(quartz, march(1, 10), "Done", avoids: [:lead]))
+    _ = reserve(lab.ann, plan(quartz, march(4, 9), "Soon", avoids: [:lead]))
+    _ = reserve(lab.ann, plan(lab.tube, march(3, 14), "Pure", avoids: [:sodium]))
+    _ = reserve(lab.ann, plan(lab.tube, march(5, 9), "Late", avoids: [:sodium, :tin]))
+    go_to(march(3, 9))
+    _ = lab.bo.send(Server.reports.add(quartz, [:lead], "", march(1, 11)))
+    _ = lab.bo.send(Server.reports.add(lab.tube, [:tin], ""))
+
+    expect lab.ann.open_tab("/").texts(css(".notice p")) == [
+      "Your “Soon” on Thu, Mar 4 is at risk: Pb turned up in Quartz.",
+      "Your “Late” on Fri, Mar 5 is at risk: Sn turned up in Alumina 1.",
+      "Check that the tube was replaced. Your “Pure” on Wed, Mar 3 needs that, and nobody has confirmed it for Alumina 1.",
+      "Your “Done” on Mon, Mar 1 was exposed to Pb in Quartz.",
+    ]
+    expect lab.mia.open_tab("/").texts(css(".notice p")) == [
+      "Ann's “Soon” on Thu, Mar 4 is at risk: Pb turned up in Quartz.",
+      "Ann's “Late” on Fri, Mar 5 is at risk: Sn turned up in Alumina 1.",
+      "The replacement of Alumina 1 on Tue, Mar 2, 9:00 AM is unconfirmed.",
+    ]
+    expect lab.bo.open_tab("/").count(css(".notice")) == 0
+  })
+}
+
 // ## Booking a run that needs an unconfirmed replacement
 
 const check_it = "Check that the tube was replaced."
@@ -168,5 +196,24 @@ test "a replacement that hasn't begun or isn't needed gives no warning, and a sk
     lab.skip(replacement)
     expect verdict(form_avoiding(lab, "Na"))
       == "By then the tube holds Na from Bo's “Salt”, which your sample can't tolerate."
+  })
+}
+
+test "a run's owner is told to check the tube while it's under way, and not once it's over" {
+  play(() => {
+    lab = open_lab()
+    _ = lab.salt_and_replace()
+    id = reserve(lab.ann, plan(lab.tube, march(3, 9), "Pure", avoids: [:sodium]))
+    go_to(march(3, 12))
+    (page, my_runs) = (lab.ann.open_tab("/runs/{id}"), lab.ann.open_tab("/runs"))
+    expect page.is_visible(check_it) and my_runs.is_visible(check_it)
+    expect page.is_visible("Nothing, if the tube was replaced")
+
+    go_to(march(3, 13) + 1m)
+    wait(3s)
+    expect page.count(css(".alert")) == 0 and my_runs.count(css(".notice, .mark")) == 0
+    expect page.texts(css("h1")) == ["Pure"] and page.is_visible("Nothing: the tube is clean")
+    expect lab.mia.open_tab("/").texts(css(".notice p"))
+      == ["The replacement of Alumina 1 on Tue, Mar 2, 9:00 AM is unconfirmed."]
   })
 }

@@ -29,11 +29,11 @@ pub fn as_booking(id: Str, run: Run) -> Booking {
   Booking { id, tube_id: run.tube_id, span: run.span, sample: run.sample }
 }
 
-// All that a plan needs. `without` is the id of the run whose place it takes.
-pub spec fn Plan.is_bookable(self, db: State, now: Moment, without: Text?) -> Bool {
+// All that a plan needs. `left_out` is the id of the run whose place it takes.
+pub spec fn Plan.is_bookable(self, db: State, now: Moment, left_out: Text?) -> Bool {
   @suits_tube_and_time(db, now)
     and (every run: Run {
-      if @describes(run) { db.fits(@tube_id, run, without) }
+      if @describes(run) { db.fits(@tube_id, run, left_out) }
     })
 }
 
@@ -162,15 +162,15 @@ pub fn planned_run(db: State, owner_id: Str, now: Now, plan: Plan) -> Run {
   Run { tube_id: plan.tube_id, owner_id, span, sample: plan.sample }
 }
 
-// Fails unless the run fits among its tube's others. If it's to be saved under an `id`, the run
-// that's there now is left out of those, since this one takes its place.
-pub fn check_fits(db: State, id: Text?, run: Run) {
-  claim succeeds == db.fits(run.tube_id, run, id)
-  claim if succeeds and id is some(own) {
+// Fails unless the run fits among its tube's others. `left_out` is the id that it's to be saved
+// under, if any, since it takes the place of the run that's there now.
+pub fn check_fits(db: State, left_out: Text?, run: Run) {
+  claim succeeds == db.fits(run.tube_id, run, left_out)
+  claim if succeeds and left_out is some(own) {
     db.has_own_time(own, run) and db.is_unspoiled(own, run) and db.spoils_nothing(own, run)
   }
 
-  others = db.others(run.tube_id, id)
+  others = db.timeline(run.tube_id, left_out)
   if others.conflict(run) is some(conflict) {
     fail calls.invalid(refusals.for_conflict(db, others, conflict, run.sample))
   }

@@ -84,7 +84,7 @@ fn Results.search_tube(
     return @ruled_out.push(RuledOut { tube, reason: "It can't go above {limit} °C." })
   }
 
-  others = db.timeline_since(tube.id, now, search.moving)
+  others = db.timeline_since(tube.id, now, left_out: search.moving)
   tries_by_day =
     windows.map(it => openings.candidates(others, it, search.sample, 1h * search.hours))
   offers = offers_in(tube, others, tries_by_day)
@@ -167,6 +167,6 @@ export query check(user: User, db: State, now: Now, plan: Plan, moving: Text?) -
     return :refused(copy refusal.message)
   }
 
-  fit = match_with(db.timeline_since(plan.tube_id, now, moving), plan.start, plan.sample)
+  fit = match_with(db.timeline_since(plan.tube_id, now, left_out: moving), plan.start, plan.sample)
   if db.should_check(run, moving, now) { :fits_if_replaced(fit) } else { :fits(fit) }
 }

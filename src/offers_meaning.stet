@@ -38,9 +38,9 @@ spec fn Match.carries_more_than(self, other: Match) -> Bool {
     and (any element in @carried { not other.carried.has(element) })
 }
 
-spec fn count_new(db: State, plan: Plan, moving: Text?) -> Int {
+spec fn count_new(db: State, plan: Plan, left_out: Text?) -> Int {
   Element.all.count(
-    it => plan.sample.leaves.has(it) and not db.holds(plan.tube_id, it, plan.start, moving)
+    it => plan.sample.leaves.has(it) and not db.holds(plan.tube_id, it, plan.start, left_out)
   )
 }
 
@@ -48,10 +48,10 @@ spec fn Search.plan(self, tube_id: Text, start: Moment) -> Plan {
   Plan { tube_id, start, hours: @hours, sample: @sample }
 }
 
-spec fn Match.is_true_to(self, db: State, plan: Plan, moving: Text?) -> Bool {
+spec fn Match.is_true_to(self, db: State, plan: Plan, left_out: Text?) -> Bool {
   @has_no_repeats() and every element: Element {
     is_left = plan.sample.leaves.has(element)
-    is_held = db.holds(plan.tube_id, element, plan.start, moving)
+    is_held = db.holds(plan.tube_id, element, plan.start, left_out)
     @carried.has(element) == (is_left and is_held)
       and @added.has(element) == (is_left and not is_held)
   }

@@ -194,7 +194,10 @@ fn dependents_of(db: State, id: Str) -> Map<Text, Run> {
   claim if db.is_sound() { db.can_spare_for_reports(id, result.keys()) }
 
   replacement = db.replacements.get(id) else return Map()
-  db.timeline(replacement.tube_id).dependents(id)
+  tube = db.timeline(replacement.tube_id)
+  dependents = tube.dependents(id)
+  proof state.removals_are_judged_alike(db, tube, replacement.tube_id, id, dependents.keys())
+  dependents
 }
 
 fn remove_with_runs(edit db: State, id: Str, run_ids: [Text]) {

@@ -320,7 +320,7 @@ fn report_rules(before: State, after: State, edit tx: saved_state.Tx) {
 fn State.has_room_for(self, id: Str, run: Run) -> Bool {
   claim result == @fits(run.tube_id, run, Text(id))
 
-  @others(run.tube_id, Text(id)).conflict(run) is none
+  @timeline(run.tube_id, left_out: Text(id)).conflict(run) is none
 }
 
 fn State.has_time_for(self, id: Str, replacement: Replacement) -> Bool {

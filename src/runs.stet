@@ -80,7 +80,7 @@ export query details(user: User, db: State, now: Now, id: Text) -> RunDetails {
   }
 
   run = access.run(db, id)
-  tube = db.timeline_for_runs(run.tube_id)
+  tube = db.timeline(run.tube_id)
 
   // A run can only depend on the latest replacement before it.
   replaced = tube.last_replaced(run.span.start)
@@ -103,7 +103,7 @@ export query details(user: User, db: State, now: Now, id: Text) -> RunDetails {
 // The earliest is first.
 export query mine(user: User, db: State, now: Now) -> List<ShownRun> {
   own = db.tubes_used_by(user.id).flat_map(tube_id => {
-    tube = db.timeline_for_runs(tube_id)
+    tube = db.timeline(tube_id)
     tube.runs
       .filter((_, run) => run.owner_id == user.id)
       .map((id, run) => shown(db, user, now, tube, id, run))

@@ -7,15 +7,15 @@ proof fn recent_part_is_enough(
   recent: Timeline,
   tube_id: Str,
   from: Moment,
-  without: Text?,
+  left_out: Text?,
 ) {
-  require db.is_copied_by(whole, tube_id, without) and recent.is_recent_part_of(whole, from)
-  claim db.is_shown_by(recent, tube_id, from, without)
+  require db.is_copied_by(whole, tube_id, left_out) and recent.is_recent_part_of(whole, from)
+  claim db.is_shown_by(recent, tube_id, from, left_out)
 
   prove every at: Moment {
-    if from <= at { db.has_contents_of(recent, tube_id, at, without) }
+    if from <= at { db.has_contents_of(recent, tube_id, at, left_out) }
   } by {
-    copy_has_same_contents(db, whole, tube_id, without, at)
+    copy_has_same_contents(db, whole, tube_id, left_out, at)
     timeline.contents_are_kept(recent, whole, from, at)
   }
 }
@@ -40,11 +40,11 @@ proof fn copy_has_same_contents(
   db: State,
   tube: Timeline,
   tube_id: Str,
-  without: Text?,
+  left_out: Text?,
   at: Moment,
 ) {
-  require db.is_copied_by(tube, tube_id, without)
-  claim db.has_contents_of(tube, tube_id, at, without)
+  require db.is_copied_by(tube, tube_id, left_out)
+  claim db.has_contents_of(tube, tube_id, at, left_out)
 }
 
 proof fn copy_has_same_threats(db: State, tube: Timeline, tube_id: Str, at: Moment) {
@@ -54,17 +54,17 @@ proof fn copy_has_same_threats(db: State, tube: Timeline, tube_id: Str, at: Mome
   copy_has_same_contents(db, tube, tube_id, none, at)
 }
 
-proof fn copy_has_same_room(db: State, tube: Timeline, tube_id: Str, without: Text?, run: Run) {
-  require db.is_copied_by(tube, tube_id, without)
-  claim tube.fits(run) == db.fits(tube_id, run, without)
+proof fn copy_has_same_room(db: State, tube: Timeline, tube_id: Str, left_out: Text?, run: Run) {
+  require db.is_copied_by(tube, tube_id, left_out)
+  claim tube.fits(run) == db.fits(tube_id, run, left_out)
 
-  copy_has_same_contents(db, tube, tube_id, without, run.span.start)
-  copy_has_same_contents(db, tube, tube_id, without, run.span.end)
+  copy_has_same_contents(db, tube, tube_id, left_out, run.span.start)
+  copy_has_same_contents(db, tube, tube_id, left_out, run.span.end)
   prove every to: Moment {
     tube.is_same_tube(run.span.start, to) == db.is_same_tube(tube_id, run.span.start, to)
   }
 
-  prove tube.is_free(run.span) == db.is_free(tube_id, run.span, without)
+  prove tube.is_free(run.span) == db.is_free(tube_id, run.span, left_out)
 }
 
 pub proof fn moves_are_judged_alike(
@@ -83,7 +83,30 @@ pub proof fn moves_are_judged_alike(
     any _, run in tube.runs { tube.misses(run, id, moved) }
   }
 
-  prove every from: Moment {
+  copy_has_same_gaps(db, tube, tube_id, id)
+}
+
+pub proof fn removals_are_judged_alike(
+  db: State,
+  tube: Timeline,
+  tube_id: Str,
+  id: Str,
+  leaving: [Text],
+) {
+  require db.is_copied_by(tube, tube_id, none) and db.replacements.row(id)?.tube_id == tube_id
+  require every run_id, run in tube.runs {
+    if tube.needs(run, id) { leaving.has(run_id) }
+  }
+
+  claim db.can_spare(id, leaving)
+  claim if db.is_sound() { db.can_spare_for_reports(id, leaving) }
+
+  copy_has_same_gaps(db, tube, tube_id, id)
+}
+
+proof fn copy_has_same_gaps(db: State, tube: Timeline, tube_id: Str, id: Str) {
+  require db.is_copied_by(tube, tube_id, none) and db.replacements.row(id)?.tube_id == tube_id
+  claim every from: Moment {
     every to: Moment {
       tube.alone_clears(id, from, to)
         == (db.replacements.row(id) is some(it)

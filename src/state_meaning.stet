@@ -1,5 +1,5 @@
-// What the screens' claims mean, said of the saved rows and without a Timeline. `without` is the id
-// of a run to leave out, because it's being moved.
+// What the screens' claims mean, said of the saved rows and without a Timeline. `left_out` is the
+// id of a run that doesn't count, since no run is in its own way.
 part of state
 
 spec fn State.is_same_tube(self, tube_id: Str, from: Moment, to: Moment) -> Bool {
@@ -10,13 +10,13 @@ spec fn State.is_same_tube(self, tube_id: Str, from: Moment, to: Moment) -> Bool
   }
 }
 
-spec fn State.other_run(self, tube_id: Str, id: Text, without: Text?) -> Run? {
-  if without != id and @runs.row(id)?.tube_id == tube_id { @runs.row(id) } else { none }
+spec fn State.other_run(self, tube_id: Str, id: Text, left_out: Text?) -> Run? {
+  if left_out != id and @runs.row(id)?.tube_id == tube_id { @runs.row(id) } else { none }
 }
 
-spec fn State.was_left(self, tube_id: Str, element: Element, at: Moment, without: Text?) -> Bool {
+spec fn State.was_left(self, tube_id: Str, element: Element, at: Moment, left_out: Text?) -> Bool {
   any id: Text {
-    @other_run(tube_id, id, without) is some(run)
+    @other_run(tube_id, id, left_out) is some(run)
       and run.sample.leaves.has(element)
       and run.span.start < at
       and @is_same_tube(tube_id, run.span.start, at)
@@ -33,8 +33,8 @@ pub spec fn State.was_reported(self, tube_id: Str, element: Element, at: Moment)
   }
 }
 
-pub spec fn State.holds(self, tube_id: Str, element: Element, at: Moment, without: Text?) -> Bool {
-  @was_left(tube_id, element, at, without) or @was_reported(tube_id, element, at)
+pub spec fn State.holds(self, tube_id: Str, element: Element, at: Moment, left_out: Text?) -> Bool {
+  @was_left(tube_id, element, at, left_out) or @was_reported(tube_id, element, at)
 }
 
 // `held` is every element that's in the tube at that moment, and no other.
@@ -48,13 +48,13 @@ pub spec fn State.threatens(self, element: Element, id: Text, run: Run) -> Bool 
 }
 
 // The run is safe as the book stands, but not if its tube's unconfirmed replacements were skipped.
-pub spec fn State.needs_a_check(self, run: Run, without: Text?, now: Moment) -> Bool {
+pub spec fn State.needs_a_check(self, run: Run, left_out: Text?, now: Moment) -> Bool {
   now < run.span.end
     and (every element in run.sample.avoids {
-      not @holds(run.tube_id, element, run.span.end, without)
+      not @holds(run.tube_id, element, run.span.end, left_out)
     })
     and (any element in run.sample.avoids {
-      @might_hold(run.tube_id, element, run.span.end, without, now)
+      @might_hold(run.tube_id, element, run.span.end, left_out, now)
     })
 }
 
@@ -63,11 +63,11 @@ pub spec fn State.might_hold(
   tube_id: Str,
   element: Element,
   at: Moment,
-  without: Text?,
+  left_out: Text?,
   now: Moment,
 ) -> Bool {
   (any id: Text {
-    @other_run(tube_id, id, without) is some(run)
+    @other_run(tube_id, id, left_out) is some(run)
       and run.sample.leaves.has(element)
       and run.span.start < at
       and @might_be_same_tube(tube_id, run.span.start, at, now)
@@ -97,31 +97,31 @@ spec fn State.might_be_same_tube(
 }
 
 // The run has that time to itself, nothing in the tube spoils it, and it spoils no later run.
-pub spec fn State.fits(self, tube_id: Str, run: Run, without: Text?) -> Bool {
-  @is_free(tube_id, run.span, without)
-    and @is_clean_for(tube_id, run, without)
-    and @is_harmless(tube_id, run, without)
+pub spec fn State.fits(self, tube_id: Str, run: Run, left_out: Text?) -> Bool {
+  @is_free(tube_id, run.span, left_out)
+    and @is_clean_for(tube_id, run, left_out)
+    and @is_harmless(tube_id, run, left_out)
 }
 
-spec fn State.is_free(self, tube_id: Str, span: Span, without: Text?) -> Bool {
+spec fn State.is_free(self, tube_id: Str, span: Span, left_out: Text?) -> Bool {
   (every id: Text {
-    if @other_run(tube_id, id, without) is some(it) { are_apart(it.span, span) }
+    if @other_run(tube_id, id, left_out) is some(it) { are_apart(it.span, span) }
   })
     and (every id: Text {
       if @replacements.row(id) is some(it) and it.tube_id == tube_id { are_apart(it.span, span) }
     })
 }
 
-spec fn State.is_clean_for(self, tube_id: Str, run: Run, without: Text?) -> Bool {
+spec fn State.is_clean_for(self, tube_id: Str, run: Run, left_out: Text?) -> Bool {
   every element in run.sample.avoids {
-    not @was_left(tube_id, element, run.span.start, without)
+    not @was_left(tube_id, element, run.span.start, left_out)
       and not @was_reported(tube_id, element, run.span.end)
   }
 }
 
-spec fn State.is_harmless(self, tube_id: Str, run: Run, without: Text?) -> Bool {
+spec fn State.is_harmless(self, tube_id: Str, run: Run, left_out: Text?) -> Bool {
   every id: Text {
-    if @other_run(tube_id, id, without) is some(later)
+    if @other_run(tube_id, id, left_out) is some(later)
         and run.span.start < later.span.start
         and @is_same_tube(tube_id, run.span.start, later.span.start) {
       every element in later.sample.avoids { not run.sample.leaves.has(element) }
@@ -130,8 +130,8 @@ spec fn State.is_harmless(self, tube_id: Str, run: Run, without: Text?) -> Bool 
 }
 
 // `tube` has all of that tube's saved rows, and no others.
-pub spec fn State.is_copied_by(self, tube: Timeline, tube_id: Str, without: Text?) -> Bool {
-  (every id: Text { tube.runs.get(id) == @other_run(tube_id, id, without) })
+pub spec fn State.is_copied_by(self, tube: Timeline, tube_id: Str, left_out: Text?) -> Bool {
+  (every id: Text { tube.runs.get(id) == @other_run(tube_id, id, left_out) })
     and (every id: Text {
       tube.replacements.get(id)
         == if @replacements.row(id)?.tube_id == tube_id { @replacements.row(id) } else { none }
@@ -148,14 +148,16 @@ pub spec fn State.is_shown_by(
   tube: Timeline,
   tube_id: Str,
   from: Moment,
-  without: Text?,
+  left_out: Text?,
 ) -> Bool {
   (every at: Moment {
-    if from <= at { @has_contents_of(tube, tube_id, at, without) }
+    if from <= at { @has_contents_of(tube, tube_id, at, left_out) }
   })
-    and (every id, run in tube.runs { @other_run(tube_id, id, without) == run })
+    and (every id, run in tube.runs { @other_run(tube_id, id, left_out) == run })
     and (every id: Text {
-      if @other_run(tube_id, id, without) is some(run) and from < run.span.end { tube.runs.has(id) }
+      if @other_run(tube_id, id, left_out) is some(run) and from < run.span.end {
+        tube.runs.has(id)
+      }
     })
 }
 
@@ -173,10 +175,10 @@ spec fn State.has_contents_of(
   tube: Timeline,
   tube_id: Str,
   at: Moment,
-  without: Text?,
+  left_out: Text?,
 ) -> Bool {
   every element: Element {
-    tube.was_left(element, at) == @was_left(tube_id, element, at, without)
+    tube.was_left(element, at) == @was_left(tube_id, element, at, left_out)
       and tube.was_reported(element, at) == @was_reported(tube_id, element, at)
   }
 }

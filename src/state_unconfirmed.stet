@@ -19,11 +19,11 @@ pub fn State.has_unconfirmed(self, tube_id: Str, now: Moment) -> Bool {
 
 // The tube as it would be if all of its unconfirmed replacements were skipped.
 pub fn State.timeline_at_worst(self, tube_id: Str, now: Moment) -> Timeline {
-  claim every without: Text? {
+  claim every left_out: Text? {
     every element: Element {
       every at: Moment {
-        result.holds_besides(without, element, at)
-          == @might_hold(tube_id, element, at, without, now)
+        result.holds_besides(left_out, element, at)
+          == @might_hold(tube_id, element, at, left_out, now)
       }
     }
   }
@@ -39,17 +39,18 @@ pub fn State.timeline_at_worst(self, tube_id: Str, now: Moment) -> Timeline {
   tube
 }
 
-// Whether the run's owner should check that its tube was replaced. `id` is the run's, or that of
-// the run whose place it would take.
-pub fn State.should_check(self, run: Run, id: Text?, now: Moment) -> Bool {
-  claim result == @needs_a_check(run, id, now)
+// Whether the run's owner should check that its tube was replaced. `left_out` is the run's, or that
+// of the run whose place it would take.
+pub fn State.should_check(self, run: Run, left_out: Text?, now: Moment) -> Bool {
+  claim result == @needs_a_check(run, left_out, now)
 
   (tube, at_worst) = (@timeline(run.tube_id), @timeline_at_worst(run.tube_id, now))
   prove every element: Element {
-    tube.holds_besides(id, element, run.span.end) == @holds(run.tube_id, element, run.span.end, id)
+    tube.holds_besides(left_out, element, run.span.end)
+      == @holds(run.tube_id, element, run.span.end, left_out)
   } by {
     copy_has_same_contents(self, tube, run.tube_id, none, run.span.end)
   }
 
-  now < run.span.end and at_worst.is_harmed(id, run) and not tube.is_harmed(id, run)
+  now < run.span.end and at_worst.is_harmed(left_out, run) and not tube.is_harmed(left_out, run)
 }

@@ -158,14 +158,14 @@ pub fn Timeline.harmful_since(self, id: Str, run: Run) -> Moment? {
   (threats.runs.map((_, it) => it.span.start) + threats.reports.map((_, it) => it.since)).min()
 }
 
-// A run that isn't in the book yet has no id.
-pub fn Timeline.is_harmed(self, id: Str?, run: Run) -> Bool {
-  claim result == any element in run.sample.avoids { @holds_besides(id, element, run.span.end) }
+// `left_out` is the run's id, or that of the run whose place it would take. A new run has neither.
+pub fn Timeline.is_harmed(self, left_out: Str?, run: Run) -> Bool {
+  claim result
+    == any element in run.sample.avoids { @holds_besides(left_out, element, run.span.end) }
 
   replaced = @last_replaced(run.span.end)
-  @runs.any(
-    (other_id, it) => run.meets(it.sample.leaves, it.span.start, replaced) and other_id != id
-  ) or @reports.any((_, it) => run.meets(it.found, it.since, replaced))
+  @runs.any((id, it) => run.meets(it.sample.leaves, it.span.start, replaced) and id != left_out)
+    or @reports.any((_, it) => run.meets(it.found, it.since, replaced))
 }
 
 // ## Adding a run

@@ -23,10 +23,10 @@ pub spec fn Timeline.holds(self, element: Element, at: Moment) -> Bool {
 }
 
 // The same, leaving out what the run with this id left.
-pub spec fn Timeline.holds_besides(self, run_id: Str?, element: Element, at: Moment) -> Bool {
+pub spec fn Timeline.holds_besides(self, left_out: Str?, element: Element, at: Moment) -> Bool {
   @was_reported(element, at)
     or (any id, run in @runs {
-      id != run_id
+      id != left_out
         and run.sample.leaves.has(element)
         and run.span.start < at
         and @is_same_tube(run.span.start, at)

@@ -207,7 +207,7 @@ fn exposed_in(db: State, user: User, now: Moment, tube_id: Str) -> List<ExposedR
     }
   }
 
-  tube = db.timeline_for_runs(tube_id)
+  tube = db.timeline(tube_id)
   ids = tube.runs.keys()
   var found = List<ExposedRun>()
   for done, run_id in ids {

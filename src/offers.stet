@@ -168,5 +168,6 @@ export query check(user: User, db: State, now: Now, plan: Plan, moving: Text?) -
   }
 
   fit = match_with(db.timeline_since(plan.tube_id, now, left_out: moving), plan.start, plan.sample)
-  if db.should_check(run, moving, now) { :fits_if_replaced(fit) } else { :fits(fit) }
+  should_check = db.should_check(db.timeline(plan.tube_id), moving, run, now)
+  if should_check { :fits_if_replaced(fit) } else { :fits(fit) }
 }

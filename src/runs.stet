@@ -91,13 +91,24 @@ export query details(user: User, db: State, now: Now, id: Text) -> RunDetails {
   RunDetails {
     run: shown(db, user, now, tube, id, run),
     plan: booking.as_plan(run),
-    held_before: db.timeline_since(run.tube_id, run.span.start).contents(run.span.start),
     relies_on: if is_needed { replaced } else { none },
-    should_check: access.owns_run(db, user, id) and db.should_check(run, copy id, now),
+    should_check: access.owns_run(db, user, id) and db.should_check(tube, copy id, run, now),
     sources: contents.sources(db, user, tube.threats_to(id, run))
       .map(it => Source { ..it, brought: elements.shared(it.brought, run.sample.avoids) }),
     allowed: RunAction.all.filter(action => access.run_refusal(user, now, run, action) is none),
+    held_before: held_before(db, tube, run),
   }
+}
+
+// Dropping the tubes that had been thrown away by then makes this quicker.
+fn held_before(db: State, take tube: Timeline, run: Run) -> List<Element> {
+  proved require db.is_copied_by(tube, run.tube_id, none)
+  claim db.holds_just(run.tube_id, result, run.span.start)
+
+  spec whole = tube
+  recent = tube.since(run.span.start)
+  proof state.recent_part_is_enough(db, whole, recent, run.tube_id, run.span.start, none)
+  recent.contents(run.span.start)
 }
 
 // The earliest is first.

@@ -170,6 +170,17 @@ pub spec fn State.has_threats_of(self, tube: Timeline, tube_id: Str, at: Moment)
   }
 }
 
+// `tube` holds what the saved rows would give if their unconfirmed replacements were skipped.
+pub spec fn State.is_worst_case(self, tube: Timeline, tube_id: Str, now: Moment) -> Bool {
+  every left_out: Text? {
+    every element: Element {
+      every at: Moment {
+        tube.holds_besides(left_out, element, at) == @might_hold(tube_id, element, at, left_out, now)
+      }
+    }
+  }
+}
+
 spec fn State.has_contents_of(
   self,
   tube: Timeline,

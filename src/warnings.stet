@@ -286,20 +286,26 @@ fn to_check_in(db: State, user: User, now: Moment, tube_id: Str) -> List<ShownRu
     }
   }
 
-  if not db.has_unconfirmed(tube_id, now) { return [] }
-  (tube, at_worst) = (db.timeline_since(tube_id, now), db.timeline_at_worst(tube_id, now))
+  // This only saves time. Each open screen asks every two seconds, and most tubes have none.
+  if not db.has_unconfirmed(tube_id, now) {
+    proof state.checks_need_an_unconfirmed_replacement(db, tube_id, now)
+    return []
+  }
+
+  tube = db.timeline_since(tube_id, now)
+  at_worst = db.skip_unconfirmed(db.timeline(tube_id), now)
+  prove every id: Text {
+    if db.runs.row(id)?.tube_id == tube_id and is_to_check(db, user, id, now) { tube.runs.has(id) }
+  }
+
   prove every id, run in tube.runs {
-    db.needs_a_check(run, id, now)
-      == (now < run.span.end and at_worst.is_harmed(id, run) and not tube.is_harmed(id, run))
+    db.needs_a_check(run, id, now) == state.is_in_doubt(tube, at_worst, id, run, now)
   }
 
   ids = tube.runs
-    .filter((id, run) => {
-      run.owner_id == user.id
-        and now < run.span.end
-        and at_worst.is_harmed(id, run)
-        and not tube.is_harmed(id, run)
-    })
+    .filter(
+      (id, run) => run.owner_id == user.id and state.is_in_doubt(tube, at_worst, id, run, now)
+    )
     .keys()
   prove every id: Text {
     ids.has(id) == (db.runs.row(id)?.tube_id == tube_id and is_to_check(db, user, id, now))
@@ -317,7 +323,7 @@ pub fn reminders(db: State, now: Moment) -> List<Reminder> {
 fn reminder_for(db: State, now: Moment, tube: ListedTube) -> Reminder? {
   all = db.replacements.all_with_key(it => it.tube, tube.id).to_list()
   (id, latest) = try all.filter(it => it.1.span.has_begun(now)).max_by(it => it.1.span.start)
-  if db.confirmations.has(id) { return none }
+  if not db.is_unconfirmed(id, latest, now) { return none }
   Reminder {
     replacement_id: id,
     tube_id: tube.id,

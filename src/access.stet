@@ -28,6 +28,11 @@ pub fn stage(span: Span, now: Moment) -> Stage {
   if not span.has_begun(now) { :planned } else if now < span.end { :under_way } else { :finished }
 }
 
+pub fn owns(user: User, run: Run) -> Bool { run.owner_id == user.id }
+
+// A manager hears of everyone's runs that are at risk, since a replacement could save them.
+pub fn hears_of_risk(user: User, run: Run) -> Bool { owns(user, run) or is_manager(user) }
+
 // Returns why `user` may not do `action` to this run, or none if they may. The page is told the
 // answers too, so it offers only what the server would allow.
 pub fn run_refusal(user: User, now: Moment, run: Run, action: RunAction) -> Str? {

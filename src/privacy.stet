@@ -74,17 +74,9 @@ pub fn warnings_tell_nothing(
   prove identical(access.own_cancellations(db, user), access.own_cancellations(other, user))
   prove identical(warnings.reminders(db, now), warnings.reminders(other, now))
 
-  at_risk = outcome(() => warnings.all_at_risk(db, user, now))
-  other_at_risk = outcome(() => warnings.all_at_risk(other, user, now))
-  prove identical(at_risk, other_at_risk)
-
-  exposed = outcome(() => warnings.all_exposed(db, user, now))
-  other_exposed = outcome(() => warnings.all_exposed(other, user, now))
-  prove identical(exposed, other_exposed)
-
-  to_check = outcome(() => warnings.all_to_check(db, user, now))
-  other_to_check = outcome(() => warnings.all_to_check(other, user, now))
-  prove identical(to_check, other_to_check)
+  harms = outcome(() => warnings.harms(db, user, now))
+  other_harms = outcome(() => warnings.harms(other, user, now))
+  prove identical(harms, other_harms)
 
   first = outcome(() => warnings.mine(user, db, now))
   second = outcome(() => warnings.mine(user, other, now))

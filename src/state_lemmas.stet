@@ -125,6 +125,8 @@ proof fn copy_has_same_gaps(db: State, tube: Timeline, tube_id: Str, id: Str) {
 pub proof fn checks_need_an_unconfirmed_replacement(db: State, tube_id: Str, now: Moment) {
   require not db.has_unconfirmed(tube_id, now)
   claim every id: Text {
-    if db.runs.row(id) is some(run) and run.tube_id == tube_id { not db.needs_a_check(run, id, now) }
+    if db.runs.row(id) is some(run) and run.tube_id == tube_id {
+      not db.needs_a_check(run, id, now)
+    }
   }
 }

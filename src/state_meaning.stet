@@ -175,7 +175,8 @@ pub spec fn State.is_worst_case(self, tube: Timeline, tube_id: Str, now: Moment)
   every left_out: Text? {
     every element: Element {
       every at: Moment {
-        tube.holds_besides(left_out, element, at) == @might_hold(tube_id, element, at, left_out, now)
+        tube.holds_besides(left_out, element, at)
+          == @might_hold(tube_id, element, at, left_out, now)
       }
     }
   }

@@ -1,4 +1,6 @@
 // What a person needs to hear about their reservations, and a manager about the replacements.
+part warnings_meaning
+
 import server/backend { Now, User }
 import ../share/elements { Element }
 import ./access
@@ -21,8 +23,7 @@ pub data ExposedRun { run: ShownRun, news: List<Element> }
 // Asks a manager whether a replacement was made.
 pub data Reminder { replacement_id: Text, tube_id: Text, tube_name: Text, start: Moment }
 
-// A manager hears of everyone's runs that are at risk, since a replacement could save them. The
-// runs `to_check` are only safe if a replacement that's unconfirmed was made.
+// The runs `to_check` are only safe if a replacement that's unconfirmed was made.
 pub data Warnings {
   at_risk: List<ShownRun>,
   to_check: List<ShownRun>,
@@ -37,9 +38,7 @@ export query mine(user: User, db: State, now: Now) -> Warnings {
   claim if succeeds {
     every id: Text {
       lists(result.at_risk, id)
-        == (is_at_risk(db, id, now)
-          and has_tube(db, id)
-          and (db.runs.row(id)?.owner_id == user.id or user.role >= Role.manager.rank()))
+        == (is_at_risk(db, id, now) and has_tube(db, id) and is_owner_or_manager(db, user, id))
     }
   }
 
@@ -73,60 +72,40 @@ export query mine(user: User, db: State, now: Now) -> Warnings {
     reason: it.reason,
   })
 
-  at_risk = all_at_risk(db, user, now).filter(run => run.is_mine or access.is_manager(user))
+  Harms { at_risk, to_check, exposed } = harms(db, user, now)
   Warnings {
     at_risk: at_risk.sorted_by(run => run.booking.span.start),
-    to_check: all_to_check(db, user, now),
-    exposed: all_exposed(db, user, now),
+    to_check: to_check.sorted_by(run => run.booking.span.start),
+    exposed: exposed.sorted_by(it => it.run.booking.span.start),
     canceled,
     ended,
     reminders: if access.is_manager(user) { reminders(db, now) } else { [] },
   }
 }
 
-spec fn lists(shown: [ShownRun], id: Str) -> Bool {
-  any it in shown { it.booking.id == id }
+// ## Runs that residue has reached, or may reach
+
+pub data Harms {
+  at_risk: List<ShownRun> = [],
+  to_check: List<ShownRun> = [],
+  exposed: List<ExposedRun> = [],
 }
 
-spec fn is_at_risk(db: State, id: Str, now: Moment) -> Bool {
-  db.runs.row(id) is some(run)
-    and now < run.span.end
-    and (any element in run.sample.avoids { db.threatens(element, Text(id), run) })
-}
-
-// True of every run, since a run is only booked in a tube that's there, and no tube is deleted.
-spec fn has_tube(db: State, id: Str) -> Bool {
-  db.runs.row(id) is some(run) and db.tubes.row(run.tube_id) is not none
-}
-
-pub fn all_at_risk(db: State, user: User, now: Moment) -> List<ShownRun> {
+pub fn harms(db: State, user: User, now: Moment) -> Harms {
   claim if succeeds {
-    every id: Text {
-      lists(result, id) == (is_at_risk(db, id, now) and has_tube(db, id))
-    }
+    result.covers(db, user, now, id => db.tubes.row(id) is not none)
   }
 
-  claim if succeeds {
-    every it in result {
-      it.is_mine == (db.runs.row(it.booking.id)?.owner_id == user.id)
-    }
-  }
-
-  tube_ids = db.tubes.all().keys()
-  var found = List<ShownRun>()
+  (tube_ids, own_tube_ids) = (db.tubes.all().keys(), db.tubes_used_by(user.id))
+  var found = Harms {}
   for done, tube_id in tube_ids {
-    invariant every id: Text {
-      lists(found, id)
-        == (is_at_risk(db, id, now)
-          and db.runs.row(id) is some(run)
-          and tube_ids[..done].has(run.tube_id))
-    }
+    invariant found.covers(db, user, now, id => tube_ids[..done].has(id))
 
-    invariant every it in found {
-      it.is_mine == (db.runs.row(it.booking.id)?.owner_id == user.id)
+    found.at_risk.append(at_risk_in(db, user, now, tube_id))
+    if own_tube_ids.has(tube_id) {
+      found.to_check.append(to_check_in(db, user, now, tube_id))
+      found.exposed.append(exposed_in(db, user, now, tube_id))
     }
-
-    found.append(at_risk_in(db, user, now, tube_id))
   }
 
   found
@@ -135,66 +114,61 @@ pub fn all_at_risk(db: State, user: User, now: Moment) -> List<ShownRun> {
 fn at_risk_in(db: State, user: User, now: Moment, tube_id: Str) -> List<ShownRun> {
   claim if succeeds {
     every id: Text {
-      lists(result, id) == (db.runs.row(id)?.tube_id == tube_id and is_at_risk(db, id, now))
-    }
-  }
-
-  claim if succeeds {
-    every it in result {
-      it.is_mine == (db.runs.row(it.booking.id)?.owner_id == user.id)
+      lists(result, id)
+        == (db.runs.row(id)?.tube_id == tube_id
+          and is_at_risk(db, id, now)
+          and is_owner_or_manager(db, user, id))
     }
   }
 
   tube = db.timeline_since(tube_id, now)
-  ids = tube.runs.filter((id, run) => now < run.span.end and tube.is_harmed(id, run)).keys()
-  prove every id: Text {
-    ids.has(id) == (db.runs.row(id)?.tube_id == tube_id and is_at_risk(db, id, now))
-  }
+  at_risk = tube.runs.filter((id, run) => {
+    access.hears_of_risk(user, run) and now < run.span.end and tube.is_harmed(id, run)
+  })
 
-  shown = ids.map(id => runs.shown(db, user, now, tube, id, tube.runs[id]))
-  prove every id: Text { lists(shown, id) == ids.has(id) }
-  shown
+  show_each(db, user, now, tube, at_risk.keys())
 }
 
-// ## Exposed runs
-
-spec fn tells(notices: [ExposedRun], id: Str, element: Element) -> Bool {
-  any it in notices { it.run.booking.id == id and it.news.has(element) }
-}
-
-spec fn is_news(db: State, user: User, id: Text, element: Element, now: Moment) -> Bool {
-  db.runs.row(id) is some(run)
-    and run.owner_id == user.id
-    and run.span.end <= now
-    and db.threatens(element, id, run)
-    and not (db.dismissals.row(id) is some(dismissal) and dismissal.elements.has(element))
-}
-
-pub fn all_exposed(db: State, user: User, now: Moment) -> List<ExposedRun> {
+fn to_check_in(db: State, user: User, now: Moment, tube_id: Str) -> List<ShownRun> {
   claim if succeeds {
     every id: Text {
-      every element: Element {
-        tells(result, id, element) == (is_news(db, user, id, element, now) and has_tube(db, id))
-      }
+      lists(result, id) == (db.runs.row(id)?.tube_id == tube_id and is_to_check(db, user, id, now))
     }
   }
 
-  tube_ids = db.tubes_used_by(user.id)
-  var found = List<ExposedRun>()
-  for done, tube_id in tube_ids {
-    invariant every id: Text {
-      every element: Element {
-        tells(found, id, element)
-          == (is_news(db, user, id, element, now)
-            and db.runs.row(id) is some(run)
-            and tube_ids[..done].has(run.tube_id))
-      }
-    }
-
-    found.append(exposed_in(db, user, now, tube_id))
+  // This only saves time. Each open screen asks every two seconds, and most tubes have none.
+  if not db.has_unconfirmed(tube_id, now) {
+    proof state.checks_need_an_unconfirmed_replacement(db, tube_id, now)
+    return []
   }
 
-  found.sorted_by(it => it.run.booking.span.start)
+  tube = db.timeline_since(tube_id, now)
+  at_worst = db.skip_unconfirmed(db.timeline(tube_id), now)
+  to_check = tube.runs.filter((id, run) => {
+    access.owns(user, run) and state.is_in_doubt(tube, at_worst, id, run, now)
+  })
+
+  prove every id: Text {
+    if db.runs.row(id)?.tube_id == tube_id and is_to_check(db, user, id, now) { tube.runs.has(id) }
+  }
+
+  prove every id, run in tube.runs {
+    db.needs_a_check(run, id, now) == state.is_in_doubt(tube, at_worst, id, run, now)
+  }
+
+  show_each(db, user, now, tube, to_check.keys())
+}
+
+fn show_each(db: State, user: User, now: Moment, tube: Timeline, ids: [Text]) -> List<ShownRun> {
+  proved require every id in ids {
+    tube.runs.get(id) is some(run) and db.has_threats_of(tube, run.tube_id, run.span.end)
+  }
+
+  claim if succeeds {
+    every id: Text { lists(result, id) == ids.has(id) }
+  }
+
+  ids.map(id => runs.shown(db, user, now, tube, id, tube.runs[id]))
 }
 
 fn exposed_in(db: State, user: User, now: Moment, tube_id: Str) -> List<ExposedRun> {
@@ -241,7 +215,7 @@ fn notice_of(
     }
   }
 
-  if run.owner_id != user.id or now < run.span.end { return none }
+  if not access.owns(user, run) or now < run.span.end { return none }
   news = elements.without(tube.harmful_to(id, run), db.dismissed(id))
   if news.is_empty() {
     none
@@ -250,71 +224,7 @@ fn notice_of(
   }
 }
 
-// ## Unconfirmed replacements
-
-spec fn is_to_check(db: State, user: User, id: Text, now: Moment) -> Bool {
-  db.runs.row(id) is some(run) and run.owner_id == user.id and db.needs_a_check(run, id, now)
-}
-
-pub fn all_to_check(db: State, user: User, now: Moment) -> List<ShownRun> {
-  claim if succeeds {
-    every id: Text {
-      lists(result, id) == (is_to_check(db, user, id, now) and has_tube(db, id))
-    }
-  }
-
-  tube_ids = db.tubes_used_by(user.id)
-  var found = List<ShownRun>()
-  for done, tube_id in tube_ids {
-    invariant every id: Text {
-      lists(found, id)
-        == (is_to_check(db, user, id, now)
-          and db.runs.row(id) is some(run)
-          and tube_ids[..done].has(run.tube_id))
-    }
-
-    found.append(to_check_in(db, user, now, tube_id))
-  }
-
-  found.sorted_by(run => run.booking.span.start)
-}
-
-fn to_check_in(db: State, user: User, now: Moment, tube_id: Str) -> List<ShownRun> {
-  claim if succeeds {
-    every id: Text {
-      lists(result, id) == (db.runs.row(id)?.tube_id == tube_id and is_to_check(db, user, id, now))
-    }
-  }
-
-  // This only saves time. Each open screen asks every two seconds, and most tubes have none.
-  if not db.has_unconfirmed(tube_id, now) {
-    proof state.checks_need_an_unconfirmed_replacement(db, tube_id, now)
-    return []
-  }
-
-  tube = db.timeline_since(tube_id, now)
-  at_worst = db.skip_unconfirmed(db.timeline(tube_id), now)
-  prove every id: Text {
-    if db.runs.row(id)?.tube_id == tube_id and is_to_check(db, user, id, now) { tube.runs.has(id) }
-  }
-
-  prove every id, run in tube.runs {
-    db.needs_a_check(run, id, now) == state.is_in_doubt(tube, at_worst, id, run, now)
-  }
-
-  ids = tube.runs
-    .filter(
-      (id, run) => run.owner_id == user.id and state.is_in_doubt(tube, at_worst, id, run, now)
-    )
-    .keys()
-  prove every id: Text {
-    ids.has(id) == (db.runs.row(id)?.tube_id == tube_id and is_to_check(db, user, id, now))
-  }
-
-  shown = ids.map(id => runs.shown(db, user, now, tube, id, tube.runs[id]))
-  prove every id: Text { lists(shown, id) == ids.has(id) }
-  shown
-}
+// ## Reminders
 
 pub fn reminders(db: State, now: Moment) -> List<Reminder> {
   tubes.in_order(db).filter_map(tube => reminder_for(db, now, tube))

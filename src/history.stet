@@ -7,8 +7,8 @@ import server/backend { Now, User }
 import ../share/elements { Element }
 import ./access
 import ./account { name_of }
-import ./state { State }
-import ./timeline { Replacement, Report }
+import ./state { Skip, State, Withdrawal }
+import ./timeline { Replacement, Report, Run, Timeline }
 
 pub type Kind = run | replacement | report
 
@@ -85,9 +85,24 @@ fn Mark.words(self) -> Text {
   }
 }
 
+// ## The rows
+
 fn events(db: State, user: User, tube_id: Str, now: Moment) -> List<Event> {
   tube = db.timeline(tube_id)
-  runs = tube.runs.filter((_, run) => run.span.end <= now).map((id, run) => Event {
+  finished = tube.runs.filter((_, run) => run.span.end <= now)
+  begun = tube.replacements.filter((_, it) => it.span.has_begun(now))
+  skips = db.skips.all_with_key(it => it.tube, tube_id).to_map()
+  withdrawals = db.withdrawals.all_with_key(it => it.tube, tube_id).to_map()
+
+  finished.map((id, it) => finished_run(db, tube, id, it))
+    + begun.map((id, it) => begun_replacement(db, user, now, id, it))
+    + skips.map((id, it) => skipped_replacement(db, id, it))
+    + tube.reports.map((id, it) => standing_report(db, user, id, it))
+    + withdrawals.map((id, it) => withdrawn_report(db, id, it))
+}
+
+fn finished_run(db: State, tube: Timeline, id: Str, run: Run) -> Event {
+  Event {
     id,
     kind: :run,
     at: run.span.start,
@@ -95,52 +110,48 @@ fn events(db: State, user: User, tube_id: Str, now: Moment) -> List<Event> {
     person: name_of(db, run.owner_id),
     left: run.sample.leaves,
     mark: if tube.is_harmed(id, run) { Mark.exposed(tube.harmful_to(id, run)) } else { none },
-  })
+  }
+}
 
-  replacements = tube.replacements.filter((_, it) => it.span.has_begun(now)).map((id, it) => {
-    done = db.confirmations.get(id)
-      .map(said => Mark.done(Signature { person: name_of(db, said.manager_id), at: said.at }))
-    Event {
-      ..replacement_event(db, id, it),
-      mark: done else Mark.unconfirmed,
-      allowed: if not access.is_manager(user) {
-        []
-      } else if done is none {
-        [:confirm, :skip]
-      } else {
-        [:skip]
-      },
-    }
-  })
+fn begun_replacement(db: State, user: User, now: Moment, id: Str, it: Replacement) -> Event {
+  is_unconfirmed = db.is_unconfirmed(id, it, now)
+  actions: List<Action> = if is_unconfirmed { [:confirm, :skip] } else { [:skip] }
+  Event {
+    ..replacement_event(db, id, it),
+    mark: if is_unconfirmed { Mark.unconfirmed } else { done_mark(db, id) },
+    allowed: if access.is_manager(user) { actions } else { [] },
+  }
+}
 
-  skips = db.skips.all_with_key(it => it.tube, tube_id).to_map().map((id, it) => Event {
-    ..replacement_event(db, id, it.replacement),
-    mark: Mark.skipped(Signature {
-      person: name_of(db, it.manager_id),
-      at: it.at,
-      reason: it.reason,
-    }),
-  })
+fn done_mark(db: State, replacement_id: Str) -> Mark? {
+  said = try db.confirmations.get(replacement_id)
+  Mark.done(signed(db, said.manager_id, said.at))
+}
 
-  reports = tube.reports.map((id, it) => Event {
-    ..report_event(db, id, it),
-    allowed: if access.may_withdraw(user, it) {
-      [:withdraw(it.reporter_id == user.id)]
-    } else {
-      []
-    },
-  })
+fn skipped_replacement(db: State, id: Str, skip: Skip) -> Event {
+  Event {
+    ..replacement_event(db, id, skip.replacement),
+    mark: Mark.skipped(signed(db, skip.manager_id, skip.at, skip.reason)),
+  }
+}
 
-  withdrawals = db.withdrawals.all_with_key(it => it.tube, tube_id).to_map().map((id, it) => Event {
+fn standing_report(db: State, user: User, id: Str, report: Report) -> Event {
+  withdraw = Action.withdraw(report.reporter_id == user.id)
+  Event {
+    ..report_event(db, id, report),
+    allowed: if access.may_withdraw(user, report) { [withdraw] } else { [] },
+  }
+}
+
+fn withdrawn_report(db: State, id: Str, it: Withdrawal) -> Event {
+  Event {
     ..report_event(db, id, it.report),
-    mark: Mark.withdrawn(Signature {
-      person: name_of(db, it.withdrawer_id),
-      at: it.at,
-      reason: it.reason,
-    }),
-  })
+    mark: Mark.withdrawn(signed(db, it.withdrawer_id, it.at, it.reason)),
+  }
+}
 
-  runs + replacements + skips + reports + withdrawals
+fn signed(db: State, person_id: Str, at: Moment, reason: Str = "") -> Signature {
+  Signature { person: name_of(db, person_id), at, reason }
 }
 
 fn replacement_event(db: State, id: Str, replacement: Replacement) -> Event {

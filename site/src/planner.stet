@@ -7,20 +7,19 @@ import ../../src/offers { Match, Search }
 import ../../src/tubes { ListedTube }
 import ./layout { Field }
 import ./offer_list { MatchLine, OfferList, Slot }
-import ./plan_drafts { PlanDraft, Purpose }
+import ./plan_drafts { PlanDraft, Screen }
 import ./sample_fields { Entry, SampleFields }
 import ./when
 
-// The draft is kept for its `purpose` until it's saved.
-pub view Planner(tube_list: [ListedTube], purpose: Purpose, edit draft: PlanDraft, on.save: Plan) {
-  live moving = if purpose is :change(id) { some(copy id) } else { none }
+pub view Planner(tube_list: [ListedTube], screen: Screen, edit draft: PlanDraft) {
+  live moving = if @draft.goal is :change(id, _) { some(copy id) } else { none }
   live slot = @draft.start.map(at => Slot { tube_id: @draft.tube_id, start: at })
   live plan = plan_for(@draft.entry, @slot)
 
   task keep_draft {
-    restart on @draft, purpose
+    restart on @draft, screen
 
-    plan_drafts.keep(purpose, @draft)
+    plan_drafts.keep(screen, @draft)
   }
 
   // On a phone the last step is out of sight, until it gets the focus.
@@ -45,10 +44,7 @@ pub view Planner(tube_list: [ListedTube], purpose: Purpose, edit draft: PlanDraf
     key={@draft.form_key}
     tabindex="-1"
     class="card decision"
-    on.submit={
-      await on.save(@plan else return)
-      plan_drafts.forget(purpose)
-    }
+    on.submit={await plan_drafts.save(screen, @draft.goal, @plan else return)}
   >
     <label>
       "Tube"

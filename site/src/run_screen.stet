@@ -3,12 +3,12 @@ import calls
 import icons { Icon }
 import locale
 import router
-import widgets/dialog
 import widgets/toasts
 import ../../share/elements
 import ../../src/booking
 import ../../src/notes
 import ../../src/runs { RunDetails, ShownRun }
+import ./dialogs { FormDialog, ReasonField }
 import ./element_views { Symbols }
 import ./layout { Field, Shell }
 import ./notes_form { NotesForm }
@@ -126,19 +126,17 @@ view EndButton(run: ShownRun) {
 
   <button on.click={@is_asking = true}>"End early"</button>
   if @is_asking {
-    <dialog.Dialog aria-label="End this run now?" on.close={@is_asking = false}>
-      <form on.submit={await Server.booking.end_early(run.booking.id, form)}>
-        <h2>"End this run now?"</h2>
-        <p>"The tube is free for others from now on. What the run leaves behind still counts."</p>
-        if not run.is_mine {
-          <Field label="Tell {run.owner} why" name="reason" maxlength="200" required autofocus/>
-        }
-        <footer>
-          <button type="button" on.click={@is_asking = false}>"Let it run"</button>
-          <button class="danger">"End it"</button>
-        </footer>
-      </form>
-    </dialog.Dialog>
+    <FormDialog
+      title="End this run now?"
+      accept="End it"
+      decline="Let it run"
+      is_destructive={true}
+      on.close={@is_asking = false}
+      on.submit={await Server.booking.end_early(run.booking.id, form)}
+    >
+      <p>"The tube is free for others from now on. What the run leaves behind still counts."</p>
+      if not run.is_mine { <ReasonField>"Tell {run.owner} why"</ReasonField> }
+    </FormDialog>
   }
 }
 
@@ -154,20 +152,20 @@ view CancelButton(run: ShownRun) {
 
   <button on.click={@is_asking = true}>"Cancel run"</button>
   if @is_asking {
-    <dialog.Dialog aria-label="Cancel this run?" on.close={@is_asking = false}>
-      <form on.submit={await cancel(@decision.seen, if run.is_mine { "/runs" } else { "/" }, form)}>
-        <h2>"Cancel this run?"</h2>
-        <p>"“{run.booking.sample.name}” gives up its time in {run.tube_name}."</p>
-        if run.is_mine {
-          <p>"Any private notes on it are deleted too."</p>
-        } else {
-          <Field label="Tell {run.owner} why" name="reason" required autofocus/>
-        }
-        <footer>
-          <button type="button" on.click={@is_asking = false}>"Keep it"</button>
-          <button class="danger">"Cancel it"</button>
-        </footer>
-      </form>
-    </dialog.Dialog>
+    <FormDialog
+      title="Cancel this run?"
+      accept="Cancel it"
+      decline="Keep it"
+      is_destructive={true}
+      on.close={@is_asking = false}
+      on.submit={await cancel(@decision.seen, if run.is_mine { "/runs" } else { "/" }, form)}
+    >
+      <p>"“{run.booking.sample.name}” gives up its time in {run.tube_name}."</p>
+      if run.is_mine {
+        <p>"Any private notes on it are deleted too."</p>
+      } else {
+        <ReasonField limits_typing={false}>"Tell {run.owner} why"</ReasonField>
+      }
+    </FormDialog>
   }
 }

@@ -6,6 +6,7 @@ import locale
 import widgets/dialog
 import ../../src/agenda { Item, PlannedReplacement }
 import ../../src/replacements { Removal }
+import ./dialogs { FormDialog }
 import ./layout { Field }
 import ./run_views { RunItem }
 import ./when
@@ -109,33 +110,29 @@ view RemoveButton(replacement: PlannedReplacement, removal: Removal) {
 }
 
 view ScheduleDialog(tube_id: Text, on.close) {
-  <dialog.Dialog aria-label="Schedule a replacement" on.close={on.close()}>
-    <form
-      on.submit={
-        // allow(unchecked-edit): The form only suggests tomorrow, and replaces no saved value.
-        _ = await Server.replacements.schedule(tube_id, form)
-        on.close()
-      }
-    >
-      <h2>"Schedule a replacement"</h2>
-      <p class="muted">
-        "From then on the tube counts as clean, and people can reserve runs that depend on that."
-      </p>
-      <Field
-        label="Start"
-        name="start"
-        type="datetime-local"
-        value="{when.days_after(when.today, 1)}T09:00"
-        required
-      />
-      <Field label="Hours out of use" name="hours" inputmode="numeric" value="2" required/>
-      <Field label="Note" name="remark" maxlength="200"/>
-      <footer>
-        <button type="button" on.click={on.close()}>"Cancel"</button>
-        <button class="primary">"Schedule"</button>
-      </footer>
-    </form>
-  </dialog.Dialog>
+  <FormDialog
+    title="Schedule a replacement"
+    accept="Schedule"
+    on.close={on.close()}
+    on.submit={
+      // allow(unchecked-edit): The form only suggests tomorrow, and replaces no saved value.
+      _ = await Server.replacements.schedule(tube_id, form)
+      on.close()
+    }
+  >
+    <p class="muted">
+      "From then on the tube counts as clean, and people can reserve runs that depend on that."
+    </p>
+    <Field
+      label="Start"
+      name="start"
+      type="datetime-local"
+      value="{when.days_after(when.today, 1)}T09:00"
+      required
+    />
+    <Field label="Hours out of use" name="hours" inputmode="numeric" value="2" required/>
+    <Field label="Note" name="remark" maxlength="200"/>
+  </FormDialog>
 }
 
 // This outlasts the replacement's row, so that it can say why a save is refused once that has gone.
@@ -143,26 +140,20 @@ view ChangeDialog(opened: PlannedReplacement, on.close) {
   // allow(unchecked-edit): The server is sent what the form opened with, and checks each field.
   var draft = Draft.of(opened.details)
 
-  <dialog.Dialog aria-label="Change this replacement" on.close={on.close()}>
-    <form
-      edits={edit @draft}
-      key={opened.id}
-      on.submit={
-        await Server.replacements.change(opened.id, opened.details, form)
-        on.close()
-      }
-    >
-      <h2>"Change this replacement"</h2>
-      <p class="muted">
-        "No run is moved or canceled, so the new time can't let residue reach one."
-      </p>
-      <Field label="Start" type="datetime-local" value={edit @draft.start} required/>
-      <Field label="Hours out of use" inputmode="numeric" value={edit @draft.hours} required/>
-      <Field label="Note" value={edit @draft.remark} maxlength="200"/>
-      <footer>
-        <button type="button" on.click={on.close()}>"Cancel"</button>
-        <button class="primary">"Save"</button>
-      </footer>
-    </form>
-  </dialog.Dialog>
+  <FormDialog
+    title="Change this replacement"
+    accept="Save"
+    on.close={on.close()}
+    edits={edit @draft}
+    key={opened.id}
+    on.submit={
+      await Server.replacements.change(opened.id, opened.details, form)
+      on.close()
+    }
+  >
+    <p class="muted">"No run is moved or canceled, so the new time can't let residue reach one."</p>
+    <Field label="Start" type="datetime-local" value={edit @draft.start} required/>
+    <Field label="Hours out of use" inputmode="numeric" value={edit @draft.hours} required/>
+    <Field label="Note" value={edit @draft.remark} maxlength="200"/>
+  </FormDialog>
 }

@@ -1,32 +1,28 @@
 // The manager's forms for a tube's name and limits.
 import editing { Draft }
 import icons { Icon }
-import widgets/dialog
 import widgets/menus
 import ../../src/tubes { ListedTube, TubeDetails }
+import ./dialogs { FormDialog }
 import ./layout { Field }
 
 pub view NewTubeDialog(on.close) {
   var draft = Draft<TubeDetails>.blank()
 
-  <dialog.Dialog aria-label="Add a tube" on.close={on.close()}>
-    <form
-      edits={edit @draft}
-      key={1}
-      on.submit={
-        _ = await Server.tubes.add(form)
-        form.reset()
-        on.close()
-      }
-    >
-      <h2>"Add a tube"</h2>
-      <TubeFields details={edit @draft}/>
-      <footer>
-        <button type="button" on.click={on.close()}>"Cancel"</button>
-        <button class="primary">"Add"</button>
-      </footer>
-    </form>
-  </dialog.Dialog>
+  <FormDialog
+    title="Add a tube"
+    accept="Add"
+    on.close={on.close()}
+    edits={edit @draft}
+    key={1}
+    on.submit={
+      _ = await Server.tubes.add(form)
+      form.reset()
+      on.close()
+    }
+  >
+    <TubeFields details={edit @draft}/>
+  </FormDialog>
 }
 
 pub view TubeMenu(tube: ListedTube) {
@@ -47,23 +43,19 @@ pub view TubeMenu(tube: ListedTube) {
 view EditTubeDialog(tube: ListedTube, on.close) {
   var draft = Draft.of(tube.details)
 
-  <dialog.Dialog aria-label="Edit this tube" on.close={on.close()}>
-    <form
-      edits={edit @draft}
-      key={tube.id}
-      on.submit={
-        await Server.tubes.update(tube.id, form)
-        on.close()
-      }
-    >
-      <h2>"Edit this tube"</h2>
-      <TubeFields details={edit @draft}/>
-      <footer>
-        <button type="button" on.click={on.close()}>"Cancel"</button>
-        <button class="primary">"Save"</button>
-      </footer>
-    </form>
-  </dialog.Dialog>
+  <FormDialog
+    title="Edit this tube"
+    accept="Save"
+    on.close={on.close()}
+    edits={edit @draft}
+    key={tube.id}
+    on.submit={
+      await Server.tubes.update(tube.id, form)
+      on.close()
+    }
+  >
+    <TubeFields details={edit @draft}/>
+  </FormDialog>
 }
 
 view TubeFields(edit details: Draft<TubeDetails>) {

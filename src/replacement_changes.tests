@@ -1,7 +1,7 @@
 // Scenes in which a manager changes a planned replacement, on its tube's page.
 import test_tabs { BrowserTab, css }
 import server/scenarios { kill, start, stored_rows, wait }
-import ./lab { Lab, go_to, march, open_lab, plan, refusal, reserve, tab_in_zone }
+import ./lab { go_to, march, open_lab, plan, refusal, reserve, tab_in_zone }
 import ./main { play }
 import ./people { invited }
 import ./replacements { Details }

@@ -1,6 +1,5 @@
 // The frame that the page's dialogs share, and the field in which several of them ask for a reason.
 import widgets/dialog
-import ./layout { Field }
 
 // A dialog that's one form. `accept` and `decline` are its buttons' labels.
 pub view FormDialog(

@@ -7,8 +7,8 @@ import ../../share/elements { Element }
 import ../../src/runs { ShownRun }
 import ../../src/warnings
 import ./layout { Shell }
+import ./mark_views { MarkLine }
 import ./run_views { RunItem }
-import ./tube_history { MarkLine }
 import ./warning_list { WarningList }
 
 view MyRunsScreen() at "/runs" in Shell {

@@ -2,7 +2,6 @@
 // replacement's from another's, as in "the replacement on Tue, Mar 2, 9:00 AM".
 import ../../src/replacements
 import ./dialogs { FormDialog, ReasonField }
-import ./layout { Field }
 
 pub view ConfirmButton(id: Text, name: Text) {
   <button

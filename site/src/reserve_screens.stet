@@ -5,7 +5,7 @@ import ../../src/tubes
 import ./layout { Shell }
 import ./plan_drafts
 import ./planner { Planner }
-import ./tubes_screen { NoTubes }
+import ./tube_views { NoTubes }
 
 view ReserveScreen(tube: Text = "") at "/reserve" in Shell {
   live tube_list = await Server.tubes.list()

@@ -10,11 +10,11 @@ import ../../src/notes
 import ../../src/runs { RunDetails, ShownRun }
 import ./dialogs { FormDialog, ReasonField }
 import ./element_views { Symbols }
-import ./layout { Field, Shell }
+import ./layout { Shell }
 import ./notes_form { NotesForm }
 import ./report_form { ReportDialog }
 import ./run_views { StageBadge }
-import ./tube_screen { SourceItem }
+import ./tube_views { SourceItem }
 import ./warning_list { ToCheck }
 import ./when
 

@@ -5,7 +5,7 @@ import time
 import ../../src/schedule
 import ../../src/warnings
 import ./layout { Shell }
-import ./tubes_screen { NoTubes }
+import ./tube_views { NoTubes }
 import ./warning_list { WarningList }
 import ./week_chart { WeekChart }
 import ./when

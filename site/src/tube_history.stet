@@ -2,9 +2,9 @@
 import calls
 import locale
 import extra/data_table { DataTable, Query }
-import ../../share/elements
-import ../../src/history { Event, Mark, Signature }
+import ../../src/history { Event }
 import ./element_views { Symbols }
+import ./mark_views { MarkLine }
 import ./replacement_marks { ConfirmButton, SkipButton }
 import ./report_form { WithdrawDialog }
 import ./when
@@ -62,31 +62,6 @@ view What(past: Event) {
   }
   if past.mark is some(mark) { <MarkLine mark={mark}/> }
   if not past.allowed.is_empty() { <Actions past={past}/> }
-}
-
-pub view MarkLine(mark: Mark) {
-  <div class="mark">
-    match mark {
-      :exposed(met) => {
-        <span class="badge danger">"Exposed"</span>" to {elements.in_words(met)}"
-      }
-      :unconfirmed => <span class="badge warning">"Unconfirmed"</span>
-      :done(it) => {
-        <span class="badge success">"Done"</span><Signed signature={it}/>
-      }
-      :skipped(it) => {
-        <span class="badge danger">"Skipped"</span><Signed signature={it}/>
-      }
-      :withdrawn(it) => {
-        <span class="badge">"Withdrawn"</span><Signed signature={it}/>
-      }
-    }
-  </div>
-}
-
-view Signed(signature: Signature) {
-  " by {signature.person} on {locale.date_time(signature.at)}"
-  if not signature.reason.is_blank() { ": {signature.reason}" }
 }
 
 view Actions(past: Event) {

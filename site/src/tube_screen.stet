@@ -3,17 +3,16 @@ import icons { Icon }
 import time
 import ../../src/account
 import ../../src/agenda
-import ../../src/contents { Source }
+import ../../src/contents
 import ../../src/tubes { ListedTube }
 import ./day_picker { DayPicker }
-import ./element_views { PeriodicTable, Symbols }
+import ./element_views { PeriodicTable }
 import ./layout { Shell }
-import ./report_form { ReportDialog, WithdrawDialog }
+import ./report_form { ReportDialog }
 import ./tube_agenda { Agenda }
 import ./tube_forms { TubeMenu }
 import ./tube_history { History }
-import ./tubes_screen { TubeAge }
-import ./when
+import ./tube_views { SourceItem, TubeAge }
 
 view TubeScreen(id: Text, edit day: time.Date? = none) at "/tubes/{id}" in Shell {
   live traced = await Server.contents.of_tube(id, day_picker.moment_for(@day))
@@ -69,32 +68,4 @@ view TubeHeader(tube: ListedTube, is_manager: Bool) {
   if @is_reporting {
     <ReportDialog tube_id={tube.id} on.close={@is_reporting = false}/>
   }
-}
-
-// A report can only be withdrawn where all of its elements are shown.
-pub view SourceItem(source: Source, is_whole: Bool = true) {
-  var is_withdrawing = false
-
-  <li class="entry">
-    <div>
-      match source.origin {
-        :run(id) => <a class="entry-title" href="/runs/{id}">{source.title}</a>
-        :report(_, _, _) => {
-          <span class="entry-title warning">"Reported contamination"</span>
-          if not source.title.is_blank() { <small>{source.title}</small> }
-        }
-      }
-      <small>
-        "{source.person} · {when.day_of(source.at)}"
-        if is_whole and source.origin is :report(_, _, true) {
-          " · "
-          <button class="link" on.click={@is_withdrawing = true}>"Withdraw"</button>
-        }
-      </small>
-    </div>
-    <Symbols list={source.brought}/>
-    if @is_withdrawing and source.origin is :report(id, is_mine, _) {
-      <WithdrawDialog report_id={id} is_mine={is_mine} on.close={@is_withdrawing = false}/>
-    }
-  </li>
 }

@@ -7,7 +7,7 @@ import ./day_picker { DayPicker }
 import ./element_views { PeriodicTable, Symbols }
 import ./layout { Shell }
 import ./tube_forms { NewTubeDialog }
-import ./when
+import ./tube_views { NoTubes, TubeAge }
 
 view TubesScreen(edit day: time.Date? = none) at "/tubes" in Shell {
   live all_tubes = await Server.contents.of_all(day_picker.moment_for(@day))
@@ -29,14 +29,6 @@ view TubesScreen(edit day: time.Date? = none) at "/tubes" in Shell {
     for shown in @all_tubes key shown.tube.id { <TubeCard shown={shown} day={@day}/> }
   </div>
   if @is_adding { <NewTubeDialog on.close={@is_adding = false}/> }
-}
-
-pub view NoTubes() {
-  <div class="empty">
-    <Icon name={icons.cylinder}/>
-    <h2>"No tubes yet"</h2>
-    <p>"Once the lab manager has added the furnaces' tubes, everyone can reserve them."</p>
-  </div>
 }
 
 view TubeCard(shown: Contents, day: time.Date?) {
@@ -61,24 +53,4 @@ view TubeCard(shown: Contents, day: time.Date?) {
     <Symbols list={shown.held} if_none="Clean"/>
     <TubeAge shown={shown}/>
   </article>
-}
-
-pub view TubeAge(shown: Contents) {
-  <p class="muted tube-age">
-    <span>
-      {shown.run_count.with_noun("run", "runs")}
-      if shown.replaced is some(at) {
-        " since it was replaced on {when.day_of(at)}"
-      } else {
-        " so far"
-      }
-    </span>
-    <span>
-      if shown.next_replacement is some(at) {
-        "Next replacement: {when.day_of(at)}"
-      } else {
-        "No replacement planned"
-      }
-    </span>
-  </p>
 }

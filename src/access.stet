@@ -1,13 +1,30 @@
 // Who may do what. Everyone who is signed in reads the whole book, and an export that's only for
-// managers takes `Staff`. Every other test of who the user is goes here.
+// managers takes `Staff`. Every other test of who the user is goes here, apart from the second
+// opinions that rules.stet and the claims give.
 import calls
-import server/backend { User }
+import server/backend { Staff, User }
 import server/private_rows
 import ./roles { Role }
 import ./state { Notice, NoteText, State, Tube }
 import ./timeline { Replacement, Report, Run, Span }
 
 pub fn is_manager(user: User) -> Bool { user.role >= Role.manager.rank() }
+
+// ## Accounts
+
+pub fn is_admin(user: User) -> Bool { user.role >= Role.admin.rank() }
+
+pub fn check_is_admin(staff: Staff) {
+  if staff.role < Role.admin.rank() { fail calls.forbidden("You aren't allowed to do that.") }
+}
+
+// Whether to offer changes to that member's account. server/members is what refuses them.
+pub fn may_change_account(staff: Staff, member_id: Str, rank: Int) -> Bool {
+  rank < staff.role
+    or (rank == staff.role and staff.role >= Role.admin.rank() and member_id != staff.id)
+}
+
+// ## Tubes
 
 pub fn tube_in_service(db: State, id: Str) -> Tube {
   found = tube(db, id)
@@ -42,12 +59,7 @@ pub fn run_refusal(user: User, now: Moment, run: Run, action: RunAction) -> Str?
     result is none
   }
 
-  run_rules(
-    action,
-    stage(run.span, now),
-    is_owner: run.owner_id == user.id,
-    is_manager: is_manager(user),
-  )
+  run_rules(action, stage(run.span, now), is_owner: owns(user, run), is_manager: is_manager(user))
 }
 
 // The first row that matches wins.
@@ -76,15 +88,15 @@ pub fn run_for(db: State, user: User, now: Moment, id: Str, action: RunAction) -
 
 // The user's runs that a manager has canceled, by run id.
 pub fn own_cancellations(db: State, user: User) -> Map<Text, Notice> {
-  db.cancellations.all().to_map().filter((_, it) => it.run.owner_id == user.id)
+  db.cancellations.all().to_map().filter((_, it) => owns(user, it.run))
 }
 
 // Those that a manager has ended.
 pub fn own_endings(db: State, user: User) -> Map<Text, Notice> {
-  db.endings.all().to_map().filter((_, it) => it.run.owner_id == user.id)
+  db.endings.all().to_map().filter((_, it) => owns(user, it.run))
 }
 
-pub fn owns_run(db: State, user: User, id: Str) -> Bool { run(db, id).owner_id == user.id }
+pub fn owns_run(db: State, user: User, id: Str) -> Bool { owns(user, run(db, id)) }
 
 // Gives "" if there's no note on that run, or if it's someone else's.
 pub fn own_note(db: State, user: User, run_id: Str) -> NoteText {
@@ -100,9 +112,12 @@ pub fn may_change(user: User, now: Moment, replacement: Replacement) -> Bool {
   is_manager(user) and not replacement.span.has_begun(now)
 }
 
+// Whether a run that depends on a replacement keeps this manager from removing it.
+pub fn stops_removal(manager_id: Str, dependent: Run) -> Bool { dependent.owner_id != manager_id }
+
 // Whether to offer a removal. The mutation finds out for itself, so that it can say what's wrong.
 pub fn may_remove(user: User, now: Moment, replacement: Replacement, dependents: [Run]) -> Bool {
-  may_change(user, now, replacement) and dependents.all(run => run.owner_id == user.id)
+  may_change(user, now, replacement) and not dependents.any(run => stops_removal(user.id, run))
 }
 
 pub fn planned_replacement(db: State, now: Moment, id: Str) -> Replacement {
@@ -126,6 +141,8 @@ pub fn begun_replacement(db: State, now: Moment, id: Str) -> Replacement {
 
 // ## Reports
 
+pub fn is_author(user: User, report: Report) -> Bool { report.reporter_id == user.id }
+
 pub fn may_withdraw(user: User, report: Report) -> Bool {
-  report.reporter_id == user.id or is_manager(user)
+  is_author(user, report) or is_manager(user)
 }

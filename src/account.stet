@@ -5,7 +5,6 @@ import server/backend { Password, Session, User }
 import ../share/joining { anyone_may_join }
 import ./access
 import ./account_mail
-import ./roles { Role }
 import ./state { database, State }
 
 pub type UserName = state.UserName
@@ -34,7 +33,7 @@ export mutation rename(user: User, edit db: State, name: Edit<UserName>) -> User
 }
 
 export query is_manager(user: User) -> Bool { access.is_manager(user) }
-export query is_admin(user: User) -> Bool { user.role >= Role.admin.rank() }
+export query is_admin(user: User) -> Bool { access.is_admin(user) }
 
 // The page calls this twice: the first call mails a code, and the second brings it. Without that, a
 // stranger could take someone's address, and be given their records by staff who go by it. The

@@ -94,7 +94,7 @@ export mutation cancel(
   if not db.runs.has(id) { return }
   run = access.run_for(db, user, tx.now, id, :cancel)
   seen.check_unchanged(as_booking(id, run))
-  if run.owner_id == tx.user_id {
+  if access.owns(user, run) {
     db.notes.remove(id)
   } else {
     db.cancellations.put(id, notice(run, tx.user_id, reason))
@@ -116,7 +116,7 @@ export mutation end_early(user: User, edit db: State, edit tx: Tx, id: Text, rea
 
   run = access.run_for(db, user, tx.now, id, :end_early)
   ended = Run { ..run, span: Span { start: run.span.start, end: tx.now } }
-  if run.owner_id != tx.user_id { db.endings.put(id, notice(ended, tx.user_id, reason)) }
+  if not access.owns(user, run) { db.endings.put(id, notice(ended, tx.user_id, reason)) }
   db.runs.put(id, ended)
 }
 
@@ -134,8 +134,8 @@ export mutation dismiss_exposure(
   id: Text,
   shown: Elements,
 ) {
-  if not access.owns_run(db, user, id) { fail calls.forbidden("That isn't your run.") }
   run = access.run(db, id)
+  if not access.owns(user, run) { fail calls.forbidden("That isn't your run.") }
   if tx.now < run.span.end { fail calls.invalid("That run isn't over yet.") }
   seen = elements.shared(shown, db.timeline(run.tube_id).harmful_to(id, run))
   db.dismissals.put(id, Dismissal { elements: elements.tidy(db.dismissed(id) + seen) })

@@ -71,7 +71,7 @@ pub fn sources(db: State, user: User, timeline: Timeline) -> List<Source> {
   })
 
   reports = timeline.reports.map((id, report) => Source {
-    origin: :report(id, report.reporter_id == user.id, access.may_withdraw(user, report)),
+    origin: :report(id, access.is_author(user, report), access.may_withdraw(user, report)),
     at: report.since,
     title: report.remark,
     person: name_of(db, report.reporter_id),

@@ -136,7 +136,7 @@ fn skipped_replacement(db: State, id: Str, skip: Skip) -> Event {
 }
 
 fn standing_report(db: State, user: User, id: Str, report: Report) -> Event {
-  withdraw = Action.withdraw(report.reporter_id == user.id)
+  withdraw = Action.withdraw(access.is_author(user, report))
   Event {
     ..report_event(db, id, report),
     allowed: if access.may_withdraw(user, report) { [withdraw] } else { [] },

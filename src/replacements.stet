@@ -179,8 +179,8 @@ export mutation remove(_manager: Staff, edit db: State, edit tx: Tx, seen: Seen<
   }
 
   dependents = dependents_of(db, id)
-  if dependents.any((_, run) => run.owner_id != tx.user_id) {
-    others = dependents.values().filter(run => run.owner_id != tx.user_id)
+  if dependents.any((_, run) => access.stops_removal(tx.user_id, run)) {
+    others = dependents.values().filter(run => access.stops_removal(tx.user_id, run))
     fail calls.invalid(refusals.for_dependents(db, others))
   }
 

@@ -57,7 +57,7 @@ export mutation add(
 export mutation withdraw(user: User, edit db: State, edit tx: Tx, id: Text, reason: Remark = "") {
   report = db.reports.get(id) else return
   if not access.may_withdraw(user, report) { fail calls.forbidden("That isn't your report.") }
-  if report.reporter_id != tx.user_id and reason.is_blank() {
+  if not access.is_author(user, report) and reason.is_blank() {
     fail calls.invalid("Say why it's being withdrawn.", field: "reason")
   }
 

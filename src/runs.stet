@@ -38,7 +38,7 @@ pub fn shown(db: State, user: User, now: Moment, tube: Timeline, id: Str, run: R
     booking: booking.as_booking(id, run),
     tube_name: access.tube(db, run.tube_id).details.name,
     owner: name_of(db, run.owner_id),
-    is_mine: run.owner_id == user.id,
+    is_mine: access.owns(user, run),
     stage: access.stage(run.span, now),
     harmful,
     skipped: since.map(at => db.skipped_between(run.tube_id, at, run.span.end)) else [],
@@ -92,7 +92,7 @@ export query details(user: User, db: State, now: Now, id: Text) -> RunDetails {
     run: shown(db, user, now, tube, id, run),
     plan: booking.as_plan(run),
     relies_on: if is_needed { replaced } else { none },
-    should_check: access.owns_run(db, user, id) and db.should_check(tube, copy id, run, now),
+    should_check: access.owns(user, run) and db.should_check(tube, copy id, run, now),
     sources: contents.sources(db, user, tube.threats_to(id, run))
       .map(it => Source { ..it, brought: elements.shared(it.brought, run.sample.avoids) }),
     allowed: RunAction.all.filter(action => access.run_refusal(user, now, run, action) is none),
@@ -116,7 +116,7 @@ export query mine(user: User, db: State, now: Now) -> List<ShownRun> {
   own = db.tubes_used_by(user.id).flat_map(tube_id => {
     tube = db.timeline(tube_id)
     tube.runs
-      .filter((_, run) => run.owner_id == user.id)
+      .filter((_, run) => access.owns(user, run))
       .map((id, run) => shown(db, user, now, tube, id, run))
   })
 

@@ -44,7 +44,6 @@ pub fn add(edit router: backend.Router) {
   tubes.add_routes(edit router)
   warnings.add_routes(edit router)
   backend.add_sign_out(edit router, database)
-  router.background(() => account_mail.send_codes(database))
   router.background(() => account_mail.send_links(database))
 }
 

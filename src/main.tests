@@ -3,7 +3,7 @@ import server/scenarios
 import ./account { joined }     // so that stet eval has it
 import ./busy_lab { busy_lab }  // and this
 
-// Starts the server and runs a scene. Put any settings that the server needs here, as in "LIMIT=5".
+// Starts the server and runs a scene.
 pub fn play(scene: fn()) { play_on([], scene) }
 
 // The same, on a disk that starts with these files.

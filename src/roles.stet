@@ -3,7 +3,7 @@
 
 pub type Role = researcher | manager | admin
 
-// The gap is for roles that you add later, since a saved rank can't change its meaning.
+// Accounts are saved with these numbers, so none can change.
 pub table Role.rank(self) -> Int {
   :researcher => 0
   :manager    => 1

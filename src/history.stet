@@ -89,13 +89,17 @@ fn Mark.words(self) -> Text {
 
 fn events(db: State, user: User, tube_id: Str, now: Moment) -> List<Event> {
   tube = db.timeline(tube_id)
-  finished = tube.runs.filter((_, run) => run.span.end <= now)
-  begun = tube.replacements.filter((_, it) => it.span.has_begun(now))
+  runs = tube.runs
+    .filter((_, run) => run.span.end <= now)
+    .map((id, run) => finished_run(db, tube, id, run))
+  replacements = tube.replacements
+    .filter((_, it) => it.span.has_begun(now))
+    .map((id, it) => begun_replacement(db, user, now, id, it))
   skips = db.skips.all_with_key(it => it.tube, tube_id).to_map()
   withdrawals = db.withdrawals.all_with_key(it => it.tube, tube_id).to_map()
 
-  finished.map((id, it) => finished_run(db, tube, id, it))
-    + begun.map((id, it) => begun_replacement(db, user, now, id, it))
+  runs
+    + replacements
     + skips.map((id, it) => skipped_replacement(db, id, it))
     + tube.reports.map((id, it) => standing_report(db, user, id, it))
     + withdrawals.map((id, it) => withdrawn_report(db, id, it))
